@@ -1,0 +1,30 @@
+# Notes
+
+## Open questions
+The brief is silent on these. Each has the answer that the app gives today.
+
+1. **Who may join?** A student with a second account could give up there and solve here. So anyone may make an account, but sees nothing until a teacher lets them in.
+2. **What does regrouping do to exposure?** When a problem moves, those who opened its solution count as exposed to its new family, and stay exposed to the old one. Those who opened only another solution in the old family don't follow it. When two families are merged, everyone who was exposed to either is exposed to the result.
+3. **Is a student exposed if they solve or give up, but never open the solution?** No, since the brief counts openings. The ranking names them apart, because they could open it at any time.
+4. **What about a teacher who is later made a student?** What teachers read isn't recorded, so it doesn't count as exposure.
+
+## Rules that must always hold
+Who may do what:
+- A visitor, or someone who is waiting to be let in, sees no problems and no people.
+- A student sees the posted problems, their own work, and other students' names and points. They never see who else gave up or opened a solution, a hidden problem, or anything about a contest.
+- A teacher sees everything, and may change any family, problem or contest. Nobody else may change those.
+- Only a student answers, gives up or opens a solution, and only for themselves.
+- An admin is a teacher who also gives out roles.
+
+Solutions and points:
+- A student never sees a problem's solution or its answer before solving it or giving up.
+- A student never sees a solution without that being recorded.
+- Only the right answer earns a problem's points, and only once.
+- Giving up forfeits the problem's points for good. Not even an admin can undo it.
+
+Exposure:
+- Whoever has opened a solution counts as exposed to that problem's whole family.
+- Exposure is never taken back, however the problems are regrouped.
+- Nobody counts as exposed without having opened a solution.
+- Each student is counted once for each family, however many of its solutions they open.
+- In a contest's ranking, a family never comes after one that fewer entrants are new to, and it names exactly the entrants who are exposed to it.
