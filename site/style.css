@@ -12,6 +12,12 @@
 .me { display: flex; align-items: center; gap: .5rem; color: inherit; text-decoration: none }
 .short-form { max-width: 28rem }
 
+/* A main column with a narrower one beside it, which goes below on a small screen. */
+.with-aside { display: grid; gap: 1.5rem 2rem; grid-template-columns: minmax(0, 1fr); align-items: start }
+@media (min-width: 60rem) {
+  .with-aside { grid-template-columns: minmax(0, 1fr) 20rem }
+}
+
 /* Signing in */
 .lobby { padding-block-start: 8vh }
 .lobby > .brand { display: flex; align-items: center; justify-content: center; gap: .5rem; font-size: 2rem; text-decoration: none }

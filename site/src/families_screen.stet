@@ -2,7 +2,7 @@
 import ../../src/families
 import ./shell { Shell }
 
-view FamiliesScreen() at "/" in Shell {
+view FamiliesScreen() at "/families" in Shell {
   live listed = await Server.families.list()
 
   <h1>"Families"</h1>

@@ -2,12 +2,12 @@
 import avatar { Avatar }
 import icons { Icon }
 import router
+import widgets/toasts
 import ../../src/account
 import ./layout { Brand, Layout }
 
 pub view Shell(children: view()) in Layout {
-  live name = await Server.account.my_name()
-  live is_staff = await Server.account.is_staff()
+  live me = await Server.account.me()
 
   // Shows what other people have done meanwhile.
   task live { await Server.follow_changes() }
@@ -16,20 +16,22 @@ pub view Shell(children: view()) in Layout {
     <header>
       <Brand/>
       <nav>
-        if @is_staff {
+        if @me.role is :teacher | :admin {
+          <Section path="families"><Icon name={icons.shapes}/>"Families"</Section>
           <Section path="people"><Icon name={icons.user_cog}/>"People"</Section>
         }
       </nav>
       <div class="row">
         <a class="me" href="/account" aria-label="Your account">
-          <Avatar name={@name}/>
-          <span class="wide-only">{@name}</span>
+          <Avatar name={@me.name}/>
+          <span class="wide-only">{@me.name}</span>
         </a>
         <button class="ghost small" on.click={Server.sign_out("/")}>"Sign out"</button>
       </div>
     </header>
     <main class="flow">children()</main>
   </div>
+  <toasts.ToastList/>
 }
 
 view Section(path: Str, children: view()) {
