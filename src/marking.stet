@@ -1,0 +1,72 @@
+// Decides whether what a student typed is the answer that the teacher gave.
+import unicode
+
+// Capitals and spacing don't matter, and numbers are compared by their exact value.
+pub fn is_same_answer(typed: Str, expected: Str) -> Bool {
+  (a, b) = (tidied(typed), tidied(expected))
+  if a.is_empty() { return false }
+  a == b or (read_number(a) is some(x) and read_number(b) is some(y) and x.equals(y))
+}
+
+// A space between two digits is kept, since "1 1/2" isn't "11/2".
+fn tidied(answer: Str) -> Text {
+  plain = unicode.nfc(unicode.lower(answer)).replace("−", "-")
+  var joined = ""
+  for word in unicode.words(plain) {
+    if joined.bytes.last()?.is_digit() == true and word.bytes.first()?.is_digit() == true {
+      joined.add(" ")
+    }
+
+    joined.add(word)
+  }
+
+  joined
+}
+
+data Fraction { top: Int, bottom: Int }
+
+fn Fraction.equals(self, other: Fraction) -> Bool {
+  i128(@top) * i128(other.bottom) == i128(other.top) * i128(@bottom)
+}
+
+// A longer number may not fit in an Int, and is compared as text.
+const max_digits = 18
+
+// Reads a number such as "-3/4", "0.75" or "5,040".
+fn read_number(text: Str) -> Fraction? {
+  if text.strip_prefix("-") is some(unsigned) {
+    size = try read_unsigned(unsigned)
+    return Fraction { top: try size.top.checked_mul(-1), bottom: size.bottom }
+  }
+
+  read_unsigned(text.strip_prefix("+") else text)
+}
+
+fn read_unsigned(text: Str) -> Fraction? {
+  (above, some(below)) = text.cut('/') else return read_decimal(text)
+  fraction = Fraction { top: try read_digits(above), bottom: try read_digits(below) }
+  if fraction.bottom == 0 { none } else { fraction }
+}
+
+fn read_decimal(text: Str) -> Fraction? {
+  (whole, after_point) = text.cut('.')
+  places = after_point else ""
+  Fraction {
+    top: try read_digits("{try without_thousands_commas(whole)}{places}"),
+    bottom: try read_digits("1{"0".repeat(places.size)}"),
+  }
+}
+
+// Other commas, as in "2,3" or "0,125", may mean a list or a decimal point, so they give none.
+fn without_thousands_commas(whole: Str) -> Text? {
+  (first, some(rest)) = whole.cut(',') else return Text(whole)
+  is_grouped = 1 <= first.size <= 3
+    and not first.starts_with("0")
+    and rest.split(',').list().all(group => group.size == 3)
+  if is_grouped { whole.replace(",", "") } else { none }
+}
+
+fn read_digits(text: Str) -> Int? {
+  if text.size > max_digits or not text.bytes.all(byte => byte.is_digit()) { return none }
+  text.to_int()
+}

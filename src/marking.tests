@@ -1,0 +1,49 @@
+test "other ways of writing the answer are accepted" {
+  (typed, expected) = each(
+    (" 42 ", "42"),
+    ("042", "42"),
+    ("+42", "42"),
+    ("42.0", "42"),
+    ("-0", "0"),
+    (".5", "1/2"),
+    ("2 / 4", "0.50"),
+    ("−3/4", "-0.75"),
+    ("5,040", "5040"),
+    ("TUESDAY", "Tuesday"),
+    ("É", "e\u{301}"),
+    ("x + 1", "x+1"),
+    ("(2, 3)", "(2,3)"),
+    ("123456789012345678901234567890", "123456789012345678901234567890"),
+  )
+  expect is_same_answer(typed, expected) and is_same_answer(expected, typed)
+}
+
+test "answers that only look alike are refused" {
+  (typed, expected) = each(
+    ("-42", "42"),
+    ("--42", "42"),
+    ("4 2", "42"),
+    ("1 1/2", "11/2"),
+    ("2²", "22"),
+    ("0.333333333", "1/3"),
+    ("0/0", "7"),
+    ("1/0", "2/0"),
+    ("2,3", "23"),
+    ("0,125", "125"),
+    (".", "0"),
+    ("-", "0"),
+    (" ", ""),
+    ("123456789012345678901234567890", "123456789012345678901234567891"),
+  )
+  expect not is_same_answer(typed, expected) and not is_same_answer(expected, typed)
+}
+
+test "a fraction equals itself scaled up, and not its neighbor" (top: i16, below: u8, extra: u8) {
+  (bottom, scale) = (Int(below) + 1, Int(extra) + 1)
+  expect is_same_answer("{Int(top) * scale}/{bottom * scale}", "{top}/{bottom}")
+  expect not is_same_answer("{Int(top) * scale + 1}/{bottom * scale}", "{top}/{bottom}")
+}
+
+test "any two texts can be compared, in either order" (a: Text, b: Text) {
+  expect is_same_answer(a, b) == is_same_answer(b, a)
+}
