@@ -1,8 +1,14 @@
 // Decides whether what a student typed is the answer that the teacher gave.
 import unicode
+import ./rows { Solution }
+
+pub fn accepts(solution: Solution, typed: Str) -> Bool {
+  is_same_answer(typed, solution.answer)
+    or solution.also_accepted.lines().any(other => is_same_answer(typed, other))
+}
 
 // Capitals and spacing don't matter, and numbers are compared by their exact value.
-pub fn is_same_answer(typed: Str, expected: Str) -> Bool {
+fn is_same_answer(typed: Str, expected: Str) -> Bool {
   (a, b) = (tidied(typed), tidied(expected))
   if a.is_empty() { return false }
   a == b or (read_number(a) is some(x) and read_number(b) is some(y) and x.equals(y))

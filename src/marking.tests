@@ -47,3 +47,9 @@ test "a fraction equals itself scaled up, and not its neighbor" (top: i16, below
 test "any two texts can be compared, in either order" (a: Text, b: Text) {
   expect is_same_answer(a, b) == is_same_answer(b, a)
 }
+
+test "each line of the other answers is accepted, unless it's blank" {
+  solution = Solution { answer: "Tuesday", also_accepted: "Tue\n\nTues", working: "Count on." }
+  expect accepts(solution, each("tuesday", "tue", "tues"))
+  expect not accepts(solution, each("Monday", "\u{a0}"))
+}

@@ -1,27 +1,30 @@
-// What the server saves, and the rules that it follows. Rows are held in memory, and each change is
-// synced to a log on disk before the reply is sent.
+// What the server saves, and the rules that every change has to follow.
 import server/members
+import server/private_rows { Private }
 import server/saved_state
 import server/store
 import ./roles { Role }
-
-// A form shows the message that follows each `where`.
-pub type UserName = Text
-  where not it.is_blank() and it.char_count() <= 100, "Enter a name of up to 100 characters."
-
-pub type Title = Text
-  where not it.is_blank() and it.char_count() <= 80, "Enter from 1 to 80 characters."
-
-pub type Topic = Text
-  where not it.is_blank() and it.char_count() <= 30, "Enter a topic of up to 30 characters."
-
-// Problems that are so alike that one solution gives the others away.
-pub data Family { name: Title, topic: Topic }
+import ./rows {
+  Exposure, Family, Misses, Outcome, OutcomeIndexes, Problem, ProblemIndexes, Solution, UserName,
+}
+import ./change_rules
 
 pub type State {
   // By user id. Show these to others, and not email addresses.
   pub names: store.Table<Text, UserName> = store.Table(),
   pub families: store.Table<Text, Family> = store.Table(),  // by id
+
+  // These two are by the problem's id.
+  pub problems: store.Table<Text, Problem, store.InMemory, ProblemIndexes> = store.Table(),
+  pub solutions: store.Table<Text, Private<Solution>> = store.Table(),
+
+  // These three are by problem and student. An opening is when they first opened the solution.
+  pub misses: store.Table<(Text, Text), Misses> = store.Table(),
+  pub outcomes: store.Table<(Text, Text), Outcome, store.InMemory, OutcomeIndexes> = store.Table(),
+  pub openings: store.Table<(Text, Text), Moment> = store.Table(),
+
+  // By family and student, so nobody can be in it twice for one family.
+  pub exposures: store.Table<(Text, Text), Exposure> = store.Table(),
 }
 
 pub State is store.Tables
@@ -44,20 +47,81 @@ pub State is saved_state.Stored {
   keeps_jobs = true
   staff_role = Role.teacher.rank()  // The lowest rank for an export that takes `Staff`.
 
-  // This runs after every change, whichever mutation, job or sign-up made it. If a rule is broken,
-  // nothing is saved. To add a rule, copy one of these, and test it in state.tests.
+  // These run after every change, and are proved for every mutation, including any that's added.
   fn rules(before: State, after: State, edit tx: saved_state.Tx) {
-    // A new table won't compile until it's listed here. Give it a rule, or write `name: _`.
-    State { names, families } = after
-
-    only_own_name = names.all_changes(before.names, (member_id, _, _) => member_id == tx.user_id)
-    tx.guard_rule(
-      "only a teacher can set someone else's name",
-      only_own_name or tx.role >= Role.teacher.rank(),
-    )
+    // A new table won't compile until it's listed here.
+    State {
+      names,
+      families: _,
+      problems: _,
+      solutions: _,
+      misses: _,
+      outcomes,
+      openings,
+      exposures,
+    } = after
 
     is_teacher = tx.role >= Role.teacher.rank()
-    is_untouched = families.all_changes(before.families, (_, _, _) => false)
-    tx.guard_rule("only a teacher can change a family", is_teacher or is_untouched)
+
+    only_own_name = names.all_changes(before.names, (member_id, _, _) => member_id == tx.user_id)
+    tx.guard_rule("only a teacher can set someone else's name", only_own_name or is_teacher)
+
+    kept_teaching = tx.keeps_rule(
+      "only a teacher can change what teachers write",
+      is_teacher or change_rules.leaves_teaching_alone(before, after),
+    )
+    proved require kept_teaching
+
+    kept_own_work = tx.keeps_rule(
+      "only a student answers, gives up or opens a solution, and only for themselves",
+      change_rules.is_own_work(before, after, tx.user_id, tx.role),
+    )
+    proved require kept_own_work
+
+    kept_points = tx.keeps_rule(
+      "only the right answer earns a problem's points",
+      change_rules.points_are_earned(before, after),
+    )
+    proved require kept_points
+
+    kept_outcomes = tx.keeps_rule(
+      "solving or giving up is for good",
+      outcomes.all_old_rows(before.outcomes, _ => false),
+    )
+    proved require kept_outcomes
+
+    kept_exposure = tx.keeps_rule(
+      "exposure is never taken back",
+      openings.all_old_rows(before.openings, _ => false)
+        and exposures.all_old_rows(before.exposures, _ => false),
+    )
+    proved require kept_exposure
+  }
+
+  // These are proved too, and a new release tests them on the rows that it starts with.
+  fn invariants(before: State, after: State, edit checks: saved_state.Checks) {
+    kept_earned = checks.keeps_rule(
+      "a solution is only opened after solving or giving up",
+      change_rules.openings_are_earned(before, after),
+    )
+    proved require kept_earned
+
+    kept_exposed = checks.keeps_rule(
+      "whoever has opened a solution is exposed to its family",
+      change_rules.openers_are_exposed(before, after),
+    )
+    proved require kept_exposed
+
+    kept_reasons = checks.keeps_rule(
+      "nobody is exposed without having opened a solution",
+      change_rules.exposures_have_openings(before, after),
+    )
+    proved require kept_reasons
+
+    kept_whole = checks.keeps_rule(
+      "a problem has a family and a solution, and stays once anyone has finished it",
+      change_rules.problems_are_whole(before, after),
+    )
+    proved require kept_whole
   }
 }

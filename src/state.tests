@@ -1,23 +1,136 @@
-// These tests break each rule in `State.rules` on purpose. The mutations never do, so nothing else
-// would notice if a rule were weakened or removed. The same works for a rule that you add.
+// These tests break each rule on purpose. The mutations never do, so nothing else would notice if
+// one were weakened.
+import ./rows { Verdict }
 
-// Returns whether the rules let `user_id` make this edit.
-fn is_allowed(user_id: Str, role: Int = 0, make_edit: fn(edit State)) -> Bool {
-  before = State {}
-  var after = copy before, tx = saved_state.fake_tx(user_id, Moment.epoch(), role)
+const then = Moment.epoch()
+
+// Two problems in one family have the answer 45. Ann gave up on the first and opened its solution,
+// Bo solved it, and Cy has done nothing.
+fn sample_state() -> State {
+  var db = State {}
+  for id in ["hands", "games"] {
+    db.families.insert(id, Family { name: id, topic: "Counting" })
+  }
+
+  for id in ["party", "league"] {
+    put_problem(edit db, id, "hands")
+    db.solutions.insert(id, solution("45"))
+  }
+
+  finish(edit db, "ann", :gave_up)
+  open(edit db, "ann")
+  finish(edit db, "bo", :solved("45", 5))
+  db
+}
+
+fn solution(answer: Str) -> Private<Solution> {
+  Private("teachers", Solution { answer, also_accepted: "", working: "Count the pairs." })
+}
+
+fn put_problem(edit db: State, id: Str, family_id: Str) {
+  db.problems.put(id, Problem { family_id, title: id, statement: "?", points: 5, is_posted: true })
+}
+
+fn finish(edit db: State, student: Str, verdict: Verdict) {
+  db.outcomes.put(("party", student), Outcome { verdict, at: then })
+}
+
+fn expose(edit db: State, student: Str, family_id: Str) {
+  db.exposures.put((family_id, student), Exposure { problem_id: "party" })
+}
+
+fn open(edit db: State, student: Str) {
+  db.openings.put(("party", student), then)
+  expose(edit db, student, "hands")
+}
+
+fn remove_problem(edit db: State, id: Str) {
+  db.problems.remove(id)
+  db.solutions.remove(id)
+}
+
+table role_of(user_id: Str) -> Role {
+  "admin" => :admin
+  "tess"  => :teacher
+  "walt"  => :waiting
+  else    => :student
+}
+
+// Returns whether the rules let this user make the edit to the sample.
+fn is_allowed(user_id: Str, make_edit: fn(edit State)) -> Bool {
+  before = sample_state()
+  var after = copy before, tx = saved_state.fake_tx(user_id, then, role_of(user_id).rank())
   make_edit(edit after)
   saved_state.run_rules(before, after, edit tx)
-  tx.broken_rule is none  // It's an Error, whose text() is the rule's message, or else its name.
+  tx.broken_rule is none
 }
 
 test "only a teacher can set someone else's name" {
-  expect is_allowed("ann", current => current.names.put("ann", "Ann"))
-  expect not is_allowed("bo", current => current.names.put("ann", "Ann"))
-  expect is_allowed("bo", Role.teacher.rank(), current => current.names.put("ann", "Ann"))
+  expect is_allowed(each("ann", "tess"), db => db.names.put("ann", "Ann"))
+  expect not is_allowed("bo", db => db.names.put("ann", "Ann"))
 }
 
-test "only a teacher can change a family" {
-  family = Family { name: "Handshakes", topic: "Counting" }
-  expect is_allowed("tess", Role.teacher.rank(), current => current.families.put("hands", family))
-  expect not is_allowed("ann", current => current.families.put("hands", family))
+test "only a teacher can change what teachers write" {
+  (user, may) = each(("tess", true), ("admin", true), ("ann", false), ("walt", false))
+  expect is_allowed(user, db => db.families.remove("games")) == may
+  expect is_allowed(user, db => put_problem(edit db, "league", "games")) == may
+  expect is_allowed(user, db => db.solutions.put("party", solution("0"))) == may
+}
+
+test "only a student answers, gives up or opens a solution, and only for themselves" {
+  misses = Misses { count: 1, latest: ["9"], last_at: then }
+  expect is_allowed("cy", db => db.misses.put(("party", "cy"), misses))
+  expect is_allowed("cy", db => finish(edit db, "cy", :gave_up))
+  expect is_allowed("bo", db => open(edit db, "bo"))
+
+  other = each("ann", "tess")
+  expect not is_allowed(other, db => db.misses.put(("party", "cy"), misses))
+  expect not is_allowed(other, db => finish(edit db, "cy", :gave_up))
+  expect not is_allowed(other, db => open(edit db, "bo"))
+  for user in ["tess", "walt"] {
+    expect not is_allowed(user, db => finish(edit db, user, :gave_up))
+  }
+}
+
+test "only the right answer earns a problem's points" {
+  expect is_allowed("cy", db => finish(edit db, "cy", :solved("45", 5)))
+  expect not is_allowed("cy", db => finish(edit db, "cy", :solved("44", 5)))
+  expect not is_allowed("cy", db => finish(edit db, "cy", :solved("45", 6)))
+}
+
+test "solving or giving up is for good" {
+  expect not is_allowed("ann", db => finish(edit db, "ann", :solved("45", 5)))
+  expect not is_allowed(each("ann", "admin"), db => db.outcomes.remove(("party", "ann")))
+  expect not is_allowed("bo", db => finish(edit db, "bo", :gave_up))
+}
+
+test "exposure is never taken back" {
+  user = each("ann", "admin")
+  expect not is_allowed(user, db => db.exposures.remove(("hands", "ann")))
+  expect not is_allowed(user, db => db.openings.remove(("party", "ann")))
+}
+
+test "a solution is only opened after solving or giving up" {
+  expect not is_allowed("cy", db => open(edit db, "cy"))
+}
+
+test "whoever has opened a solution is exposed to its family, wherever it's moved" {
+  expect not is_allowed("bo", db => db.openings.put(("party", "bo"), then))
+  expect not is_allowed("tess", db => put_problem(edit db, "party", "games"))
+  expect is_allowed("tess", db => {
+    put_problem(edit db, "party", "games")
+    expose(edit db, "ann", "games")
+  })
+}
+
+test "nobody is exposed without having opened a solution" {
+  expect not is_allowed(each("bo", "tess"), db => expose(edit db, "bo", "hands"))
+}
+
+test "a problem has a family and a solution, and stays once anyone has finished it" {
+  expect is_allowed("tess", db => remove_problem(edit db, "league"))
+  expect not is_allowed("tess", db => remove_problem(edit db, "party"))
+  expect not is_allowed("tess", db => put_problem(edit db, "league", "nowhere"))
+  expect not is_allowed("tess", db => db.solutions.remove("league"))
+  expect not is_allowed("tess", db => db.families.remove("hands"))
 }

@@ -1,0 +1,64 @@
+// What each rule in state.stet means. They compare the State before a change with the State after
+// it, and read only the rows that differ.
+import ./access
+import ./roles { Role }
+import ./state { State }
+
+pub fn leaves_teaching_alone(before: State, after: State) -> Bool {
+  after.families.all_changes(before.families, (_, _, _) => false)
+    and after.problems.all_changes(before.problems, (_, _, _) => false)
+    and after.solutions.all_changes(before.solutions, (_, _, _) => false)
+}
+
+pub fn is_own_work(before: State, after: State, user_id: Str, rank: Int) -> Bool {
+  is_student = rank == Role.student.rank()
+  after.misses.all_changes(before.misses, (key, _, _) => is_student and key.1 == user_id)
+    and after.outcomes.all_changes(before.outcomes, (key, _, _) => is_student and key.1 == user_id)
+    and after.openings.all_changes(before.openings, (key, _, _) => is_student and key.1 == user_id)
+}
+
+pub fn points_are_earned(before: State, after: State) -> Bool {
+  after.outcomes.all_changes(before.outcomes, (key, _, outcome) => {
+    some(:solved(answer, points)) = outcome?.verdict else return true
+    before.problems.get(key.0)?.points == points and access.is_right_answer(before, key.0, answer)
+  })
+}
+
+pub fn openings_are_earned(before: State, after: State) -> Bool {
+  after.openings.all_changes(before.openings, (key, _, _) => after.outcomes.has(key))
+}
+
+// This can be broken by opening a solution, or by moving its problem to another family.
+pub fn openers_are_exposed(before: State, after: State) -> Bool {
+  when_opened = after.openings.all_changes(before.openings, (key, _, _) => is_exposed(after, key))
+  when_moved = after.problems.all_changes(before.problems, (id, old_problem, new_problem) => {
+    old_problem?.family_id == new_problem?.family_id
+      or after.openings.all().under(id).keys().all(key => is_exposed(after, key))
+  })
+
+  when_opened and when_moved
+}
+
+fn is_exposed(db: State, opening: (Text, Text)) -> Bool {
+  (problem_id, student_id) = opening
+  db.problems.get(problem_id) is some(problem) and db.exposures.has((problem.family_id, student_id))
+}
+
+pub fn exposures_have_openings(before: State, after: State) -> Bool {
+  after.exposures.all_changes(before.exposures, (key, _, new_exposure) => {
+    exposure = new_exposure else return true
+    after.openings.has((exposure.problem_id, key.1))
+  })
+}
+
+pub fn problems_are_whole(before: State, after: State) -> Bool {
+  State { families, problems, solutions, outcomes, .. } = after
+  problems.all_changes(before.problems, (id, _, new_problem) => match new_problem {
+    some(problem) => families.has(problem.family_id) and solutions.has(id)
+    none => outcomes.count_under(id) == 0
+  })
+    and solutions.all_changes(before.solutions, (id, _, _) => solutions.has(id) == problems.has(id))
+    and families.all_changes(before.families, (id, _, _) => {
+      families.has(id) or problems.count_by(it => it.family, id) == 0
+    })
+}

@@ -1,0 +1,71 @@
+// The rows that the server saves. A form shows the message that follows each `where`.
+import server/store
+
+pub type UserName = Text
+  where not it.is_blank() and it.char_count() <= 100, "Enter a name of up to 100 characters."
+
+pub type Title = Text
+  where not it.is_blank() and it.char_count() <= 80, "Enter from 1 to 80 characters."
+
+pub type Topic = Text
+  where not it.is_blank() and it.char_count() <= 30, "Enter a topic of up to 30 characters."
+
+pub type Passage = Text
+  where not it.is_blank() and it.char_count() <= 10_000, "Write from 1 to 10,000 characters."
+
+pub type Answer = Text
+  where not it.is_blank() and it.char_count() <= 100, "Enter an answer of up to 100 characters."
+
+pub type AnswerLines = Text where it.char_count() <= 1_000, "Keep these to 1,000 characters."
+pub type Points = Int where 1 <= it <= 100, "Choose from 1 to 100 points."
+
+// ## What teachers write
+
+// Problems that are so alike that one solution gives the others away.
+pub data Family { name: Title, topic: Topic }
+
+pub data Problem {
+  family_id: Text,
+  title: Title,
+  statement: Passage,
+  points: Points,
+  is_posted: Bool,
+}
+
+pub data ProblemIndexes { family: store.Index<Text> }
+
+pub ProblemIndexes is store.Indexes<Text, Problem> {
+  fn add_keys(edit self, _id: Text, problem: Problem) { @family.add(problem.family_id) }
+}
+
+// The part of a problem that a student has to earn.
+pub data Solution { answer: Answer, also_accepted: AnswerLines, working: Passage }
+
+// ## What students do
+
+// A student's wrong answers to one problem. Only the latest few are kept, the oldest first.
+pub data Misses { count: Size, latest: List<Text>, last_at: Moment }
+
+// The points are those that the problem had when it was solved.
+pub type Verdict = solved(answer: Answer, points: Points) | gave_up
+
+// How a student finished with a problem.
+pub data Outcome { verdict: Verdict, at: Moment }
+
+pub fn Outcome.points(self) -> Int {
+  claim (result == 0) == (@verdict is :gave_up)
+
+  match @verdict {
+    :solved(_, points) => points
+    :gave_up => 0
+  }
+}
+
+pub data OutcomeIndexes { student: store.Index<Text> }
+
+pub OutcomeIndexes is store.Indexes<(Text, Text), Outcome> {
+  fn add_keys(edit self, key: (Text, Text), _outcome: Outcome) { @student.add(key.1) }
+}
+
+// Says that a student has seen a family, by opening this problem's solution.
+pub data Exposure { problem_id: Text }
