@@ -1,0 +1,86 @@
+// Shows what a teacher has written. A blank line starts a paragraph, and math goes between dollars.
+import ./tex { Node }
+
+type Span = plain(Text) | inline(Text) | display(Text)
+
+pub view Prose(text: Str) {
+  <div class="prose">
+    for i, paragraph in paragraphs(text) key i {
+      <p>
+        for j, span in spans(paragraph) key j {
+          match span {
+            :plain(words) => "{words}"
+            :inline(source) => <math><Formula node={tex.parse(source)}/></math>
+            :display(source) => <math display="block"><Formula node={tex.parse(source)}/></math>
+          }
+        }
+      </p>
+    }
+  </div>
+}
+
+view Formula(node: Node) {
+  match node {
+    :letter(letter) => <mi>{letter}</mi>
+    :number(digits) => <mn>{digits}</mn>
+    :operator(sign) => <mo stretchy="false">{sign}</mo>
+    :function(name) => <mi class="function">{name}</mi>
+    :words(words) => <mtext>{words}</mtext>
+    :unknown(source) => <mtext class="danger">{source}</mtext>
+    :row(nodes) => <mrow>
+      for i, item in nodes key i { <Formula node={item}/> }
+    </mrow>
+    :fraction(top, bottom) => <mfrac><Formula node={top}/><Formula node={bottom}/></mfrac>
+    :square_root(radicand) => <msqrt><Formula node={radicand}/></msqrt>
+    :root(radicand, index) => <mroot><Formula node={radicand}/><Formula node={index}/></mroot>
+    :power(base, exponent) => <msup><Formula node={base}/><Formula node={exponent}/></msup>
+    :subscript(base, index) => <msub><Formula node={base}/><Formula node={index}/></msub>
+    :both_scripts(base, index, exponent) => {
+      <msubsup><Formula node={base}/><Formula node={index}/><Formula node={exponent}/></msubsup>
+    }
+    :binomial(top, bottom) => {
+      <mrow>
+        <mo>"("</mo>
+        <mfrac linethickness="0"><Formula node={top}/><Formula node={bottom}/></mfrac>
+        <mo>")"</mo>
+      </mrow>
+    }
+  }
+}
+
+fn paragraphs(text: Str) -> List<Text> {
+  text.split_text("\n\n").list().filter(it => not it.is_blank()).map(it => Text(it.trim()))
+}
+
+fn spans(paragraph: Str) -> List<Span> {
+  var found = List<Span>(), words = "", rest = paragraph
+  while rest.cut('$') is (before, some(after)) {
+    if before.strip_suffix("\\") is some(unescaped) {
+      words.add("{unescaped}$")
+      rest = after
+    } else if formula_at(after) is some((formula, following)) {
+      found.push(:plain("{words}{before}"))
+      found.push(formula)
+      (words, rest) = ("", following)
+    } else {
+      words.add("{before}$")
+      rest = after
+    }
+  }
+
+  found.push(:plain("{words}{rest}"))
+  found
+}
+
+// Takes what follows a dollar sign, and returns the formula that it opens and what follows that. A
+// closing dollar has no space before it and no digit after it, so "$5 and $10" are prices.
+fn formula_at(text: Str) -> (Span, Str)? {
+  if text.strip_prefix("$") is some(inside) {
+    (source, some(following)) = inside.cut_text("$$") else return none
+    return (:display(source), following.strip_prefix("\n") else following)
+  }
+
+  (source, some(following)) = text.cut('$') else return none
+  is_price = source.ends_with(" ") or following.bytes.first()?.is_digit() == true
+  if is_price { none } else { (:inline(source), following) }
+}

@@ -1,0 +1,7 @@
+expect paragraphs("One\nline\n\n\n\nTwo\n") == ["One\nline", "Two"]
+expect spans("Find $x^2$.") == [:plain("Find "), :inline("x^2"), :plain(".")]
+expect spans("So $$x = 1$$\nholds") == [:plain("So "), :display("x = 1"), :plain("holds")]
+expect spans("It's $5 or $10.") == [:plain("It's $5 or $10.")]
+expect spans("Pay $5 for $n$") == [:plain("Pay $5 for "), :inline("n"), :plain("")]
+expect spans(`\$x\$`) == [:plain("$x$")]
+expect spans("$$x") == [:plain("$$x")]

@@ -1,0 +1,19 @@
+fn one(source: Str) -> Node {
+  :row([node]) = parse(source) else panic("that isn't one node")
+  node
+}
+
+expect parse("12.5 - x") == :row([:number("12.5"), :operator("−"), :letter("x")])
+expect one(`\frac12`) == :fraction(:number("1"), :number("2"))
+expect one(`7^{20}`) == :power(:number("7"), :row([:number("20")]))
+expect one(`\sqrt[3]x`) == :root(:letter("x"), :row([:number("3")]))
+expect one("a_1^2") == :both_scripts(:letter("a"), :number("1"), :number("2"))
+expect one("a^2_1") == one("a_1^2")
+expect one(`\le`) == :operator("≤") and one(`\pi`) == :letter("π")
+expect one(`\mystery`) == :unknown(`\mystery`)
+expect parse("\{".repeat(5_000)) is :unknown(_)
+
+test "a half-typed formula is still read" (length: u8) {
+  source = `\frac{\sqrt[3]{x_1^2}}{\text{a b}} \pmod{7} \, \}`
+  expect parse(source.first_bytes(length)) is :row(_)
+}
