@@ -1,11 +1,67 @@
 // The families that teachers group problems into.
-import server/backend { Staff }
+import calls { Edit }
+import unicode
+import extra/text_order
+import server/backend { Staff, Tx }
 import ./access
+import ./rows { Family, Problem, Title, Topic }
 import ./state { State }
 
-pub data ListedFamily { key id: Text, name: Text, topic: Text }
+pub data Details { name: Title, topic: Topic }
+pub data Member { key id: Text, title: Text, points: Int, is_posted: Bool }
+pub data ListedFamily { key id: Text, details: Details, problems: List<Member> }
 
-export query list(teacher: Staff, db: State) -> List<ListedFamily> {
-  access.families(db, teacher)
-    .map(((id, family)) => ListedFamily { id, name: family.name, topic: family.topic })
+fn Details.new(family: Family) -> Details { Details { name: family.name, topic: family.topic } }
+
+pub fn describe(db: State, id: Str, family: Family) -> ListedFamily {
+  problems = db.problems.all_with_key(it => it.family, id).map(row => {
+    Problem { title, points, is_posted, .. } = row.value()
+    Member { id: row.key(), title, points, is_posted }
+  })
+
+  ListedFamily { id, details: Details(family), problems }
+}
+
+pub fn all_by_name(db: State, _teacher: Staff) -> List<ListedFamily> {
+  var listed = db.families.all().map(row => describe(db, row.key(), row.value()))
+  text_order.sort_by(edit listed, family => family.details.name)
+  listed
+}
+
+export query list(teacher: Staff, db: State) -> List<ListedFamily> { all_by_name(db, teacher) }
+
+export query one(teacher: Staff, db: State, id: Text) -> ListedFamily {
+  describe(db, id, access.family(db, teacher, id))
+}
+
+export mutation add(_: Staff, edit db: State, edit tx: Tx, details: Details) -> Text {
+  id = tx.new_id()
+  save(edit db, id, details)
+  id
+}
+
+export mutation update(teacher: Staff, edit db: State, id: Text, change: Edit<Details>) -> Details {
+  details = change.over(Details(access.family(db, teacher, id)))
+  save(edit db, id, details)
+  details
+}
+
+// Teachers pick a family by its name, so two with one name would be mixed up.
+fn save(edit db: State, id: Str, details: Details) {
+  wanted = unicode.name_key(details.name)
+  for row in db.families.all() {
+    if row.key() != id and unicode.name_key(row.value().name) == wanted {
+      fail calls.invalid("Another family has that name.", field: "name")
+    }
+  }
+
+  db.families.put(id, Family { name: details.name, topic: details.topic })
+}
+
+export mutation delete(_: Staff, edit db: State, id: Text) {
+  if db.problems.count_by(it => it.family, id) > 0 {
+    fail calls.invalid("This family has problems in it. Move or delete those first.")
+  }
+
+  db.families.remove(id)
 }

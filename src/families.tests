@@ -1,11 +1,35 @@
 import test_tabs
 import server/scenarios
 import ./account { joined, signed_in }
+import ./helpers { add_family, add_problem, teacher }
 import ./main { play }
 
 test "a new site has no families, and only teachers may look" with scenarios, test_tabs {
   play(() => {
     expect signed_in("admin").open_tab("/").is_visible("There are no families yet.")
     expect joined("ann").send(Server.families.list()) fails e and e.kind is :forbidden
+  })
+}
+
+test "two families can't have the same name, however it's capitalized" with scenarios {
+  play(() => {
+    tess = teacher()
+    (_, games) = (add_family(tess, "Handshakes"), add_family(tess, "Games"))
+    expect add_family(tess, "handshakes ") fails e and e.message == "Another family has that name."
+    saved = tess.send(Server.families.one(games)).details
+    renamed = Edit.of(saved, Details { ..saved, name: "HANDSHAKES" })
+    expect tess.send(Server.families.update(games, renamed)) fails e and e.kind is :invalid
+    _ = tess.send(Server.families.update(games, Edit.of(saved, Details { ..saved, name: "GAMES" })))
+  })
+}
+
+test "only an empty family can be deleted" with scenarios {
+  play(() => {
+    tess = teacher()
+    (hands, games) = (add_family(tess, "Handshakes"), add_family(tess, "Games"))
+    _ = add_problem(tess, hands, "Party")
+    expect tess.send(Server.families.delete(hands)) fails e and e.message.contains("has problems")
+    tess.send(Server.families.delete(games))
+    expect tess.send(Server.families.list()).map(family => family.id) == [hands]
   })
 }

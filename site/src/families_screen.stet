@@ -8,6 +8,6 @@ view FamiliesScreen() at "/families" in Shell {
   <h1>"Families"</h1>
   if @listed.is_empty() { <p class="empty">"There are no families yet."</p> }
   <ul class="list">
-    for family in @listed { <li>{family.name}</li> }
+    for family in @listed { <li>{family.details.name}</li> }
   </ul>
 }

@@ -1,0 +1,116 @@
+// Problems, as teachers write and see them. Students use practice.stet.
+import calls { Edit, Seen }
+import fields
+import server/backend { Staff, Tx }
+import ./access
+import ./rows { Answer, AnswerLines, Passage, Points, Problem, Solution, Title }
+import ./state { State }
+
+// What a teacher can edit.
+pub data Content {
+  title: Title,
+  statement: Passage,
+  points: Points = 5,
+  answer: Answer,
+  also_accepted: AnswerLines,
+  working: Passage,
+  is_posted: Bool,
+}
+
+pub data FullProblem { id: Text, family_id: Text, family: Text, content: Content }
+
+pub data ListedProblem {
+  id: Text,
+  title: Text,
+  family: Text,
+  topic: Text,
+  points: Int,
+  is_posted: Bool,
+  solved: Int,
+  gave_up: Int,
+  opened: Int,
+}
+
+pub ListedProblem is fields.Fields
+
+pub fn full_problem(db: State, teacher: Staff, id: Str) -> FullProblem {
+  Problem { family_id, title, statement, points, is_posted } = access.problem(db, teacher, id)
+  Solution { answer, also_accepted, working } = access.solution(db, teacher, id)
+  content = Content { title, statement, points, answer, also_accepted, working, is_posted }
+  FullProblem { id, family_id, family: access.family(db, teacher, family_id).name, content }
+}
+
+export query one(teacher: Staff, db: State, id: Text) -> FullProblem {
+  full_problem(db, teacher, id)
+}
+
+export query list(teacher: Staff, db: State) -> List<ListedProblem> {
+  db.problems.all().to_list().map(((id, problem)) => {
+    family = access.family(db, teacher, problem.family_id)
+    outcomes = db.outcomes.all().under(id).values()
+    ListedProblem {
+      id,
+      title: problem.title,
+      family: family.name,
+      topic: family.topic,
+      points: problem.points,
+      is_posted: problem.is_posted,
+      solved: outcomes.count(outcome => outcome.verdict is :solved(_, _)),
+      gave_up: outcomes.count(outcome => outcome.verdict is :gave_up),
+      opened: db.openings.count_under(id),
+    }
+  })
+}
+
+export mutation add(
+  teacher: Staff,
+  edit db: State,
+  edit tx: Tx,
+  family_id: Text,
+  content: Content,
+) -> Text {
+  _ = access.family(db, teacher, family_id)
+  id = tx.new_id()
+  insert(edit db, id, family_id, content)
+  id
+}
+
+pub fn insert(edit db: State, id: Str, family_id: Str, content: Content) {
+  db.problems.insert(id, content.problem(family_id))
+  db.solutions.insert(id, access.for_teachers(content.solution()))
+}
+
+export mutation update(teacher: Staff, edit db: State, id: Text, change: Edit<Content>) -> Content {
+  saved = full_problem(db, teacher, id)
+  content = change.over(saved.content)
+  db.problems.put(id, content.problem(saved.family_id))
+  db.solutions.put(id, access.for_teachers(content.solution()))
+  content
+}
+
+export mutation delete(teacher: Staff, edit db: State, seen: Seen<FullProblem>) {
+  id = seen.value.id
+  seen.check_unchanged(full_problem(db, teacher, id))
+  if db.outcomes.count_under(id) > 0 or db.misses.count_under(id) > 0 {
+    fail calls.invalid(
+      "Students have worked on this problem, so it has to stay. You can hide it instead."
+    )
+  }
+
+  db.problems.remove(id)
+  db.solutions.remove(id)
+}
+
+fn Content.problem(self, family_id: Str) -> Problem {
+  Problem {
+    family_id,
+    title: @title,
+    statement: @statement,
+    points: @points,
+    is_posted: @is_posted,
+  }
+}
+
+fn Content.solution(self) -> Solution {
+  Solution { answer: @answer, also_accepted: @also_accepted, working: @working }
+}
