@@ -18,6 +18,23 @@
   .with-aside { grid-template-columns: minmax(0, 1fr) 20rem }
 }
 
+.back { display: inline-flex; align-items: center; gap: .35rem; color: var(--muted-foreground); text-decoration: none }
+.back:hover { color: var(--foreground) }
+.search { max-width: 18rem }
+
+/* Families, as cards that list their problems */
+.cards { display: grid; gap: 1rem; grid-template-columns: repeat(auto-fill, minmax(min(21rem, 100%), 1fr)) }
+.family { --gap: .5rem; align-content: start }
+.family > header { display: flex; align-items: baseline; justify-content: space-between; gap: .75rem }
+h2 a, h3 a, .problem-links a { color: inherit; text-decoration: none }
+h2 a:hover, h3 a:hover { text-decoration: underline }
+.problem-links { margin: 0 -.5rem; padding: 0; list-style: none }
+.problem-links li { position: relative; display: flex; align-items: center; gap: .6rem; margin: 0; padding: .5rem; border-radius: var(--radius) }
+.problem-links li:hover { background: var(--muted) }
+.problem-links a { flex: 1; min-width: 0 }
+.problem-links a::after { content: ""; position: absolute; inset: 0 }
+.problem-links small { white-space: nowrap }
+
 /* Signing in */
 .lobby { padding-block-start: 8vh }
 .lobby > .brand { display: flex; align-items: center; justify-content: center; gap: .5rem; font-size: 2rem; text-decoration: none }

@@ -1,4 +1,4 @@
-import test_tabs
+import test_tabs { css }
 import server/scenarios
 import ./account { joined, signed_in }
 import ./helpers { add_family, add_problem, teacher }
@@ -31,5 +31,35 @@ test "only an empty family can be deleted" with scenarios {
     expect tess.send(Server.families.delete(hands)) fails e and e.message.contains("has problems")
     tess.send(Server.families.delete(games))
     expect tess.send(Server.families.list()).map(family => family.id) == [hands]
+  })
+}
+
+test "a teacher adds a family, renames it and deletes it" with scenarios, test_tabs {
+  play(() => {
+    tab = teacher().open_tab("/")
+    tab.click("New family")
+    tab.type("Name", "Handshakes")
+    tab.type("Topic", "Counting")
+    tab.click("Add family")
+    tab.click("Rename")
+    tab.type("Name", "Pairs")
+    tab.click("Save")
+    expect tab.texts(css("hgroup > *")) == ["Pairs", "Counting"]
+    tab.click("Delete")
+    expect tab.is_visible("There are no families yet.")
+  })
+}
+
+test "families are listed by name with their problems, and can be searched"
+    with scenarios, test_tabs {
+  play(() => {
+    tess = teacher()
+    (hands, games) = (add_family(tess, "Handshakes"), add_family(tess, "Games", "Logic"))
+    _ = (add_problem(tess, hands, "Party", 3), add_problem(tess, games, "Nim", 1, is_posted: false))
+    tab = tess.open_tab("/families")
+    expect tab.texts(css(".family h2, .family li > *"))
+      == ["Games", "Nim", "Hidden", "1 point", "Handshakes", "Party", "3 points"]
+    tab.type("Search", "party")
+    expect tab.texts(css(".family h2")) == ["Handshakes"]
   })
 }

@@ -1,13 +1,71 @@
-// The teachers' list of families.
-import ../../src/families
+// The teachers' view of every family, with its problems.
+import icons { Icon }
+import router
+import text_search
+import ../../src/families { ListedFamily, Member }
+import ./family_forms { NewFamilyDialog }
+import ./parts { TopicBadge, points_text }
 import ./shell { Shell }
 
-view FamiliesScreen() at "/families" in Shell {
+view FamiliesScreen(edit search: Text = "") at "/families" in Shell {
   live listed = await Server.families.list()
+  live shown = @listed.filter(family => matches(family, @search))
+  var is_adding = false
 
-  <h1>"Families"</h1>
-  if @listed.is_empty() { <p class="empty">"There are no families yet."</p> }
-  <ul class="list">
-    for family in @listed { <li>{family.details.name}</li> }
+  <title>"Families"</title>
+  <header>
+    <hgroup>
+      <h1>"Families"</h1>
+      <p>"A family's problems are so alike that one solution gives the others away."</p>
+    </hgroup>
+    <button class="primary" on.click={@is_adding = true}>
+      <Icon name={icons.plus}/>"New family"
+    </button>
+  </header>
+  if @listed.is_empty() {
+    <p class="empty">"There are no families yet."</p>
+  } else {
+    <input
+      class="search"
+      type="search"
+      aria-label="Search"
+      placeholder="Search"
+      value={edit @search}
+    />
+    if @shown.is_empty() { <p class="empty">"No family matches that."</p> }
+    <div class="cards">
+      for family in @shown { <FamilyCard family={family}/> }
+    </div>
+  }
+  if @is_adding {
+    <NewFamilyDialog on.add={router.push("/families/{value}")} on.close={@is_adding = false}/>
+  }
+}
+
+fn matches(family: ListedFamily, search: Str) -> Bool {
+  text_search.contains("{family.details.name} {family.details.topic}", search)
+    or family.problems.any(problem => text_search.contains(problem.title, search))
+}
+
+view FamilyCard(family: ListedFamily) {
+  <article class="card stack family">
+    <header>
+      <h2><a href="/families/{family.id}">{family.details.name}</a></h2>
+      <TopicBadge topic={family.details.topic}/>
+    </header>
+    <Members problems={family.problems}/>
+  </article>
+}
+
+pub view Members(problems: [Member]) {
+  if problems.is_empty() { <p class="muted">"It has no problems yet."</p> }
+  <ul class="problem-links">
+    for problem in problems {
+      <li>
+        <a href="/problems/{problem.id}">{problem.title}</a>
+        if not problem.is_posted { <span class="badge">"Hidden"</span> }
+        <small class="muted">{points_text(problem.points)}</small>
+      </li>
+    }
   </ul>
 }

@@ -1,0 +1,72 @@
+// The dialogs that add a family and rename one.
+import editing { Draft }
+import widgets/dialog { Dialog }
+import ../../src/families { Details, ListedFamily }
+import ./layout { Field }
+
+pub view NewFamilyDialog(on.add: Text, on.close) {
+  var draft = Draft<Details>.blank()
+
+  <Dialog aria-label="New family" on.close={on.close()}>
+    <form
+      edits={edit @draft}
+      key={1}
+      on.submit={
+        id = await Server.families.add(form)
+        await on.add(id)
+      }
+    >
+      <h2>"New family"</h2>
+      <FamilyFields details={edit @draft}/>
+      <footer>
+        <button type="button" on.click={on.close()}>"Cancel"</button>
+        <button class="primary">"Add family"</button>
+      </footer>
+    </form>
+  </Dialog>
+}
+
+pub view RenameDialog(family: ListedFamily, on.close) {
+  var draft = Draft.of(family.details)
+
+  <Dialog aria-label="Rename this family" on.close={on.close()}>
+    <form
+      edits={edit @draft}
+      key={family.id}
+      on.submit={
+        await Server.families.update(family.id, form)
+        await on.close()
+      }
+    >
+      <h2>"Rename this family"</h2>
+      <FamilyFields details={edit @draft}/>
+      <footer>
+        <button type="button" on.click={on.close()}>"Cancel"</button>
+        <button class="primary">"Save"</button>
+      </footer>
+    </form>
+  </Dialog>
+}
+
+view FamilyFields(edit details: Draft<Details>) {
+  live listed = Server.families.list()
+  live topics = Set.of((@listed else []).map(family => family.details.topic).sorted())
+
+  <div>
+    <label>
+      "Name"
+      <input aria-label="Name" value={edit @details.name} required autofocus autocomplete="off"/>
+      <small>"Students see this, so don't give the method away."</small>
+    </label>
+  </div>
+  <Field
+    label="Topic"
+    value={edit @details.topic}
+    list="topics"
+    placeholder="Such as Geometry"
+    required
+  />
+  <datalist id="topics">
+    for topic in @topics { <option value={topic}></option> }
+  </datalist>
+}

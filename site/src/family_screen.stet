@@ -1,0 +1,44 @@
+// One family, as a teacher sees it.
+import icons { Icon }
+import router
+import ../../src/families
+import ./families_screen { Members }
+import ./family_forms { RenameDialog }
+import ./parts { BackLink, TopicBadge }
+import ./shell { Shell }
+
+view FamilyScreen(id: Text) at "/families/{id}" in Shell {
+  live family = await Server.families.one(id)
+  var is_renaming = false
+
+  <title>{@family.details.name}</title>
+  <BackLink href="/families">"All families"</BackLink>
+  <header>
+    <hgroup>
+      <h1>{@family.details.name}</h1>
+      <p><TopicBadge topic={@family.details.topic}/></p>
+    </hgroup>
+    <button class="ghost" on.click={@is_renaming = true}>"Rename"</button>
+    if @family.problems.is_empty() {
+      <button
+        class="ghost"
+        on.click={
+          await Server.families.delete(id)
+          router.replace("/families")
+        }
+      >
+        "Delete"
+      </button>
+    }
+    <a class="button primary" href="/families/{id}/new-problem">
+      <Icon name={icons.plus}/>"Add a problem"
+    </a>
+  </header>
+  <div class="card stack">
+    <h2>"Problems"</h2>
+    <Members problems={@family.problems}/>
+  </div>
+  if @is_renaming {
+    <RenameDialog family={@family} on.close={@is_renaming = false}/>
+  }
+}
