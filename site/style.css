@@ -35,6 +35,14 @@ h2 a:hover, h3 a:hover { text-decoration: underline }
 .problem-links a::after { content: ""; position: absolute; inset: 0 }
 .problem-links small { white-space: nowrap }
 
+/* Problems and solutions */
+.statement, .solution { align-content: start }
+.solution { background: color-mix(in oklab, var(--primary) 5%, var(--card)) }
+.answer strong { font-family: var(--font-serif); font-size: 1.15rem; overflow-wrap: anywhere }
+.editor { --column-width: 22rem; align-items: start }
+.editor textarea[required] { min-height: 8rem }
+.pair { display: grid; gap: 1rem; grid-template-columns: minmax(0, 1fr) 7rem }
+
 /* Signing in */
 .lobby { padding-block-start: 8vh }
 .lobby > .brand { display: flex; align-items: center; justify-content: center; gap: .5rem; font-size: 2rem; text-decoration: none }

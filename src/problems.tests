@@ -1,3 +1,4 @@
+import test_tabs { css }
 import server/scenarios
 import ./helpers { add_family, add_problem, content, edit_problem, teacher }
 import ./main { play }
@@ -28,5 +29,36 @@ test "a problem can't be added to a family that has just gone" with scenarios {
     hands = add_family(tess, "Handshakes")
     tess.send(Server.families.delete(hands))
     expect add_problem(tess, hands, "Party") fails e and e.message.contains("has been deleted")
+  })
+}
+
+test "a teacher writes a problem with a preview, hides it, and deletes it"
+    with scenarios, test_tabs {
+  play(() => {
+    tess = teacher()
+    tab = tess.open_tab("/families/{add_family(tess, "Powers")}")
+    tab.click("Add a problem")
+    tab.type("Title", "Cube")
+    tab.type("Problem", "Find $2^3$.")
+    tab.type("Answer", "8")
+    tab.type("Worked solution", "Double twice.")
+    expect tab.texts(css(".statement msup > mn")) == ["2", "3"]
+
+    tab.type("Points", "500")
+    tab.click("Save")
+    expect tab.is_visible("Choose from 1 to 100 points.") and tab.value("Title") == "Cube"
+    tab.type("Points", "2")
+    tab.click("Save")
+    expect tab.texts(css("hgroup > *"))[..2] == ["Cube", "2 points · Posted for practice"]
+    expect tab.texts(css(".solution p")) == ["Double twice.", "Answer: 8"]
+
+    tab.click("Edit")
+    tab.click("Post it for practice")
+    tab.click("Save")
+    expect tab.is_visible("2 points · Hidden from students")
+
+    tab.click("Delete")
+    tab.click("Delete it")
+    expect tab.is_visible("It has no problems yet.")
   })
 }

@@ -8,6 +8,9 @@ import ./families_screen
 import ./family_screen
 import ./home_screen
 import ./people_screen
+import ./problem_editor
+import ./problem_screen
+import ./problems_screen
 import ./reset_screens
 import ./sign_in { SignInForm }
 

@@ -1,5 +1,6 @@
 // Small pieces that several screens draw.
 import icons { Icon }
+import ./prose { Prose }
 
 pub fn points_text(points: Int) -> Text { points.with_noun("point", "points") }
 
@@ -10,4 +11,12 @@ pub view TopicBadge(topic: Str) {
 
 pub view BackLink(children: view(), ...a) {
   <nav><a class="back" ...><Icon name={icons.arrow_left}/>children()</a></nav>
+}
+
+pub view WorkedSolution(answer: Str, working: Str) {
+  <div class="card stack solution">
+    <h2>"Solution"</h2>
+    <Prose text={working}/>
+    <p class="answer">"Answer: " <strong>{answer}</strong></p>
+  </div>
 }

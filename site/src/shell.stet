@@ -19,6 +19,7 @@ pub view Shell(children: view()) in Layout {
       <nav>
         if @me.role is :teacher | :admin {
           <Section path="families"><Icon name={icons.shapes}/>"Families"</Section>
+          <Section path="problems"><Icon name={icons.list}/>"Problems"</Section>
           <Section path="people"><Icon name={icons.user_cog}/>"People"</Section>
         }
       </nav>

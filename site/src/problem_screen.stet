@@ -1,0 +1,52 @@
+// One problem, as a teacher sees it.
+import calls
+import icons { Icon }
+import router
+import widgets/dialog
+import ../../src/problems { FullProblem }
+import ./parts { BackLink, WorkedSolution, points_text }
+import ./prose { Prose }
+import ./shell { Shell }
+
+view ProblemScreen(id: Text) at "/problems/{id}" in Shell {
+  live problem = await Server.problems.one(id)
+  live content = @problem.content
+
+  <title>{@content.title}</title>
+  <BackLink href="/families/{@problem.family_id}">{@problem.family}</BackLink>
+  <header>
+    <hgroup>
+      <h1>{@content.title}</h1>
+      <p>
+        "{points_text(@content.points)} · "
+        if @content.is_posted { "Posted for practice" } else { "Hidden from students" }
+      </p>
+    </hgroup>
+    <DeleteButton problem={@problem}/>
+    <a class="button primary" href="/problems/{id}/edit"><Icon name={icons.pencil}/>"Edit"</a>
+  </header>
+  <div class="columns">
+    <div class="card stack statement"><h2>"Problem"</h2><Prose text={@content.statement}/></div>
+    <WorkedSolution answer={@content.answer} working={@content.working}/>
+  </div>
+}
+
+view DeleteButton(problem: FullProblem) {
+  live decision = calls.deciding_on(problem)
+
+  <button
+    class="ghost"
+    on.click={
+      if await dialog.confirm(
+        "Delete “{problem.content.title}”?",
+        accept: "Delete it",
+        is_destructive: true,
+      ) {
+        await Server.problems.delete(@decision.seen)
+        router.replace("/families/{problem.family_id}")
+      }
+    }
+  >
+    "Delete"
+  </button>
+}
