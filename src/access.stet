@@ -37,6 +37,45 @@ pub fn solution(db: State, teacher: Staff, id: Str) -> Solution {
 
 // ## Students
 
+// Only this module can make one, so an export can't skip the check, or act as someone else.
+pub check Student { pub readonly id: Text }
+
+pub fn student(user: User) -> Student {
+  claim succeeds == (user.role == Role.student.rank())
+  claim if succeeds { result.id == user.id }
+
+  check_is_let_in(user)
+  if user.role != Role.student.rank() { fail calls.forbidden("Practice is only for students.") }
+  Student { id: user.id }
+}
+
+pub fn check_is_let_in(user: User) {
+  if user.role < Role.student.rank() { fail calls.forbidden("A teacher has to let you in first.") }
+}
+
+// A student can't tell a hidden problem from one that doesn't exist.
+pub fn posted_problem(db: State, _student: Student, id: Str) -> Problem {
+  if db.problems.get(id) is some(found) and found.is_posted { return found }
+  fail calls.not_found("That problem isn't posted for practice.")
+}
+
+pub fn posted_problems(db: State, _student: Student, family_id: Str) -> List<(Text, Problem)> {
+  db.problems.all_with_key(it => it.family, family_id).to_list().filter(entry => entry.1.is_posted)
+}
+
+// This is a student's only way to a solution, or to its answer.
+pub fn opened_solution(db: State, reader: Student, problem_id: Str) -> Solution? {
+  claim (result is not none)
+    == (db.outcomes.row((problem_id, reader.id)) is not none
+      and db.openings.row((problem_id, reader.id)) is not none
+      and db.solutions.row(problem_id) is not none)
+
+  key = (problem_id, reader.id)
+  if not (db.outcomes.has(key) and db.openings.has(key)) { return none }
+  stored = try db.solutions.get(problem_id)
+  stored.read(private_rows.read_as(stored.owner))
+}
+
 // This looks inside a solution for anyone, but says only yes or no.
 pub fn is_right_answer(db: State, problem_id: Str, typed: Str) -> Bool {
   stored = db.solutions.get(problem_id) else return false

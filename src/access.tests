@@ -1,24 +1,71 @@
+import calls
 import server/access_test { Customer }
 import server/scenarios { anonymous }
 import server/two_worlds
 import ./account { joined, signed_in }
+import ./helpers {
+  add_family, add_problem, answers, content, gives_up, gives_up_and_opens, look_at, new_student,
+  new_teacher,
+}
 import ./main { play }
 import ./people { invited }
+import ./practice
+import ./problems
 
-// This fails if a user can see or change what's another's, or use what's only for staff. It finds
-// each export by itself, so keep it when you replace the example. If the app is meant to share
-// something, list that here.
+// This fails if a student can see or change what's another's, or use what's only for teachers. It
+// finds each export by itself.
 test "each route keeps users apart" with scenarios {
   set_time_limit(5m)
   access_test.run(play, set_up_users, [
     :shared("/_calls/account/join"),
     :shared("/_calls/reset/*"),
+    :shared_input("/_calls/practice/*", "id"),  // Every student may work on any posted problem.
+    :shared_input("/_calls/practice/*", "seen"),
   ])
 }
 
-// The test above lets a `:shared` route send anything. This one plays a scene twice, changing only
-// a secret, and fails if any route then sends an outsider something different. Copy it for each
-// thing that your app hides, such as a private title or a bid.
+// Each of the next tests plays a scene twice, changing only a secret, and fails if any route then
+// sends an outsider something different.
+
+test "nobody can tell what's in a solution that they haven't earned" with scenarios {
+  set_time_limit(5m)
+  two_worlds.run(play, worlds => {
+    (tess, ann, mal) = (new_teacher(), new_student("ann"), joined("mal"))
+    hands = add_family(tess, "Handshakes")
+    gives_up_and_opens(ann, add_problem(tess, hands, "Party"))
+    other = problems.Content {
+      ..content("League"),
+      answer: "4711",
+      also_accepted: "",
+      working: "Guess.",
+    }
+
+    _ = worlds.secretly_either(
+      owner: tess,
+      outsiders: [ann, mal, anonymous()],
+      () => tess.post_call(Server.problems.add(hands, problems.Content {
+        ..other,
+        answer: "8128",
+        working: "Think.",
+      })),
+      () => tess.post_call(Server.problems.add(hands, other)),
+    )
+  })
+}
+
+test "a student can't tell that another has given up and opened a solution" with scenarios {
+  set_time_limit(5m)
+  two_worlds.run(play, worlds => {
+    (tess, ann, bo) = (new_teacher(), new_student("ann"), new_student("bo"))
+    party = add_problem(tess, add_family(tess, "Handshakes"), "Party")
+    _ = worlds.secretly(owner: ann, outsiders: [bo], () => {
+      _ = answers(ann, party, "90")
+      gives_up(ann, party)
+      ann.post_call(Server.practice.open_solution(party))
+    })
+  })
+}
+
 test "only teachers can tell what a student's email address is" with scenarios {
   set_time_limit(5m)
   two_worlds.run(play, worlds => {
@@ -38,18 +85,32 @@ const only_for_admins = """
   /_calls/people/set_disabled /_calls/people/let_in
   """
 
-// This is called for each of two users, on one server. If the test can't make an export work, it
-// prints a line to add here, and a release waits for that.
+const not_for_newcomers = """
+  /_calls/* except /_calls/account/* /_calls/reset/* /_calls/session /_calls/sign_out
+  """
+
+// This is called for each of two students, on one server.
 fn set_up_users(name: Str) -> Customer {
-  (user, signed_out, admin) = (joined(name), joined("old-{name}"), signed_in("admin"))
+  (user, newcomer, admin) = (new_student(name), joined("new-{name}"), signed_in("admin"))
+  signed_out = joined("old-{name}")
   expect signed_out.post("/_calls/sign_out", "").status() == 204
-  ((teacher, _), (leaver, leaver_id)) =
-    (invited("teacher-{name}", :teacher), invited("left-{name}", :teacher))
+  (tess, (leaver, leaver_id)) = (new_teacher("teacher-{name}"), invited("left-{name}", :teacher))
+
+  // Every student sees the problems, so only their own wrong answers have their name in.
+  family = add_family(tess, "Family {name.size}")
+  (party, league) = (add_problem(tess, family, "Party"), add_problem(tess, family, "League"))
+  _ = answers(user, league, "a guess by {name}")
+  gives_up_and_opens(user, party)
+
   Customer {
     people: [user],
-    staff: [copy admin, copy teacher],  // They may see every user's data.
+    staff: [copy admin, copy tess],  // They may see every student's work.
     staff_only: ["/_calls/people/*", "/_calls/families/*", "/_calls/problems/*"],
-    refused: [(signed_out, "/_calls/account/me"), (teacher, only_for_admins)],
+    refused: [
+      (signed_out, "/_calls/account/me"),
+      (newcomer, not_for_newcomers),
+      (tess, only_for_admins),
+    ],
     leavers: [(leaver, admin.new_call(Server.people.set_disabled(leaver_id, true)))],
   }
 }

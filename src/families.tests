@@ -1,7 +1,7 @@
 import test_tabs { css }
 import server/scenarios
 import ./account { joined, signed_in }
-import ./helpers { add_family, add_problem, teacher }
+import ./helpers { add_family, add_problem, new_teacher }
 import ./main { play }
 
 test "a new site has no families, and only teachers may look" with scenarios, test_tabs {
@@ -13,7 +13,7 @@ test "a new site has no families, and only teachers may look" with scenarios, te
 
 test "two families can't have the same name, however it's capitalized" with scenarios {
   play(() => {
-    tess = teacher()
+    tess = new_teacher()
     (_, games) = (add_family(tess, "Handshakes"), add_family(tess, "Games"))
     expect add_family(tess, "handshakes ") fails e and e.message == "Another family has that name."
     saved = tess.send(Server.families.one(games)).details
@@ -25,7 +25,7 @@ test "two families can't have the same name, however it's capitalized" with scen
 
 test "only an empty family can be deleted" with scenarios {
   play(() => {
-    tess = teacher()
+    tess = new_teacher()
     (hands, games) = (add_family(tess, "Handshakes"), add_family(tess, "Games"))
     _ = add_problem(tess, hands, "Party")
     expect tess.send(Server.families.delete(hands)) fails e and e.message.contains("has problems")
@@ -36,7 +36,7 @@ test "only an empty family can be deleted" with scenarios {
 
 test "a teacher adds a family, renames it and deletes it" with scenarios, test_tabs {
   play(() => {
-    tab = teacher().open_tab("/")
+    tab = new_teacher().open_tab("/")
     tab.click("New family")
     tab.type("Name", "Handshakes")
     tab.type("Topic", "Counting")
@@ -53,7 +53,7 @@ test "a teacher adds a family, renames it and deletes it" with scenarios, test_t
 test "families are listed by name with their problems, and can be searched"
     with scenarios, test_tabs {
   play(() => {
-    tess = teacher()
+    tess = new_teacher()
     (hands, games) = (add_family(tess, "Handshakes"), add_family(tess, "Games", "Logic"))
     _ = (add_problem(tess, hands, "Party", 3), add_problem(tess, games, "Nim", 1, is_posted: false))
     tab = tess.open_tab("/families")

@@ -3,9 +3,10 @@ import calls
 import server/scenarios { TestClient }
 import ./families
 import ./people { invited }
+import ./practice { Exercise }
 import ./problems { Content }
 
-pub fn teacher(name: Str = "tess") -> TestClient { invited(name, :teacher).0 }
+pub fn new_teacher(name: Str = "tess") -> TestClient { invited(name, :teacher).0 }
 
 pub fn add_family(tess: TestClient, name: Str, topic: Str = "Counting") -> Text {
   tess.send(Server.families.add(families.Details { name, topic }))
@@ -39,4 +40,32 @@ pub fn edit_problem(tess: TestClient, id: Str, make_edit: fn(edit Content)) {
   var edited = copy saved
   make_edit(edit edited)
   _ = tess.send(Server.problems.update(id, calls.Edit.of(saved, edited)))
+}
+
+pub fn new_student(name: Str) -> TestClient { invited(name).0 }
+
+// Returns a teacher, a student, and the id of a problem that's worth 5 points.
+pub fn small_school() -> (TestClient, TestClient, Text) {
+  tess = new_teacher()
+  party = add_problem(tess, add_family(tess, "Handshakes"), "Party")
+  (tess, new_student("ann"), party)
+}
+
+pub fn look_at(who: TestClient, id: Str) -> Exercise { who.send(Server.practice.exercise(id)) }
+
+pub fn answers(who: TestClient, id: Str, typed: Str) -> Bool {
+  who.send(Server.practice.answer(calls.Seen.of(look_at(who, id).question), typed))
+}
+
+pub fn solves(who: TestClient, id: Str) { expect answers(who, id, "45") }
+
+pub fn gives_up(who: TestClient, id: Str) {
+  who.send(Server.practice.give_up(calls.Seen.of(look_at(who, id).question)))
+}
+
+pub fn opens(who: TestClient, id: Str) { who.send(Server.practice.open_solution(id)) }
+
+pub fn gives_up_and_opens(who: TestClient, id: Str) {
+  gives_up(who, id)
+  opens(who, id)
 }

@@ -18,7 +18,11 @@ import ./routes
 import ./state { database }
 
 // These are the only ways to look inside a private row, such as a solution.
-claim never uses private_rows.read_as except [access.as_teacher, access.is_right_answer]
+claim never uses private_rows.read_as except [
+  access.as_teacher,
+  access.opened_solution,
+  access.is_right_answer,
+]
 
 fn main() {
   system.private_file_modes()  // so that this machine's other users can't read what it saves

@@ -1,12 +1,12 @@
 import test_tabs { css }
 import server/scenarios
-import ./helpers { add_family, add_problem, content, edit_problem, teacher }
+import ./helpers { add_family, add_problem, content, edit_problem, new_teacher }
 import ./main { play }
 import ./families
 
 test "a problem isn't edited or deleted from a screen that's out of date" with scenarios {
   play(() => {
-    (tess, tom) = (teacher(), teacher("tom"))
+    (tess, tom) = (new_teacher(), new_teacher("tom"))
     party = add_problem(tess, add_family(tess, "Handshakes"), "Party")
     seen = tess.send(Server.problems.one(party))
     expect seen.content == content("Party") and seen.family == "Handshakes"
@@ -25,7 +25,7 @@ test "a problem isn't edited or deleted from a screen that's out of date" with s
 
 test "a problem can't be added to a family that has just gone" with scenarios {
   play(() => {
-    tess = teacher()
+    tess = new_teacher()
     hands = add_family(tess, "Handshakes")
     tess.send(Server.families.delete(hands))
     expect add_problem(tess, hands, "Party") fails e and e.message.contains("has been deleted")
@@ -35,7 +35,7 @@ test "a problem can't be added to a family that has just gone" with scenarios {
 test "a teacher writes a problem with a preview, hides it, and deletes it"
     with scenarios, test_tabs {
   play(() => {
-    tess = teacher()
+    tess = new_teacher()
     tab = tess.open_tab("/families/{add_family(tess, "Powers")}")
     tab.click("Add a problem")
     tab.type("Title", "Cube")

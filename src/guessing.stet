@@ -1,0 +1,25 @@
+// Short answers are easy to guess at, so a student who keeps missing has to pause between tries.
+import ./rows { Misses }
+
+const misses_without_a_pause = 2
+const longest_pause_minutes = 10
+const misses_kept = 5
+
+pub fn add_miss(earlier: Misses?, typed: Str, now: Moment) -> Misses {
+  var misses = earlier else Misses { count: 0, latest: [], last_at: now }
+  misses.count += 1
+  misses.last_at = now
+  misses.latest.push(typed)
+  if misses.latest.size > misses_kept { _ = misses.latest.remove(0) }
+  misses
+}
+
+// Each pause is a minute longer than the last. The seconds are rounded up.
+pub fn seconds_to_wait(earlier: Misses?, now: Moment) -> Int {
+  claim 0 <= result <= 600
+  claim if (earlier?.count else 0) < 3 { result == 0 }
+
+  misses = earlier else return 0
+  pause = (misses.count - misses_without_a_pause).clamp(0, longest_pause_minutes) * 60
+  pause - ((now - misses.last_at).ms() / 1000).clamp(0, pause)
+}

@@ -1,0 +1,114 @@
+// What a student does with one problem: answers it, gives up on it, and opens its solution.
+import calls { Seen }
+import server/backend { Now, User }
+import ./access { Student }
+import ./exposure
+import ./guessing
+import ./rows { Answer, Outcome, Problem }
+import ./state { State }
+
+// What a student's answer, or their choice to give up, depends on.
+pub data Question { id: Text, statement: Text, points: Int }
+
+pub type Progress = untried | trying | solved(points: Int) | gave_up
+pub data ShownSolution { answer: Text, working: Text }
+
+pub data Exercise {
+  question: Question,
+  title: Text,
+  family: Text,
+  progress: Progress,
+  miss_count: Int,
+  latest_misses: List<Text>,
+  seconds_to_wait: Int,
+  has_seen_family: Bool,
+  solution: ShownSolution?,
+}
+
+fn Question.new(id: Str, problem: Problem) -> Question {
+  Question { id, statement: problem.statement, points: problem.points }
+}
+
+pub fn progress(db: State, problem_id: Str, student_id: Str) -> Progress {
+  match db.outcomes.get((problem_id, student_id))?.verdict {
+    some(:solved(_, points)) => :solved(points)
+    some(:gave_up) => :gave_up
+    none => if db.misses.has((problem_id, student_id)) { :trying } else { :untried }
+  }
+}
+
+export query exercise(user: User, db: State, now: Now, id: Text) -> Exercise {
+  student = access.student(user)
+  problem = access.posted_problem(db, student, id)
+  misses = db.misses.get((id, student.id))
+  Exercise {
+    question: Question(id, problem),
+    title: problem.title,
+    family: db.families.get(problem.family_id)?.name else panic("every problem has a family"),
+    progress: progress(db, id, student.id),
+    miss_count: misses?.count else 0,
+    latest_misses: misses?.latest else [],
+    seconds_to_wait: guessing.seconds_to_wait(misses, now),
+    has_seen_family: db.exposures.has((problem.family_id, student.id)),
+    solution: access.opened_solution(db, student, id)
+      .map(it => ShownSolution { answer: it.answer, working: it.working }),
+  }
+}
+
+// Returns whether the answer is right. A wrong one isn't a failure, since it has to be saved.
+export mutation answer(
+  user: User,
+  edit db: State,
+  now: Now,
+  seen: Seen<Question>,
+  typed: Answer,
+) -> Bool {
+  student = access.student(user)
+  problem = unfinished_problem(db, student, seen)
+  key = (seen.value.id, student.id)
+  misses = db.misses.get(key)
+
+  // This comes before the answer is marked, so that a guess during a pause reveals nothing.
+  wait = guessing.seconds_to_wait(misses, now)
+  if wait > 0 {
+    fail calls.invalid("You can try again in {wait.with_noun("second", "seconds")}.")
+  }
+
+  if not access.is_right_answer(db, seen.value.id, typed) {
+    db.misses.put(key, guessing.add_miss(misses, typed, now))
+    return false
+  }
+
+  db.outcomes.insert(key, Outcome { verdict: :solved(typed, problem.points), at: now })
+  true
+}
+
+export mutation give_up(user: User, edit db: State, now: Now, seen: Seen<Question>) {
+  student = access.student(user)
+  _ = unfinished_problem(db, student, seen)
+  db.outcomes.insert((seen.value.id, student.id), Outcome { verdict: :gave_up, at: now })
+}
+
+fn unfinished_problem(db: State, student: Student, seen: Seen<Question>) -> Problem {
+  id = seen.value.id
+  problem = access.posted_problem(db, student, id)
+  match progress(db, id, student.id) {
+    :solved(_) => fail calls.invalid("You've already solved this problem.")
+    :gave_up => fail calls.invalid("You've given up this problem's points.")
+    :untried | :trying => seen.check_unchanged(Question(id, problem))
+  }
+
+  problem
+}
+
+export mutation open_solution(user: User, edit db: State, now: Now, id: Text) {
+  student = access.student(user)
+  problem = access.posted_problem(db, student, id)
+  key = (id, student.id)
+  if not db.outcomes.has(key) {
+    fail calls.forbidden("To open the solution, solve the problem or give up its points.")
+  }
+
+  if not db.openings.has(key) { db.openings.insert(key, now) }
+  exposure.record(edit db, problem.family_id, student.id, id)
+}
