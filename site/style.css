@@ -43,6 +43,17 @@ h2 a:hover, h3 a:hover { text-decoration: underline }
 .editor textarea[required] { min-height: 8rem }
 .pair { display: grid; gap: 1rem; grid-template-columns: minmax(0, 1fr) 7rem }
 
+/* A student's problem */
+.exercise { --gap: 1.25rem; width: 100%; max-width: 46rem; margin-inline: auto }
+.exercise .card { padding: clamp(1rem, 3vw, 1.75rem) }
+.answer-form { margin-block-start: .5rem }
+.envelope { display: flex; flex-wrap: wrap; align-items: center; gap: 1rem; padding: 1.25rem clamp(1rem, 3vw, 1.75rem); border: 1.5px dashed var(--input); border-radius: calc(var(--radius) * 1.5) }
+.envelope > svg { width: 1.75rem; height: 1.75rem; color: var(--muted-foreground) }
+.envelope > div { flex: 1 1 14rem }
+.envelope p { color: var(--muted-foreground) }
+.envelope.unlocked { border-color: var(--primary-text) }
+.envelope.unlocked > svg { color: var(--primary-text) }
+
 /* Signing in */
 .lobby { padding-block-start: 8vh }
 .lobby > .brand { display: flex; align-items: center; justify-content: center; gap: .5rem; font-size: 2rem; text-decoration: none }

@@ -4,6 +4,7 @@ import calls { CallError }
 import site
 import ./layout { Lobby }
 import ./account_screen
+import ./exercise_screen
 import ./families_screen
 import ./family_screen
 import ./home_screen
