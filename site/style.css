@@ -20,12 +20,15 @@
 
 .back { display: inline-flex; align-items: center; gap: .35rem; color: var(--muted-foreground); text-decoration: none }
 .back:hover { color: var(--foreground) }
+.reading-column { --gap: 1.25rem; width: 100%; max-width: 46rem; margin-inline: auto }
+.filters { --gap: 1rem }
 .search { max-width: 18rem }
 
 /* Families, as cards that list their problems */
 .cards { display: grid; gap: 1rem; grid-template-columns: repeat(auto-fill, minmax(min(21rem, 100%), 1fr)) }
 .family { --gap: .5rem; align-content: start }
 .family > header { display: flex; align-items: baseline; justify-content: space-between; gap: .75rem }
+.family > footer { display: flex; align-items: center; gap: .6rem; margin-block-start: auto; color: var(--muted-foreground); font-size: .85rem }
 h2 a, h3 a, .problem-links a { color: inherit; text-decoration: none }
 h2 a:hover, h3 a:hover { text-decoration: underline }
 .problem-links { margin: 0 -.5rem; padding: 0; list-style: none }
@@ -44,7 +47,6 @@ h2 a:hover, h3 a:hover { text-decoration: underline }
 .pair { display: grid; gap: 1rem; grid-template-columns: minmax(0, 1fr) 7rem }
 
 /* A student's problem */
-.exercise { --gap: 1.25rem; width: 100%; max-width: 46rem; margin-inline: auto }
 .exercise .card { padding: clamp(1rem, 3vw, 1.75rem) }
 .answer-form { margin-block-start: .5rem }
 .envelope { display: flex; flex-wrap: wrap; align-items: center; gap: 1rem; padding: 1.25rem clamp(1rem, 3vw, 1.75rem); border: 1.5px dashed var(--input); border-radius: calc(var(--radius) * 1.5) }

@@ -21,6 +21,8 @@ test "each route keeps users apart" with scenarios {
     :shared("/_calls/reset/*"),
     :shared_input("/_calls/practice/*", "id"),  // Every student may work on any posted problem.
     :shared_input("/_calls/practice/*", "seen"),
+    :shared_reply("/_calls/catalog/mine"),  // The tests below cover what's private in these two.
+    :shared_reply("/_calls/scores/standings"),
   ])
 }
 

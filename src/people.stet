@@ -14,6 +14,7 @@ import ./account { UserName }
 import ./account_mail
 import ./roles
 import ./roles { Role }
+import ./roster
 import ./state { database, State }
 
 // If the role went to whoever joined first, a stranger could take over a new server. If no admin
@@ -69,6 +70,7 @@ Invitation is backend.Change {
     member = password_reset.invite(edit tx, @email, members.as_staff(staff), database)
     members.set_role(edit tx, member.id, @role.rank(), members.as_staff(staff), database)
     db.names.put(member.id, @name)
+    roster.follow_account(edit db, tx, member.id)
   }
 }
 
@@ -76,25 +78,28 @@ Invitation is backend.Change {
 export mutation withdraw(staff: Staff, edit db: State, edit tx: Tx, id: Text) {
   members.withdraw_invitation(edit tx, id, members.as_staff(staff), database)
   db.names.remove(id)
+  roster.follow_account(edit db, tx, id)
 }
 
 // Someone who is already in keeps their role, so a screen that's out of date can't demote them.
-export mutation let_in(staff: Staff, edit _db: State, edit tx: Tx, id: Text) {
+export mutation let_in(staff: Staff, edit db: State, edit tx: Tx, id: Text) {
   member = tx.members.get(id) else fail calls.not_found("That account has been removed.")
   if member.role == Role.waiting.rank() {
     members.set_role(edit tx, id, Role.student.rank(), members.as_staff(staff), database)
+    roster.follow_account(edit db, tx, id)
   }
 }
 
-export mutation set_role(staff: Staff, edit _db: State, edit tx: Tx, id: Text, role: Role) {
+export mutation set_role(staff: Staff, edit db: State, edit tx: Tx, id: Text, role: Role) {
   roles.check_at_least(staff.role, :admin)
   members.set_role(edit tx, id, role.rank(), members.as_staff(staff), database)
+  roster.follow_account(edit db, tx, id)
 }
 
 // For someone who has left. They're signed out and can't sign in, and their rows stay.
 export mutation set_disabled(
   staff: Staff,
-  edit _db: State,
+  edit db: State,
   edit tx: Tx,
   id: Text,
   is_disabled: Bool,
@@ -104,4 +109,6 @@ export mutation set_disabled(
   } else {
     members.enable(edit tx, id, members.as_staff(staff), database)
   }
+
+  roster.follow_account(edit db, tx, id)
 }

@@ -21,6 +21,9 @@ pub type Points = Int where 1 <= it <= 100, "Choose from 1 to 100 points."
 
 // ## What teachers write
 
+// Someone who is disabled or has another role isn't a current student, though their work stays.
+pub data Enrollment { is_current: Bool }
+
 // Problems that are so alike that one solution gives the others away.
 pub data Family { name: Title, topic: Topic }
 

@@ -5,14 +5,16 @@ import server/saved_state
 import server/store
 import ./roles { Role }
 import ./rows {
-  Exposure, Family, Misses, Outcome, OutcomeIndexes, Problem, ProblemIndexes, Solution, UserName,
+  Enrollment, Exposure, Family, Misses, Outcome, OutcomeIndexes, Problem, ProblemIndexes, Solution,
+  UserName,
 }
 import ./change_rules
 
 pub type State {
   // By user id. Show these to others, and not email addresses.
   pub names: store.Table<Text, UserName> = store.Table(),
-  pub families: store.Table<Text, Family> = store.Table(),  // by id
+  pub enrollments: store.Table<Text, Enrollment> = store.Table(),  // by user id
+  pub families: store.Table<Text, Family> = store.Table(),         // by id
 
   // These two are by the problem's id.
   pub problems: store.Table<Text, Problem, store.InMemory, ProblemIndexes> = store.Table(),
@@ -52,6 +54,7 @@ pub State is saved_state.Stored {
     // A new table won't compile until it's listed here.
     State {
       names,
+      enrollments: _,
       families: _,
       problems: _,
       solutions: _,

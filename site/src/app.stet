@@ -9,11 +9,13 @@ import ./families_screen
 import ./family_screen
 import ./home_screen
 import ./people_screen
+import ./practice_screen
 import ./problem_editor
 import ./problem_screen
 import ./problems_screen
 import ./reset_screens
 import ./sign_in { SignInForm }
+import ./standings_screen
 
 // The page's settings, which an ordinary app leaves as they are.
 const config = site.Config {}

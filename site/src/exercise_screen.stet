@@ -11,7 +11,7 @@ view ExerciseScreen(id: Text) at "/practice/{id}" in Shell {
   live exercise = await Server.practice.exercise(id)
 
   <title>{@exercise.title}</title>
-  <div class="stack exercise">
+  <div class="stack reading-column exercise">
     <BackLink href="/practice">"All problems"</BackLink>
     <hgroup>
       <h1>{@exercise.title}</h1>

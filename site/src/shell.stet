@@ -21,6 +21,9 @@ pub view Shell(children: view()) in Layout {
           <Section path="families"><Icon name={icons.shapes}/>"Families"</Section>
           <Section path="problems"><Icon name={icons.list}/>"Problems"</Section>
           <Section path="people"><Icon name={icons.user_cog}/>"People"</Section>
+        } else if @me.role is :student {
+          <Section path="practice"><Icon name={icons.pencil_line}/>"Practice"</Section>
+          <Section path="standings"><Icon name={icons.medal}/>"Standings"</Section>
         }
       </nav>
       <div class="row">

@@ -1,0 +1,35 @@
+// Everyone's practice points.
+import extra/data_table { column }
+import ../../src/scores
+import ./shell { Shell }
+
+view StandingsScreen() at "/standings" in Shell {
+  live standings = await Server.scores.standings()
+  live columns = [
+    column("place", "Place", width: 90),
+    column("name", "Student"),
+    column("solved", "Solved"),
+    column("points", "Points"),
+  ]
+  live table = data_table.table(@standings, standing => standing.id, @columns)
+
+  <title>"Standings"</title>
+  <div class="stack reading-column">
+    <hgroup>
+      <h1>"Standings"</h1>
+      <p>"Other students see only what you've earned, and never what you've given up."</p>
+    </hgroup>
+    <data_table.Table
+      table={@table}
+      label="Points earned"
+      empty="Nobody has earned any points yet."
+      cards={false}
+    >
+      view cell(standing, field) {
+        "{@table.cell_text(standing, field)}"
+        if field == "name" and standing.is_me { " " <span class="badge primary">"You"</span> }
+      }
+    </data_table.Table>
+    <data_table.Footer table={@table}/>
+  </div>
+}

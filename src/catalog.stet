@@ -1,0 +1,36 @@
+// The problems that a student can practice, with how far they've got on each.
+import extra/text_order
+import server/backend { User }
+import ./access { Student }
+import ./practice { Progress }
+import ./scores { Score }
+import ./state { State }
+
+pub data Entry { key id: Text, title: Text, points: Int, progress: Progress }
+pub data PostedFamily { key id: Text, name: Text, topic: Text, is_seen: Bool, entries: List<Entry> }
+pub data Catalog { score: Score, families: List<PostedFamily> }
+
+// A family with nothing posted is left out, since it may be meant for a contest.
+export query mine(user: User, db: State) -> Catalog {
+  student = access.student(user)
+  var families = db.families.all().to_list().map(((id, family)) => PostedFamily {
+    id,
+    name: family.name,
+    topic: family.topic,
+    is_seen: db.exposures.has((id, student.id)),
+    entries: entries(db, student, id),
+  })
+
+  families.retain(family => not family.entries.is_empty())
+  text_order.sort_by(edit families, family => family.name)
+  Catalog { score: scores.score_of(db, student.id), families }
+}
+
+fn entries(db: State, student: Student, family_id: Str) -> List<Entry> {
+  access.posted_problems(db, student, family_id).map(((id, problem)) => Entry {
+    id,
+    title: problem.title,
+    points: problem.points,
+    progress: practice.progress(db, id, student.id),
+  })
+}

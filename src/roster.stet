@@ -1,0 +1,26 @@
+// Who the students are today. Roles are kept with the accounts, which a query on the State can't
+// read, so people.stet calls `follow_account` whenever it changes one.
+import extra/text_order
+import server/backend { Tx }
+import ./account
+import ./roles { Role }
+import ./rows { Enrollment }
+import ./state { State }
+
+pub data Enrolled { key id: Text, name: Text }
+
+pub fn follow_account(edit db: State, tx: Tx, id: Str) {
+  is_current = tx.members.get(id) is some(member)
+    and member.role == Role.student.rank()
+    and not member.disabled
+  db.enrollments.put(id, Enrollment { is_current })
+}
+
+pub fn by_name(db: State) -> List<Enrolled> {
+  var students = db.enrollments.all()
+    .to_list()
+    .filter(((_, enrollment)) => enrollment.is_current)
+    .map(((id, _)) => Enrolled { id, name: account.name_of(db, id) })
+  text_order.sort_by(edit students, student => student.name)
+  students
+}
