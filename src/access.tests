@@ -107,7 +107,9 @@ fn set_up_users(name: Str) -> Customer {
   Customer {
     people: [user],
     staff: [copy admin, copy tess],  // They may see every student's work.
-    staff_only: ["/_calls/people/*", "/_calls/families/*", "/_calls/problems/*"],
+    staff_only: [
+      "/_calls/people/*", "/_calls/families/*", "/_calls/problems/*", "/_calls/regrouping/*",
+    ],
     refused: [
       (signed_out, "/_calls/account/me"),
       (newcomer, not_for_newcomers),

@@ -33,7 +33,8 @@ pub fn openings_are_earned(before: State, after: State) -> Bool {
 pub fn openers_are_exposed(before: State, after: State) -> Bool {
   when_opened = after.openings.all_changes(before.openings, (key, _, _) => is_exposed(after, key))
   when_moved = after.problems.all_changes(before.problems, (id, old_problem, new_problem) => {
-    old_problem?.family_id == new_problem?.family_id
+    (some(was), some(now)) = (old_problem, new_problem) else return true
+    was.family_id == now.family_id
       or after.openings.all().under(id).keys().all(key => is_exposed(after, key))
   })
 

@@ -8,6 +8,7 @@ import ./families
 import ./people
 import ./practice
 import ./problems
+import ./regrouping
 import ./reset
 import ./scores
 import ./state { database }
@@ -27,6 +28,7 @@ pub fn add(edit router: backend.Router) {
   people.add_routes(edit router)
   practice.add_routes(edit router)
   problems.add_routes(edit router)
+  regrouping.add_routes(edit router)
   reset.add_routes(edit router)
   scores.add_routes(edit router)
   backend.add_sign_out(edit router, database)

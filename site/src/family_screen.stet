@@ -5,11 +5,13 @@ import ../../src/families
 import ./families_screen { Members }
 import ./family_forms { RenameDialog }
 import ./parts { BackLink, TopicBadge }
+import ./regrouping_forms { MergeDialog }
 import ./shell { Shell }
 
 view FamilyScreen(id: Text) at "/families/{id}" in Shell {
   live family = await Server.families.one(id)
   var is_renaming = false
+  var is_merging = false
 
   <title>{@family.details.name}</title>
   <BackLink href="/families">"All families"</BackLink>
@@ -29,6 +31,8 @@ view FamilyScreen(id: Text) at "/families/{id}" in Shell {
       >
         "Delete"
       </button>
+    } else {
+      <button class="ghost" on.click={@is_merging = true}>"Merge"</button>
     }
     <a class="button primary" href="/families/{id}/new-problem">
       <Icon name={icons.plus}/>"Add a problem"
@@ -38,6 +42,7 @@ view FamilyScreen(id: Text) at "/families/{id}" in Shell {
     <h2>"Problems"</h2>
     <Members problems={@family.problems}/>
   </div>
+  if @is_merging { <MergeDialog family={@family} on.close={@is_merging = false}/> }
   if @is_renaming {
     <RenameDialog family={@family} on.close={@is_renaming = false}/>
   }

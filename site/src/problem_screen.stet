@@ -6,11 +6,13 @@ import widgets/dialog
 import ../../src/problems { FullProblem }
 import ./parts { BackLink, WorkedSolution, points_text }
 import ./prose { Prose }
+import ./regrouping_forms { MoveDialog }
 import ./shell { Shell }
 
 view ProblemScreen(id: Text) at "/problems/{id}" in Shell {
   live problem = await Server.problems.one(id)
   live content = @problem.content
+  var is_moving = false
 
   <title>{@content.title}</title>
   <BackLink href="/families/{@problem.family_id}">{@problem.family}</BackLink>
@@ -22,6 +24,7 @@ view ProblemScreen(id: Text) at "/problems/{id}" in Shell {
         if @content.is_posted { "Posted for practice" } else { "Hidden from students" }
       </p>
     </hgroup>
+    <button class="ghost" on.click={@is_moving = true}>"Move"</button>
     <DeleteButton problem={@problem}/>
     <a class="button primary" href="/problems/{id}/edit"><Icon name={icons.pencil}/>"Edit"</a>
   </header>
@@ -29,6 +32,7 @@ view ProblemScreen(id: Text) at "/problems/{id}" in Shell {
     <div class="card stack statement"><h2>"Problem"</h2><Prose text={@content.statement}/></div>
     <WorkedSolution answer={@content.answer} working={@content.working}/>
   </div>
+  if @is_moving { <MoveDialog problem={@problem} on.close={@is_moving = false}/> }
 }
 
 view DeleteButton(problem: FullProblem) {

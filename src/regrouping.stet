@@ -1,0 +1,52 @@
+// Moving a problem to another family, and merging two families. Exposure goes along with both.
+import calls { Seen }
+import server/backend { Staff }
+import ./access
+import ./exposure
+import ./families { ListedFamily }
+import ./state { State }
+
+export mutation move_problem(
+  teacher: Staff,
+  edit db: State,
+  id: Text,
+  seen_family_id: Seen<Text>,
+  target_id: Text,
+) {
+  seen_family_id.check_unchanged(access.problem(db, teacher, id).family_id)
+  _ = access.family(db, teacher, target_id)
+  move(edit db, id, target_id)
+}
+
+fn move(edit db: State, problem_id: Str, target_id: Str) {
+  var problem = db.problems.get(problem_id) else panic("the caller has just found it")
+  problem.family_id = target_id
+  db.problems.put(problem_id, problem)
+  for opening in db.openings.all().under(problem_id).keys() {
+    exposure.record(edit db, target_id, opening.1, problem_id)
+  }
+}
+
+export mutation merge(teacher: Staff, edit db: State, seen: Seen<ListedFamily>, target_id: Text) {
+  id = seen.value.id
+  seen.check_unchanged(families.describe(db, id, access.family(db, teacher, id)))
+  _ = access.family(db, teacher, target_id)
+  if id == target_id {
+    fail calls.invalid("Choose a different family to merge it into.")
+  }
+
+  // Some were exposed by a problem that has since left, so moving the problems isn't enough.
+  carry_exposure(edit db, id, target_id)
+  for problem_id in db.problems.all_with_key(it => it.family, id).keys() {
+    move(edit db, problem_id, target_id)
+  }
+
+  db.families.remove(id)
+}
+
+fn carry_exposure(edit db: State, family_id: Str, target_id: Str) {
+  for key in db.exposures.all().under(family_id).keys() {
+    earlier = db.exposures.get(key) else panic("no exposure is ever removed")
+    exposure.record(edit db, target_id, key.1, earlier.problem_id)
+  }
+}
