@@ -21,6 +21,7 @@
 .back { display: inline-flex; align-items: center; gap: .35rem; color: var(--muted-foreground); text-decoration: none }
 .back:hover { color: var(--foreground) }
 .reading-column { --gap: 1.25rem; width: 100%; max-width: 46rem; margin-inline: auto }
+.top-aligned { align-items: start }
 .filters { --gap: 1rem }
 .search { max-width: 18rem }
 

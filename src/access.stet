@@ -5,7 +5,7 @@ import server/backend { Staff, User }
 import server/private_rows { Private }
 import ./marking
 import ./roles { Role }
-import ./rows { Family, Problem, Solution }
+import ./rows { Enrollment, Family, Problem, Solution }
 import ./state { State }
 
 // ## Teachers
@@ -33,6 +33,11 @@ pub fn problem(db: State, _teacher: Staff, id: Str) -> Problem {
 pub fn solution(db: State, teacher: Staff, id: Str) -> Solution {
   stored = db.solutions.get(id) else fail calls.not_found("That problem has been deleted.")
   as_teacher(User.of_staff(teacher), stored) else fail calls.forbidden("That's only for teachers.")
+}
+
+pub fn enrollment(db: State, _teacher: Staff, id: Str) -> Enrollment {
+  if db.enrollments.get(id) is some(found) and found.is_current { return found }
+  fail calls.not_found("That person isn't a student any more.")
 }
 
 // ## Students

@@ -109,6 +109,7 @@ fn set_up_users(name: Str) -> Customer {
     staff: [copy admin, copy tess],  // They may see every student's work.
     staff_only: [
       "/_calls/people/*", "/_calls/families/*", "/_calls/problems/*", "/_calls/regrouping/*",
+      "/_calls/records/*", "/_calls/students/*",
     ],
     refused: [
       (signed_out, "/_calls/account/me"),

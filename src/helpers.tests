@@ -1,5 +1,6 @@
 // What the scenes share.
 import calls
+import test_tabs { BrowserTab, css }
 import server/scenarios { TestClient }
 import ./families
 import ./people { invited }
@@ -68,4 +69,9 @@ pub fn opens(who: TestClient, id: Str) { who.send(Server.practice.open_solution(
 pub fn gives_up_and_opens(who: TestClient, id: Str) {
   gives_up(who, id)
   opens(who, id)
+}
+
+// Returns the rows of the table that's on the screen, with a bar between the cells.
+pub fn table_rows(tab: BrowserTab) -> List<Text> {
+  tab.texts(css("tbody td")).chunks(tab.count(css("thead th"))).map(row => row.join("|"))
 }

@@ -7,20 +7,28 @@ import ./roles { Role }
 import ./rows { Enrollment }
 import ./state { State }
 
-pub data Enrolled { key id: Text, name: Text }
+pub data Enrolled { key id: Text, name: Text, class_name: Text }
 
 pub fn follow_account(edit db: State, tx: Tx, id: Str) {
   is_current = tx.members.get(id) is some(member)
     and member.role == Role.student.rank()
     and not member.disabled
-  db.enrollments.put(id, Enrollment { is_current })
+  db.enrollments.put(id, Enrollment {
+    is_current,
+    class_name: db.enrollments.get(id)?.class_name else "",
+  })
 }
 
 pub fn by_name(db: State) -> List<Enrolled> {
   var students = db.enrollments.all()
     .to_list()
     .filter(((_, enrollment)) => enrollment.is_current)
-    .map(((id, _)) => Enrolled { id, name: account.name_of(db, id) })
+    .map(((id, enrollment)) => Enrolled {
+      id,
+      name: account.name_of(db, id),
+      class_name: enrollment.class_name,
+    })
+
   text_order.sort_by(edit students, student => student.name)
   students
 }

@@ -8,10 +8,12 @@ import ./families
 import ./people
 import ./practice
 import ./problems
+import ./records
 import ./regrouping
 import ./reset
 import ./scores
 import ./state { database }
+import ./students
 
 // To keep one user from filling the server, add `calls_per_tenant` (`stet doc OVERLOAD`).
 pub fn config() -> http.Config {
@@ -28,9 +30,11 @@ pub fn add(edit router: backend.Router) {
   people.add_routes(edit router)
   practice.add_routes(edit router)
   problems.add_routes(edit router)
+  records.add_routes(edit router)
   regrouping.add_routes(edit router)
   reset.add_routes(edit router)
   scores.add_routes(edit router)
+  students.add_routes(edit router)
   backend.add_sign_out(edit router, database)
   router.background(() => account_mail.send_codes(database))
   router.background(() => account_mail.send_links(database))

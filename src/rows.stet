@@ -16,13 +16,14 @@ pub type Passage = Text
 pub type Answer = Text
   where not it.is_blank() and it.char_count() <= 100, "Enter an answer of up to 100 characters."
 
+pub type ClassName = Text where it.char_count() <= 30, "Keep the class to 30 characters."
 pub type AnswerLines = Text where it.char_count() <= 1_000, "Keep these to 1,000 characters."
 pub type Points = Int where 1 <= it <= 100, "Choose from 1 to 100 points."
 
 // ## What teachers write
 
 // Someone who is disabled or has another role isn't a current student, though their work stays.
-pub data Enrollment { is_current: Bool }
+pub data Enrollment { is_current: Bool, class_name: ClassName = "" }
 
 // Problems that are so alike that one solution gives the others away.
 pub data Family { name: Title, topic: Topic }

@@ -16,6 +16,7 @@ import ./problems_screen
 import ./reset_screens
 import ./sign_in { SignInForm }
 import ./standings_screen
+import ./students_screens
 
 // The page's settings, which an ordinary app leaves as they are.
 const config = site.Config {}

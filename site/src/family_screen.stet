@@ -1,7 +1,10 @@
 // One family, as a teacher sees it.
+import avatar { Avatar }
 import icons { Icon }
+import locale
 import router
 import ../../src/families
+import ../../src/records { Sighting }
 import ./families_screen { Members }
 import ./family_forms { RenameDialog }
 import ./parts { BackLink, TopicBadge }
@@ -10,6 +13,7 @@ import ./shell { Shell }
 
 view FamilyScreen(id: Text) at "/families/{id}" in Shell {
   live family = await Server.families.one(id)
+  live sightings = await Server.records.of_family(id)
   var is_renaming = false
   var is_merging = false
 
@@ -38,12 +42,34 @@ view FamilyScreen(id: Text) at "/families/{id}" in Shell {
       <Icon name={icons.plus}/>"Add a problem"
     </a>
   </header>
-  <div class="card stack">
-    <h2>"Problems"</h2>
-    <Members problems={@family.problems}/>
+  <div class="columns top-aligned">
+    <div class="card stack"><h2>"Problems"</h2><Members problems={@family.problems}/></div>
+    <SeenBy sightings={@sightings}/>
   </div>
-  if @is_merging { <MergeDialog family={@family} on.close={@is_merging = false}/> }
+  if @is_merging {
+    <MergeDialog family={@family} on.close={@is_merging = false}/>
+  }
   if @is_renaming {
     <RenameDialog family={@family} on.close={@is_renaming = false}/>
   }
+}
+
+view SeenBy(sightings: [Sighting]) {
+  <div class="card stack">
+    <h2>"Seen by {sightings.size.with_noun("student", "students")}"</h2>
+    if sightings.is_empty() {
+      <p class="muted">"No student has opened a solution in this family."</p>
+    }
+    <ul class="list sightings">
+      for seen in sightings key seen.student_id {
+        <li>
+          <Avatar name={seen.student}/>
+          <div>
+            <a href="/students/{seen.student_id}">{seen.student}</a>
+            <small>"Opened “{seen.problem}” on {locale.moment_date(seen.opened_at)}"</small>
+          </div>
+        </li>
+      }
+    </ul>
+  </div>
 }

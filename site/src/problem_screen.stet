@@ -4,13 +4,16 @@ import icons { Icon }
 import router
 import widgets/dialog
 import ../../src/problems { FullProblem }
+import ../../src/records
 import ./parts { BackLink, WorkedSolution, points_text }
 import ./prose { Prose }
 import ./regrouping_forms { MoveDialog }
 import ./shell { Shell }
+import ./work_table { WorkTable }
 
 view ProblemScreen(id: Text) at "/problems/{id}" in Shell {
   live problem = await Server.problems.one(id)
+  live work = await Server.records.of_problem(id)
   live content = @problem.content
   var is_moving = false
 
@@ -32,7 +35,11 @@ view ProblemScreen(id: Text) at "/problems/{id}" in Shell {
     <div class="card stack statement"><h2>"Problem"</h2><Prose text={@content.statement}/></div>
     <WorkedSolution answer={@content.answer} working={@content.working}/>
   </div>
-  if @is_moving { <MoveDialog problem={@problem} on.close={@is_moving = false}/> }
+  <h2>"Students' work"</h2>
+  <WorkTable work={@work} rows={:students} empty="No student has tried it yet."/>
+  if @is_moving {
+    <MoveDialog problem={@problem} on.close={@is_moving = false}/>
+  }
 }
 
 view DeleteButton(problem: FullProblem) {

@@ -1,9 +1,9 @@
 // The dialogs that move a problem and merge a family.
 import calls
-import widgets/combobox { SearchableSelect }
-import widgets/dialog { Dialog }
 import router
 import text_search
+import widgets/combobox { SearchableSelect }
+import widgets/dialog { Dialog }
 import ../../src/families { ListedFamily }
 import ../../src/problems { FullProblem }
 import ../../src/regrouping
@@ -19,7 +19,9 @@ pub view MoveDialog(problem: FullProblem, on.close) {
       }
     >
       <h2>"Move “{problem.content.title}”"</h2>
-      <p>"Anyone who has opened its solution will count as having seen both families, for good. Moving it back won't undo that."</p>
+      <p>
+        "Anyone who has opened its solution will count as having seen both families, for good. Moving it back won't undo that."
+      </p>
       <TargetField label="Move to" except_id={problem.family_id}/>
       <footer>
         <button type="button" on.click={on.close()}>"Cancel"</button>
@@ -38,9 +40,12 @@ pub view MergeDialog(family: ListedFamily, on.close) {
   }
 
   <Dialog aria-label="Merge this family" on.close={on.close()}>
+    // allow(unchecked-edit): Its one field starts blank, and the merge checks what was seen.
     <form on.submit={await merge(form)}>
       <h2>"Merge “{family.details.name}”"</h2>
-      <p>"Its problems will join the family that you choose, and anyone who has seen either will count as having seen both. This can't be undone."</p>
+      <p>
+        "Its problems will join the family that you choose, and anyone who has seen either will count as having seen both. This can't be undone."
+      </p>
       <TargetField label="Merge into" except_id={family.id}/>
       <footer>
         <button type="button" on.click={on.close()}>"Cancel"</button>
@@ -54,9 +59,22 @@ view TargetField(label: Str, except_id: Str) {
   var typed = ""
   live listed = Server.families.list()
   live options = @listed.map(all => {
-    all.filter(family => family.id != except_id and text_search.contains(family.details.name, @typed))
+    all
+      .filter(
+        family => family.id != except_id and text_search.contains(family.details.name, @typed)
+      )
       .map(family => combobox.Option { value: family.id, label: family.details.name })
   })
 
-  <div><label>{label} <SearchableSelect name="target_id" options={@options} on.search={@typed = value} placeholder="Type a family's name" required/></label></div>
+  <div>
+    <label>
+      {label} <SearchableSelect
+        name="target_id"
+        options={@options}
+        on.search={@typed = value}
+        placeholder="Type a family's name"
+        required
+      />
+    </label>
+  </div>
 }

@@ -1,0 +1,113 @@
+// The teachers' table of students, and one student's record.
+import locale
+import extra/data_table { DataTable, column }
+import widgets/dialog { Dialog }
+import ../../src/records
+import ../../src/students
+import ./layout { Field }
+import ./parts { BackLink, points_text }
+import ./shell { Shell }
+import ./work_table { WorkTable }
+
+view StudentsScreen() at "/students" in Shell {
+  live listed = await Server.students.list()
+  live columns = [
+    column("name", "Student"),
+    column("class_name", "Class", filter: true),
+    column("points", "Points"),
+    column("solved", "Solved"),
+    column("gave_up", "Gave up"),
+    column("families_seen", "Families seen"),
+  ]
+  live table = data_table.table(@listed, student => student.id, @columns, selectable: true)
+  var is_setting_class = false
+
+  <title>"Students"</title>
+  <header>
+    <hgroup>
+      <h1>"Students"</h1>
+      <p>"Put students in classes, and you can enter a whole class in a contest with one tick."</p>
+    </hgroup>
+  </header>
+  <DataTable
+    table={@table}
+    label="All students"
+    empty="There are no students yet. Let them in, or invite them, under People."
+  >
+    view buttons() {
+      <button disabled={@table.selected.size == 0} on.click={@is_setting_class = true}>
+        "Set class"
+      </button>
+    }
+    view cell(student, field) {
+      match field {
+        "name" => <a class="row-link" href="/students/{student.id}">{student.name}</a>
+        else => "{@table.cell_text(student, field)}"
+      }
+    }
+  </DataTable>
+  if @is_setting_class {
+    <ClassDialog
+      student_ids={@table.selected_rows().map(student => student.id)}
+      on.save={@table.clear_selection()}
+      on.close={@is_setting_class = false}
+    />
+  }
+}
+
+view ClassDialog(student_ids: List<Text>, on.save, on.close) {
+  <Dialog aria-label="Choose a class" on.close={on.close()}>
+    <form
+      on.submit={
+        await Server.students.set_class(student_ids, form)
+        await on.save()
+        await on.close()
+      }
+    >
+      <h2>"Set the class of {student_ids.size.with_noun("student", "students")}"</h2>
+      <Field
+        label="Class name"
+        name="class_name"
+        placeholder="Such as 9B, or blank for none"
+        autofocus
+      />
+      <footer>
+        <button type="button" on.click={on.close()}>"Cancel"</button>
+        <button class="primary">"Save"</button>
+      </footer>
+    </form>
+  </Dialog>
+}
+
+view StudentScreen(id: Text) at "/students/{id}" in Shell {
+  live record = await Server.records.of_student(id)
+
+  <title>{@record.name}</title>
+  <BackLink href="/students">"All students"</BackLink>
+  <hgroup>
+    <h1>{@record.name}</h1>
+    <p>
+      if not @record.class_name.is_empty() { "{@record.class_name} · " }
+      {points_text(@record.score.points)}
+    </p>
+  </hgroup>
+  <div class="with-aside">
+    <div class="stack">
+      <WorkTable work={@record.work} rows={:problems} empty="They haven't tried a problem yet."/>
+    </div>
+    <div class="card stack">
+      <h2>"Families seen"</h2>
+      if @record.seen.is_empty() { <p class="muted">"They haven't opened any solution."</p> }
+      <ul class="list sightings">
+        for seen in @record.seen key seen.family_id {
+          <li>
+            <div>
+              <a href="/families/{seen.family_id}">{seen.family}</a>
+              <small>"Opened “{seen.problem}” on {locale.moment_date(seen.opened_at)}"</small>
+            </div>
+          </li>
+        }
+      </ul>
+    </div>
+  </div>
+}

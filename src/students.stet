@@ -1,0 +1,50 @@
+// The teachers' list of students, and the classes that they're in.
+import fields
+import unicode
+import server/backend { Staff }
+import ./access
+import ./roster
+import ./rows { ClassName }
+import ./scores
+import ./state { State }
+
+pub data ListedStudent {
+  id: Text,
+  name: Text,
+  class_name: Text,
+  points: Int,
+  solved: Int,
+  gave_up: Int,
+  families_seen: Int,
+}
+
+pub ListedStudent is fields.Fields
+
+export query list(_: Staff, db: State) -> List<ListedStudent> {
+  family_ids = db.families.all().keys()
+  roster.by_name(db).map(student => {
+    score = scores.score_of(db, student.id)
+    ListedStudent {
+      id: student.id,
+      name: student.name,
+      class_name: student.class_name,
+      points: score.points,
+      solved: score.solved,
+      gave_up: db.outcomes.count_by(it => it.student, student.id) - score.solved,
+      families_seen: family_ids.count(id => db.exposures.has((id, student.id))),
+    }
+  })
+}
+
+export mutation set_class(
+  teacher: Staff,
+  edit db: State,
+  student_ids: List<Text>,
+  class_name: ClassName,
+) {
+  for id in student_ids {
+    var enrollment = access.enrollment(db, teacher, id)
+    enrollment.class_name = unicode.trim(class_name)
+    db.enrollments.put(id, enrollment)
+  }
+}
