@@ -5,7 +5,7 @@ import server/backend { Staff, User }
 import server/private_rows { Private }
 import ./marking
 import ./roles { Role }
-import ./rows { Enrollment, Family, Problem, Solution }
+import ./rows { Contest, Enrollment, Family, Problem, Solution }
 import ./state { State }
 
 // ## Teachers
@@ -32,6 +32,11 @@ pub fn problem(db: State, _teacher: Staff, id: Str) -> Problem {
 
 pub fn solution(db: State, teacher: Staff, id: Str) -> Solution {
   stored = db.solutions.get(id) else fail calls.not_found("That problem has been deleted.")
+  as_teacher(User.of_staff(teacher), stored) else fail calls.forbidden("That's only for teachers.")
+}
+
+pub fn contest(db: State, teacher: Staff, id: Str) -> Contest {
+  stored = db.contests.get(id) else fail calls.not_found("That contest has been deleted.")
   as_teacher(User.of_staff(teacher), stored) else fail calls.forbidden("That's only for teachers.")
 }
 

@@ -3,9 +3,10 @@ import server/access_test { Customer }
 import server/scenarios { anonymous }
 import server/two_worlds
 import ./account { joined, signed_in }
+import ./contests
 import ./helpers {
-  add_family, add_problem, answers, content, gives_up, gives_up_and_opens, look_at, new_student,
-  new_teacher,
+  add_contest, add_family, add_problem, answers, content, gives_up, gives_up_and_opens, look_at,
+  new_student, new_teacher,
 }
 import ./main { play }
 import ./people { invited }
@@ -68,6 +69,19 @@ test "a student can't tell that another has given up and opened a solution" with
   })
 }
 
+test "a student can't tell that there's a contest, or a hidden problem for it" with scenarios {
+  set_time_limit(5m)
+  two_worlds.run(play, worlds => {
+    (tess, (ann, ann_id)) = (new_teacher(), invited("ann"))
+    _ = worlds.secretly(owner: tess, outsiders: [ann], () => {
+      tess.send(Server.contests.set_entered(add_contest(tess), [ann_id], true))
+      tess.post_call(
+        Server.problems.add(add_family(tess, "Games"), content("Nim", is_posted: false))
+      )
+    })
+  })
+}
+
 test "only teachers can tell what a student's email address is" with scenarios {
   set_time_limit(5m)
   two_worlds.run(play, worlds => {
@@ -97,6 +111,7 @@ fn set_up_users(name: Str) -> Customer {
   signed_out = joined("old-{name}")
   expect signed_out.post("/_calls/sign_out", "").status() == 204
   (tess, (leaver, leaver_id)) = (new_teacher("teacher-{name}"), invited("left-{name}", :teacher))
+  admin.send(Server.people.invite("Invitee", "invitee-{name}@example.com", :student))
 
   // Every student sees the problems, so only their own wrong answers have their name in.
   family = add_family(tess, "Family {name.size}")
@@ -109,7 +124,7 @@ fn set_up_users(name: Str) -> Customer {
     staff: [copy admin, copy tess],  // They may see every student's work.
     staff_only: [
       "/_calls/people/*", "/_calls/families/*", "/_calls/problems/*", "/_calls/regrouping/*",
-      "/_calls/records/*", "/_calls/students/*",
+      "/_calls/records/*", "/_calls/students/*", "/_calls/contests/*", "/_calls/planning/*",
     ],
     refused: [
       (signed_out, "/_calls/account/me"),

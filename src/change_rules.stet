@@ -6,6 +6,7 @@ import ./state { State }
 
 pub fn leaves_teaching_alone(before: State, after: State) -> Bool {
   after.enrollments.all_changes(before.enrollments, (_, _, _) => false)
+    and after.contests.all_changes(before.contests, (_, _, _) => false)
     and after.families.all_changes(before.families, (_, _, _) => false)
     and after.problems.all_changes(before.problems, (_, _, _) => false)
     and after.solutions.all_changes(before.solutions, (_, _, _) => false)

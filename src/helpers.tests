@@ -1,7 +1,9 @@
 // What the scenes share.
 import calls
 import test_tabs { BrowserTab, css }
+import time
 import server/scenarios { TestClient }
+import ./contests
 import ./families
 import ./people { invited }
 import ./practice { Exercise }
@@ -41,6 +43,10 @@ pub fn edit_problem(tess: TestClient, id: Str, make_edit: fn(edit Content)) {
   var edited = copy saved
   make_edit(edit edited)
   _ = tess.send(Server.problems.update(id, calls.Edit.of(saved, edited)))
+}
+
+pub fn add_contest(tess: TestClient, title: Str = "Spring round", date: Str = "") -> Text {
+  tess.send(Server.contests.add(contests.Heading { title, date: time.Date.parse(date) }))
 }
 
 pub fn new_student(name: Str) -> TestClient { invited(name).0 }

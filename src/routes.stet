@@ -4,8 +4,10 @@ import server/http
 import ./account
 import ./account_mail
 import ./catalog
+import ./contests
 import ./families
 import ./people
+import ./planning
 import ./practice
 import ./problems
 import ./records
@@ -26,8 +28,10 @@ pub fn config() -> http.Config {
 pub fn add(edit router: backend.Router) {
   account.add_routes(edit router)
   catalog.add_routes(edit router)
+  contests.add_routes(edit router)
   families.add_routes(edit router)
   people.add_routes(edit router)
+  planning.add_routes(edit router)
   practice.add_routes(edit router)
   problems.add_routes(edit router)
   records.add_routes(edit router)

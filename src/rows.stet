@@ -1,4 +1,5 @@
 // The rows that the server saves. A form shows the message that follows each `where`.
+import time
 import server/store
 
 pub type UserName = Text
@@ -44,6 +45,14 @@ pub ProblemIndexes is store.Indexes<Text, Problem> {
 
 // The part of a problem that a student has to earn.
 pub data Solution { answer: Answer, also_accepted: AnswerLines, working: Passage }
+
+// `paper` has the ids of the chosen problems, in order.
+pub data Contest {
+  title: Title,
+  date: time.Date?,
+  entrant_ids: Set<Text> = Set(),
+  paper: List<Text> = [],
+}
 
 // ## What students do
 

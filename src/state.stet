@@ -5,16 +5,17 @@ import server/saved_state
 import server/store
 import ./roles { Role }
 import ./rows {
-  Enrollment, Exposure, Family, Misses, Outcome, OutcomeIndexes, Problem, ProblemIndexes, Solution,
-  UserName,
+  Contest, Enrollment, Exposure, Family, Misses, Outcome, OutcomeIndexes, Problem, ProblemIndexes,
+  Solution, UserName,
 }
 import ./change_rules
 
 pub type State {
   // By user id. Show these to others, and not email addresses.
   pub names: store.Table<Text, UserName> = store.Table(),
-  pub enrollments: store.Table<Text, Enrollment> = store.Table(),  // by user id
-  pub families: store.Table<Text, Family> = store.Table(),         // by id
+  pub enrollments: store.Table<Text, Enrollment> = store.Table(),     // by user id
+  pub contests: store.Table<Text, Private<Contest>> = store.Table(),  // by id
+  pub families: store.Table<Text, Family> = store.Table(),            // by id
 
   // These two are by the problem's id.
   pub problems: store.Table<Text, Problem, store.InMemory, ProblemIndexes> = store.Table(),
@@ -55,6 +56,7 @@ pub State is saved_state.Stored {
     State {
       names,
       enrollments: _,
+      contests: _,
       families: _,
       problems: _,
       solutions: _,

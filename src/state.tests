@@ -73,6 +73,8 @@ test "only a teacher can set someone else's name" {
 test "only a teacher can change what teachers write" {
   (user, may) = each(("tess", true), ("admin", true), ("ann", false), ("walt", false))
   expect is_allowed(user, db => db.enrollments.put("walt", Enrollment { is_current: true })) == may
+  contest = Private("teachers", Contest { title: "Final", date: none })
+  expect is_allowed(user, db => db.contests.put("final", contest)) == may
   expect is_allowed(user, db => db.families.remove("games")) == may
   expect is_allowed(user, db => put_problem(edit db, "league", "games")) == may
   expect is_allowed(user, db => db.solutions.put("party", solution("0"))) == may

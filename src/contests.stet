@@ -1,0 +1,73 @@
+// The contests that teachers plan. Students can learn nothing about them.
+import calls { Edit, Seen }
+import time
+import server/backend { Staff, Tx }
+import ./access
+import ./roster { Enrolled }
+import ./rows { Contest, Title }
+import ./state { State }
+
+pub data Heading { title: Title, date: time.Date? }
+pub data Summary { key id: Text, heading: Heading, entrant_count: Int, problem_count: Int }
+
+// An entrant who is no longer a student is left out.
+pub fn entrants(db: State, contest: Contest) -> List<Enrolled> {
+  roster.by_name(db).filter(student => contest.entrant_ids.has(student.id))
+}
+
+pub fn summary(db: State, id: Str, contest: Contest) -> Summary {
+  Summary {
+    id,
+    heading: Heading { title: contest.title, date: contest.date },
+    entrant_count: entrants(db, contest).size,
+    problem_count: contest.paper.size,
+  }
+}
+
+export query list(teacher: Staff, db: State) -> List<Summary> {
+  db.contests.all().keys().map(id => summary(db, id, access.contest(db, teacher, id)))
+}
+
+export mutation add(_: Staff, edit db: State, edit tx: Tx, heading: Heading) -> Text {
+  id = tx.new_id()
+  save(edit db, id, Contest { title: heading.title, date: heading.date })
+  id
+}
+
+export mutation update(teacher: Staff, edit db: State, id: Text, change: Edit<Heading>) -> Heading {
+  contest = access.contest(db, teacher, id)
+  heading = change.over(Heading { title: contest.title, date: contest.date })
+  save(edit db, id, Contest { ..contest, title: heading.title, date: heading.date })
+  heading
+}
+
+export mutation delete(teacher: Staff, edit db: State, seen: Seen<Summary>) {
+  id = seen.value.id
+  seen.check_unchanged(summary(db, id, access.contest(db, teacher, id)))
+  db.contests.remove(id)
+}
+
+// This takes only the ticks that changed, so two teachers can work on one list at once.
+export mutation set_entered(
+  teacher: Staff,
+  edit db: State,
+  id: Text,
+  student_ids: List<Text>,
+  is_entered: Bool,
+) {
+  var contest = access.contest(db, teacher, id)
+  for student_id in student_ids {
+    if is_entered {
+      _ = access.enrollment(db, teacher, student_id)
+      _ = contest.entrant_ids.add(student_id)
+    } else {
+      _ = contest.entrant_ids.swap_remove(student_id)
+    }
+  }
+
+  save(edit db, id, contest)
+}
+
+pub fn save(edit db: State, id: Str, take contest: Contest) {
+  db.contests.put(id, access.for_teachers(contest))
+}

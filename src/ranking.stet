@@ -1,0 +1,41 @@
+// Ranks families by how many of a contest's entrants have never opened a solution in them.
+import ./roster { Enrolled }
+import ./state { State }
+
+// `unlocked` are those of the fresh entrants who have unlocked a solution and left it shut.
+pub data Tally { family_id: Text, fresh: Size, exposed: List<Enrolled>, unlocked: List<Enrolled> }
+
+// Of two families that are equally fresh, the one that fewer have unlocked comes first. After that,
+// they stay in the order given.
+pub fn rank(db: State, family_ids: [Text], entrants: [Enrolled]) -> List<Tally> {
+  claim is_permutation(result.map(it => it.family_id), family_ids)
+  claim every i in 1..result.size { result[i - 1].fresh >= result[i].fresh }
+  claim every it in result {
+    it.exposed == entrants.filter(entrant => db.exposures.has((it.family_id, entrant.id)))
+  }
+
+  // Nobody is counted twice, or left out.
+  claim every it in result { it.fresh + it.exposed.size == entrants.size }
+
+  var tallies = family_ids.map(id => tally(db, id, entrants))
+  tallies.sort_by(it => (-it.fresh, it.unlocked.size))
+  tallies
+}
+
+fn tally(db: State, family_id: Str, entrants: [Enrolled]) -> Tally {
+  exposed = entrants.filter(entrant => db.exposures.has((family_id, entrant.id)))
+  Tally {
+    family_id,
+    fresh: entrants.size - exposed.size,
+    exposed,
+    unlocked: unlocked(db, family_id, entrants),
+  }
+}
+
+fn unlocked(db: State, family_id: Str, entrants: [Enrolled]) -> List<Enrolled> {
+  problem_ids = db.problems.all_with_key(it => it.family, family_id).keys()
+  entrants.filter(entrant => {
+    not db.exposures.has((family_id, entrant.id))
+      and problem_ids.any(id => db.outcomes.has((id, entrant.id)))
+  })
+}
