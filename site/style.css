@@ -57,6 +57,14 @@ h2 a:hover, h3 a:hover { text-decoration: underline }
 .envelope.unlocked { border-color: var(--primary-text) }
 .envelope.unlocked > svg { color: var(--primary-text) }
 
+/* Contests */
+a.contest { color: inherit; text-decoration: none }
+a.contest:hover { border-color: var(--primary-text) }
+.planner { display: grid; gap: 1.5rem 2rem; grid-template-columns: minmax(0, 1fr); align-items: start }
+@media (min-width: 52rem) {
+  .planner { grid-template-columns: 17rem minmax(0, 1fr) }
+}
+
 /* Signing in */
 .lobby { padding-block-start: 8vh }
 .lobby > .brand { display: flex; align-items: center; justify-content: center; gap: .5rem; font-size: 2rem; text-decoration: none }

@@ -9,7 +9,7 @@ import ./helpers {
   new_student, new_teacher,
 }
 import ./main { play }
-import ./people { invited }
+import ./people { id_of, invited }
 import ./practice
 import ./problems
 
@@ -112,6 +112,7 @@ fn set_up_users(name: Str) -> Customer {
   expect signed_out.post("/_calls/sign_out", "").status() == 204
   (tess, (leaver, leaver_id)) = (new_teacher("teacher-{name}"), invited("left-{name}", :teacher))
   admin.send(Server.people.invite("Invitee", "invitee-{name}@example.com", :student))
+  admin.send(Server.people.withdraw(id_of(admin, "invitee-{name}")))
 
   // Every student sees the problems, so only their own wrong answers have their name in.
   family = add_family(tess, "Family {name.size}")

@@ -4,6 +4,8 @@ import calls { CallError }
 import site
 import ./layout { Lobby }
 import ./account_screen
+import ./contest_screen
+import ./contests_screen
 import ./exercise_screen
 import ./families_screen
 import ./family_screen

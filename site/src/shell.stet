@@ -20,6 +20,7 @@ pub view Shell(children: view()) in Layout {
         if @me.role is :teacher | :admin {
           <Section path="families"><Icon name={icons.shapes}/>"Families"</Section>
           <Section path="problems"><Icon name={icons.list}/>"Problems"</Section>
+          <Section path="contests"><Icon name={icons.trophy}/>"Contests"</Section>
           <Section path="students"><Icon name={icons.graduation_cap}/>"Students"</Section>
           <Section path="people"><Icon name={icons.user_cog}/>"People"</Section>
         } else if @me.role is :student {

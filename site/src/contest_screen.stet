@@ -1,0 +1,56 @@
+// Planning one contest: the entrants on one side, and the ranking that they lead to on the other.
+import calls
+import router
+import widgets/dialog
+import ../../src/contests { Summary }
+import ../../src/planning
+import ./contest_forms { EditContestDialog }
+import ./contests_screen { date_text, is_past }
+import ./entrant_picker { EntrantPicker }
+import ./parts { BackLink }
+import ./ranking_list { Ranking }
+import ./shell { Shell }
+
+view ContestScreen(id: Text) at "/contests/{id}" in Shell {
+  live plan = await Server.planning.plan(id)
+  live heading = @plan.summary.heading
+  var opened_at = Clock.now()
+  var is_editing = false
+
+  <title>{@heading.title}</title>
+  <BackLink href="/contests">"All contests"</BackLink>
+  <header>
+    <hgroup><h1>{@heading.title}</h1><p>{date_text(@heading)}</p></hgroup>
+    <button class="ghost" on.click={@is_editing = true}>"Edit"</button>
+    <DeleteButton contest={@plan.summary}/>
+  </header>
+  if is_past(@heading, @opened_at) {
+    <p class="alert">
+      "This contest's date has passed. The ranking includes solutions that were opened since."
+    </p>
+  }
+  <div class="planner">
+    <EntrantPicker plan={@plan}/>
+    <Ranking plan={@plan}/>
+  </div>
+  if @is_editing {
+    <EditContestDialog contest={@plan.summary} on.close={@is_editing = false}/>
+  }
+}
+
+view DeleteButton(contest: Summary) {
+  live decision = calls.deciding_on(contest)
+
+  <button
+    class="ghost"
+    on.click={
+      question = "Delete “{contest.heading.title}”?"
+      if await dialog.confirm(question, accept: "Delete it", is_destructive: true) {
+        await Server.contests.delete(@decision.seen)
+        router.replace("/contests")
+      }
+    }
+  >
+    "Delete"
+  </button>
+}

@@ -1,0 +1,59 @@
+// The teachers' list of contests.
+import icons { Icon }
+import locale
+import ../../src/contests { Heading, Summary }
+import ./contest_forms { NewContestDialog }
+import ./shell { Shell }
+
+view ContestsScreen() at "/contests" in Shell {
+  live listed = await Server.contests.list()
+  live by_date =
+    @listed.sorted_by(it => (it.heading.date is none, it.heading.date.map(day => "{day}") else ""))
+  var opened_at = Clock.now()
+  live upcoming = @by_date.filter(contest => not is_past(contest.heading, @opened_at))
+  live past = @by_date.filter(contest => is_past(contest.heading, @opened_at)).reversed()
+  var is_adding = false
+
+  <title>"Contests"</title>
+  <header>
+    <hgroup>
+      <h1>"Contests"</h1>
+      <p>"Find the problems that your entrants haven't seen. Students can't see any of this."</p>
+    </hgroup>
+    <button class="primary" on.click={@is_adding = true}>
+      <Icon name={icons.plus}/>"Plan a contest"
+    </button>
+  </header>
+  if @upcoming.is_empty() {
+    <p class="empty">"No contest is being planned."</p>
+  } else {
+    <ContestCards listed={@upcoming}/>
+  }
+  if not @past.is_empty() {
+    <h2>"Past contests"</h2>
+    <ContestCards listed={@past}/>
+  }
+  if @is_adding { <NewContestDialog on.close={@is_adding = false}/> }
+}
+
+// This goes by the date where the teacher is.
+pub fn is_past(heading: Heading, now: Moment) -> Bool {
+  heading.date is some(day) and locale.local_date(now) is some(today) and day < today
+}
+
+pub fn date_text(heading: Heading) -> Text {
+  if heading.date is some(day) { locale.date(day, style: :long) } else { "No date yet" }
+}
+
+view ContestCards(listed: [Summary]) {
+  <div class="cards">
+    for contest in listed {
+      <a class="card stack contest" href="/contests/{contest.id}">
+        <hgroup><h2>{contest.heading.title}</h2><p>{date_text(contest.heading)}</p></hgroup>
+        <p>
+          "{contest.entrant_count.with_noun("entrant", "entrants")} · {contest.problem_count.with_noun("problem", "problems")}"
+        </p>
+      </a>
+    }
+  </div>
+}

@@ -1,0 +1,89 @@
+// The list in which a teacher ticks a contest's entrants, singly or by class.
+import locale
+import text_search
+import ../../src/contests
+import ../../src/planning { Plan }
+import ../../src/roster { Enrolled }
+
+pub view EntrantPicker(plan: Plan) {
+  var search = ""
+  live found =
+    plan.students.filter(it => text_search.contains("{it.name} {it.class_name}", @search))
+  live class_names = classes_of(@found)
+
+  // A tick shows at once, and goes back if it can't be saved.
+  live ticked = {
+    var ids = Set.of(plan.entrant_ids)
+    for call in Server.contests.set_entered.pending {
+      if call.args.id != plan.summary.id { continue }
+      for id in call.args.student_ids {
+        if call.args.is_entered { _ = ids.add(id) } else { _ = ids.swap_remove(id) }
+      }
+    }
+
+    ids
+  }
+
+  <div class="card stack entrants">
+    <hgroup>
+      <h2>"Entrants"</h2>
+      <p>"{@ticked.size} of {plan.students.size.with_noun("student", "students")}"</p>
+    </hgroup>
+    if plan.students.is_empty() {
+      <p class="muted">
+        "There are no students yet. Let them in under " <a href="/people">"People"</a> "."
+      </p>
+    } else {
+      <input
+        type="search"
+        aria-label="Find a student"
+        placeholder="Find a student"
+        value={edit @search}
+      />
+      if @found.is_empty() { <p class="muted">"No student matches that."</p> }
+    }
+    <div class="stack classes">
+      for name in @class_names {
+        <ClassTicks
+          name={name}
+          students={@found.filter(student => student.class_name == name)}
+          ticked={@ticked}
+          contest_id={plan.summary.id}
+        />
+      }
+    </div>
+  </div>
+}
+
+// Those who aren't in a class come last.
+fn classes_of(students: [Enrolled]) -> Set<Text> {
+  var names = students.map(student => student.class_name)
+  locale.sort_by(edit names, name => name)
+  Set.of(names.sorted_by(name => name.is_empty()))
+}
+
+view ClassTicks(name: Str, students: [Enrolled], ticked: Set<Text>, contest_id: Str) {
+  live title = if name.is_empty() { "Not in a class" } else { Text(name) }
+  live ids = students.map(student => student.id)
+
+  <div role="group" aria-label="Students: {@title}">
+    <label class="whole-class">
+      <input
+        type="checkbox"
+        checked={@ids.all(id => ticked.has(id))}
+        on.change={Server.contests.set_entered(contest_id, @ids, checked)}
+      />
+      {@title}
+    </label>
+    for student in students {
+      <label>
+        <input
+          type="checkbox"
+          checked={ticked.has(student.id)}
+          on.change={Server.contests.set_entered(contest_id, [student.id], checked)}
+        />
+        {student.name}
+      </label>
+    }
+  </div>
+}

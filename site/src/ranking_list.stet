@@ -1,0 +1,66 @@
+// A contest's families, from the freshest down, each with the entrants who have seen it.
+import icons { Icon }
+import ../../src/planning { Plan, RankedFamily }
+import ../../src/roster { Enrolled }
+import ./parts { TopicBadge }
+
+pub view Ranking(plan: Plan) {
+  var topic = ""
+  live topics = Set.of(plan.ranking.map(ranked => ranked.family.details.topic).sorted())
+  live shown =
+    plan.ranking.filter(ranked => not @topics.has(@topic) or ranked.family.details.topic == @topic)
+
+  <div class="stack">
+    <div class="row">
+      <hgroup>
+        <h2>"Freshest families first"</h2>
+        <p>"An entrant is fresh to a family until they open any solution in it."</p>
+      </hgroup>
+      <select class="end" aria-label="Topic" value={edit @topic}>
+        <option value="">"All topics"</option>
+        for choice in @topics { <option value={choice}>{choice}</option> }
+      </select>
+    </div>
+    if plan.ranking.is_empty() {
+      <p class="empty">"There are no problems to choose from yet."</p>
+    } else if plan.entrant_ids.is_empty() {
+      <p class="empty">"Tick the entrants, and the families will be ranked here."</p>
+    } else {
+      <ol>
+        for ranked in @shown key ranked.family.id { <FamilyRow ranked={ranked} plan={plan}/> }
+      </ol>
+    }
+  </div>
+}
+
+view FamilyRow(ranked: RankedFamily, plan: Plan) {
+  live family = ranked.family
+
+  <li class="card ranked">
+    <span class="place">"{ranked.place}"</span>
+    <div class="stack">
+      <div class="row">
+        <h3><a href="/families/{@family.id}">{@family.details.name}</a></h3>
+        <TopicBadge topic={@family.details.topic}/>
+        <span class="end fresh">
+          <strong>"{ranked.fresh}"</strong> " of {plan.entrant_ids.size} fresh"
+        </span>
+      </div>
+      <div class="bar" aria-hidden="true">
+        <div style.width="{100 * ranked.fresh / max(1, plan.entrant_ids.size)}%"></div>
+      </div>
+      if ranked.exposed.is_empty() {
+        <p class="who success"><Icon name={icons.sparkles}/>"No entrant has opened a solution."</p>
+      } else {
+        <p class="who"><Icon name={icons.eye} class="warning"/>"Seen by {names(ranked.exposed)}"</p>
+      }
+      if not ranked.unlocked.is_empty() {
+        <p class="who muted">
+          <Icon name={icons.lock_open}/>"Unlocked, but not opened, by {names(ranked.unlocked)}"
+        </p>
+      }
+    </div>
+  </li>
+}
+
+fn names(students: [Enrolled]) -> Text { students.map(student => student.name).join(", ") }

@@ -1,0 +1,106 @@
+// A teacher plans a contest through the page.
+import test_tabs { BrowserTab, css }
+import server/scenarios { becomes_true, wait }
+import ./helpers {
+  add_contest, add_family, add_problem, gives_up_and_opens, new_student, new_teacher, opens,
+  small_school, solves,
+}
+import ./main { play }
+import ./people { invited }
+import ./students
+
+with scenarios, test_tabs
+
+fn shown_ranking(tab: BrowserTab) -> Text {
+  tab.texts(css(".place, .ranked h3, .fresh, .who")).join("|")
+}
+
+test "ticking entrants ranks the families, and names who has seen each" {
+  play(() => {
+    tess = new_teacher()
+    [ann, bo, cy, di] = ["ann", "bo", "cy", "di"].map(name => new_student(name)) else never
+    (ages, balls) = (add_family(tess, "Ages", "Algebra"), add_family(tess, "Balls"))
+    _ = add_family(tess, "Empty")
+    twins = add_problem(tess, ages, "Twins")
+    gives_up_and_opens(ann, twins)
+    gives_up_and_opens(bo, twins)
+    for title in ["Red", "Blue"] { gives_up_and_opens(ann, add_problem(tess, balls, title)) }
+    solves(cy, add_problem(tess, add_family(tess, "Coins"), "Heads"))
+    gives_up_and_opens(di, add_problem(tess, add_family(tess, "Dice"), "Sixes"))
+
+    tab = tess.open_tab("/contests/{add_contest(tess)}")
+    expect tab.is_visible("Tick the entrants, and the families will be ranked here.")
+    for name in ["ann", "bo", "cy"] { tab.click(name) }
+    expect tab.is_visible("3 of 4 students")
+    expect shown_ranking(tab)
+      == [
+        "1|Dice|3 of 3 fresh|No entrant has opened a solution.",
+        "1|Coins|3 of 3 fresh|No entrant has opened a solution.|Unlocked, but not opened, by cy",
+        "3|Balls|2 of 3 fresh|Seen by ann",
+        "4|Ages|1 of 3 fresh|Seen by ann, bo",
+      ].join("|")
+    expect tab.attribute(css(".ranked:last-child .bar > div"), "style")?.contains("33%") == true
+
+    tab.click("ann")
+    tab.type("Topic", "Algebra")
+    expect shown_ranking(tab) == "4|Ages|1 of 2 fresh|Seen by bo"
+  })
+}
+
+test "the ranking follows a student who opens a solution meanwhile" {
+  play(() => {
+    (tess, ann, party) = small_school()
+    solves(ann, party)
+    tab = tess.open_tab("/contests/{add_contest(tess)}")
+    tab.click("ann")
+    opens(ann, party)
+    expect becomes_true(15s, () => shown_ranking(tab) == "1|Handshakes|0 of 1 fresh|Seen by ann")
+  })
+}
+
+test "a whole class is ticked at once, and a tick that can't be saved goes back" {
+  play(() => {
+    tess = new_teacher()
+    ids = ["ann", "bo", "cy"].map(name => invited(name).1)
+    tess.send(Server.students.set_class([ids[0], ids[2]], "9B"))
+    tab = tess.open_tab("/contests/{add_contest(tess)}")
+    tab.click("9B")
+    expect ["ann", "bo", "cy"].map(name => tab.is_checked(name)) == [true, false, true]
+
+    tab.set_network(:offline)
+    tab.click("bo")
+    expect tab.is_checked("bo")
+    wait(1m)
+    expect not tab.is_checked("bo") and tab.is_visible("2 of 3 students")
+  })
+}
+
+test "contests are listed by date, and today's isn't past" {
+  play(() => {
+    tess = new_teacher()
+    for (title, date) in [
+      ("Someday", ""), ("May", "2027-05-01"), ("Yesterday", "2027-02-28"), ("Today", "2027-03-01"),
+    ] {
+      _ = add_contest(tess, title, date)
+    }
+
+    expect tess.open_tab("/contests").texts(css("h2"))
+      == ["Today", "May", "Someday", "Past contests", "Yesterday"]
+  })
+}
+
+test "a teacher starts a contest, gives it a date that has passed, and deletes it" {
+  play(() => {
+    tab = new_teacher().open_tab("/contests")
+    tab.click("Plan a contest")
+    tab.type("Title", "Winter round")
+    tab.click("Start planning")
+    tab.click("Edit")
+    tab.type("Date, if you know it", "2027-01-15")
+    tab.click("Save")
+    expect tab.is_visible("January 15, 2027") and tab.has_text(css(".alert"), "date has passed")
+    tab.click("Delete")
+    tab.click("Delete it")
+    expect tab.is_visible("No contest is being planned.") and not tab.is_visible("Winter round")
+  })
+}
