@@ -9,9 +9,10 @@ import ./helpers {
   new_student, new_teacher,
 }
 import ./main { play }
-import ./people { id_of, invited }
+import ./people { invited }
 import ./practice
 import ./problems
+import ./papers
 
 // This fails if a student can see or change what's another's, or use what's only for teachers. It
 // finds each export by itself.
@@ -111,14 +112,13 @@ fn set_up_users(name: Str) -> Customer {
   signed_out = joined("old-{name}")
   expect signed_out.post("/_calls/sign_out", "").status() == 204
   (tess, (leaver, leaver_id)) = (new_teacher("teacher-{name}"), invited("left-{name}", :teacher))
-  admin.send(Server.people.invite("Invitee", "invitee-{name}@example.com", :student))
-  admin.send(Server.people.withdraw(id_of(admin, "invitee-{name}")))
 
   // Every student sees the problems, so only their own wrong answers have their name in.
   family = add_family(tess, "Family {name.size}")
   (party, league) = (add_problem(tess, family, "Party"), add_problem(tess, family, "League"))
   _ = answers(user, league, "a guess by {name}")
   gives_up_and_opens(user, party)
+  tess.send(Server.papers.set_chosen(add_contest(tess, "Final for {name}"), party, true))
 
   Customer {
     people: [user],
@@ -126,6 +126,7 @@ fn set_up_users(name: Str) -> Customer {
     staff_only: [
       "/_calls/people/*", "/_calls/families/*", "/_calls/problems/*", "/_calls/regrouping/*",
       "/_calls/records/*", "/_calls/students/*", "/_calls/contests/*", "/_calls/planning/*",
+      "/_calls/papers/*",
     ],
     refused: [
       (signed_out, "/_calls/account/me"),

@@ -97,6 +97,13 @@ export mutation delete(teacher: Staff, edit db: State, seen: Seen<FullProblem>) 
     )
   }
 
+  for contest_id in db.contests.all().keys() {
+    contest = access.contest(db, teacher, contest_id)
+    if contest.paper.has(id) {
+      fail calls.invalid("Take it off the paper for “{contest.title}” first.")
+    }
+  }
+
   db.problems.remove(id)
   db.solutions.remove(id)
 }

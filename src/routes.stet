@@ -6,6 +6,7 @@ import ./account_mail
 import ./catalog
 import ./contests
 import ./families
+import ./papers
 import ./people
 import ./planning
 import ./practice
@@ -30,6 +31,7 @@ pub fn add(edit router: backend.Router) {
   catalog.add_routes(edit router)
   contests.add_routes(edit router)
   families.add_routes(edit router)
+  papers.add_routes(edit router)
   people.add_routes(edit router)
   planning.add_routes(edit router)
   practice.add_routes(edit router)

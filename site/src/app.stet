@@ -10,6 +10,7 @@ import ./exercise_screen
 import ./families_screen
 import ./family_screen
 import ./home_screen
+import ./paper_screen
 import ./people_screen
 import ./practice_screen
 import ./problem_editor

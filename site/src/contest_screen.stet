@@ -1,5 +1,6 @@
 // Planning one contest: the entrants on one side, and the ranking that they lead to on the other.
 import calls
+import icons { Icon }
 import router
 import widgets/dialog
 import ../../src/contests { Summary }
@@ -23,6 +24,9 @@ view ContestScreen(id: Text) at "/contests/{id}" in Shell {
     <hgroup><h1>{@heading.title}</h1><p>{date_text(@heading)}</p></hgroup>
     <button class="ghost" on.click={@is_editing = true}>"Edit"</button>
     <DeleteButton contest={@plan.summary}/>
+    <a class="button primary" href="/contests/{id}/paper">
+      <Icon name={icons.file_text}/>"Paper ({@plan.paper.size})"
+    </a>
   </header>
   if is_past(@heading, @opened_at) {
     <p class="alert">

@@ -10,3 +10,6 @@ h3 { font-size: 1.1rem }
 .bar > div { height: 100%; background: var(--primary); transition: width .3s }
 .who { display: flex; gap: .5rem }
 .who :global(svg) { flex: none; margin-block-start: .15em }
+.choice { max-width: 100%; white-space: normal }
+.choice em { font-weight: 400; opacity: .8 }
+.choice[aria-pressed=true] { border-color: transparent; background: var(--primary); color: var(--primary-foreground) }

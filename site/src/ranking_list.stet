@@ -1,5 +1,7 @@
 // A contest's families, from the freshest down, each with the entrants who have seen it.
 import icons { Icon }
+import ../../src/families { Member }
+import ../../src/papers
 import ../../src/planning { Plan, RankedFamily }
 import ../../src/roster { Enrolled }
 import ./parts { TopicBadge }
@@ -59,8 +61,26 @@ view FamilyRow(ranked: RankedFamily, plan: Plan) {
           <Icon name={icons.lock_open}/>"Unlocked, but not opened, by {names(ranked.unlocked)}"
         </p>
       }
+      <div class="row">
+        for problem in @family.problems { <Choice problem={problem} plan={plan}/> }
+      </div>
     </div>
   </li>
+}
+
+view Choice(problem: Member, plan: Plan) {
+  live is_chosen = plan.paper.has(problem.id)
+
+  <button
+    class="small choice"
+    aria-label="Put {problem.title} on the paper"
+    aria-pressed={@is_chosen}
+    on.click={await Server.papers.set_chosen(plan.summary.id, problem.id, not @is_chosen)}
+  >
+    if @is_chosen { <Icon name={icons.check}/> } else { <Icon name={icons.plus}/> }
+    {problem.title}
+    if not problem.is_posted { <em>"hidden"</em> }
+  </button>
 }
 
 fn names(students: [Enrolled]) -> Text { students.map(student => student.name).join(", ") }
