@@ -14,6 +14,7 @@ import ./problems
 import ./records
 import ./regrouping
 import ./reset
+import ./samples
 import ./scores
 import ./state { database }
 import ./students
@@ -39,6 +40,7 @@ pub fn add(edit router: backend.Router) {
   records.add_routes(edit router)
   regrouping.add_routes(edit router)
   reset.add_routes(edit router)
+  samples.add_routes(edit router)
   scores.add_routes(edit router)
   students.add_routes(edit router)
   backend.add_sign_out(edit router, database)

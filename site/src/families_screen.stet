@@ -3,6 +3,7 @@ import icons { Icon }
 import router
 import text_search
 import ../../src/families { ListedFamily, Member }
+import ../../src/samples
 import ./family_forms { NewFamilyDialog }
 import ./parts { TopicBadge, points_text }
 import ./shell { Shell }
@@ -23,7 +24,11 @@ view FamiliesScreen(edit search: Text = "") at "/families" in Shell {
     </button>
   </header>
   if @listed.is_empty() {
-    <p class="empty">"There are no families yet."</p>
+    <div class="empty">
+      <Icon name={icons.shapes}/>
+      <p>"There are no families yet."</p>
+      <button on.click={await Server.samples.load()}>"Add some sample problems"</button>
+    </div>
   } else {
     <input
       class="search"

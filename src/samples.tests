@@ -1,0 +1,14 @@
+import test_tabs { css }
+import server/scenarios
+import ./helpers { new_teacher }
+import ./main { play }
+
+test "the samples can be added once" with scenarios, test_tabs {
+  play(() => {
+    tess = new_teacher()
+    tab = tess.open_tab("/")
+    tab.click("Add some sample problems")
+    expect tab.count(css(".family")) == 5 and tab.count(css(".family li")) == 12
+    expect tess.send(Server.samples.load()) fails e and e.message.contains("no families yet")
+  })
+}
