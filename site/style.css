@@ -8,8 +8,10 @@
   --font-heading: var(--font-serif);
 }
 
-.brand { font-family: var(--font-serif); font-size: 1.2rem }
+.brand { display: flex; align-items: center; gap: .6rem; font: 700 1.2rem var(--font-serif); text-decoration: none }
+.waiting { font-weight: 700 }
 .me { display: flex; align-items: center; gap: .5rem; color: inherit; text-decoration: none }
+.full-width, .alert { max-width: none }
 .short-form { max-width: 28rem }
 
 /* A main column with a narrower one beside it, which goes below on a small screen. */
@@ -22,14 +24,19 @@
 .back:hover { color: var(--foreground) }
 .reading-column { --gap: 1.25rem; width: 100%; max-width: 46rem; margin-inline: auto }
 .top-aligned { align-items: start }
-.filters { --gap: 1rem }
+.filters { --gap: 1rem; margin-block-start: 1.5rem }
 .search { max-width: 18rem }
+dialog [role=combobox] { width: 100% }
+
+@media print {
+  .shell > header, .back { display: none }
+}
 
 /* Families, as cards that list their problems */
 .cards { display: grid; gap: 1rem; grid-template-columns: repeat(auto-fill, minmax(min(21rem, 100%), 1fr)) }
 .family { --gap: .5rem; align-content: start }
-.family > header { display: flex; align-items: baseline; justify-content: space-between; gap: .75rem }
-.family > footer { display: flex; align-items: center; gap: .6rem; margin-block-start: auto; color: var(--muted-foreground); font-size: .85rem }
+.family > header { display: flex; align-items: baseline; justify-content: space-between; gap: .75rem; margin: 0 }
+.family > footer { display: flex; justify-content: start; align-items: center; gap: .6rem; margin-block-start: auto; color: var(--muted-foreground); font-size: .85rem }
 h2 a, h3 a, .problem-links a { color: inherit; text-decoration: none }
 h2 a:hover, h3 a:hover { text-decoration: underline }
 .problem-links { margin: 0 -.5rem; padding: 0; list-style: none }
@@ -43,13 +50,15 @@ h2 a:hover, h3 a:hover { text-decoration: underline }
 .statement, .solution { align-content: start }
 .solution { background: color-mix(in oklab, var(--primary) 5%, var(--card)) }
 .answer strong { font-family: var(--font-serif); font-size: 1.15rem; overflow-wrap: anywhere }
-.editor { --column-width: 22rem; align-items: start }
+.editor { --gap: 2rem; --column-width: 22rem; align-items: start }
+.editor > .stack { --gap: 1rem }
 .editor textarea[required] { min-height: 8rem }
 .pair { display: grid; gap: 1rem; grid-template-columns: minmax(0, 1fr) 7rem }
 
 /* A student's problem */
 .exercise .card { padding: clamp(1rem, 3vw, 1.75rem) }
 .answer-form { margin-block-start: .5rem }
+.answer-form [role=timer] { align-self: center; font-variant-numeric: tabular-nums }
 .envelope { display: flex; flex-wrap: wrap; align-items: center; gap: 1rem; padding: 1.25rem clamp(1rem, 3vw, 1.75rem); border: 1.5px dashed var(--input); border-radius: calc(var(--radius) * 1.5) }
 .envelope > svg { width: 1.75rem; height: 1.75rem; color: var(--muted-foreground) }
 .envelope > div { flex: 1 1 14rem }
@@ -67,7 +76,6 @@ a.contest:hover { border-color: var(--primary-text) }
 
 /* Signing in */
 .lobby { padding-block-start: 8vh }
-.lobby > .brand { display: flex; align-items: center; justify-content: center; gap: .5rem; font-size: 2rem; text-decoration: none }
 .sign-in { width: 100%; max-width: 24rem; margin-inline: auto }
 .signed-out { visibility: hidden }
 .sign-in-again { width: 26rem; border: 0; background: none; box-shadow: none }

@@ -99,7 +99,7 @@ test "only teachers can tell what a student's email address is" with scenarios {
 // List what a lower role may use after `except`, so that a route that's added later is refused too.
 const only_for_admins = """
   /_calls/people/* except /_calls/people/list /_calls/people/invite /_calls/people/withdraw
-  /_calls/people/set_disabled /_calls/people/let_in
+  /_calls/people/set_disabled /_calls/people/let_in /_calls/people/waiting_count
   """
 
 const not_for_newcomers = """

@@ -1,4 +1,4 @@
-import test_tabs { open_tab }
+import test_tabs { css, open_tab }
 import server/scenarios { TestClient, anonymous, becomes_true, checkpoint }
 import ./account { join_by_form, joined, mailed_code, signed_in }
 import ./main { play }
@@ -66,7 +66,10 @@ test "someone who joins waits until a teacher lets them in" with scenarios, test
     ((tess, _), newcomer) = (invited("tess", :teacher), open_tab("/"))
     join_by_form(newcomer, "ann")
     expect newcomer.is_visible("Nearly there")
-    tess.open_tab("/people").click("Let in ann@example.com")
+    office = tess.open_tab("/people")
+    expect office.texts(css(".waiting")) == ["1 waiting"]
+    office.click("Let in ann@example.com")
+    expect office.count(css(".waiting")) == 0
     expect becomes_true(15s, () => not newcomer.is_visible("Nearly there"))
     expect signed_in("ann").send(Server.account.me()).role is :student
   })

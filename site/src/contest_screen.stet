@@ -22,11 +22,13 @@ view ContestScreen(id: Text) at "/contests/{id}" in Shell {
   <BackLink href="/contests">"All contests"</BackLink>
   <header>
     <hgroup><h1>{@heading.title}</h1><p>{date_text(@heading)}</p></hgroup>
-    <button class="ghost" on.click={@is_editing = true}>"Edit"</button>
-    <DeleteButton contest={@plan.summary}/>
-    <a class="button primary" href="/contests/{id}/paper">
-      <Icon name={icons.file_text}/>"Paper ({@plan.paper.size})"
-    </a>
+    <div class="row">
+      <button class="ghost" on.click={@is_editing = true}>"Edit"</button>
+      <DeleteButton contest={@plan.summary}/>
+      <a class="button primary" href="/contests/{id}/paper">
+        <Icon name={icons.file_text}/>"Paper ({@plan.paper.size})"
+      </a>
+    </div>
   </header>
   if is_past(@heading, @opened_at) {
     <p class="alert">

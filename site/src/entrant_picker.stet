@@ -65,12 +65,14 @@ fn classes_of(students: [Enrolled]) -> Set<Text> {
 view ClassTicks(name: Str, students: [Enrolled], ticked: Set<Text>, contest_id: Str) {
   live title = if name.is_empty() { "Not in a class" } else { Text(name) }
   live ids = students.map(student => student.id)
+  live tick_count = @ids.count(id => ticked.has(id))
 
   <div role="group" aria-label="Students: {@title}">
     <label class="whole-class">
       <input
         type="checkbox"
-        checked={@ids.all(id => ticked.has(id))}
+        checked={@tick_count == @ids.size}
+        indeterminate={0 < @tick_count < @ids.size}
         on.change={Server.contests.set_entered(contest_id, @ids, checked)}
       />
       {@title}

@@ -24,23 +24,25 @@ view FamilyScreen(id: Text) at "/families/{id}" in Shell {
       <h1>{@family.details.name}</h1>
       <p><TopicBadge topic={@family.details.topic}/></p>
     </hgroup>
-    <button class="ghost" on.click={@is_renaming = true}>"Rename"</button>
-    if @family.problems.is_empty() {
-      <button
-        class="ghost"
-        on.click={
-          await Server.families.delete(id)
-          router.replace("/families")
-        }
-      >
-        "Delete"
-      </button>
-    } else {
-      <button class="ghost" on.click={@is_merging = true}>"Merge"</button>
-    }
-    <a class="button primary" href="/families/{id}/new-problem">
-      <Icon name={icons.plus}/>"Add a problem"
-    </a>
+    <div class="row">
+      <button class="ghost" on.click={@is_renaming = true}>"Rename"</button>
+      if @family.problems.is_empty() {
+        <button
+          class="ghost"
+          on.click={
+            await Server.families.delete(id)
+            router.replace("/families")
+          }
+        >
+          "Delete"
+        </button>
+      } else {
+        <button class="ghost" on.click={@is_merging = true}>"Merge"</button>
+      }
+      <a class="button primary" href="/families/{id}/new-problem">
+        <Icon name={icons.plus}/>"Add a problem"
+      </a>
+    </div>
   </header>
   <div class="columns top-aligned">
     <div class="card stack"><h2>"Problems"</h2><Members problems={@family.problems}/></div>

@@ -15,6 +15,7 @@ view NewProblem(family_id: Text) at "/families/{family_id}/new-problem" in Shell
   <title>"New problem"</title>
   <h1>"New problem in {@family.details.name}"</h1>
   <form
+    class="full-width"
     edits={edit @draft}
     key={family_id}
     on.submit={
@@ -38,6 +39,7 @@ view EditProblem(id: Text) at "/problems/{id}/edit" in Shell {
     </p>
   </hgroup>
   <form
+    class="full-width"
     edits={edit @draft}
     key={id}
     on.submit={
@@ -62,7 +64,7 @@ view ContentFields(edit content: Draft<Content>, on.cancel) {
       </div>
       <LongField
         label="Also accept"
-        hint="One on each line. Capitals and spacing never matter, and 1/2 already matches 0.5."
+        hint="One on each line. Capitals don't matter, and 1/2 already matches 0.5."
         value={edit @content.also_accepted}
       />
       <LongField label="Worked solution" value={edit @content.working} required/>

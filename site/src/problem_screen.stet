@@ -27,9 +27,11 @@ view ProblemScreen(id: Text) at "/problems/{id}" in Shell {
         if @content.is_posted { "Posted for practice" } else { "Hidden from students" }
       </p>
     </hgroup>
-    <button class="ghost" on.click={@is_moving = true}>"Move"</button>
-    <DeleteButton problem={@problem}/>
-    <a class="button primary" href="/problems/{id}/edit"><Icon name={icons.pencil}/>"Edit"</a>
+    <div class="row">
+      <button class="ghost" on.click={@is_moving = true}>"Move"</button>
+      <DeleteButton problem={@problem}/>
+      <a class="button primary" href="/problems/{id}/edit"><Icon name={icons.pencil}/>"Edit"</a>
+    </div>
   </header>
   <div class="columns">
     <div class="card stack statement"><h2>"Problem"</h2><Prose text={@content.statement}/></div>

@@ -5,6 +5,7 @@ import router
 import widgets/dialog
 import widgets/toasts
 import ../../src/account
+import ../../src/people
 import ./layout { Brand, Layout }
 
 pub view Shell(children: view()) in Layout {
@@ -22,7 +23,7 @@ pub view Shell(children: view()) in Layout {
           <Section path="problems"><Icon name={icons.list}/>"Problems"</Section>
           <Section path="contests"><Icon name={icons.trophy}/>"Contests"</Section>
           <Section path="students"><Icon name={icons.graduation_cap}/>"Students"</Section>
-          <Section path="people"><Icon name={icons.user_cog}/>"People"</Section>
+          <Section path="people"><Icon name={icons.user_cog}/>"People"<WaitingBadge/></Section>
         } else if @me.role is :student {
           <Section path="practice"><Icon name={icons.pencil_line}/>"Practice"</Section>
           <Section path="standings"><Icon name={icons.medal}/>"Standings"</Section>
@@ -46,4 +47,12 @@ view Section(path: Str, children: view()) {
   <a href="/{path}" aria-current={if router.segments().first() == path { "page" }}>
     children()
   </a>
+}
+
+view WaitingBadge() {
+  live waiting = Server.people.waiting_count()
+
+  if @waiting is some(count) and count > 0 {
+    <span class="badge warning waiting">"{count}"<span class="sr-only">" waiting"</span></span>
+  }
 }

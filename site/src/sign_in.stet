@@ -8,10 +8,7 @@ pub view SignInForm() {
   var is_joining = false
 
   <div class="card stack sign-in">
-    <hgroup>
-      <h1>"Welcome"</h1>
-      <p>"Practice problems, with solutions that you earn."</p>
-    </hgroup>
+    <h2>"Welcome"</h2>
     if @is_joining {
       <JoinForm/>
     } else {

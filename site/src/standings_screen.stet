@@ -26,7 +26,7 @@ view StandingsScreen() at "/standings" in Shell {
       cards={false}
     >
       view cell(standing, field) {
-        "{@table.cell_text(standing, field)}"
+        <span>{@table.cell_text(standing, field)}</span>
         if field == "name" and standing.is_me { " " <span class="badge primary">"You"</span> }
       }
     </data_table.Table>
