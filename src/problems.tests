@@ -62,3 +62,23 @@ test "a teacher writes a problem with a preview, hides it, and deletes it"
     expect tab.is_visible("It has no problems yet.")
   })
 }
+
+test "a problem is started from the table, in a new family or an old one"
+    with scenarios, test_tabs {
+  play(() => {
+    tab = new_teacher().open_tab("/problems")
+    tab.click("New problem")
+    tab.click("Start a new family")
+    tab.type("Name", "Powers")
+    tab.type(css("[list=topics]"), "Algebra")
+    tab.click("Add family")
+    expect tab.is_visible("New problem in Powers")
+
+    tab.visit("/problems")
+    tab.click("New problem")
+    tab.type("Its family", "Pow")
+    tab.click(css("[role=option]"))
+    tab.click("Continue")
+    expect tab.is_visible("New problem in Powers")
+  })
+}

@@ -1,5 +1,7 @@
-// The dialogs that add a family and rename one.
+// The dialogs that add a family and rename one, and the field that picks one.
 import editing { Draft }
+import text_search
+import widgets/combobox { SearchableSelect }
 import widgets/dialog { Dialog }
 import ../../src/families { Details, ListedFamily }
 import ./layout { Field }
@@ -69,4 +71,28 @@ view FamilyFields(edit details: Draft<Details>) {
   <datalist id="topics">
     for topic in @topics { <option value={topic}></option> }
   </datalist>
+}
+
+pub view FamilyPicker(name: HtmlName, label: Str, except_id: Str = "") {
+  var typed = ""
+  live listed = Server.families.list()
+  live options = @listed.map(all => {
+    all
+      .filter(
+        family => family.id != except_id and text_search.contains(family.details.name, @typed)
+      )
+      .map(family => combobox.Option { value: family.id, label: family.details.name })
+  })
+
+  <div>
+    <label>
+      {label} <SearchableSelect
+        name={name}
+        options={@options}
+        on.search={@typed = value}
+        placeholder="Type a family's name"
+        required
+      />
+    </label>
+  </div>
 }

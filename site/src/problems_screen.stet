@@ -1,6 +1,10 @@
 // The teachers' table of every problem, with how students have done on it.
 import extra/data_table { DataTable, column }
+import icons { Icon }
+import router
+import widgets/dialog { Dialog }
 import ../../src/problems
+import ./family_forms { FamilyPicker, NewFamilyDialog }
 import ./parts { TopicBadge }
 import ./shell { Shell }
 
@@ -16,6 +20,7 @@ view ProblemsScreen() at "/problems" in Shell {
     column("opened", "Opened"),
   ]
   live table = data_table.table(@listed, problem => problem.id, @columns, default_sort: "family")
+  var is_adding = false
 
   <title>"Problems"</title>
   <header>
@@ -23,11 +28,12 @@ view ProblemsScreen() at "/problems" in Shell {
       <h1>"Problems"</h1>
       <p>"How many students solved each one, gave up on it, and opened its solution."</p>
     </hgroup>
+    <button class="primary" on.click={@is_adding = true}><Icon name={icons.plus}/>"New problem"</button>
   </header>
   <DataTable
     table={@table}
     label="All problems"
-    empty="To write the first problem, start a family."
+    empty="There are no problems yet."
   >
     view cell(problem, field) {
       match field {
@@ -40,4 +46,26 @@ view ProblemsScreen() at "/problems" in Shell {
       }
     }
   </DataTable>
+  if @is_adding { <WhichFamily on.close={@is_adding = false}/> }
+}
+
+fn write_in(family_id: Text) { router.push("/families/{family_id}/new-problem") }
+
+view WhichFamily(on.close) {
+  var is_new_family = false
+
+  if @is_new_family {
+    <NewFamilyDialog on.add={write_in(value)} on.close={on.close()}/>
+  } else {
+    <Dialog aria-label="Choose a family" on.close={on.close()}>
+      <form on.submit={write_in(form)}>
+        <h2>"Which family is it for?"</h2>
+        <FamilyPicker name="family_id" label="Its family"/>
+        <footer>
+          <button type="button" on.click={@is_new_family = true}>"Start a new family"</button>
+          <button class="primary">"Continue"</button>
+        </footer>
+      </form>
+    </Dialog>
+  }
 }

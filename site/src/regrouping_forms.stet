@@ -1,12 +1,11 @@
 // The dialogs that move a problem and merge a family.
 import calls
 import router
-import text_search
-import widgets/combobox { SearchableSelect }
 import widgets/dialog { Dialog }
 import ../../src/families { ListedFamily }
 import ../../src/problems { FullProblem }
 import ../../src/regrouping
+import ./family_forms { FamilyPicker }
 
 pub view MoveDialog(problem: FullProblem, on.close) {
   live decision = calls.deciding_on(problem.family_id)
@@ -22,7 +21,7 @@ pub view MoveDialog(problem: FullProblem, on.close) {
       <p>
         "Anyone who has opened its solution will count as having seen both families, for good. Moving it back won't undo that."
       </p>
-      <TargetField label="Move to" except_id={problem.family_id}/>
+      <FamilyPicker name="target_id" label="Move to" except_id={problem.family_id}/>
       <footer>
         <button type="button" on.click={on.close()}>"Cancel"</button>
         <button class="primary">"Move it"</button>
@@ -46,35 +45,11 @@ pub view MergeDialog(family: ListedFamily, on.close) {
       <p>
         "Its problems will join the family that you choose, and anyone who has seen either will count as having seen both. This can't be undone."
       </p>
-      <TargetField label="Merge into" except_id={family.id}/>
+      <FamilyPicker name="target_id" label="Merge into" except_id={family.id}/>
       <footer>
         <button type="button" on.click={on.close()}>"Cancel"</button>
         <button class="primary">"Merge them"</button>
       </footer>
     </form>
   </Dialog>
-}
-
-view TargetField(label: Str, except_id: Str) {
-  var typed = ""
-  live listed = Server.families.list()
-  live options = @listed.map(all => {
-    all
-      .filter(
-        family => family.id != except_id and text_search.contains(family.details.name, @typed)
-      )
-      .map(family => combobox.Option { value: family.id, label: family.details.name })
-  })
-
-  <div>
-    <label>
-      {label} <SearchableSelect
-        name="target_id"
-        options={@options}
-        on.search={@typed = value}
-        placeholder="Type a family's name"
-        required
-      />
-    </label>
-  </div>
 }
