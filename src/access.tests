@@ -12,6 +12,7 @@ import ./main { play }
 import ./people { invited }
 import ./practice
 import ./problems
+import ./samples
 import ./papers
 
 // This fails if a student can see or change what's another's, or use what's only for teachers. It
@@ -54,6 +55,7 @@ test "nobody can tell what's in a solution that they haven't earned" with scenar
       })),
       () => tess.post_call(Server.problems.add(hands, other)),
     )
+    try_samples([ann, mal, anonymous()])
   })
 }
 
@@ -67,6 +69,8 @@ test "a student can't tell that another has given up and opened a solution" with
       gives_up(ann, party)
       ann.post_call(Server.practice.open_solution(party))
     })
+
+    try_samples([bo])
   })
 }
 
@@ -80,6 +84,8 @@ test "a student can't tell that there's a contest, or a hidden problem for it" w
         Server.problems.add(add_family(tess, "Games"), content("Nim", is_posted: false))
       )
     })
+
+    try_samples([ann])
   })
 }
 
@@ -94,6 +100,11 @@ test "only teachers can tell what a student's email address is" with scenarios {
       () => admin.post_call(Server.people.invite("Ann", "amy@example.com", :student)),
     )
   })
+}
+
+// two_worlds can't get this route to work on a site that has families, so it's sent by hand.
+fn try_samples(outsiders: [scenarios.TestClient]) {
+  for outsider in outsiders { _ = outsider.post_call(Server.samples.load()) }
 }
 
 // List what a lower role may use after `except`, so that a route that's added later is refused too.

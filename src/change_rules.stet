@@ -56,8 +56,9 @@ pub fn exposures_have_openings(before: State, after: State) -> Bool {
 
 pub fn problems_are_whole(before: State, after: State) -> Bool {
   State { families, problems, solutions, outcomes, .. } = after
-  problems.all_changes(before.problems, (id, _, new_problem) => match new_problem {
-    some(problem) => families.has(problem.family_id) and solutions.has(id)
+  problems.all_changes(before.problems, (id, old_problem, new_problem) => match new_problem {
+    some(problem) =>
+      families.has(problem.family_id) and (old_problem is not none or solutions.has(id))
     none => outcomes.count_under(id) == 0
   })
     and solutions.all_changes(before.solutions, (id, _, _) => solutions.has(id) == problems.has(id))

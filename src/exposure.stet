@@ -4,6 +4,52 @@ import ./state { State }
 
 // Only a student's first exposure to a family is saved.
 pub fn record(edit db: State, family_id: Str, student_id: Str, problem_id: Str) {
+  if not db.openings.has((problem_id, student_id)) { panic("only an opening exposes a student") }
   if db.exposures.has((family_id, student_id)) { return }
   db.exposures.insert((family_id, student_id), Exposure { problem_id })
+}
+
+pub spec fn openers_have_seen(db: State, problem_id: Str, family_id: Str) -> Bool {
+  every student_id: Text {
+    if db.openings.row((problem_id, student_id)) is not none {
+      db.exposures.row((family_id, student_id)) is not none
+    }
+  }
+}
+
+pub spec fn keeps_everyone(before: State, after: State) -> Bool {
+  every key: (Text, Text) {
+    if before.exposures.row(key) is not none { after.exposures.row(key) is not none }
+  }
+}
+
+// Exposes everyone who has opened this problem's solution to the family.
+pub fn follow_problem(edit db: State, problem_id: Str, family_id: Str) {
+  claim openers_have_seen(db, problem_id, family_id)
+  claim keeps_everyone(old db, db)
+
+  openings = db.openings.all().under(problem_id).keys()
+  for done, opening in openings {
+    invariant keeps_everyone(old db, db)
+    invariant every i in 0..done { db.exposures.row((family_id, openings[i].1)) is not none }
+
+    record(edit db, family_id, opening.1, problem_id)
+  }
+}
+
+// Exposes everyone who has seen one family to another.
+pub fn follow_family(edit db: State, from_id: Str, to_id: Str) {
+  claim every student_id: Text {
+    if (old db).exposures.row((from_id, student_id)) is not none {
+      db.exposures.row((to_id, student_id)) is not none
+    }
+  }
+
+  keys = db.exposures.all().under(from_id).keys()
+  for done, key in keys {
+    invariant every i in 0..done { db.exposures.row((to_id, keys[i].1)) is not none }
+
+    earlier = db.exposures.get(key) else panic("no exposure is ever removed")
+    record(edit db, to_id, key.1, earlier.problem_id)
+  }
 }

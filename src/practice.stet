@@ -4,6 +4,7 @@ import server/backend { Now, User }
 import ./access { Student }
 import ./exposure
 import ./guessing
+import ./roles { Role }
 import ./rows { Answer, Outcome, Problem }
 import ./state { State }
 
@@ -38,6 +39,10 @@ pub fn progress(db: State, problem_id: Str, student_id: Str) -> Progress {
 }
 
 export query exercise(user: User, db: State, now: Now, id: Text) -> Exercise {
+  claim if succeeds and result.solution is not none {
+    db.outcomes.row((id, user.id)) is not none and db.openings.row((id, user.id)) is not none
+  }
+
   student = access.student(user)
   problem = access.posted_problem(db, student, id)
   misses = db.misses.get((id, student.id))
@@ -102,6 +107,12 @@ fn unfinished_problem(db: State, student: Student, seen: Seen<Question>) -> Prob
 }
 
 export mutation open_solution(user: User, edit db: State, now: Now, id: Text) {
+  // The rules would all hold if this always refused, so it claims exactly when it doesn't.
+  claim succeeds
+    == (user.role == Role.student.rank()
+      and (old db).problems.row(id)?.is_posted == true
+      and (old db).outcomes.row((id, user.id)) is not none)
+
   student = access.student(user)
   problem = access.posted_problem(db, student, id)
   key = (id, student.id)

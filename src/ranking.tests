@@ -8,6 +8,7 @@ fn sample_state() -> State {
   for (family, student) in [
     ("a", "ann"), ("a", "bo"), ("b", "bo"), ("b", "bo"), ("d", "outsider"),
   ] {
+    db.openings.put(("problem", student), Moment.epoch())
     exposure.record(edit db, family, student, "problem")
   }
 

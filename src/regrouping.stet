@@ -22,9 +22,7 @@ fn move(edit db: State, problem_id: Str, target_id: Str) {
   var problem = db.problems.get(problem_id) else panic("the caller has just found it")
   problem.family_id = target_id
   db.problems.put(problem_id, problem)
-  for opening in db.openings.all().under(problem_id).keys() {
-    exposure.record(edit db, target_id, opening.1, problem_id)
-  }
+  exposure.follow_problem(edit db, problem_id, target_id)
 }
 
 export mutation merge(teacher: Staff, edit db: State, seen: Seen<ListedFamily>, target_id: Text) {
@@ -36,17 +34,23 @@ export mutation merge(teacher: Staff, edit db: State, seen: Seen<ListedFamily>, 
   }
 
   // Some were exposed by a problem that has since left, so moving the problems isn't enough.
-  carry_exposure(edit db, id, target_id)
-  for problem_id in db.problems.all_with_key(it => it.family, id).keys() {
-    move(edit db, problem_id, target_id)
-  }
-
+  exposure.follow_family(edit db, id, target_id)
+  move_all(edit db, id, target_id)
   db.families.remove(id)
 }
 
-fn carry_exposure(edit db: State, family_id: Str, target_id: Str) {
-  for key in db.exposures.all().under(family_id).keys() {
-    earlier = db.exposures.get(key) else panic("no exposure is ever removed")
-    exposure.record(edit db, target_id, key.1, earlier.problem_id)
+fn move_all(edit db: State, family_id: Str, target_id: Str) {
+  for problem_id in db.problems.all_with_key(it => it.family, family_id).keys() {
+    // Each problem is as it was, or has moved along with those who opened it.
+    invariant every id: Text {
+      db.problems.row(id) == (old db).problems.row(id)
+        or ((old db).problems.row(id) is not none
+          and db.problems.row(id)?.family_id == target_id
+          and exposure.openers_have_seen(db, id, target_id))
+    }
+
+    move(edit db, problem_id, target_id)
   }
+
+  if db.problems.count_by(it => it.family, family_id) > 0 { panic("they've all been moved") }
 }

@@ -11,9 +11,27 @@ export mutation load(_: Staff, edit db: State, edit tx: Tx) {
   }
 
   for sample in samples {
+    invariant only_adds(old db, db)
+
     family_id = tx.new_id()
     db.families.insert(family_id, sample.family)
-    for content in sample.contents { problems.insert(edit db, tx.new_id(), family_id, content) }
+    for content in sample.contents {
+      invariant only_adds(old db, db) and db.families.row(family_id) is not none
+
+      problems.insert(edit db, tx.new_id(), family_id, content)
+    }
+  }
+}
+
+// Each problem is as it was, or is new and has its solution and its family.
+spec fn only_adds(before: State, after: State) -> Bool {
+  every id: Text {
+    if before.problems.row(id) is none and after.problems.row(id) is some(added) {
+      after.solutions.row(id) is not none and after.families.row(added.family_id) is not none
+    } else {
+      after.problems.row(id) == before.problems.row(id)
+        and after.solutions.row(id) == before.solutions.row(id)
+    }
   }
 }
 

@@ -101,6 +101,11 @@ pub State is saved_state.Stored {
         and exposures.all_old_rows(before.exposures, _ => false),
     )
     proved require kept_exposure
+
+    // The tests that break a rule on purpose skip this, and package.stet lets no other code do so.
+    if not tx.skips_proof {
+      proved require if before.is_fair() { after.is_fair() }
+    }
   }
 
   // These are proved too, and a new release tests them on the rows that it starts with.
@@ -130,3 +135,17 @@ pub State is saved_state.Stored {
     proved require kept_whole
   }
 }
+
+// The rules look at one change. This is what they add up to, for all of the rows: nobody has opened
+// a solution unearned, or could pass for fresh to the family that it's in today.
+spec fn State.is_fair(self) -> Bool {
+  every key: (Text, Text) {
+    if @openings.row(key) is not none {
+      @outcomes.row(key) is not none
+        and @problems.row(key.0) is some(problem)
+        and @exposures.row((problem.family_id, key.1)) is not none
+    }
+  }
+}
+
+pub proof fn a_new_site_is_fair() { claim State {}.is_fair() }

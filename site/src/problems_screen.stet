@@ -1,7 +1,7 @@
 // The teachers' table of every problem, with how students have done on it.
-import extra/data_table { DataTable, column }
 import icons { Icon }
 import router
+import extra/data_table { DataTable, column }
 import widgets/dialog { Dialog }
 import ../../src/problems
 import ./family_forms { FamilyPicker, NewFamilyDialog }
@@ -28,13 +28,11 @@ view ProblemsScreen() at "/problems" in Shell {
       <h1>"Problems"</h1>
       <p>"How many students solved each one, gave up on it, and opened its solution."</p>
     </hgroup>
-    <button class="primary" on.click={@is_adding = true}><Icon name={icons.plus}/>"New problem"</button>
+    <button class="primary" on.click={@is_adding = true}>
+      <Icon name={icons.plus}/>"New problem"
+    </button>
   </header>
-  <DataTable
-    table={@table}
-    label="All problems"
-    empty="There are no problems yet."
-  >
+  <DataTable table={@table} label="All problems" empty="There are no problems yet.">
     view cell(problem, field) {
       match field {
         "title" => {
