@@ -99,10 +99,11 @@ test "only teachers can tell what a student's email address is" with scenarios {
       () => admin.post_call(Server.people.invite("Ann", "ann@example.com", :student)),
       () => admin.post_call(Server.people.invite("Ann", "amy@example.com", :student)),
     )
+    try_samples([bo, anonymous()])
   })
 }
 
-// two_worlds can't get this route to work on a site that has families, so it's sent by hand.
+// This route works at most once, so two_worlds can't find a call for it by itself.
 fn try_samples(outsiders: [scenarios.TestClient]) {
   for outsider in outsiders { _ = outsider.post_call(Server.samples.load()) }
 }
