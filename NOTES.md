@@ -11,7 +11,7 @@ The brief is silent on these. Each has the answer that the app gives today.
 ## Rules that must always hold
 Who may do what:
 - A visitor, or someone who is waiting to be let in, sees no problems and no people.
-- A student sees the posted problems, their own work, and other students' names and points. They never see who else gave up or opened a solution, a hidden problem, or anything about a contest.
+- A student sees the posted problems, their own work, and other students' names, points and numbers of problems solved. They never see who else gave up or opened a solution, a hidden problem, or anything about a contest.
 - A teacher sees everything, and may change any family, problem or contest. Nobody else may change those.
 - Only a student answers, gives up or opens a solution, and only for themselves.
 - An admin is a teacher who also gives out roles.
@@ -28,3 +28,14 @@ Exposure:
 - Nobody counts as exposed without having opened a solution.
 - Each student is counted once for each family, however many of its solutions they open.
 - In a contest's ranking, a family never comes after one that fewer entrants are new to, and it names exactly the entrants who are exposed to it.
+
+## Other rules that a user would notice
+- Capitals and spaces don't matter in an answer, apart from a space between two digits. Numbers match by exact value, so 1/2, 0.5 and 2/4 are one answer, and so are 5,040 and 5040. A teacher can list other answers to accept.
+- A wrong answer costs no points. The third on a problem brings a pause of a minute, and each later one a minute more, up to ten. Teachers see a student's last five.
+- A student keeps the points that a problem had when they solved it. Correcting an answer marks nothing again, and gives back nothing that was given up.
+- Hiding a problem takes it and its solution away from every student. Their points and exposure stay.
+- A problem can't be deleted once a student has tried it, or while it's on a contest's paper. A family can only be deleted when it's empty, and no two have the same name.
+- Families that are equally fresh share a place. Of those, the one that fewer entrants have unlocked is listed first, and then they go by name. An empty family isn't ranked.
+- A ranking always shows today's exposure, even after the contest's date. Putting a problem on a paper neither hides it nor exposes anyone.
+- Someone who is disabled or stops being a student drops out of the standings, the entrants and the lists of names, and comes back with their record if that's undone. The Problems table's counts still include them.
+- The standings leave out students who have no points.
