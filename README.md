@@ -18,7 +18,7 @@ To check it, run `stet prove --thorough` and `stet test --thorough --scripts`. T
 ## What's proved, and what's tested
 
 Proved for every change that the server can save:
-- A student's solving or giving up is never changed or removed. So forfeited points stay forfeited, and no problem is solved twice.
+- A student's solving or giving up is never changed or removed. So forfeited points stay forfeited, and nobody solves a problem twice.
 - A problem is only saved as solved, and for its own points, if the marker accepts the answer. The marker itself is only tested.
 - A solution is only opened by someone who has solved that problem or given it up.
 - Whoever has opened a solution is exposed to the family that its problem is in now, and no exposure is ever removed.
