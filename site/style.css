@@ -9,7 +9,7 @@
 }
 
 .brand { display: flex; align-items: center; gap: .6rem; font: 700 1.2rem var(--font-serif); text-decoration: none }
-.waiting { font-weight: 700 }
+.waiting { background: var(--primary); color: var(--primary-foreground) }
 .me { display: flex; align-items: center; gap: .5rem; color: inherit; text-decoration: none }
 .full-width, .alert { max-width: none }
 .short-form { max-width: 28rem }
