@@ -1,6 +1,7 @@
 // What each rule in state.stet means. They compare the State before a change with the State after
 // it, and read only the rows that differ.
 import ./access
+import ./exposure
 import ./roles { Role }
 import ./state { State }
 
@@ -35,11 +36,16 @@ pub fn openers_are_exposed(before: State, after: State) -> Bool {
   when_opened = after.openings.all_changes(before.openings, (key, _, _) => is_exposed(after, key))
   when_moved = after.problems.all_changes(before.problems, (id, old_problem, new_problem) => {
     (some(was), some(now)) = (old_problem, new_problem) else return true
-    was.family_id == now.family_id
-      or after.openings.all().under(id).keys().all(key => is_exposed(after, key))
+    was.family_id == now.family_id or have_followed(after, id, now.family_id)
   })
 
   when_opened and when_moved
+}
+
+fn have_followed(db: State, problem_id: Str, family_id: Str) -> Bool {
+  claim result == exposure.openers_have_seen(db, problem_id, family_id)
+
+  db.openings.all().under(problem_id).keys().all(key => db.exposures.has((family_id, key.1)))
 }
 
 fn is_exposed(db: State, opening: (Text, Text)) -> Bool {
@@ -49,9 +55,32 @@ fn is_exposed(db: State, opening: (Text, Text)) -> Bool {
 
 pub fn exposures_have_openings(before: State, after: State) -> Bool {
   after.exposures.all_changes(before.exposures, (key, _, new_exposure) => {
-    exposure = new_exposure else return true
-    after.openings.has((exposure.problem_id, key.1))
+    added = new_exposure else return true
+    after.openings.has((added.problem_id, key.1))
   })
+}
+
+// Exposure can't be undone, so it mustn't reach a family that the student has seen nothing of.
+pub fn exposures_fit_their_families(before: State, after: State) -> Bool {
+  after.exposures.all_changes(before.exposures, (key, _, new_exposure) => {
+    added = new_exposure else return true
+    after.problems.get(added.problem_id)?.family_id == key.0
+      or is_inherited(before, after, key.0, key.1)
+  })
+}
+
+// Whether the student had seen some family that this change merges into the target. This reads
+// every family's id, but only runs for a student whose problem had left before the merge.
+fn is_inherited(before: State, after: State, target_id: Str, student_id: Str) -> Bool {
+  before.families.all().keys().any(id => {
+    is_merged(before, after, id, target_id) and before.exposures.has((id, student_id))
+  })
+}
+
+fn is_merged(before: State, after: State, family_id: Str, target_id: Str) -> Bool {
+  if after.families.has(family_id) { return false }
+  problem_ids = before.problems.all_with_key(it => it.family, family_id).keys()
+  problem_ids.all(id => after.problems.get(id)?.family_id == target_id)
 }
 
 pub fn problems_are_whole(before: State, after: State) -> Bool {

@@ -10,27 +10,42 @@ pub fn record(edit db: State, family_id: Str, student_id: Str, problem_id: Str) 
 }
 
 pub spec fn openers_have_seen(db: State, problem_id: Str, family_id: Str) -> Bool {
-  every student_id: Text {
-    if db.openings.row((problem_id, student_id)) is not none {
-      db.exposures.row((family_id, student_id)) is not none
+  every key: (Text, Text) {
+    if key.0 == problem_id and db.openings.row(key) is not none {
+      db.exposures.row((family_id, key.1)) is not none
     }
   }
 }
 
-pub spec fn keeps_everyone(before: State, after: State) -> Bool {
+// Each exposure is as it was, or is a new one to the family, by opening this problem.
+spec fn only_adds_openers(before: State, after: State, problem_id: Str, family_id: Str) -> Bool {
   every key: (Text, Text) {
-    if before.exposures.row(key) is not none { after.exposures.row(key) is not none }
+    after.exposures.row(key) == before.exposures.row(key)
+      or (before.exposures.row(key) is none
+        and key.0 == family_id
+        and after.exposures.row(key)?.problem_id == problem_id
+        and after.openings.row((problem_id, key.1)) is not none)
+  }
+}
+
+// Each exposure is as it was, or is a new one to the second family, for someone who saw the first.
+spec fn only_passes_on(before: State, after: State, from_id: Str, to_id: Str) -> Bool {
+  every key: (Text, Text) {
+    after.exposures.row(key) == before.exposures.row(key)
+      or (before.exposures.row(key) is none
+        and key.0 == to_id
+        and before.exposures.row((from_id, key.1)) is not none)
   }
 }
 
 // Exposes everyone who has opened this problem's solution to the family.
 pub fn follow_problem(edit db: State, problem_id: Str, family_id: Str) {
   claim openers_have_seen(db, problem_id, family_id)
-  claim keeps_everyone(old db, db)
+  claim only_adds_openers(old db, db, problem_id, family_id)
 
   openings = db.openings.all().under(problem_id).keys()
   for done, opening in openings {
-    invariant keeps_everyone(old db, db)
+    invariant only_adds_openers(old db, db, problem_id, family_id)
     invariant every i in 0..done { db.exposures.row((family_id, openings[i].1)) is not none }
 
     record(edit db, family_id, opening.1, problem_id)
@@ -45,8 +60,11 @@ pub fn follow_family(edit db: State, from_id: Str, to_id: Str) {
     }
   }
 
+  claim only_passes_on(old db, db, from_id, to_id)
+
   keys = db.exposures.all().under(from_id).keys()
   for done, key in keys {
+    invariant only_passes_on(old db, db, from_id, to_id)
     invariant every i in 0..done { db.exposures.row((to_id, keys[i].1)) is not none }
 
     earlier = db.exposures.get(key) else panic("no exposure is ever removed")

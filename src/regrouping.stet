@@ -40,17 +40,44 @@ export mutation merge(teacher: Staff, edit db: State, seen: Seen<ListedFamily>, 
 }
 
 fn move_all(edit db: State, family_id: Str, target_id: Str) {
-  for problem_id in db.problems.all_with_key(it => it.family, family_id).keys() {
-    // Each problem is as it was, or has moved along with those who opened it.
-    invariant every id: Text {
-      db.problems.row(id) == (old db).problems.row(id)
-        or ((old db).problems.row(id) is not none
-          and db.problems.row(id)?.family_id == target_id
-          and exposure.openers_have_seen(db, id, target_id))
+  claim only_moves(old db, db, family_id, target_id)
+  claim only_exposes_openers(old db, db, family_id, target_id)
+  claim every id: Text {
+    if (old db).problems.row(id)?.family_id == family_id {
+      db.problems.row(id)?.family_id == target_id
     }
+  }
+
+  problem_ids = db.problems.all_with_key(it => it.family, family_id).keys()
+  for done, problem_id in problem_ids {
+    invariant only_moves(old db, db, family_id, target_id)
+    invariant only_exposes_openers(old db, db, family_id, target_id)
+    invariant every i in 0..done { db.problems.row(problem_ids[i])?.family_id == target_id }
 
     move(edit db, problem_id, target_id)
   }
 
   if db.problems.count_by(it => it.family, family_id) > 0 { panic("they've all been moved") }
+}
+
+// Each problem is as it was, or has moved from the family along with those who opened it.
+spec fn only_moves(before: State, after: State, family_id: Str, target_id: Str) -> Bool {
+  every id: Text {
+    after.problems.row(id) == before.problems.row(id)
+      or (before.problems.row(id)?.family_id == family_id
+        and after.problems.row(id)?.family_id == target_id
+        and exposure.openers_have_seen(after, id, target_id))
+  }
+}
+
+// Each exposure is as it was, or is a new one to the target, by one of the family's problems.
+spec fn only_exposes_openers(before: State, after: State, family_id: Str, target_id: Str) -> Bool {
+  every key: (Text, Text) {
+    after.exposures.row(key) == before.exposures.row(key)
+      or (key.0 == target_id
+        and before.exposures.row(key) is none
+        and after.exposures.row(key) is some(added)
+        and before.problems.row(added.problem_id)?.family_id == family_id
+        and before.openings.row((added.problem_id, key.1)) is not none)
+  }
 }

@@ -102,6 +102,18 @@ pub State is saved_state.Stored {
     )
     proved require kept_exposure
 
+    kept_own_exposure = tx.keeps_rule(
+      "only a teacher's change exposes someone else",
+      is_teacher or exposures.all_changes(before.exposures, (key, _, _) => key.1 == tx.user_id),
+    )
+    proved require kept_own_exposure
+
+    kept_to_family = tx.keeps_rule(
+      "a student is only exposed to the family of a problem that they opened, or by a merge",
+      change_rules.exposures_fit_their_families(before, after),
+    )
+    proved require kept_to_family
+
     // The tests that break a rule on purpose skip this, and package.stet lets no other code do so.
     if not tx.skips_proof {
       proved require if before.is_fair() { after.is_fair() }

@@ -58,7 +58,10 @@ table role_of(user_id: Str) -> Role {
 
 // Returns whether the rules let this user make the edit to the sample.
 fn is_allowed(user_id: Str, make_edit: fn(edit State)) -> Bool {
-  before = sample_state()
+  is_allowed_on(sample_state(), user_id, make_edit)
+}
+
+fn is_allowed_on(before: State, user_id: Str, make_edit: fn(edit State)) -> Bool {
   var after = copy before, tx = saved_state.fake_tx(user_id, then, role_of(user_id).rank())
   make_edit(edit after)
   saved_state.run_rules(before, after, edit tx)
@@ -128,6 +131,62 @@ test "whoever has opened a solution is exposed to its family, wherever it's move
 
 test "nobody is exposed without having opened a solution" {
   expect not is_allowed(each("bo", "tess"), db => expose(edit db, "bo", "hands"))
+}
+
+test "opening a solution exposes nobody to an unrelated family" {
+  expect not is_allowed(each("ann", "bo", "tess", "admin"), db => expose(edit db, "ann", "games"))
+  expect not is_allowed("bo", db => {
+    open(edit db, "bo")
+    expose(edit db, "bo", "games")
+  })
+
+  // Ann never opened this problem's solution, so she doesn't follow it.
+  expect not is_allowed("tess", db => {
+    put_problem(edit db, "league", "games")
+    expose(edit db, "ann", "games")
+  })
+}
+
+// The problem that Ann opened has left its first family, to which she's still exposed.
+fn state_after_a_move() -> State {
+  var db = sample_state()
+  db.families.insert("sport", Family { name: "sport", topic: "Counting" })
+  put_problem(edit db, "party", "sport")
+  expose(edit db, "ann", "sport")
+  db
+}
+
+test "a merge passes exposure on, but only to the family that gets the problems" {
+  (target_id, may) = each(("games", true), ("sport", false))
+  is_merge_allowed = is_allowed_on(state_after_a_move(), "tess", db => {
+    put_problem(edit db, "league", target_id)
+    db.families.remove("hands")
+    expose(edit db, "ann", "games")
+  })
+
+  expect is_merge_allowed == may
+}
+
+test "exposure isn't passed on from a family that stays, or that the student hasn't seen" {
+  expect not is_allowed_on(state_after_a_move(), "tess", db => {
+    put_problem(edit db, "league", "games")
+    db.families.put("hands", Family { name: "renamed", topic: "Counting" })
+    expose(edit db, "ann", "games")
+  })
+
+  expect not is_allowed("tess", db => {
+    db.families.remove("games")
+    db.families.insert("sport", Family { name: "sport", topic: "Counting" })
+    expose(edit db, "ann", "sport")
+  })
+}
+
+test "only a teacher's change exposes someone else" {
+  // The other rules would let anyone put back this missing row.
+  var damaged = sample_state()
+  damaged.exposures.remove(("hands", "ann"))
+  (user, may) = each(("ann", true), ("tess", true), ("bo", false), ("walt", false))
+  expect is_allowed_on(damaged, user, db => expose(edit db, "ann", "hands")) == may
 }
 
 test "a problem has a family and a solution, and stays once anyone has finished it" {
