@@ -18,7 +18,12 @@ pub spec fn openers_have_seen(db: State, problem_id: Str, family_id: Str) -> Boo
 }
 
 // Each exposure is as it was, or is a new one to the family, by opening this problem.
-spec fn only_adds_openers(before: State, after: State, problem_id: Str, family_id: Str) -> Bool {
+pub spec fn only_adds_openers(
+  before: State,
+  after: State,
+  problem_id: Str,
+  family_id: Str,
+) -> Bool {
   every key: (Text, Text) {
     after.exposures.row(key) == before.exposures.row(key)
       or (before.exposures.row(key) is none

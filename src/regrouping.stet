@@ -4,6 +4,7 @@ import server/backend { Staff }
 import ./access
 import ./exposure
 import ./families { ListedFamily }
+import ./rows { Problem }
 import ./state { State }
 
 export mutation move_problem(
@@ -13,6 +14,16 @@ export mutation move_problem(
   seen_family_id: Seen<Text>,
   target_id: Text,
 ) {
+  claim succeeds
+    == ((old db).problems.row(id)?.family_id == seen_family_id.value
+      and (old db).families.row(target_id) is not none)
+  claim db.problems.differs_only_at((old db).problems, id)
+  claim if succeeds {
+    is_moved(old db, db, id, target_id) and exposure.openers_have_seen(db, id, target_id)
+  }
+
+  claim exposure.only_adds_openers(old db, db, id, target_id)
+
   seen_family_id.check_unchanged(access.problem(db, teacher, id).family_id)
   _ = access.family(db, teacher, target_id)
   move(edit db, id, target_id)
@@ -26,6 +37,39 @@ fn move(edit db: State, problem_id: Str, target_id: Str) {
 }
 
 export mutation merge(teacher: Staff, edit db: State, seen: Seen<ListedFamily>, target_id: Text) {
+  spec merged_id = seen.value.id
+
+  claim succeeds
+    == ((old db).families.row(merged_id) is some(family)
+      and seen.value == families.describe(old db, merged_id, family)
+      and (old db).families.row(target_id) is not none
+      and merged_id != target_id)
+  claim if succeeds {
+    db.families.row(merged_id) is none and db.families.row(target_id) is not none
+  }
+
+  claim if succeeds { moves_each(old db, db, merged_id, target_id) }
+  claim only_moves(old db, db, merged_id, target_id)
+
+  // Everyone who was exposed to either family is exposed to the result.
+  claim if succeeds {
+    every student_id: Text {
+      if (old db).exposures.row((merged_id, student_id)) is not none
+          or (old db).exposures.row((target_id, student_id)) is not none {
+        db.exposures.row((target_id, student_id)) is not none
+      }
+    }
+  }
+
+  // Nobody is exposed to any other family, or without having seen the merged one.
+  claim every key: (Text, Text) {
+    db.exposures.row(key) == (old db).exposures.row(key)
+      or (key.0 == target_id
+        and ((old db).exposures.row((merged_id, key.1)) is not none
+          or (db.exposures.row(key) is some(added)
+            and has_opened(old db, key.1, added.problem_id, merged_id))))
+  }
+
   id = seen.value.id
   seen.check_unchanged(families.describe(db, id, access.family(db, teacher, id)))
   _ = access.family(db, teacher, target_id)
@@ -42,17 +86,13 @@ export mutation merge(teacher: Staff, edit db: State, seen: Seen<ListedFamily>, 
 fn move_all(edit db: State, family_id: Str, target_id: Str) {
   claim only_moves(old db, db, family_id, target_id)
   claim only_exposes_openers(old db, db, family_id, target_id)
-  claim every id: Text {
-    if (old db).problems.row(id)?.family_id == family_id {
-      db.problems.row(id)?.family_id == target_id
-    }
-  }
+  claim moves_each(old db, db, family_id, target_id)
 
   problem_ids = db.problems.all_with_key(it => it.family, family_id).keys()
   for done, problem_id in problem_ids {
     invariant only_moves(old db, db, family_id, target_id)
     invariant only_exposes_openers(old db, db, family_id, target_id)
-    invariant every i in 0..done { db.problems.row(problem_ids[i])?.family_id == target_id }
+    invariant every i in 0..done { is_moved(old db, db, problem_ids[i], target_id) }
 
     move(edit db, problem_id, target_id)
   }
@@ -60,12 +100,24 @@ fn move_all(edit db: State, family_id: Str, target_id: Str) {
   if db.problems.count_by(it => it.family, family_id) > 0 { panic("they've all been moved") }
 }
 
+// Only its family changes, so a hidden problem stays hidden.
+spec fn is_moved(before: State, after: State, id: Str, target_id: Str) -> Bool {
+  before.problems.row(id) is some(problem)
+    and after.problems.row(id) == Problem { ..problem, family_id: target_id }
+}
+
+spec fn moves_each(before: State, after: State, family_id: Str, target_id: Str) -> Bool {
+  every id: Text {
+    if before.problems.row(id)?.family_id == family_id { is_moved(before, after, id, target_id) }
+  }
+}
+
 // Each problem is as it was, or has moved from the family along with those who opened it.
 spec fn only_moves(before: State, after: State, family_id: Str, target_id: Str) -> Bool {
   every id: Text {
     after.problems.row(id) == before.problems.row(id)
       or (before.problems.row(id)?.family_id == family_id
-        and after.problems.row(id)?.family_id == target_id
+        and is_moved(before, after, id, target_id)
         and exposure.openers_have_seen(after, id, target_id))
   }
 }
@@ -77,7 +129,11 @@ spec fn only_exposes_openers(before: State, after: State, family_id: Str, target
       or (key.0 == target_id
         and before.exposures.row(key) is none
         and after.exposures.row(key) is some(added)
-        and before.problems.row(added.problem_id)?.family_id == family_id
-        and before.openings.row((added.problem_id, key.1)) is not none)
+        and has_opened(before, key.1, added.problem_id, family_id))
   }
+}
+
+spec fn has_opened(db: State, student_id: Str, problem_id: Str, family_id: Str) -> Bool {
+  db.openings.row((problem_id, student_id)) is not none
+    and db.problems.row(problem_id)?.family_id == family_id
 }
