@@ -73,15 +73,34 @@ pub fn posted_problems(db: State, _student: Student, family_id: Str) -> List<(Te
   db.problems.all_with_key(it => it.family, family_id).to_list().filter(entry => entry.1.is_posted)
 }
 
+// The problem is posted, the student has solved it or given up, and their opening is saved.
+pub spec fn may_read_solution(db: State, problem_id: Str, student_id: Str) -> Bool {
+  db.problems.row(problem_id)?.is_posted == true
+    and db.outcomes.row((problem_id, student_id)) is not none
+    and db.openings.row((problem_id, student_id)) is not none
+}
+
+// What the teachers have saved. Only a claim can call this.
+pub spec fn saved_solution(db: State, problem_id: Str) -> Solution? {
+  stored = try db.solutions.row(problem_id)
+  stored.read(private_rows.read_as(stored.owner))
+}
+
 // This is a student's only way to a solution, or to its answer.
 pub fn opened_solution(db: State, reader: Student, problem_id: Str) -> Solution? {
+  claim result
+    == if may_read_solution(db, problem_id, reader.id) {
+      saved_solution(db, problem_id)
+    } else {
+      none
+    }
+
   claim (result is not none)
-    == (db.outcomes.row((problem_id, reader.id)) is not none
-      and db.openings.row((problem_id, reader.id)) is not none
-      and db.solutions.row(problem_id) is not none)
+    == (may_read_solution(db, problem_id, reader.id) and db.solutions.row(problem_id) is not none)
 
   key = (problem_id, reader.id)
-  if not (db.outcomes.has(key) and db.openings.has(key)) { return none }
+  is_posted = db.problems.get(problem_id)?.is_posted == true
+  if not (is_posted and db.outcomes.has(key) and db.openings.has(key)) { return none }
   stored = try db.solutions.get(problem_id)
   stored.read(private_rows.read_as(stored.owner))
 }

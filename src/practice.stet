@@ -38,9 +38,31 @@ pub fn progress(db: State, problem_id: Str, student_id: Str) -> Progress {
   }
 }
 
+spec fn may_practice(user: User, db: State, problem_id: Str) -> Bool {
+  user.role == Role.student.rank() and db.problems.row(problem_id)?.is_posted == true
+}
+
+spec fn is_up_to_date(question: Question, db: State) -> Bool {
+  db.problems.row(question.id) is some(problem)
+    and question.statement == problem.statement
+    and question.points == problem.points
+}
+
 export query exercise(user: User, db: State, now: Now, id: Text) -> Exercise {
+  claim succeeds == may_practice(user, db, id)
   claim if succeeds and result.solution is not none {
     db.outcomes.row((id, user.id)) is not none and db.openings.row((id, user.id)) is not none
+  }
+
+  // Once they've opened it they get it, and it's this problem's own.
+  claim if succeeds and access.may_read_solution(db, id, user.id) {
+    result.solution?.answer == access.saved_solution(db, id)?.answer
+      and result.solution?.working == access.saved_solution(db, id)?.working
+  }
+
+  // `answer` and `give_up` accept the question as it's shown here.
+  claim if succeeds {
+    result.question.id == id and is_up_to_date(result.question, db)
   }
 
   student = access.student(user)
@@ -109,9 +131,9 @@ fn unfinished_problem(db: State, student: Student, seen: Seen<Question>) -> Prob
 export mutation open_solution(user: User, edit db: State, now: Now, id: Text) {
   // The rules would all hold if this always refused, so it claims exactly when it doesn't.
   claim succeeds
-    == (user.role == Role.student.rank()
-      and (old db).problems.row(id)?.is_posted == true
-      and (old db).outcomes.row((id, user.id)) is not none)
+    == (may_practice(user, old db, id) and (old db).outcomes.row((id, user.id)) is not none)
+  claim if succeeds { access.may_read_solution(db, id, user.id) }
+  claim db.openings.differs_only_at((old db).openings, (id, user.id))
 
   student = access.student(user)
   problem = access.posted_problem(db, student, id)

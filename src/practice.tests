@@ -30,6 +30,22 @@ test "a solution is shown only once it's been earned and then opened" {
   })
 }
 
+test "hiding a problem takes away its opened solution, until it's posted again" {
+  play(() => {
+    (tess, ann, party) = small_school()
+    solves(ann, party)
+    opens(ann, party)
+    shown = look_at(ann, party)
+
+    edit_problem(tess, party, it => it.is_posted = false)
+    expect look_at(ann, party) fails e and e.kind is :not_found
+    expect opens(ann, party) fails e and e.kind is :not_found
+
+    edit_problem(tess, party, it => it.is_posted = true)
+    expect look_at(ann, party) == shown and shown.solution is not none
+  })
+}
+
 test "giving up forfeits the points for good, through an edit and a restart" {
   play(() => {
     (tess, ann, party) = small_school()
