@@ -107,6 +107,8 @@ pub fn opened_solution(db: State, reader: Student, problem_id: Str) -> Solution?
 
 // This looks inside a solution for anyone, but says only yes or no.
 pub fn is_right_answer(db: State, problem_id: Str, typed: Str) -> Bool {
+  claim result == (saved_solution(db, problem_id) is some(saved) and marking.accepts(saved, typed))
+
   stored = db.solutions.get(problem_id) else return false
   solution = stored.read(private_rows.read_as(stored.owner)) else return false
   marking.accepts(solution, typed)

@@ -19,6 +19,11 @@ pub fn seconds_to_wait(earlier: Misses?, now: Moment) -> Int {
   claim 0 <= result <= 600
   claim if (earlier?.count else 0) < 3 { result == 0 }
 
+  // The third miss brings a pause of a minute, and each later one a minute more, up to ten.
+  claim if earlier is some(latest) and latest.count >= 3 {
+    (result == 0) == ((now - latest.last_at).ms() >= min(latest.count - 2, 10) * 60_000)
+  }
+
   misses = earlier else return 0
   pause = (misses.count - misses_without_a_pause).clamp(0, longest_pause_minutes) * 60
   pause - ((now - misses.last_at).ms() / 1000).clamp(0, pause)

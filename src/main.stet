@@ -13,7 +13,9 @@ import server/http
 import server/private_rows
 import server/saved_state
 import ./access
+import ./change_rules
 import ./people
+import ./practice
 import ./routes
 import ./state { database }
 
@@ -23,6 +25,9 @@ claim never uses private_rows.read_as except [
   access.opened_solution,
   access.is_right_answer,
 ]
+
+// Any other caller could mark guesses without counting them, and so give an answer away.
+claim never uses access.is_right_answer except [practice.answer, change_rules.points_are_earned]
 
 fn main() {
   system.private_file_modes()  // so that this machine's other users can't read what it saves

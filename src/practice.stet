@@ -82,6 +82,16 @@ export query exercise(user: User, db: State, now: Now, id: Text) -> Exercise {
   }
 }
 
+spec fn may_finish(user: User, db: State, question: Question) -> Bool {
+  may_practice(user, db, question.id)
+    and is_up_to_date(question, db)
+    and db.outcomes.row((question.id, user.id)) is none
+}
+
+spec fn opens_nothing(before: State, after: State) -> Bool {
+  identical(after.openings, before.openings) and identical(after.exposures, before.exposures)
+}
+
 // Returns whether the answer is right. A wrong one isn't a failure, since it has to be saved.
 export mutation answer(
   user: User,
@@ -90,6 +100,28 @@ export mutation answer(
   seen: Seen<Question>,
   typed: Answer,
 ) -> Bool {
+  spec work = (seen.value.id, user.id)
+
+  claim succeeds
+    == (may_finish(user, old db, seen.value)
+      and guessing.seconds_to_wait((old db).misses.row(work), now) == 0)
+  claim if succeeds {
+    result == access.is_right_answer(old db, seen.value.id, typed)
+  }
+
+  // A right answer earns the points that were shown, and a wrong one is counted and costs nothing.
+  claim if succeeds and result {
+    db.outcomes.row(work)?.verdict == :solved(typed, seen.value.points)
+  }
+
+  claim if succeeds and not result {
+    db.outcomes.row(work) is none
+      and db.misses.row(work)?.count == ((old db).misses.row(work)?.count else 0) + 1
+  }
+
+  claim db.outcomes.differs_only_at((old db).outcomes, work)
+  claim opens_nothing(old db, db)
+
   student = access.student(user)
   problem = unfinished_problem(db, student, seen)
   key = (seen.value.id, student.id)
@@ -111,6 +143,13 @@ export mutation answer(
 }
 
 export mutation give_up(user: User, edit db: State, now: Now, seen: Seen<Question>) {
+  spec work = (seen.value.id, user.id)
+
+  claim succeeds == may_finish(user, old db, seen.value)
+  claim if succeeds { db.outcomes.row(work)?.verdict == :gave_up }
+  claim db.outcomes.differs_only_at((old db).outcomes, work)
+  claim opens_nothing(old db, db)
+
   student = access.student(user)
   _ = unfinished_problem(db, student, seen)
   db.outcomes.insert((seen.value.id, student.id), Outcome { verdict: :gave_up, at: now })
