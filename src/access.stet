@@ -35,6 +35,12 @@ pub fn solution(db: State, teacher: Staff, id: Str) -> Solution {
   as_teacher(User.of_staff(teacher), stored) else fail calls.forbidden("That's only for teachers.")
 }
 
+// What the teachers have saved. Only a claim can call this.
+pub spec fn saved_contest(db: State, id: Str) -> Contest? {
+  stored = try db.contests.row(id)
+  stored.read(private_rows.read_as(stored.owner))
+}
+
 pub fn contest(db: State, teacher: Staff, id: Str) -> Contest {
   stored = db.contests.get(id) else fail calls.not_found("That contest has been deleted.")
   as_teacher(User.of_staff(teacher), stored) else fail calls.forbidden("That's only for teachers.")

@@ -12,6 +12,12 @@ pub data Summary { key id: Text, heading: Heading, entrant_count: Int, problem_c
 
 // An entrant who is no longer a student is left out.
 pub fn entrants(db: State, contest: Contest) -> List<Enrolled> {
+  claim result.all_distinct(it => it.id)
+  claim every it in result { roster.is_named(it, db) }
+  claim every id: Text {
+    result.any(it => it.id == id) == (contest.entrant_ids.has(id) and roster.is_student(db, id))
+  }
+
   roster.by_name(db).filter(student => contest.entrant_ids.has(student.id))
 }
 

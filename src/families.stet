@@ -13,17 +13,56 @@ pub data ListedFamily { key id: Text, details: Details, problems: List<Member> }
 
 fn Details.new(family: Family) -> Details { Details { name: family.name, topic: family.topic } }
 
+pub spec fn has_its_problems(listed: ListedFamily, db: State) -> Bool {
+  every member in listed.problems { db.problems.row(member.id)?.family_id == listed.id }
+    and every id: Text {
+      if db.problems.row(id)?.family_id == listed.id {
+        any it in listed.problems { it.id == id }
+      }
+    }
+}
+
 pub fn describe(db: State, id: Str, family: Family) -> ListedFamily {
+  claim result.id == id and result.details.name == family.name and has_its_problems(result, db)
+
   problems = db.problems.all_with_key(it => it.family, id).map(row => {
     Problem { title, points, is_posted, .. } = row.value()
     Member { id: row.key(), title, points, is_posted }
   })
 
+  prove every problem_id: Text {
+    if db.problems.row(problem_id)?.family_id == id {
+      any it in problems { it.id == problem_id }
+    }
+  }
+
   ListedFamily { id, details: Details(family), problems }
 }
 
 pub fn all_by_name(db: State, _teacher: Staff) -> List<ListedFamily> {
-  var listed = db.families.all().map(row => describe(db, row.key(), row.value()))
+  claim result.all_distinct(it => it.id)
+  claim every it in result {
+    db.families.row(it.id)?.name == it.details.name and has_its_problems(it, db)
+  }
+
+  claim every id: Text {
+    if db.families.row(id) is not none {
+      any it in result { it.id == id }
+    }
+  }
+
+  var listed = db.families.all().to_list().map(((id, family)) => describe(db, id, family))
+  prove listed.all_distinct(it => it.id)
+  prove every id: Text {
+    if db.families.row(id) is not none {
+      any it in listed { it.id == id }
+    }
+  }
+
+  prove every it in listed {
+    db.families.row(it.id)?.name == it.details.name and has_its_problems(it, db)
+  }
+
   text_order.sort_by(edit listed, family => family.details.name)
   listed
 }

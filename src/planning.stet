@@ -1,9 +1,12 @@
 // All that a teacher needs to choose a contest's problems.
+part proofs/planning
+
 import server/backend { Staff }
 import ./access
 import ./contests { Summary }
 import ./families { ListedFamily }
 import ./ranking
+import ./roles { Role }
 import ./roster { Enrolled }
 import ./state { State }
 
@@ -25,6 +28,20 @@ pub data Plan {
 }
 
 export query plan(teacher: Staff, db: State, id: Text) -> Plan {
+  claim if teacher.role >= Role.teacher.rank() { succeeds == (db.contests.row(id) is not none) }
+  claim if succeeds { are_the_entrants(result.entrant_ids, db, id) }
+  claim if succeeds { has_each_family_once(result.ranking, db) }
+  claim if succeeds {
+    every it in result.ranking { counts_each_entrant(it, db, result.entrant_ids) }
+  }
+
+  claim if succeeds { is_freshest_first(result.ranking) }
+
+  // No entrant who has opened a problem's solution passes for fresh beside that problem.
+  claim if succeeds and db.is_fair() {
+    every it in result.ranking { names_each_opener(it, db, result.entrant_ids) }
+  }
+
   contest = access.contest(db, teacher, id)
   entrants = contests.entrants(db, contest)
   Plan {
@@ -38,14 +55,93 @@ export query plan(teacher: Staff, db: State, id: Text) -> Plan {
 
 // An empty family has nothing to choose, so it's left out.
 fn ranked_families(db: State, teacher: Staff, entrants: [Enrolled]) -> List<RankedFamily> {
+  proved require every it in entrants { roster.is_named(it, db) }
+
+  claim has_each_family_once(result, db)
+  claim every it in result {
+    counts_each_entrant(it, db, entrants.map(entrant => entrant.id))
+  }
+
+  claim is_freshest_first(result)
+
   usable = families.all_by_name(db, teacher).filter(family => not family.problems.is_empty())
   by_id = Map.of(usable, family => (family.id, family))
   tallies = ranking.rank(db, by_id.keys(), entrants)
-  tallies.map(tally => RankedFamily {
+
+  prove every it in usable { is_usable(it, db) }
+  proof tallies_each_once(usable, by_id.keys(), tallies)
+  prove every id: Text {
+    if db.problems.row(id) is some(problem) and db.families.row(problem.family_id) is not none {
+      any it in usable { it.id == problem.family_id }
+    }
+  }
+
+  ranked = tallies.map(tally => RankedFamily {
     family: by_id.get(tally.family_id) else panic("only those families are ranked"),
     place: 1 + tallies.count(other => other.fresh > tally.fresh),
     fresh: tally.fresh,
     exposed: tally.exposed,
     unlocked: tally.unlocked,
   })
+
+  prove every i in 0..ranked.size { ranked[i].family.id == tallies[i].family_id }
+  prove every it in ranked {
+    counts_each_entrant(it, db, entrants.map(entrant => entrant.id))
+  } by {
+    filter_counts_each(it, db, entrants)
+  }
+
+  ranked
+}
+
+// ## What a plan promises
+
+// Each current student who is ticked is there once, and nobody else is.
+spec fn are_the_entrants(ids: [Text], db: State, contest_id: Str) -> Bool {
+  ids.all_distinct(id => id)
+    and access.saved_contest(db, contest_id) is some(contest)
+    and every id: Text {
+      ids.has(id) == (contest.entrant_ids.has(id) and roster.is_student(db, id))
+    }
+}
+
+// The families are just those that have a problem, each with its own name and problems.
+spec fn has_each_family_once(ranked: [RankedFamily], db: State) -> Bool {
+  ranked.all_distinct(it => it.family.id)
+    and every it in ranked { is_usable(it.family, db) }
+    and every id: Text {
+      if db.problems.row(id) is some(problem) and db.families.row(problem.family_id) is not none {
+        any it in ranked { it.family.id == problem.family_id }
+      }
+    }
+}
+
+spec fn is_usable(family: ListedFamily, db: State) -> Bool {
+  opaque
+  db.families.row(family.id)?.name == family.details.name
+    and families.has_its_problems(family, db)
+    and not family.problems.is_empty()
+}
+
+// Each entrant is either named as exposed or counted as fresh.
+spec fn counts_each_entrant(ranked: RankedFamily, db: State, entrant_ids: [Text]) -> Bool {
+  family_id = ranked.family.id
+  ranked.exposed.map(it => it.id)
+      == entrant_ids.filter(id => db.exposures.row((family_id, id)) is not none)
+    and every it in ranked.exposed { roster.is_named(it, db) }
+    and ranked.fresh + ranked.exposed.size == entrant_ids.size
+}
+
+spec fn names_each_opener(ranked: RankedFamily, db: State, entrant_ids: [Text]) -> Bool {
+  every problem in ranked.family.problems {
+    every id in entrant_ids {
+      if db.openings.row((problem.id, id)) is not none { ranked.exposed.map(it => it.id).has(id) }
+    }
+  }
+}
+
+spec fn is_freshest_first(ranked: [RankedFamily]) -> Bool {
+  every i in 1..ranked.size { ranked[i - 1].fresh >= ranked[i].fresh } and every it in ranked {
+    it.place == 1 + ranked.count(other => other.fresh > it.fresh)
+  }
 }

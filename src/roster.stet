@@ -19,7 +19,22 @@ pub fn follow_account(edit db: State, tx: Tx, id: Str) {
   })
 }
 
+pub spec fn is_student(db: State, id: Str) -> Bool { db.enrollments.row(id)?.is_current == true }
+
+pub spec fn is_named(student: Enrolled, db: State) -> Bool {
+  student.name == (db.names.row(student.id) else "")
+}
+
 pub fn by_name(db: State) -> List<Enrolled> {
+  claim result.all_distinct(it => it.id)
+  claim every it in result { is_student(db, it.id) and is_named(it, db) }
+
+  claim every id: Text {
+    if is_student(db, id) {
+      any it in result { it.id == id }
+    }
+  }
+
   var students = db.enrollments.all()
     .to_list()
     .filter(((_, enrollment)) => enrollment.is_current)
@@ -29,6 +44,15 @@ pub fn by_name(db: State) -> List<Enrolled> {
       class_name: enrollment.class_name,
     })
 
+  prove students.all_distinct(it => it.id)
+  prove every id: Text {
+    if is_student(db, id) {
+      any it in students { it.id == id }
+    }
+  }
+
+  spec unsorted = students
   text_order.sort_by(edit students, student => student.name)
+  prove is_permutation(students, unsorted)
   students
 }

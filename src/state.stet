@@ -150,7 +150,7 @@ pub State is saved_state.Stored {
 
 // The rules look at one change. This is what they add up to, for all of the rows: nobody has opened
 // a solution unearned, or could pass for fresh to the family that it's in today.
-spec fn State.is_fair(self) -> Bool {
+pub spec fn State.is_fair(self) -> Bool {
   every key: (Text, Text) {
     if @openings.row(key) is not none {
       @outcomes.row(key) is not none
