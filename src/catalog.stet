@@ -3,6 +3,7 @@ import extra/text_order
 import server/backend { User }
 import ./access { Student }
 import ./practice { Progress }
+import ./roles { Role }
 import ./scores { Score }
 import ./state { State }
 
@@ -12,6 +13,11 @@ pub data Catalog { score: Score, families: List<PostedFamily> }
 
 // A family with nothing posted is left out, since it may be meant for a contest.
 export query mine(user: User, db: State) -> Catalog {
+  claim succeeds == (user.role == Role.student.rank())
+  claim if succeeds {
+    scores.is_earned(result.score.points, result.score.solved, db, user.id)
+  }
+
   student = access.student(user)
   var families = db.families.all().to_list().map(((id, family)) => PostedFamily {
     id,

@@ -9,8 +9,6 @@ proof fn tallies_each_once(usable: [ListedFamily], ids: [Text], tallies: [rankin
   claim every it in usable {
     any tally in tallies { tally.family_id == it.id }
   }
-
-  prove every it in usable { tallies.map(tally => tally.family_id).has(it.id) }
 }
 
 proof fn filter_counts_each(ranked: RankedFamily, db: State, entrants: [Enrolled]) {
