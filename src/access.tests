@@ -1,4 +1,5 @@
 import calls
+import json
 import server/access_test { Customer }
 import server/scenarios { anonymous }
 import server/two_worlds
@@ -6,7 +7,7 @@ import ./account { joined, signed_in }
 import ./contests
 import ./helpers {
   add_contest, add_family, add_problem, answers, content, gives_up, gives_up_and_opens, look_at,
-  new_student, new_teacher,
+  new_student, new_teacher, edit_problem, solves,
 }
 import ./main { play }
 import ./people { invited }
@@ -86,6 +87,80 @@ test "a student can't tell that there's a contest, or a hidden problem for it" w
     })
 
     try_samples([ann])
+  })
+}
+
+test "a student can't tell that a family they've seen has a hidden variant on a paper"
+    with scenarios {
+  set_time_limit(5m)
+  two_worlds.run(play, worlds => {
+    (tess, (ann, ann_id)) = (new_teacher(), invited("ann"))
+    (hands, spring) = (add_family(tess, "Handshakes"), add_contest(tess))
+    party = add_problem(tess, hands, "Party")
+    gives_up_and_opens(ann, party)
+    tess.send(Server.contests.set_entered(spring, [ann_id], true))
+
+    added = worlds.secretly(owner: tess, outsiders: [ann], () => {
+      reply = tess.post_call(Server.problems.add(hands, content("Diagonals", is_posted: false)))
+      for id in [new_id(reply), party] { tess.send(Server.papers.set_chosen(spring, id, true)) }
+      reply
+    })
+
+    // A later problem would show a gap, if the problems were numbered.
+    _ = add_problem(tess, hands, "League")
+
+    // The variant has the same question and answer, so these would work if it were posted.
+    guess = calls.Seen.of(practice.Question { ..look_at(ann, party).question, id: new_id(added) })
+    _ = ann.post_call(Server.practice.answer(guess, "45"))
+    _ = ann.post_call(Server.practice.give_up(guess))
+    _ = ann.post_call(Server.practice.open_solution(guess.value.id))
+    try_samples([ann])
+  })
+}
+
+fn new_id(reply: scenarios.Reply) -> Text { json.decode<Text>(reply.body) }
+
+test "a solution stays secret while it's unlocked but shut, and once its problem is hidden"
+    with scenarios {
+  set_time_limit(5m)
+  two_worlds.run(play, worlds => {
+    (tess, ann) = (new_teacher(), new_student("ann"))
+    hands = add_family(tess, "Handshakes")
+    (shut, hidden) = (add_problem(tess, hands, "Party"), add_problem(tess, hands, "League"))
+    gives_up(ann, shut)
+    gives_up_and_opens(ann, hidden)
+    edit_problem(tess, hidden, it => it.is_posted = false)
+
+    _ = worlds.secretly(owner: tess, outsiders: [ann], () => {
+      for id in [shut, hidden] {
+        edit_problem(tess, id, it => {
+          it.answer = "8128"
+          it.working = "Think."
+        })
+      }
+
+      tess.post_call(Server.problems.one(shut))
+    })
+
+    try_samples([ann])
+  })
+}
+
+test "the standings don't show that someone who is on them has given up" with scenarios {
+  set_time_limit(5m)
+  two_worlds.run(play, worlds => {
+    (tess, ann, bo) = (new_teacher(), new_student("ann"), new_student("bo"))
+    hands = add_family(tess, "Handshakes")
+    (party, league) = (add_problem(tess, hands, "Party"), add_problem(tess, hands, "League"))
+    for student in [ann, bo] { solves(student, party) }  // They tie, so any tie-break would show.
+
+    _ = worlds.secretly(owner: ann, outsiders: [bo], () => {
+      _ = answers(ann, league, "90")
+      gives_up(ann, league)
+      ann.post_call(Server.practice.open_solution(league))
+    })
+
+    try_samples([bo])
   })
 }
 
