@@ -18,6 +18,10 @@ export query mine(user: User, db: State) -> Catalog {
     scores.is_earned(result.score.points, result.score.solved, db, user.id)
   }
 
+  claim if succeeds {
+    every family in result.families { shows_only_posted(family, db) }
+  }
+
   student = access.student(user)
   var families = db.families.all().to_list().map(((id, family)) => PostedFamily {
     id,
@@ -28,15 +32,30 @@ export query mine(user: User, db: State) -> Catalog {
   })
 
   families.retain(family => not family.entries.is_empty())
+  prove every family in families { shows_only_posted(family, db) }
   text_order.sort_by(edit families, family => family.name)
   Catalog { score: scores.score_of(db, student.id), families }
 }
 
 fn entries(db: State, student: Student, family_id: Str) -> List<Entry> {
+  claim are_posted(result, db, family_id)
+
   access.posted_problems(db, student, family_id).map(((id, problem)) => Entry {
     id,
     title: problem.title,
     points: problem.points,
     progress: practice.progress(db, id, student.id),
   })
+}
+
+spec fn shows_only_posted(family: PostedFamily, db: State) -> Bool {
+  not family.entries.is_empty() and are_posted(family.entries, db, family.id)
+}
+
+spec fn are_posted(listed: [Entry], db: State, family_id: Str) -> Bool {
+  every entry in listed {
+    db.problems.row(entry.id) is some(problem)
+      and problem.is_posted
+      and problem.family_id == family_id
+  }
 }

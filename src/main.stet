@@ -16,6 +16,7 @@ import ./access
 import ./change_rules
 import ./people
 import ./practice
+import ./privacy  // so that its claims are proved
 import ./routes
 import ./state { database }
 

@@ -1,0 +1,113 @@
+// Proves that what a student reads doesn't depend on a secret. Each function asks a query, changes
+// the secret, and asks again. Nothing calls this code.
+import calls { CallError }
+import error
+import server/backend { Now, User }
+import server/private_rows { Private }
+import ./catalog { Catalog }
+import ./practice { Exercise }
+import ./rows { Contest, Exposure, Misses, Problem, Solution }
+import ./scores { Standing }
+import ./state { State }
+
+// Every query about problems or points that doesn't take `Staff`. Add a case for each new one.
+pub type Query = exercise(id: Text) | catalog | standings
+
+type Reply =
+  | exercise(Exercise)
+  | catalog(Catalog)
+  | standings(List<Standing>)
+  | refused(CallError)
+  | failed(error.Error)
+
+fn reply_to(user: User, db: State, now: Now, asked: Query) -> Reply {
+  match asked {
+    :exercise(id) => Reply.exercise(practice.exercise(user, db, now, id))
+    :catalog => Reply.catalog(catalog.mine(user, db))
+    :standings => Reply.standings(scores.standings(user, db))
+  } catch refusal {
+    match refusal {
+      CallError(why) => :refused(why)
+      error.Error(why) => :failed(why)
+    }
+  }
+}
+
+pub fn unopened_solution_changes_no_reply(
+  user: User,
+  edit db: State,
+  now: Now,
+  asked: Query,
+  problem_id: Text,
+  other: Private<Solution>,
+) -> ProofOnly<Bool> fails nothing {
+  claim result
+
+  // This doesn't ask access.stet, or a mistake there would change the rule along with the code.
+  work = (problem_id, user.id)
+  is_posted = db.problems.get(problem_id)?.is_posted == true
+  if is_posted and db.outcomes.has(work) and db.openings.has(work) { return proof_only(true) }
+
+  before = reply_to(user, db, now, asked)
+  db.solutions.put(problem_id, other)
+  after = reply_to(user, db, now, asked)
+  proof_only(identical(before, after))
+}
+
+pub fn contest_changes_no_reply(
+  user: User,
+  edit db: State,
+  now: Now,
+  asked: Query,
+  contest_id: Text,
+  other: Private<Contest>,
+) -> ProofOnly<Bool> fails nothing {
+  claim result
+
+  before = reply_to(user, db, now, asked)
+  db.contests.put(contest_id, other)
+  after = reply_to(user, db, now, asked)
+  proof_only(identical(before, after))
+}
+
+// A classmate's giving up is in a table that the scores walk, so access.tests covers that.
+pub fn classmates_opening_changes_no_reply(
+  user: User,
+  edit db: State,
+  now: Now,
+  asked: Query,
+  problem_id: Text,
+  family_id: Text,
+  classmate_id: Text,
+  misses: Misses,
+) -> ProofOnly<Bool> fails nothing {
+  claim result
+
+  if classmate_id == user.id { return proof_only(true) }
+  before = reply_to(user, db, now, asked)
+  db.misses.put((problem_id, classmate_id), misses)
+  db.openings.put((problem_id, classmate_id), now)
+  db.exposures.put((family_id, classmate_id), Exposure { problem_id })
+  after = reply_to(user, db, now, asked)
+  proof_only(identical(before, after))
+}
+
+// The catalog walks the problems, which a proof can't follow through a change. So it claims for
+// itself that it lists nothing hidden.
+pub fn hidden_problem_changes_no_reply(
+  user: User,
+  edit db: State,
+  now: Now,
+  asked: Query,
+  problem_id: Text,
+  hidden: Problem,
+) -> ProofOnly<Bool> fails nothing {
+  claim result
+
+  if asked is :catalog { return proof_only(true) }
+  if hidden.is_posted or db.problems.get(problem_id)?.is_posted == true { return proof_only(true) }
+  before = reply_to(user, db, now, asked)
+  db.problems.put(problem_id, hidden)
+  after = reply_to(user, db, now, asked)
+  proof_only(identical(before, after))
+}
