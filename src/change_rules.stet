@@ -1,9 +1,24 @@
 // What each rule in state.stet means. They compare the State before a change with the State after
 // it, and read only the rows that differ.
+import server/members { Members }
 import ./access
 import ./exposure
 import ./roles { Role }
 import ./state { State }
+
+pub fn may_give_role(own_rank: Int, given_rank: Int) -> Bool {
+  own_rank >= Role.admin.rank()
+    or (own_rank >= Role.teacher.rank() and given_rank == Role.student.rank())
+}
+
+pub fn roster_follows_roles(db: State, accounts: Members) -> Bool {
+  accounts.new_roles().all(given => {
+    is_student = accounts.get(given.id) is some(member)
+      and member.role == Role.student.rank()
+      and not member.disabled
+    is_student == (db.enrollments.get(given.id)?.is_current == true)
+  })
+}
 
 pub fn leaves_teaching_alone(before: State, after: State) -> Bool {
   after.enrollments.all_changes(before.enrollments, (_, _, _) => false)

@@ -146,7 +146,11 @@ pub fn School.ranking(self) -> List<Ranked> {
 
   rows.sort_by(row => (-row.fresh, row.unlocked.size, row.family[..]))
   for i in 0..rows.size {
-    rows[i].place = if i > 0 and rows[i].fresh == rows[i - 1].fresh { rows[i - 1].place } else { i + 1 }
+    rows[i].place = if i > 0 and rows[i].fresh == rows[i - 1].fresh {
+      rows[i - 1].place
+    } else {
+      i + 1
+    }
   }
 
   rows

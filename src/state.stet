@@ -50,7 +50,8 @@ pub State is saved_state.Stored {
   keeps_jobs = true
   staff_role = Role.teacher.rank()  // The lowest rank for an export that takes `Staff`.
 
-  // These run after every change, and are proved for every mutation, including any that's added.
+  // These run after every change. Each `keeps_rule` is also proved for every mutation, including
+  // any that's added.
   fn rules(before: State, after: State, edit tx: saved_state.Tx) {
     // A new table won't compile until it's listed here.
     State {
@@ -70,6 +71,17 @@ pub State is saved_state.Stored {
 
     only_own_name = names.all_changes(before.names, (member_id, _, _) => member_id == tx.user_id)
     tx.guard_rule("only a teacher can set someone else's name", only_own_name or is_teacher)
+
+    // Whoever could make themselves a teacher could read every solution.
+    tx.guard_rule(
+      "a teacher can only make someone a student, and an admin gives the other roles",
+      tx.members.new_roles().all(given => change_rules.may_give_role(tx.role, given.role)),
+    )
+
+    tx.guard_rule(
+      "the list of students follows each change of role",
+      change_rules.roster_follows_roles(after, tx.members),
+    )
 
     kept_teaching = tx.keeps_rule(
       "only a teacher can change what teachers write",

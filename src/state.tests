@@ -1,5 +1,6 @@
 // These tests break each rule on purpose. The mutations never do, so nothing else would notice if
 // one were weakened.
+import server/password_reset
 import ./rows { Verdict }
 
 const then = Moment.epoch()
@@ -71,6 +72,33 @@ fn is_allowed_on(before: State, user_id: Str, make_edit: fn(edit State)) -> Bool
 test "only a teacher can set someone else's name" {
   expect is_allowed(each("ann", "tess"), db => db.names.put("ann", "Ann"))
   expect not is_allowed("bo", db => db.names.put("ann", "Ann"))
+}
+
+// Returns whether the rules let this user give a newcomer the role.
+fn may_appoint(user_id: Str, role: Role, is_enrolled: Bool) -> Bool {
+  before = sample_state()
+  var after = copy before, tx = saved_state.fake_tx(user_id, then, role_of(user_id).rank())
+  newcomer = password_reset.invite(edit tx, "di@example.com", members.allowed_by_app(), database)
+  members.set_role(edit tx, newcomer.id, role.rank(), members.allowed_by_app(), database)
+  if is_enrolled {
+    after.enrollments.put(newcomer.id, Enrollment { is_current: true })
+  }
+
+  saved_state.run_rules(before, after, edit tx)
+  tx.broken_rule is none
+}
+
+test "a teacher can only make someone a student, and an admin gives the other roles" {
+  role = each(Role.waiting, :teacher, :admin)
+  expect may_appoint("admin", role, is_enrolled: false)
+  expect not may_appoint(each("tess", "ann", "walt"), role, is_enrolled: false)
+  expect not change_rules.may_give_role(Role.student.rank(), Role.student.rank())
+}
+
+test "the list of students follows each change of role" {
+  expect may_appoint("tess", :student, is_enrolled: true)
+  expect not may_appoint("tess", :student, is_enrolled: false)
+  expect not may_appoint("admin", :teacher, is_enrolled: true)
 }
 
 test "only a teacher can change what teachers write" {
