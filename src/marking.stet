@@ -1,4 +1,5 @@
 // Decides whether what a student typed is the answer that the teacher gave.
+import big { Nat }
 import unicode
 import ./rows { Solution }
 
@@ -29,20 +30,19 @@ fn tidied(answer: Str) -> Text {
   joined
 }
 
-data Fraction { top: Int, bottom: Int }
+// An answer such as 21! doesn't fit in an Int.
+data Fraction { top: Nat, bottom: Nat, is_negative: Bool = false }
 
 fn Fraction.equals(self, other: Fraction) -> Bool {
-  i128(@top) * i128(other.bottom) == i128(other.top) * i128(@bottom)
+  @top.mul(other.bottom) == other.top.mul(@bottom)
+    and (@is_negative == other.is_negative or @top.is_zero())
 }
-
-// A longer number may not fit in an Int, and is compared as text.
-const max_digits = 18
 
 // Reads a number such as "-3/4", "0.75" or "5,040".
 fn read_number(text: Str) -> Fraction? {
   if text.strip_prefix("-") is some(unsigned) {
     size = try read_unsigned(unsigned)
-    return Fraction { top: try size.top.checked_mul(-1), bottom: size.bottom }
+    return Fraction { ..size, is_negative: true }
   }
 
   read_unsigned(text.strip_prefix("+") else text)
@@ -50,8 +50,9 @@ fn read_number(text: Str) -> Fraction? {
 
 fn read_unsigned(text: Str) -> Fraction? {
   (above, some(below)) = text.cut('/') else return read_decimal(text)
-  fraction = Fraction { top: try read_digits(above), bottom: try read_digits(below) }
-  if fraction.bottom == 0 { none } else { fraction }
+  top = try read_digits(try without_thousands_commas(above))
+  bottom = try read_digits(try without_thousands_commas(below))
+  if bottom.is_zero() { none } else { Fraction { top, bottom } }
 }
 
 fn read_decimal(text: Str) -> Fraction? {
@@ -72,7 +73,6 @@ fn without_thousands_commas(whole: Str) -> Text? {
   if is_grouped { whole.replace(",", "") } else { none }
 }
 
-fn read_digits(text: Str) -> Int? {
-  if text.size > max_digits or not text.bytes.all(byte => byte.is_digit()) { return none }
-  text.to_int()
+fn read_digits(text: Str) -> Nat? {
+  if text.bytes.all(byte => byte.is_digit()) { Nat.parse_decimal(text) } else { none }
 }

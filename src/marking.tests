@@ -9,6 +9,9 @@ test "other ways of writing the answer are accepted" {
     ("2 / 4", "0.50"),
     ("−3/4", "-0.75"),
     ("5,040", "5040"),
+    ("1/5,040", "1/5040"),
+    ("2,432,902,008,176,640,000", "2432902008176640000"),
+    ("0.500000000000000000", "1/2"),
     ("TUESDAY", "Tuesday"),
     ("É", "e\u{301}"),
     ("x + 1", "x+1"),
@@ -29,6 +32,9 @@ test "answers that only look alike are refused" {
     ("0/0", "7"),
     ("1/0", "2/0"),
     ("2,3", "23"),
+    ("1/2,3", "1/23"),
+    ("1/", "1"),
+    ("/2", "0"),
     ("0,125", "125"),
     (".", "0"),
     ("-", "0"),
@@ -42,6 +48,33 @@ test "a fraction equals itself scaled up, and not its neighbor" (top: i16, below
   (bottom, scale) = (Int(below) + 1, Int(extra) + 1)
   expect is_same_answer("{Int(top) * scale}/{bottom * scale}", "{top}/{bottom}")
   expect not is_same_answer("{Int(top) * scale + 1}/{bottom * scale}", "{top}/{bottom}")
+}
+
+type Style = decimal | padded | with_commas | fraction | fraction_with_commas
+
+// Writes a number of thousandths as a student might.
+fn written(thousandths: Int, style: Style) -> Text {
+  (sign, size) = (if thousandths < 0 { "-" } else { "" }, thousandths.abs())
+  (whole, places) = (size / 1000, (size % 1000).zero_pad(3))
+  match style {
+    :decimal => "{sign}{whole}.{places}"
+    :padded => " {sign} 00{whole}.{places}{"0".repeat(20)} "
+    :with_commas => "{sign}{whole.with_commas()}.{places}"
+    :fraction => "{sign}{size * 3} / 3000"
+    :fraction_with_commas => "{sign}{size.with_commas()}/1,000"
+  }
+}
+
+test "however two numbers are written, they match just if they're equal" (
+  value: i32,
+  other: i32,
+  typed_as: Style,
+  saved_as: Style,
+) {
+  right = Int(value)
+  for guess in [right, right + 1, -right, right * 10, right * 1000, Int(other)] {
+    expect is_same_answer(written(guess, typed_as), written(right, saved_as)) == (guess == right)
+  }
 }
 
 test "any two texts can be compared, in either order" (a: Text, b: Text) {
