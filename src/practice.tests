@@ -7,6 +7,7 @@ import ./helpers {
 }
 import ./main { play }
 import ./problems
+import ./catalog
 
 with scenarios
 
@@ -107,6 +108,37 @@ test "if a student solves and gives up at the same moment, just one of them coun
       expect replies.count(reply => reply.status() == 200) == 1
       expect look_at(ann, party).progress
         == if replies[0].status() == 200 { :solved(5) } else { :gave_up }
+    })
+  })
+}
+
+test "guesses that are sent all at once don't get round the pause" {
+  play(() => {
+    (_, ann, party) = small_school()
+    seen = Seen.of(look_at(ann, party).question)
+    simulate(only: [], () => {
+      replies = tasks.map_index(5, i => ann.post_call(Server.practice.answer(seen, "{i}")))
+      expect replies.count(reply => reply.status() == 200) == 3
+    })
+
+    expect look_at(ann, party).miss_count == 3
+  })
+}
+
+test "if a problem is solved and deleted at the same moment, just one of those happens" {
+  play(() => {
+    (tess, ann, party) = small_school()
+    solving = Server.practice.answer(Seen.of(look_at(ann, party).question), "45")
+    deleting = Server.problems.delete(Seen.of(tess.send(Server.problems.one(party))))
+    simulate(only: [], () => {
+      [is_solved, is_deleted] = tasks.map_index(2, i => {
+        reply = if i == 0 { ann.post_call(solving) } else { tess.post_call(deleting) }
+        reply.status() == 200
+      }) else never
+
+      expect is_solved != is_deleted
+      expect ann.send(Server.catalog.mine()).score.points == if is_solved { 5 } else { 0 }
+      expect tess.send(Server.problems.list()).is_empty() == is_deleted
     })
   })
 }
