@@ -117,6 +117,7 @@ export mutation answer(
   claim if succeeds and not result {
     db.outcomes.row(work) is none
       and db.misses.row(work)?.count == ((old db).misses.row(work)?.count else 0) + 1
+      and db.misses.row(work)?.last_at == now
   }
 
   claim db.outcomes.differs_only_at((old db).outcomes, work)
