@@ -7,6 +7,7 @@ The brief is silent on these. Each has the answer that the app gives today.
 2. **What does regrouping do to exposure?** When a problem moves, those who opened its solution count as exposed to its new family, and stay exposed to the old one. Those who opened only another solution in the old family don't follow it. When two families are merged, everyone who was exposed to either is exposed to the result.
 3. **Is a student exposed if they solve or give up, but never open the solution?** No, since the brief counts openings. The ranking names them apart, because they could open it at any time.
 4. **What about a teacher who is later made a student?** What teachers read isn't recorded, so it doesn't count as exposure.
+5. **Is "10, 100" a list or a number?** Spaces don't matter in an answer, so it's read as 10,100, and 10100 would be marked right. A teacher who means a list can write it in brackets, as (10, 100).
 
 ## Rules that must always hold
 Who may do what:
@@ -20,14 +21,15 @@ Solutions and points:
 - A student never sees a problem's solution or its answer before solving it or giving up.
 - A student never sees a solution without that being recorded.
 - Only the right answer earns a problem's points, and only once.
+- A student's total is just the points of the problems that they solved.
 - Giving up forfeits the problem's points for good. Not even an admin can undo it.
 
 Exposure:
 - Whoever has opened a solution counts as exposed to that problem's whole family.
 - Exposure is never taken back, however the problems are regrouped.
-- Nobody counts as exposed without having opened a solution.
+- Nobody counts as exposed to a family without having opened a solution whose problem is or was in it, or in a family that was merged into it.
 - Each student is counted once for each family, however many of its solutions they open.
-- In a contest's ranking, a family never comes after one that fewer entrants are new to, and it names exactly the entrants who are exposed to it.
+- In a contest's ranking, a family never comes after one that fewer entrants are new to, and it names exactly the entrants who are exposed to it. Each ticked current student counts once, and every family that has a problem is ranked.
 
 ## Other rules that a user would notice
 - Capitals and spaces don't matter in an answer, apart from a space between two digits. Numbers match by exact value, so 1/2, 0.5 and 2/4 are one answer, and so are 5,040 and 5040. A teacher can list other answers to accept.

@@ -17,27 +17,45 @@ To check it, run `stet prove --thorough` and `stet test --thorough --scripts`. T
 
 ## What's proved, and what's tested
 
+The proofs are about the server, and about calls that don't panic. They trust Stet's libraries for the store and for who is signed in, and say nothing of timing.
+
 Proved for every change that the server can save:
 - A student's solving or giving up is never changed or removed. So forfeited points stay forfeited, and nobody solves a problem twice.
 - A problem is only saved as solved, and for its own points, if the marker accepts the answer. The marker itself is only tested.
 - A solution is only opened by someone who has solved that problem or given it up.
 - Whoever has opened a solution is exposed to the family that its problem is in now, and no exposure is ever removed.
-- Only a student answers, gives up or opens, and only for themselves. Only a teacher changes a family, a problem, a class or a contest.
+- A student only becomes exposed to a family if they've opened a solution that's in it, or were exposed to one that's merged into it. To this rule, a merge is any change that removes a family and puts all its problems in the other, so it can't tell where an empty family went.
+- Only a student answers, gives up or opens, and only for themselves. Only a teacher changes a family, a problem, a class or a contest, or makes a change that exposes someone else.
 
-Proved of single functions:
-- The query behind a student's problem screen includes the solution only if they've finished the problem and their opening is saved. Opening is never refused to a student who has finished a posted problem.
-- The ranking has each family that it's given once, the freshest first. It names exactly the entrants who are exposed to each, and counts the rest as fresh. Gathering the entrants and families, numbering the places and showing them are only tested.
+Proved of a student's calls:
+- The problem screen's query includes a solution just when the problem is posted, they've finished it, and their opening is saved. It's that problem's own.
+- An answer or a giving up is accepted just when a student sends it for a posted problem that they haven't finished, and whose statement and points are as they saw them. An answer also has to wait out any pause. A right one is saved with the points that were shown, a wrong one is counted, and a giving up is saved. None of those exposes anyone.
+- Opening is accepted and saved just when a student has finished a posted problem.
+- A student's total, on their own screen and in the standings, is just the points saved for what they solved. The standings list each current student who has points once, and nobody else. Their order and places are only tested.
+- The problem screen, the list of problems and the standings get the same reply or refusal, whatever is in a solution that the student hasn't opened, in a contest, or in a classmate's guesses, openings and exposures.
+- A hidden problem makes no difference to the problem screen or the standings. The list has only posted problems, and no family without one.
 
-The compiler checks that only three functions in src/access.stet can look inside a solution or a contest. That nobody is exposed without an opening is checked on every call.
+Proved of a teacher's calls:
+- A contest's plan has each ticked current student once, and each family that has a problem once, the freshest first and with the right place. It names exactly the entrants who are exposed to each, and counts the rest as fresh. So an entrant who has opened a problem's solution is always named beside that problem.
+- A move or a merge is accepted just when its families exist, what the teacher saw is up to date, and a family isn't merged into itself. It moves just the problems that were asked for, and changes only their family. A move exposes nobody but that problem's openers, and a merge keeps everyone who was exposed to either family.
+
+Checked by the compiler:
+- Only three functions in src/access.stet can look inside a solution or a contest.
+- Only `practice.answer` and the rules can ask whether an answer is right.
+
+Checked at run time, and not proved:
+- On every change, that only a teacher sets someone else's name, that a teacher gives no role but student, and that the list of current students follows each change of role.
+- When a new release starts on saved rows, that each opening was earned and exposes its student. The other rules only see changes.
 
 Only tested:
-- No other reply leaks a solution, a hidden problem, a contest, or a classmate's giving up. The tests compare every route's replies in two worlds that differ by that secret.
-- A merge also carries along those who were exposed by a problem that has since left.
-- Totals, standings, the pause between guesses, accounts, races, restarts, and everything on the page.
+- Nothing else leaks a solution, a hidden problem, a contest, or a classmate's giving up. The tests compare every route's replies in two worlds that differ by that secret.
+- The list of current students follows an account that's disabled or withdrawn.
+- Who has unlocked a solution without opening it, the order of families that tie, and a paper's counts. For those and the whole ranking, the server is compared with a plain model on generated histories of openings, moves, merges, deletions, changes of role and restarts.
+- Teachers' records, accounts, crashes, and everything on the page. Races are tested too, but in only a dozen orders or so each.
 
 ## Reading the code
 
-Start with src/rows.stet and src/state.stet, which have the data and its rules, and src/access.stet, which says who sees what. src/practice.stet is a student's side, and src/ranking.stet ranks the families. The screens are in site/src/.
+Start with src/rows.stet and src/state.stet, which have the data and its rules, and src/access.stet, which says who sees what. src/practice.stet is a student's side, and src/planning.stet and src/ranking.stet rank the families. src/privacy.stet proves that secrets are kept, and src/school_model.tests is the plain model. The screens are in site/src/.
 
 The page uses Stet's look, data tables, sortable list, dialogs, menus, toasts and combobox. It leaves out three parts that might have fitted:
 - MultiSelect, since a teacher ticking entrants needs to see a whole class at once.
