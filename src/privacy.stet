@@ -70,24 +70,62 @@ pub fn contest_changes_no_reply(
   proof_only(identical(before, after))
 }
 
-// A classmate's giving up is in a table that the scores walk, so access.tests covers that.
+// In the next three, a key ends with a student's id. A classmate's giving up is in a table that the
+// scores walk, so access.tests covers that.
+
+pub fn classmates_guesses_change_no_reply(
+  user: User,
+  edit db: State,
+  now: Now,
+  asked: Query,
+  key: (Text, Text),
+  other: Misses,
+) -> ProofOnly<Bool> fails nothing {
+  claim result
+
+  if key.1 == user.id { return proof_only(true) }
+  before = reply_to(user, db, now, asked)
+  db.misses.put(key, other)
+  prove every id: Text {
+    practice.progress(db, id, user.id) == practice.progress(old db, id, user.id)
+  }
+
+  after = reply_to(user, db, now, asked)
+  prove if asked is :catalog { identical(before, after) }
+  prove if asked is :exercise(_) { identical(before, after) }
+  proof_only(identical(before, after))
+}
+
 pub fn classmates_opening_changes_no_reply(
   user: User,
   edit db: State,
   now: Now,
   asked: Query,
-  problem_id: Text,
-  family_id: Text,
-  classmate_id: Text,
-  misses: Misses,
+  key: (Text, Text),
+  other: Moment,
 ) -> ProofOnly<Bool> fails nothing {
   claim result
 
-  if classmate_id == user.id { return proof_only(true) }
+  if key.1 == user.id { return proof_only(true) }
   before = reply_to(user, db, now, asked)
-  db.misses.put((problem_id, classmate_id), misses)
-  db.openings.put((problem_id, classmate_id), now)
-  db.exposures.put((family_id, classmate_id), Exposure { problem_id })
+  db.openings.put(key, other)
+  after = reply_to(user, db, now, asked)
+  proof_only(identical(before, after))
+}
+
+pub fn classmates_exposure_changes_no_reply(
+  user: User,
+  edit db: State,
+  now: Now,
+  asked: Query,
+  key: (Text, Text),
+  other: Exposure,
+) -> ProofOnly<Bool> fails nothing {
+  claim result
+
+  if key.1 == user.id { return proof_only(true) }
+  before = reply_to(user, db, now, asked)
+  db.exposures.put(key, other)
   after = reply_to(user, db, now, asked)
   proof_only(identical(before, after))
 }
