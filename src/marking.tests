@@ -32,6 +32,7 @@ test "answers that only look alike are refused" {
     ("0/0", "7"),
     ("1/0", "2/0"),
     ("2,3", "23"),
+    ("10, 100", "10100"),
     ("1/2,3", "1/23"),
     ("1/", "1"),
     ("/2", "0"),
