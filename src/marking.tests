@@ -78,6 +78,26 @@ test "however two numbers are written, they match just if they're equal" (
   }
 }
 
+// These are short enough to pass for a long number's groups of digits.
+type Item = Int where 0 <= it <= 999
+
+test "a list matches itself however it's spaced, and never a single number" (
+  first: Item,
+  second: Item,
+  third: Item?,
+  style: Style,
+) {
+  items = [some(first), some(second), third].filter_map(item => item.map(it => "{it}"))
+  run_together = items.join("").to_int() else never
+  for separator in [", ", " ,", " , ", ",\u{a0}", " "] {
+    list = items.join(separator)
+    expect is_same_answer(list, items.join(",")) == separator.has(',')
+    for number in [Int(first), Int(second), run_together] {
+      expect not is_same_answer(written(number * 1000, style), list)
+    }
+  }
+}
+
 test "any two texts can be compared, in either order" (a: Text, b: Text) {
   expect is_same_answer(a, b) == is_same_answer(b, a)
 }
