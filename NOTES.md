@@ -7,7 +7,6 @@ The brief is silent on these. Each has the answer that the app gives today.
 2. **What does regrouping do to exposure?** When a problem moves, those who opened its solution count as exposed to its new family, and stay exposed to the old one. Those who opened only another solution in the old family don't follow it. When two families are merged, everyone who was exposed to either is exposed to the result.
 3. **Is a student exposed if they solve or give up, but never open the solution?** No, since the brief counts openings. The ranking names them apart, because they could open it at any time.
 4. **What about a teacher who is later made a student?** What teachers read isn't recorded, so it doesn't count as exposure.
-5. **Is "10, 100" a list or a number?** Spaces don't matter in an answer, so it's read as 10,100, and 10100 would be marked right. A teacher who means a list can write it in brackets, as (10, 100).
 
 ## Rules that must always hold
 Who may do what:
@@ -32,7 +31,7 @@ Exposure:
 - In a contest's ranking, a family never comes after one that fewer entrants are new to, and it names exactly the entrants who are exposed to it. Each ticked current student counts once, and every family that has a problem is ranked.
 
 ## Other rules that a user would notice
-- Capitals and spaces don't matter in an answer, apart from a space between two digits. Numbers match by exact value, so 1/2, 0.5 and 2/4 are one answer, and so are 5,040 and 5040. A teacher can list other answers to accept.
+- Capitals and spaces don't matter in an answer, apart from a space between two digits. Numbers match by exact value, so 1/2, 0.5 and 2/4 are one answer, and so are 5,040 and 5040. With a space beside its comma, "10, 100" is a list, which matches 10,100 but not 10100. A teacher can list other answers to accept.
 - A wrong answer costs no points. The third on a problem brings a pause of a minute, and each later one a minute more, up to ten. Teachers see a student's last five.
 - A student keeps the points that a problem had when they solved it. Correcting an answer marks nothing again, and gives back nothing that was given up.
 - Hiding a problem takes it and its solution away from every student. Their points and exposure stay.

@@ -12,14 +12,19 @@ pub fn accepts(solution: Solution, typed: Str) -> Bool {
 fn is_same_answer(typed: Str, expected: Str) -> Bool {
   (a, b) = (tidied(typed), tidied(expected))
   if a.is_empty() { return false }
-  a == b or (read_number(a) is some(x) and read_number(b) is some(y) and x.equals(y))
+  without_spaces(a) == without_spaces(b)
+    or (read_number(a) is some(x) and read_number(b) is some(y) and x.equals(y))
+}
+
+fn tidied(answer: Str) -> Text {
+  plain = unicode.nfc(unicode.lower(answer)).replace("−", "-")
+  unicode.words(plain).join(" ")
 }
 
 // A space between two digits is kept, since "1 1/2" isn't "11/2".
-fn tidied(answer: Str) -> Text {
-  plain = unicode.nfc(unicode.lower(answer)).replace("−", "-")
+fn without_spaces(answer: Str) -> Text {
   var joined = ""
-  for word in unicode.words(plain) {
+  for word in answer.words() {
     if joined.bytes.last()?.is_digit() == true and word.bytes.first()?.is_digit() == true {
       joined.add(" ")
     }
@@ -38,7 +43,8 @@ fn Fraction.equals(self, other: Fraction) -> Bool {
     and (@is_negative == other.is_negative or @top.is_zero())
 }
 
-// Reads a number such as "-3/4", "0.75" or "5,040".
+// Reads a number such as "-3/4", "0.75" or "5,040". It may have a space after its sign or beside a
+// slash, but nowhere else, since "10, 100" is a list.
 fn read_number(text: Str) -> Fraction? {
   if text.strip_prefix("-") is some(unsigned) {
     size = try read_unsigned(unsigned)
@@ -49,9 +55,9 @@ fn read_number(text: Str) -> Fraction? {
 }
 
 fn read_unsigned(text: Str) -> Fraction? {
-  (above, some(below)) = text.cut('/') else return read_decimal(text)
-  top = try read_digits(try without_thousands_commas(above))
-  bottom = try read_digits(try without_thousands_commas(below))
+  (above, some(below)) = text.cut('/') else return read_decimal(text.trim())
+  top = try read_digits(try without_thousands_commas(above.trim()))
+  bottom = try read_digits(try without_thousands_commas(below.trim()))
   if bottom.is_zero() { none } else { Fraction { top, bottom } }
 }
 
