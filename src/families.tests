@@ -16,6 +16,7 @@ test "two families can't have the same name, however it's capitalized" with scen
     tess = new_teacher()
     (_, games) = (add_family(tess, "Handshakes"), add_family(tess, "Games"))
     expect add_family(tess, "handshakes ") fails e and e.message == "Another family has that name."
+    expect add_family(tess, "Handshakes\u{200b}") fails e and e.kind is :invalid
     saved = tess.send(Server.families.one(games)).details
     renamed = Edit.of(saved, Details { ..saved, name: "HANDSHAKES" })
     expect tess.send(Server.families.update(games, renamed)) fails e and e.kind is :invalid

@@ -12,7 +12,10 @@ test "other ways of writing the answer are accepted" {
     ("1/5,040", "1/5040"),
     ("2,432,902,008,176,640,000", "2432902008176640000"),
     ("0.500000000000000000", "1/2"),
+    ("45", "45\u{200b}"),
+    ("-3", "\u{2013}3"),
     ("TUESDAY", "Tuesday"),
+    ("STRASSE", "Straße"),
     ("É", "e\u{301}"),
     ("x + 1", "x+1"),
     ("(2, 3)", "(2,3)"),
