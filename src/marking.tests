@@ -101,6 +101,31 @@ test "a list matches itself however it's spaced, and never a single number" (
   }
 }
 
+// Pasted text brings these along: joiners, marks of direction, a soft hyphen and MathML's times.
+const invisible = "\u{200b}\u{200d}\u{2060}\u{feff}\u{200e}\u{202c}\u{ad}\u{2062}"
+
+test "an invisible character makes no difference, wherever it is" (value: i16, style: Style) {
+  (right, wrong) = (written(value, :decimal), written(Int(value) + 1, :decimal))
+  for hidden in invisible.chars {
+    visible = written(value, style).chars.list()
+    for at in 0..=visible.size {
+      pasted = "{Text.from_chars(visible[..at])}{hidden}{Text.from_chars(visible[at..])}"
+      expect is_same_answer(right, pasted) and not is_same_answer(wrong, pasted)
+    }
+  }
+}
+
+test "capitals make no difference, in any alphabet" {
+  for code in 0..0x2_0000 {
+    letter = Char.of(code) else continue
+    capital = unicode.upper("{letter}")
+
+    // Unicode pairs I with i, and not with the Turkish letter.
+    if capital == "{letter}" or letter == 'ı' { continue }
+    expect is_same_answer("x{letter}", "X{capital}")
+  }
+}
+
 test "any two texts can be compared, in either order" (a: Text, b: Text) {
   expect is_same_answer(a, b) == is_same_answer(b, a)
 }
