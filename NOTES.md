@@ -31,11 +31,11 @@ Exposure:
 - In a contest's ranking, a family never comes after one that fewer entrants are new to, and it names exactly the entrants who are exposed to it. Each ticked current student counts once, and every family that has a problem is ranked.
 
 ## Other rules that a user would notice
-- Capitals and spaces don't matter in an answer, apart from a space between two digits. Numbers match by exact value, so 1/2, 0.5 and 2/4 are one answer, and so are 5,040 and 5040. With a space beside its comma, "10, 100" is a list, which matches 10,100 but not 10100. A teacher can list other answers to accept.
+- Capitals, invisible characters and spaces don't matter in an answer, apart from a space between two digits. A hyphen, an en dash and a minus sign are the same. Numbers match by exact value, so 1/2, 0.5 and 2/4 are one answer, and so are 5,040 and 5040. With a space beside its comma, "10, 100" is a list, which matches 10,100 but not 10100. A teacher can list other answers to accept, and has to for forms such as 1 1/2, 1/-2 and 50%.
 - A wrong answer costs no points. The third on a problem brings a pause of a minute, and each later one a minute more, up to ten. Teachers see a student's last five.
 - A student keeps the points that a problem had when they solved it. Correcting an answer marks nothing again, and gives back nothing that was given up.
 - Hiding a problem takes it and its solution away from every student. Their points and exposure stay.
-- A problem can't be deleted once a student has tried it, or while it's on a contest's paper. A family can only be deleted when it's empty, and no two have the same name.
+- A problem can't be deleted once a student has tried it, or while it's on a contest's paper. A family can only be deleted when it's empty, and no two have names that differ only in capitals, extra spaces, the kind of dash or invisible characters.
 - Families that are equally fresh share a place. Of those, the one that fewer entrants have unlocked is listed first, and then they go by name. An empty family isn't ranked.
 - A ranking always shows today's exposure, even after the contest's date. Putting a problem on a paper neither hides it nor exposes anyone.
 - Someone who is disabled or stops being a student drops out of the standings, the entrants and the lists of names, and comes back with their record if that's undone. The Problems table's counts still include them.

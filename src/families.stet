@@ -1,10 +1,10 @@
 // The families that teachers group problems into.
 import calls { Edit }
-import unicode
 import extra/text_order
 import server/backend { Staff, Tx }
 import ./access
 import ./rows { Family, Problem, Title, Topic }
+import ./spelling
 import ./state { State }
 
 pub data Details { name: Title, topic: Topic }
@@ -87,9 +87,9 @@ export mutation update(teacher: Staff, edit db: State, id: Text, change: Edit<De
 
 // Teachers pick a family by its name, so two with one name would be mixed up.
 fn save(edit db: State, id: Str, details: Details) {
-  wanted = unicode.name_key(details.name)
+  wanted = spelling.key(details.name)
   for row in db.families.all() {
-    if row.key() != id and unicode.name_key(row.value().name) == wanted {
+    if row.key() != id and spelling.key(row.value().name) == wanted {
       fail calls.invalid("Another family has that name.", field: "name")
     }
   }

@@ -1,7 +1,7 @@
 // Decides whether what a student typed is the answer that the teacher gave.
 import big { Nat }
-import unicode
 import ./rows { Solution }
+import ./spelling
 
 pub fn accepts(solution: Solution, typed: Str) -> Bool {
   is_same_answer(typed, solution.answer)
@@ -10,15 +10,10 @@ pub fn accepts(solution: Solution, typed: Str) -> Bool {
 
 // Capitals and spacing don't matter, and numbers are compared by their exact value.
 fn is_same_answer(typed: Str, expected: Str) -> Bool {
-  (a, b) = (tidied(typed), tidied(expected))
+  (a, b) = (spelling.key(typed), spelling.key(expected))
   if a.is_empty() { return false }
   without_spaces(a) == without_spaces(b)
     or (read_number(a) is some(x) and read_number(b) is some(y) and x.equals(y))
-}
-
-fn tidied(answer: Str) -> Text {
-  plain = unicode.nfc(unicode.lower(answer)).replace("−", "-")
-  unicode.words(plain).join(" ")
 }
 
 // A space between two digits is kept, since "1 1/2" isn't "11/2".

@@ -1,3 +1,5 @@
+import unicode
+
 test "other ways of writing the answer are accepted" {
   (typed, expected) = each(
     (" 42 ", "42"),
