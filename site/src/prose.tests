@@ -5,3 +5,4 @@ expect spans("It's $5 or $10.") == [:plain("It's $5 or $10.")]
 expect spans("Pay $5 for $n$") == [:plain("Pay $5 for "), :inline("n"), :plain("")]
 expect spans(`\$x\$`) == [:plain("$x$")]
 expect spans("$$x") == [:plain("$$x")]
+expect spans(`It costs $\$5$.`) == [:plain("It costs "), :inline(`\$5`), :plain(".")]
