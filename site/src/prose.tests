@@ -6,3 +6,18 @@ expect spans("Pay $5 for $n$") == [:plain("Pay $5 for "), :inline("n"), :plain("
 expect spans(`\$x\$`) == [:plain("$x$")]
 expect spans("$$x") == [:plain("$$x")]
 expect spans(`It costs $\$5$.`) == [:plain("It costs "), :inline(`\$5`), :plain(".")]
+
+table Piece | source: Str {
+  letter    | "x"
+  digit     | "5"
+  sum       | " + 1"
+  dollar    | `\$`
+  backslash | `\\`
+  command   | `\pi`
+}
+
+test "a formula ends at its closing dollars, whatever is in it" (first: Piece, rest: List<Piece>) {
+  source = "{first.source}{rest.map(piece => Text(piece.source)).join("")}"
+  expect spans("If ${source}$, then $${source}$$.")
+    == [:plain("If "), :inline(source), :plain(", then "), :display(source), :plain(".")]
+}

@@ -18,3 +18,20 @@ test "a half-typed formula is still read" (length: u8) {
   source = `\frac{\sqrt[3]{x_1^2}}{\text{a b}} \pmod{7} \, \}`
   expect parse(source.first_bytes(length)) is :row(_)
 }
+
+// The signs that a reader sees, apart from spaces and what's marked as unknown.
+fn signs(source: Str) -> Text {
+  :row(nodes) = parse(source) else panic("that's nested too deeply")
+  nodes.map(node => if node is :operator(sign) { sign } else { "" }).join("")
+}
+
+test "a backslash before a sign draws what TeX would, or else no sign" {
+  for code in 32..127 {
+    c = Char.of(code) else never
+    in_tex = if `{}$%&#_`.contains("{c}") { "{c}" } else if c == '|' { "‖" } else { "" }
+    expect signs("2\\{c} 3") == in_tex
+  }
+}
+
+expect signs("5~m") == "" and signs(`\left. x \right|`) == "|"
+expect one(`\\`) == :unknown(`\\`)
