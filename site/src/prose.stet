@@ -76,11 +76,24 @@ fn spans(paragraph: Str) -> List<Span> {
 // closing dollar has no space before it and no digit after it, so "$5 and $10" are prices.
 fn formula_at(text: Str) -> (Span, Str)? {
   if text.strip_prefix("$") is some(inside) {
-    (source, some(following)) = inside.cut_text("$$") else return none
+    (source, following) = try cut_unescaped(inside, "$$")
     return (:display(source), following.strip_prefix("\n") else following)
   }
 
-  (source, some(following)) = text.cut('$') else return none
+  (source, following) = try cut_unescaped(text, "$")
   is_price = source.ends_with(" ") or following.bytes.first()?.is_digit() == true
   if is_price { none } else { (:inline(source), following) }
+}
+
+// Returns what's before and after the first `closer` that a backslash doesn't escape.
+fn cut_unescaped(text: Str, closer: Str) -> (Str, Str)? {
+  from text
+
+  var at = 0
+  while at < text.size {
+    if text.bytes[at..].starts_with(closer) { return (text[..at], text[at + closer.size..]) }
+    at += if text[at] == '\\' { 2 } else { 1 }
+  }
+
+  none
 }

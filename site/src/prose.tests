@@ -13,6 +13,7 @@ table Piece | source: Str {
   sum       | " + 1"
   dollar    | `\$`
   backslash | `\\`
+  accented  | `\é`
   command   | `\pi`
 }
 

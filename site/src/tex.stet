@@ -76,6 +76,7 @@ fn Reader.read_atom(edit self) -> Node {
     '{' => @read_row('}')
     '\\' => @read_command()
     '-' => :operator("−")
+    '~' => :words("\u{a0}")
     '0'..='9' => :number("{c}")
     else => if unicode.is_letter(c) { :letter("{c}") } else { :operator("{c}") }
   }
@@ -90,7 +91,7 @@ fn Reader.read_command(edit self) -> Node {
     "sqrt" => @read_root()
     "text" | "mathrm" => @read_words()
     "pmod" => :row([:words("\u{a0}(mod\u{a0}"), @read_atom(), :words(")")])
-    "left" | "right" => @read_atom()
+    "left" | "right" => if @skip('.') { :row([]) } else { @read_atom() }
     "quad" => :words("\u{2003}")
     "sin" | "cos" | "tan" | "log" | "ln" | "gcd" | "lcm" | "min" | "max" | "lim" => :function(name)
     else => symbol(name)
@@ -100,7 +101,13 @@ fn Reader.read_command(edit self) -> Node {
 fn Reader.read_escaped(edit self) -> Node {
   c = @peek() else return :unknown("\\")
   @at += 1
-  if c is ' ' | ',' | ';' { :words("\u{2009}") } else { :operator("{c}") }
+  match c {
+    '{' | '}' | '$' | '%' | '&' | '#' | '_' => :operator("{c}")
+    '|' => :operator("‖")
+    ' ' | ',' | ':' | '>' | ';' => :words("\u{2009}")
+    '!' => :row([])  // It only narrows a gap.
+    else => :unknown("\\{c}")
+  }
 }
 
 fn Reader.read_root(edit self) -> Node {
