@@ -6,6 +6,7 @@ import ./helpers {
   small_school, solves,
 }
 import ./main { play }
+import ./papers
 import ./people { invited }
 import ./students
 
@@ -102,5 +103,19 @@ test "a teacher starts a contest, gives it a date that has passed, and deletes i
     tab.click("Delete")
     tab.click("Delete it")
     expect tab.is_visible("No contest is being planned.") and not tab.is_visible("Winter round")
+  })
+}
+
+test "a contest isn't deleted unseen after another teacher has swapped a problem" {
+  play(() => {
+    ((tess, _, party), tom) = (small_school(), new_teacher("tom"))
+    (spring, nim) = (add_contest(tess), add_problem(tess, add_family(tess, "Games"), "Nim"))
+    tess.send(Server.papers.set_chosen(spring, party, true))
+    tab = tess.open_tab("/contests/{spring}")
+    tab.click("Delete")
+    tom.send(Server.papers.set_chosen(spring, party, false))
+    tom.send(Server.papers.set_chosen(spring, nim, true))
+    tab.click("Delete it")
+    expect tom.send(Server.contests.list()).size == 1
   })
 }
