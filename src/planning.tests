@@ -1,6 +1,6 @@
 // A teacher plans a contest through the page.
 import test_tabs { BrowserTab, css }
-import server/scenarios { becomes_true, wait }
+import server/scenarios { TestClient, becomes_true, wait }
 import ./helpers {
   add_contest, add_family, add_problem, gives_up_and_opens, new_student, new_teacher, opens,
   small_school, solves,
@@ -118,4 +118,40 @@ test "a contest isn't deleted unseen after another teacher has swapped a problem
     tab.click("Delete it")
     expect tom.send(Server.contests.list()).size == 1
   })
+}
+
+// She sees the first student, and the first problems in their order. He may keep the numbers of
+// both.
+test "a contest isn't deleted unseen, whatever another teacher does to its entrants and paper" {
+  set_time_limit(2m)
+  choices: List<List<Int>> = [[], [0], [1], [0, 1], [1, 0]]
+  (entrants, paper) = (choices[each(0..4)], choices[each(0..5)])
+  play(() => {
+    (tess, tom) = (new_teacher(), new_teacher("tom"))
+    (spring, games) = (add_contest(tom), add_family(tom, "Games"))
+    student_ids = ["ann", "bo"].map(name => invited(name).1)
+    problem_ids = ["Nim", "Hex"].map(title => add_problem(tom, games, title))
+    fill_contest(tom, spring, student_ids[..1], problem_ids[..paper.size])
+
+    tab = tess.open_tab("/contests/{spring}")
+    tab.click("Delete")
+    fill_contest(tom, spring, entrants.map(i => student_ids[i]), paper.map(i => problem_ids[i]))
+    tab.click("Delete it")
+
+    is_as_she_saw = entrants == [0] and paper.first() != 1
+    expect tom.send(Server.contests.list()).is_empty() == is_as_she_saw
+  })
+}
+
+// Makes only the changes that are needed.
+fn fill_contest(teacher: TestClient, id: Str, entrant_ids: [Text], paper: [Text]) {
+  saved = teacher.send(Server.planning.plan(id))
+  leavers = saved.entrant_ids.filter(it => not entrant_ids.has(it))
+  teacher.send(Server.contests.set_entered(id, leavers, false))
+  teacher.send(Server.contests.set_entered(id, entrant_ids, true))
+  for problem_id in saved.paper + paper {
+    teacher.send(Server.papers.set_chosen(id, problem_id, paper.has(problem_id)))
+  }
+
+  if paper is [first, second] { teacher.send(Server.papers.reorder(id, first, second)) }
 }
