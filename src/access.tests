@@ -79,13 +79,14 @@ test "a student can't tell that there's a contest, or a hidden problem for it" w
   set_time_limit(5m)
   two_worlds.run(play, worlds => {
     (tess, (ann, ann_id)) = (new_teacher(), invited("ann"))
-    _ = worlds.secretly(owner: tess, outsiders: [ann], () => {
-      tess.send(Server.contests.set_entered(add_contest(tess), [ann_id], true))
-      tess.post_call(
-        Server.problems.add(add_family(tess, "Games"), content("Nim", is_posted: false))
-      )
+    added = worlds.secretly(owner: tess, outsiders: [ann], () => {
+      reply = tess.post_call(Server.contests.add(spring_round))
+      tess.send(Server.contests.set_entered(new_id(reply), [ann_id], true))
+      _ = add_problem(tess, add_family(tess, "Games"), "Nim", is_posted: false)
+      reply
     })
 
+    try_deleting(ann, new_id(added), [ann_id], [])
     try_samples([ann])
   })
 }
@@ -114,6 +115,7 @@ test "a student can't tell that a family they've seen has a hidden variant on a 
     _ = ann.post_call(Server.practice.answer(guess, "45"))
     _ = ann.post_call(Server.practice.give_up(guess))
     _ = ann.post_call(Server.practice.open_solution(guess.value.id))
+    try_deleting(ann, spring, [ann_id], [new_id(added), party])
     try_samples([ann])
   })
 }
@@ -181,6 +183,14 @@ test "only teachers can tell what a student's email address is" with scenarios {
 // This route works at most once, so two_worlds can't find a call for it by itself.
 fn try_samples(outsiders: [scenarios.TestClient]) {
   for outsider in outsiders { _ = outsider.post_call(Server.samples.load()) }
+}
+
+const spring_round = contests.Heading { title: "Spring round", date: none }
+
+// No query returns this route's argument, so two_worlds can't find one for it either.
+fn try_deleting(outsider: scenarios.TestClient, id: Str, entrant_ids: [Text], paper: [Text]) {
+  guess = contests.Contents { id, heading: spring_round, entrant_ids, paper }
+  _ = outsider.post_call(Server.contests.delete(calls.Seen.of(guess)))
 }
 
 // List what a lower role may use after `except`, so that a route that's added later is refused too.

@@ -47,9 +47,19 @@ export mutation update(teacher: Staff, edit db: State, id: Text, change: Edit<He
   heading
 }
 
-export mutation delete(teacher: Staff, edit db: State, seen: Seen<Summary>) {
+// All that a teacher can see of a contest, and would lose by deleting it.
+pub data Contents { id: Text, heading: Heading, entrant_ids: List<Text>, paper: List<Text> }
+
+export mutation delete(teacher: Staff, edit db: State, seen: Seen<Contents>) {
   id = seen.value.id
-  seen.check_unchanged(summary(db, id, access.contest(db, teacher, id)))
+  contest = access.contest(db, teacher, id)
+  seen.check_unchanged(Contents {
+    id,
+    heading: Heading { title: contest.title, date: contest.date },
+    entrant_ids: entrants(db, contest).map(entrant => entrant.id),
+    paper: contest.paper,
+  })
+
   db.contests.remove(id)
 }
 

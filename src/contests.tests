@@ -65,7 +65,8 @@ test "a contest that another teacher has worked on isn't deleted unseen" {
   play(() => {
     tess = new_teacher()
     spring = add_contest(tess)
-    seen = Seen.of(tess.send(Server.contests.list())[0])
+    heading = tess.send(Server.contests.list())[0].heading
+    seen = Seen.of(Contents { id: spring, heading, entrant_ids: [], paper: [] })
     new_teacher("tom").send(Server.contests.set_entered(spring, [invited("ann").1], true))
     expect tess.send(Server.contests.delete(seen)) fails e and e.code == "changed_elsewhere"
   })

@@ -3,7 +3,7 @@ import calls
 import icons { Icon }
 import router
 import widgets/dialog
-import ../../src/contests { Summary }
+import ../../src/contests { Contents }
 import ../../src/planning
 import ./contest_forms { EditContestDialog }
 import ./contests_screen { date_text, is_past }
@@ -15,6 +15,13 @@ import ./shell { Shell }
 view ContestScreen(id: Text) at "/contests/{id}" in Shell {
   live plan = await Server.planning.plan(id)
   live heading = @plan.summary.heading
+  live contents = Contents {
+    id,
+    heading: @heading,
+    entrant_ids: @plan.entrant_ids,
+    paper: @plan.paper,
+  }
+
   var opened_at = Clock.now()
   var is_editing = false
 
@@ -24,7 +31,7 @@ view ContestScreen(id: Text) at "/contests/{id}" in Shell {
     <hgroup><h1>{@heading.title}</h1><p>{date_text(@heading)}</p></hgroup>
     <div class="row">
       <button class="ghost" on.click={@is_editing = true}>"Edit"</button>
-      <DeleteButton contest={@plan.summary}/>
+      <DeleteButton contest={@contents}/>
       <a class="button primary" href="/contests/{id}/paper">
         <Icon name={icons.file_text}/>"Paper ({@plan.paper.size})"
       </a>
@@ -44,7 +51,7 @@ view ContestScreen(id: Text) at "/contests/{id}" in Shell {
   }
 }
 
-view DeleteButton(contest: Summary) {
+view DeleteButton(contest: Contents) {
   live decision = calls.deciding_on(contest)
 
   <button
