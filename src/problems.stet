@@ -62,6 +62,13 @@ export query list(teacher: Staff, db: State) -> List<ListedProblem> {
   })
 }
 
+// The proofs of secrecy are about the table of solutions, so each part has to go in the right one.
+spec fn is_saved(db: State, id: Str, family_id: Str, written: Content) -> Bool {
+  Content { title, statement, points, answer, also_accepted, working, is_posted } = written
+  db.problems.row(id) == Problem { family_id, title, statement, points, is_posted }
+    and access.saved_solution(db, id) == Solution { answer, also_accepted, working }
+}
+
 export mutation add(
   teacher: Staff,
   edit db: State,
@@ -69,6 +76,8 @@ export mutation add(
   family_id: Text,
   content: Content,
 ) -> Text {
+  claim if succeeds { is_saved(db, result, family_id, content) }
+
   _ = access.family(db, teacher, family_id)
   id = tx.new_id()
   insert(edit db, id, family_id, content)
@@ -81,6 +90,13 @@ pub fn insert(edit db: State, id: Str, family_id: Str, content: Content) {
 }
 
 export mutation update(teacher: Staff, edit db: State, id: Text, change: Edit<Content>) -> Content {
+  claim if succeeds {
+    (old db).problems.row(id) is some(problem) and is_saved(db, id, problem.family_id, result)
+  }
+
+  claim db.problems.differs_only_at((old db).problems, id)
+  claim db.solutions.differs_only_at((old db).solutions, id)
+
   saved = full_problem(db, teacher, id)
   content = change.over(saved.content)
   db.problems.put(id, content.problem(saved.family_id))
