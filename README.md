@@ -37,6 +37,7 @@ Proved of a student's calls:
 
 Proved of a teacher's calls:
 - A new problem is saved as it was written, posted or hidden, with its answers and working in the secret part. An edit saves the text that it returns in the same way, and touches no other problem.
+- Ticking or unticking students sets just their ticks, in just that contest.
 - A contest's plan has each ticked current student once, and each family that has a problem once, the freshest first and with the right place. It names exactly the entrants who are exposed to each, and counts the rest as fresh. So an entrant who has opened a problem's solution is always named beside that problem.
 - A move or a merge is accepted just when its families exist, what the teacher saw is up to date, and a family isn't merged into itself. It moves just the problems that were asked for, and changes only their family. A move exposes nobody but that problem's openers, and a merge keeps everyone who was exposed to either family.
 

@@ -71,8 +71,19 @@ export mutation set_entered(
   student_ids: List<Text>,
   is_entered: Bool,
 ) {
+  claim if succeeds {
+    access.saved_contest(old db, id) is some(before)
+      and access.saved_contest(db, id) is some(after)
+      and sets_ticks(before, after, student_ids, is_entered)
+  }
+
+  claim db.contests.differs_only_at((old db).contests, id)
+
   var contest = access.contest(db, teacher, id)
-  for student_id in student_ids {
+  spec saved = contest
+  for done, student_id in student_ids {
+    invariant sets_ticks(saved, contest, student_ids[..done], is_entered)
+
     if is_entered {
       _ = access.enrollment(db, teacher, student_id)
       _ = contest.entrant_ids.add(student_id)
@@ -82,6 +93,13 @@ export mutation set_entered(
   }
 
   save(edit db, id, contest)
+}
+
+spec fn sets_ticks(before: Contest, after: Contest, student_ids: [Text], is_entered: Bool) -> Bool {
+  every id: Text {
+    after.entrant_ids.has(id)
+      == if student_ids.has(id) { is_entered } else { before.entrant_ids.has(id) }
+  }
 }
 
 pub fn save(edit db: State, id: Str, take contest: Contest) {
