@@ -29,6 +29,7 @@ claim never uses private_rows.read_as except [
 
 // Any other caller could mark guesses without counting them, and so give an answer away.
 claim never uses access.is_right_answer except [practice.answer, change_rules.points_are_earned]
+claim never uses change_rules.points_are_earned except [state.State.rules]
 
 fn main() {
   system.private_file_modes()  // so that this machine's other users can't read what it saves

@@ -13,6 +13,10 @@ pub table Role.rank(self) -> Int {
   :admin   => 5
 }
 
+// The other claims go by rank, so they'd all hold if a newcomer had a student's.
+claim Role.waiting.rank() < Role.student.rank() < Role.teacher.rank() < Role.admin.rank()
+claim Role.waiting.rank() == 0  // A new account starts with this rank.
+
 pub fn with_rank(rank: Int) -> Role {
   Role.all.filter(role => role.rank() <= rank).max_by(role => role.rank()) else :waiting
 }
