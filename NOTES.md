@@ -20,6 +20,7 @@ Solutions and points:
 - A student never sees a problem's solution or its answer before solving it or giving up.
 - A student never sees a solution without that being recorded.
 - Only the right answer earns a problem's points, and only once.
+- Every wrong answer stays counted.
 - A student's total is just the points of the problems that they solved.
 - Giving up forfeits the problem's points for good. Not even an admin can undo it.
 

@@ -22,6 +22,7 @@ The proofs are about the server, and about calls that don't panic. They trust St
 Proved for every change that the server can save:
 - A student's solving or giving up is never changed or removed. So forfeited points stay forfeited, and nobody solves a problem twice.
 - A problem is only saved as solved, and for its own points, if the marker accepts the answer. The marker itself is only tested.
+- A student's count of wrong answers to a problem is never lowered or removed.
 - A solution is only opened by someone who has solved that problem or given it up.
 - Whoever has opened a solution is exposed to the family that its problem is in now, and no exposure is ever removed.
 - A student only becomes exposed to a family if they've opened a solution that's in it, or were exposed to one that's merged into it. To this rule, a merge is any change that removes a family and puts all its problems in the other, so it can't tell where an empty family went.

@@ -42,6 +42,13 @@ pub fn points_are_earned(before: State, after: State) -> Bool {
   })
 }
 
+// A student who could clear their misses would never have to pause, and could try every answer.
+pub fn misses_only_grow(before: State, after: State) -> Bool {
+  after.misses.all_changes(before.misses, (_, old_misses, new_misses) => {
+    (new_misses?.count else 0) > (old_misses?.count else 0)
+  })
+}
+
 pub fn openings_are_earned(before: State, after: State) -> Bool {
   after.openings.all_changes(before.openings, (key, _, _) => after.outcomes.has(key))
 }

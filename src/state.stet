@@ -101,6 +101,10 @@ pub State is saved_state.Stored {
     )
     proved require kept_points
 
+    kept_misses =
+      tx.keeps_rule("a wrong answer stays counted", change_rules.misses_only_grow(before, after))
+    proved require kept_misses
+
     kept_outcomes = tx.keeps_rule(
       "solving or giving up is for good",
       outcomes.all_old_rows(before.outcomes, _ => false),

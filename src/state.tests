@@ -132,6 +132,18 @@ test "only the right answer earns a problem's points" {
   expect not is_allowed("cy", db => finish(edit db, "cy", :solved("45", 6)))
 }
 
+test "a wrong answer stays counted" {
+  key: (Text, Text) = ("party", "cy")
+  third = Misses { count: 3, latest: ["9"], last_at: then }
+  var paused = sample_state()
+  paused.misses.put(key, third)
+  expect is_allowed_on(paused, "cy", db => db.misses.put(key, Misses { ..third, count: 4 }))
+  expect not is_allowed_on(paused, "cy", db => db.misses.remove(key))
+
+  forgiven = each(Misses { ..third, count: 2 }, Misses { ..third, last_at: then - 1h })
+  expect not is_allowed_on(paused, "cy", db => db.misses.put(key, forgiven))
+}
+
 test "solving or giving up is for good" {
   expect not is_allowed("ann", db => finish(edit db, "ann", :solved("45", 5)))
   expect not is_allowed(each("ann", "admin"), db => db.outcomes.remove(("party", "ann")))
