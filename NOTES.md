@@ -4,9 +4,12 @@
 The brief is silent on these. Each has the answer that the app gives today.
 
 1. **Who may join?** A student with a second account could give up there and solve here. So anyone may make an account, but sees nothing until a teacher lets them in.
-2. **What does regrouping do to exposure?** When a problem moves, those who opened its solution count as exposed to its new family, and stay exposed to the old one. Those who opened only another solution in the old family don't follow it. When two families are merged, everyone who was exposed to either is exposed to the result.
+2. **What does regrouping do to exposure?** When a problem moves, those who opened its solution count as exposed to its new family, and stay exposed to the old one. When two families are merged, everyone who was exposed to either is exposed to the result. But those who opened only another solution in the old family don't follow a move. So if a teacher moves a hidden variant into a family of contest problems, a student who has read its twin counts as fresh there. They could follow it instead, but then refiling a misplaced problem would expose them for good.
 3. **Is a student exposed if they solve or give up, but never open the solution?** No, since the brief counts openings. The ranking names them apart, because they could open it at any time.
-4. **What about a teacher who is later made a student?** What teachers read isn't recorded, so it doesn't count as exposure.
+4. **What about a teacher who is later made a student?** What teachers read isn't recorded, so it doesn't count as exposure. A student who is made a teacher for a minute can read every answer, then earn its points and count as fresh. The app could refuse to make a teacher a student instead.
+5. **What does editing a problem do to those who've worked on it?** Nothing. If it's rewritten as a new question, whoever finished the old one can read the new solution without earning it. If its answer is corrected, a student who had typed the new one is still told that it "isn't it", until they enter it again. The app could lock a statement once anyone has finished it, and mark the latest misses again, instead.
+6. **May two students have the same name?** Yes, and nobody can be renamed once they've joined. The ranking shows only names, and the list of entrants only names and classes, so a teacher can tick the wrong one. Teachers could rename students, or be shown their addresses there, instead.
+7. **Do teachers share a browser with students?** A solution that's typed but not saved stays on the device, so that a reload doesn't lose it. Signing out erases it. If the session ends in some other way, it can be read with the browser's tools until someone else signs in. The editor could store nothing instead.
 
 ## Rules that must always hold
 Who may do what:

@@ -34,11 +34,11 @@ Proved of a student's calls:
 - Opening is accepted and saved just when a student has finished a posted problem.
 - A student's total, on their own screen and in the standings, is just the points saved for what they solved. The standings list each current student who has points once, and nobody else. Their order and places are only tested.
 - The problem screen, the list of problems and the standings get the same reply or refusal, whatever is in a solution that the student hasn't opened, in a contest, or in a classmate's guesses, openings and exposures.
-- A hidden problem makes no difference to the problem screen or the standings. The list has only posted problems, and no family without one.
+- A hidden problem makes no difference to the problem screen or the standings. The list has only posted problems, and no family without one. That it has them all is only tested.
 
 Proved of a teacher's calls:
-- A new problem is saved as it was written, posted or hidden, with its answers and working in the secret part. An edit saves the text that it returns in the same way, and touches no other problem.
-- Ticking or unticking students sets just their ticks, in just that contest.
+- A new problem is saved as it was written, posted or hidden, with its answers and working in the secret part. An edit is saved in the same way, and touches no other problem. That it takes in what the teacher typed is only tested.
+- Ticking or unticking students sets their ticks in that contest, and no other tick.
 - A contest's plan has each ticked current student once, and each family that has a problem once, the freshest first and with the right place. It names exactly the entrants who are exposed to each, and counts the rest as fresh. So an entrant who has opened a problem's solution is always named beside that problem.
 - A move or a merge is accepted just when its families exist, what the teacher saw is up to date, and a family isn't merged into itself. It moves just the problems that were asked for, and changes only their family. A move exposes nobody but that problem's openers, and a merge keeps everyone who was exposed to either family.
 
