@@ -87,3 +87,12 @@ test "nobody lets themselves or a classmate in, and letting in never demotes" wi
     expect tess.send(Server.account.me()).role is :teacher
   })
 }
+
+test "a student who has been made a teacher can't be made a student again" with scenarios {
+  play(() => {
+    (admin, (bo, bo_id)) = (signed_in("admin"), invited("bo"))
+    admin.send(Server.people.set_role(bo_id, :teacher))
+    expect admin.send(Server.people.set_role(bo_id, :student)) fails e and e.kind is :invalid
+    expect bo.send(Server.account.me()).role is :teacher
+  })
+}
