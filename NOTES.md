@@ -6,7 +6,6 @@ The brief is silent on these. Each has the answer that the app gives today.
 1. **Who may join?** A student with a second account could give up there and solve here. So anyone may make an account, but sees nothing until a teacher lets them in.
 2. **What does regrouping do to exposure?** When a problem moves, those who opened its solution count as exposed to its new family, and stay exposed to the old one. When two families are merged, everyone who was exposed to either is exposed to the result. But those who opened only another solution in the old family don't follow a move. So if a teacher moves a hidden variant into a family of contest problems, a student who has read its twin counts as fresh there. They could follow it instead, but then refiling a misplaced problem would expose them for good.
 3. **Is a student exposed if they solve or give up, but never open the solution?** No, since the brief counts openings. The ranking names them apart, because they could open it at any time.
-4. **What about a teacher who is later made a student?** What teachers read isn't recorded, so it doesn't count as exposure. A student who is made a teacher for a minute can read every answer, then earn its points and count as fresh. The app could refuse to make a teacher a student instead.
 5. **What does editing a problem do to those who've worked on it?** Nothing. If it's rewritten as a new question, whoever finished the old one can read the new solution without earning it. If its answer is corrected, a student who had typed the new one is still told that it "isn't it", until they enter it again. The app could lock a statement once anyone has finished it, and mark the latest misses again, instead.
 6. **May two students have the same name?** Yes, and nobody can be renamed once they've joined. The ranking shows only names, and the list of entrants only names and classes, so a teacher can tick the wrong one. Teachers could rename students, or be shown their addresses there, instead.
 7. **Do teachers share a browser with students?** A solution that's typed but not saved stays on the device, so that a reload doesn't lose it. Signing out erases it. If the session ends in some other way, it can be read with the browser's tools until someone else signs in. The editor could store nothing instead.
@@ -18,6 +17,7 @@ Who may do what:
 - A teacher sees everything, and may change any family, problem or contest. Nobody else may change those.
 - Only a student answers, gives up or opens a solution, and only for themselves.
 - An admin is a teacher who also gives out roles.
+- Nobody who could read solutions as a teacher or an admin becomes a student afterwards, by any series of steps.
 
 Solutions and points:
 - A student never sees a problem's solution or its answer before solving it or giving up.
@@ -35,6 +35,7 @@ Exposure:
 - In a contest's ranking, a family never comes after one that fewer entrants are new to, and it names exactly the entrants who are exposed to it. Each ticked current student counts once, and every family that has a problem is ranked.
 
 ## Other rules that a user would notice
+- A former teacher or admin can be disabled, and the refusal to make them a student says so. Someone who hasn't accepted their invitation has read nothing, so their role can still be corrected. Earlier releases kept no history of roles, so in their data it goes by each person's present role.
 - Capitals, invisible characters and spaces don't matter in an answer, apart from a space between two digits. A hyphen, an en dash and a minus sign are the same. Numbers match by exact value, so 1/2, 0.5 and 2/4 are one answer, and so are 5,040 and 5040. With a space beside its comma, "10, 100" is a list, which matches 10,100 but not 10100. A teacher can list other answers to accept, and has to for forms such as 1 1/2, 1/-2 and 50%.
 - A wrong answer costs no points. The third on a problem brings a pause of a minute, and each later one a minute more, up to ten. Teachers see a student's last five.
 - A student keeps the points that a problem had when they solved it. Correcting an answer marks nothing again, and gives back nothing that was given up.

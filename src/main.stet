@@ -10,6 +10,7 @@ import server/compression
 import server/config
 import server/earlier_pages
 import server/http
+import server/members
 import server/private_rows
 import server/saved_state
 import ./access
@@ -30,6 +31,9 @@ claim never uses private_rows.read_as except [
 // Any other caller could mark guesses without counting them, and so give an answer away.
 claim never uses access.is_right_answer except [practice.answer, change_rules.points_are_earned]
 claim never uses change_rules.points_are_earned except [state.State.rules]
+
+// Any other caller could forget that someone has been a teacher.
+claim never uses members.set_role except [people.give_role]
 
 fn main() {
   system.private_file_modes()  // so that this machine's other users can't read what it saves

@@ -74,9 +74,8 @@ Invitation is backend.Change {
   fn save(self, staff: Staff, edit db: State, edit tx: Tx) {
     if @role is not :student { roles.check_at_least(staff.role, :admin) }
     member = password_reset.invite(edit tx, @email, members.as_staff(staff), database)
-    members.set_role(edit tx, member.id, @role.rank(), members.as_staff(staff), database)
+    give_role(staff, edit db, edit tx, member.id, @role)
     db.names.put(member.id, @name)
-    roster.follow_account(edit db, tx, member.id)
   }
 }
 
@@ -90,15 +89,39 @@ export mutation withdraw(staff: Staff, edit db: State, edit tx: Tx, id: Text) {
 // Someone who is already in keeps their role, so a screen that's out of date can't demote them.
 export mutation let_in(staff: Staff, edit db: State, edit tx: Tx, id: Text) {
   member = tx.members.get(id) else fail calls.not_found("That account has been removed.")
-  if member.role == Role.waiting.rank() {
-    members.set_role(edit tx, id, Role.student.rank(), members.as_staff(staff), database)
-    roster.follow_account(edit db, tx, id)
-  }
+  if member.role == Role.waiting.rank() { give_role(staff, edit db, edit tx, id, :student) }
 }
 
 export mutation set_role(staff: Staff, edit db: State, edit tx: Tx, id: Text, role: Role) {
   roles.check_at_least(staff.role, :admin)
+  give_role(staff, edit db, edit tx, id, role)
+}
+
+// This is the only way to change a role.
+pub fn give_role(staff: Staff, edit db: State, edit tx: Tx, id: Str, role: Role) {
+  spec could_read_solutions = (old db).former_teachers.row(id) is not none
+    or ((old tx).members.get(id) is some(was)
+      and was.role > Role.student.rank()
+      and not was.invited)
+
+  claim if could_read_solutions and role is :student { fails }
+  claim if succeeds {
+    (db.former_teachers.row(id) is not none) == could_read_solutions
+  }
+
+  claim db.former_teachers.differs_only_at((old db).former_teachers, id)
+
+  // Someone who hasn't accepted their invitation can't sign in, and so has read nothing.
+  is_teaching =
+    tx.members.get(id) is some(member) and member.role >= Role.teacher.rank() and not member.invited
   members.set_role(edit tx, id, role.rank(), members.as_staff(staff), database)
+  if is_teaching and not db.former_teachers.has(id) { db.former_teachers.insert(id, ()) }
+  if role is :student and db.former_teachers.has(id) {
+    fail calls.invalid(
+      "Someone who has been a teacher or an admin could read every solution, so they can't become a student. You can disable them instead."
+    )
+  }
+
   roster.follow_account(edit db, tx, id)
 }
 

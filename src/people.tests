@@ -1,6 +1,9 @@
+import sim
+import tasks
 import test_tabs { css, open_tab }
-import server/scenarios { TestClient, anonymous, becomes_true, checkpoint }
+import server/scenarios { TestClient, anonymous, becomes_true, checkpoint, kill, start, wait }
 import ./account { join_by_form, joined, mailed_code, signed_in }
+import ./helpers { add_family, add_problem, look_at, solves }
 import ./main { play }
 import ./people
 import ./reset
@@ -19,7 +22,9 @@ pub fn id_of(staff: TestClient, name: Str) -> Text {
   copy (everyone.first_where(it => it.email == "{name}@example.com") else panic("not listed")).id
 }
 
-test "an admin invites someone as a teacher, demotes them, and disables them"
+const has_taught = "Someone who has been a teacher or an admin could read every solution, so they can't become a student. You can disable them instead."
+
+test "an admin invites someone as a teacher, can't make them a student, and disables them"
     with scenarios, test_tabs {
   play(() => {
     (office, since) = (signed_in("admin").open_tab("/account"), checkpoint())
@@ -34,6 +39,9 @@ test "an admin invites someone as a teacher, demotes them, and disables them"
     expect ann.send(Server.people.list()).size == 2
     office.click("Change ann@example.com")
     office.click("Make student")
+    expect office.has_text(css("body"), has_taught)
+    expect ann.send(Server.account.me()).role is :teacher
+    signed_in("admin").send(Server.people.set_role(id_of(ann, "ann"), :waiting))
     expect ann.send(Server.people.list()) fails e and e.kind is :forbidden
     office.click("Change ann@example.com")
     office.click("Disable")
@@ -92,7 +100,62 @@ test "a student who has been made a teacher can't be made a student again" with 
   play(() => {
     (admin, (bo, bo_id)) = (signed_in("admin"), invited("bo"))
     admin.send(Server.people.set_role(bo_id, :teacher))
-    expect admin.send(Server.people.set_role(bo_id, :student)) fails e and e.kind is :invalid
+    demoting = Server.people.set_role(bo_id, :student)
+    expect admin.send(demoting) fails e and e.kind is :invalid and e.message == has_taught
     expect bo.send(Server.account.me()).role is :teacher
+
+    kill()
+    start([])
+    expect admin.send(demoting) fails e and e.message == has_taught
+    for is_disabled in [true, false] {
+      admin.send(Server.people.set_disabled(bo_id, is_disabled))
+      expect admin.send(demoting) fails e and e.message == has_taught
+    }
+
+    admin.send(Server.people.set_role(bo_id, :waiting))
+    expect admin.send(Server.people.let_in(bo_id)) fails e and e.message == has_taught
+    for role in [Role.admin, :teacher] {
+      admin.send(Server.people.set_role(bo_id, role))
+      expect signed_in("bo").send(Server.account.me()).role == role
+    }
+  })
+}
+
+test "someone who is invited as a teacher by mistake can be made a student before accepting"
+    with scenarios {
+  play(() => {
+    (admin, since) = (signed_in("admin"), checkpoint())
+    party = add_problem(admin, add_family(admin, "Handshakes"), "Party")
+    admin.send(Server.people.invite("cy", "cy@example.com", :teacher))
+    admin.send(Server.people.set_role(id_of(admin, "cy"), :student))
+    anonymous().send(Server.reset.set_password(mailed_code("cy", since), "a-password"))
+    cy = signed_in("cy")
+    solves(cy, party)
+    expect look_at(cy, party).progress == :solved(5)
+  })
+}
+
+test "an invited teacher who accepts while being made a student doesn't both teach and study"
+    with scenarios {
+  play(() => {
+    (admin, since) = (signed_in("admin"), checkpoint())
+    admin.send(Server.people.invite("cy", "cy@example.com", :teacher))
+    (cy_id, code) = (id_of(admin, "cy"), mailed_code("cy", since))
+    simulate(only: [], () => {
+      delay = 1ms * Sim.below(200)
+      [could_teach, is_demoted] = tasks.map_index(2, i => {
+        if i == 0 {
+          anonymous().send(Server.reset.set_password(code, "a-password"))
+          signed_in("cy").post_call(Server.people.list()).status() == 200
+        } else {
+          wait(delay)
+          admin.post_call(Server.people.set_role(cy_id, :student)).status() == 200
+        }
+      }) else never
+
+      expect not (could_teach and is_demoted)
+      expect signed_in("cy").send(Server.account.me()).role
+        == if is_demoted { :student } else { :teacher }
+    })
   })
 }

@@ -26,7 +26,13 @@ pub type Step =
   | choose(Puzzle, Bool)
   | restart
 
-pub data Person { status: Status = :student, is_disabled: Bool = false, is_ticked: Bool = false }
+pub data Person {
+  status: Status = :student,
+  is_disabled: Bool = false,
+  is_ticked: Bool = false,
+  has_taught: Bool = false,
+}
+
 pub data Posting { group: Group, points: Int = 5, is_posted: Bool = true }
 
 pub data School {
@@ -69,7 +75,8 @@ pub fn School.allows(self, step: Step) -> Bool {
     :move(puzzle, group) => @problems.has(puzzle) and @seen_by.has(group)
     :merge(group, target) => group != target and @seen_by.has(group) and @seen_by.has(target)
     :tick(pupil, is_ticked) => @is_current(pupil) or not is_ticked
-    :set_role(_, _) | :set_disabled(_, _) | :restart => true
+    :set_role(pupil, status) => status is not :student or not @people[Int(pupil)].has_taught
+    :set_disabled(_, _) | :restart => true
   }
 }
 
@@ -96,7 +103,10 @@ pub fn School.apply(edit self, step: Step) {
       for puzzle in @puzzles_in(group) { @problems[puzzle].group = target }
       for pupil in @seen_by.swap_remove(group) else Set() { @expose(pupil, target) }
     }
-    :set_role(pupil, status) => @people[Int(pupil)].status = status
+    :set_role(pupil, status) => {
+      @people[Int(pupil)].status = status
+      if status is :teacher { @people[Int(pupil)].has_taught = true }
+    }
     :set_disabled(pupil, is_disabled) => @people[Int(pupil)].is_disabled = is_disabled
     :tick(pupil, is_ticked) => @people[Int(pupil)].is_ticked = is_ticked
     :choose(puzzle, true) => if not @paper.has(puzzle) { @paper.push(puzzle) }

@@ -17,6 +17,10 @@ pub type State {
   pub contests: store.Table<Text, Private<Contest>> = store.Table(),  // by id
   pub families: store.Table<Text, Family> = store.Table(),            // by id
 
+  // By user id. A teacher or an admin who has accepted is added when their role is next changed,
+  // since until then their account shows that they've taught.
+  pub former_teachers: store.Table<Text, ()> = store.Table(),
+
   // These two are by the problem's id.
   pub problems: store.Table<Text, Problem, store.InMemory, ProblemIndexes> = store.Table(),
   pub solutions: store.Table<Text, Private<Solution>> = store.Table(),
@@ -59,6 +63,7 @@ pub State is saved_state.Stored {
       enrollments: _,
       contests: _,
       families: _,
+      former_teachers,
       problems: _,
       solutions: _,
       misses: _,
@@ -82,6 +87,16 @@ pub State is saved_state.Stored {
       "the list of students follows each change of role",
       change_rules.roster_follows_roles(after, tx.members),
     )
+
+    tx.guard_rule("a former teacher never becomes a student", tx.members.new_roles().all(given => {
+      given.role != Role.student.rank() or not former_teachers.has(given.id)
+    }))
+
+    kept_former_teachers = tx.keeps_rule(
+      "a former teacher is never forgotten",
+      former_teachers.all_old_rows(before.former_teachers, _ => false),
+    )
+    proved require kept_former_teachers
 
     kept_teaching = tx.keeps_rule(
       "only a teacher can change what teachers write",

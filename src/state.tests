@@ -75,11 +75,12 @@ test "only a teacher can set someone else's name" {
 }
 
 // Returns whether the rules let this user give a newcomer the role.
-fn may_appoint(user_id: Str, role: Role, is_enrolled: Bool) -> Bool {
+fn may_appoint(user_id: Str, role: Role, is_enrolled: Bool, has_taught: Bool = false) -> Bool {
   before = sample_state()
   var after = copy before, tx = saved_state.fake_tx(user_id, then, role_of(user_id).rank())
   newcomer = password_reset.invite(edit tx, "di@example.com", members.allowed_by_app(), database)
   members.set_role(edit tx, newcomer.id, role.rank(), members.allowed_by_app(), database)
+  if has_taught { after.former_teachers.put(newcomer.id, ()) }
   if is_enrolled {
     after.enrollments.put(newcomer.id, Enrollment { is_current: true })
   }
@@ -99,6 +100,15 @@ test "the list of students follows each change of role" {
   expect may_appoint("tess", :student, is_enrolled: true)
   expect not may_appoint("tess", :student, is_enrolled: false)
   expect not may_appoint("admin", :teacher, is_enrolled: true)
+}
+
+test "a former teacher never becomes a student, and is never forgotten" {
+  expect not may_appoint("admin", :student, is_enrolled: true, has_taught: true)
+  expect may_appoint("admin", :waiting, is_enrolled: false, has_taught: true)
+
+  var before = sample_state()
+  before.former_teachers.put("walt", ())
+  expect not is_allowed_on(before, "admin", db => db.former_teachers.remove("walt"))
 }
 
 test "only a teacher can change what teachers write" {
