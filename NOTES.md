@@ -35,7 +35,7 @@ Exposure:
 - In a contest's ranking, a family never comes after one that fewer entrants are new to, and it names exactly the entrants who are exposed to it. Each ticked current student counts once, and every family that has a problem is ranked.
 
 ## Other rules that a user would notice
-- A former teacher or admin can be disabled, and the refusal to make them a student says so. Someone who hasn't accepted their invitation has read nothing, so their role can still be corrected. Earlier releases kept no history of roles, so in their data it goes by each person's present role.
+- The page asks before making a student or a newcomer a teacher or an admin, and says that it can't be undone. They can be disabled instead, and the refusal to make them a student says so. Someone who hasn't accepted their invitation has read nothing, so their role can still be corrected. Earlier releases kept no history of roles, so in their data it goes by each person's present role.
 - Capitals, invisible characters and spaces don't matter in an answer, apart from a space between two digits. A hyphen, an en dash and a minus sign are the same. Numbers match by exact value, so 1/2, 0.5 and 2/4 are one answer, and so are 5,040 and 5040. With a space beside its comma, "10, 100" is a list, which matches 10,100 but not 10100. A teacher can list other answers to accept, and has to for forms such as 1 1/2, 1/-2 and 50%.
 - A wrong answer costs no points. The third on a problem brings a pause of a minute, and each later one a minute more, up to ten. Teachers see a student's last five.
 - A student keeps the points that a problem had when they solved it. Correcting an answer marks nothing again, and gives back nothing that was given up.

@@ -159,3 +159,21 @@ test "an invited teacher who accepts while being made a student doesn't both tea
     })
   })
 }
+
+test "an admin is asked before making a student or a newcomer a teacher or an admin"
+    with scenarios, test_tabs {
+  (role, noun) = each((Role.teacher, "a teacher"), (Role.admin, "an admin"))
+  first_role = each(Role.student, :waiting)
+  play(() => {
+    (bo, _) = invited("bo", first_role)
+    office = signed_in("admin").open_tab("/people")
+    for (choice, role_after) in [("Cancel", first_role), ("Change their role", role)] {
+      office.click("Change bo@example.com")
+      office.click("Make {role.name}")
+      expect office.is_visible("Make bo (bo@example.com) {noun}?")
+      expect office.has_text(css("dialog"), "This can't be undone.")
+      office.click(choice)
+      expect bo.send(Server.account.me()).role == role_after
+    }
+  })
+}

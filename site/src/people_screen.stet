@@ -2,6 +2,7 @@
 import avatar { Avatar }
 import icons { Icon }
 import extra/data_table { DataTable, column }
+import widgets/dialog
 import widgets/menus { Menu, MenuItem }
 import widgets/toasts
 import ../../src/account
@@ -88,10 +89,23 @@ view RoleCell(person: Person) {
 }
 
 view Changes(person: Person, is_admin: Bool) {
+  fn is_sure(role: Role) -> Bool {
+    if role is :student or person.role is :teacher | :admin { return true }
+    start = if person.is_invited { "Once they've accepted their invitation, this" } else { "This" }
+    await dialog.confirm(
+      "Make {person.name} ({person.email}) {if role is :admin { "an admin" } else { "a teacher" }}?",
+      detail: "{start} can't be undone. They'll be able to read every solution, so they can never be a student afterwards.",
+      accept: "Change their role",
+      is_destructive: true,
+    )
+  }
+
   <Menu class="ghost icon small" aria-label="Change {person.email}">
     view label() { <Icon name={icons.ellipsis}/> }
     for role in given_roles.filter(it => is_admin and it != person.role) key role {
-      <MenuItem on.click={Server.people.set_role(person.id, role)}>"Make {role.name}"</MenuItem>
+      <MenuItem on.click={if await is_sure(role) { await Server.people.set_role(person.id, role) }}>
+        "Make {role.name}"
+      </MenuItem>
     }
     <MenuItem on.click={Server.people.set_disabled(person.id, not person.is_disabled)}>
       if person.is_disabled { "Enable" } else { "Disable" }
