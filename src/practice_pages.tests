@@ -94,3 +94,16 @@ test "a student is told if their problem is taken down" {
     expect becomes_true(15s, () => tab.is_visible("That problem isn't posted for practice."))
   })
 }
+
+test "a try isn't called wrong once the answer has been corrected" {
+  play(() => {
+    (tess, ann, party) = small_school()
+    edit_problem(tess, party, it => it.answer = "54")
+    tab = ann.open_tab("/practice/{party}")
+    try_answer(tab, "45")
+    edit_problem(tess, party, it => it.answer = "45")
+    expect becomes_true(15s, () => not tab.screen().contains("isn't it"))
+    try_answer(tab, "45")
+    expect tab.is_visible("Solved! You earned 5 points.")
+  })
+}
