@@ -6,7 +6,7 @@ The brief is silent on these. Each has the answer that the app gives today.
 1. **Who may join?** A student with a second account could give up there and solve here. So anyone may make an account, but sees nothing until a teacher lets them in.
 2. **What does regrouping do to exposure?** When a problem moves, those who opened its solution count as exposed to its new family, and stay exposed to the old one. When two families are merged, everyone who was exposed to either is exposed to the result. But those who opened only another solution in the old family don't follow a move. So if a teacher moves a hidden variant into a family of contest problems, a student who has read its twin counts as fresh there. They could follow it instead, but then refiling a misplaced problem would expose them for good.
 3. **Is a student exposed if they solve or give up, but never open the solution?** No, since the brief counts openings. The ranking names them apart, because they could open it at any time.
-5. **What does editing a problem do to those who've worked on it?** Nothing. If it's rewritten as a new question, whoever finished the old one can read the new solution without earning it. If its answer is corrected, a student who had typed the new one is still told that it "isn't it", until they enter it again. The app could lock a statement once anyone has finished it, and mark the latest misses again, instead.
+5. **What does editing a problem do to those who've worked on it?** Nothing. If it's rewritten as a new question, whoever finished the old one can read the new solution without earning it. The app could lock a statement once anyone has finished it instead.
 6. **May two students have the same name?** Yes, and nobody can be renamed once they've joined. The ranking shows only names, and the list of entrants only names and classes, so a teacher can tick the wrong one. Teachers could rename students, or be shown their addresses there, instead.
 7. **Do teachers share a browser with students?** A solution that's typed but not saved stays on the device, so that a reload doesn't lose it. Signing out erases it. If the session ends in some other way, it can be read with the browser's tools until someone else signs in. The editor could store nothing instead.
 
@@ -24,6 +24,8 @@ Solutions and points:
 - A student never sees a solution without that being recorded.
 - Only the right answer earns a problem's points, and only once.
 - Every wrong answer stays counted.
+- A try from before a problem's answers changed is always shown apart, and never struck out or called wrong.
+- Until a student answers again, nothing that they're sent shows whether an earlier try matches the changed answer, short of the solution itself if they give up and open it.
 - A student's total is just the points of the problems that they solved.
 - Giving up forfeits the problem's points for good. Not even an admin can undo it.
 
@@ -39,6 +41,7 @@ Exposure:
 - Capitals, invisible characters and spaces don't matter in an answer, apart from a space between two digits. A hyphen, an en dash and a minus sign are the same. Numbers match by exact value, so 1/2, 0.5 and 2/4 are one answer, and so are 5,040 and 5040. With a space beside its comma, "10, 100" is a list, which matches 10,100 but not 10100. A teacher can list other answers to accept, and has to for forms such as 1 1/2, 1/-2 and 50%.
 - A wrong answer costs no points. The third on a problem brings a pause of a minute, and each later one a minute more, up to ten. Teachers see a student's last five.
 - A student keeps the points that a problem had when they solved it. Correcting an answer marks nothing again, and gives back nothing that was given up.
+- Any edit to the text of a problem's answer, or of its other accepted answers, puts a notice on that problem's screen for each student who has tried it and not finished. It stays until their next try, even if the old answer is put back. Their count of tries and their pause stay, and other edits bring no notice. Earlier releases didn't record such edits, so to tell students of one, edit the accepted answers again.
 - Hiding a problem takes it and its solution away from every student. Their points and exposure stay.
 - A problem can't be deleted once a student has tried it, or while it's on a contest's paper. A family can only be deleted when it's empty, and no two have names that differ only in capitals, extra spaces, the kind of dash or invisible characters.
 - Families that are equally fresh share a place. Of those, the one that fewer entrants have unlocked is listed first, and then they go by name. An empty family isn't ranked.

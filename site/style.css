@@ -59,6 +59,7 @@ h2 a:hover, h3 a:hover { text-decoration: underline }
 .exercise .card { padding: clamp(1rem, 3vw, 1.75rem) }
 .answer-form { margin-block-start: .5rem }
 .answer-form [role=timer] { align-self: center; font-variant-numeric: tabular-nums }
+.earlier-tries .badge { height: auto; font-size: inherit; white-space: normal; overflow-wrap: anywhere }
 .envelope { display: flex; flex-wrap: wrap; align-items: center; gap: 1rem; padding: 1.25rem clamp(1rem, 3vw, 1.75rem); border: 1.5px dashed var(--input); border-radius: calc(var(--radius) * 1.5) }
 .envelope > svg { width: 1.75rem; height: 1.75rem; color: var(--muted-foreground) }
 .envelope > div { flex: 1 1 14rem }

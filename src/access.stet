@@ -92,6 +92,13 @@ pub spec fn saved_solution(db: State, problem_id: Str) -> Solution? {
   stored.read(private_rows.read_as(stored.owner))
 }
 
+// The answer and the other accepted answers. Only a claim can call this.
+pub spec fn answers_in(row: Private<Solution>?) -> (Str, Str)? {
+  stored = try row
+  solution = try stored.read(private_rows.read_as(stored.owner))
+  (solution.answer, solution.also_accepted)
+}
+
 // This is a student's only way to a solution, or to its answer.
 pub fn opened_solution(db: State, reader: Student, problem_id: Str) -> Solution? {
   claim result

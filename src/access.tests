@@ -1,7 +1,7 @@
 import calls
 import json
 import server/access_test { Customer }
-import server/scenarios { anonymous }
+import server/scenarios { anonymous, wait }
 import server/two_worlds
 import ./account { joined, signed_in }
 import ./contests
@@ -57,6 +57,32 @@ test "nobody can tell what's in a solution that they haven't earned" with scenar
       () => tess.post_call(Server.problems.add(hands, other)),
     )
     try_samples([ann, mal, anonymous()])
+  })
+}
+
+test "a student can't tell whether an earlier try matches a changed answer" with scenarios {
+  set_time_limit(5m)
+  two_worlds.run(play, worlds => {
+    (tess, ann) = (new_teacher(), new_student("ann"))
+    party = add_problem(tess, add_family(tess, "Handshakes"), "Party")
+
+    // Answering again would rightly tell her, so she's left in a pause.
+    for guess in 4708..=4711 {
+      wait(1s * look_at(ann, party).seconds_to_wait)
+      _ = answers(ann, party, "{guess}")
+    }
+
+    [matching, other] = ["4711", "8128"].map(answer => {
+      calls.Edit.of(content("Party"), problems.Content { ..content("Party"), answer })
+    }) else never
+
+    _ = worlds.secretly_either(
+      owner: tess,
+      outsiders: [ann],
+      () => tess.post_call(Server.problems.update(party, matching)),
+      () => tess.post_call(Server.problems.update(party, other)),
+    )
+    try_samples([ann])
   })
 }
 

@@ -45,7 +45,6 @@ fn History.expect_shown(self, tab: BrowserTab) {
 fn expect_agreement(steps: [Step]) {
   play(() => {
     (tess, ann, party) = small_school()
-    tab = ann.open_tab("/practice/{party}")
     var history = History {}
     for i, step in steps {
       match step {
@@ -83,8 +82,9 @@ fn expect_agreement(steps: [Step]) {
         }
       }
 
-      tab.reload()
+      tab = ann.open_tab("/practice/{party}")
       history.expect_shown(tab)
+      tab.close()
     }
   })
 }

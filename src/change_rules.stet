@@ -49,6 +49,17 @@ pub fn misses_only_grow(before: State, after: State) -> Bool {
   })
 }
 
+// A new version brings students a notice, so it has to come with each such edit and with no other.
+pub spec fn versions_follow_answers(before: State, after: State) -> Bool {
+  every id: Text {
+    if before.problems.row(id) is some(was) and after.problems.row(id) is some(now) {
+      is_same =
+        access.answers_in(before.solutions.row(id)) == access.answers_in(after.solutions.row(id))
+      now.answer_version == was.answer_version + if is_same { 0 } else { 1 }
+    }
+  }
+}
+
 pub fn openings_are_earned(before: State, after: State) -> Bool {
   after.openings.all_changes(before.openings, (key, _, _) => after.outcomes.has(key))
 }

@@ -5,12 +5,28 @@ const misses_without_a_pause = 2
 const longest_pause_minutes = 10
 const misses_kept = 5
 
-pub fn add_miss(earlier: Misses?, typed: Str, now: Moment) -> Misses {
-  var misses = earlier else Misses { count: 0, latest: [], last_at: now }
+// Sets apart the tries that were marked against an older answer. None is marked again, since that
+// would be a guess for free.
+pub fn as_of(take misses: Misses, answer_version: Size) -> Misses {
+  if misses.answer_version == answer_version { return misses }
+  Misses {
+    ..misses,
+    answer_version,
+    before_change: misses.before_change + misses.latest,
+    latest: [],
+  }
+}
+
+pub fn add_miss(earlier: Misses?, typed: Str, answer_version: Size, now: Moment) -> Misses {
+  var misses = as_of(earlier else Misses { count: 0, latest: [], last_at: now }, answer_version)
   misses.count += 1
   misses.last_at = now
   misses.latest.push(typed)
-  if misses.latest.size > misses_kept { _ = misses.latest.remove(0) }
+  if misses.before_change.size + misses.latest.size > misses_kept {
+    edit oldest = if misses.before_change.is_empty() { misses.latest } else { misses.before_change }
+    _ = oldest.remove(0)
+  }
+
   misses
 }
 

@@ -2,7 +2,7 @@ const then = Moment.epoch()
 
 fn after_misses(count: Int) -> Misses? {
   var misses: Misses? = none
-  for guess in 1..=count { misses = add_miss(misses, "{guess}", then) }
+  for guess in 1..=count { misses = add_miss(misses, "{guess}", 0, then) }
   misses
 }
 

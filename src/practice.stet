@@ -21,6 +21,8 @@ pub data Exercise {
   progress: Progress,
   miss_count: Int,
   latest_misses: List<Text>,
+  tries_before_change: List<Text>,
+  has_answer_changed: Bool,  // since their last try
   seconds_to_wait: Int,
   has_seen_family: Bool,
   solution: ShownSolution?,
@@ -48,6 +50,12 @@ spec fn is_up_to_date(question: Question, db: State) -> Bool {
     and question.points == problem.points
 }
 
+spec fn is_current_miss(db: State, problem_id: Str, student_id: Str, typed: Str) -> Bool {
+  db.misses.row((problem_id, student_id)) is some(misses)
+    and misses.answer_version == db.problems.row(problem_id)?.answer_version
+    and any miss in misses.latest { miss == typed }
+}
+
 export query exercise(user: User, db: State, now: Now, id: Text) -> Exercise {
   claim succeeds == may_practice(user, db, id)
   claim if succeeds and result.solution is not none {
@@ -65,16 +73,33 @@ export query exercise(user: User, db: State, now: Now, id: Text) -> Exercise {
     result.question.id == id and is_up_to_date(result.question, db)
   }
 
+  // The notice is for just those who last tried an older answer, and haven't finished.
+  claim if succeeds {
+    result.has_answer_changed
+      == (db.misses.row((id, user.id)) is some(tried)
+        and tried.answer_version != db.problems.row(id)?.answer_version
+        and db.outcomes.row((id, user.id)) is none)
+  }
+
+  // A try is only shown as a miss if it was marked against the answers that the problem has now.
+  claim if succeeds {
+    every miss in result.latest_misses { is_current_miss(db, id, user.id, miss) }
+  }
+
   student = access.student(user)
   problem = access.posted_problem(db, student, id)
   misses = db.misses.get((id, student.id))
+  tries = misses.map(it => guessing.as_of(it, problem.answer_version))
+  so_far = progress(db, id, student.id)
   Exercise {
     question: Question(id, problem),
     title: problem.title,
     family: db.families.get(problem.family_id)?.name else panic("every problem has a family"),
-    progress: progress(db, id, student.id),
+    progress: so_far,
     miss_count: misses?.count else 0,
-    latest_misses: misses?.latest else [],
+    latest_misses: tries?.latest else [],
+    tries_before_change: tries?.before_change else [],
+    has_answer_changed: so_far is :trying and misses?.answer_version != problem.answer_version,
     seconds_to_wait: guessing.seconds_to_wait(misses, now),
     has_seen_family: db.exposures.has((problem.family_id, student.id)),
     solution: access.opened_solution(db, student, id)
@@ -120,6 +145,15 @@ export mutation answer(
       and db.misses.row(work)?.last_at == now
   }
 
+  // A miss ends any notice, and the tries from before the change stay apart.
+  claim if succeeds and not result {
+    db.misses.row(work) is some(saved)
+      and saved.answer_version == db.problems.row(seen.value.id)?.answer_version
+      and every miss in saved.latest {
+        miss == typed or is_current_miss(old db, seen.value.id, user.id, miss)
+      }
+  }
+
   claim db.outcomes.differs_only_at((old db).outcomes, work)
   claim opens_nothing(old db, db)
 
@@ -135,7 +169,7 @@ export mutation answer(
   }
 
   if not access.is_right_answer(db, seen.value.id, typed) {
-    db.misses.put(key, guessing.add_miss(misses, typed, now))
+    db.misses.put(key, guessing.add_miss(misses, typed, problem.answer_version, now))
     return false
   }
 

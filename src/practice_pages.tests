@@ -1,7 +1,10 @@
 // A student works on a problem through the page.
 import test_tabs { BrowserTab, css }
 import server/scenarios { becomes_true, wait }
-import ./helpers { edit_problem, look_at, small_school, solves }
+import ./catalog
+import ./helpers {
+  answers, edit_problem, gives_up, look_at, new_student, small_school, solves, table_rows,
+}
 import ./main { play }
 
 with scenarios, test_tabs
@@ -105,5 +108,64 @@ test "a try isn't called wrong once the answer has been corrected" {
     expect becomes_true(15s, () => not tab.screen().contains("isn't it"))
     try_answer(tab, "45")
     expect tab.is_visible("Solved! You earned 5 points.")
+  })
+}
+
+const notice =
+  "The answer has changed since your last try. An earlier try may be worth entering again."
+
+test "a corrected answer brings the same notice to all who are still trying, until their next try" {
+  play(() => {
+    (tess, ann, party) = small_school()
+    (bo, cy, di) = (new_student("bo"), new_student("cy"), new_student("di"))
+    edit_problem(tess, party, it => it.answer = "54")
+    expect not (answers(ann, party, "45") or answers(bo, party, "44") or answers(cy, party, "45"))
+    gives_up(cy, party)
+    edit_problem(tess, party, it => it.answer = "45")
+
+    everyone = [ann, bo, cy, di]
+    tabs = everyone.map(it => it.open_tab("/practice/{party}"))
+    expect tabs.map(tab => tab.is_visible(notice)) == [true, true, false, false]
+    expect not tabs.any(tab => tab.screen().contains("isn't it"))
+    expect everyone.map(it => it.send(Server.catalog.mine()).score.points) == [0, 0, 0, 0]
+
+    try_answer(tabs[0], "45")
+    try_answer(tabs[1], "46")
+    expect everyone.map(it => it.send(Server.catalog.mine()).score.points) == [5, 0, 0, 0]
+    expect not tabs.any(tab => tab.is_visible(notice))
+    expect tabs[1].is_visible("“46” isn't it. A wrong answer costs no points.")
+    expect tabs[1].texts(css(".misses > *, .earlier-tries > *"))
+      == ["2 tries so far:", "46", "From before the answer changed:", "44"]
+
+    expect table_rows(tess.open_tab("/problems/{party}")) == [
+      "ann|Solved|1|From before the answer changed: 45|No",
+      "bo|Still trying|2|46 From before the answer changed: 44|No",
+      "cy|Gave up|1|From before the answer changed: 45|No",
+    ]
+  })
+}
+
+test "only an edit to the answers brings the notice, and the count and the pause stay" {
+  play(() => {
+    (tess, ann, party) = small_school()
+    tab = ann.open_tab("/practice/{party}")
+    for guess in 1..=3 { try_answer(tab, "{guess}") }
+    edit_problem(tess, party, it => {
+      it.title = "Reunion"
+      it.points = 7
+      it.working = "Count the pairs."
+    })
+
+    tab.reload()
+    expect tab.is_visible("Reunion") and not tab.is_visible(notice)
+
+    edit_problem(tess, party, it => it.also_accepted += "\n3")
+    expect becomes_true(15s, () => tab.is_visible(notice))
+    expect tab.is_visible("3 tries so far.") and tab.is_disabled("Check")
+    expect answers(ann, party, "3") fails e and e.message.starts_with("You can try again in")
+    wait(1m)
+    expect tab.is_visible(notice)
+    try_answer(tab, "3")
+    expect tab.is_visible("Solved! You earned 7 points.")
   })
 }

@@ -34,7 +34,7 @@ pub data ListedProblem {
 pub ListedProblem is fields.Fields
 
 pub fn full_problem(db: State, teacher: Staff, id: Str) -> FullProblem {
-  Problem { family_id, title, statement, points, is_posted } = access.problem(db, teacher, id)
+  Problem { family_id, title, statement, points, is_posted, .. } = access.problem(db, teacher, id)
   Solution { answer, also_accepted, working } = access.solution(db, teacher, id)
   content = Content { title, statement, points, answer, also_accepted, working, is_posted }
   FullProblem { id, family_id, family: access.family(db, teacher, family_id).name, content }
@@ -65,7 +65,9 @@ export query list(teacher: Staff, db: State) -> List<ListedProblem> {
 // The proofs of secrecy are about the table of solutions, so each part has to go in the right one.
 spec fn is_saved(db: State, id: Str, family_id: Str, written: Content) -> Bool {
   Content { title, statement, points, answer, also_accepted, working, is_posted } = written
-  db.problems.row(id) == Problem { family_id, title, statement, points, is_posted }
+  db.problems.row(id)?.answer_version is some(answer_version)
+    and db.problems.row(id)
+      == Problem { family_id, title, statement, points, is_posted, answer_version }
     and access.saved_solution(db, id) == Solution { answer, also_accepted, working }
 }
 
@@ -85,7 +87,7 @@ export mutation add(
 }
 
 pub fn insert(edit db: State, id: Str, family_id: Str, content: Content) {
-  db.problems.insert(id, content.problem(family_id))
+  db.problems.insert(id, content.problem(family_id, 0))
   db.solutions.insert(id, access.for_teachers(content.solution()))
 }
 
@@ -94,12 +96,20 @@ export mutation update(teacher: Staff, edit db: State, id: Text, change: Edit<Co
     (old db).problems.row(id) is some(problem) and is_saved(db, id, problem.family_id, result)
   }
 
+  // Nothing is marked again, and counts and pauses stay.
+  claim identical(db.misses, (old db).misses) and identical(db.outcomes, (old db).outcomes)
   claim db.problems.differs_only_at((old db).problems, id)
   claim db.solutions.differs_only_at((old db).solutions, id)
 
   saved = full_problem(db, teacher, id)
   content = change.over(saved.content)
-  db.problems.put(id, content.problem(saved.family_id))
+  var answer_version = access.problem(db, teacher, id).answer_version
+  if content.answer != saved.content.answer
+      or content.also_accepted != saved.content.also_accepted {
+    answer_version += 1
+  }
+
+  db.problems.put(id, content.problem(saved.family_id, answer_version))
   db.solutions.put(id, access.for_teachers(content.solution()))
   content
 }
@@ -124,13 +134,14 @@ export mutation delete(teacher: Staff, edit db: State, seen: Seen<FullProblem>) 
   db.solutions.remove(id)
 }
 
-fn Content.problem(self, family_id: Str) -> Problem {
+fn Content.problem(self, family_id: Str, answer_version: Size) -> Problem {
   Problem {
     family_id,
     title: @title,
     statement: @statement,
     points: @points,
     is_posted: @is_posted,
+    answer_version,
   }
 }
 

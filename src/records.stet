@@ -3,6 +3,7 @@ import fields
 import server/backend { Staff }
 import ./access
 import ./account
+import ./guessing
 import ./practice
 import ./roster
 import ./scores { Score }
@@ -17,6 +18,7 @@ pub data Work {
   result: Text,
   miss_count: Int,
   latest_misses: Text,
+  tries_before_change: Text,
   opened_at: Moment?,
 }
 
@@ -66,15 +68,18 @@ fn work(db: State, problem_id: Str, student_id: Str) -> Work? {
     :gave_up => "Gave up"
   }
 
-  misses = db.misses.get((problem_id, student_id))
+  problem = try db.problems.get(problem_id)
+  misses =
+    db.misses.get((problem_id, student_id)).map(it => guessing.as_of(it, problem.answer_version))
   Work {
     student_id,
     student: account.name_of(db, student_id),
     problem_id,
-    problem: try db.problems.get(problem_id)?.title,
+    problem: problem.title,
     result,
     miss_count: misses?.count else 0,
     latest_misses: misses?.latest.join(" · ") else "",
+    tries_before_change: misses?.before_change.join(" · ") else "",
     opened_at: db.openings.get((problem_id, student_id)),
   }
 }

@@ -35,6 +35,7 @@ pub data Problem {
   statement: Passage,
   points: Points,
   is_posted: Bool,
+  answer_version: Size = 0,  // How often its answer or its other accepted answers have been edited.
 }
 
 pub data ProblemIndexes { family: store.Index<Text> }
@@ -57,7 +58,13 @@ pub data Contest {
 // ## What students do
 
 // A student's wrong answers to one problem. Only the latest few are kept, the oldest first.
-pub data Misses { count: Size, latest: List<Text>, last_at: Moment }
+pub data Misses {
+  count: Size,
+  latest: List<Text>,
+  last_at: Moment,
+  answer_version: Size = 0,        // What those in `latest` were marked against.
+  before_change: List<Text> = [],  // These were marked against older answers, and may be right now.
+}
 
 // The points are those that the problem had when it was solved.
 pub type Verdict = solved(answer: Answer, points: Points) | gave_up

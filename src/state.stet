@@ -148,6 +148,7 @@ pub State is saved_state.Stored {
     // The tests that break a rule on purpose skip this, and package.stet lets no other code do so.
     if not tx.skips_proof {
       proved require if before.is_fair() { after.is_fair() }
+      proved require change_rules.versions_follow_answers(before, after)
     }
   }
 

@@ -44,7 +44,11 @@ pub view AnswerForm(exercise: Exercise) {
     }
   </form>
   <div role="status">
-    if exercise.latest_misses.last() is some(latest) {
+    if exercise.has_answer_changed {
+      <p class="alert primary">
+        "The answer has changed since your last try. An earlier try may be worth entering again."
+      </p>
+    } else if exercise.latest_misses.last() is some(latest) {
       <p class="alert warning">"“{latest}” isn't it. A wrong answer costs no points."</p>
     } else {
       <small class="muted">
@@ -52,11 +56,28 @@ pub view AnswerForm(exercise: Exercise) {
       </small>
     }
   </div>
-  if exercise.miss_count > 1 {
+  <Tries
+    count={exercise.miss_count}
+    misses={exercise.latest_misses}
+    before_change={exercise.tries_before_change}
+  />
+}
+
+view Tries(count: Int, misses: [Text], before_change: [Text]) {
+  live has_more = count > before_change.size + misses.size
+
+  if count > 1 {
     <p class="row muted misses">
-      <span>"{exercise.miss_count} tries so far:"</span>
-      if exercise.miss_count > exercise.latest_misses.size { <span>"…"</span> }
-      for i, miss in exercise.latest_misses key i { <s>{miss}</s> }
+      <span>"{count} tries so far{if misses.is_empty() { "." } else { ":" }}"</span>
+      if @has_more and before_change.is_empty() { <span>"…"</span> }
+      for i, miss in misses key i { <s>{miss}</s> }
+    </p>
+  }
+  if not before_change.is_empty() {
+    <p class="row muted earlier-tries">
+      <span>"From before the answer changed:"</span>
+      if @has_more { <span>"…"</span> }
+      for i, typed in before_change key i { <span class="badge">{typed}</span> }
     </p>
   }
 }

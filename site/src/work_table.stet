@@ -20,6 +20,12 @@ pub view WorkTable(work: List<Work>, rows: Rows, empty: Str) {
       match field {
         "student" => <a class="row-link" href="/students/{it.student_id}">{it.student}</a>
         "problem" => <a class="row-link" href="/problems/{it.problem_id}">{it.problem}</a>
+        "latest_misses" => <div>
+          {it.latest_misses}
+          if not it.tries_before_change.is_empty() {
+            <div class="muted">"From before the answer changed: {it.tries_before_change}"</div>
+          }
+        </div>
         "opened_at" => if it.opened_at is some(at) {
           "{locale.moment_date(at)}"
         } else {
