@@ -1,21 +1,15 @@
 # Notes
 
 ## Open questions
-The brief is silent on these. Each has the answer that the app gives today.
-
-1. **Who may join?** A student with a second account could give up there and solve here. So anyone may make an account, but sees nothing until a teacher lets them in.
-2. **What does regrouping do to exposure?** When a problem moves, those who opened its solution count as exposed to its new family, and stay exposed to the old one. When two families are merged, everyone who was exposed to either is exposed to the result. But those who opened only another solution in the old family don't follow a move. So if a teacher moves a hidden variant into a family of contest problems, a student who has read its twin counts as fresh there. They could follow it instead, but then refiling a misplaced problem would expose them for good.
-3. **Is a student exposed if they solve or give up, but never open the solution?** No, since the brief counts openings. The ranking names them apart, because they could open it at any time.
-5. **What does editing a problem do to those who've worked on it?** Nothing. If it's rewritten as a new question, whoever finished the old one can read the new solution without earning it. The app could lock a statement once anyone has finished it instead.
-6. **May two students have the same name?** Yes, and nobody can be renamed once they've joined. The ranking shows only names, and the list of entrants only names and classes, so a teacher can tick the wrong one. Teachers could rename students, or be shown their addresses there, instead.
-7. **Do teachers share a browser with students?** A solution that's typed but not saved stays on the device, so that a reload doesn't lose it. Signing out erases it. If the session ends in some other way, it can be read with the browser's tools until someone else signs in. The editor could store nothing instead.
+None.
 
 ## Rules that must always hold
 Who may do what:
 - A visitor, or someone who is waiting to be let in, sees no problems and no people.
-- A student sees the posted problems, their own work, and other students' names, points and numbers of problems solved. They never see who else gave up or opened a solution, a hidden problem, or anything about a contest.
+- A student sees the posted problems, their own work, and other students' names, points and numbers of problems solved. They never see another's email address, who else gave up or opened a solution, a hidden problem, or anything about a contest.
 - A teacher sees everything, and may change any family, problem or contest. Nobody else may change those.
 - Only a student answers, gives up or opens a solution, and only for themselves.
+- Only a teacher renames anyone, and renaming a student changes nothing but their name.
 - An admin is a teacher who also gives out roles.
 - Nobody who could read solutions as a teacher or an admin becomes a student afterwards, by any series of steps.
 
@@ -37,13 +31,21 @@ Exposure:
 - In a contest's ranking, a family never comes after one that fewer entrants are new to, and it names exactly the entrants who are exposed to it. Each ticked current student counts once, and every family that has a problem is ranked.
 
 ## Other rules that a user would notice
+- Anyone may make an account, but waits until a teacher lets them in, since a student with two could give up in one and solve in the other.
 - The page asks before making a student or a newcomer a teacher or an admin, and says that it can't be undone. They can be disabled instead, and the refusal to make them a student says so. Someone who hasn't accepted their invitation has read nothing, so their role can still be corrected. Earlier releases kept no history of roles, so in their data it goes by each person's present role.
+- A teacher may rename any current student, with the same limits as on joining.
+- Two students may have one name. While two current students' names read the same, compared as family names are, teachers see each one's email address beside the name, in every list and record of students.
 - Capitals, invisible characters and spaces don't matter in an answer, apart from a space between two digits. A hyphen, an en dash and a minus sign are the same. Numbers match by exact value, so 1/2, 0.5 and 2/4 are one answer, and so are 5,040 and 5040. With a space beside its comma, "10, 100" is a list, which matches 10,100 but not 10100. A teacher can list other answers to accept, and has to for forms such as 1 1/2, 1/-2 and 50%.
 - A wrong answer costs no points. The third on a problem brings a pause of a minute, and each later one a minute more, up to ten. Teachers see a student's last five.
 - A student keeps the points that a problem had when they solved it. Correcting an answer marks nothing again, and gives back nothing that was given up.
 - Any edit to the text of a problem's answer, or of its other accepted answers, puts a notice on that problem's screen for each student who has tried it and not finished. It stays until their next try, even if the old answer is put back. Their count of tries and their pause stay, and other edits bring no notice. Earlier releases didn't record such edits, so to tell students of one, edit the accepted answers again.
+- Rewriting a problem leaves its results and its solution with those who finished it.
+- The editor keeps its unsaved draft on the device, until it's saved or the teacher signs out.
 - Hiding a problem takes it and its solution away from every student. Their points and exposure stay.
 - A problem can't be deleted once a student has tried it, or while it's on a contest's paper. A family can only be deleted when it's empty, and no two have names that differ only in capitals, extra spaces, the kind of dash or invisible characters.
+- Unlocking a solution without opening it isn't exposure. The ranking names those students apart, because they could open it at any time.
+- When a problem moves, those who opened its solution count as exposed to its new family, and stay exposed to the old one. Those who opened only another solution in the old family don't follow it. When two families are merged, everyone who was exposed to either is exposed to the result.
+- Once a teacher has picked a problem's new family, a warning names the current students who are exposed to the old one and still wouldn't be exposed to the new one, if there are any. If that list changes before the move is saved, nothing moves until the teacher has looked again.
 - Families that are equally fresh share a place. Of those, the one that fewer entrants have unlocked is listed first, and then they go by name. An empty family isn't ranked.
 - A ranking always shows today's exposure, even after the contest's date. Putting a problem on a paper neither hides it nor exposes anyone.
 - Someone who is disabled or stops being a student drops out of the standings, the entrants and the lists of names, and comes back with their record if that's undone. The Problems table's counts still include them.

@@ -5,7 +5,9 @@ A practice site where students earn solutions, and teachers find contest problem
 - **Students** answer problems for points. Solving one, or giving up its points, unlocks its worked solution.
 - **Teachers** write problems, with math in TeX, and group near-identical ones into families. For a contest they tick the entrants, and get the families ranked by how many have never opened a solution in them, with the names of those who have. They then pick the problems and print the paper.
 
-NOTES.md has the rules, and the questions that the brief left open.
+NOTES.md has the rules.
+
+**Teachers, sign out when you leave a shared computer.** The editor keeps an unsaved problem on the device, with its answer and solution, so that a reload doesn't lose it. Signing out erases that, but closing the browser doesn't.
 
 ## Starting it
 
