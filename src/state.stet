@@ -77,6 +77,12 @@ pub State is saved_state.Stored {
     only_own_name = names.all_changes(before.names, (member_id, _, _) => member_id == tx.user_id)
     tx.guard_rule("only a teacher can set someone else's name", only_own_name or is_teacher)
 
+    kept_names = tx.keeps_rule(
+      "only a teacher can rename anyone",
+      is_teacher or names.all_old_rows(before.names, _ => false),
+    )
+    proved require kept_names
+
     // Whoever could make themselves a teacher could read every solution.
     tx.guard_rule(
       "a teacher can only make someone a student, and an admin gives the other roles",

@@ -74,6 +74,13 @@ test "only a teacher can set someone else's name" {
   expect not is_allowed("bo", db => db.names.put("ann", "Ann"))
 }
 
+test "only a teacher can rename anyone" {
+  var before = sample_state()
+  before.names.put("ann", "Ann")
+  (user, may) = each(("tess", true), ("ann", false), ("bo", false))
+  expect is_allowed_on(before, user, db => db.names.put("ann", "Anna")) == may
+}
+
 // Returns whether the rules let this user give a newcomer the role.
 fn may_appoint(user_id: Str, role: Role, is_enrolled: Bool, has_taught: Bool = false) -> Bool {
   before = sample_state()

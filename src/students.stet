@@ -1,10 +1,11 @@
-// The teachers' list of students, and the classes that they're in.
+// The teachers' list of students, with their names and the classes that they're in.
+import calls { Edit }
 import fields
 import unicode
 import server/backend { Staff }
 import ./access
 import ./roster
-import ./rows { ClassName }
+import ./rows { ClassName, UserName }
 import ./scores
 import ./state { State }
 
@@ -47,4 +48,22 @@ export mutation set_class(
     enrollment.class_name = unicode.trim(class_name)
     db.enrollments.put(id, enrollment)
   }
+}
+
+export mutation rename(
+  teacher: Staff,
+  edit db: State,
+  id: Text,
+  change: Edit<UserName>,
+) -> UserName {
+  claim if succeeds { roster.is_student(old db, id) and db.names.row(id) == result }
+
+  // It changes nothing but that one name.
+  claim db.names.differs_only_at((old db).names, id)
+  claim identical(db, State { ..old db, names: db.names })
+
+  _ = access.enrollment(db, teacher, id)
+  name = change.over(db.names.get(id) else panic("every student has a name"))
+  db.names.put(id, name)
+  name
 }

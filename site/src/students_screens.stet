@@ -1,7 +1,9 @@
 // The teachers' table of students, and one student's record.
+import editing { Draft }
 import locale
 import extra/data_table { DataTable, column }
 import widgets/dialog { Dialog }
+import ../../src/account { UserName }
 import ../../src/records
 import ../../src/students
 import ./layout { Field }
@@ -81,16 +83,20 @@ view ClassDialog(student_ids: List<Text>, on.save, on.close) {
 
 view StudentScreen(id: Text) at "/students/{id}" in Shell {
   live record = await Server.records.of_student(id)
+  var is_renaming = false
 
   <title>{@record.name}</title>
   <BackLink href="/students">"All students"</BackLink>
-  <hgroup>
-    <h1>{@record.name}</h1>
-    <p>
-      if not @record.class_name.is_empty() { "{@record.class_name} · " }
-      {points_text(@record.score.points)}
-    </p>
-  </hgroup>
+  <header>
+    <hgroup>
+      <h1>{@record.name}</h1>
+      <p>
+        if not @record.class_name.is_empty() { "{@record.class_name} · " }
+        {points_text(@record.score.points)}
+      </p>
+    </hgroup>
+    <button class="ghost" on.click={@is_renaming = true}>"Rename"</button>
+  </header>
   <div class="with-aside">
     <div class="stack">
       <WorkTable work={@record.work} rows={:problems} empty="They haven't tried a problem yet."/>
@@ -110,4 +116,30 @@ view StudentScreen(id: Text) at "/students/{id}" in Shell {
       </ul>
     </div>
   </div>
+  if @is_renaming {
+    <RenameDialog id={id} name={@record.name} on.close={@is_renaming = false}/>
+  }
+}
+
+view RenameDialog(id: Str, name: UserName, on.close) {
+  var draft = Draft.of(name)
+
+  <Dialog aria-label="Rename this student" on.close={on.close()}>
+    <form
+      edits={edit @draft}
+      key={id}
+      on.submit={
+        await Server.students.rename(id, form)
+        await on.close()
+      }
+    >
+      <h2>"Rename this student"</h2>
+      <p>"Their points, exposure, class and ticks stay. Other students see this name."</p>
+      <Field label="Name" value={edit @draft} required autofocus autocomplete="off"/>
+      <footer>
+        <button type="button" on.click={on.close()}>"Cancel"</button>
+        <button class="primary">"Save"</button>
+      </footer>
+    </form>
+  </Dialog>
 }
