@@ -15,6 +15,7 @@ import ./practice
 import ./problems
 import ./samples
 import ./papers
+import ./students
 
 // This fails if a student can see or change what's another's, or use what's only for teachers. It
 // finds each export by itself.
@@ -204,6 +205,31 @@ test "only teachers can tell what a student's email address is" with scenarios {
     )
     try_samples([bo, anonymous()])
   })
+}
+
+test "nor can a student tell the address of a namesake who is in the standings" with scenarios {
+  set_time_limit(5m)
+  two_worlds.run(
+    play,
+    worlds => {
+      (admin, bo) = (signed_in("admin"), new_student("bo"))
+      party = add_problem(admin, add_family(admin, "Handshakes"), "Party")
+      _ = worlds.secretly_either(
+        owner: admin,
+        outsiders: [bo],
+        () => add_second_bo(admin, "ann", party),
+        () => add_second_bo(admin, "amy", party),
+      )
+      try_samples([bo])
+    },
+    except: ["POST /_calls/account/sign_in"],
+  )  // He'd get in as her, since all have one password.
+}
+
+fn add_second_bo(admin: scenarios.TestClient, name: Str, problem_id: Str) -> scenarios.Reply {
+  (student, id) = invited(name)
+  solves(student, problem_id)
+  admin.post_call(Server.students.rename(id, calls.Edit<account.UserName>.of(name, "Bo")))
 }
 
 // This route works at most once, so two_worlds can't find a call for it by itself.

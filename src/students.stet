@@ -4,10 +4,11 @@ import fields
 import unicode
 import server/backend { Staff }
 import ./access
-import ./roster
+import ./roster { Enrolled }
 import ./rows { ClassName, UserName }
 import ./scores
-import ./state { State }
+import ./spelling
+import ./state { database, State }
 
 pub data ListedStudent {
   id: Text,
@@ -35,6 +36,33 @@ export query list(_: Staff, db: State) -> List<ListedStudent> {
       families_seen: family_ids.count(id => db.exposures.has((id, student.id))),
     }
   })
+}
+
+// The email addresses that teachers are shown beside names, by student. They have a query of their
+// own so that no reply that a student can get, such as the standings, has room for one.
+export query namesakes(_: Staff) -> Map<Text, Text> {
+  accounts = database.members()
+  found = with_shared_names(roster.by_name(database.state())).filter_map(it => accounts.get(it.id))
+  Map.of(found, member => (member.id, member.name))
+}
+
+fn with_shared_names(students: [Enrolled]) -> List<Enrolled> {
+  claim result == students.filter(it => count_named(students, spelling.key(it.name)) > 1)
+
+  var counts = Map<Text, Int>()
+  for done, student in students {
+    invariant every key: Text {
+      (counts.get(key) else 0) == count_named(students[..done], key)
+    }
+
+    counts.get_or_insert(spelling.key(student.name), 0) += 1
+  }
+
+  students.filter(student => counts[spelling.key(student.name)] > 1)
+}
+
+spec fn count_named(students: [Enrolled], key: Str) -> Int {
+  students.count(it => spelling.key(it.name) == key)
 }
 
 export mutation set_class(

@@ -1,9 +1,11 @@
 import tasks
 import test_tabs { css }
-import server/scenarios { TestClient }
-import ./account { joined }
+import server/scenarios { TestClient, becomes_true }
+import ./account { joined, signed_in }
 import ./contests
-import ./helpers { add_contest, new_teacher, opens, small_school, solves, table_rows }
+import ./helpers {
+  add_contest, add_family, add_problem, new_teacher, opens, small_school, solves, table_rows,
+}
 import ./main { play }
 import ./people { id_of, invited }
 
@@ -76,5 +78,81 @@ test "if two teachers rename a student at once, one is told of the other's chang
       expect is_saved[0] != is_saved[1]
       expect ann.send(Server.account.me()).name == if is_saved[0] { "Ann 0" } else { "Ann 1" }
     })
+  })
+}
+
+const first_sam = "Sam Lee (sam1@example.com)"
+const second_sam = "sam lee (sam2@example.com)"  // A page shows his two spaces as one.
+
+data TwoSams { tess: TestClient, ann: TestClient, hands: Text, party: Text, spring: Text }
+
+// Both Sams and Ann are entrants. The second Sam has solved Party and opened its solution.
+fn two_sams() -> TwoSams {
+  (tess, (ann, ann_id)) = (new_teacher(), invited("ann"))
+  ((_, first_id), (second, second_id)) = (invited("sam1"), invited("sam2"))
+  renames(tess, first_id, "sam1", "Sam Lee")
+  renames(tess, second_id, "sam2", "sam  lee")
+  (hands, spring) = (add_family(tess, "Handshakes"), add_contest(tess))
+  party = add_problem(tess, hands, "Party")
+  solves(second, party)
+  opens(second, party)
+  tess.send(Server.contests.set_entered(spring, [ann_id, first_id, second_id], true))
+  TwoSams { tess, ann, hands, party, spring }
+}
+
+test "namesakes have their addresses among the entrants and in the ranking, until one is renamed" {
+  play(() => {
+    TwoSams { tess, ann, spring, .. } = two_sams()
+    solves(signed_in("sam1"), add_problem(tess, add_family(tess, "Games"), "Nim", points: 2))
+    tab = tess.open_tab("/contests/{spring}")
+    expect tab.texts(css(".classes label")) == ["Not in a class", "ann", second_sam, first_sam]
+    expect tab.is_visible("Unlocked, but not opened, by {first_sam}")
+    tab.click(first_sam)
+    expect tab.is_visible("2 of 3 students") and tab.is_visible("Seen by {second_sam}")
+
+    renames(tess, id_of(tess, "sam2"), "sam  lee", "Samuel Lee")
+    expect becomes_true(15s, () => tab.is_visible("Seen by Samuel Lee"))
+    expect tab.texts(css(".classes label")) == ["Not in a class", "ann", "Sam Lee", "Samuel Lee"]
+    for who in [tess, ann] {
+      expect table_rows(who.open_tab("/standings")) == ["1|Samuel Lee|1|5", "2|Sam Lee|1|2"]
+    }
+  })
+}
+
+test "a namesake's address is in each of the teachers' other lists and records, and no student's" {
+  play(() => {
+    TwoSams { tess, ann, hands, party, .. } = two_sams()
+    expect tess.open_tab("/students").texts(css(".row-link")) == ["ann", second_sam, first_sam]
+    expect tess.open_tab("/problems/{party}").texts(css(".row-link")) == [second_sam]
+    expect table_rows(tess.open_tab("/standings")) == ["1|{second_sam}|1|5"]
+    tab = tess.open_tab("/families/{hands}")
+    tab.click(second_sam)
+    expect tab.texts(css("h1")) == [second_sam]
+    tab.click("Rename")
+    expect tab.value("Name") == "sam  lee"
+
+    expect table_rows(ann.open_tab("/standings")) == ["1|sam lee|1|5"]
+    expect ann.send(Server.students.namesakes()) fails e and e.kind is :forbidden
+  })
+}
+
+test "names are compared as family names are, and only among current students" {
+  play(() => {
+    (tess, _) = (new_teacher(), joined("mal"))
+    for (name, new_name) in [
+      ("a", "Jo Groß-Li"),
+      ("b", " JO GROSS–L\u{200b}I"),
+      ("c", "JoGroß-Li"),
+      ("d", "tess"),
+      ("e", "mal"),
+    ] {
+      renames(tess, invited(name).1, name, new_name)
+    }
+
+    for is_disabled in [true, false] {
+      tess.send(Server.people.set_disabled(id_of(tess, "b"), is_disabled))
+      expect tess.send(Server.students.namesakes()).values().sorted()
+        == if is_disabled { [] } else { ["a@example.com", "b@example.com"] }
+    }
   })
 }

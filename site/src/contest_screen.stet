@@ -5,6 +5,7 @@ import router
 import widgets/dialog
 import ../../src/contests { Contents }
 import ../../src/planning
+import ../../src/students
 import ./contest_forms { EditContestDialog }
 import ./contests_screen { date_text, is_past }
 import ./entrant_picker { EntrantPicker }
@@ -14,6 +15,7 @@ import ./shell { Shell }
 
 view ContestScreen(id: Text) at "/contests/{id}" in Shell {
   live plan = await Server.planning.plan(id)
+  live namesakes = await Server.students.namesakes()
   live heading = @plan.summary.heading
   live contents = Contents {
     id,
@@ -43,8 +45,8 @@ view ContestScreen(id: Text) at "/contests/{id}" in Shell {
     </p>
   }
   <div class="planner">
-    <EntrantPicker plan={@plan}/>
-    <Ranking plan={@plan}/>
+    <EntrantPicker plan={@plan} namesakes={@namesakes}/>
+    <Ranking plan={@plan} namesakes={@namesakes}/>
   </div>
   if @is_editing {
     <EditContestDialog contest={@plan.summary} on.close={@is_editing = false}/>

@@ -4,11 +4,13 @@ import text_search
 import ../../src/contests
 import ../../src/planning { Plan }
 import ../../src/roster { Enrolled }
+import ./parts { Namesakes, student_text }
 
-pub view EntrantPicker(plan: Plan) {
+pub view EntrantPicker(plan: Plan, namesakes: Namesakes) {
   var search = ""
-  live found =
-    plan.students.filter(it => text_search.contains("{it.name} {it.class_name}", @search))
+  live found = plan.students
+    .map(it => Enrolled { ..it, name: student_text(it.id, it.name, namesakes) })
+    .filter(it => text_search.contains("{it.name} {it.class_name}", @search))
   live class_names = classes_of(@found)
 
   // A tick shows at once, and goes back if it can't be saved.

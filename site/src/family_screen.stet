@@ -5,15 +5,17 @@ import locale
 import router
 import ../../src/families
 import ../../src/records { Sighting }
+import ../../src/students
 import ./families_screen { Members }
 import ./family_forms { RenameDialog }
-import ./parts { BackLink, TopicBadge }
+import ./parts { BackLink, Namesakes, TopicBadge, student_text }
 import ./regrouping_forms { MergeDialog }
 import ./shell { Shell }
 
 view FamilyScreen(id: Text) at "/families/{id}" in Shell {
   live family = await Server.families.one(id)
   live sightings = await Server.records.of_family(id)
+  live namesakes = await Server.students.namesakes()
   var is_renaming = false
   var is_merging = false
 
@@ -46,7 +48,7 @@ view FamilyScreen(id: Text) at "/families/{id}" in Shell {
   </header>
   <div class="columns top-aligned">
     <div class="card stack"><h2>"Problems"</h2><Members problems={@family.problems}/></div>
-    <SeenBy sightings={@sightings}/>
+    <SeenBy sightings={@sightings} namesakes={@namesakes}/>
   </div>
   if @is_merging {
     <MergeDialog family={@family} on.close={@is_merging = false}/>
@@ -56,7 +58,7 @@ view FamilyScreen(id: Text) at "/families/{id}" in Shell {
   }
 }
 
-view SeenBy(sightings: [Sighting]) {
+view SeenBy(sightings: [Sighting], namesakes: Namesakes) {
   <div class="card stack">
     <h2>"Seen by {sightings.size.with_noun("student", "students")}"</h2>
     if sightings.is_empty() {
@@ -67,7 +69,9 @@ view SeenBy(sightings: [Sighting]) {
         <li>
           <Avatar name={seen.student}/>
           <div>
-            <a href="/students/{seen.student_id}">{seen.student}</a>
+            <a href="/students/{seen.student_id}">
+              {student_text(seen.student_id, seen.student, namesakes)}
+            </a>
             <small>"Opened “{seen.problem}” on {locale.moment_date(seen.opened_at)}"</small>
           </div>
         </li>

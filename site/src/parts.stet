@@ -4,6 +4,14 @@ import ./prose { Prose }
 
 pub fn points_text(points: Int) -> Text { points.with_noun("point", "points") }
 
+// The email addresses of the students who share a name, by id.
+pub type Namesakes = Map<Text, Text>
+
+// Teachers see a student's name this way, so that they can tell namesakes apart.
+pub fn student_text(id: Str, name: Str, namesakes: Namesakes) -> Text {
+  if namesakes.get(id) is some(email) { "{name} ({email})" } else { Text(name) }
+}
+
 // A topic has the same color wherever it's shown.
 pub view TopicBadge(topic: Str) {
   <span class="badge hue-{topic.bytes.sum(byte => Int(byte)) % 6 + 1}">{topic}</span>

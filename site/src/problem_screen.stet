@@ -4,8 +4,9 @@ import icons { Icon }
 import router
 import widgets/dialog
 import ../../src/problems { FullProblem }
-import ../../src/records
-import ./parts { BackLink, WorkedSolution, points_text }
+import ../../src/records { Work }
+import ../../src/students
+import ./parts { BackLink, WorkedSolution, points_text, student_text }
 import ./prose { Prose }
 import ./regrouping_forms { MoveDialog }
 import ./shell { Shell }
@@ -14,6 +15,9 @@ import ./work_table { WorkTable }
 view ProblemScreen(id: Text) at "/problems/{id}" in Shell {
   live problem = await Server.problems.one(id)
   live work = await Server.records.of_problem(id)
+  live namesakes = await Server.students.namesakes()
+  live shown_work =
+    @work.map(it => Work { ..it, student: student_text(it.student_id, it.student, @namesakes) })
   live content = @problem.content
   var is_moving = false
 
@@ -38,7 +42,7 @@ view ProblemScreen(id: Text) at "/problems/{id}" in Shell {
     <WorkedSolution answer={@content.answer} working={@content.working}/>
   </div>
   <h2>"Students' work"</h2>
-  <WorkTable work={@work} rows={:students} empty="No student has tried it yet."/>
+  <WorkTable work={@shown_work} rows={:students} empty="No student has tried it yet."/>
   if @is_moving {
     <MoveDialog problem={@problem} on.close={@is_moving = false}/>
   }

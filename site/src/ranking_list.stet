@@ -4,9 +4,9 @@ import ../../src/families { Member }
 import ../../src/papers
 import ../../src/planning { Plan, RankedFamily }
 import ../../src/roster { Enrolled }
-import ./parts { TopicBadge }
+import ./parts { Namesakes, TopicBadge, student_text }
 
-pub view Ranking(plan: Plan) {
+pub view Ranking(plan: Plan, namesakes: Namesakes) {
   var topic = ""
   live topics = Set.of(plan.ranking.map(ranked => ranked.family.details.topic).sorted())
   live shown =
@@ -29,13 +29,15 @@ pub view Ranking(plan: Plan) {
       <p class="empty">"Tick the entrants, and the families will be ranked here."</p>
     } else {
       <ol>
-        for ranked in @shown key ranked.family.id { <FamilyRow ranked={ranked} plan={plan}/> }
+        for ranked in @shown key ranked.family.id {
+          <FamilyRow ranked={ranked} plan={plan} namesakes={namesakes}/>
+        }
       </ol>
     }
   </div>
 }
 
-view FamilyRow(ranked: RankedFamily, plan: Plan) {
+view FamilyRow(ranked: RankedFamily, plan: Plan, namesakes: Namesakes) {
   live family = ranked.family
 
   <li class="card ranked">
@@ -54,11 +56,14 @@ view FamilyRow(ranked: RankedFamily, plan: Plan) {
       if ranked.exposed.is_empty() {
         <p class="who success"><Icon name={icons.sparkles}/>"No entrant has opened a solution."</p>
       } else {
-        <p class="who"><Icon name={icons.eye} class="warning"/>"Seen by {names(ranked.exposed)}"</p>
+        <p class="who">
+          <Icon name={icons.eye} class="warning"/>"Seen by {names(ranked.exposed, namesakes)}"
+        </p>
       }
       if not ranked.unlocked.is_empty() {
         <p class="who muted">
-          <Icon name={icons.lock_open}/>"Unlocked, but not opened, by {names(ranked.unlocked)}"
+          <Icon name={icons.lock_open}/>
+          "Unlocked, but not opened, by {names(ranked.unlocked, namesakes)}"
         </p>
       }
       <div class="row">
@@ -83,4 +88,6 @@ view Choice(problem: Member, plan: Plan) {
   </button>
 }
 
-fn names(students: [Enrolled]) -> Text { students.map(student => student.name).join(", ") }
+fn names(students: [Enrolled], namesakes: Namesakes) -> Text {
+  students.map(it => student_text(it.id, it.name, namesakes)).join(", ")
+}

@@ -5,14 +5,17 @@ import extra/data_table { DataTable, column }
 import widgets/dialog { Dialog }
 import ../../src/account { UserName }
 import ../../src/records
-import ../../src/students
+import ../../src/students { ListedStudent }
 import ./layout { Field }
-import ./parts { BackLink, points_text }
+import ./parts { BackLink, points_text, student_text }
 import ./shell { Shell }
 import ./work_table { WorkTable }
 
 view StudentsScreen() at "/students" in Shell {
   live listed = await Server.students.list()
+  live namesakes = await Server.students.namesakes()
+  live shown =
+    @listed.map(it => ListedStudent { ..it, name: student_text(it.id, it.name, @namesakes) })
   live columns = [
     column("name", "Student"),
     column("class_name", "Class", filter: true),
@@ -21,7 +24,7 @@ view StudentsScreen() at "/students" in Shell {
     column("gave_up", "Gave up"),
     column("families_seen", "Families seen"),
   ]
-  live table = data_table.table(@listed, student => student.id, @columns, selectable: true)
+  live table = data_table.table(@shown, student => student.id, @columns, selectable: true)
   var is_setting_class = false
 
   <title>"Students"</title>
@@ -83,13 +86,15 @@ view ClassDialog(student_ids: List<Text>, on.save, on.close) {
 
 view StudentScreen(id: Text) at "/students/{id}" in Shell {
   live record = await Server.records.of_student(id)
+  live namesakes = await Server.students.namesakes()
+  live title = student_text(id, @record.name, @namesakes)
   var is_renaming = false
 
-  <title>{@record.name}</title>
+  <title>{@title}</title>
   <BackLink href="/students">"All students"</BackLink>
   <header>
     <hgroup>
-      <h1>{@record.name}</h1>
+      <h1>{@title}</h1>
       <p>
         if not @record.class_name.is_empty() { "{@record.class_name} · " }
         {points_text(@record.score.points)}
