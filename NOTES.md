@@ -45,7 +45,7 @@ Exposure:
 - A problem can't be deleted once a student has tried it, or while it's on a contest's paper. A family can only be deleted when it's empty, and no two have names that differ only in capitals, extra spaces, the kind of dash or invisible characters.
 - Unlocking a solution without opening it isn't exposure. The ranking names those students apart, because they could open it at any time.
 - When a problem moves, those who opened its solution count as exposed to its new family, and stay exposed to the old one. Those who opened only another solution in the old family don't follow it. When two families are merged, everyone who was exposed to either is exposed to the result.
-- Once a teacher has picked a problem's new family, a warning names the current students who are exposed to the old one and still wouldn't be exposed to the new one, if there are any. If that list changes before the move is saved, nothing moves until the teacher has looked again.
+- Once a teacher has picked a problem's new family, a warning names the current students who are exposed to the old one and still wouldn't be exposed to the new one, if there are any. If that list hasn't arrived yet, or changes meanwhile, the teacher is asked to check it and press again.
 - Families that are equally fresh share a place. Of those, the one that fewer entrants have unlocked is listed first, and then they go by name. An empty family isn't ranked.
 - A ranking always shows today's exposure, even after the contest's date. Putting a problem on a paper neither hides it nor exposes anyone.
 - Someone who is disabled or stops being a student drops out of the standings, the entrants and the lists of names, and comes back with their record if that's undone. The Problems table's counts still include them.

@@ -1,11 +1,8 @@
 // Mixes a student's tries with a teacher's edits, and checks what her screen says of each try.
-import calls { Seen }
 import test_tabs { BrowserTab, css }
 import server/scenarios { kill, start, wait }
-import ./helpers { add_family, answers, edit_problem, look_at, small_school }
+import ./helpers { add_family, answers, edit_problem, look_at, moves, small_school }
 import ./main { play }
-import ./problems
-import ./regrouping
 
 with scenarios, test_tabs
 
@@ -72,10 +69,7 @@ fn expect_agreement(steps: [Step]) {
             it.is_posted = is_posted
           })
         }
-        :move => {
-          seen = Seen.of(tess.send(Server.problems.one(party)).family_id)
-          tess.send(Server.regrouping.move_problem(party, seen, add_family(tess, "Family {i}")))
-        }
+        :move => moves(tess, party, add_family(tess, "Family {i}"))
         :restart => {
           kill()
           start([])

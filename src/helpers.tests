@@ -8,6 +8,7 @@ import ./families
 import ./people { invited }
 import ./practice { Exercise }
 import ./problems { Content }
+import ./regrouping
 
 pub fn new_teacher(name: Str = "tess") -> TestClient { invited(name, :teacher).0 }
 
@@ -43,6 +44,12 @@ pub fn edit_problem(tess: TestClient, id: Str, make_edit: fn(edit Content)) {
   var edited = copy saved
   make_edit(edit edited)
   _ = tess.send(Server.problems.update(id, calls.Edit.of(saved, edited)))
+}
+
+pub fn moves(tess: TestClient, id: Str, target_id: Str) {
+  seen = calls.Seen.of(tess.send(Server.problems.one(id)).family_id)
+  fresh_ids = tess.send(Server.regrouping.newly_fresh(id, target_id)).map(it => it.id)
+  tess.send(Server.regrouping.move_problem(id, seen, target_id, calls.Seen.of(fresh_ids)))
 }
 
 pub fn add_contest(tess: TestClient, title: Str = "Spring round", date: Str = "") -> Text {

@@ -4,8 +4,37 @@ import server/backend { Staff }
 import ./access
 import ./exposure
 import ./families { ListedFamily }
+import ./roster { Enrolled }
 import ./rows { Problem }
 import ./state { State }
+
+// The students whom this move would make count as new to the problem.
+export query newly_fresh(teacher: Staff, db: State, id: Text, target_id: Text) -> List<Enrolled> {
+  claim succeeds == (db.problems.row(id) is not none)
+  claim if succeeds {
+    result.all_distinct(it => it.id) and every it in result { roster.is_named(it, db) }
+  }
+
+  claim if succeeds and db.problems.row(id) is some(problem) {
+    every student_id: Text {
+      result.any(it => it.id == student_id)
+        == (roster.is_student(db, student_id)
+          and db.exposures.row((problem.family_id, student_id)) is not none
+          and db.exposures.row((target_id, student_id)) is none
+          and db.openings.row((id, student_id)) is none)
+    }
+  }
+
+  fresh_after(db, id, access.problem(db, teacher, id).family_id, target_id)
+}
+
+fn fresh_after(db: State, id: Str, family_id: Str, target_id: Str) -> List<Enrolled> {
+  roster.by_name(db).filter(student => {
+    db.exposures.has((family_id, student.id))
+      and not db.exposures.has((target_id, student.id))
+      and not db.openings.has((id, student.id))
+  })
+}
 
 export mutation move_problem(
   teacher: Staff,
@@ -13,10 +42,13 @@ export mutation move_problem(
   id: Text,
   seen_family_id: Seen<Text>,
   target_id: Text,
+  seen_fresh_ids: Seen<List<Text>>,
 ) {
   claim succeeds
     == ((old db).problems.row(id)?.family_id == seen_family_id.value
-      and (old db).families.row(target_id) is not none)
+      and (old db).families.row(target_id) is not none
+      and seen_fresh_ids.value
+        == fresh_after(old db, id, seen_family_id.value, target_id).map(it => it.id))
   claim db.problems.differs_only_at((old db).problems, id)
   claim if succeeds {
     is_moved(old db, db, id, target_id) and exposure.openers_have_seen(db, id, target_id)
@@ -24,8 +56,22 @@ export mutation move_problem(
 
   claim exposure.only_adds_openers(old db, db, id, target_id)
 
+  // The teacher was warned of just those who counted as having seen the problem, and now don't.
+  claim if succeeds {
+    every student_id: Text {
+      seen_fresh_ids.value.has(student_id)
+        == (roster.is_student(db, student_id)
+          and (old db).exposures.row((seen_family_id.value, student_id)) is not none
+          and db.exposures.row((target_id, student_id)) is none)
+    }
+  }
+
   seen_family_id.check_unchanged(access.problem(db, teacher, id).family_id)
   _ = access.family(db, teacher, target_id)
+  seen_fresh_ids.check_unchanged(
+    fresh_after(db, id, seen_family_id.value, target_id).map(student => student.id),
+    message: "It wasn't moved. Check who would count as new to this problem, and try again.",
+  )
   move(edit db, id, target_id)
 }
 

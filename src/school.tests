@@ -3,7 +3,8 @@ import calls { Seen }
 import server/scenarios { TestClient, kill, start, wait }
 import ./account { signed_in }
 import ./helpers {
-  add_contest, add_family, add_problem, answers, edit_problem, gives_up, look_at, opens, solves,
+  add_contest, add_family, add_problem, answers, edit_problem, gives_up, look_at, moves, opens,
+  solves,
 }
 import ./main { play }
 import ./people { invited }
@@ -57,10 +58,7 @@ fn Site.apply(edit self, step: Step) {
       seen = Seen.of(admin.send(Server.problems.one(@problem_ids[puzzle])))
       admin.send(Server.problems.delete(seen))
     }
-    :move(puzzle, group) => {
-      seen = Seen.of(admin.send(Server.problems.one(@problem_ids[puzzle])).family_id)
-      admin.send(Server.regrouping.move_problem(@problem_ids[puzzle], seen, @family_ids[group]))
-    }
+    :move(puzzle, group) => moves(admin, @problem_ids[puzzle], @family_ids[group])
     :merge(group, target) => {
       seen = Seen.of(admin.send(Server.families.one(@family_ids[group])))
       admin.send(Server.regrouping.merge(seen, @family_ids[target]))
@@ -150,6 +148,11 @@ fn expect_agreement(steps: [Step]) {
     for step in steps {
       // The model has room for only one problem with each title.
       if step is :add_problem(puzzle, _) and school.problems.has(puzzle) { continue }
+      if step is :move(puzzle, group) and school.allows(step) {
+        asking = Server.regrouping.newly_fresh(site.problem_ids[puzzle], site.family_ids[group])
+        expect site.admin.send(asking).map(it => it.name) == school.warning(puzzle, group)
+      }
+
       expect site.accepts(step) == school.allows(step)
       if school.allows(step) { school.apply(step) }
       site.expect_teachers_see(school)

@@ -129,6 +129,17 @@ fn School.move(edit self, puzzle: Puzzle, group: Group) {
   }
 }
 
+// Those who are exposed to the old family, and still wouldn't be to the new one after the move.
+pub fn School.warning(self, puzzle: Puzzle, group: Group) -> List<Text> {
+  var moved = copy self
+  moved.move(puzzle, group)
+  names(Pupil.all.filter(pupil => {
+    @is_current(pupil)
+      and @seen_by[@problems[puzzle].group].has(pupil)
+      and not moved.seen_by[group].has(pupil)
+  }))
+}
+
 pub data Ranked {
   place: Int,
   family: Text,

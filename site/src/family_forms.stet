@@ -73,7 +73,8 @@ view FamilyFields(edit details: Draft<Details>) {
   </datalist>
 }
 
-pub view FamilyPicker(name: HtmlName, label: Str, except_id: Str = "") {
+// `on.pick` gets the id of the family that's named in the field, or none if no family is.
+pub view FamilyPicker(name: HtmlName, label: Str, except_id: Str = "", on.pick: Text?) {
   var typed = ""
   live listed = Server.families.list()
   live options = @listed.map(all => {
@@ -84,12 +85,20 @@ pub view FamilyPicker(name: HtmlName, label: Str, except_id: Str = "") {
       .map(family => combobox.Option { value: family.id, label: family.details.name })
   })
 
+  fn id_of(words: Str) -> Text? {
+    (try @listed).first_where(family => family.id != except_id and family.details.name == words)?.id
+  }
+
   <div>
     <label>
       {label} <SearchableSelect
         name={name}
         options={@options}
-        on.search={@typed = value}
+        on.search={
+          @typed = value
+          on.pick(id_of(value))
+        }
+        on.change={on.pick(id_of(value))}
         placeholder="Type a family's name"
         required
       />

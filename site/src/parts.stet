@@ -1,5 +1,6 @@
 // Small pieces that several screens draw.
 import icons { Icon }
+import ../../src/roster { Enrolled }
 import ./prose { Prose }
 
 pub fn points_text(points: Int) -> Text { points.with_noun("point", "points") }
@@ -10,6 +11,10 @@ pub type Namesakes = Map<Text, Text>
 // Teachers see a student's name this way, so that they can tell namesakes apart.
 pub fn student_text(id: Str, name: Str, namesakes: Namesakes) -> Text {
   if namesakes.get(id) is some(email) { "{name} ({email})" } else { Text(name) }
+}
+
+pub fn students_text(students: [Enrolled], namesakes: Namesakes) -> Text {
+  students.map(it => student_text(it.id, it.name, namesakes)).join(", ")
 }
 
 // A topic has the same color wherever it's shown.

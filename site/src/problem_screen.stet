@@ -44,7 +44,7 @@ view ProblemScreen(id: Text) at "/problems/{id}" in Shell {
   <h2>"Students' work"</h2>
   <WorkTable work={@shown_work} rows={:students} empty="No student has tried it yet."/>
   if @is_moving {
-    <MoveDialog problem={@problem} on.close={@is_moving = false}/>
+    <MoveDialog problem={@problem} namesakes={@namesakes} on.close={@is_moving = false}/>
   }
 }
 

@@ -3,8 +3,7 @@ import icons { Icon }
 import ../../src/families { Member }
 import ../../src/papers
 import ../../src/planning { Plan, RankedFamily }
-import ../../src/roster { Enrolled }
-import ./parts { Namesakes, TopicBadge, student_text }
+import ./parts { Namesakes, TopicBadge, students_text }
 
 pub view Ranking(plan: Plan, namesakes: Namesakes) {
   var topic = ""
@@ -57,13 +56,14 @@ view FamilyRow(ranked: RankedFamily, plan: Plan, namesakes: Namesakes) {
         <p class="who success"><Icon name={icons.sparkles}/>"No entrant has opened a solution."</p>
       } else {
         <p class="who">
-          <Icon name={icons.eye} class="warning"/>"Seen by {names(ranked.exposed, namesakes)}"
+          <Icon name={icons.eye} class="warning"/>
+          "Seen by {students_text(ranked.exposed, namesakes)}"
         </p>
       }
       if not ranked.unlocked.is_empty() {
         <p class="who muted">
           <Icon name={icons.lock_open}/>
-          "Unlocked, but not opened, by {names(ranked.unlocked, namesakes)}"
+          "Unlocked, but not opened, by {students_text(ranked.unlocked, namesakes)}"
         </p>
       }
       <div class="row">
@@ -86,8 +86,4 @@ view Choice(problem: Member, plan: Plan) {
     {problem.title}
     if not problem.is_posted { <em>"hidden"</em> }
   </button>
-}
-
-fn names(students: [Enrolled], namesakes: Namesakes) -> Text {
-  students.map(it => student_text(it.id, it.name, namesakes)).join(", ")
 }
