@@ -12,6 +12,7 @@
 .waiting { background: var(--primary); color: var(--primary-foreground) }
 .me { display: flex; align-items: center; gap: .5rem; color: inherit; text-decoration: none }
 .full-width, .alert { max-width: none }
+h1, dialog h2, .alert { overflow-wrap: anywhere }  /* These may have a long email address. */
 .short-form { max-width: 28rem }
 
 /* A main column with a narrower one beside it, which goes below on a small screen. */

@@ -8,7 +8,7 @@ h3 { font-size: 1.1rem }
 .fresh strong { color: var(--foreground); font-size: 1.3rem }
 .bar { height: .45rem; overflow: hidden; border-radius: 1rem; background: color-mix(in oklab, #e0a020 40%, var(--card)) }
 .bar > div { height: 100%; background: var(--primary); transition: width .3s }
-.who { display: flex; gap: .5rem }
+.who { display: flex; gap: .5rem; overflow-wrap: anywhere }
 .who :global(svg) { flex: none; margin-block-start: .15em }
 .choice { max-width: 100%; white-space: normal }
 .choice em { font-weight: 400; opacity: .8 }
