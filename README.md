@@ -25,6 +25,8 @@ Proved for every change that the server can save:
 - A student's solving or giving up is never changed or removed. So forfeited points stay forfeited, and nobody solves a problem twice.
 - A problem is only saved as solved, and for its own points, if the marker accepts the answer. The marker itself is only tested.
 - A student's count of wrong answers to a problem is never lowered or removed.
+- The version of a problem's answers goes up just when its answer or its other accepted answers are edited.
+- Only a teacher changes a name that's been saved, and nobody is taken off the list of former teachers.
 - A solution is only opened by someone who has solved that problem or given it up.
 - Whoever has opened a solution is exposed to the family that its problem is in now, and no exposure is ever removed.
 - A student only becomes exposed to a family if they've opened a solution that's in it, or were exposed to one that's merged into it. To this rule, a merge is any change that removes a family and puts all its problems in the other, so it can't tell where an empty family went.
@@ -33,28 +35,34 @@ Proved for every change that the server can save:
 Proved of a student's calls:
 - The problem screen's query includes a solution just when the problem is posted, they've finished it, and their opening is saved. It's that problem's own.
 - An answer or a giving up is accepted just when a student sends it for a posted problem that they haven't finished, and whose statement and points are as they saw them. An answer also has to wait out any pause. A right one is saved with the points that were shown, a wrong one is counted, and a giving up is saved. None of those exposes anyone.
+- A miss is saved with the version of the answers that it was marked against. The problem screen's query lists no try at an older version as a miss, and has the notice just when their last try was at one and they haven't finished. That it lists the earlier tries apart is only tested.
 - Opening is accepted and saved just when a student has finished a posted problem.
 - A student's total, on their own screen and in the standings, is just the points saved for what they solved. The standings list each current student who has points once, and nobody else. Their order and places are only tested.
-- The problem screen, the list of problems and the standings get the same reply or refusal, whatever is in a solution that the student hasn't opened, in a contest, or in a classmate's guesses, openings and exposures.
+- The problem screen, the list of problems and the standings get the same reply or refusal, whatever is in a solution that the student hasn't opened, in a contest, or in a classmate's guesses, openings and exposures. So they don't show whether an earlier try matches a changed answer.
 - A hidden problem makes no difference to the problem screen or the standings. The list has only posted problems, and no family without one. That it has them all is only tested.
 
 Proved of a teacher's calls:
-- A new problem is saved as it was written, posted or hidden, with its answers and working in the secret part. An edit is saved in the same way, and touches no other problem. That it takes in what the teacher typed is only tested.
+- A new problem is saved as it was written, posted or hidden, with its answers and working in the secret part. An edit is saved in the same way, and touches no other problem, and nobody's tries or results. That it takes in what the teacher typed is only tested.
+- Nobody is made a student who is a teacher or an admin and has accepted their invitation, or who is on the list of former teachers. Any other change to such a person's role puts them on that list. That everyone else can be made a student is only tested.
+- A renaming changes one current student's name, and nothing else. That it's accepted, and takes in what the teacher typed, is only tested.
 - Ticking or unticking students sets their ticks in that contest, and no other tick.
 - A contest's plan has each ticked current student once, and each family that has a problem once, the freshest first and with the right place. It names exactly the entrants who are exposed to each, and counts the rest as fresh. So an entrant who has opened a problem's solution is always named beside that problem.
 - A move or a merge is accepted just when its families exist, what the teacher saw is up to date, and a family isn't merged into itself. It moves just the problems that were asked for, and changes only their family. A move exposes nobody but that problem's openers, and a merge keeps everyone who was exposed to either family.
+- The query for a move's warning names just the current students who are exposed to the old family and wouldn't be to the new one. A move is only saved if it comes with just those students.
 
 Checked by the compiler:
 - Only three functions in src/access.stet can look inside a solution or a contest.
 - Only `practice.answer` and the rules can ask whether an answer is right.
+- Only `people.give_role` can change a role.
 
 Checked at run time, and not proved:
-- On every change, that only a teacher sets someone else's name, that a teacher gives no role but student, and that the list of current students follows each change of role.
+- On every change, that only a teacher sets someone else's name, that a teacher gives no role but student, that nobody on the list of former teachers is made a student, and that the list of current students follows each change of role.
 - When a new release starts on saved rows, that each opening was earned and exposes its student. The other rules only see changes.
 
 Only tested:
-- Nothing else leaks a solution, a hidden problem, a contest, or a classmate's giving up. The tests compare every route's replies in two worlds that differ by that secret.
+- Nothing else leaks a solution, a hidden problem, a contest, or a classmate's giving up or email address. The tests compare every route's replies in two worlds that differ by that secret.
 - The list of current students follows an account that's disabled or withdrawn.
+- Which names read the same, and that teachers get an address beside each of those.
 - Who has unlocked a solution without opening it, the order of families that tie, and a paper's counts. For those and the whole ranking, the server is compared with a plain model on generated histories of openings, moves, merges, deletions, changes of role and restarts.
 - Teachers' records, accounts, crashes, and everything on the page. Races are tested too, but in only a dozen orders or so each.
 
