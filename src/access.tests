@@ -153,7 +153,11 @@ test "a solution stays secret while it's unlocked but shut, and once its problem
     with scenarios {
   set_time_limit(5m)
   two_worlds.run(play, worlds => {
-    (tess, ann) = (new_teacher(), new_student("ann"))
+    // In this scene, two_worlds can't find a call that changes a password unless it has seen one.
+    changing = Server.account.change_password("a-password", "a-password")
+    expect new_student("ann").post_call(changing).status() == 200
+
+    (tess, ann) = (new_teacher(), signed_in("ann"))
     hands = add_family(tess, "Handshakes")
     (shut, hidden) = (add_problem(tess, hands, "Party"), add_problem(tess, hands, "League"))
     gives_up(ann, shut)
