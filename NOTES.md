@@ -6,9 +6,9 @@ None.
 ## Rules that must always hold
 Who may do what:
 - A visitor, or someone who is waiting to be let in, sees no problems and no people.
-- A student sees the posted problems, their own work, and other students' names, points and numbers of problems solved. They never see another's email address, who else gave up or opened a solution, a hidden problem, or anything about a contest.
+- A student sees the posted problems, their own work, and other students' names, points and numbers of problems solved. They never see another's email address, who else gave up or opened a solution, or a hidden problem, apart from its statement and points on a paper that they've sat. They learn nothing of a contest unless they're its entrant and it has been started on the site.
 - A teacher sees everything, and may change any family, problem or contest. Nobody else may change those.
-- Only a student answers, gives up or opens a solution, and only for themselves.
+- Only a student answers, gives up, opens a solution or opens a paper, and only for themselves.
 - Only a teacher renames anyone, and renaming a student changes nothing but their name.
 - An admin is a teacher who also gives out roles.
 - Nobody who could read solutions as a teacher or an admin becomes a student afterwards, by any series of steps.
@@ -29,6 +29,16 @@ Exposure:
 - Nobody counts as exposed to a family without having opened a solution whose problem is or was in it, or in a family that was merged into it.
 - Each student is counted once for each family, however many of its solutions they open.
 - In a contest's ranking, a family never comes after one that fewer entrants are new to, and it names exactly the entrants who are exposed to it. Each ticked current student counts once, and every family that has a problem is ranked.
+- Sitting a contest isn't exposure. Each family names apart, once each, just the fresh entrants who have sat a problem that's now in it.
+
+Contests:
+- A contest is planned, running, ended and then published, or else planned and then held on paper. It never goes back, and it ends when its time is up, even if the server is down.
+- Once it's no longer planned, its paper's problems, order, statements and points are fixed, and nobody is unticked. A latecomer can only be ticked while it runs.
+- A student sees a paper only as its entrant, after the start, and never without being recorded as having sat it. That record is never removed, so a contest that anyone has sat can't be deleted.
+- While a contest runs, its entrants can't get a solution or learn how an answer is marked. Practice and their earlier contests' results are closed to them, whether or not they open the paper.
+- No contest answer changes after the end, and no mark or place after publishing.
+- A contest never shows a student a problem's title, family, answer or solution, or another's results, and shows their own marks only once it's published.
+- A contest changes no practice points, tries or standings, and unlocks no solution.
 
 ## Other rules that a user would notice
 - Anyone may make an account, but waits until a teacher lets them in, since a student with two could give up in one and solve in the other.
@@ -41,12 +51,19 @@ Exposure:
 - Any edit to the text of a problem's answer, or of its other accepted answers, puts a notice on that problem's screen for each student who has tried it and not finished. It stays until their next try, even if the old answer is put back. Their count of tries and their pause stay, and other edits bring no notice. Earlier releases didn't record such edits, so to tell students of one, edit the accepted answers again.
 - Rewriting a problem leaves its results and its solution with those who finished it.
 - The editor keeps its unsaved draft on the device, until it's saved or the teacher signs out.
-- Hiding a problem takes it and its solution away from every student. Their points and exposure stay.
-- A problem can't be deleted once a student has tried it, or while it's on a contest's paper. A family can only be deleted when it's empty, and no two have names that differ only in capitals, extra spaces, the kind of dash or invisible characters.
+- Hiding a problem takes it and its solution out of every student's practice. Their points and exposure stay.
+- A problem can't be deleted once a student has tried it, or while it's on a contest's paper, which is for good once anyone has sat that. A family can only be deleted when it's empty, and no two have names that differ only in capitals, extra spaces, the kind of dash or invisible characters.
 - Unlocking a solution without opening it isn't exposure. The ranking names those students apart, because they could open it at any time.
 - When a problem moves, those who opened its solution count as exposed to its new family, and stay exposed to the old one. Those who opened only another solution in the old family don't follow it. When two families are merged, everyone who was exposed to either is exposed to the result.
 - Once a teacher has picked a problem's new family, a warning names the current students who are exposed to the old one and still wouldn't be exposed to the new one, if there are any. If that list hasn't arrived yet, or changes meanwhile, the teacher is asked to check it and press again.
-- Families that are equally fresh share a place. Of those, the one that fewer entrants have unlocked is listed first, and then they go by name. An empty family isn't ranked.
-- A ranking always shows today's exposure, even after the contest's date. Putting a problem on a paper neither hides it nor exposes anyone.
-- Someone who is disabled or stops being a student drops out of the standings, the entrants and the lists of names, and comes back with their record if that's undone. The Problems table's counts still include them.
+- Families that are equally fresh share a place. Of those, the one that fewer fresh entrants have sat is listed first, then the one that fewer have unlocked, and then they go by name. An empty family isn't ranked.
+- A ranking always shows today's exposure and sittings, even after the contest's date, and counts that contest's own sittings too. A paper's cautions count every entrant who has sat the problem's family, fresh or not. Putting a problem on a paper neither hides it nor exposes anyone.
+- Someone who is disabled or stops being a student drops out of the standings, the entrants and the lists of names, and comes back with their record if that's undone. The Problems table's counts still include them, and so do the results of a contest that they sat.
 - The standings leave out students who have no points.
+- A contest needs an entrant and a problem to be started, for 1 to 300 minutes, or to be recorded as held on paper. The page asks before each step, and before ticking a latecomer. A start is refused if the entrants or the list of problems have just changed, and publishing if a problem's answers have, and the teacher presses again.
+- An entrant saves one answer to each problem, of up to 100 characters. A blank one clears it, and one that's typed but not saved at the end doesn't count.
+- Between the end and publishing, those who sat a contest can read its paper and their saved answers, with no marks. While they're in another contest that's running, they can't. They may sit two at once, and the standings stay open.
+- Contest answers are marked as in practice, for full points or none, by the problems' present answers until publishing. Teachers' results go by place and then name. Equal scores share a place, and entrants who haven't sat it come last, as absent.
+- After publishing, a student who sat it sees the paper, their answers, marks and score, and their place out of how many sat. An absent entrant sees only its title.
+- Everyone who is an entrant when a contest is recorded as held on paper has sat it. Anyone who is ticked but isn't a student just then is left out of it for good. It has no results.
+- A contest's title and date can be edited at any stage. A fixed paper is printed with its fixed statements and points, and the problems' present solutions.
