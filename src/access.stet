@@ -5,7 +5,7 @@ import server/backend { Staff, User }
 import server/private_rows { Private }
 import ./marking
 import ./roles { Role }
-import ./rows { Contest, Enrollment, Family, Problem, Solution }
+import ./rows { Contest, Enrollment, Family, FixedProblem, Problem, Solution }
 import ./state { State }
 
 // ## Teachers
@@ -44,6 +44,14 @@ pub spec fn saved_contest(db: State, id: Str) -> Contest? {
 pub fn contest(db: State, teacher: Staff, id: Str) -> Contest {
   stored = db.contests.get(id) else fail calls.not_found("That contest has been deleted.")
   as_teacher(User.of_staff(teacher), stored) else fail calls.forbidden("That's only for teachers.")
+}
+
+// Returns none while the contest is planned.
+pub fn fixed_paper(db: State, teacher: Staff, id: Str) -> List<FixedProblem>? {
+  stored = try db.fixed_papers.get(id)
+  paper = as_teacher(User.of_staff(teacher), stored)
+    else fail calls.forbidden("That's only for teachers.")
+  some(paper)
 }
 
 pub fn enrollment(db: State, _teacher: Staff, id: Str) -> Enrollment {

@@ -1,14 +1,21 @@
-// The contests that teachers plan. Students can learn nothing about them.
+// The contests that teachers plan. stages.stet takes one on from there.
 import calls { Edit, Seen }
 import time
-import server/backend { Staff, Tx }
+import server/backend { Now, Staff, Tx }
 import ./access
 import ./roster { Enrolled }
-import ./rows { Contest, Title }
+import ./rows { Contest, Stage, Title }
 import ./state { State }
 
 pub data Heading { title: Title, date: time.Date? }
-pub data Summary { key id: Text, heading: Heading, entrant_count: Int, problem_count: Int }
+
+pub data Summary {
+  key id: Text,
+  heading: Heading,
+  stage: Stage,
+  entrant_count: Int,
+  problem_count: Int,
+}
 
 // An entrant who is no longer a student is left out.
 pub fn entrants(db: State, contest: Contest) -> List<Enrolled> {
@@ -25,6 +32,7 @@ pub fn summary(db: State, id: Str, contest: Contest) -> Summary {
   Summary {
     id,
     heading: Heading { title: contest.title, date: contest.date },
+    stage: db.stage(id),
     entrant_count: entrants(db, contest).size,
     problem_count: contest.paper.size,
   }
@@ -36,7 +44,7 @@ export query list(teacher: Staff, db: State) -> List<Summary> {
 
 export mutation add(_: Staff, edit db: State, edit tx: Tx, heading: Heading) -> Text {
   id = tx.new_id()
-  save(edit db, id, Contest { title: heading.title, date: heading.date })
+  db.contests.insert(id, access.for_teachers(Contest { title: heading.title, date: heading.date }))
   id
 }
 
@@ -47,26 +55,42 @@ export mutation update(teacher: Staff, edit db: State, id: Text, change: Edit<He
   heading
 }
 
-// All that a teacher can see of a contest, and would lose by deleting it.
-pub data Contents { id: Text, heading: Heading, entrant_ids: List<Text>, paper: List<Text> }
+// What a teacher has in front of them when they decide to start a contest, or to delete it.
+pub data Contents {
+  id: Text,
+  heading: Heading,
+  stage: Stage = :planned,
+  entrant_ids: List<Text>,
+  paper: List<Text>,
+}
 
-export mutation delete(teacher: Staff, edit db: State, seen: Seen<Contents>) {
+pub fn as_seen(db: State, teacher: Staff, seen: Seen<Contents>) -> Contest {
   id = seen.value.id
   contest = access.contest(db, teacher, id)
   seen.check_unchanged(Contents {
     id,
     heading: Heading { title: contest.title, date: contest.date },
+    stage: db.stage(id),
     entrant_ids: entrants(db, contest).map(entrant => entrant.id),
     paper: contest.paper,
   })
 
+  contest
+}
+
+export mutation delete(teacher: Staff, edit db: State, seen: Seen<Contents>) {
+  id = seen.value.id
+  _ = as_seen(db, teacher, seen)
   db.contests.remove(id)
+  db.stages.remove(id)
+  db.fixed_papers.remove(id)
 }
 
 // This takes only the ticks that changed, so two teachers can work on one list at once.
 export mutation set_entered(
   teacher: Staff,
   edit db: State,
+  now: Now,
   id: Text,
   student_ids: List<Text>,
   is_entered: Bool,
@@ -80,6 +104,15 @@ export mutation set_entered(
   claim db.contests.differs_only_at((old db).contests, id)
 
   var contest = access.contest(db, teacher, id)
+  match db.stage(id).as_of(now) {
+    :planned => {}
+    :running(_) => if not is_entered {
+      fail calls.invalid("Nobody can be unticked once a contest has started.")
+    }
+    :ended | :published | :held_on_paper =>
+      fail calls.invalid("This contest is over, so its entrants are fixed.")
+  }
+
   spec saved = contest
   for done, student_id in student_ids {
     invariant sets_ticks(saved, contest, student_ids[..done], is_entered)

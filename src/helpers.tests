@@ -5,10 +5,14 @@ import time
 import server/scenarios { TestClient }
 import ./contests
 import ./families
+import ./papers
 import ./people { invited }
+import ./planning
 import ./practice { Exercise }
 import ./problems { Content }
 import ./regrouping
+import ./rows { Stage }
+import ./stages
 
 pub fn new_teacher(name: Str = "tess") -> TestClient { invited(name, :teacher).0 }
 
@@ -54,6 +58,42 @@ pub fn moves(tess: TestClient, id: Str, target_id: Str) {
 
 pub fn add_contest(tess: TestClient, title: Str = "Spring round", date: Str = "") -> Text {
   tess.send(Server.contests.add(contests.Heading { title, date: time.Date.parse(date) }))
+}
+
+pub fn planned_contest(tess: TestClient, title: Str, entrant_ids: [Text], paper: [Text]) -> Text {
+  id = add_contest(tess, title)
+  tess.send(Server.contests.set_entered(id, entrant_ids, true))
+  for problem_id in paper { tess.send(Server.papers.set_chosen(id, problem_id, true)) }
+  id
+}
+
+pub fn contents_of(tess: TestClient, id: Str) -> calls.Seen<contests.Contents> {
+  plan = tess.send(Server.planning.plan(id))
+  calls.Seen.of(contests.Contents {
+    id,
+    heading: plan.summary.heading,
+    stage: plan.summary.stage,
+    entrant_ids: plan.entrant_ids,
+    paper: plan.paper,
+  })
+}
+
+pub fn stage_of(tess: TestClient, id: Str) -> Stage { contents_of(tess, id).value.stage }
+
+pub fn starts(tess: TestClient, id: Str) {
+  tess.send(Server.stages.start(contents_of(tess, id), 30))
+}
+
+pub fn deletes(tess: TestClient, id: Str) { tess.send(Server.contests.delete(contents_of(tess, id))) }
+
+// Ann is the only entrant of a planned contest, whose paper is Party.
+pub data SmallContest { tess: TestClient, ann: TestClient, ann_id: Text, party: Text, id: Text }
+
+pub fn small_contest() -> SmallContest {
+  (tess, ann, party) = small_school()
+  ann_id = people.id_of(tess, "ann")
+  id = planned_contest(tess, "Autumn", [ann_id], [party])
+  SmallContest { tess, ann, ann_id, party, id }
 }
 
 pub fn new_student(name: Str) -> TestClient { invited(name).0 }

@@ -4,6 +4,7 @@ import server/backend { Staff }
 import ./access
 import ./contests { Summary }
 import ./problems { FullProblem }
+import ./rows { Contest }
 import ./state { State }
 
 pub data Chosen { problem: FullProblem, exposed_count: Int }
@@ -12,13 +13,27 @@ pub data Paper { summary: Summary, chosen: List<Chosen> }
 export query one(teacher: Staff, db: State, id: Text) -> Paper {
   contest = access.contest(db, teacher, id)
   entrants = contests.entrants(db, contest)
+  fixed_paper = access.fixed_paper(db, teacher, id) else []
   chosen = contest.paper.map(problem_id => {
-    problem = problems.full_problem(db, teacher, problem_id)
+    var problem = problems.full_problem(db, teacher, problem_id)
+    if fixed_paper.first_where(it => it.problem_id == problem_id) is some(fixed) {
+      problem.content.statement = fixed.statement
+      problem.content.points = fixed.points
+    }
+
     exposed_count = entrants.count(entrant => db.exposures.has((problem.family_id, entrant.id)))
     Chosen { problem, exposed_count }
   })
 
   Paper { summary: contests.summary(db, id, contest), chosen }
+}
+
+fn planned_contest(db: State, teacher: Staff, id: Str) -> Contest {
+  if db.stage(id) is not :planned {
+    fail calls.invalid("This contest is no longer being planned, so its paper is fixed.")
+  }
+
+  access.contest(db, teacher, id)
 }
 
 export mutation set_chosen(
@@ -28,7 +43,7 @@ export mutation set_chosen(
   problem_id: Text,
   is_chosen: Bool,
 ) {
-  var contest = access.contest(db, teacher, id)
+  var contest = planned_contest(db, teacher, id)
   _ = access.problem(db, teacher, problem_id)
   if not is_chosen {
     contest.paper.retain(other => other != problem_id)
@@ -47,7 +62,7 @@ export mutation reorder(
   problem_id: Text,
   before_id: Text?,
 ) {
-  var contest = access.contest(db, teacher, id)
+  var contest = planned_contest(db, teacher, id)
   from = contest.paper.find(problem_id)
     else fail calls.invalid("That problem has been taken off the paper.")
   _ = contest.paper.remove(from)

@@ -125,9 +125,12 @@ export mutation delete(teacher: Staff, edit db: State, seen: Seen<FullProblem>) 
 
   for contest_id in db.contests.all().keys() {
     contest = access.contest(db, teacher, contest_id)
-    if contest.paper.has(id) {
+    if not contest.paper.has(id) { continue }
+    if db.stage(contest_id) is :planned {
       fail calls.invalid("Take it off the paper for “{contest.title}” first.")
     }
+
+    fail calls.invalid("It's on the fixed paper for “{contest.title}”, so it has to stay.")
   }
 
   db.problems.remove(id)

@@ -1,6 +1,7 @@
 // The server's routes.
 import server/backend
 import server/http
+import server/jobs
 import ./account
 import ./account_mail
 import ./catalog
@@ -16,6 +17,7 @@ import ./regrouping
 import ./reset
 import ./samples
 import ./scores
+import ./stages
 import ./state { database }
 import ./students
 
@@ -42,10 +44,12 @@ pub fn add(edit router: backend.Router) {
   reset.add_routes(edit router)
   samples.add_routes(edit router)
   scores.add_routes(edit router)
+  stages.add_routes(edit router)
   students.add_routes(edit router)
   backend.add_sign_out(edit router, database)
   router.background(() => account_mail.send_codes(database))
   router.background(() => account_mail.send_links(database))
+  router.background(() => jobs.when_due(database, db => db.stages.times(it => it.ends), stages.save_end))
 }
 
 // Says who sent each request.

@@ -20,6 +20,7 @@ pub type Answer = Text
 pub type ClassName = Text where it.char_count() <= 30, "Keep the class to 30 characters."
 pub type AnswerLines = Text where it.char_count() <= 1_000, "Keep these to 1,000 characters."
 pub type Points = Int where 1 <= it <= 100, "Choose from 1 to 100 points."
+pub type Minutes = Int where 1 <= it <= 300, "Choose from 1 to 300 minutes."
 
 // ## What teachers write
 
@@ -54,6 +55,29 @@ pub data Contest {
   entrant_ids: Set<Text> = Set(),
   paper: List<Text> = [],
 }
+
+pub type Stage = planned | running(ends_at: Moment) | ended | published | held_on_paper
+
+// A contest is over when its time is up, whether or not that has been saved yet.
+pub fn Stage.as_of(self, now: Moment) -> Stage {
+  if self is :running(ends_at) and ends_at <= now { :ended } else { self }
+}
+
+// This is rounded up, so it's only 0 when the contest isn't running.
+pub fn Stage.seconds_left(self, now: Moment) -> Int {
+  if @as_of(now) is :running(ends_at) { (ends_at - now).micros().ceil_div(1_000_000) } else { 0 }
+}
+
+pub data StageIndexes { ends: store.Due }
+
+pub StageIndexes is store.Indexes<Text, Stage> {
+  fn add_keys(edit self, _id: Text, stage: Stage) {
+    if stage is :running(ends_at) { @ends.add(ends_at) }
+  }
+}
+
+// A problem as it was when its paper was fixed.
+pub data FixedProblem { problem_id: Text, statement: Passage, points: Points }
 
 // ## What students do
 

@@ -5,10 +5,11 @@ import server/saved_state
 import server/store
 import ./roles { Role }
 import ./rows {
-  Contest, Enrollment, Exposure, Family, Misses, Outcome, OutcomeIndexes, Problem, ProblemIndexes,
-  Solution, UserName,
+  Contest, Enrollment, Exposure, Family, FixedProblem, Misses, Outcome, OutcomeIndexes, Problem,
+  ProblemIndexes, Solution, Stage, StageIndexes, UserName,
 }
 import ./change_rules
+import ./contest_rules
 
 pub type State {
   // By user id. Show these to others, and not email addresses.
@@ -32,7 +33,14 @@ pub type State {
 
   // By family and student, so nobody can be in it twice for one family.
   pub exposures: store.Table<(Text, Text), Exposure> = store.Table(),
+
+  // These two are by the contest's id, and have no row for one that's still planned.
+  pub stages: store.Table<Text, Stage, store.InMemory, StageIndexes> = store.Table(),
+  pub fixed_papers: store.Table<Text, Private<List<FixedProblem>>> = store.Table(),
 }
+
+// This is the stage that's saved. To allow for the time, use its `as_of`.
+pub fn State.stage(self, contest_id: Str) -> Stage { @stages.get(contest_id) else :planned }
 
 pub State is store.Tables
 
@@ -70,6 +78,8 @@ pub State is saved_state.Stored {
       outcomes,
       openings,
       exposures,
+      stages: _,
+      fixed_papers: _,
     } = after
 
     is_teacher = tx.role >= Role.teacher.rank()
@@ -150,6 +160,18 @@ pub State is saved_state.Stored {
       change_rules.exposures_fit_their_families(before, after),
     )
     proved require kept_to_family
+
+    kept_stages = tx.keeps_rule(
+      "a contest never goes back, and only a teacher or the clock moves it on",
+      contest_rules.stages_go_forward(before, after, tx.now, is_teacher),
+    )
+    proved require kept_stages
+
+    kept_papers = tx.keeps_rule(
+      "a paper is fixed once, as its contest stops being planned",
+      contest_rules.papers_stay_fixed(before, after),
+    )
+    proved require kept_papers
 
     // The tests that break a rule on purpose skip this, and package.stet lets no other code do so.
     if not tx.skips_proof {

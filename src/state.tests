@@ -253,3 +253,60 @@ test "a problem has a family and a solution, and stays once anyone has finished 
   expect not is_allowed("tess", db => db.solutions.remove("league"))
   expect not is_allowed("tess", db => db.families.remove("hands"))
 }
+
+// ## Contests
+
+const running = Stage.running(then + 1m)
+const out_of_time = Stage.running(then)
+
+fn paper_worth(points: rows.Points) -> Private<List<FixedProblem>> {
+  Private("teachers", [FixedProblem { problem_id: "league", statement: "?", points }])
+}
+
+// Bo and Cy are the entrants of the final.
+fn final_at(stage: Stage) -> State {
+  var db = sample_state()
+  contest = Contest {
+    title: "Final",
+    date: none,
+    entrant_ids: Set.of(["bo", "cy"]),
+    paper: ["league"],
+  }
+
+  db.contests.put("final", Private("teachers", contest))
+  if stage is not :planned { leave_planning(edit db, stage) }
+  db
+}
+
+fn leave_planning(edit db: State, stage: Stage) {
+  db.stages.put("final", stage)
+  db.fixed_papers.put("final", paper_worth(5))
+}
+
+fn remove_final(edit db: State) {
+  db.contests.remove("final")
+  db.stages.remove("final")
+  db.fixed_papers.remove("final")
+}
+
+test "a contest never goes back, and only a teacher or the clock moves it on" {
+  stages = [Stage.planned, running, out_of_time, :ended, :published, :held_on_paper]
+  (from, to) = (each(0..6), each(0..6))
+  by_teacher = [(0, 1), (0, 2), (0, 5), (1, 3), (2, 3), (2, 4), (3, 4)].has((from, to))
+  for (user, may) in [("tess", by_teacher), ("ann", (from, to) == (2, 3))] {
+    expect is_allowed_on(final_at(stages[from]), user, db => db.stages.put("final", stages[to]))
+      == (may or (from == to and to != 0))  // A planned contest has no row to leave as it is.
+  }
+}
+
+test "a contest's stage only goes when the contest does" {
+  expect not is_allowed_on(final_at(:ended), "tess", db => db.stages.remove("final"))
+  expect is_allowed_on(final_at(:ended), "tess", db => remove_final(edit db))
+}
+
+test "a paper is fixed once, as its contest stops being planned" {
+  expect is_allowed_on(final_at(:planned), "tess", db => leave_planning(edit db, running))
+  before = final_at(each(Stage.planned, running, :ended, :published, :held_on_paper))
+  expect not is_allowed_on(before, "tess", db => db.fixed_papers.put("final", paper_worth(6)))
+  expect not is_allowed_on(final_at(running), "tess", db => db.fixed_papers.remove("final"))
+}

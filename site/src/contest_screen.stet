@@ -20,6 +20,7 @@ view ContestScreen(id: Text) at "/contests/{id}" in Shell {
   live contents = Contents {
     id,
     heading: @heading,
+    stage: @plan.summary.stage,
     entrant_ids: @plan.entrant_ids,
     paper: @plan.paper,
   }

@@ -1,0 +1,22 @@
+// What the rules in state.stet about holding a contest mean. Like those in change_rules.stet, they
+// compare the State before a change with the State after it.
+import ./state { State }
+
+pub fn stages_go_forward(before: State, after: State, now: Moment, is_teacher: Bool) -> Bool {
+  after.stages.all_changes(before.stages, (id, _, new_stage) => {
+    stage = new_stage else return is_teacher and not after.contests.has(id)
+    match (before.stage(id).as_of(now), stage) {
+      (:planned, :running(_) | :held_on_paper) | (:running(_), :ended) | (:ended, :published) =>
+        is_teacher
+      (:ended, :ended) => true  // Its time is up, and this change saves that.
+      else => false
+    }
+  })
+}
+
+pub fn papers_stay_fixed(before: State, after: State) -> Bool {
+  after.fixed_papers.all_changes(before.fixed_papers, (id, _, new_paper) => match new_paper {
+    some(_) => before.stage(id) is :planned and after.stage(id) is not :planned
+    none => not after.contests.has(id)
+  })
+}

@@ -1,0 +1,119 @@
+import server/scenarios { kill, move_clock, wait }
+import ./helpers {
+  SmallContest, add_family, add_problem, contents_of, deletes, edit_problem, planned_contest,
+  small_contest, stage_of, starts,
+}
+import ./main { play }
+import ./papers
+import ./people { invited }
+import ./problems
+
+with scenarios
+
+test "a contest runs for 1 to 300 minutes" {
+  (minutes, is_accepted) = each((0, false), (1, true), (300, true), (301, false))
+  play(() => {
+    SmallContest { tess, id, .. } = small_contest()
+
+    // A typed call couldn't hold a number that's out of range.
+    valid = tess.new_call(Server.stages.start(contents_of(tess, id), 77))
+    reply = scenarios.Call { ..valid, body: valid.body.replace(":77}", ":{minutes}}") }.send()
+    expect reply.status() == if is_accepted { 200 } else { 400 }
+    expect tess.send(Server.stages.seconds_left(id)) == if is_accepted { 60 * minutes } else { 0 }
+  })
+}
+
+test "only a teacher starts a contest, once, and it needs a problem and a current entrant" {
+  play(() => {
+    SmallContest { tess, ann, ann_id, party, id } = small_contest()
+    expect ann.send(Server.stages.start(contents_of(tess, id), 30)) fails e and e.kind is :forbidden
+    expect starts(tess, planned_contest(tess, "Empty", [ann_id], [])) fails e
+      and e.message == "Put a problem on the paper first."
+
+    bo_id = invited("bo").1
+    deserted = planned_contest(tess, "Deserted", [bo_id], [party])
+    tess.send(Server.people.set_disabled(bo_id, true))
+    expect starts(tess, deserted) fails e and e.message == "Tick at least one entrant first."
+
+    starts(tess, id)
+    expect starts(tess, id) fails e and e.kind is :invalid
+    tess.send(Server.stages.end(id))
+    expect starts(tess, id) fails e and e.kind is :invalid
+    expect stage_of(tess, id) is :ended
+  })
+}
+
+test "a contest isn't started after a change that's unseen, or deleted after a start that is" {
+  play(() => {
+    SmallContest { tess, id, .. } = small_contest()
+    before_tick = contents_of(tess, id)
+    tess.send(Server.contests.set_entered(id, [invited("bo").1], true))
+    expect tess.send(Server.stages.start(before_tick, 30)) fails e and e.code == "changed_elsewhere"
+
+    before_start = contents_of(tess, id)
+    starts(tess, id)
+    expect tess.send(Server.contests.delete(before_start)) fails e and e.code == "changed_elsewhere"
+  })
+}
+
+test "starting fixes the paper, whatever is edited later" {
+  play(() => {
+    SmallContest { tess, party, id, .. } = small_contest()
+    nim = add_problem(tess, add_family(tess, "Games"), "Nim")
+    starts(tess, id)
+    expect tess.send(Server.papers.set_chosen(id, nim, true)) fails e and e.kind is :invalid
+    expect tess.send(Server.papers.set_chosen(id, party, false)) fails e and e.kind is :invalid
+    expect tess.send(Server.papers.reorder(id, party, none)) fails e and e.kind is :invalid
+
+    edit_problem(tess, party, it => {
+      it.statement = "How many now?"
+      it.points = 10
+    })
+
+    shown = tess.send(Server.papers.one(id)).chosen.map(it => it.problem.content)
+    expect shown.map(it => "{it.statement} {it.points}") == ["How many pairs do ten people make? 5"]
+
+    deleting = Server.problems.delete(Seen.of(tess.send(Server.problems.one(party))))
+    expect tess.send(deleting) fails e and e.message.contains("fixed paper for “Autumn”")
+    deletes(tess, id)
+    tess.send(deleting)
+  })
+}
+
+test "nobody is unticked after the start, and a latecomer is only ticked while it runs" {
+  play(() => {
+    SmallContest { tess, ann_id, id, .. } = small_contest()
+    (bo_id, cy_id) = (invited("bo").1, invited("cy").1)
+    starts(tess, id)
+    expect tess.send(Server.contests.set_entered(id, [ann_id], false)) fails e
+      and e.kind is :invalid
+    tess.send(Server.contests.set_entered(id, [bo_id], true))
+    wait(30m)
+    expect tess.send(Server.contests.set_entered(id, [cy_id], true)) fails e and e.kind is :invalid
+    expect contents_of(tess, id).value.entrant_ids == [ann_id, bo_id]
+  })
+}
+
+test "a contest ends while the server is down, and stays ended if the clock is set back" {
+  play(() => {
+    SmallContest { tess, id, .. } = small_contest()
+    starts(tess, id)
+    wait(20m)
+    expect tess.send(Server.stages.seconds_left(id)) == 600
+    kill()
+    wait(11m)
+    scenarios.start([])
+    expect tess.send(Server.stages.end(id)) fails e and e.message == "This contest isn't running."
+
+    wait(1s)
+    move_clock(-5m)
+    expect stage_of(tess, id) is :ended and tess.send(Server.stages.seconds_left(id)) == 0
+  })
+}
+
+test "a contest is over at just the moment that its time is up" {
+  end = Moment.epoch() + 1h
+  stage = rows.Stage.running(end)
+  expect stage.as_of(end - 1ms) == stage and stage.seconds_left(end - 1ms) == 1
+  expect stage.as_of(end) is :ended and stage.seconds_left(end + 1h) == 0
+}
