@@ -3,6 +3,7 @@
 import calls
 import server/backend { Staff, User }
 import server/private_rows { Private }
+import ../share/refusals { practice_closed }
 import ./marking
 import ./roles { Role }
 import ./rows { Contest, Enrollment, Family, FixedProblem, Problem, Solution }
@@ -61,15 +62,21 @@ pub fn enrollment(db: State, _teacher: Staff, id: Str) -> Enrollment {
 
 // ## Students
 
-// Only this module can make one, so an export can't skip the check, or act as someone else.
+// A student who may practice now. Only this module can make one, so an export can't skip the check,
+// or act as someone else.
 pub check Student { pub readonly id: Text }
 
-pub fn student(user: User) -> Student {
-  claim succeeds == (user.role == Role.student.rank())
+pub fn student(user: User, db: State, now: Moment) -> Student {
+  claim succeeds == (user.role == Role.student.rank() and not is_competing(db, user.id, now))
   claim if succeeds { result.id == user.id }
 
   check_is_let_in(user)
   if user.role != Role.student.rank() { fail calls.forbidden("Practice is only for students.") }
+  if is_competing(db, user.id, now) {
+    fail calls.forbidden("Practice is closed while a contest that you're entered in is running.")
+      .with_code(practice_closed)
+  }
+
   Student { id: user.id }
 }
 
@@ -133,4 +140,29 @@ pub fn is_right_answer(db: State, problem_id: Str, typed: Str) -> Bool {
   stored = db.solutions.get(problem_id) else return false
   solution = stored.read(private_rows.read_as(stored.owner)) else return false
   marking.accepts(solution, typed)
+}
+
+// ## Entrants
+
+// The student is ticked for the contest, and it has been started on the site.
+pub spec fn is_entrant(db: State, student_id: Str, contest_id: Str) -> Bool {
+  db.stages.row(contest_id) is some(:running(_) | :ended | :published)
+    and saved_contest(db, contest_id) is some(contest)
+    and contest.entrant_ids.has(student_id)
+}
+
+// This is all that a student can get out of a contest's row.
+pub fn title_for_entrant(db: State, student_id: Str, contest_id: Str) -> Text? {
+  if db.stage(contest_id) is :planned | :held_on_paper { return none }
+  try db.contests.read(contest_id, stored => {
+    contest = try stored.read(private_rows.read_as(stored.owner))
+    if contest.entrant_ids.has(student_id) { some(Text(contest.title)) } else { none }
+  })
+}
+
+// Whether they're an entrant of any contest that's running.
+pub fn is_competing(db: State, student_id: Str, now: Moment) -> Bool {
+  db.stages.all().to_list().any(((id, stage)) => {
+    stage.as_of(now) is :running(_) and title_for_entrant(db, student_id, id) is not none
+  })
 }

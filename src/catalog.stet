@@ -1,6 +1,6 @@
 // The problems that a student can practice, with how far they've got on each.
 import extra/text_order
-import server/backend { User }
+import server/backend { Now, User }
 import ./access { Student }
 import ./practice { Progress }
 import ./roles { Role }
@@ -12,8 +12,8 @@ pub data PostedFamily { key id: Text, name: Text, topic: Text, is_seen: Bool, en
 pub data Catalog { score: Score, families: List<PostedFamily> }
 
 // A family with nothing posted is left out, since it may be meant for a contest.
-export query mine(user: User, db: State) -> Catalog {
-  claim succeeds == (user.role == Role.student.rank())
+export query mine(user: User, db: State, now: Now) -> Catalog {
+  claim succeeds == (user.role == Role.student.rank() and not access.is_competing(db, user.id, now))
   claim if succeeds {
     scores.is_earned(result.score.points, result.score.solved, db, user.id)
   }
@@ -22,7 +22,7 @@ export query mine(user: User, db: State) -> Catalog {
     every family in result.families { shows_only_posted(family, db) }
   }
 
-  student = access.student(user)
+  student = access.student(user, db, now)
   var families = db.families.all().to_list().map(((id, family)) => PostedFamily {
     id,
     name: family.name,

@@ -1,5 +1,6 @@
 // What the rules in state.stet about holding a contest mean. Like those in change_rules.stet, they
 // compare the State before a change with the State after it.
+import ./access
 import ./state { State }
 
 pub fn stages_go_forward(before: State, after: State, now: Moment, is_teacher: Bool) -> Bool {
@@ -19,4 +20,10 @@ pub fn papers_stay_fixed(before: State, after: State) -> Bool {
     some(_) => before.stage(id) is :planned and after.stage(id) is not :planned
     none => not after.contests.has(id)
   })
+}
+
+pub fn entrants_do_not_practice(before: State, after: State, now: Moment) -> Bool {
+  after.misses.all_changes(before.misses, (key, _, _) => not access.is_competing(before, key.1, now))
+    and after.outcomes.all_changes(before.outcomes, (key, _, _) => not access.is_competing(before, key.1, now))
+    and after.openings.all_changes(before.openings, (key, _, _) => not access.is_competing(before, key.1, now))
 }

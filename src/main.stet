@@ -26,6 +26,7 @@ claim never uses private_rows.read_as except [
   access.as_teacher,
   access.opened_solution,
   access.is_right_answer,
+  access.title_for_entrant,
 ]
 
 // Any other caller could mark guesses without counting them, and so give an answer away.

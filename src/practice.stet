@@ -40,8 +40,10 @@ pub fn progress(db: State, problem_id: Str, student_id: Str) -> Progress {
   }
 }
 
-spec fn may_practice(user: User, db: State, problem_id: Str) -> Bool {
-  user.role == Role.student.rank() and db.problems.row(problem_id)?.is_posted == true
+spec fn may_practice(user: User, db: State, now: Moment, problem_id: Str) -> Bool {
+  user.role == Role.student.rank()
+    and not access.is_competing(db, user.id, now)
+    and db.problems.row(problem_id)?.is_posted == true
 }
 
 spec fn is_up_to_date(question: Question, db: State) -> Bool {
@@ -57,7 +59,7 @@ spec fn is_current_miss(db: State, problem_id: Str, student_id: Str, typed: Str)
 }
 
 export query exercise(user: User, db: State, now: Now, id: Text) -> Exercise {
-  claim succeeds == may_practice(user, db, id)
+  claim succeeds == may_practice(user, db, now, id)
   claim if succeeds and result.solution is not none {
     db.outcomes.row((id, user.id)) is not none and db.openings.row((id, user.id)) is not none
   }
@@ -86,7 +88,7 @@ export query exercise(user: User, db: State, now: Now, id: Text) -> Exercise {
     every miss in result.latest_misses { is_current_miss(db, id, user.id, miss) }
   }
 
-  student = access.student(user)
+  student = access.student(user, db, now)
   problem = access.posted_problem(db, student, id)
   misses = db.misses.get((id, student.id))
   tries = misses.map(it => guessing.as_of(it, problem.answer_version))
@@ -107,8 +109,8 @@ export query exercise(user: User, db: State, now: Now, id: Text) -> Exercise {
   }
 }
 
-spec fn may_finish(user: User, db: State, question: Question) -> Bool {
-  may_practice(user, db, question.id)
+spec fn may_finish(user: User, db: State, now: Moment, question: Question) -> Bool {
+  may_practice(user, db, now, question.id)
     and is_up_to_date(question, db)
     and db.outcomes.row((question.id, user.id)) is none
 }
@@ -128,7 +130,7 @@ export mutation answer(
   spec work = (seen.value.id, user.id)
 
   claim succeeds
-    == (may_finish(user, old db, seen.value)
+    == (may_finish(user, old db, now, seen.value)
       and guessing.seconds_to_wait((old db).misses.row(work), now) == 0)
   claim if succeeds {
     result == access.is_right_answer(old db, seen.value.id, typed)
@@ -157,7 +159,7 @@ export mutation answer(
   claim db.outcomes.differs_only_at((old db).outcomes, work)
   claim opens_nothing(old db, db)
 
-  student = access.student(user)
+  student = access.student(user, db, now)
   problem = unfinished_problem(db, student, seen)
   key = (seen.value.id, student.id)
   misses = db.misses.get(key)
@@ -180,12 +182,12 @@ export mutation answer(
 export mutation give_up(user: User, edit db: State, now: Now, seen: Seen<Question>) {
   spec work = (seen.value.id, user.id)
 
-  claim succeeds == may_finish(user, old db, seen.value)
+  claim succeeds == may_finish(user, old db, now, seen.value)
   claim if succeeds { db.outcomes.row(work)?.verdict == :gave_up }
   claim db.outcomes.differs_only_at((old db).outcomes, work)
   claim opens_nothing(old db, db)
 
-  student = access.student(user)
+  student = access.student(user, db, now)
   _ = unfinished_problem(db, student, seen)
   db.outcomes.insert((seen.value.id, student.id), Outcome { verdict: :gave_up, at: now })
 }
@@ -205,11 +207,11 @@ fn unfinished_problem(db: State, student: Student, seen: Seen<Question>) -> Prob
 export mutation open_solution(user: User, edit db: State, now: Now, id: Text) {
   // The rules would all hold if this always refused, so it claims exactly when it doesn't.
   claim succeeds
-    == (may_practice(user, old db, id) and (old db).outcomes.row((id, user.id)) is not none)
+    == (may_practice(user, old db, now, id) and (old db).outcomes.row((id, user.id)) is not none)
   claim if succeeds { access.may_read_solution(db, id, user.id) }
   claim db.openings.differs_only_at((old db).openings, (id, user.id))
 
-  student = access.student(user)
+  student = access.student(user, db, now)
   problem = access.posted_problem(db, student, id)
   key = (id, student.id)
   if not db.outcomes.has(key) {

@@ -4,6 +4,7 @@ import calls { CallError }
 import error
 import server/backend { Now, User }
 import server/private_rows { Private }
+import ./access
 import ./catalog { Catalog }
 import ./practice { Exercise }
 import ./rows { Contest, Exposure, Misses, Problem, Solution }
@@ -23,7 +24,7 @@ type Reply =
 fn reply_to(user: User, db: State, now: Now, asked: Query) -> Reply {
   match asked {
     :exercise(id) => Reply.exercise(practice.exercise(user, db, now, id))
-    :catalog => Reply.catalog(catalog.mine(user, db))
+    :catalog => Reply.catalog(catalog.mine(user, db, now))
     :standings => Reply.standings(scores.standings(user, db))
   } catch refusal {
     match refusal {
@@ -54,6 +55,7 @@ pub fn unopened_solution_changes_no_reply(
   proof_only(identical(before, after))
 }
 
+// This is for a contest that hasn't been started on the site, or that the student isn't ticked for.
 pub fn contest_changes_no_reply(
   user: User,
   edit db: State,
@@ -64,8 +66,10 @@ pub fn contest_changes_no_reply(
 ) -> ProofOnly<Bool> fails nothing {
   claim result
 
+  if access.title_for_entrant(db, user.id, contest_id) is not none { return proof_only(true) }
   before = reply_to(user, db, now, asked)
   db.contests.put(contest_id, other)
+  if access.title_for_entrant(db, user.id, contest_id) is not none { return proof_only(true) }
   after = reply_to(user, db, now, asked)
   proof_only(identical(before, after))
 }

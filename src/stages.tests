@@ -1,12 +1,15 @@
 import server/scenarios { kill, move_clock, wait }
 import ./helpers {
   SmallContest, add_family, add_problem, contents_of, deletes, edit_problem, planned_contest,
-  small_contest, stage_of, starts,
+  small_contest, stage_of, starts, gives_up_and_opens, look_at, opens, solves,
 }
+import ./catalog
 import ./main { play }
 import ./papers
 import ./people { invited }
+import ./practice
 import ./problems
+import ./scores
 
 with scenarios
 
@@ -116,4 +119,44 @@ test "a contest is over at just the moment that its time is up" {
   stage = rows.Stage.running(end)
   expect stage.as_of(end - 1ms) == stage and stage.seconds_left(end - 1ms) == 1
   expect stage.as_of(end) is :ended and stage.seconds_left(end + 1h) == 0
+}
+
+test "practice is closed to a contest's entrants for just as long as it runs" {
+  play(() => {
+    SmallContest { tess, ann, party, id, .. } = small_contest()
+    (bo, bo_id) = invited("bo")
+    nim = add_problem(tess, add_family(tess, "Games"), "Nim")
+    gives_up_and_opens(ann, nim)
+    question = Seen.of(look_at(ann, party).question)
+    starts(tess, id)
+
+    expect ann.send(Server.catalog.mine()) fails e and e.code == "practice_closed"
+    expect look_at(ann, nim) fails e and e.code == "practice_closed"
+    expect opens(ann, nim) fails e and e.code == "practice_closed"
+    expect ann.send(Server.practice.answer(question, "45")) fails e and e.code == "practice_closed"
+    expect ann.send(Server.practice.give_up(question)) fails e and e.code == "practice_closed"
+
+    solves(bo, party)
+    tess.send(Server.contests.set_entered(id, [bo_id], true))
+    expect opens(bo, party) fails e and e.code == "practice_closed"
+    expect ann.send(Server.scores.standings()).map(it => it.name) == ["bo"]
+
+    wait(30m)
+    expect look_at(ann, nim).solution is not none
+    opens(bo, party)
+  })
+}
+
+test "practice stays closed until the last of a student's contests has ended" {
+  play(() => {
+    SmallContest { tess, ann, ann_id, party, id } = small_contest()
+    ids = [id, planned_contest(tess, "Spring", [ann_id], [party])]
+    for it in ids { starts(tess, it) }
+    for it in ids {
+      expect look_at(ann, party) fails e and e.code == "practice_closed"
+      tess.send(Server.stages.end(it))
+    }
+
+    solves(ann, party)
+  })
 }

@@ -173,6 +173,12 @@ pub State is saved_state.Stored {
     )
     proved require kept_papers
 
+    kept_practice_closed = tx.keeps_rule(
+      "nobody practices during their contest",
+      contest_rules.entrants_do_not_practice(before, after, tx.now),
+    )
+    proved require kept_practice_closed
+
     // The tests that break a rule on purpose skip this, and package.stet lets no other code do so.
     if not tx.skips_proof {
       proved require if before.is_fair() { after.is_fair() }

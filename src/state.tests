@@ -310,3 +310,12 @@ test "a paper is fixed once, as its contest stops being planned" {
   expect not is_allowed_on(before, "tess", db => db.fixed_papers.put("final", paper_worth(6)))
   expect not is_allowed_on(final_at(running), "tess", db => db.fixed_papers.remove("final"))
 }
+
+test "nobody practices during their contest" {
+  (stage, may) = each((running, false), (out_of_time, true), (Stage.held_on_paper, true))
+  misses = Misses { count: 1, latest: ["9"], last_at: then }
+  expect is_allowed_on(final_at(stage), "cy", db => db.misses.put(("party", "cy"), misses)) == may
+  expect is_allowed_on(final_at(stage), "cy", db => finish(edit db, "cy", :gave_up)) == may
+  expect is_allowed_on(final_at(stage), "bo", db => open(edit db, "bo")) == may
+  expect is_allowed_on(final_at(stage), "di", db => finish(edit db, "di", :gave_up))
+}
