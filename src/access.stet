@@ -166,3 +166,28 @@ pub fn is_competing(db: State, student_id: Str, now: Moment) -> Bool {
     stage.as_of(now) is :running(_) and title_for_entrant(db, student_id, id) is not none
   })
 }
+
+// A student who is an entrant of this contest, which has been started on the site.
+pub check Entrant { pub readonly id: Text, pub readonly contest_id: Text, pub readonly title: Text }
+
+// A student can't tell any other contest from one that doesn't exist.
+pub fn entrant(user: User, db: State, contest_id: Str) -> Entrant {
+  check_is_student(user)
+  title = title_for_entrant(db, user.id, contest_id)
+    else fail calls.not_found("There's no such contest.")
+  Entrant { id: user.id, contest_id, title }
+}
+
+pub fn check_is_student(user: User) {
+  check_is_let_in(user)
+  if user.role != Role.student.rank() { fail calls.forbidden("Only students sit contests.") }
+}
+
+// This is a student's only way to a paper. An earlier one could help with a contest that's running.
+pub fn sat_paper(db: State, reader: Entrant, now: Moment) -> List<FixedProblem>? {
+  if not db.sittings.has((reader.contest_id, reader.id)) { return none }
+  is_over = db.stage(reader.contest_id).as_of(now) is not :running(_)
+  if is_over and is_competing(db, reader.id, now) { return none }
+  stored = try db.fixed_papers.get(reader.contest_id)
+  stored.read(private_rows.read_as(stored.owner))
+}

@@ -1,6 +1,7 @@
 // What the rules in state.stet about holding a contest mean. Like those in change_rules.stet, they
 // compare the State before a change with the State after it.
 import ./access
+import ./roles { Role }
 import ./state { State }
 
 pub fn stages_go_forward(before: State, after: State, now: Moment, is_teacher: Bool) -> Bool {
@@ -26,4 +27,30 @@ pub fn entrants_do_not_practice(before: State, after: State, now: Moment) -> Boo
   after.misses.all_changes(before.misses, (key, _, _) => not access.is_competing(before, key.1, now))
     and after.outcomes.all_changes(before.outcomes, (key, _, _) => not access.is_competing(before, key.1, now))
     and after.openings.all_changes(before.openings, (key, _, _) => not access.is_competing(before, key.1, now))
+}
+
+pub fn sittings_stay(before: State, after: State) -> Bool {
+  after.sittings.all_old_rows(before.sittings, _ => false)
+    and after.contests.all_changes(before.contests, (id, _, contest) => {
+      contest is not none or after.sittings.count_under(id) == 0
+    })
+}
+
+pub fn sittings_are_chosen(before: State, after: State, now: Moment, user_id: Str, rank: Int) -> Bool {
+  after.sittings.all_changes(before.sittings, (key, _, _) => {
+    (contest_id, student_id) = key
+    student_id == user_id
+      and rank == Role.student.rank()
+      and before.stage(contest_id).as_of(now) is :running(_)
+      and access.title_for_entrant(before, student_id, contest_id) is not none
+  })
+}
+
+pub fn answers_are_in_time(before: State, after: State, now: Moment, user_id: Str) -> Bool {
+  after.contest_answers.all_changes(before.contest_answers, (key, _, _) => {
+    (contest_id, student_id, _) = key
+    student_id == user_id
+      and before.sittings.has((contest_id, student_id))
+      and before.stage(contest_id).as_of(now) is :running(_)
+  })
 }

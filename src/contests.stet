@@ -81,6 +81,10 @@ pub fn as_seen(db: State, teacher: Staff, seen: Seen<Contents>) -> Contest {
 export mutation delete(teacher: Staff, edit db: State, seen: Seen<Contents>) {
   id = seen.value.id
   _ = as_seen(db, teacher, seen)
+  if db.sittings.count_under(id) > 0 {
+    fail calls.invalid("Students have sat this contest, so it has to stay.")
+  }
+
   db.contests.remove(id)
   db.stages.remove(id)
   db.fixed_papers.remove(id)

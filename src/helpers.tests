@@ -11,7 +11,8 @@ import ./planning
 import ./practice { Exercise }
 import ./problems { Content }
 import ./regrouping
-import ./rows { Stage }
+import ./rows { AnswerOrBlank, Stage }
+import ./sitting { Desk }
 import ./stages
 
 pub fn new_teacher(name: Str = "tess") -> TestClient { invited(name, :teacher).0 }
@@ -85,6 +86,19 @@ pub fn starts(tess: TestClient, id: Str) {
 }
 
 pub fn deletes(tess: TestClient, id: Str) { tess.send(Server.contests.delete(contents_of(tess, id))) }
+
+pub fn desk_of(who: TestClient, id: Str) -> Desk { who.send(Server.sitting.desk(id)) }
+
+pub fn sits(who: TestClient, id: Str) { who.send(Server.sitting.open_paper(id)) }
+
+pub fn saved_answers(who: TestClient, id: Str) -> List<Text> {
+  (desk_of(who, id).paper else []).map(it => Text(it.answer))
+}
+
+pub fn saves(who: TestClient, id: Str, position: Int, typed: Str) {
+  change = calls.Edit<AnswerOrBlank>.of(saved_answers(who, id).get(position) else "", typed)
+  _ = who.send(Server.sitting.save_answer(id, position, change))
+}
 
 // Ann is the only entrant of a planned contest, whose paper is Party.
 pub data SmallContest { tess: TestClient, ann: TestClient, ann_id: Text, party: Text, id: Text }

@@ -27,6 +27,7 @@ claim never uses private_rows.read_as except [
   access.opened_solution,
   access.is_right_answer,
   access.title_for_entrant,
+  access.sat_paper,
 ]
 
 // Any other caller could mark guesses without counting them, and so give an answer away.

@@ -9,15 +9,18 @@ import ./catalog { Catalog }
 import ./practice { Exercise }
 import ./rows { Contest, Exposure, Misses, Problem, Solution }
 import ./scores { Standing }
+import ./sitting { Desk, Entered }
 import ./state { State }
 
-// Every query about problems or points that doesn't take `Staff`. Add a case for each new one.
-pub type Query = exercise(id: Text) | catalog | standings
+// Every query about problems, points or contests that doesn't take `Staff`. Add a case for each new one.
+pub type Query = exercise(id: Text) | catalog | standings | contests | desk(id: Text)
 
 type Reply =
   | exercise(Exercise)
   | catalog(Catalog)
   | standings(List<Standing>)
+  | contests(List<Entered>)
+  | desk(Desk)
   | refused(CallError)
   | failed(error.Error)
 
@@ -26,6 +29,8 @@ fn reply_to(user: User, db: State, now: Now, asked: Query) -> Reply {
     :exercise(id) => Reply.exercise(practice.exercise(user, db, now, id))
     :catalog => Reply.catalog(catalog.mine(user, db, now))
     :standings => Reply.standings(scores.standings(user, db))
+    :contests => Reply.contests(sitting.mine(user, db, now))
+    :desk(id) => Reply.desk(sitting.desk(user, db, now, id))
   } catch refusal {
     match refusal {
       CallError(why) => :refused(why)

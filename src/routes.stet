@@ -17,6 +17,7 @@ import ./regrouping
 import ./reset
 import ./samples
 import ./scores
+import ./sitting
 import ./stages
 import ./state { database }
 import ./students
@@ -44,6 +45,7 @@ pub fn add(edit router: backend.Router) {
   reset.add_routes(edit router)
   samples.add_routes(edit router)
   scores.add_routes(edit router)
+  sitting.add_routes(edit router)
   stages.add_routes(edit router)
   students.add_routes(edit router)
   backend.add_sign_out(edit router, database)

@@ -17,6 +17,9 @@ pub type Passage = Text
 pub type Answer = Text
   where not it.is_blank() and it.char_count() <= 100, "Enter an answer of up to 100 characters."
 
+// An entrant clears their answer by leaving it blank.
+pub type AnswerOrBlank = Text where it.char_count() <= 100, "Keep your answer to 100 characters."
+
 pub type ClassName = Text where it.char_count() <= 30, "Keep the class to 30 characters."
 pub type AnswerLines = Text where it.char_count() <= 1_000, "Keep these to 1,000 characters."
 pub type Points = Int where 1 <= it <= 100, "Choose from 1 to 100 points."

@@ -5,8 +5,8 @@ import server/saved_state
 import server/store
 import ./roles { Role }
 import ./rows {
-  Contest, Enrollment, Exposure, Family, FixedProblem, Misses, Outcome, OutcomeIndexes, Problem,
-  ProblemIndexes, Solution, Stage, StageIndexes, UserName,
+  Answer, Contest, Enrollment, Exposure, Family, FixedProblem, Misses, Outcome, OutcomeIndexes,
+  Problem, ProblemIndexes, Solution, Stage, StageIndexes, UserName,
 }
 import ./change_rules
 import ./contest_rules
@@ -37,6 +37,12 @@ pub type State {
   // These two are by the contest's id, and have no row for one that's still planned.
   pub stages: store.Table<Text, Stage, store.InMemory, StageIndexes> = store.Table(),
   pub fixed_papers: store.Table<Text, Private<List<FixedProblem>>> = store.Table(),
+
+  // Who has sat what, by contest and student.
+  pub sittings: store.Table<(Text, Text), ()> = store.Table(),
+
+  // By contest, student and the problem's position on the paper.
+  pub contest_answers: store.Table<(Text, Text, Int), Answer> = store.Table(),
 }
 
 // This is the stage that's saved. To allow for the time, use its `as_of`.
@@ -80,6 +86,8 @@ pub State is saved_state.Stored {
       exposures,
       stages: _,
       fixed_papers: _,
+      sittings: _,
+      contest_answers: _,
     } = after
 
     is_teacher = tx.role >= Role.teacher.rank()
@@ -178,6 +186,24 @@ pub State is saved_state.Stored {
       contest_rules.entrants_do_not_practice(before, after, tx.now),
     )
     proved require kept_practice_closed
+
+    kept_sittings = tx.keeps_rule(
+      "a sitting is for good, and so is its contest",
+      contest_rules.sittings_stay(before, after),
+    )
+    proved require kept_sittings
+
+    kept_own_sitting = tx.keeps_rule(
+      "only an entrant sits a contest, by their own choice and while it runs",
+      contest_rules.sittings_are_chosen(before, after, tx.now, tx.user_id, tx.role),
+    )
+    proved require kept_own_sitting
+
+    kept_answers = tx.keeps_rule(
+      "a contest answer is only changed by its sitter, and before the end",
+      contest_rules.answers_are_in_time(before, after, tx.now, tx.user_id),
+    )
+    proved require kept_answers
 
     // The tests that break a rule on purpose skip this, and package.stet lets no other code do so.
     if not tx.skips_proof {

@@ -319,3 +319,34 @@ test "nobody practices during their contest" {
   expect is_allowed_on(final_at(stage), "bo", db => open(edit db, "bo")) == may
   expect is_allowed_on(final_at(stage), "di", db => finish(edit db, "di", :gave_up))
 }
+
+fn sat_by_cy(stage: Stage) -> State {
+  var db = final_at(stage)
+  db.sittings.put(("final", "cy"), ())
+  db.contest_answers.put(("final", "cy", 0), "44")
+  db
+}
+
+test "a sitting is for good, and so is its contest" {
+  expect not is_allowed_on(
+    sat_by_cy(running),
+    each("cy", "admin"),
+    db => db.sittings.remove(("final", "cy")),
+  )
+  expect not is_allowed_on(sat_by_cy(:ended), "admin", db => remove_final(edit db))
+}
+
+test "only an entrant sits a contest, by their own choice and while it runs" {
+  stage = each(Stage.planned, running, out_of_time, :ended, :published, :held_on_paper)
+  (user, student) = (each("bo", "cy", "di", "tess"), each("cy", "di"))
+  expect is_allowed_on(final_at(stage), user, db => db.sittings.put(("final", student), ()))
+    == (stage == running and user == "cy" and student == "cy")
+}
+
+test "a contest answer is only changed by its sitter, and before the end" {
+  (stage, user) = (each(running, out_of_time, Stage.ended, :published), each("bo", "cy", "admin"))
+  (before, may) = (sat_by_cy(stage), stage == running and user == "cy")
+  expect is_allowed_on(before, user, db => db.contest_answers.put(("final", "cy", 0), "45")) == may
+  expect is_allowed_on(before, user, db => db.contest_answers.remove(("final", "cy", 0))) == may
+  expect not is_allowed_on(before, user, db => db.contest_answers.put(("final", "bo", 0), "45"))
+}

@@ -1,0 +1,81 @@
+// A contest, as its entrants see it: they open its paper and save their answers.
+import calls { Edit }
+import server/backend { Now, User }
+import ./access { Entrant }
+import ./rows { Answer, AnswerOrBlank }
+import ./state { State }
+
+// The page is sent how long is left, and not a time, since its clock may be wrong.
+pub data Entered { key id: Text, title: Text, seconds_left: Int, has_sat: Bool }
+
+pub fn Entered.is_running(self) -> Bool { @seconds_left > 0 }
+
+// This has no id, since that would lead to the problem's title and family in practice.
+pub data Asked { statement: Text, points: Int, answer: AnswerOrBlank }
+
+pub data Desk { contest: Entered, paper: List<Asked>? }
+
+fn Entered.new(db: State, now: Moment, student_id: Str, id: Str, title: Str) -> Entered {
+  Entered {
+    id,
+    title,
+    seconds_left: db.stage(id).seconds_left(now),
+    has_sat: db.sittings.has((id, student_id)),
+  }
+}
+
+export query mine(user: User, db: State, now: Now) -> List<Entered> {
+  access.check_is_student(user)
+  db.stages.all().keys().filter_map(id => {
+    Entered(db, now, user.id, id, try access.title_for_entrant(db, user.id, id))
+  })
+}
+
+export query desk(user: User, db: State, now: Now, id: Text) -> Desk {
+  entrant = access.entrant(user, db, id)
+  Desk {
+    contest: Entered(db, now, entrant.id, id, entrant.title),
+    paper: access.sat_paper(db, entrant, now).map(paper => List.filled_by(paper.size, i => Asked {
+      statement: paper[i].statement,
+      points: paper[i].points,
+      answer: saved_answer(db, id, entrant.id, i),
+    })),
+  }
+}
+
+pub fn saved_answer(db: State, id: Str, student_id: Str, position: Int) -> AnswerOrBlank {
+  db.contest_answers.get((id, student_id, position)) else ""
+}
+
+export mutation open_paper(user: User, edit db: State, now: Now, id: Text) {
+  entrant = entrant_in_time(user, db, now, id)
+  if not db.sittings.has((id, entrant.id)) { db.sittings.insert((id, entrant.id), ()) }
+}
+
+export mutation save_answer(
+  user: User,
+  edit db: State,
+  now: Now,
+  id: Text,
+  position: Int,
+  change: Edit<AnswerOrBlank>,
+) -> AnswerOrBlank {
+  entrant = entrant_in_time(user, db, now, id)
+  paper = access.sat_paper(db, entrant, now) else fail calls.invalid("Open the paper first.")
+  if not (0 <= position < paper.size) { fail calls.invalid("The paper has no such problem.") }
+
+  typed = change.over(saved_answer(db, id, entrant.id, position))
+  if Answer.of(typed) is some(answer) {
+    db.contest_answers.put((id, entrant.id, position), answer)
+  } else {
+    db.contest_answers.remove((id, entrant.id, position))
+  }
+
+  saved_answer(db, id, entrant.id, position)
+}
+
+fn entrant_in_time(user: User, db: State, now: Moment, id: Str) -> Entrant {
+  entrant = access.entrant(user, db, id)
+  if db.stage(id).as_of(now) is not :running(_) { fail calls.invalid("This contest has ended.") }
+  entrant
+}
