@@ -39,6 +39,7 @@ pub fn sittings_stay(before: State, after: State) -> Bool {
 pub fn sittings_are_chosen(before: State, after: State, now: Moment, user_id: Str, rank: Int) -> Bool {
   after.sittings.all_changes(before.sittings, (key, _, _) => {
     (contest_id, student_id) = key
+    if before.stage(contest_id) is :planned { return after.stage(contest_id) is :held_on_paper }
     student_id == user_id
       and rank == Role.student.rank()
       and before.stage(contest_id).as_of(now) is :running(_)

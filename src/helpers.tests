@@ -85,6 +85,10 @@ pub fn starts(tess: TestClient, id: Str) {
   tess.send(Server.stages.start(contents_of(tess, id), 30))
 }
 
+pub fn holds_on_paper(tess: TestClient, id: Str) {
+  tess.send(Server.stages.record_on_paper(contents_of(tess, id)))
+}
+
 pub fn deletes(tess: TestClient, id: Str) { tess.send(Server.contests.delete(contents_of(tess, id))) }
 
 pub fn desk_of(who: TestClient, id: Str) -> Desk { who.send(Server.sitting.desk(id)) }

@@ -1,9 +1,9 @@
-// Starting a contest and ending it.
+// Starting a contest and ending it, or else recording that it was held on paper.
 import calls { Seen }
 import server/backend { Now, Staff, Tx }
 import ./access
 import ./contests { Contents }
-import ./rows { FixedProblem, Minutes }
+import ./rows { Contest, FixedProblem, Minutes }
 import ./state { State }
 
 export mutation start(
@@ -15,6 +15,17 @@ export mutation start(
 ) {
   fix_paper(edit db, teacher, seen)
   db.stages.put(seen.value.id, :running(now + 1m * minutes))
+}
+
+export mutation record_on_paper(teacher: Staff, edit db: State, seen: Seen<Contents>) {
+  Contents { id, entrant_ids, .. } = seen.value
+  fix_paper(edit db, teacher, seen)
+  db.stages.put(id, :held_on_paper)
+
+  // Otherwise someone who is ticked but disabled would come back as an entrant who never sat it.
+  contest = access.contest(db, teacher, id)
+  contests.save(edit db, id, Contest { ..contest, entrant_ids: Set.of(entrant_ids) })
+  for student_id in entrant_ids { db.sittings.put((id, student_id), ()) }
 }
 
 fn fix_paper(edit db: State, teacher: Staff, seen: Seen<Contents>) {

@@ -1,7 +1,8 @@
 import server/scenarios { kill, move_clock, wait }
 import ./helpers {
-  SmallContest, add_family, add_problem, contents_of, deletes, edit_problem, planned_contest,
-  small_contest, stage_of, starts, gives_up_and_opens, look_at, opens, solves,
+  SmallContest, desk_of, holds_on_paper, sits, add_family, add_problem, contents_of, deletes,
+  edit_problem, planned_contest, small_contest, stage_of, starts, gives_up_and_opens, look_at,
+  opens, solves,
 }
 import ./catalog
 import ./main { play }
@@ -10,6 +11,7 @@ import ./people { invited }
 import ./practice
 import ./problems
 import ./scores
+import ./sitting
 
 with scenarios
 
@@ -158,5 +160,47 @@ test "practice stays closed until the last of a student's contests has ended" {
     }
 
     solves(ann, party)
+  })
+}
+
+test "a contest that's held on paper is fixed and kept, and students see nothing of it" {
+  play(() => {
+    SmallContest { tess, ann, ann_id, party, id } = small_contest()
+    bo_id = invited("bo").1
+    tess.send(Server.contests.set_entered(id, [bo_id], true))
+    tess.send(Server.people.set_disabled(bo_id, true))
+    holds_on_paper(tess, id)
+    tess.send(Server.people.set_disabled(bo_id, false))
+    expect contents_of(tess, id).value.entrant_ids == [ann_id]
+
+    for is_entered in [true, false] {
+      expect tess.send(Server.contests.set_entered(id, [bo_id], is_entered)) fails e
+        and e.kind is :invalid
+    }
+
+    expect tess.send(Server.papers.set_chosen(id, party, false)) fails e and e.kind is :invalid
+    expect starts(tess, id) fails e and e.kind is :invalid
+    expect deletes(tess, id) fails e and e.kind is :invalid
+
+    expect ann.send(Server.sitting.mine()).is_empty()
+    expect desk_of(ann, id) fails e and e.kind is :not_found
+    expect sits(ann, id) fails e and e.kind is :not_found
+    solves(ann, party)
+  })
+}
+
+test "recording a contest as held on paper has the same conditions as starting it" {
+  play(() => {
+    SmallContest { tess, ann, ann_id, party, id } = small_contest()
+    expect ann.send(Server.stages.record_on_paper(contents_of(tess, id))) fails e
+      and e.kind is :forbidden
+    starts(tess, id)
+    for unfit in [
+      id,
+      planned_contest(tess, "Empty", [ann_id], []),
+      planned_contest(tess, "Deserted", [], [party]),
+    ] {
+      expect holds_on_paper(tess, unfit) fails e and e.kind is :invalid
+    }
   })
 }

@@ -194,7 +194,7 @@ pub State is saved_state.Stored {
     proved require kept_sittings
 
     kept_own_sitting = tx.keeps_rule(
-      "only an entrant sits a contest, by their own choice and while it runs",
+      "only an entrant sits a contest, by choice while it runs or as it's recorded on paper",
       contest_rules.sittings_are_chosen(before, after, tx.now, tx.user_id, tx.role),
     )
     proved require kept_own_sitting

@@ -343,6 +343,16 @@ test "only an entrant sits a contest, by their own choice and while it runs" {
     == (stage == running and user == "cy" and student == "cy")
 }
 
+test "or else as it's recorded as held on paper" {
+  (stage, user) = (each(running, Stage.held_on_paper), each("tess", "cy"))
+  is_recorded = is_allowed_on(final_at(:planned), user, db => {
+    leave_planning(edit db, stage)
+    db.sittings.put(("final", "cy"), ())
+  })
+
+  expect is_recorded == (stage is :held_on_paper and user == "tess")
+}
+
 test "a contest answer is only changed by its sitter, and before the end" {
   (stage, user) = (each(running, out_of_time, Stage.ended, :published), each("bo", "cy", "admin"))
   (before, may) = (sat_by_cy(stage), stage == running and user == "cy")
