@@ -6,7 +6,7 @@ import server/private_rows { Private }
 import ../share/refusals { practice_closed }
 import ./marking
 import ./roles { Role }
-import ./rows { Contest, Enrollment, Family, FixedProblem, Problem, Solution }
+import ./rows { Contest, Enrollment, Family, FixedProblem, Placing, Problem, Solution }
 import ./state { State }
 
 // ## Teachers
@@ -190,4 +190,10 @@ pub fn sat_paper(db: State, reader: Entrant, now: Moment) -> List<FixedProblem>?
   if is_over and is_competing(db, reader.id, now) { return none }
   stored = try db.fixed_papers.get(reader.contest_id)
   stored.read(private_rows.read_as(stored.owner))
+}
+
+// This is a student's only way to a contest's marks. A running contest may have the same problems.
+pub fn own_placing(db: State, reader: Entrant, now: Moment) -> Placing? {
+  if db.stage(reader.contest_id) is not :published or is_competing(db, reader.id, now) { return none }
+  db.placings.get((reader.contest_id, reader.id))
 }

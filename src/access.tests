@@ -279,7 +279,7 @@ fn set_up_users(name: Str) -> Customer {
     staff_only: [
       "/_calls/people/*", "/_calls/families/*", "/_calls/problems/*", "/_calls/regrouping/*",
       "/_calls/records/*", "/_calls/students/*", "/_calls/contests/*", "/_calls/planning/*",
-      "/_calls/papers/*", "/_calls/samples/*", "/_calls/stages/*",
+      "/_calls/papers/*", "/_calls/samples/*", "/_calls/stages/*", "/_calls/results/*",
     ],
     refused: [
       (signed_out, "/_calls/account/me"),

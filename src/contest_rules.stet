@@ -55,3 +55,9 @@ pub fn answers_are_in_time(before: State, after: State, now: Moment, user_id: St
       and before.stage(contest_id).as_of(now) is :running(_)
   })
 }
+
+pub fn placings_stay_fixed(before: State, after: State) -> Bool {
+  after.placings.all_changes(before.placings, (key, _, _) => {
+    before.stage(key.0) is not :published and after.stage(key.0) is :published
+  })
+}

@@ -11,6 +11,7 @@ import ./planning
 import ./practice { Exercise }
 import ./problems { Content }
 import ./regrouping
+import ./results
 import ./rows { AnswerOrBlank, Stage }
 import ./sitting { Desk }
 import ./stages
@@ -90,6 +91,20 @@ pub fn holds_on_paper(tess: TestClient, id: Str) {
 }
 
 pub fn deletes(tess: TestClient, id: Str) { tess.send(Server.contests.delete(contents_of(tess, id))) }
+
+pub fn publishes(tess: TestClient, id: Str) {
+  seen = calls.Seen.of(tess.send(Server.results.of_contest(id)).problems)
+  tess.send(Server.results.publish(id, seen))
+}
+
+// Each line has the place, the name, the score and the answers, with a tick after each right one.
+pub fn result_lines(tess: TestClient, id: Str) -> List<Text> {
+  tess.send(Server.results.of_contest(id)).lines.map(line => {
+    (some(place), some(score)) = (line.place, line.score) else return "{line.name} absent"
+    marked = List.filled_by(line.answers.size, i => "{line.answers[i]}{if line.marks[i] { "✓" } else { "" }}")
+    "{place}. {line.name} {score}: {marked.join("|")}"
+  })
+}
 
 pub fn desk_of(who: TestClient, id: Str) -> Desk { who.send(Server.sitting.desk(id)) }
 

@@ -15,6 +15,7 @@ import ./problems
 import ./records
 import ./regrouping
 import ./reset
+import ./results
 import ./samples
 import ./scores
 import ./sitting
@@ -43,6 +44,7 @@ pub fn add(edit router: backend.Router) {
   records.add_routes(edit router)
   regrouping.add_routes(edit router)
   reset.add_routes(edit router)
+  results.add_routes(edit router)
   samples.add_routes(edit router)
   scores.add_routes(edit router)
   sitting.add_routes(edit router)

@@ -116,3 +116,6 @@ pub OutcomeIndexes is store.Indexes<(Text, Text), Outcome> {
 
 // Says that a student has seen a family, by opening this problem's solution.
 pub data Exposure { problem_id: Text }
+
+// How someone who sat a contest did. `marks` says which answers were right, in the paper's order.
+pub data Placing { marks: List<Bool>, score: Int, place: Int }

@@ -1,4 +1,4 @@
-// A contest, as its entrants see it: they open its paper and save their answers.
+// A contest, as its entrants see it: they open its paper, save answers and read their results.
 import calls { Edit }
 import server/backend { Now, User }
 import ./access { Entrant }
@@ -6,14 +6,15 @@ import ./rows { Answer, AnswerOrBlank }
 import ./state { State }
 
 // The page is sent how long is left, and not a time, since its clock may be wrong.
-pub data Entered { key id: Text, title: Text, seconds_left: Int, has_sat: Bool }
+pub data Entered { key id: Text, title: Text, seconds_left: Int, has_sat: Bool, is_published: Bool }
 
 pub fn Entered.is_running(self) -> Bool { @seconds_left > 0 }
 
 // This has no id, since that would lead to the problem's title and family in practice.
 pub data Asked { statement: Text, points: Int, answer: AnswerOrBlank }
 
-pub data Desk { contest: Entered, paper: List<Asked>? }
+pub data OwnResult { marks: List<Bool>, score: Int, place: Int, sat_count: Int }
+pub data Desk { contest: Entered, paper: List<Asked>?, own_result: OwnResult? }
 
 fn Entered.new(db: State, now: Moment, student_id: Str, id: Str, title: Str) -> Entered {
   Entered {
@@ -21,6 +22,7 @@ fn Entered.new(db: State, now: Moment, student_id: Str, id: Str, title: Str) -> 
     title,
     seconds_left: db.stage(id).seconds_left(now),
     has_sat: db.sittings.has((id, student_id)),
+    is_published: db.stage(id) is :published,
   }
 }
 
@@ -40,6 +42,8 @@ export query desk(user: User, db: State, now: Now, id: Text) -> Desk {
       points: paper[i].points,
       answer: saved_answer(db, id, entrant.id, i),
     })),
+    own_result: access.own_placing(db, entrant, now)
+      .map(it => OwnResult { marks: it.marks, score: it.score, place: it.place, sat_count: db.sittings.count_under(id) }),
   }
 }
 

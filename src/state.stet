@@ -6,7 +6,7 @@ import server/store
 import ./roles { Role }
 import ./rows {
   Answer, Contest, Enrollment, Exposure, Family, FixedProblem, Misses, Outcome, OutcomeIndexes,
-  Problem, ProblemIndexes, Solution, Stage, StageIndexes, UserName,
+  Placing, Problem, ProblemIndexes, Solution, Stage, StageIndexes, UserName,
 }
 import ./change_rules
 import ./contest_rules
@@ -43,6 +43,9 @@ pub type State {
 
   // By contest, student and the problem's position on the paper.
   pub contest_answers: store.Table<(Text, Text, Int), Answer> = store.Table(),
+
+  // By contest and student. These are only saved as the contest is published.
+  pub placings: store.Table<(Text, Text), Placing> = store.Table(),
 }
 
 // This is the stage that's saved. To allow for the time, use its `as_of`.
@@ -88,6 +91,7 @@ pub State is saved_state.Stored {
       fixed_papers: _,
       sittings: _,
       contest_answers: _,
+      placings: _,
     } = after
 
     is_teacher = tx.role >= Role.teacher.rank()
@@ -204,6 +208,12 @@ pub State is saved_state.Stored {
       contest_rules.answers_are_in_time(before, after, tx.now, tx.user_id),
     )
     proved require kept_answers
+
+    kept_placings = tx.keeps_rule(
+      "marks and places are saved as their contest is published, and never change",
+      contest_rules.placings_stay_fixed(before, after),
+    )
+    proved require kept_placings
 
     // The tests that break a rule on purpose skip this, and package.stet lets no other code do so.
     if not tx.skips_proof {

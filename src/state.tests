@@ -360,3 +360,23 @@ test "a contest answer is only changed by its sitter, and before the end" {
   expect is_allowed_on(before, user, db => db.contest_answers.remove(("final", "cy", 0))) == may
   expect not is_allowed_on(before, user, db => db.contest_answers.put(("final", "bo", 0), "45"))
 }
+
+test "marks and places are saved as their contest is published, and never change" {
+  (key, placing): ((Text, Text), Placing) =
+    (("final", "cy"), Placing { marks: [false], score: 0, place: 1 })
+  expect not is_allowed_on(sat_by_cy(:ended), "tess", db => db.placings.put(key, placing))
+  expect is_allowed_on(sat_by_cy(:ended), "tess", db => {
+    db.placings.put(key, placing)
+    db.stages.put("final", :published)
+  })
+
+  var published = sat_by_cy(:published)
+  published.placings.put(key, placing)
+  expect not is_allowed_on(published, "admin", db => db.placings.put(key, Placing {
+    ..placing,
+    place: 2,
+  }))
+
+  expect not is_allowed_on(published, "admin", db => db.placings.put(("final", "bo"), placing))
+  expect not is_allowed_on(published, "admin", db => db.placings.remove(key))
+}
