@@ -8,6 +8,7 @@ import ./families { ListedFamily }
 import ./ranking
 import ./roles { Role }
 import ./roster { Enrolled }
+import ./sat { ContestsByFamily }
 import ./state { State }
 
 // Families that are equally fresh share a place.
@@ -16,6 +17,7 @@ pub data RankedFamily {
   place: Int,
   fresh: Int,
   exposed: List<Enrolled>,
+  sat: List<Enrolled>,
   unlocked: List<Enrolled>,
 }
 
@@ -48,13 +50,18 @@ export query plan(teacher: Staff, db: State, id: Text) -> Plan {
     summary: contests.summary(db, id, contest),
     students: roster.by_name(db),
     entrant_ids: entrants.map(entrant => entrant.id),
-    ranking: ranked_families(db, teacher, entrants),
+    ranking: ranked_families(db, teacher, entrants, sat.contests_by_family(db, teacher)),
     paper: contest.paper,
   }
 }
 
 // An empty family has nothing to choose, so it's left out.
-fn ranked_families(db: State, teacher: Staff, entrants: [Enrolled]) -> List<RankedFamily> {
+fn ranked_families(
+  db: State,
+  teacher: Staff,
+  entrants: [Enrolled],
+  by_family: ContestsByFamily,
+) -> List<RankedFamily> {
   proved require every it in entrants { roster.is_named(it, db) }
 
   claim has_each_family_once(result, db)
@@ -66,7 +73,7 @@ fn ranked_families(db: State, teacher: Staff, entrants: [Enrolled]) -> List<Rank
 
   usable = families.all_by_name(db, teacher).filter(family => not family.problems.is_empty())
   by_id = Map.of(usable, family => (family.id, family))
-  tallies = ranking.rank(db, by_id.keys(), entrants)
+  tallies = ranking.rank(db, by_id.keys(), entrants, by_family)
 
   prove every it in usable { is_usable(it, db) }
   proof tallies_each_once(usable, by_id.keys(), tallies)
@@ -81,6 +88,7 @@ fn ranked_families(db: State, teacher: Staff, entrants: [Enrolled]) -> List<Rank
     place: 1 + tallies.count(other => other.fresh > tally.fresh),
     fresh: tally.fresh,
     exposed: tally.exposed,
+    sat: tally.sat,
     unlocked: tally.unlocked,
   })
 

@@ -3,7 +3,7 @@ import test_tabs { BrowserTab, css }
 import server/scenarios { TestClient, becomes_true, wait }
 import ./helpers {
   add_contest, add_family, add_problem, gives_up_and_opens, new_student, new_teacher, opens,
-  small_school, solves,
+  small_school, solves, holds_on_paper, planned_contest,
 }
 import ./main { play }
 import ./papers
@@ -45,6 +45,31 @@ test "ticking entrants ranks the families, and names who has seen each" {
     tab.click("ann")
     tab.type("Topic", "Algebra")
     expect shown_ranking(tab) == "4|Ages|1 of 2 fresh|Seen by bo"
+  })
+}
+
+test "the ranking names the fresh entrants who have sat a family, and the paper counts them all" {
+  play(() => {
+    (tess, ann, party) = small_school()
+    ids = [people.id_of(tess, "ann"), invited("bo").1, invited("cy").1]
+    twins = add_problem(tess, add_family(tess, "Ages"), "Twins")
+    _ = add_problem(tess, add_family(tess, "Games"), "Nim")
+    gives_up_and_opens(ann, party)
+    for title in ["Fall", "Winter"] {
+      holds_on_paper(tess, planned_contest(tess, title, ids[..2], [party, twins]))
+    }
+
+    tab = tess.open_tab("/contests/{planned_contest(tess, "Spring", ids, [party])}")
+    expect shown_ranking(tab)
+      == [
+        "1|Games|3 of 3 fresh|No entrant has opened a solution.",
+        "1|Ages|3 of 3 fresh|No entrant has opened a solution.|Sat in a contest by ann, bo",
+        "3|Handshakes|2 of 3 fresh|Seen by ann|Sat in a contest by bo",
+      ].join("|")
+
+    tab.click("Paper (1)")
+    expect tab.texts(css(".ordered > small"))
+      == ["Family seen by 1 entrant", "Family sat by 2 entrants", "Posted for practice"]
   })
 }
 

@@ -101,6 +101,10 @@ fn cautions(paper: Paper, chosen: Chosen) -> List<Text> {
     found.push("Family seen by {chosen.exposed_count.with_noun("entrant", "entrants")}")
   }
 
+  if chosen.sat_count > 0 {
+    found.push("Family sat by {chosen.sat_count.with_noun("entrant", "entrants")}")
+  }
+
   if chosen.problem.content.is_posted { found.push("Posted for practice") }
   if paper.chosen.count(other => other.problem.family_id == chosen.problem.family_id) > 1 {
     found.push("Same family as another here")

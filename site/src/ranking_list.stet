@@ -60,6 +60,12 @@ view FamilyRow(ranked: RankedFamily, plan: Plan, namesakes: Namesakes) {
           "Seen by {students_text(ranked.exposed, namesakes)}"
         </p>
       }
+      if not ranked.sat.is_empty() {
+        <p class="who">
+          <Icon name={icons.file_text} class="warning"/>
+          "Sat in a contest by {students_text(ranked.sat, namesakes)}"
+        </p>
+      }
       if not ranked.unlocked.is_empty() {
         <p class="who muted">
           <Icon name={icons.lock_open}/>
