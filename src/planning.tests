@@ -3,7 +3,7 @@ import test_tabs { BrowserTab, css }
 import server/scenarios { TestClient, becomes_true, wait }
 import ./helpers {
   add_contest, add_family, add_problem, gives_up_and_opens, new_student, new_teacher, opens,
-  small_school, solves, holds_on_paper, planned_contest,
+  small_school, solves, edit_problem, holds_on_paper, planned_contest,
 }
 import ./main { play }
 import ./papers
@@ -70,6 +70,28 @@ test "the ranking names the fresh entrants who have sat a family, and the paper 
     tab.click("Paper (1)")
     expect tab.texts(css(".ordered > small"))
       == ["Family seen by 1 entrant", "Family sat by 2 entrants", "Posted for practice"]
+  })
+}
+
+test "a teacher reads a problem's statement and points in the ranking" {
+  play(() => {
+    tess = new_teacher()
+    hands = add_family(tess, "Handshakes")
+    for (title, points) in [("Party", 5), ("League", 2)] {
+      edit_problem(
+        tess,
+        add_problem(tess, hands, title, points),
+        it => it.statement = "About {title}.",
+      )
+    }
+
+    tab = tess.open_tab("/contests/{planned_contest(tess, "Spring", [invited("ann").1], [])}")
+    tab.click("Read Party")
+    expect tab.texts(css(".reading > *")) == ["Party (5 points)", "About Party."]
+    tab.click("Read League")
+    expect tab.texts(css(".reading > *")) == ["League (2 points)", "About League."]
+    tab.click("Read League")
+    expect tab.count(css(".reading")) == 0 and tab.is_visible("Paper (0)")
   })
 }
 

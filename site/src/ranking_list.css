@@ -13,3 +13,6 @@ h3 { font-size: 1.1rem }
 .choice { max-width: 100%; white-space: normal }
 .choice em { font-weight: 400; opacity: .8 }
 .choice[aria-pressed=true] { border-color: transparent; background: var(--primary); color: var(--primary-foreground) }
+.offer { display: inline-flex; align-items: center; max-width: 100% }
+.offer .choice { flex: 0 1 auto }
+.reading { --gap: .4rem; padding: .75rem 1rem; border-radius: var(--radius); background: var(--muted) }

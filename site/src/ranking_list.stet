@@ -3,7 +3,9 @@ import icons { Icon }
 import ../../src/families { Member }
 import ../../src/papers
 import ../../src/planning { Plan, RankedFamily }
-import ./parts { Namesakes, TopicBadge, students_text }
+import ../../src/problems
+import ./parts { Namesakes, TopicBadge, points_text, students_text }
+import ./prose { Prose }
 
 pub view Ranking(plan: Plan, namesakes: Namesakes) {
   var topic = ""
@@ -38,6 +40,7 @@ pub view Ranking(plan: Plan, namesakes: Namesakes) {
 
 view FamilyRow(ranked: RankedFamily, plan: Plan, namesakes: Namesakes) {
   live family = ranked.family
+  var reading_id: Text? = none
 
   <li class="card ranked">
     <span class="place">"{ranked.place}"</span>
@@ -73,10 +76,36 @@ view FamilyRow(ranked: RankedFamily, plan: Plan, namesakes: Namesakes) {
         </p>
       }
       <div class="row">
-        for problem in @family.problems { <Choice problem={problem} plan={plan}/> }
+        for problem in @family.problems {
+          is_reading = @reading_id == problem.id
+          <span class="offer">
+            <Choice problem={problem} plan={plan}/>
+            <button
+              class="ghost small"
+              aria-label="Read {problem.title}"
+              aria-expanded={is_reading}
+              on.click={@reading_id = if is_reading { none } else { problem.id }}
+            >
+              "Read"
+            </button>
+          </span>
+        }
       </div>
+      if @family.problems.first_where(it => it.id == @reading_id) is some(problem) {
+        <Statement problem={problem}/>
+      }
     </div>
   </li>
+}
+
+// A statement can be long, so it's only fetched to be read.
+view Statement(problem: Member) {
+  live full = Server.problems.one(problem.id)
+
+  <div class="stack reading">
+    <h4>{problem.title} " " <small class="muted">"({points_text(problem.points)})"</small></h4>
+    if @full is some(full) { <Prose text={full.content.statement}/> }
+  </div>
 }
 
 view Choice(problem: Member, plan: Plan) {
