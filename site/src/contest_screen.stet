@@ -12,6 +12,7 @@ import ./entrant_picker { EntrantPicker }
 import ./parts { BackLink }
 import ./ranking_list { Ranking }
 import ./shell { Shell }
+import ./stage_bar { StageBar, StartButtons }
 
 view ContestScreen(id: Text) at "/contests/{id}" in Shell {
   live plan = await Server.planning.plan(id)
@@ -40,6 +41,9 @@ view ContestScreen(id: Text) at "/contests/{id}" in Shell {
       </a>
     </div>
   </header>
+  <StageBar contest={@plan.summary}>
+    if @contents.stage is :planned { <StartButtons contest={@contents}/> }
+  </StageBar>
   if is_past(@heading, @opened_at) {
     <p class="alert">
       "This contest's date has passed. The ranking includes solutions that were opened since."

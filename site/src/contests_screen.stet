@@ -4,21 +4,22 @@ import locale
 import ../../src/contests { Heading, Summary }
 import ./contest_forms { NewContestDialog }
 import ./shell { Shell }
+import ./stage_bar { StageBadge }
 
 view ContestsScreen() at "/contests" in Shell {
   live listed = await Server.contests.list()
   live by_date =
     @listed.sorted_by(it => (it.heading.date is none, it.heading.date.map(day => "{day}") else ""))
   var opened_at = Clock.now()
-  live upcoming = @by_date.filter(contest => not is_past(contest.heading, @opened_at))
-  live past = @by_date.filter(contest => is_past(contest.heading, @opened_at)).reversed()
+  live upcoming = @by_date.filter(contest => not is_over(contest, @opened_at))
+  live past = @by_date.filter(contest => is_over(contest, @opened_at)).reversed()
   var is_adding = false
 
   <title>"Contests"</title>
   <header>
     <hgroup>
       <h1>"Contests"</h1>
-      <p>"Find the problems that your entrants haven't seen. Students can't see any of this."</p>
+      <p>"Find the problems that your entrants haven't seen. Students see nothing of a contest until you start it."</p>
     </hgroup>
     <button class="primary" on.click={@is_adding = true}>
       <Icon name={icons.plus}/>"Plan a contest"
@@ -36,6 +37,15 @@ view ContestsScreen() at "/contests" in Shell {
   if @is_adding { <NewContestDialog on.close={@is_adding = false}/> }
 }
 
+// One that's running, or is still to be published, stays at the top whatever its date.
+fn is_over(contest: Summary, now: Moment) -> Bool {
+  match contest.stage {
+    :planned => is_past(contest.heading, now)
+    :running(_) | :ended => false
+    :published | :held_on_paper => true
+  }
+}
+
 // This goes by the date where the teacher is.
 pub fn is_past(heading: Heading, now: Moment) -> Bool {
   heading.date is some(day) and locale.local_date(now) is some(today) and day < today
@@ -50,7 +60,8 @@ view ContestCards(listed: [Summary]) {
     for contest in listed {
       <a class="card stack contest" href="/contests/{contest.id}">
         <hgroup><h2>{contest.heading.title}</h2><p>{date_text(contest.heading)}</p></hgroup>
-        <p>
+        <p class="row">
+          <StageBadge stage={contest.stage}/>
           "{contest.entrant_count.with_noun("entrant", "entrants")} · {contest.problem_count.with_noun("problem", "problems")}"
         </p>
       </a>

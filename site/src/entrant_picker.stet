@@ -1,7 +1,8 @@
 // The list in which a teacher ticks a contest's entrants, singly or by class.
 import locale
 import text_search
-import ../../src/contests
+import widgets/dialog
+import ../../src/contests { Summary }
 import ../../src/planning { Plan }
 import ../../src/roster { Enrolled }
 import ./parts { Namesakes, student_text }
@@ -50,7 +51,7 @@ pub view EntrantPicker(plan: Plan, namesakes: Namesakes) {
           name={name}
           students={@found.filter(student => student.class_name == name)}
           ticked={@ticked}
-          contest_id={plan.summary.id}
+          contest={plan.summary}
         />
       }
     </div>
@@ -64,10 +65,31 @@ fn classes_of(students: [Enrolled]) -> Set<Text> {
   Set.of(names.sorted_by(name => name.is_empty()))
 }
 
-view ClassTicks(name: Str, students: [Enrolled], ticked: Set<Text>, contest_id: Str) {
+view ClassTicks(name: Str, students: [Enrolled], ticked: Set<Text>, contest: Summary) {
   live title = if name.is_empty() { "Not in a class" } else { Text(name) }
   live ids = students.map(student => student.id)
   live tick_count = @ids.count(id => ticked.has(id))
+
+  fn is_locked(is_ticked: Bool) -> Bool {
+    match contest.stage {
+      :planned => false
+      :running(_) => is_ticked
+      :ended | :published | :held_on_paper => true
+    }
+  }
+
+  fn set_ticks(student_ids: List<Text>, is_ticked: Bool, who: Text) {
+    if contest.stage is :running(_) {
+      is_sure = await dialog.confirm(
+        "Enter {who} late?",
+        detail: "They'll be able to open the paper at once, and can't be unticked.",
+        accept: "Enter them",
+      )
+      if not is_sure { return }
+    }
+
+    Server.contests.set_entered(contest.id, student_ids, is_ticked)
+  }
 
   <div role="group" aria-label="Students: {@title}">
     <label class="whole-class">
@@ -75,7 +97,8 @@ view ClassTicks(name: Str, students: [Enrolled], ticked: Set<Text>, contest_id: 
         type="checkbox"
         checked={@tick_count == @ids.size}
         indeterminate={0 < @tick_count < @ids.size}
-        on.change={Server.contests.set_entered(contest_id, @ids, checked)}
+        disabled={is_locked(@tick_count == @ids.size)}
+        on.change={await set_ticks(@ids, checked, "everyone in “{@title}”")}
       />
       {@title}
     </label>
@@ -84,7 +107,8 @@ view ClassTicks(name: Str, students: [Enrolled], ticked: Set<Text>, contest_id: 
         <input
           type="checkbox"
           checked={ticked.has(student.id)}
-          on.change={Server.contests.set_entered(contest_id, [student.id], checked)}
+          disabled={is_locked(ticked.has(student.id))}
+          on.change={await set_ticks([student.id], checked, student.name)}
         />
         {student.name}
       </label>

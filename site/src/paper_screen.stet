@@ -20,7 +20,12 @@ view PaperScreen(id: Text) at "/contests/{id}/paper" in Shell {
       <Sheet paper={@paper} has_solutions={@has_solutions}/>
       <div class="card stack tools">
         <h2>"Order"</h2>
-        <Order paper={@paper}/>
+        if @paper.summary.stage is :planned {
+          <Order paper={@paper}/>
+        } else {
+          <p class="muted">"The paper is fixed, so later edits don't change its statements or points."</p>
+          for chosen in @paper.chosen key chosen.problem.id { <Ordered paper={@paper} chosen={chosen}/> }
+        }
         <label>
           <input type="checkbox" role="switch" checked={edit @has_solutions}/>
           "Include the solutions"
@@ -80,10 +85,7 @@ view Order(paper: Paper) {
     on.move={Server.papers.reorder(@id, value.id, value.before)}
   >
     view row(chosen) {
-      <div class="ordered">
-        <a href="/problems/{chosen.problem.id}">{chosen.problem.content.title}</a>
-        for caution in cautions(paper, chosen) { <small class="warning">{caution}</small> }
-      </div>
+      <Ordered paper={paper} chosen={chosen}/>
       <button
         class="ghost icon small"
         aria-label="Take off {chosen.problem.content.title}"
@@ -93,6 +95,13 @@ view Order(paper: Paper) {
       </button>
     }
   </Sortable>
+}
+
+view Ordered(paper: Paper, chosen: Chosen) {
+  <div class="ordered">
+    <a href="/problems/{chosen.problem.id}">{chosen.problem.content.title}</a>
+    for caution in cautions(paper, chosen) { <small class="warning">{caution}</small> }
+  </div>
 }
 
 fn cautions(paper: Paper, chosen: Chosen) -> List<Text> {

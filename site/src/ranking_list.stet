@@ -115,6 +115,7 @@ view Choice(problem: Member, plan: Plan) {
     class="small choice"
     aria-label="Put {problem.title} on the paper"
     aria-pressed={@is_chosen}
+    disabled={plan.summary.stage is not :planned}
     on.click={await Server.papers.set_chosen(plan.summary.id, problem.id, not @is_chosen)}
   >
     if @is_chosen { <Icon name={icons.check}/> } else { <Icon name={icons.plus}/> }
