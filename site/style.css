@@ -72,6 +72,7 @@ h2 a:hover, h3 a:hover { text-decoration: underline }
 a.contest { color: inherit; text-decoration: none }
 a.contest:hover { border-color: var(--primary-text) }
 .stage > p { flex: 1 1 12rem }
+.marked { overflow-wrap: anywhere }
 .time-left { font-weight: 600; font-variant-numeric: tabular-nums; white-space: nowrap }
 .planner { display: grid; gap: 1.5rem 2rem; grid-template-columns: minmax(0, 1fr); align-items: start }
 @media (min-width: 52rem) {

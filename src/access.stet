@@ -173,8 +173,8 @@ pub check Entrant { pub readonly id: Text, pub readonly contest_id: Text, pub re
 // A student can't tell any other contest from one that doesn't exist.
 pub fn entrant(user: User, db: State, contest_id: Str) -> Entrant {
   check_is_student(user)
-  title = title_for_entrant(db, user.id, contest_id)
-    else fail calls.not_found("There's no such contest.")
+  title =
+    title_for_entrant(db, user.id, contest_id) else fail calls.not_found("There's no such contest.")
   Entrant { id: user.id, contest_id, title }
 }
 
@@ -194,6 +194,9 @@ pub fn sat_paper(db: State, reader: Entrant, now: Moment) -> List<FixedProblem>?
 
 // This is a student's only way to a contest's marks. A running contest may have the same problems.
 pub fn own_placing(db: State, reader: Entrant, now: Moment) -> Placing? {
-  if db.stage(reader.contest_id) is not :published or is_competing(db, reader.id, now) { return none }
+  if db.stage(reader.contest_id) is not :published or is_competing(db, reader.id, now) {
+    return none
+  }
+
   db.placings.get((reader.contest_id, reader.id))
 }

@@ -24,9 +24,18 @@ pub fn papers_stay_fixed(before: State, after: State) -> Bool {
 }
 
 pub fn entrants_do_not_practice(before: State, after: State, now: Moment) -> Bool {
-  after.misses.all_changes(before.misses, (key, _, _) => not access.is_competing(before, key.1, now))
-    and after.outcomes.all_changes(before.outcomes, (key, _, _) => not access.is_competing(before, key.1, now))
-    and after.openings.all_changes(before.openings, (key, _, _) => not access.is_competing(before, key.1, now))
+  after.misses.all_changes(
+    before.misses,
+    (key, _, _) => not access.is_competing(before, key.1, now),
+  )
+    and after.outcomes.all_changes(
+      before.outcomes,
+      (key, _, _) => not access.is_competing(before, key.1, now),
+    )
+    and after.openings.all_changes(
+      before.openings,
+      (key, _, _) => not access.is_competing(before, key.1, now),
+    )
 }
 
 pub fn sittings_stay(before: State, after: State) -> Bool {
@@ -36,7 +45,13 @@ pub fn sittings_stay(before: State, after: State) -> Bool {
     })
 }
 
-pub fn sittings_are_chosen(before: State, after: State, now: Moment, user_id: Str, rank: Int) -> Bool {
+pub fn sittings_are_chosen(
+  before: State,
+  after: State,
+  now: Moment,
+  user_id: Str,
+  rank: Int,
+) -> Bool {
   after.sittings.all_changes(before.sittings, (key, _, _) => {
     (contest_id, student_id) = key
     if before.stage(contest_id) is :planned { return after.stage(contest_id) is :held_on_paper }

@@ -90,7 +90,9 @@ pub fn holds_on_paper(tess: TestClient, id: Str) {
   tess.send(Server.stages.record_on_paper(contents_of(tess, id)))
 }
 
-pub fn deletes(tess: TestClient, id: Str) { tess.send(Server.contests.delete(contents_of(tess, id))) }
+pub fn deletes(tess: TestClient, id: Str) {
+  tess.send(Server.contests.delete(contents_of(tess, id)))
+}
 
 pub fn publishes(tess: TestClient, id: Str) {
   seen = calls.Seen.of(tess.send(Server.results.of_contest(id)).problems)
@@ -101,7 +103,10 @@ pub fn publishes(tess: TestClient, id: Str) {
 pub fn result_lines(tess: TestClient, id: Str) -> List<Text> {
   tess.send(Server.results.of_contest(id)).lines.map(line => {
     (some(place), some(score)) = (line.place, line.score) else return "{line.name} absent"
-    marked = List.filled_by(line.answers.size, i => "{line.answers[i]}{if line.marks[i] { "✓" } else { "" }}")
+    marked = List.filled_by(
+      line.answers.size,
+      i => "{line.answers[i]}{if line.marks[i] { "✓" } else { "" }}",
+    )
     "{place}. {line.name} {score}: {marked.join("|")}"
   })
 }

@@ -12,7 +12,8 @@ import ./scores { Standing }
 import ./sitting { Desk, Entered }
 import ./state { State }
 
-// Every query about problems, points or contests that doesn't take `Staff`. Add a case for each new one.
+// Every query about problems, points or contests that doesn't take `Staff`. Add a case for each new
+// one.
 pub type Query = exercise(id: Text) | catalog | standings | contests | desk(id: Text)
 
 type Reply =

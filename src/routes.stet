@@ -53,7 +53,9 @@ pub fn add(edit router: backend.Router) {
   backend.add_sign_out(edit router, database)
   router.background(() => account_mail.send_codes(database))
   router.background(() => account_mail.send_links(database))
-  router.background(() => jobs.when_due(database, db => db.stages.times(it => it.ends), stages.save_end))
+  router.background(
+    () => jobs.when_due(database, db => db.stages.times(it => it.ends), stages.save_end)
+  )
 }
 
 // Says who sent each request.

@@ -42,8 +42,12 @@ export query desk(user: User, db: State, now: Now, id: Text) -> Desk {
       points: paper[i].points,
       answer: saved_answer(db, id, entrant.id, i),
     })),
-    own_result: access.own_placing(db, entrant, now)
-      .map(it => OwnResult { marks: it.marks, score: it.score, place: it.place, sat_count: db.sittings.count_under(id) }),
+    own_result: access.own_placing(db, entrant, now).map(it => OwnResult {
+      marks: it.marks,
+      score: it.score,
+      place: it.place,
+      sat_count: db.sittings.count_under(id),
+    }),
   }
 }
 

@@ -1,13 +1,16 @@
 // A teacher takes a contest through its stages on the page.
+import calls
 import test_tabs { BrowserTab, css }
 import server/scenarios { becomes_true, wait }
 import ./helpers {
   SmallContest, add_contest, contents_of, edit_problem, holds_on_paper, planned_contest,
-  small_contest, stage_of, starts,
+  small_contest, stage_of, starts, add_family, add_problem, new_teacher, saves, sits, table_rows,
 }
 import ./contests
 import ./main { play }
 import ./people { invited }
+import ./rows
+import ./students
 import ./papers
 
 with scenarios, test_tabs
@@ -84,5 +87,50 @@ test "a contest that's under way is listed at the top, and one that's been held 
     starts(tess, late)
     expect tess.open_tab("/contests").texts(css("main h2, .contest .badge"))
       == ["Late", "Running", "Past contests", "Autumn", "Held on paper"]
+  })
+}
+
+test "a teacher watches the results come in, corrects an answer, and publishes" {
+  play(() => {
+    tess = new_teacher()
+    games = add_family(tess, "Games")
+    (nim, hex) = (add_problem(tess, games, "Nim", 4), add_problem(tess, games, "Hex", 3))
+    [(ann, ann_id), (bo, bo_id), (_, al_id)] =
+      ["ann", "bo", "al"].map(name => invited(name)) else never
+    _ = tess.send(Server.students.rename(al_id, calls.Edit<rows.UserName>.of("al", "Bo")))
+    id = planned_contest(tess, "Autumn", [ann_id, bo_id, al_id], [nim, hex])
+    starts(tess, id)
+    tab = tess.open_tab("/contests/{id}")
+    tab.click("Results")
+    expect tab.is_visible("0 of 3 sat it · 7 points in all") and not tab.is_visible("Publish")
+
+    for student in [ann, bo] { sits(student, id) }
+    saves(ann, id, 1, "45")
+    saves(bo, id, 0, "45")
+    saves(bo, id, 1, "54")
+    expect tab.texts(css("thead th")) == ["Place", "Student", "Score", "1. Nim (4)", "2. Hex (3)"]
+    expect becomes_true(
+      5s,
+      () => table_rows(tab) == [
+        "1|bo (bo@example.com)|4|45 Right|54 Wrong",
+        "2|ann|3|Unanswered|45 Right",
+        "|Bo (al@example.com)|Absent||",
+      ],
+    )
+
+    wait(1s)
+    tab.click("End now")
+    tab.click("End it")
+    tab.click("Publish")
+    edit_problem(tess, hex, it => it.also_accepted = "54")
+    wait(3s)
+    tab.click("Publish them")
+    expect shown_stage(tab) == "Ended"
+      and table_rows(tab)[0] == "1|bo (bo@example.com)|7|45 Right|54 Right"
+
+    wait(1s)
+    tab.click("Publish")
+    tab.click("Publish them")
+    expect shown_stage(tab) == "Published" and tab.is_visible("2 of 3 sat it · 7 points in all")
   })
 }

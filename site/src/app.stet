@@ -17,6 +17,7 @@ import ./problem_editor
 import ./problem_screen
 import ./problems_screen
 import ./reset_screens
+import ./results_screen
 import ./standings_screen
 import ./students_screens
 import ./welcome { Welcome }

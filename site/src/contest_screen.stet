@@ -42,7 +42,13 @@ view ContestScreen(id: Text) at "/contests/{id}" in Shell {
     </div>
   </header>
   <StageBar contest={@plan.summary}>
-    if @contents.stage is :planned { <StartButtons contest={@contents}/> }
+    match @contents.stage {
+      :planned => <StartButtons contest={@contents}/>
+      :running(_) | :ended | :published => <a class="button" href="/contests/{id}/results">
+        "Results"
+      </a>
+      :held_on_paper => {}
+    }
   </StageBar>
   if is_past(@heading, @opened_at) {
     <p class="alert">

@@ -19,7 +19,9 @@ view ContestsScreen() at "/contests" in Shell {
   <header>
     <hgroup>
       <h1>"Contests"</h1>
-      <p>"Find the problems that your entrants haven't seen. Students see nothing of a contest until you start it."</p>
+      <p>
+        "Find the problems that your entrants haven't seen. Students see nothing of a contest until you start it."
+      </p>
     </hgroup>
     <button class="primary" on.click={@is_adding = true}>
       <Icon name={icons.plus}/>"Plan a contest"

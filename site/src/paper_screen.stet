@@ -23,8 +23,12 @@ view PaperScreen(id: Text) at "/contests/{id}/paper" in Shell {
         if @paper.summary.stage is :planned {
           <Order paper={@paper}/>
         } else {
-          <p class="muted">"The paper is fixed, so later edits don't change its statements or points."</p>
-          for chosen in @paper.chosen key chosen.problem.id { <Ordered paper={@paper} chosen={chosen}/> }
+          <p class="muted">
+            "The paper is fixed, so later edits don't change its statements or points."
+          </p>
+          for chosen in @paper.chosen key chosen.problem.id {
+            <Ordered paper={@paper} chosen={chosen}/>
+          }
         }
         <label>
           <input type="checkbox" role="switch" checked={edit @has_solutions}/>

@@ -33,3 +33,18 @@ pub view WorkedSolution(answer: Str, working: Str) {
     <p class="answer">"Answer: " <strong>{answer}</strong></p>
   </div>
 }
+
+pub view MarkedAnswer(answer: Str, is_right: Bool) {
+  if answer.is_empty() {
+    <span class="muted">"Unanswered"</span>
+  } else {
+    <span class="marked">
+      "{answer} "
+      if is_right {
+        <span class="badge success">"Right"</span>
+      } else {
+        <span class="badge danger">"Wrong"</span>
+      }
+    </span>
+  }
+}

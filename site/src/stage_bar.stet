@@ -90,7 +90,14 @@ pub view StartButtons(contest: Contents) {
         <p>
           "This fixes its paper of {@problems}, and closes practice to its {@entrants} until it ends. Nobody can be unticked afterwards."
         </p>
-        <Field label="Minutes" name="minutes" inputmode="numeric" required autofocus autocomplete="off"/>
+        <Field
+          label="Minutes"
+          name="minutes"
+          inputmode="numeric"
+          required
+          autofocus
+          autocomplete="off"
+        />
         <footer>
           <button type="button" on.click={@is_starting = false}>"Cancel"</button>
           <button class="primary">"Start it now"</button>

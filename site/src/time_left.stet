@@ -23,4 +23,5 @@ fn clock_text(seconds: Int) -> Text {
   if hours > 0 { "{hours}:{minutes.zero_pad(2)}:{rest}" } else { "{minutes}:{rest}" }
 }
 
-expect [0, 59, 3599, 3600, 18_000].map(clock_text) == ["0:00", "0:59", "59:59", "1:00:00", "5:00:00"]
+expect [0, 59, 3599, 3600, 18_000].map(clock_text)
+  == ["0:00", "0:59", "59:59", "1:00:00", "5:00:00"]
