@@ -5,10 +5,9 @@ import ./access { Entrant }
 import ./rows { Answer, AnswerOrBlank }
 import ./state { State }
 
-// The page is sent how long is left, and not a time, since its clock may be wrong.
+// The page is sent how long is left, and not a time, since its clock may be wrong. That's 0 just
+// when the contest is over.
 pub data Entered { key id: Text, title: Text, seconds_left: Int, has_sat: Bool, is_published: Bool }
-
-pub fn Entered.is_running(self) -> Bool { @seconds_left > 0 }
 
 // This has no id, since that would lead to the problem's title and family in practice.
 pub data Asked { statement: Text, points: Int, answer: AnswerOrBlank }

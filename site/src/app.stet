@@ -2,10 +2,13 @@
 // import that file here.
 import calls { CallError }
 import site
+import ../../share/refusals { practice_closed }
 import ./layout { Layout }
 import ./account_screen
 import ./contest_screen
 import ./contests_screen
+import ./desk_screen
+import ./entered_screen { PracticeClosed }
 import ./exercise_screen
 import ./families_screen
 import ./family_screen
@@ -31,6 +34,8 @@ view ErrorPage(error: CallError) at else in Layout {
   // If a session has just ended, the layout is already offering a sign-in.
   if error.kind is :signed_out and not Server.session_ended {
     <Welcome/>
+  } else if error.code == practice_closed {
+    <PracticeClosed reason={error.message}/>
   } else {
     <div class="empty">
       <h1>{error.message}</h1>

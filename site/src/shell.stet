@@ -6,6 +6,7 @@ import widgets/dialog
 import widgets/toasts
 import ../../src/account
 import ../../src/people
+import ../../src/sitting
 import ./layout { Brand, Layout }
 
 pub view Shell(children: view()) in Layout {
@@ -27,6 +28,7 @@ pub view Shell(children: view()) in Layout {
         } else if @me.role is :student {
           <Section path="practice"><Icon name={icons.pencil_line}/>"Practice"</Section>
           <Section path="standings"><Icon name={icons.medal}/>"Standings"</Section>
+          <EnteredSection/>
         }
       </nav>
       <div class="row">
@@ -47,6 +49,15 @@ view Section(path: Str, children: view()) {
   <a href="/{path}" aria-current={if router.segments().first() == path { "page" }}>
     children()
   </a>
+}
+
+// A student who has never been an entrant sees no sign of contests.
+view EnteredSection() {
+  live mine = Server.sitting.mine()
+
+  if @mine is some(mine) and not mine.is_empty() {
+    <Section path="my-contests"><Icon name={icons.trophy}/>"Contests"</Section>
+  }
 }
 
 view WaitingBadge() {
