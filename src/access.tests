@@ -7,13 +7,19 @@ import ./account { joined, signed_in }
 import ./contests
 import ./helpers {
   add_contest, add_family, add_problem, answers, content, gives_up, gives_up_and_opens, look_at,
-  new_student, new_teacher, edit_problem, solves,
+  new_student, new_teacher, edit_problem, solves, SmallContest, holds_on_paper, planned_contest,
+  publishes, saves, sits, small_contest, starts,
 }
 import ./main { play }
 import ./people { invited }
 import ./practice
 import ./problems
+import ./regrouping
+import ./results
+import ./rows
 import ./samples
+import ./sitting
+import ./stages
 import ./papers
 import ./students
 
@@ -113,7 +119,7 @@ test "a student can't tell that there's a contest, or a hidden problem for it" w
       reply
     })
 
-    try_deleting(ann, new_id(added), [ann_id], [])
+    try_deciding(ann, new_id(added), [ann_id], [])
     try_samples([ann])
   })
 }
@@ -142,7 +148,7 @@ test "a student can't tell that a family they've seen has a hidden variant on a 
     _ = ann.post_call(Server.practice.answer(guess, "45"))
     _ = ann.post_call(Server.practice.give_up(guess))
     _ = ann.post_call(Server.practice.open_solution(guess.value.id))
-    try_deleting(ann, spring, [ann_id], [new_id(added), party])
+    try_deciding(ann, spring, [ann_id], [new_id(added), party])
     try_samples([ann])
   })
 }
@@ -197,6 +203,122 @@ test "the standings don't show that someone who is on them has given up" with sc
   })
 }
 
+test "a student can't tell that others sit a contest, or that they sat one on paper"
+    with scenarios {
+  set_time_limit(10m)
+  two_worlds.run(play, worlds => {
+    (SmallContest { tess, ann, ann_id, party, id }, (ed, ed_id)) = (small_contest(), invited("ed"))
+    printed = planned_contest(tess, "Winter", [ed_id], [party])
+    running = planned_contest(tess, "Spring", [ann_id], [party])
+    _ = worlds.secretly(owner: tess, outsiders: [ed], () => {
+      holds_on_paper(tess, printed)
+      sit_and_publish(tess, ann, id)
+      starts(tess, running)
+      tess.post_call(Server.results.of_contest(id))
+    })
+
+    for contest_id in [id, printed, running] {
+      try_sitting(ed, contest_id)
+      try_deciding(ed, contest_id, [ann_id], [party])
+    }
+
+    try_samples([ed])
+  })
+}
+
+test "while a contest runs, an entrant can't tell how an answer is marked" with scenarios {
+  set_time_limit(10m)
+  two_worlds.run(play, worlds => {
+    // She has opened the problem's solution, and has given the same answer in an earlier contest.
+    SmallContest { tess, ann, ann_id, party, id } = small_contest()
+    gives_up_and_opens(ann, party)
+    spring = planned_contest(tess, "Spring", [ann_id], [party])
+    for contest_id in [id, spring] {
+      tess.send(Server.stages.start(helpers.contents_of(tess, contest_id), 300))
+      sits(ann, contest_id)
+      saves(ann, contest_id, 0, "4711")
+    }
+
+    tess.send(Server.stages.end(id))
+    _ = worlds.secretly_either(
+      owner: tess,
+      outsiders: [ann],
+      () => publish_with_answer(tess, id, party, "4711"),
+      () => publish_with_answer(tess, id, party, "8128"),
+    )
+
+    try_sitting(ann, id)
+    try_removing(ann, party)
+    try_deciding(ann, spring, [ann_id], [party])
+    try_samples([ann])
+  })
+}
+
+test "an absent entrant can't tell what's on the paper, or how anyone did" with scenarios {
+  set_time_limit(10m)
+  two_worlds.run(play, worlds => {
+    (tess, (ann, ann_id), (di, di_id)) = (new_teacher(), invited("ann"), invited("di"))
+    nim = add_problem(tess, add_family(tess, "Games"), "Nim", is_posted: false)
+    id = planned_contest(tess, "Autumn", [ann_id, di_id], [nim])
+    _ = worlds.secretly_either(
+      owner: tess,
+      outsiders: [di],
+      () => {
+        edit_problem(tess, nim, it => it.statement = "Who wins?")
+        sit_and_publish(tess, ann, id)
+        tess.post_call(Server.results.of_contest(id))
+      },
+      () => {
+        starts(tess, id)
+        tess.send(Server.stages.end(id))
+        publishes(tess, id)
+        tess.post_call(Server.results.of_contest(id))
+      },
+    )
+
+    try_sitting(di, id)
+    try_removing(di, nim)
+    try_deciding(di, id, [ann_id, di_id], [nim])
+    try_samples([di])
+  })
+}
+
+fn sit_and_publish(tess: scenarios.TestClient, student: scenarios.TestClient, id: Str) {
+  starts(tess, id)
+  sits(student, id)
+  saves(student, id, 0, "45")
+  tess.send(Server.stages.end(id))
+  publishes(tess, id)
+}
+
+fn publish_with_answer(
+  tess: scenarios.TestClient,
+  id: Str,
+  problem_id: Str,
+  answer: Str,
+) -> scenarios.Reply {
+  edit_problem(tess, problem_id, it => it.answer = answer)
+  publishes(tess, id)
+  tess.post_call(Server.results.of_contest(id))
+}
+
+fn try_sitting(outsider: scenarios.TestClient, id: Str) {
+  _ = outsider.post_call(Server.sitting.open_paper(id))
+  _ = outsider.post_call(
+    Server.sitting.save_answer(id, 0, calls.Edit<rows.AnswerOrBlank>.of("", "45"))
+  )
+  _ = outsider.post_call(Server.sitting.desk(id))
+}
+
+fn try_removing(outsider: scenarios.TestClient, id: Str) {
+  guess = problems.FullProblem { id, family_id: "", family: "", content: content("Party") }
+  _ = outsider.post_call(Server.problems.delete(calls.Seen.of(guess)))
+  nobody = calls.Seen.of(List<Text>())
+  _ = outsider.post_call(
+    Server.regrouping.move_problem(id, calls.Seen.of(guess.family_id), "", nobody)
+  )
+}
+
 test "only teachers can tell what a student's email address is" with scenarios {
   set_time_limit(5m)
   two_worlds.run(play, worlds => {
@@ -243,10 +365,14 @@ fn try_samples(outsiders: [scenarios.TestClient]) {
 
 const spring_round = contests.Heading { title: "Spring round", date: none }
 
-// No query returns this route's argument, so two_worlds can't find one for it either.
-fn try_deleting(outsider: scenarios.TestClient, id: Str, entrant_ids: [Text], paper: [Text]) {
+// No query returns these routes' arguments, or they work only once, so two_worlds can't find them.
+fn try_deciding(outsider: scenarios.TestClient, id: Str, entrant_ids: [Text], paper: [Text]) {
   guess = contests.Contents { id, heading: spring_round, entrant_ids, paper }
   _ = outsider.post_call(Server.contests.delete(calls.Seen.of(guess)))
+  _ = outsider.post_call(Server.stages.start(calls.Seen.of(guess), 30))
+  _ = outsider.post_call(Server.stages.record_on_paper(calls.Seen.of(guess)))
+  _ = outsider.post_call(Server.stages.end(id))
+  _ = outsider.post_call(Server.results.publish(id, calls.Seen.of(List<results.MarkedProblem>())))
 }
 
 // List what a lower role may use after `except`, so that a route that's added later is refused too.
@@ -262,6 +388,7 @@ const not_for_newcomers = """
 // This is called for each of two students, on one server.
 fn set_up_users(name: Str) -> Customer {
   (user, newcomer, admin) = (new_student(name), joined("new-{name}"), signed_in("admin"))
+  (entrant, entrant_id) = invited("entrant-{name}")
   signed_out = joined("old-{name}")
   expect signed_out.post("/_calls/sign_out", "").status() == 204
   (tess, (leaver, leaver_id)) = (new_teacher("teacher-{name}"), invited("left-{name}", :teacher))
@@ -273,8 +400,20 @@ fn set_up_users(name: Str) -> Customer {
   gives_up_and_opens(user, party)
   tess.send(Server.papers.set_chosen(add_contest(tess, "Final for {name}"), party, true))
 
+  // Someone else sits the contest that's running, since it closes their practice.
+  heat = planned_contest(tess, "Heat for {name}", [entrant_id], [party])
+  tess.send(Server.stages.start(helpers.contents_of(tess, heat), 300))
+  sits(entrant, heat)
+  saves(entrant, heat, 0, "an answer by {name}")
+
+  // Each stage comes only once, so the others try these requests before the teacher sends them.
+  trial = planned_contest(tess, "Trial for {name}", [people.id_of(tess, name)], [party])
+  starts(tess, trial)
+  tess.send(Server.stages.end(trial))
+  publishes(tess, trial)
+
   Customer {
-    people: [user],
+    people: [user, entrant],
     staff: [copy admin, copy tess],  // They may see every student's work.
     staff_only: [
       "/_calls/people/*", "/_calls/families/*", "/_calls/problems/*", "/_calls/regrouping/*",
