@@ -406,14 +406,8 @@ fn set_up_users(name: Str) -> Customer {
   sits(entrant, heat)
   saves(entrant, heat, 0, "an answer by {name}")
 
-  // Each stage comes only once, so the others try these requests before the teacher sends them.
-  trial = planned_contest(tess, "Trial for {name}", [people.id_of(tess, name)], [party])
-  starts(tess, trial)
-  tess.send(Server.stages.end(trial))
-  publishes(tess, trial)
-
   Customer {
-    people: [user, entrant],
+    people: [entrant, user],
     staff: [copy admin, copy tess],  // They may see every student's work.
     staff_only: [
       "/_calls/people/*", "/_calls/families/*", "/_calls/problems/*", "/_calls/regrouping/*",
