@@ -4,19 +4,21 @@ import server/scenarios { TestClient, kill, start, wait }
 import ./account { signed_in }
 import ./helpers {
   add_contest, add_family, add_problem, answers, edit_problem, gives_up, look_at, moves, opens,
-  solves,
+  solves, deletes, desk_of, holds_on_paper, publishes, saves, sits, starts,
 }
 import ./main { play }
 import ./people { invited }
 import ./roles { Role }
-import ./school_model { Group, Pupil, Puzzle, Ranked, School, Step }
+import ./school_model { Event, Group, Guess, Holding, Pupil, Puzzle, Ranked, School, Scored, Step }
 import ./families
 import ./problems
 import ./regrouping
 import ./contests
 import ./papers
 import ./planning
+import ./results
 import ./scores
+import ./stages
 
 with scenarios
 
@@ -24,9 +26,10 @@ with scenarios
 data Site {
   admin: TestClient,
   pupils: List<(TestClient, Text)>,
-  contest_id: Text,
+  contest_ids: List<Text>,
   family_ids: Map<Group, Text> = Map(),
   problem_ids: Map<Puzzle, Text> = Map(),
+  paused: Int = 0,  // The seconds to wait out after the last step.
 }
 
 fn Site.client(self, pupil: Pupil) -> TestClient { @pupils[Int(pupil)].0 }
@@ -38,7 +41,7 @@ fn Site.apply(edit self, step: Step) {
     :miss(pupil, puzzle) => {
       is_right = answers(@client(pupil), @problem_ids[puzzle], "44")
       expect not is_right
-      wait(1s * look_at(@client(pupil), @problem_ids[puzzle]).seconds_to_wait)
+      @paused = look_at(@client(pupil), @problem_ids[puzzle]).seconds_to_wait
     }
     :solve(pupil, puzzle) => {
       is_right = answers(@client(pupil), @problem_ids[puzzle], "45")
@@ -69,13 +72,44 @@ fn Site.apply(edit self, step: Step) {
       admin.send(Server.people.set_disabled(@id_of(pupil), is_disabled))
       if not is_disabled { @pupils[Int(pupil)].0 = signed_in(pupil.name) }
     }
-    :tick(pupil, is_ticked) =>
-      admin.send(Server.contests.set_entered(@contest_id, [@id_of(pupil)], is_ticked))
-    :choose(puzzle, is_chosen) =>
-      admin.send(Server.papers.set_chosen(@contest_id, @problem_ids[puzzle], is_chosen))
+    :tick(event, pupil, is_ticked) =>
+      admin.send(Server.contests.set_entered(@contest_ids[Int(event)], [@id_of(pupil)], is_ticked))
+    :choose(event, puzzle, is_chosen) => admin.send(
+      Server.papers.set_chosen(@contest_ids[Int(event)], @problem_ids[puzzle], is_chosen)
+    )
+    :hold(event, holding) => @hold(event, holding)
     :restart => {
       kill()
       start([])
+    }
+  }
+}
+
+fn Site.hold(edit self, event: Event, holding: Holding) {
+  (admin, id) = (copy @admin, copy @contest_ids[Int(event)])
+  match holding {
+    :start => starts(admin, id)
+    :record_on_paper => holds_on_paper(admin, id)
+    :sit(pupil) => sits(@client(pupil), id)
+    :save(pupil, position, guess) => saves(@client(pupil), id, position, guess.typed())
+    :correct(position) => if admin.send(Server.planning.plan(id)).paper.get(position)
+        is some(problem_id) {
+      edit_problem(
+        admin,
+        problem_id,
+        it => it.also_accepted = if it.also_accepted == "54" { "" } else { "54" },
+      )
+    }
+    :end => admin.send(Server.stages.end(id))
+    :outage => {
+      kill()
+      wait(20m)
+      start([])
+    }
+    :publish => publishes(admin, id)
+    :replace => {
+      deletes(admin, id)
+      @contest_ids[Int(event)] = add_contest(admin)
     }
   }
 }
@@ -90,23 +124,42 @@ fn Site.accepts(edit self, step: Step) -> Bool {
   true
 }
 
-fn Site.expect_teachers_see(self, school: School) {
-  plan = @admin.send(Server.planning.plan(@contest_id))
-  expect plan.entrant_ids == school.entrants().map(pupil => @id_of(pupil))
-  expect school.ranking() == plan.ranking.map(row => Ranked {
+fn Site.expect_teachers_see(self, school: School, event: Event) {
+  (id, meet) = (@contest_ids[Int(event)], school.meets[Int(event)])
+  plan = @admin.send(Server.planning.plan(id))
+  expect plan.entrant_ids == school.entrants(event).map(pupil => @id_of(pupil))
+  expect school.ranking(event) == plan.ranking.map(row => Ranked {
     place: row.place,
     family: row.family.details.name,
     problems: row.family.problems.map(it => it.title).sorted(),
     fresh: row.fresh,
     exposed: row.exposed.map(it => it.name),
+    sat: row.sat.map(it => it.name),
     unlocked: row.unlocked.map(it => it.name),
   })
 
-  chosen = @admin.send(Server.papers.one(@contest_id)).chosen
-  expect chosen.map(it => (it.problem.id, it.exposed_count)) == school.paper.map(puzzle => {
-    seen_by = school.seen_by[school.problems[puzzle].group]
-    (@problem_ids[puzzle], school.entrants().count(pupil => seen_by.has(pupil)))
-  })
+  chosen = @admin.send(Server.papers.one(id)).chosen
+  expect chosen.map(it => (it.problem.id, it.exposed_count, it.sat_count))
+    == meet.paper.map(puzzle => {
+      (group, entrants) = (school.problems[puzzle].group, school.entrants(event))
+      (
+        @problem_ids[puzzle],
+        entrants.count(pupil => school.seen_by[group].has(pupil)),
+        entrants.count(pupil => school.has_sat(pupil, group)),
+      )
+    })
+
+  if meet.phase is :running | :ended | :published {
+    expect school.results(event) == @admin.send(Server.results.of_contest(id)).lines.map(it => {
+      Scored {
+        name: it.name,
+        answers: it.answers,
+        marks: it.marks,
+        score: it.score,
+        place: it.place,
+      }
+    })
+  }
 
   standings = @admin.send(Server.scores.standings())
   expect standings.map(it => (it.name, it.points, it.solved)) == school.standings()
@@ -128,18 +181,50 @@ fn Site.expect_student_sees(self, school: School, pupil: Pupil, puzzle: Puzzle) 
   }
 }
 
+fn Site.expect_entrant_sees(self, school: School, pupil: Pupil, event: Event) {
+  sight = school.sight(pupil, event)
+  desk = desk_of(@client(pupil), @contest_ids[Int(event)]) catch refusal {
+    expect refusal.kind is :forbidden | :not_found | :signed_out and sight is :nothing
+    return
+  }
+
+  expect sight
+    == if desk.paper is none {
+      :title
+    } else if desk.own_result is none {
+      :paper
+    } else {
+      :own_result
+    }
+
+  paper = desk.paper else {
+    expect desk.own_result is none
+    return
+  }
+
+  meet = school.meets[Int(event)]
+  own = school.results(event).first_where(it => it.name == pupil.name) else never
+  expect paper.map(it => it.points) == meet.points
+    and paper.map(it => Text(it.answer)) == own.answers
+  if desk.own_result is some(shown) {
+    expect shown.marks == own.marks and shown.score == own.score and shown.place == own.place
+    expect shown.sat_count == meet.sat.size
+  }
+}
+
 const first_steps: List<Step> = [
   :add_family(:ages), :add_family(:balls), :add_family(:coins),
   :add_problem(:first, :ages), :add_problem(:second, :ages),
   :add_problem(:third, :balls), :add_problem(:fourth, :coins),
-  :tick(:ann, true), :tick(:bo, true), :tick(:cy, true),
+  :tick(:spring, :ann, true), :tick(:spring, :bo, true), :tick(:spring, :cy, true),
 ]
 
 fn expect_agreement(steps: [Step]) {
   play(() => {
     admin = signed_in("admin")
     pupils = Pupil.all.map(pupil => invited(pupil.name))
-    var site = Site { admin, pupils, contest_id: add_contest(admin) }, school = School {}
+    var site = Site { admin, pupils, contest_ids: Event.all.map(_ => add_contest(admin)) }
+    var school = School {}
     for step in first_steps {
       site.apply(step)
       school.apply(step)
@@ -155,10 +240,22 @@ fn expect_agreement(steps: [Step]) {
 
       expect site.accepts(step) == school.allows(step)
       if school.allows(step) { school.apply(step) }
-      site.expect_teachers_see(school)
+      pause = replace(edit site.paused, 0)
+      wait(1s * pause)
+      school.pass(pause)
+
+      site.expect_teachers_see(school, :spring)
+      if school.meets[Int(Event.autumn)] != school_model.Meet {} {
+        site.expect_teachers_see(school, :autumn)
+      }
+
+      if step is :hold(event, _) {
+        for pupil in Pupil.all { site.expect_entrant_sees(school, pupil, event) }
+      }
     }
 
     for pupil in Pupil.all {
+      for event in Event.all { site.expect_entrant_sees(school, pupil, event) }
       for puzzle in Puzzle.all { site.expect_student_sees(school, pupil, puzzle) }
     }
   })
@@ -200,5 +297,81 @@ test "exposure follows a move and two merges while its student is away, and not 
     :move(:first, :balls), :merge(:ages, :coins), :add_family(:ages), :move(:third, :ages),
     :set_role(:ann, :student), :set_disabled(:ann, true), :merge(:coins, :ages), :restart,
     :set_disabled(:ann, false),
+  ])
+}
+
+// Single steps would seldom get a contest as far as its results, so each heat tries every stage.
+data Heat {
+  event: Event,
+  paper: (Puzzle, Puzzle),
+  is_printed: Bool,
+  // None is for a pupil who stays away.
+  guesses: ((Guess, Guess)?, (Guess, Guess)?, (Guess, Guess)?),
+  ending: Ending,
+  others: (Step, Step, Step, Step),
+}
+
+type Ending = by_teacher | by_outage | not_yet
+type Heats = List<Heat> where it.size <= 3
+
+fn Heat.steps(self) -> List<Step> {
+  var steps: List<Step> = [
+    :choose(@event, @paper.0, true),
+    :choose(@event, @paper.1, true),
+    :tick(@event, :ann, true),
+    :tick(@event, :bo, true),
+    @others.0,
+    :hold(@event, if @is_printed and @ending is :not_yet { :record_on_paper } else { :start }),
+    :tick(@event, :cy, true),
+  ]
+  for (pupil, guesses) in [
+    (Pupil.ann, @guesses.0),
+    (Pupil.bo, @guesses.1),
+    (Pupil.cy, @guesses.2),
+  ] {
+    (first, second) = guesses else continue
+    for holding in [Holding.sit(pupil), :save(pupil, 0, first), :save(pupil, 1, second)] {
+      steps.push(:hold(@event, holding))
+    }
+  }
+
+  ending: List<Holding> = match @ending {
+    :by_teacher => [:end]
+    :by_outage => [:outage, :outage]
+    :not_yet => []
+  }
+
+  steps + [@others.1] + ending.map(it => Step.hold(@event, it)) + [
+    :hold(@event, :correct(0)),
+    @others.2,
+    :hold(@event, :publish),
+    :hold(@event, :correct(1)),
+    @others.3,
+  ]
+}
+
+test "however contests are held, sat and corrected, everyone sees what they should" (heats: Heats) {
+  set_time_limit(5m)
+  expect_agreement(heats.flat_map(heat => heat.steps()))
+}
+
+test "a sitting follows its problem through a move and a merge, while its student is away" {
+  expect_agreement([
+    :choose(:autumn, :first, true),
+    :tick(:autumn, :ann, true),
+    :tick(:autumn, :bo, true),
+    :hold(:autumn, :start),
+    :hold(:autumn, :sit(:ann)),
+    :hold(:autumn, :save(:ann, 0, :disputed)),
+    :set_role(:ann, :waiting),
+    :move(:first, :balls),
+    :hold(:autumn, :correct(0)),
+    :hold(:autumn, :end),
+    :hold(:autumn, :publish),
+    :hold(:autumn, :correct(0)),
+    :merge(:balls, :coins),
+    :restart,
+    :set_role(:ann, :student),
+    :hold(:autumn, :replace),
   ])
 }

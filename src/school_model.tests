@@ -6,6 +6,8 @@ pub type Pupil = ann | bo | cy
 pub type Group = ages | balls | coins
 pub type Puzzle = first | second | third | fourth
 
+pub type Event = autumn | spring
+
 pub type Status = student | waiting | teacher
 
 pub type Step =
@@ -22,16 +24,42 @@ pub type Step =
   | merge(Group, Group)
   | set_role(Pupil, Status)
   | set_disabled(Pupil, Bool)
-  | tick(Pupil, Bool)
-  | choose(Puzzle, Bool)
+  | tick(Event, Pupil, Bool)
+  | choose(Event, Puzzle, Bool)
+  | hold(Event, Holding)
   | restart
 
-pub data Person {
-  status: Status = :student,
-  is_disabled: Bool = false,
-  is_ticked: Bool = false,
-  has_taught: Bool = false,
+// Every answer is 45. Once a problem has been corrected, 54 is accepted too, until it's next
+// corrected.
+pub type Guess = right | disputed | blank
+
+pub type Holding =
+  | start  // for 30 minutes
+  | record_on_paper
+  | sit(Pupil)
+  | save(Pupil, position: Position, Guess)
+  | correct(position: Position)
+  | end
+  | outage  // The server is down for 20 minutes.
+  | publish
+  | replace  // This deletes the contest, and plans a new one.
+
+pub type Position = Int where 0 <= it <= 1
+
+pub type Phase = planned | running | ended | published | held_on_paper
+
+pub data Meet {
+  phase: Phase = :planned,
+  seconds_left: Int = 0,
+  ticked: Set<Pupil> = Set(),
+  paper: List<Puzzle> = [],
+  points: List<Int> = [],
+  sat: Set<Pupil> = Set(),
+  guesses: Map<(Pupil, Int), Guess> = Map(),
+  lenient_when_published: Set<Puzzle> = Set(),
 }
+
+pub data Person { status: Status = :student, is_disabled: Bool = false, has_taught: Bool = false }
 
 pub data Posting { group: Group, points: Int = 5, is_posted: Bool = true }
 
@@ -42,7 +70,8 @@ pub data School {
   tried: Set<Puzzle> = Set(),
   earned: Map<(Pupil, Puzzle), Int> = Map(),  // Giving up earns 0.
   opened: Set<(Pupil, Puzzle)> = Set(),
-  paper: List<Puzzle> = [],
+  lenient: Set<Puzzle> = Set(),  // These accept 54.
+  meets: List<Meet> = List.filled(2, Meet {}),
 }
 
 pub fn School.is_current(self, pupil: Pupil) -> Bool {
@@ -50,11 +79,19 @@ pub fn School.is_current(self, pupil: Pupil) -> Bool {
 }
 
 pub fn School.can_see(self, pupil: Pupil, puzzle: Puzzle) -> Bool {
-  @is_current(pupil) and @problems.get(puzzle)?.is_posted == true
+  @is_current(pupil) and not @is_busy(pupil) and @problems.get(puzzle)?.is_posted == true
 }
 
-pub fn School.entrants(self) -> List<Pupil> {
-  Pupil.all.filter(pupil => @is_current(pupil) and @people[Int(pupil)].is_ticked)
+fn School.is_busy(self, pupil: Pupil) -> Bool {
+  @meets.any(meet => meet.phase is :running and meet.ticked.has(pupil))
+}
+
+pub fn School.entrants(self, event: Event) -> List<Pupil> {
+  Pupil.all.filter(pupil => @is_current(pupil) and @meets[Int(event)].ticked.has(pupil))
+}
+
+pub fn School.has_sat(self, pupil: Pupil, group: Group) -> Bool {
+  @meets.any(meet => meet.sat.has(pupil) and meet.paper.any(it => @problems[it].group == group))
 }
 
 pub fn School.puzzles_in(self, group: Group) -> List<Puzzle> {
@@ -69,14 +106,36 @@ pub fn School.allows(self, step: Step) -> Bool {
     :add_family(group) => not @seen_by.has(group)
     :delete_family(group) => @puzzles_in(group).is_empty()
     :add_problem(_, group) => @seen_by.has(group)
-    :edit_problem(puzzle, _) | :choose(puzzle, _) => @problems.has(puzzle)
-    :delete_problem(puzzle) =>
-      @problems.has(puzzle) and not @tried.has(puzzle) and not @paper.has(puzzle)
+    :edit_problem(puzzle, _) => @problems.has(puzzle)
+    :choose(event, puzzle, _) => @problems.has(puzzle) and @meets[Int(event)].phase is :planned
+    :delete_problem(puzzle) => @problems.has(puzzle)
+      and not @tried.has(puzzle)
+      and not @meets.any(it => it.paper.has(puzzle))
     :move(puzzle, group) => @problems.has(puzzle) and @seen_by.has(group)
     :merge(group, target) => group != target and @seen_by.has(group) and @seen_by.has(target)
-    :tick(pupil, is_ticked) => @is_current(pupil) or not is_ticked
+    :tick(event, pupil, true) =>
+      @is_current(pupil) and @meets[Int(event)].phase is :planned | :running
+    :tick(event, _, false) => @meets[Int(event)].phase is :planned
+    :hold(event, holding) => @allows_holding(event, holding)
     :set_role(pupil, status) => status is not :student or not @people[Int(pupil)].has_taught
     :set_disabled(_, _) | :restart => true
+  }
+}
+
+fn School.allows_holding(self, event: Event, holding: Holding) -> Bool {
+  meet = @meets[Int(event)]
+  match holding {
+    :start | :record_on_paper =>
+      meet.phase is :planned and not meet.paper.is_empty() and not @entrants(event).is_empty()
+    :sit(pupil) => meet.phase is :running and @entrants(event).has(pupil)
+    :save(pupil, position, _) => meet.phase is :running
+      and @is_current(pupil)
+      and meet.sat.has(pupil)
+      and position < meet.paper.size
+    :end => meet.phase is :running
+    :publish => meet.phase is :ended
+    :replace => meet.sat.is_empty()
+    :correct(_) | :outage => true
   }
 }
 
@@ -97,7 +156,10 @@ pub fn School.apply(edit self, step: Step) {
       @problems[puzzle].points += 1
       @problems[puzzle].is_posted = is_posted
     }
-    :delete_problem(puzzle) => _ = @problems.swap_remove(puzzle)
+    :delete_problem(puzzle) => {
+      _ = @problems.swap_remove(puzzle)
+      _ = @lenient.swap_remove(puzzle)
+    }
     :move(puzzle, group) => @move(puzzle, group)
     :merge(group, target) => {
       for puzzle in @puzzles_in(group) { @problems[puzzle].group = target }
@@ -108,10 +170,48 @@ pub fn School.apply(edit self, step: Step) {
       if status is :teacher { @people[Int(pupil)].has_taught = true }
     }
     :set_disabled(pupil, is_disabled) => @people[Int(pupil)].is_disabled = is_disabled
-    :tick(pupil, is_ticked) => @people[Int(pupil)].is_ticked = is_ticked
-    :choose(puzzle, true) => if not @paper.has(puzzle) { @paper.push(puzzle) }
-    :choose(puzzle, false) => @paper.retain(other => other != puzzle)
+    :tick(event, pupil, true) => _ = @meets[Int(event)].ticked.add(pupil)
+    :tick(event, pupil, false) => _ = @meets[Int(event)].ticked.swap_remove(pupil)
+    :choose(event, puzzle, true) => if not @meets[Int(event)].paper.has(puzzle) {
+      @meets[Int(event)].paper.push(puzzle)
+    }
+    :choose(event, puzzle, false) => @meets[Int(event)].paper.retain(other => other != puzzle)
+    :hold(event, holding) => @hold(event, holding)
     :restart => {}
+  }
+}
+
+fn School.hold(edit self, event: Event, holding: Holding) {
+  var meet = copy @meets[Int(event)]
+  if holding is :start | :record_on_paper {
+    meet.points = meet.paper.map(it => @problems[it].points)
+  }
+
+  match holding {
+    :start => (meet.phase, meet.seconds_left) = (:running, 30 * 60)
+    :record_on_paper => {
+      meet.phase = :held_on_paper
+      meet.ticked = Set.of(@entrants(event))
+      meet.sat = meet.ticked
+    }
+    :sit(pupil) => _ = meet.sat.add(pupil)
+    :save(pupil, position, guess) => meet.guesses[(pupil, position)] = guess
+    :correct(position) => if meet.paper.get(position) is some(puzzle) {
+      if not @lenient.swap_remove(puzzle) { _ = @lenient.add(puzzle) }
+    }
+    :end => meet.phase = :ended
+    :outage => return @pass(20 * 60)
+    :publish => (meet.phase, meet.lenient_when_published) = (:published, copy @lenient)
+    :replace => meet = Meet {}
+  }
+
+  @meets[Int(event)] = meet
+}
+
+pub fn School.pass(edit self, seconds: Int) {
+  for edit meet in @meets {
+    meet.seconds_left -= seconds
+    if meet.phase is :running and meet.seconds_left <= 0 { meet.phase = :ended }
   }
 }
 
@@ -146,26 +246,28 @@ pub data Ranked {
   problems: List<Text>,
   fresh: Int,
   exposed: List<Text>,
+  sat: List<Text>,
   unlocked: List<Text>,
 }
 
-pub fn School.ranking(self) -> List<Ranked> {
+pub fn School.ranking(self, event: Event) -> List<Ranked> {
   var rows = List<Ranked>()
   for group, seen_by in @seen_by {
     puzzles = @puzzles_in(group)
     if puzzles.is_empty() { continue }
-    fresh = @entrants().filter(pupil => not seen_by.has(pupil))
+    fresh = @entrants(event).filter(pupil => not seen_by.has(pupil))
     rows.push(Ranked {
       place: 0,
       family: group.name,
       problems: puzzles.map(puzzle => Text(puzzle.name)).sorted(),
       fresh: fresh.size,
-      exposed: names(@entrants().filter(pupil => seen_by.has(pupil))),
+      exposed: names(@entrants(event).filter(pupil => seen_by.has(pupil))),
+      sat: names(fresh.filter(pupil => @has_sat(pupil, group))),
       unlocked: names(fresh.filter(pupil => puzzles.any(puzzle => @earned.has((pupil, puzzle))))),
     })
   }
 
-  rows.sort_by(row => (-row.fresh, row.unlocked.size, row.family[..]))
+  rows.sort_by(row => (-row.fresh, row.sat.size, row.unlocked.size, row.family[..]))
   for i in 0..rows.size {
     rows[i].place = if i > 0 and rows[i].fresh == rows[i - 1].fresh {
       rows[i - 1].place
@@ -188,4 +290,57 @@ pub fn School.standings(self) -> List<(Text, Int, Int)> {
   }
 
   rows.sorted_by(row => -row.1)
+}
+
+pub table Guess.typed(self) -> Str {
+  :right    => "45"
+  :disputed => "54"
+  :blank    => ""
+}
+
+pub data Scored { name: Text, answers: List<Text>, marks: List<Bool>, score: Int?, place: Int? }
+
+// This is empty for a contest that has no results.
+pub fn School.results(self, event: Event) -> List<Scored> {
+  meet = @meets[Int(event)]
+  if meet.phase is :planned | :held_on_paper { return [] }
+  lenient = if meet.phase is :published { meet.lenient_when_published } else { @lenient }
+  var rows = List<Scored>()
+  for pupil in Pupil.all.filter(it => meet.sat.has(it)) {
+    var answers = List<Text>(), marks = List<Bool>(), score = 0
+    for i, puzzle in meet.paper {
+      guess = meet.guesses.get((pupil, i)) else :blank
+      answers.push(guess.typed())
+      marks.push(guess is :right or (guess is :disputed and lenient.has(puzzle)))
+      if marks[i] { score += meet.points[i] }
+    }
+
+    rows.push(Scored { name: pupil.name, answers, marks, score, place: none })
+  }
+
+  rows.sort_by(row => -(row.score else 0))
+  for i in 0..rows.size {
+    rows[i].place = if i > 0 and rows[i].score == rows[i - 1].score {
+      rows[i - 1].place
+    } else {
+      i + 1
+    }
+  }
+
+  for pupil in @entrants(event).filter(it => not meet.sat.has(it)) {
+    rows.push(Scored { name: pupil.name, answers: [], marks: [], score: none, place: none })
+  }
+
+  rows
+}
+
+pub type Sight = nothing | title | paper | own_result
+
+pub fn School.sight(self, pupil: Pupil, event: Event) -> Sight {
+  meet = @meets[Int(event)]
+  if meet.phase is :planned | :held_on_paper or not @entrants(event).has(pupil) { return :nothing }
+  if not meet.sat.has(pupil) { return :title }
+  if meet.phase is :running { return :paper }
+  if @is_busy(pupil) { return :title }
+  if meet.phase is :published { :own_result } else { :paper }
 }
