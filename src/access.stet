@@ -42,6 +42,12 @@ pub spec fn saved_contest(db: State, id: Str) -> Contest? {
   stored.read(private_rows.read_as(stored.owner))
 }
 
+// The paper as it was fixed. Only a claim can call this.
+pub spec fn saved_paper(db: State, id: Str) -> List<FixedProblem>? {
+  stored = try db.fixed_papers.row(id)
+  stored.read(private_rows.read_as(stored.owner))
+}
+
 pub fn contest(db: State, teacher: Staff, id: Str) -> Contest {
   stored = db.contests.get(id) else fail calls.not_found("That contest has been deleted.")
   as_teacher(User.of_staff(teacher), stored) else fail calls.forbidden("That's only for teachers.")
@@ -153,6 +159,8 @@ pub spec fn is_entrant(db: State, student_id: Str, contest_id: Str) -> Bool {
 
 // This is all that a student can get out of a contest's row.
 pub fn title_for_entrant(db: State, student_id: Str, contest_id: Str) -> Text? {
+  claim (result is not none) == is_entrant(db, student_id, contest_id)
+
   if db.stage(contest_id) is :planned | :held_on_paper { return none }
   try db.contests.read(contest_id, stored => {
     contest = try stored.read(private_rows.read_as(stored.owner))
@@ -160,8 +168,13 @@ pub fn title_for_entrant(db: State, student_id: Str, contest_id: Str) -> Text? {
   })
 }
 
-// Whether they're an entrant of any contest that's running.
+pub spec fn is_running(db: State, contest_id: Str, now: Moment) -> Bool {
+  db.stages.row(contest_id) is some(:running(ends_at)) and now < ends_at
+}
+
 pub fn is_competing(db: State, student_id: Str, now: Moment) -> Bool {
+  claim result == any id: Text { is_running(db, id, now) and is_entrant(db, student_id, id) }
+
   db.stages.all().to_list().any(((id, stage)) => {
     stage.as_of(now) is :running(_) and title_for_entrant(db, student_id, id) is not none
   })

@@ -76,3 +76,16 @@ pub fn placings_stay_fixed(before: State, after: State) -> Bool {
     before.stage(key.0) is not :published and after.stage(key.0) is :published
   })
 }
+
+pub spec fn entrants_stay(before: State, after: State, now: Moment) -> Bool {
+  every id: Text {
+    if before.stage(id) is not :planned
+        and access.saved_contest(before, id) is some(was)
+        and access.saved_contest(after, id) is some(contest) {
+      contest.paper == was.paper and every student_id: Text {
+        contest.entrant_ids.has(student_id) == was.entrant_ids.has(student_id)
+          or (contest.entrant_ids.has(student_id) and access.is_running(before, id, now))
+      }
+    }
+  }
+}

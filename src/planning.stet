@@ -39,6 +39,11 @@ export query plan(teacher: Staff, db: State, id: Text) -> Plan {
 
   claim if succeeds { is_freshest_first(result.ranking) }
 
+  claim if succeeds { is_least_sat_first(result.ranking) }
+  claim if succeeds {
+    every it in result.ranking { names_each_sitter(it, db, result.entrant_ids) }
+  }
+
   // No entrant who has opened a problem's solution passes for fresh beside that problem.
   claim if succeeds and db.is_fair() {
     every it in result.ranking { names_each_opener(it, db, result.entrant_ids) }
@@ -63,6 +68,7 @@ fn ranked_families(
   by_family: ContestsByFamily,
 ) -> List<RankedFamily> {
   proved require every it in entrants { roster.is_named(it, db) }
+  proved require entrants.all_distinct(it => it.id) and sat.is_up_to_date(by_family, db)
 
   claim has_each_family_once(result, db)
   claim every it in result {
@@ -70,6 +76,10 @@ fn ranked_families(
   }
 
   claim is_freshest_first(result)
+  claim is_least_sat_first(result)
+  claim every it in result {
+    names_each_sitter(it, db, entrants.map(entrant => entrant.id))
+  }
 
   usable = families.all_by_name(db, teacher).filter(family => not family.problems.is_empty())
   by_id = Map.of(usable, family => (family.id, family))
@@ -97,6 +107,12 @@ fn ranked_families(
     counts_each_entrant(it, db, entrants.map(entrant => entrant.id))
   } by {
     filter_counts_each(it, db, entrants)
+  }
+
+  prove every it in ranked {
+    names_each_sitter(it, db, entrants.map(entrant => entrant.id))
+  } by {
+    filter_names_sitters(it, db, entrants, by_family)
   }
 
   ranked
@@ -151,5 +167,22 @@ spec fn names_each_opener(ranked: RankedFamily, db: State, entrant_ids: [Text]) 
 spec fn is_freshest_first(ranked: [RankedFamily]) -> Bool {
   every i in 1..ranked.size { ranked[i - 1].fresh >= ranked[i].fresh } and every it in ranked {
     it.place == 1 + ranked.count(other => other.fresh > it.fresh)
+  }
+}
+
+spec fn is_least_sat_first(ranked: [RankedFamily]) -> Bool {
+  every i in 1..ranked.size {
+    ranked[i - 1].fresh > ranked[i].fresh or ranked[i - 1].sat.size <= ranked[i].sat.size
+  }
+}
+
+// Just the fresh entrants who have sat one of its problems are named as having sat it, once each.
+spec fn names_each_sitter(ranked: RankedFamily, db: State, entrant_ids: [Text]) -> Bool {
+  opaque
+  ranked.sat.all_distinct(it => it.id) and every id: Text {
+    ranked.sat.any(it => it.id == id)
+      == (entrant_ids.has(id)
+        and db.exposures.row((ranked.family.id, id)) is none
+        and sat.has_met(db, ranked.family.id, id))
   }
 }

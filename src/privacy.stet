@@ -7,7 +7,7 @@ import server/private_rows { Private }
 import ./access
 import ./catalog { Catalog }
 import ./practice { Exercise }
-import ./rows { Contest, Exposure, Misses, Problem, Solution }
+import ./rows { Contest, Answer, Exposure, FixedProblem, Misses, Placing, Problem, Solution }
 import ./scores { Standing }
 import ./sitting { Desk, Entered }
 import ./state { State }
@@ -76,6 +76,71 @@ pub fn contest_changes_no_reply(
   before = reply_to(user, db, now, asked)
   db.contests.put(contest_id, other)
   if access.title_for_entrant(db, user.id, contest_id) is not none { return proof_only(true) }
+  prove every id: Text {
+    access.title_for_entrant(db, user.id, id) == access.title_for_entrant(old db, user.id, id)
+  }
+
+  prove access.is_competing(db, user.id, now) == access.is_competing(old db, user.id, now)
+
+  after = reply_to(user, db, now, asked)
+  prove if asked is :contests { identical(before, after) }
+  prove if asked is :desk(_) { identical(before, after) }
+  proof_only(identical(before, after))
+}
+
+pub fn unsat_paper_changes_no_reply(
+  user: User,
+  edit db: State,
+  now: Now,
+  asked: Query,
+  contest_id: Text,
+  other: Private<List<FixedProblem>>,
+) -> ProofOnly<Bool> fails nothing {
+  claim result
+
+  if db.sittings.has((contest_id, user.id)) { return proof_only(true) }
+  before = reply_to(user, db, now, asked)
+  db.fixed_papers.put(contest_id, other)
+  after = reply_to(user, db, now, asked)
+  proof_only(identical(before, after))
+}
+
+// The solution may be one that they've opened, and the placing their own.
+pub fn no_solution_or_mark_changes_a_reply_during_a_contest(
+  user: User,
+  edit db: State,
+  now: Now,
+  asked: Query,
+  problem_id: Text,
+  solution: Private<Solution>,
+  key: (Text, Text),
+  placing: Placing,
+) -> ProofOnly<Bool> fails nothing {
+  claim result
+
+  if not access.is_competing(db, user.id, now) { return proof_only(true) }
+  before = reply_to(user, db, now, asked)
+  db.solutions.put(problem_id, solution)
+  db.placings.put(key, placing)
+  after = reply_to(user, db, now, asked)
+  proof_only(identical(before, after))
+}
+
+pub fn classmates_contest_work_changes_no_reply(
+  user: User,
+  edit db: State,
+  now: Now,
+  asked: Query,
+  key: (Text, Text, Int),
+  answer: Answer,
+  placing: Placing,
+) -> ProofOnly<Bool> fails nothing {
+  claim result
+
+  if key.1 == user.id { return proof_only(true) }
+  before = reply_to(user, db, now, asked)
+  db.contest_answers.put(key, answer)
+  db.placings.put((key.0, key.1), placing)
   after = reply_to(user, db, now, asked)
   proof_only(identical(before, after))
 }

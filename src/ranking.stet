@@ -27,6 +27,17 @@ pub fn rank(
     it.exposed == entrants.filter(entrant => db.exposures.has((it.family_id, entrant.id)))
   }
 
+  claim every it in result {
+    it.sat == entrants.filter(entrant => {
+      sat.has_sat(db, contests, it.family_id, entrant.id)
+        and not db.exposures.has((it.family_id, entrant.id))
+    })
+  }
+
+  claim every i in 1..result.size {
+    result[i - 1].fresh > result[i].fresh or result[i - 1].sat.size <= result[i].sat.size
+  }
+
   // Nobody is counted twice, or left out.
   claim every it in result { it.fresh + it.exposed.size == entrants.size }
 

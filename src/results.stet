@@ -28,6 +28,14 @@ pub data Results { summary: Summary, problems: List<MarkedProblem>, lines: List<
 pub Line is fields.Fields
 
 export query of_contest(teacher: Staff, db: State, id: Text) -> Results {
+  // What has been published is shown as it was saved, whatever has been edited since.
+  claim if succeeds and db.stage(id) is :published {
+    every line in result.lines {
+      line.place is none
+        or (db.placings.row((id, line.student_id)) is some(saved) and shows(line, saved))
+    }
+  }
+
   contest = access.contest(db, teacher, id)
   if db.stage(id) is :planned | :held_on_paper {
     fail calls.not_found("A contest only has results once it has been started on the site.")
@@ -40,17 +48,11 @@ export query of_contest(teacher: Staff, db: State, id: Text) -> Results {
     present_placings(db, teacher, id, paper)
   }
 
-  var lines = placings.map(((student_id, placing)) => Line {
-    student_id,
-    name: account.name_of(db, student_id),
-    answers: List.filled_by(paper.size, i => Text(sitting.saved_answer(db, id, student_id, i))),
-    marks: placing.marks,
-    score: placing.score,
-    place: placing.place,
-  })
+  prove if db.stage(id) is :published {
+    every it in placings { db.placings.row((id, it.0)) == it.1 }
+  }
 
-  text_order.sort_by(edit lines, line => line.name)
-  lines.sort_by(line => line.place else never)
+  lines = sitters_lines(db, id, paper.size, placings)
   absent = contests.entrants(db, contest)
     .filter(entrant => not db.sittings.has((id, entrant.id)))
     .map(entrant => Line { student_id: entrant.id, name: entrant.name })
@@ -59,6 +61,30 @@ export query of_contest(teacher: Staff, db: State, id: Text) -> Results {
     problems: marked_problems(db, teacher, paper),
     lines: lines + absent,
   }
+}
+
+fn sitters_lines(
+  db: State,
+  id: Str,
+  problem_count: Size,
+  placings: [(Text, Placing)],
+) -> List<Line> {
+  claim every line in result {
+    any it in placings { it.0 == line.student_id and shows(line, it.1) }
+  }
+
+  var lines = placings.map(((student_id, placing)) => Line {
+    student_id,
+    name: account.name_of(db, student_id),
+    answers: List.filled_by(problem_count, i => Text(sitting.saved_answer(db, id, student_id, i))),
+    marks: placing.marks,
+    score: placing.score,
+    place: placing.place,
+  })
+
+  text_order.sort_by(edit lines, line => line.name)
+  lines.sort_by(line => line.place else never)
+  lines
 }
 
 // Publishing is for good, so it's refused if the marks have been worked out afresh since they were
@@ -70,6 +96,17 @@ export mutation publish(
   id: Text,
   seen: Seen<List<MarkedProblem>>,
 ) {
+  claim if succeeds { db.stage(id) is :published }
+  claim identical(db, State { ..old db, stages: db.stages, placings: db.placings })
+
+  // Everyone who sat it is saved with their marks, score and place, by the answers as they are now.
+  claim if succeeds {
+    access.saved_paper(db, id) is some(fixed) and any results: List<(Text, Placing)> {
+      are_the_results(results, old db, id, fixed)
+        and every it in results { db.placings.row((id, it.0)) == it.1 }
+    }
+  }
+
   _ = access.contest(db, teacher, id)
   if db.stage(id).as_of(now) is not :ended {
     fail calls.invalid("A contest is published once, after it has ended.")
@@ -77,7 +114,14 @@ export mutation publish(
 
   paper = fixed_paper(db, teacher, id)
   seen.check_unchanged(marked_problems(db, teacher, paper))
-  for (student_id, placing) in present_placings(db, teacher, id, paper) {
+  placings = present_placings(db, teacher, id, paper)
+  for done, (student_id, placing) in placings {
+    invariant every key: (Text, Text) {
+      key.0 == id or db.placings.row(key) == (old db).placings.row(key)
+    }
+
+    invariant every i in 0..done { db.placings.row((id, placings[i].0)) == placings[i].1 }
+
     db.placings.put((id, student_id), placing)
   }
 
@@ -107,6 +151,8 @@ fn present_placings(
   id: Str,
   paper: [FixedProblem],
 ) -> List<(Text, Placing)> {
+  claim if succeeds { are_the_results(result, db, id, paper) }
+
   solutions = paper.map(fixed => access.solution(db, teacher, fixed.problem_id))
   student_ids = db.sittings.all().under(id).keys().map(key => copy key.1)
   marks = student_ids.map(student_id => marks_of(db, id, student_id, solutions))
@@ -128,10 +174,58 @@ fn marks_of(db: State, id: Str, student_id: Str, solutions: [Solution]) -> List<
 }
 
 fn score_of(marks: [Bool], paper: [FixedProblem]) -> Int {
+  claim result == points_for(marks, paper)
+
   var score = 0
   for i, is_right in marks {
+    invariant score == points_for(marks[..i], paper)
+
     if is_right { score += paper[i].points }
   }
 
   score
+}
+
+// ## What the results promise
+
+// Each student who sat it is there once, and their place is 1 more than how many scored higher.
+spec fn are_the_results(
+  placings: [(Text, Placing)],
+  db: State,
+  id: Str,
+  paper: [FixedProblem],
+) -> Bool {
+  placings.all_distinct(it => it.0)
+    and every student_id: Text {
+      placings.any(it => it.0 == student_id) == (db.sittings.row((id, student_id)) is not none)
+    }
+    and every it in placings { is_marked(it.1, db, id, it.0, paper) }
+    and every it in placings {
+      it.1.place == 1 + placings.count(other => other.1.score > it.1.score)
+    }
+}
+
+spec fn is_marked(
+  placing: Placing,
+  db: State,
+  id: Str,
+  student_id: Str,
+  paper: [FixedProblem],
+) -> Bool {
+  placing.marks.size == paper.size
+    and every i in 0..paper.size {
+      placing.marks[i]
+        == (db.contest_answers.row((id, student_id, i)) is some(answer)
+          and access.saved_solution(db, paper[i].problem_id) is some(solution)
+          and marking.accepts(solution, answer))
+    }
+    and placing.score == points_for(placing.marks, paper)
+}
+
+spec fn points_for(marks: [Bool], paper: [FixedProblem]) -> Int {
+  range_list(0, marks.size).sum(i => if marks[i] { Int(paper[i].points) } else { 0 })
+}
+
+spec fn shows(line: Line, placing: Placing) -> Bool {
+  line.marks == placing.marks and line.score == placing.score and line.place == placing.place
 }

@@ -63,6 +63,9 @@ pub type Stage = planned | running(ends_at: Moment) | ended | published | held_o
 
 // A contest is over when its time is up, whether or not that has been saved yet.
 pub fn Stage.as_of(self, now: Moment) -> Stage {
+  claim (result is :running(_)) == (self is :running(end) and now < end)
+  claim result == self or (self is :running(_) and result is :ended)
+
   if self is :running(ends_at) and ends_at <= now { :ended } else { self }
 }
 

@@ -219,6 +219,7 @@ pub State is saved_state.Stored {
     if not tx.skips_proof {
       proved require if before.is_fair() { after.is_fair() }
       proved require change_rules.versions_follow_answers(before, after)
+      proved require contest_rules.entrants_stay(before, after, tx.now)
     }
   }
 

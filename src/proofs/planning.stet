@@ -28,3 +28,18 @@ proof fn filter_keeps_ids(db: State, family_id: Str, entrants: [Enrolled]) {
       .map(entrant => entrant.id)
       .filter(id => db.exposures.row((family_id, id)) is not none)
 }
+
+proof fn filter_names_sitters(
+  ranked: RankedFamily,
+  db: State,
+  entrants: [Enrolled],
+  by_family: ContestsByFamily,
+) {
+  require entrants.all_distinct(it => it.id) and sat.is_up_to_date(by_family, db)
+  require ranked.sat == entrants.filter(entrant => {
+    sat.has_sat(db, by_family, ranked.family.id, entrant.id)
+      and not db.exposures.has((ranked.family.id, entrant.id))
+  })
+
+  claim names_each_sitter(ranked, db, entrants.map(entrant => entrant.id))
+}
