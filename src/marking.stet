@@ -3,17 +3,31 @@ import big { Nat }
 import ./rows { Solution }
 import ./spelling
 
-pub fn accepts(solution: Solution, typed: Str) -> Bool {
-  is_same_answer(typed, solution.answer)
-    or solution.also_accepted.lines().any(other => is_same_answer(typed, other))
+pub fn accepts(solution: Solution, typed: Str) -> Bool { Scheme(solution).accepts(typed) }
+
+// A problem's accepted answers, read just once so that a whole contest can be marked against them.
+pub type Scheme { forms: List<Form> }
+
+pub fn Scheme.new(solution: Solution) -> Scheme {
+  Scheme { forms: [Form(solution.answer)] + solution.also_accepted.lines().map(line => Form(line)) }
+}
+
+pub fn Scheme.accepts(self, typed: Str) -> Bool {
+  given = Form(typed)
+  @forms.any(form => given.is_same_as(form))
 }
 
 // Capitals and spacing don't matter, and numbers are compared by their exact value.
-fn is_same_answer(typed: Str, expected: Str) -> Bool {
-  (a, b) = (spelling.key(typed), spelling.key(expected))
-  if a.is_empty() { return false }
-  without_spaces(a) == without_spaces(b)
-    or (read_number(a) is some(x) and read_number(b) is some(y) and x.equals(y))
+data Form { text: Text, number: Fraction? }
+
+fn Form.new(answer: Str) -> Form {
+  key = spelling.key(answer)
+  Form { text: without_spaces(key), number: read_number(key) }
+}
+
+fn Form.is_same_as(self, other: Form) -> Bool {
+  if @text.is_empty() { return false }
+  @text == other.text or (@number is some(x) and other.number is some(y) and x.equals(y))
 }
 
 // A space between two digits is kept, since "1 1/2" isn't "11/2".

@@ -1,5 +1,7 @@
 import unicode
 
+fn is_same_answer(typed: Str, expected: Str) -> Bool { Form(typed).is_same_as(Form(expected)) }
+
 test "other ways of writing the answer are accepted" {
   (typed, expected) = each(
     (" 42 ", "42"),

@@ -6,8 +6,8 @@ import server/backend { Now, Staff }
 import ./access
 import ./account
 import ./contests { Summary }
-import ./marking
-import ./rows { FixedProblem, Placing, Solution }
+import ./marking { Scheme }
+import ./rows { FixedProblem, Placing }
 import ./sitting
 import ./state { State }
 
@@ -153,9 +153,9 @@ fn present_placings(
 ) -> List<(Text, Placing)> {
   claim if succeeds { are_the_results(result, db, id, paper) }
 
-  solutions = paper.map(fixed => access.solution(db, teacher, fixed.problem_id))
+  schemes = paper.map(fixed => Scheme(access.solution(db, teacher, fixed.problem_id)))
   student_ids = db.sittings.all().under(id).keys().map(key => copy key.1)
-  marks = student_ids.map(student_id => marks_of(db, id, student_id, solutions))
+  marks = student_ids.map(student_id => marks_of(db, id, student_id, schemes))
   scores = marks.map(it => score_of(it, paper))
   List.filled_by(
     student_ids.size,
@@ -166,10 +166,9 @@ fn present_placings(
   )
 }
 
-fn marks_of(db: State, id: Str, student_id: Str, solutions: [Solution]) -> List<Bool> {
-  List.filled_by(solutions.size, i => {
-    db.contest_answers.get((id, student_id, i)) is some(answer)
-      and marking.accepts(solutions[i], answer)
+fn marks_of(db: State, id: Str, student_id: Str, schemes: [Scheme]) -> List<Bool> {
+  List.filled_by(schemes.size, i => {
+    db.contest_answers.get((id, student_id, i)) is some(answer) and schemes[i].accepts(answer)
   })
 }
 
