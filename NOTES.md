@@ -60,7 +60,7 @@ Contests:
 - A ranking always shows today's exposure and sittings, even after the contest's date, and counts that contest's own sittings too. A paper's cautions count every entrant who has sat the problem's family, fresh or not. Putting a problem on a paper neither hides it nor exposes anyone.
 - Someone who is disabled or stops being a student drops out of the standings, the entrants and the lists of names, and comes back with their record if that's undone. The Problems table's counts still include them, and so do the results of a contest that they sat.
 - The standings leave out students who have no points.
-- A contest needs an entrant and a problem to be started, for 1 to 300 minutes, or to be recorded as held on paper. The page asks before each step, and before ticking a latecomer. A start is refused if the entrants or the list of problems have just changed, and publishing if a problem's answers have, and the teacher presses again.
+- A contest needs an entrant and a problem to be started, for 1 to 300 minutes, or to be recorded as held on paper. The page asks before each step, and before ticking a latecomer. A start or a recording is refused if the contest has just been changed, and publishing if a problem's answers or title have, and the teacher presses again.
 - An entrant saves one answer to each problem, of up to 100 characters. A blank one clears it, and one that's typed but not saved at the end doesn't count.
 - Between the end and publishing, those who sat a contest can read its paper and their saved answers, with no marks. While they're in another contest that's running, they can't. They may sit two at once, and the standings stay open.
 - Contest answers are marked as in practice, for full points or none, by the problems' present answers until publishing. Teachers' results go by place and then name. Equal scores share a place, and entrants who haven't sat it come last, as absent.
