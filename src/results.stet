@@ -154,16 +154,27 @@ fn present_placings(
   claim if succeeds { are_the_results(result, db, id, paper) }
 
   schemes = paper.map(fixed => Scheme(access.solution(db, teacher, fixed.problem_id)))
-  student_ids = db.sittings.all().under(id).keys().map(key => copy key.1)
+  student_ids = sitter_ids(db, id)
   marks = student_ids.map(student_id => marks_of(db, id, student_id, schemes))
   scores = marks.map(it => score_of(it, paper))
-  List.filled_by(
-    student_ids.size,
-    i => (
-      copy student_ids[i],
-      Placing { marks: marks[i], score: scores[i], place: 1 + scores.count(it => it > scores[i]) },
-    ),
-  )
+  placings = List.filled_by(student_ids.size, i => {
+    place = 1 + scores.count(it => it > scores[i])
+    (copy student_ids[i], Placing { marks: marks[i], score: scores[i], place })
+  })
+
+  // The proof is slow to find without these.
+  prove placings.map(it => it.0) == student_ids and placings.map(it => it.1.score) == scores
+  prove every it in placings { is_marked(it.1, db, id, it.0, paper) }
+  placings
+}
+
+fn sitter_ids(db: State, id: Str) -> List<Text> {
+  claim result.all_distinct(it => it)
+  claim every student_id: Text {
+    result.has(student_id) == (db.sittings.row((id, student_id)) is not none)
+  }
+
+  db.sittings.all().under(id).keys().map(key => copy key.1)
 }
 
 fn marks_of(db: State, id: Str, student_id: Str, schemes: [Scheme]) -> List<Bool> {
