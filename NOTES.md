@@ -6,7 +6,7 @@ None.
 ## Rules that must always hold
 Who may do what:
 - A visitor, or someone who is waiting to be let in, sees no problems and no people.
-- A student sees the posted problems, their own work, and other students' names, points and numbers of problems solved. They never see another's email address, who else gave up or opened a solution, or a hidden problem, apart from its statement and points on a paper that they've sat. They learn nothing of a contest unless they're its entrant and it has been started on the site.
+- A student sees the posted problems, their own work, and other students' names, points and numbers of problems solved. They never see another's email address, who else gave up or opened a solution, or a hidden problem, apart from its statement and points on a paper that they've sat. They learn nothing of a contest unless they're its entrant and it has been started on the site, though the standings show the practice points that it adds, like any others.
 - A teacher sees everything, and may change any family, problem or contest. Nobody else may change those.
 - Only a student answers, gives up, opens a solution or opens a paper, and only for themselves.
 - Only a teacher renames anyone, and renaming a student changes nothing but their name.
@@ -16,12 +16,12 @@ Who may do what:
 Solutions and points:
 - A student never sees a problem's solution or its answer before solving it or giving up.
 - A student never sees a solution without that being recorded.
-- Only the right answer earns a problem's points, and only once.
+- Only the right answer earns a problem's points, and only once, whether it's given in practice or in a contest.
 - Every wrong answer stays counted.
 - A try from before a problem's answers changed is always shown apart, and never struck out or called wrong.
-- Until a student answers again, nothing that they're sent shows whether an earlier try matches the changed answer, short of the solution itself if they give up and open it.
+- Until a student answers again, nothing that they're sent shows whether an earlier try matches the changed answer, short of the solution itself if they give up and open it, or a published mark for the same answer in a contest.
 - A student's total is just the points of the problems that they solved.
-- Giving up forfeits the problem's points for good. Not even an admin can undo it.
+- Giving up forfeits the problem's points for good. Not even an admin can undo it, and nor can a right answer in a contest.
 
 Exposure:
 - Whoever has opened a solution counts as exposed to that problem's whole family.
@@ -35,10 +35,12 @@ Contests:
 - A contest is planned, running, ended and then published, or else planned and then held on paper. It never goes back, and it ends when its time is up, even if the server is down.
 - Once it's no longer planned, its paper's problems, order, statements and points are fixed, and nobody is unticked. A latecomer can only be ticked while it runs.
 - A student sees a paper only as its entrant, after the start, and never without being recorded as having sat it. That record is never removed, so a contest that anyone has sat can't be deleted.
-- While a contest runs, its entrants can't get a solution or learn how an answer is marked. Practice and their earlier contests' results are closed to them, whether or not they open the paper.
+- While a contest runs, its entrants can't get a solution or learn how an answer is marked. Practice and their earlier contests' results are closed to them, whether or not they open the paper, and their practice points don't change.
 - No contest answer changes after the end, and no mark or place after publishing.
 - A contest never shows a student a problem's title, family, answer or solution, or another's results, and shows their own marks only once it's published.
-- A contest changes no practice points, tries or standings, and unlocks no solution.
+- A contest adds no practice points before it's published.
+- A contest only gives a student practice points for their own answers that were published as right.
+- A contest is never a try in practice, and exposes nobody. Its marks, scores and places don't depend on practice.
 
 ## Other rules that a user would notice
 - Anyone may make an account, but waits until a teacher lets them in, since a student with two could give up in one and solve in the other.
@@ -65,5 +67,8 @@ Contests:
 - Between the end and publishing, those who sat a contest can read its paper and their saved answers, with no marks. While they're in another contest that's running, they can't. They may sit two at once, and the standings stay open.
 - Contest answers are marked as in practice, for full points or none, by the problems' present answers until publishing. Teachers' results go by place and then name. Equal scores share a place, and entrants who haven't sat it come last, as absent.
 - After publishing, a student who sat it sees the paper, their answers, marks and score, and their place out of how many sat. An absent entrant sees only its title.
+- Publishing counts each right answer as solving its problem in practice, if that's posted just then, for the points that it's then worth in practice. That goes for everyone who sat, even if they're paused, disabled or no longer a student, but not for a problem that they've already solved or given up. Posting a problem later adds nothing, and nor does a contest that an earlier release published.
+- Someone who is an entrant of a running contest at publishing gets those points once none of theirs is running, since the standings would tell them how their answers were marked. What they'll get is fixed at publishing. Until then, teachers' records and rankings don't show it either.
+- The question before publishing says that right answers will count in practice. A student's results say how many practice points the contest added in all, if any.
 - Everyone who is an entrant when a contest is recorded as held on paper has sat it. Anyone who is ticked but isn't a student just then is left out of it for good. It has no results.
 - A contest's title and date can be edited at any stage. A fixed paper is printed with its fixed statements and points, and the problems' present solutions.
