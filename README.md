@@ -64,7 +64,7 @@ Proved of a teacher's calls:
 - A plan also names, once each, just the fresh entrants who have sat a problem that's now in each family. Of two equally fresh families, the one with fewer of those comes first.
 - A contest is only started, or recorded as held on paper, if it's planned and has a problem and a current entrant. Its paper is then fixed with the chosen problems in order, as they're written. A start gives it just the minutes asked for, and a recording makes just its entrants sitters. That these, ending and publishing are accepted is only tested.
 - Publishing saves a result for everyone who sat. Each mark is the marker's verdict on their saved answer by the problem's present answers, the score adds up the fixed points, and the place is one more than the number who scored higher. From then on, any place in the teachers' table is shown with the saved marks and score. The rest of that table, and its order, are only tested.
- just when its families exist, what the teacher saw is up to date, and a family isn't merged into itself. It moves just the problems that were asked for, and changes only their family. A move exposes nobody but that problem's openers, and a merge keeps everyone who was exposed to either family.
+- A move or a merge is accepted just when its families exist, what the teacher saw is up to date, and a family isn't merged into itself. It moves just the problems that were asked for, and changes only their family. A move exposes nobody but that problem's openers, and a merge keeps everyone who was exposed to either family.
 - The query for a move's warning names just the current students who are exposed to the old family and wouldn't be to the new one. A move is only saved if it comes with just those students.
 
 Checked by the compiler:
