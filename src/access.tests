@@ -22,6 +22,7 @@ import ./sitting
 import ./stages
 import ./papers
 import ./students
+import ./scores
 
 // This fails if a student can see or change what's another's, or use what's only for teachers. It
 // finds each export by itself.
@@ -210,6 +211,7 @@ test "a student can't tell that others sit a contest, or that they sat one on pa
     (SmallContest { tess, ann, ann_id, party, id }, (ed, ed_id)) = (small_contest(), invited("ed"))
     printed = planned_contest(tess, "Winter", [ed_id], [party])
     running = planned_contest(tess, "Spring", [ann_id], [party])
+    solves(ann, party)  // The next test is of a contest that adds to her points.
     _ = worlds.secretly(owner: tess, outsiders: [ed], () => {
       holds_on_paper(tess, printed)
       sit_and_publish(tess, ann, id)
@@ -222,6 +224,30 @@ test "a student can't tell that others sit a contest, or that they sat one on pa
       try_deciding(ed, contest_id, [ann_id], [party])
     }
 
+    try_samples([ed])
+  })
+}
+
+test "a student can't tell whether another's points came from a contest or from practice"
+    with scenarios {
+  set_time_limit(10m)
+  two_worlds.run(play, worlds => {
+    (SmallContest { tess, ann, ann_id, party, id }, ed) = (small_contest(), new_student("ed"))
+    _ = worlds.secretly_either(
+      owner: tess,
+      outsiders: [ed],
+      () => {
+        sit_and_publish(tess, ann, id)
+        tess.post_call(Server.scores.standings())
+      },
+      () => {
+        solves(ann, party)
+        tess.post_call(Server.scores.standings())
+      },
+    )
+
+    try_sitting(ed, id)
+    try_deciding(ed, id, [ann_id], [party])
     try_samples([ed])
   })
 }

@@ -31,15 +31,23 @@ pub fn leaves_teaching_alone(before: State, after: State) -> Bool {
 pub fn is_own_work(before: State, after: State, user_id: Str, rank: Int) -> Bool {
   is_student = rank == Role.student.rank()
   after.misses.all_changes(before.misses, (key, _, _) => is_student and key.1 == user_id)
-    and after.outcomes.all_changes(before.outcomes, (key, _, _) => is_student and key.1 == user_id)
+    and after.outcomes.all_changes(before.outcomes, (key, _, _) => {
+      (is_student and key.1 == user_id) or is_credited(after, key)
+    })
     and after.openings.all_changes(before.openings, (key, _, _) => is_student and key.1 == user_id)
 }
 
 pub fn points_are_earned(before: State, after: State) -> Bool {
   after.outcomes.all_changes(before.outcomes, (key, _, outcome) => {
     some(:solved(answer, points)) = outcome?.verdict else return true
+    if is_credited(after, key) { return true }
     before.problems.get(key.0)?.points == points and access.is_right_answer(before, key.0, answer)
   })
+}
+
+// The outcome is one that the student earned in a contest. contest_rules.stet says when they have.
+fn is_credited(db: State, key: (Text, Text)) -> Bool {
+  db.credits.get(key) is some(credit) and db.outcomes.get(key)?.verdict == credit.verdict()
 }
 
 // A student who could clear their misses would never have to pause, and could try every answer.

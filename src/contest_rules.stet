@@ -2,6 +2,7 @@
 // compare the State before a change with the State after it.
 import ./access
 import ./roles { Role }
+import ./rows { Credit }
 import ./state { State }
 
 pub fn stages_go_forward(before: State, after: State, now: Moment, is_teacher: Bool) -> Bool {
@@ -74,6 +75,22 @@ pub fn answers_are_in_time(before: State, after: State, now: Moment, user_id: St
 pub fn placings_stay_fixed(before: State, after: State) -> Bool {
   after.placings.all_changes(before.placings, (key, _, _) => {
     before.stage(key.0) is not :published and after.stage(key.0) is :published
+  })
+}
+
+pub fn credits_are_earned(before: State, after: State) -> Bool {
+  after.credits.all_changes(before.credits, (key, old_credit, new_credit) => {
+    (none, some(credit)) = (old_credit, new_credit) else return false
+    (problem_id, student_id) = key
+    Credit { contest_id, position, answer, points } = credit
+    before.stage(contest_id) is not :published
+      and after.stage(contest_id) is :published
+      and after.placings.get((contest_id, student_id))?.marks.get(position) == true
+      and before.contest_answers.get((contest_id, student_id, position)) == answer
+      and not before.outcomes.has(key)
+      and before.problems.get(problem_id) is some(problem)
+      and problem.is_posted
+      and problem.points == points
   })
 }
 

@@ -191,8 +191,8 @@ fn Term.results_are_corrected_and_published(self) {
   edit_problem(@tess, @diagonals, it => it.answer = "91")
   @tess.send(Server.people.set_disabled(id_of(@tess, "ann"), true))
   expect result_lines(@tess, @autumn) == corrected and desk_of(@cy, @autumn).own_result == cys
-  expect @bo.send(Server.catalog.mine()).score.points == 0
-  expect opens(@bo, @pie) fails e and e.kind is :forbidden
+  expect @bo.send(Server.catalog.mine()).score.points == 10
+  expect look_at(@bo, @pie).progress == :solved(10) and look_at(@bo, @pie).solution is none
 }
 
 fn Term.ranking(self) -> List<Text> {
@@ -212,10 +212,11 @@ fn Term.spring_is_ranked(edit self) {
     "3. Handshakes 2, seen [ann], sat [bo]",
   ]
 
+  // Halves comes second, since their right answers in Autumn unlocked Pie's solution.
   moves(@tess, @diagonals, @trees)
   expect @ranking() == [
-    "1. Halves 3, seen [], sat [ann bo]",
     "1. Trees 3, seen [], sat [ann bo]",
+    "1. Halves 3, seen [], sat [ann bo]",
     "3. Handshakes 2, seen [ann], sat []",
   ]
 }

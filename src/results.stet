@@ -6,6 +6,7 @@ import server/backend { Now, Staff }
 import ./access
 import ./account
 import ./contests { Summary }
+import ./credits
 import ./marking { Scheme }
 import ./rows { FixedProblem, Placing }
 import ./sitting
@@ -97,7 +98,14 @@ export mutation publish(
   seen: Seen<List<MarkedProblem>>,
 ) {
   claim if succeeds { db.stage(id) is :published }
-  claim identical(db, State { ..old db, stages: db.stages, placings: db.placings })
+  claim identical(db, State {
+    ..old db,
+    stages: db.stages,
+    placings: db.placings,
+    credits: db.credits,
+    unpaid_credits: db.unpaid_credits,
+    outcomes: db.outcomes,
+  })
 
   // Everyone who sat it is saved with their marks, score and place, by the answers as they are now.
   claim if succeeds {
@@ -126,6 +134,8 @@ export mutation publish(
   }
 
   db.stages.put(id, :published)
+  credits.grant(edit db, id, paper, placings)
+  credits.pay(edit db, now)
 }
 
 fn fixed_paper(db: State, teacher: Staff, id: Str) -> List<FixedProblem> {

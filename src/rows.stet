@@ -122,3 +122,9 @@ pub data Exposure { problem_id: Text }
 
 // How someone who sat a contest did. `marks` says which answers were right, in the paper's order.
 pub data Placing { marks: List<Bool>, score: Int, place: Int }
+
+// A right answer at this position of a published contest's paper, which counts in practice too. The
+// points are those that the problem had in practice at publishing.
+pub data Credit { contest_id: Text, position: Int, answer: Answer, points: Points }
+
+pub fn Credit.verdict(self) -> Verdict { :solved(@answer, @points) }

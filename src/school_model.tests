@@ -201,11 +201,25 @@ fn School.hold(edit self, event: Event, holding: Holding) {
     }
     :end => meet.phase = :ended
     :outage => return @pass(20 * 60)
-    :publish => (meet.phase, meet.lenient_when_published) = (:published, copy @lenient)
+    :publish => {
+      (meet.phase, meet.lenient_when_published) = (:published, copy @lenient)
+      for pupil in meet.sat { @count_in_practice(meet, pupil) }
+    }
     :replace => meet = Meet {}
   }
 
   @meets[Int(event)] = meet
+}
+
+fn School.count_in_practice(edit self, meet: Meet, pupil: Pupil) {
+  for i, puzzle in meet.paper {
+    guess = meet.guesses.get((pupil, i)) else :blank
+    is_right = guess is :right or (guess is :disputed and @lenient.has(puzzle))
+    is_new = not @earned.has((pupil, puzzle))
+    if is_right and is_new and @problems[puzzle].is_posted and not @is_busy(pupil) {
+      @finish(pupil, puzzle, @problems[puzzle].points)
+    }
+  }
 }
 
 pub fn School.pass(edit self, seconds: Int) {

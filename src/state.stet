@@ -5,8 +5,8 @@ import server/saved_state
 import server/store
 import ./roles { Role }
 import ./rows {
-  Answer, Contest, Enrollment, Exposure, Family, FixedProblem, Misses, Outcome, OutcomeIndexes,
-  Placing, Problem, ProblemIndexes, Solution, Stage, StageIndexes, UserName,
+  Answer, Contest, Credit, Enrollment, Exposure, Family, FixedProblem, Misses, Outcome,
+  OutcomeIndexes, Placing, Problem, ProblemIndexes, Solution, Stage, StageIndexes, UserName,
 }
 import ./change_rules
 import ./contest_rules
@@ -46,6 +46,10 @@ pub type State {
 
   // By contest and student. These are only saved as the contest is published.
   pub placings: store.Table<(Text, Text), Placing> = store.Table(),
+
+  // These two are by problem and student. A credit is unpaid until it's saved as their outcome.
+  pub credits: store.Table<(Text, Text), Credit> = store.Table(),
+  pub unpaid_credits: store.Table<(Text, Text), ()> = store.Table(),
 }
 
 // This is the stage that's saved. To allow for the time, use its `as_of`.
@@ -92,6 +96,8 @@ pub State is saved_state.Stored {
       sittings: _,
       contest_answers: _,
       placings: _,
+      credits: _,
+      unpaid_credits: _,
     } = after
 
     is_teacher = tx.role >= Role.teacher.rank()
@@ -214,6 +220,12 @@ pub State is saved_state.Stored {
       contest_rules.placings_stay_fixed(before, after),
     )
     proved require kept_placings
+
+    kept_credits = tx.keeps_rule(
+      "a contest only counts in practice as it's published, for a student's own right answers",
+      contest_rules.credits_are_earned(before, after),
+    )
+    proved require kept_credits
 
     // The tests that break a rule on purpose skip this, and package.stet lets no other code do so.
     if not tx.skips_proof {

@@ -380,3 +380,69 @@ test "marks and places are saved as their contest is published, and never change
   expect not is_allowed_on(published, "admin", db => db.placings.put(("final", "bo"), placing))
   expect not is_allowed_on(published, "admin", db => db.placings.remove(key))
 }
+
+const party_credit = Credit { contest_id: "final", position: 0, answer: "45", points: 5 }
+
+// Each of these has saved 45 for Party, which is first on the paper, and 44 for League.
+fn answered_by_all(stage: Stage) -> State {
+  var db = final_at(stage)
+  for student in ["ann", "bo", "cy"] {
+    db.contest_answers.put(("final", student, 0), "45")
+    db.contest_answers.put(("final", student, 1), "44")
+  }
+
+  db
+}
+
+fn publish_final(edit db: State) {
+  db.stages.put("final", :published)
+  for student in ["ann", "bo", "cy"] {
+    db.placings.put(("final", student), Placing { marks: [true, false], score: 5, place: 1 })
+  }
+}
+
+fn may_publish_with(before: State, student: Str, credit: Credit) -> Bool {
+  is_allowed_on(before, "tess", db => {
+    publish_final(edit db)
+    db.credits.put(("party", student), credit)
+  })
+}
+
+test "a contest only counts in practice for a student's own right answers to posted problems" {
+  var ended = answered_by_all(:ended)
+  expect may_publish_with(ended, "cy", party_credit)
+  for student in ["ann", "bo", "di"] { expect not may_publish_with(ended, student, party_credit) }
+  for credit in [
+    Credit { ..party_credit, position: 1, answer: "44" },
+    Credit { ..party_credit, answer: "45.0" },
+    Credit { ..party_credit, points: 6 },
+  ] {
+    expect not may_publish_with(ended, "cy", credit)
+  }
+
+  _ = ended.problems.update("party", it => { it.is_posted = false })
+  expect not may_publish_with(ended, "cy", party_credit)
+}
+
+test "a credit is only given as its contest is published, and never changes" {
+  key: (Text, Text) = ("party", "cy")
+  var db = answered_by_all(:ended)
+  expect not is_allowed_on(db, "tess", it => it.credits.put(key, party_credit))
+  publish_final(edit db)
+  expect not is_allowed_on(db, "tess", it => it.credits.put(key, party_credit))
+
+  var credited = answered_by_all(:ended)
+  credited.credits.put(key, Credit { ..party_credit, contest_id: "heat" })
+  expect not may_publish_with(credited, "cy", party_credit)
+  expect not is_allowed_on(credited, "admin", it => it.credits.remove(key))
+}
+
+test "someone else's change can only pay a credit as it stands, and not during a contest" {
+  (stage, may) = each((Stage.ended, true), (running, false))
+  var db = final_at(stage)
+  db.credits.put(("party", "cy"), Credit { ..party_credit, answer: "54", points: 9 })
+  expect is_allowed_on(db, "tess", it => finish(edit it, "cy", :solved("54", 9))) == may
+  for verdict in [Verdict.solved("54", 5), :solved("45", 5), :gave_up] {
+    expect not is_allowed_on(db, "tess", it => finish(edit it, "cy", verdict))
+  }
+}
