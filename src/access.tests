@@ -280,6 +280,30 @@ test "while a contest runs, an entrant can't tell how an answer is marked" with 
   })
 }
 
+test "nor can they tell from the standings, as an earlier contest is published" with scenarios {
+  set_time_limit(10m)
+  two_worlds.run(play, worlds => {
+    SmallContest { tess, ann, ann_id, party, id } = small_contest()
+    starts(tess, id)
+    sits(ann, id)
+    saves(ann, id, 0, "4711")
+    tess.send(Server.stages.end(id))
+    spring = planned_contest(tess, "Spring", [ann_id], [party])
+    tess.send(Server.stages.start(helpers.contents_of(tess, spring), 300))
+    _ = worlds.secretly_either(
+      owner: tess,
+      outsiders: [ann],
+      () => publish_with_answer(tess, id, party, "4711"),
+      () => publish_with_answer(tess, id, party, "8128"),
+    )
+
+    try_sitting(ann, id)
+    try_removing(ann, party)
+    try_deciding(ann, spring, [ann_id], [party])
+    try_samples([ann])
+  })
+}
+
 test "an absent entrant can't tell what's on the paper, or how anyone did" with scenarios {
   set_time_limit(10m)
   two_worlds.run(play, worlds => {

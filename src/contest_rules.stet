@@ -24,6 +24,7 @@ pub fn papers_stay_fixed(before: State, after: State) -> Bool {
   })
 }
 
+// An outcome goes by the State after, since the change that ends a contest pays any credits.
 pub fn entrants_do_not_practice(before: State, after: State, now: Moment) -> Bool {
   after.misses.all_changes(
     before.misses,
@@ -31,7 +32,7 @@ pub fn entrants_do_not_practice(before: State, after: State, now: Moment) -> Boo
   )
     and after.outcomes.all_changes(
       before.outcomes,
-      (key, _, _) => not access.is_competing(before, key.1, now),
+      (key, _, _) => not access.is_competing(after, key.1, now),
     )
     and after.openings.all_changes(
       before.openings,

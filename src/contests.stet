@@ -3,6 +3,7 @@ import calls { Edit, Seen }
 import time
 import server/backend { Now, Staff, Tx }
 import ./access
+import ./credits
 import ./roster { Enrolled }
 import ./rows { Contest, Stage, Title }
 import ./state { State }
@@ -78,7 +79,7 @@ pub fn as_seen(db: State, teacher: Staff, seen: Seen<Contents>) -> Contest {
   contest
 }
 
-export mutation delete(teacher: Staff, edit db: State, seen: Seen<Contents>) {
+export mutation delete(teacher: Staff, edit db: State, now: Now, seen: Seen<Contents>) {
   id = seen.value.id
   _ = as_seen(db, teacher, seen)
   if db.sittings.count_under(id) > 0 {
@@ -88,6 +89,7 @@ export mutation delete(teacher: Staff, edit db: State, seen: Seen<Contents>) {
   db.contests.remove(id)
   db.stages.remove(id)
   db.fixed_papers.remove(id)
+  credits.pay(edit db, now)  // It may have been running.
 }
 
 // This takes only the ticks that changed, so two teachers can work on one list at once.

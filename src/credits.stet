@@ -20,7 +20,7 @@ pub fn grant(edit db: State, contest_id: Str, paper: [FixedProblem], placings: [
 }
 
 // An entrant of a running contest has to wait, or the standings would show them how they were
-// marked.
+// marked. So call this whenever a contest stops running, too.
 pub fn pay(edit db: State, now: Moment) {
   for key in db.unpaid_credits.all().keys() {
     if access.is_competing(db, key.1, now) { continue }

@@ -1,9 +1,9 @@
 import calls { Seen }
 import tasks
-import server/scenarios { TestClient, kill, start }
+import server/scenarios { TestClient, kill, move_clock, start, wait }
 import ./helpers {
-  SmallContest, edit_problem, gives_up, look_at, publishes, result_lines, saves, sits,
-  small_contest, solves, starts,
+  SmallContest, answers, deletes, planned_contest, edit_problem, gives_up, look_at, publishes,
+  result_lines, saves, sits, small_contest, solves, starts,
 }
 import ./main { play }
 import ./people
@@ -95,5 +95,102 @@ test "whatever crashes, the points are added just if the contest is published" {
     is_published = helpers.stage_of(tess, id) is :published
     expect is_published or not is_confirmed
     expect totals(ann) == if is_published { [5] } else { [] }
+  })
+}
+
+// ## While another contest runs
+
+fn starts_another(small: SmallContest) -> Text {
+  id = planned_contest(small.tess, "Spring", [small.ann_id], [small.party])
+  starts(small.tess, id)
+  id
+}
+
+type Ending = by_teacher | in_time | in_an_outage | by_deletion
+
+test "an entrant of a running contest gets the points when it stops, as they were at publishing" {
+  play(() => {
+    small = ended_contest()
+    SmallContest { tess, ann, party, id, .. } = small
+    spring = starts_another(small)
+    publishes(tess, id)
+    edit_problem(tess, party, it => {
+      it.answer = "54"
+      it.points = 9
+      it.is_posted = false
+    })
+
+    expect totals(ann) == []
+    match each(Ending.by_teacher, :in_time, :in_an_outage, :by_deletion) {
+      :by_teacher => tess.send(Server.stages.end(spring))
+      :in_time => wait(30m + 1s)
+      :in_an_outage => {
+        kill()
+        wait(1h)
+        start([])
+        wait(1s)
+      }
+      :by_deletion => deletes(tess, spring)
+    }
+
+    expect totals(ann) == [5]
+  })
+}
+
+test "the points wait for the last of a student's contests, and are only earned once" {
+  play(() => {
+    small = ended_contest()
+    SmallContest { tess, ann, ann_id, party, id } = small
+    winter = planned_contest(tess, "Winter", [ann_id], [party])
+    answers_party(small, winter)
+    spring = starts_another(small)
+    publishes(tess, id)
+    edit_problem(tess, party, it => it.points = 9)
+    publishes(tess, winter)
+
+    summer = starts_another(small)
+    tess.send(Server.stages.end(spring))
+    expect totals(ann) == []
+    tess.send(Server.stages.end(summer))
+    expect totals(ann) == [5]
+  })
+}
+
+test "points that are about to be paid can't be given up, or earned afresh" {
+  play(() => {
+    small = ended_contest()
+    SmallContest { tess, ann, party, id, .. } = small
+    question = Seen.of(look_at(ann, party).question)
+    _ = starts_another(small)
+    publishes(tess, id)
+
+    // The time is up, but the job that saves that is still asleep.
+    move_clock(30m)
+    reply = if each(true, false) {
+      ann.post_call(Server.practice.give_up(question))
+    } else {
+      ann.post_call(Server.practice.answer(question, "45"))
+    }
+
+    expect reply.text_at("message") == "You've already solved this problem, in a contest."
+    wait(30m + 1s)
+    expect totals(ann) == [5]
+  })
+}
+
+test "if one contest is published as another ends, the points arrive in either order" {
+  play(() => {
+    small = ended_contest()
+    SmallContest { tess, ann, id, .. } = small
+    spring = starts_another(small)
+    publishing =
+      Server.results.publish(id, Seen.of(tess.send(Server.results.of_contest(id)).problems))
+    simulate(only: [], () => {
+      replies = tasks.map_index(2, i => {
+        if i == 0 { tess.post_call(publishing) } else { tess.post_call(Server.stages.end(spring)) }
+      })
+
+      expect replies.all(it => it.status() == 200) and totals(ann) == [5]
+    })
   })
 }

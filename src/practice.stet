@@ -113,6 +113,7 @@ spec fn may_finish(user: User, db: State, now: Moment, question: Question) -> Bo
   may_practice(user, db, now, question.id)
     and is_up_to_date(question, db)
     and db.outcomes.row((question.id, user.id)) is none
+    and db.unpaid_credits.row((question.id, user.id)) is none
 }
 
 spec fn opens_nothing(before: State, after: State) -> Bool {
@@ -195,6 +196,12 @@ export mutation give_up(user: User, edit db: State, now: Now, seen: Seen<Questio
 fn unfinished_problem(db: State, student: Student, seen: Seen<Question>) -> Problem {
   id = seen.value.id
   problem = access.posted_problem(db, student, id)
+
+  // Practice reopens the moment that a contest's time is up, just before the credits are paid.
+  if db.unpaid_credits.has((id, student.id)) {
+    fail calls.invalid("You've already solved this problem, in a contest.")
+  }
+
   match progress(db, id, student.id) {
     :solved(_) => fail calls.invalid("You've already solved this problem.")
     :gave_up => fail calls.invalid("You've given up this problem's points.")

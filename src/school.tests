@@ -375,3 +375,19 @@ test "a sitting follows its problem through a move and a merge, while its studen
     :hold(:autumn, :replace),
   ])
 }
+
+test "points wait for a contest that overlaps, and the same problem doesn't earn twice" {
+  sitting: List<Holding> = [:start, :sit(:ann), :save(:ann, 0, :right), :sit(:bo)]
+  expect_agreement(
+    [
+      Step.choose(:autumn, :first, true), :choose(:spring, :first, true),
+      :tick(:autumn, :ann, true), :tick(:autumn, :bo, true),
+    ]
+      + Event.all.flat_map(event => sitting.map(it => Step.hold(event, it)))
+      + [
+        Step.hold(:autumn, :end), :hold(:autumn, :publish), :edit_problem(:first, true), :restart,
+        :hold(:spring, :save(:bo, 0, :right)), :hold(:spring, :outage), :hold(:spring, :outage),
+        :hold(:spring, :publish), :open(:ann, :first),
+      ]
+  )
+}

@@ -69,6 +69,7 @@ pub data School {
   problems: Map<Puzzle, Posting> = Map(),
   tried: Set<Puzzle> = Set(),
   earned: Map<(Pupil, Puzzle), Int> = Map(),  // Giving up earns 0.
+  owed: List<(Pupil, Puzzle, Int)> = [],  // Right answers in published contests, the earliest first.
   opened: Set<(Pupil, Puzzle)> = Set(),
   lenient: Set<Puzzle> = Set(),  // These accept 54.
   meets: List<Meet> = List.filled(2, Meet {}),
@@ -215,17 +216,21 @@ fn School.count_in_practice(edit self, meet: Meet, pupil: Pupil) {
   for i, puzzle in meet.paper {
     guess = meet.guesses.get((pupil, i)) else :blank
     is_right = guess is :right or (guess is :disputed and @lenient.has(puzzle))
-    is_new = not @earned.has((pupil, puzzle))
-    if is_right and is_new and @problems[puzzle].is_posted and not @is_busy(pupil) {
-      @finish(pupil, puzzle, @problems[puzzle].points)
+    if is_right and @problems[puzzle].is_posted {
+      @owed.push((pupil, puzzle, @problems[puzzle].points))
     }
   }
 }
 
+// This follows every step, even if no time passes.
 pub fn School.pass(edit self, seconds: Int) {
   for edit meet in @meets {
     meet.seconds_left -= seconds
     if meet.phase is :running and meet.seconds_left <= 0 { meet.phase = :ended }
+  }
+
+  for (pupil, puzzle, points) in copy @owed {
+    if not @is_busy(pupil) and not @earned.has((pupil, puzzle)) { @finish(pupil, puzzle, points) }
   }
 }
 

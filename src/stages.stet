@@ -3,6 +3,7 @@ import calls { Seen }
 import server/backend { Now, Staff, Tx }
 import ./access
 import ./contests { Contents }
+import ./credits
 import ./roster
 import ./rows { Contest, FixedProblem, Minutes }
 import ./state { State }
@@ -120,10 +121,12 @@ export mutation end(teacher: Staff, edit db: State, now: Now, id: Text) {
   }
 
   db.stages.put(id, :ended)
+  credits.pay(edit db, now)
 }
 
 // This runs when a contest's time is up. Nobody's access waits for it, but it tells the teachers'
-// screens, and a clock that's set back afterwards can't reopen the contest.
+// screens, pays the credits that were waiting, and stops a clock that's set back from reopening it.
 pub fn save_end(edit db: State, edit tx: Tx, id: Str) {
   if db.stage(id).as_of(tx.now) is :ended { db.stages.put(id, :ended) }
+  credits.pay(edit db, tx.now)
 }
