@@ -183,7 +183,7 @@ fn Term.results_are_corrected_and_published(self) {
   expect result_lines(@tess, @autumn) == corrected
   publishes(@tess, @autumn)
 
-  cys = OwnResult { marks: [false, true], score: 3, place: 3, sat_count: 3 }
+  cys = OwnResult { marks: [false, true], score: 3, place: 3, sat_count: 3, practice_points: 10 }
   expect desk_of(@cy, @autumn).own_result == cys and saved_answers(@cy, @autumn) == ["", "3/2"]
   expect not @cy.post_call(Server.sitting.desk(@autumn)).body.replace(@autumn, "").contains("90")
   expect desk_of(@di, @autumn).paper is none and desk_of(@di, @autumn).own_result is none

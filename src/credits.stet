@@ -29,3 +29,10 @@ pub fn pay(edit db: State, now: Moment) {
     db.unpaid_credits.remove(key)
   }
 }
+
+pub fn points_added(db: State, contest_id: Str, student_id: Str, paper: [FixedProblem]) -> Int {
+  paper.sum(fixed => match db.credits.get((fixed.problem_id, student_id)) {
+    some(credit) if credit.contest_id == contest_id => Int(credit.points)
+    else => 0
+  })
+}

@@ -2,7 +2,7 @@ import calls { Seen }
 import tasks
 import server/scenarios { TestClient, kill, move_clock, start, wait }
 import ./helpers {
-  SmallContest, answers, deletes, planned_contest, edit_problem, gives_up, look_at, publishes,
+  SmallContest, deletes, desk_of, planned_contest, edit_problem, gives_up, look_at, publishes,
   result_lines, saves, sits, small_contest, solves, starts,
 }
 import ./main { play }
@@ -31,13 +31,15 @@ fn ended_contest() -> SmallContest {
 
 fn totals(who: TestClient) -> List<Int> { who.send(Server.scores.standings()).map(it => it.points) }
 
+fn added(who: TestClient, id: Str) -> Int? { desk_of(who, id).own_result?.practice_points }
+
 test "a right answer is solved once it's published, for what the problem is then worth" {
   play(() => {
     SmallContest { tess, ann, party, id, .. } = ended_contest()
     edit_problem(tess, party, it => it.points = 9)
     expect totals(ann) == [] and look_at(ann, party).progress is :untried
     publishes(tess, id)
-    expect totals(ann) == [9] and look_at(ann, party).progress == :solved(9)
+    expect totals(ann) == [9] and look_at(ann, party).progress == :solved(9) and added(ann, id) == 9
     expect look_at(ann, party).solution is none and not look_at(ann, party).has_seen_family
   })
 }
@@ -49,7 +51,7 @@ test "someone who has solved the problem gets no more, and giving up stays for g
     if is_solved { solves(ann, party) } else { gives_up(ann, party) }
     edit_problem(tess, party, it => it.points = 9)
     publishes(tess, id)
-    expect result_lines(tess, id) == ["1. ann 5: 45✓"]
+    expect result_lines(tess, id) == ["1. ann 5: 45✓"] and added(ann, id) == 0
     expect look_at(ann, party).progress == if is_solved { :solved(5) } else { :gave_up }
   })
 }
@@ -152,7 +154,7 @@ test "the points wait for the last of a student's contests, and are only earned 
     tess.send(Server.stages.end(spring))
     expect totals(ann) == []
     tess.send(Server.stages.end(summer))
-    expect totals(ann) == [5]
+    expect totals(ann) == [5] and added(ann, id) == 5 and added(ann, winter) == 0
   })
 }
 

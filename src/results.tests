@@ -70,7 +70,7 @@ test "marks follow the problem's answer until they're published, and only then a
     expect publishes(tess, id) fails e and e.kind is :invalid
     expect result_lines(tess, id) == ["1. ann 5: 54✓"]
     expect desk_of(ann, id).own_result
-      == sitting.OwnResult { marks: [true], score: 5, place: 1, sat_count: 1 }
+      == sitting.OwnResult { marks: [true], score: 5, place: 1, sat_count: 1, practice_points: 9 }
   })
 }
 

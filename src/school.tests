@@ -209,6 +209,7 @@ fn Site.expect_entrant_sees(self, school: School, pupil: Pupil, event: Event) {
   if desk.own_result is some(shown) {
     expect shown.marks == own.marks and shown.score == own.score and shown.place == own.place
     expect shown.sat_count == meet.sat.size
+    expect shown.practice_points == (meet.added.get(pupil) else 0)
   }
 }
 

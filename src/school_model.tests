@@ -57,11 +57,14 @@ pub data Meet {
   sat: Set<Pupil> = Set(),
   guesses: Map<(Pupil, Int), Guess> = Map(),
   lenient_when_published: Set<Puzzle> = Set(),
+  added: Map<Pupil, Int> = Map(),  // in practice
 }
 
 pub data Person { status: Status = :student, is_disabled: Bool = false, has_taught: Bool = false }
 
 pub data Posting { group: Group, points: Int = 5, is_posted: Bool = true }
+
+pub data Owed { event: Event, pupil: Pupil, puzzle: Puzzle, points: Int }
 
 pub data School {
   people: List<Person> = List.filled(3, Person {}),
@@ -69,7 +72,7 @@ pub data School {
   problems: Map<Puzzle, Posting> = Map(),
   tried: Set<Puzzle> = Set(),
   earned: Map<(Pupil, Puzzle), Int> = Map(),  // Giving up earns 0.
-  owed: List<(Pupil, Puzzle, Int)> = [],  // Right answers in published contests, the earliest first.
+  owed: List<Owed> = [],  // Right answers in published contests, the earliest first.
   opened: Set<(Pupil, Puzzle)> = Set(),
   lenient: Set<Puzzle> = Set(),  // These accept 54.
   meets: List<Meet> = List.filled(2, Meet {}),
@@ -204,7 +207,7 @@ fn School.hold(edit self, event: Event, holding: Holding) {
     :outage => return @pass(20 * 60)
     :publish => {
       (meet.phase, meet.lenient_when_published) = (:published, copy @lenient)
-      for pupil in meet.sat { @count_in_practice(meet, pupil) }
+      for pupil in meet.sat { @count_in_practice(event, pupil) }
     }
     :replace => meet = Meet {}
   }
@@ -212,12 +215,13 @@ fn School.hold(edit self, event: Event, holding: Holding) {
   @meets[Int(event)] = meet
 }
 
-fn School.count_in_practice(edit self, meet: Meet, pupil: Pupil) {
+fn School.count_in_practice(edit self, event: Event, pupil: Pupil) {
+  meet = copy @meets[Int(event)]
   for i, puzzle in meet.paper {
     guess = meet.guesses.get((pupil, i)) else :blank
     is_right = guess is :right or (guess is :disputed and @lenient.has(puzzle))
     if is_right and @problems[puzzle].is_posted {
-      @owed.push((pupil, puzzle, @problems[puzzle].points))
+      @owed.push(Owed { event, pupil, puzzle, points: @problems[puzzle].points })
     }
   }
 }
@@ -229,8 +233,11 @@ pub fn School.pass(edit self, seconds: Int) {
     if meet.phase is :running and meet.seconds_left <= 0 { meet.phase = :ended }
   }
 
-  for (pupil, puzzle, points) in copy @owed {
-    if not @is_busy(pupil) and not @earned.has((pupil, puzzle)) { @finish(pupil, puzzle, points) }
+  for owed in copy @owed {
+    Owed { event, pupil, puzzle, points } = owed
+    if @is_busy(pupil) or @earned.has((pupil, puzzle)) { continue }
+    @finish(pupil, puzzle, points)
+    @meets[Int(event)].added.get_or_insert(pupil, 0) += points
   }
 }
 

@@ -2,6 +2,7 @@
 import calls { Edit }
 import server/backend { Now, User }
 import ./access { Entrant }
+import ./credits
 import ./roles { Role }
 import ./rows { Answer, AnswerOrBlank, Placing }
 import ./state { State }
@@ -13,7 +14,14 @@ pub data Entered { key id: Text, title: Text, seconds_left: Int, has_sat: Bool, 
 // This has no id, since that would lead to the problem's title and family in practice.
 pub data Asked { statement: Text, points: Int, answer: AnswerOrBlank }
 
-pub data OwnResult { marks: List<Bool>, score: Int, place: Int, sat_count: Int }
+pub data OwnResult {
+  marks: List<Bool>,
+  score: Int,
+  place: Int,
+  sat_count: Int,
+  practice_points: Int,
+}
+
 pub data Desk { contest: Entered, paper: List<Asked>?, own_result: OwnResult? }
 
 fn Entered.new(db: State, now: Moment, student_id: Str, id: Str, title: Str) -> Entered {
@@ -78,9 +86,10 @@ export query desk(user: User, db: State, now: Now, id: Text) -> Desk {
   }
 
   entrant = access.entrant(user, db, id)
+  sat_paper = access.sat_paper(db, entrant, now)
   Desk {
     contest: Entered(db, now, entrant.id, id, entrant.title),
-    paper: access.sat_paper(db, entrant, now).map(paper => List.filled_by(paper.size, i => Asked {
+    paper: sat_paper.map(paper => List.filled_by(paper.size, i => Asked {
       statement: paper[i].statement,
       points: paper[i].points,
       answer: saved_answer(db, id, entrant.id, i),
@@ -90,6 +99,7 @@ export query desk(user: User, db: State, now: Now, id: Text) -> Desk {
       score: it.score,
       place: it.place,
       sat_count: db.sittings.count_under(id),
+      practice_points: credits.points_added(db, id, entrant.id, sat_paper else []),
     }),
   }
 }

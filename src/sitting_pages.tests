@@ -2,8 +2,8 @@
 import test_tabs { BrowserTab, css }
 import server/scenarios { becomes_true, wait }
 import ./helpers {
-  SmallContest, add_family, add_problem, gives_up_and_opens, planned_contest, publishes,
-  saved_answers, saves, sits, small_contest, starts,
+  SmallContest, add_family, add_problem, edit_problem, gives_up_and_opens, planned_contest,
+  publishes, saved_answers, saves, sits, small_contest, starts,
 }
 import ./main { play }
 import ./people { invited }
@@ -106,6 +106,7 @@ test "a student reads their own results, except while another contest runs" {
     saves(ann, id, 1, "forty-five")
     saves(ann, id, 2, "44")
     tess.send(Server.stages.end(id))
+    edit_problem(tess, paper[1], it => it.points = 8)
     publishes(tess, id)
 
     tab = ann.open_tab("/my-contests")
@@ -113,9 +114,14 @@ test "a student reads their own results, except while another contest runs" {
     tab.click(css("a.contest"))
     expect tab.texts(css(".stats dd")) == ["3 of 12", "2 of 3"]
     expect given(tab) == ["Unanswered", "forty-five Right", "44 Wrong"]
+    expect tab.texts(css(".alert")) == ["This contest added 8 practice points."]
+
+    blank = cy.open_tab("/my-contests/{id}")
+    expect blank.texts(css(".stats dd")) == ["0 of 12", "3 of 3"]
+    expect not blank.screen().contains("practice point")
 
     starts(tess, autumn)
-    expect becomes_true(3s, () => tab.count(css(".stats, .question")) == 0)
+    expect becomes_true(3s, () => tab.count(css(".stats, .question, .alert.success")) == 0)
     expect tab.has_text(css(".alert"), "closed while another of your contests is running")
     tab.click("Contests")
     expect tab.texts(css(".contest h2")) == ["Autumn", "Spring"]

@@ -122,6 +122,7 @@ test "a teacher watches the results come in, corrects an answer, and publishes" 
     tab.click("End now")
     tab.click("End it")
     tab.click("Publish")
+    expect tab.has_text(css("dialog"), "Right answers to posted problems will count in practice.")
     edit_problem(tess, hex, it => it.also_accepted = "54")
     wait(3s)
     tab.click("Publish them")

@@ -73,6 +73,12 @@ view Totals(result: OwnResult, paper: [Asked]) {
     <div><dt>"Your points"</dt><dd>"{result.score} of {paper.sum(it => it.points)}"</dd></div>
     <div><dt>"Your place"</dt><dd>"{result.place} of {result.sat_count}"</dd></div>
   </dl>
+  if result.practice_points > 0 {
+    <p class="alert success">
+      <Icon name={icons.circle_check}/>
+      "This contest added {result.practice_points.with_noun("practice point", "practice points")}."
+    </p>
+  }
 }
 
 fn saved_text(answer: Str) -> Text {
