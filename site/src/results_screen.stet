@@ -82,7 +82,7 @@ view PublishButton(id: Str, problems: List<MarkedProblem>) {
     on.click={
       is_sure = await dialog.confirm(
         "Publish these results?",
-        detail: "Each student who sat the contest will see their own marks, score and place. No mark can change afterwards. Right answers to posted problems will count in practice. Anyone who is in another contest gets those points when it ends.",
+        detail: "Each student who sat the contest will see their own marks, score and place. No mark can change afterwards. Right answers to posted problems will count in practice. Anyone who is in a running contest gets those points when it ends.",
         accept: "Publish them",
       )
       if is_sure { await Server.results.publish(id, @decision.seen) }
