@@ -175,7 +175,8 @@ pub spec fn is_running(db: State, contest_id: Str, now: Moment) -> Bool {
 pub fn is_competing(db: State, student_id: Str, now: Moment) -> Bool {
   claim result == any id: Text { is_running(db, id, now) and is_entrant(db, student_id, id) }
 
-  db.stages.all().to_list().any(((id, stage)) => {
+  // The index has only the contests that are saved as running.
+  db.stages.all_by(it => it.ends.index).to_list().any(((id, stage)) => {
     stage.as_of(now) is :running(_) and title_for_entrant(db, student_id, id) is not none
   })
 }

@@ -22,7 +22,8 @@ pub fn grant(edit db: State, contest_id: Str, paper: [FixedProblem], placings: [
 // An entrant of a running contest has to wait, or the standings would show them how they were
 // marked. So call this whenever a contest stops running, too.
 pub fn pay(edit db: State, now: Moment) {
-  for key in db.unpaid_credits.all().keys() {
+  // The store is much quicker to remove a change's own new rows from the end.
+  for key in db.unpaid_credits.all().reversed().keys() {
     if access.is_competing(db, key.1, now) { continue }
     credit = db.credits.get(key) else panic("no credit is ever removed")
     db.outcomes.insert(key, Outcome { verdict: credit.verdict(), at: now })
