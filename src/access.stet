@@ -44,7 +44,11 @@ pub spec fn saved_contest(db: State, id: Str) -> Contest? {
 
 // The paper as it was fixed. Only a claim can call this.
 pub spec fn saved_paper(db: State, id: Str) -> List<FixedProblem>? {
-  stored = try db.fixed_papers.row(id)
+  paper_in(db.fixed_papers.row(id))
+}
+
+pub spec fn paper_in(row: Private<List<FixedProblem>>?) -> List<FixedProblem>? {
+  stored = try row
   stored.read(private_rows.read_as(stored.owner))
 }
 

@@ -95,6 +95,16 @@ pub fn credits_are_earned(before: State, after: State) -> Bool {
   })
 }
 
+// The rule above can't read a paper, so this adds that the answer was to that problem.
+pub spec fn credits_fit_their_papers(before: State, after: State) -> Bool {
+  every key: (Text, Text) {
+    if before.credits.row(key) is none and after.credits.row(key) is some(credit) {
+      access.paper_in(before.fixed_papers.row(credit.contest_id)) is some(paper)
+        and paper.get(credit.position)?.problem_id == key.0
+    }
+  }
+}
+
 pub spec fn entrants_stay(before: State, after: State, now: Moment) -> Bool {
   every id: Text {
     if before.stage(id) is not :planned

@@ -7,7 +7,9 @@ import server/private_rows { Private }
 import ./access
 import ./catalog { Catalog }
 import ./practice { Exercise }
-import ./rows { Contest, Answer, Exposure, FixedProblem, Misses, Placing, Problem, Solution }
+import ./rows {
+  Contest, Answer, Credit, Exposure, FixedProblem, Misses, Placing, Problem, Solution,
+}
 import ./scores { Standing }
 import ./sitting { Desk, Entered }
 import ./state { State }
@@ -105,7 +107,7 @@ pub fn unsat_paper_changes_no_reply(
   proof_only(identical(before, after))
 }
 
-// The solution may be one that they've opened, and the placing their own.
+// The solution may be one that they've opened, and the placing and the credit their own.
 pub fn no_solution_or_mark_changes_a_reply_during_a_contest(
   user: User,
   edit db: State,
@@ -115,6 +117,7 @@ pub fn no_solution_or_mark_changes_a_reply_during_a_contest(
   solution: Private<Solution>,
   key: (Text, Text),
   placing: Placing,
+  credit: Credit,
 ) -> ProofOnly<Bool> fails nothing {
   claim result
 
@@ -122,6 +125,8 @@ pub fn no_solution_or_mark_changes_a_reply_during_a_contest(
   before = reply_to(user, db, now, asked)
   db.solutions.put(problem_id, solution)
   db.placings.put(key, placing)
+  db.credits.put((problem_id, key.1), credit)
+  db.unpaid_credits.put((problem_id, key.1), ())
   after = reply_to(user, db, now, asked)
   proof_only(identical(before, after))
 }
@@ -134,6 +139,8 @@ pub fn classmates_contest_work_changes_no_reply(
   key: (Text, Text, Int),
   answer: Answer,
   placing: Placing,
+  problem_id: Text,
+  credit: Credit,
 ) -> ProofOnly<Bool> fails nothing {
   claim result
 
@@ -141,6 +148,8 @@ pub fn classmates_contest_work_changes_no_reply(
   before = reply_to(user, db, now, asked)
   db.contest_answers.put(key, answer)
   db.placings.put((key.0, key.1), placing)
+  db.credits.put((problem_id, key.1), credit)
+  db.unpaid_credits.put((problem_id, key.1), ())
   after = reply_to(user, db, now, asked)
   proof_only(identical(before, after))
 }

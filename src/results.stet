@@ -115,6 +115,18 @@ export mutation publish(
     }
   }
 
+  // A right answer to a posted problem earns what that's now worth, unless they'd finished it.
+  claim if succeeds and access.saved_paper(db, id) is some(fixed) {
+    every student_id: Text {
+      every i in 0..fixed.size {
+        if db.sittings.row((id, student_id)) is not none
+            and db.placings.row((id, student_id))?.marks.get(i) == true {
+          counts_in_practice(old db, db, now, id, (fixed[i].problem_id, student_id))
+        }
+      }
+    }
+  }
+
   _ = access.contest(db, teacher, id)
   if db.stage(id).as_of(now) is not :ended {
     fail calls.invalid("A contest is published once, after it has ended.")
@@ -244,6 +256,23 @@ spec fn is_marked(
 
 spec fn points_for(marks: [Bool], paper: [FixedProblem]) -> Int {
   range_list(0, marks.size).sum(i => if marks[i] { Int(paper[i].points) } else { 0 })
+}
+
+spec fn counts_in_practice(
+  before: State,
+  after: State,
+  now: Moment,
+  id: Str,
+  work: (Text, Text),
+) -> Bool {
+  is_unfinished = before.outcomes.row(work) is none and before.credits.row(work) is none
+  if is_unfinished and before.problems.row(work.0) is some(problem) and problem.is_posted {
+    after.credits.row(work) is some(credit)
+      and credit.contest_id == id
+      and credit.points == problem.points
+      and (after.outcomes.row(work)?.points() == problem.points
+        or access.is_competing(after, work.1, now))
+  }
 }
 
 spec fn shows(line: Line, placing: Placing) -> Bool {

@@ -8,6 +8,7 @@ import ./rows {
   Answer, Contest, Credit, Enrollment, Exposure, Family, FixedProblem, Misses, Outcome,
   OutcomeIndexes, Placing, Problem, ProblemIndexes, Solution, Stage, StageIndexes, UserName,
 }
+import ./access
 import ./change_rules
 import ./contest_rules
 
@@ -232,6 +233,8 @@ pub State is saved_state.Stored {
       proved require if before.is_fair() { after.is_fair() }
       proved require change_rules.versions_follow_answers(before, after)
       proved require contest_rules.entrants_stay(before, after, tx.now)
+      proved require contest_rules.credits_fit_their_papers(before, after)
+      proved require if before.honors_credits() { after.honors_credits() }
     }
   }
 
@@ -276,3 +279,19 @@ pub spec fn State.is_fair(self) -> Bool {
 }
 
 pub proof fn a_new_site_is_fair() { claim State {}.is_fair() }
+
+// Nobody loses the points that a contest has earned them. Each credit has been paid in full, or
+// else is waiting for a contest that its student is in, and whose end hasn't been saved.
+pub spec fn State.honors_credits(self) -> Bool {
+  every key: (Text, Text) {
+    if @unpaid_credits.row(key) is not none {
+      @credits.row(key) is not none and @outcomes.row(key) is none and any id: Text {
+        @stage(id) is :running(_) and access.is_entrant(self, key.1, id)
+      }
+    } else if @credits.row(key) is some(credit) {
+      @outcomes.row(key)?.verdict == :solved(credit.answer, credit.points)
+    }
+  }
+}
+
+pub proof fn a_new_site_honors_credits() { claim State {}.honors_credits() }
