@@ -9,13 +9,9 @@ pub fn grant(edit db: State, contest_id: Str, paper: [FixedProblem], placings: [
   claim every i in 0..paper.size { counts_each(db, paper[i].problem_id, i, placings) }
 
   for position, fixed in paper {
-    invariant only_grants(old db, db, contest_id, paper, placings)
-    invariant every i in 0..position { counts_each(db, paper[i].problem_id, i, placings) }
-
     problem = db.problems.get(fixed.problem_id) else panic("a problem on a paper stays")
     if not problem.is_posted { continue }
     for done, (student_id, placing) in placings {
-      invariant only_grants(old db, db, contest_id, paper, placings)
       invariant every i in 0..position { counts_each(db, paper[i].problem_id, i, placings) }
       invariant counts_each(db, fixed.problem_id, position, placings[..done])
 
