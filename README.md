@@ -4,7 +4,7 @@ A practice site where students earn solutions, and teachers find contest problem
 
 - **Students** answer problems for points. Solving one, or giving up its points, unlocks its worked solution.
 - **Teachers** write problems, with math in TeX, and group near-identical ones into families. For a contest they tick the entrants, and get the families ranked by how many have never opened a solution in them, with the names of those who have. They then pick the problems.
-- **Contests** are held on the site, where entrants answer against the clock and teachers check the marks and publish them, or else printed and recorded as held on paper. Either way, later rankings name the students who have sat each family.
+- **Contests** are held on the site, where entrants answer against the clock and teachers check the marks and publish them, or else printed and recorded as held on paper. Either way, later rankings name the students who have sat each family. Publishing also counts each right answer to a posted problem as solved in practice.
 
 NOTES.md has the rules.
 
@@ -24,14 +24,16 @@ The proofs are about the server, and about calls that don't panic. They trust St
 
 Proved for every change that the server can save:
 - A student's solving or giving up is never changed or removed. So forfeited points stay forfeited, and nobody solves a problem twice.
-- A problem is only saved as solved, and for its own points, if the marker accepts the answer. The marker itself is only tested.
+- A problem is only saved as solved, and for its own points, if the marker accepts the answer, or else to pay a credit, with just that credit's points. A credit is a right contest answer that counts in practice. The marker itself is only tested.
+- A credit is only given as its contest is published, for the student's own saved answer to that problem, marked right. The problem has to be posted, and one that they haven't solved or given up. The credit has the points that it's then worth, and never changes.
+- Every credit is paid in full, unless its student is an entrant of a contest whose end hasn't been saved yet.
 - A student's count of wrong answers to a problem is never lowered or removed.
 - The version of a problem's answers goes up just when its answer or its other accepted answers are edited.
 - Only a teacher changes a name that's been saved, and nobody is taken off the list of former teachers.
 - A solution is only opened by someone who has solved that problem or given it up.
 - Whoever has opened a solution is exposed to the family that its problem is in now, and no exposure is ever removed.
 - A student only becomes exposed to a family if they've opened a solution that's in it, or were exposed to one that's merged into it. To this rule, a merge is any change that removes a family and puts all its problems in the other, so it can't tell where an empty family went.
-- Only a student answers, gives up or opens, and only for themselves. Only a teacher changes a family, a problem, a class or a contest, or makes a change that exposes someone else.
+- Only a student answers, gives up or opens, and only for themselves, though anyone's change may pay a credit. Only a teacher changes a family, a problem, a class or a contest, or makes a change that exposes someone else.
 - A contest never goes back a stage. Only a teacher moves it on, except that it ends when its time is up.
 - Once a contest is no longer planned, its paper doesn't change, nobody is unticked, and nobody is ticked unless it's running.
 - A student is only recorded as having sat a contest by their own call, as its entrant and while it runs, or as it's recorded as held on paper. That's never removed, and nor is the contest.
@@ -41,7 +43,7 @@ Proved for every change that the server can save:
 Proved of a student's calls in practice:
 - The problem screen, the list of problems, answering, giving up and opening are all refused while a contest that they're in is running. The next four points are about other times.
 - The problem screen's query includes a solution just when the problem is posted, they've finished it, and their opening is saved. It's that problem's own.
-- An answer or a giving up is accepted just when a student sends it for a posted problem that they haven't finished, and whose statement and points are as they saw them. An answer also has to wait out any pause. A right one is saved with the points that were shown, a wrong one is counted, and a giving up is saved. None of those exposes anyone.
+- An answer or a giving up is accepted just when a student sends it for a posted problem that they haven't finished or been credited for, and whose statement and points are as they saw them. An answer also has to wait out any pause. A right one is saved with the points that were shown, a wrong one is counted, and a giving up is saved. None of those exposes anyone.
 - A miss is saved with the version of the answers that it was marked against. The problem screen's query lists no try at an older version as a miss, and has the notice just when their last try was at one and they haven't finished. That it lists the earlier tries apart is only tested.
 - Opening is accepted and saved just when a student has finished a posted problem.
 - A student's total, on their own screen and in the standings, is just the points saved for what they solved. The standings list each current student who has points once, and nobody else. Their order and places are only tested.
@@ -51,9 +53,9 @@ Proved of a student's calls in practice:
 Proved of a student's calls about contests:
 - Their list has just the contests that they're ticked for and that have been started on the site. They can read just those, and open the paper of just the ones that are running, which records that they've sat it.
 - They're sent a paper just when they're recorded as having sat it, and it's running or none of their contests is. It has the fixed statements and points, and their own saved answers.
-- They're sent marks, a score and a place just when theirs have been published and none of their contests is running, and those are the ones that were saved. The number who sat is only tested.
+- They're sent marks, a score and a place just when theirs have been published and none of their contests is running, and those are the ones that were saved. The number who sat, and the practice points that were added, are only tested.
 - Saving an answer changes only that one answer of theirs, and opening a paper only their sitting. That a save is accepted, and takes in what they typed, is only tested.
-- Their contests, their practice and the standings get the same reply or refusal, whatever is in an unopened solution, a paper that they haven't sat, a classmate's contest answers or marks, or the title, date, ticks and list of problems of a contest that's planned, held on paper or not theirs. While one of theirs is running, that goes for every solution and every published mark. That they can't tell when someone else's contest starts is only tested.
+- Their contests, their practice and the standings get the same reply or refusal, whatever is in an unopened solution, a paper that they haven't sat, a classmate's contest answers, marks or credits, or the title, date, ticks and list of problems of a contest that's planned, held on paper or not theirs. While one of theirs is running, that goes for every solution, published mark and credit. The points that a credit has been paid do show in the standings. That they can't tell when someone else's contest starts is only tested.
 
 Proved of a teacher's calls:
 - A new problem is saved as it was written, posted or hidden, with its answers and working in the secret part. An edit is saved in the same way, and touches no other problem, and nobody's tries or results. That it takes in what the teacher typed is only tested.
@@ -64,6 +66,7 @@ Proved of a teacher's calls:
 - A plan also names, once each, just the fresh entrants who have sat a problem that's now in each family. Of two equally fresh families, the one with fewer of those comes first.
 - A contest is only started, or recorded as held on paper, if it's planned and has a problem and a current entrant. Its paper is then fixed with the chosen problems in order, as they're written. A start gives it just the minutes asked for, and a recording makes just its entrants sitters. That these, ending and publishing are accepted is only tested.
 - Publishing saves a result for everyone who sat. Each mark is the marker's verdict on their saved answer by the problem's present answers, the score adds up the fixed points, and the place is one more than the number who scored higher. From then on, any place in the teachers' table is shown with the saved marks and score. The rest of that table, and its order, are only tested.
+- Publishing gives a credit for each right answer to a posted problem that its student hasn't finished or been credited for, and pays it at once unless they're in a running contest. It changes nobody's tries, openings or exposure.
 - A move or a merge is accepted just when its families exist, what the teacher saw is up to date, and a family isn't merged into itself. It moves just the problems that were asked for, and changes only their family. A move exposes nobody but that problem's openers, and a merge keeps everyone who was exposed to either family.
 - The query for a move's warning names just the current students who are exposed to the old family and wouldn't be to the new one. A move is only saved if it comes with just those students.
 
@@ -77,16 +80,16 @@ Checked at run time, and not proved:
 - When a new release starts on saved rows, that each opening was earned and exposes its student. The other rules only see changes.
 
 Only tested:
-- Nothing else leaks a solution, a hidden problem, a contest, or a classmate's giving up or email address. The tests compare every route's replies in two worlds that differ by that secret.
+- Nothing else leaks a solution, a hidden problem, a contest, or a classmate's giving up or email address. The tests compare every route's replies in two worlds that differ by that secret. One of those is whether a classmate's points came from a contest.
 - The list of current students follows an account that's disabled or withdrawn.
 - Which names read the same, and that teachers get an address beside each of those.
 - Who has unlocked a solution without opening it, the order of families that still tie, and a paper's counts. For those, the whole ranking and every contest's results, the server is compared with a plain model on generated histories of openings, moves, merges, deletions, contests, corrected answers, changes of role and restarts.
-- That a contest's end is saved when its time is up, so that a clock that's set back later can't reopen it.
+- That a contest's end is saved when its time is up, so that waiting credits are paid, and a clock that's set back later can't reopen it.
 - Teachers' records, accounts, crashes, and everything on the page. Races are tested too, but in only a dozen orders or so each.
 
 ## Reading the code
 
-Start with src/rows.stet and src/state.stet, which have the data and its rules, and src/access.stet, which says who sees what. src/practice.stet is a student's side, and src/planning.stet and src/ranking.stet rank the families. src/stages.stet starts and ends a contest, src/sitting.stet is an entrant's side, and src/results.stet marks it. src/contest_story.tests follows three contests through. src/privacy.stet proves that secrets are kept, and src/school_model.tests is the plain model. The screens are in site/src/.
+Start with src/rows.stet and src/state.stet, which have the data and its rules, and src/access.stet, which says who sees what. src/practice.stet is a student's side, and src/planning.stet and src/ranking.stet rank the families. src/stages.stet starts and ends a contest, src/sitting.stet is an entrant's side, src/results.stet marks it, and src/credits.stet counts its right answers in practice. src/contest_story.tests follows three contests through, and src/credits_story.tests follows one into practice. src/privacy.stet proves that secrets are kept, and src/school_model.tests is the plain model. The screens are in site/src/.
 
 The page uses Stet's look, data tables, sortable list, dialogs, menus, toasts and combobox. It leaves out four parts that might have fitted:
 - MultiSelect, since a teacher ticking entrants needs to see a whole class at once.
