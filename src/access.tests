@@ -224,6 +224,7 @@ test "a student can't tell that others sit a contest, or that they sat one on pa
       try_deciding(ed, contest_id, [ann_id], [party])
     }
 
+    try_removing(ed, party)
     try_samples([ed])
   })
 }
