@@ -20,42 +20,54 @@ To check it, run `stet prove --thorough` and `stet test --thorough --scripts`. T
 
 ## What's proved, and what's tested
 
-The proofs are about the server, and about calls that don't panic. They trust Stet's libraries for the store and for who is signed in, and say nothing of timing.
+The proofs are about the server, and about calls that don't panic. They trust Stet's libraries for the store and for who is signed in, and say nothing of how long a call takes. Three things that many of the rules below rely on aren't proved:
+- **The marker,** which decides whether what was typed matches a problem's answers. A "right" answer here is one that it accepts. It's only tested.
+- **The list of current students,** which the standings and rankings go by. That it follows a change of role is checked on every change, and that it follows a disabled or withdrawn account is only tested.
+- **The page.** The proofs stop at what the server saves and sends. How that's shown, including the math, and the questions that the page asks first, are only tested.
+
+A student has *finished* a problem once they've solved it or given it up. A *credit* is the practice points that a right contest answer earns, and it's *paid* when the problem is saved as solved.
 
 Proved for every change that the server can save:
 - A student's solving or giving up is never changed or removed. So forfeited points stay forfeited, and nobody solves a problem twice.
-- A problem is only saved as solved, and for its own points, if the marker accepts the answer, or else to pay a credit, with just that credit's points. A credit is a right contest answer that counts in practice. The marker itself is only tested.
-- A credit is only given as its contest is published, for the student's own saved answer to that problem, marked right. The problem has to be posted, and one that they haven't solved or given up. The credit has the points that it's then worth, and never changes.
-- Every credit is paid in full, unless its student is an entrant of a contest whose end hasn't been saved yet.
+- A problem is only saved as solved for a right answer, with the problem's points, or to pay a credit, with the credit's points.
+- A credit is only given as its contest is published, for the student's own saved answer to that problem, marked right. The problem has to be posted, and one that they haven't finished. The credit has the points that the problem is then worth in practice, and never changes.
+- Every credit is paid in full, unless it's waiting for a contest that its student is in, and that's still saved as running. That a contest is saved as ended once its time is up is only tested.
 - A student's count of wrong answers to a problem is never lowered or removed.
-- The version of a problem's answers goes up just when its answer or its other accepted answers are edited.
+- A problem's answers count as changed just when its answer or its other accepted answers are edited.
 - Only a teacher changes a name that's been saved, and nobody is taken off the list of former teachers.
-- A solution is only opened by someone who has solved that problem or given it up.
+- A solution is only opened by someone who has finished that problem.
 - Whoever has opened a solution is exposed to the family that its problem is in now, and no exposure is ever removed.
-- A student only becomes exposed to a family if they've opened a solution that's in it, or were exposed to one that's merged into it. To this rule, a merge is any change that removes a family and puts all its problems in the other, so it can't tell where an empty family went.
+- A student only becomes exposed to a family if they've opened a solution that's in it, or were exposed to one that's merged into it. For a family with no problems left, this rule doesn't check which family it's merged into.
 - Only a student answers, gives up or opens, and only for themselves, though anyone's change may pay a credit. Only a teacher changes a family, a problem, a class or a contest, or makes a change that exposes someone else.
 - A contest never goes back a stage. Only a teacher moves it on, except that it ends when its time is up.
 - Once a contest is no longer planned, its paper doesn't change, nobody is unticked, and nobody is ticked unless it's running.
 - A student is only recorded as having sat a contest by their own call, as its entrant and while it runs, or as it's recorded as held on paper. That's never removed, and nor is the contest.
 - A contest answer is only saved, changed or cleared by the student who sat it, and while it runs. Marks and places are only saved as it's published, and never change.
-- Nobody's practice tries, results or openings change while a contest that they're in is running.
+- While a contest runs, none of its entrants tries or finishes a practice problem, or opens a solution.
 
 Proved of a student's calls in practice:
-- The problem screen, the list of problems, answering, giving up and opening are all refused while a contest that they're in is running. The next four points are about other times.
-- The problem screen's query includes a solution just when the problem is posted, they've finished it, and their opening is saved. It's that problem's own.
+- The problem screen, the list of problems, answering, giving up and opening are all refused while a contest that they're in is running. The next four points apply at all other times.
+- They're sent a problem's solution just when it's posted, they've finished it, and their opening is saved. It's that problem's own.
 - An answer or a giving up is accepted just when a student sends it for a posted problem that they haven't finished or been credited for, and whose statement and points are as they saw them. An answer also has to wait out any pause. A right one is saved with the points that were shown, a wrong one is counted, and a giving up is saved. None of those exposes anyone.
-- A miss is saved with the version of the answers that it was marked against. The problem screen's query lists no try at an older version as a miss, and has the notice just when their last try was at one and they haven't finished. That it lists the earlier tries apart is only tested.
+- A try from before a problem's answers changed is never sent to them as a wrong one. They get the notice of the change just when their last try was before it and they haven't finished. That the earlier tries are listed apart is only tested.
 - Opening is accepted and saved just when a student has finished a posted problem.
 - A student's total, on their own screen and in the standings, is just the points saved for what they solved. The standings list each current student who has points once, and nobody else. Their order and places are only tested.
-- The problem screen, the list of problems and the standings get the same reply or refusal, whatever is in a solution that the student hasn't opened, or in a classmate's guesses, openings and exposures. So they don't show whether an earlier try matches a changed answer.
-- A hidden problem makes no difference to the problem screen or the standings. The list has only posted problems, and no family without one. That it has them all is only tested.
+- The list of problems has only posted ones, and no family without one. That it has them all is only tested.
 
 Proved of a student's calls about contests:
 - Their list has just the contests that they're ticked for and that have been started on the site. They can read just those, and open the paper of just the ones that are running, which records that they've sat it.
 - They're sent a paper just when they're recorded as having sat it, and it's running or none of their contests is. It has the fixed statements and points, and their own saved answers.
 - They're sent marks, a score and a place just when theirs have been published and none of their contests is running, and those are the ones that were saved. The number who sat, and the practice points that were added, are only tested.
 - Saving an answer changes only that one answer of theirs, and opening a paper only their sitting. That a save is accepted, and takes in what they typed, is only tested.
-- Their contests, their practice and the standings get the same reply or refusal, whatever is in an unopened solution, a paper that they haven't sat, a classmate's contest answers, marks or credits, or the title, date, ticks and list of problems of a contest that's planned, held on paper or not theirs. While one of theirs is running, that goes for every solution, published mark and credit. The points that a credit has been paid do show in the standings. That they can't tell when someone else's contest starts is only tested.
+
+Proved of secrets. What a student is sent to read, in practice, in their contests and in the standings, doesn't depend on:
+- A solution that they haven't opened. So it doesn't show whether an earlier try matches a changed answer.
+- A hidden problem, apart from its statement and points on a paper that they've sat. For the list of problems, what's proved is just that it's left out.
+- A paper that they haven't sat, or the title, date, ticks and problems of a contest that's planned, held on paper or not theirs.
+- A classmate's guesses, openings, exposures, contest answers, saved marks or unpaid credits. A paid credit does show in the standings, so a classmate's jump at publishing can give away which answers they got right.
+- Any solution, published mark or unpaid credit, even their own, while one of their contests is running.
+
+These don't cover the reply to something that a student does, such as saving a contest answer. That those replies keep the secrets too is only tested, and so is that they can't tell when someone else's contest starts.
 
 Proved of a teacher's calls:
 - A new problem is saved as it was written, posted or hidden, with its answers and working in the secret part. An edit is saved in the same way, and touches no other problem, and nobody's tries or results. That it takes in what the teacher typed is only tested.
@@ -65,10 +77,10 @@ Proved of a teacher's calls:
 - A contest's plan has each ticked current student once, and each family that has a problem once, the freshest first and with the right place. It names exactly the entrants who are exposed to each, and counts the rest as fresh. So an entrant who has opened a problem's solution is always named beside that problem.
 - A plan also names, once each, just the fresh entrants who have sat a problem that's now in each family. Of two equally fresh families, the one with fewer of those comes first.
 - A contest is only started, or recorded as held on paper, if it's planned and has a problem and a current entrant. Its paper is then fixed with the chosen problems in order, as they're written. A start gives it just the minutes asked for, and a recording makes just its entrants sitters. That these, ending and publishing are accepted is only tested.
-- Publishing saves a result for everyone who sat. Each mark is the marker's verdict on their saved answer by the problem's present answers, the score adds up the fixed points, and the place is one more than the number who scored higher. From then on, any place in the teachers' table is shown with the saved marks and score. The rest of that table, and its order, are only tested.
+- Publishing saves a result for everyone who sat. Each saved answer is marked by the problem's answers as they are just then, the score adds up the fixed points, and the place is one more than the number who scored higher. From then on, the marks, scores and places in the teachers' table are the saved ones. That it has everyone, its order, and what it shows before publishing are only tested.
 - Publishing gives a credit for each right answer to a posted problem that its student hasn't finished or been credited for, and pays it at once unless they're in a running contest. It changes nobody's tries, openings or exposure.
 - A move or a merge is accepted just when its families exist, what the teacher saw is up to date, and a family isn't merged into itself. It moves just the problems that were asked for, and changes only their family. A move exposes nobody but that problem's openers, and a merge keeps everyone who was exposed to either family.
-- The query for a move's warning names just the current students who are exposed to the old family and wouldn't be to the new one. A move is only saved if it comes with just those students.
+- A move's warning names just the current students who are exposed to the old family and wouldn't be to the new one. A move is only saved if it comes with just those students.
 
 Checked by the compiler:
 - Only five functions in src/access.stet can look inside a solution, a contest or a fixed paper.
@@ -76,16 +88,15 @@ Checked by the compiler:
 - Only `people.give_role` can change a role.
 
 Checked at run time, and not proved:
-- On every change, that only a teacher sets someone else's name, that a teacher gives no role but student, that nobody on the list of former teachers is made a student, and that the list of current students follows each change of role.
+- On every change, that only a teacher sets someone else's name, that a teacher gives no role but student, and that nobody on the list of former teachers is made a student.
 - When a new release starts on saved rows, that each opening was earned and exposes its student. The other rules only see changes.
 
 Only tested:
 - Nothing else leaks a solution, a hidden problem, a contest, or a classmate's giving up or email address. The tests compare every route's replies in two worlds that differ by that secret. One of those is whether a classmate's points came from a contest.
-- The list of current students follows an account that's disabled or withdrawn.
 - Which names read the same, and that teachers get an address beside each of those.
 - Who has unlocked a solution without opening it, the order of families that still tie, and a paper's counts. For those, the whole ranking and every contest's results, the server is compared with a plain model on generated histories of openings, moves, merges, deletions, contests, corrected answers, changes of role and restarts.
-- That a contest's end is saved when its time is up, so that waiting credits are paid, and a clock that's set back later can't reopen it.
-- Teachers' records, accounts, crashes, and everything on the page. Races are tested too, but in only a dozen orders or so each.
+- A clock that's set back can't reopen a contest whose time ran out.
+- Teachers' records, accounts and crashes. Races are tested too, but in only a dozen orders or so each.
 
 ## Reading the code
 
