@@ -47,3 +47,51 @@ I saw each of these. They follow NOTES.md or the ticket, but could hurt someone.
 4. **Giving up between the end and publishing forfeits a right contest answer's points.** Ann saved 45, and gave the problem up after the end. Her results said Right, and nothing about the missing points. The ticket says that each right answer counts, and SPEC.md that giving up is for good. Should her results say why?
 5. **Points that wait for another contest are invisible to teachers.** After publishing, Ann's record said "0 points" and "They haven't tried a problem yet" until her other contest ended. The ticket has them arrive at publishing. Should the record show that they're waiting?
 6. **Capitals never matter, even in a formula.** "2r + R" was marked right for the answer "2R + r", and a teacher can't turn that off. Should they be able to?
+
+## 2027-01-08, a second review, at 33055ca
+
+I looked where the review above didn't, and found five more bugs, all on the page. I found none in points, exposure, who may read a solution, or upgrading. The code hasn't changed since that review, so its bugs and questions are still open.
+
+**What I tried,** all on the built server
+- **Earlier releases' data.** I built 60eba5f, 08b7e76 and 2ebb42c, saved a small school with each, and started today's server on it. The standings, students, problems, people and ranking were unchanged. A contest published after the upgrade added its points, and one published before added none.
+- **400 students at once,** with 450 problems and 24,000 opened solutions. A script asked for each one's screen every two seconds, as the page does, on a paper of 30 problems, in practice and in the standings. No answer took more than 0.08 s, and all 1,160 contest answers were kept.
+- **The page, in Chromium:** printing to PDF, with solutions, in dark mode and with a notice showing; a phone's width; a shared computer, and Back after signing out; being disabled during a contest; double clicks; leaving with a question open; two teachers editing one problem; moves; and odd names, topics and answers.
+- **Accounts:** inviting twice, withdrawing, a teacher acting on an admin or an invited teacher, and ADMIN_EMAIL set to a student's address.
+- **Not tried:** other browsers, a real phone, printer or mail relay, and the steps for deploying and backing up.
+
+### Bugs, worst first
+
+**1. The printed paper cuts off a long formula, and so asks a different question.**
+- Input: put either statement on a paper, and print it on A4.
+  - (a) `Find the mean of $100, 107, 114, 121, 128, 135, 142, 149, 156, 163, 170, 177, 184, 191, 198, 205, 212, 219, 226, 233, 240, 247, 254, 261, 268, 275, 282, 289, 296, 303$.`
+  - (b) `Find the product of the roots of $$(x+1)(x+2)(x+3)(x+4)(x+5)(x+6)(x+7)(x+8)(x+9)(x+10)(x+11)(x+12) = 5040.$$`
+- Right answer: the whole statement is printed, since a student can't scroll a sheet of paper.
+- What it did: (a) shrank the whole page, and still ended at "261, 268, 2", with the full stop on the next line. That looks like a complete list, and has a different mean. (b) ended at "(x + 11)(x +", with a scroll bar printed under it and no right-hand side. Neither brought a warning. On a screen 390 pixels wide, (a)'s kind of formula also runs out of its card and widens the whole contest page, though a student can pan to it.
+
+**2. When another teacher merges a family, a problem that's being written for it is thrown away.**
+- Input: Tess opens Add a problem in the family Twin, and fills in every field. Before she saves, Tom merges Twin into Sums.
+- Right answer: she still has her draft. NOTES.md says "The editor keeps its unsaved draft on the device, until it's saved or the teacher signs out."
+- What it did: within three seconds, and with no click of hers, the editor was replaced by "That family has been deleted, or merged into another." A notice quoted the six fields run together. After a reload that was gone too, and Add a problem in Sums was empty. This breaks the same rule as bug 1 of the review above, but takes no wait and no leaving.
+
+**3. One student's name can garble the others' names in the ranking.**
+- Input: a student joins as "Abe" followed by U+202E, the invisible right-to-left override, and is let in. Abe, Ann and Noel open a solution in Sums, and are a contest's entrants.
+- Right answer: "Seen by Abe, Ann, Noel". SPEC.md has the ranking name those who have opened a solution, and a student shouldn't be able to change how a classmate is named.
+- What it did: the line read "Seen by AbeleoN ,nnA ,". His name looks like a plain "Abe" in the waiting list, in People and among the entrants, so the teacher can't see anything wrong with it. The page's text is in the right order, so this only shows in a picture.
+
+**4. The ranking's topic filter leaves out a family of that topic.**
+- Input: in New family, give Circles the topic "Geometry", and Angles "Geometry " with a space after it, as a phone's keyboard adds. Ann opens a solution in Circles. In a contest for Ann and Bo, choose the first Geometry under Topic.
+- Right answer: Angles and then Circles. Both badges read "Geometry", and such a space doesn't matter in a class's name, or when families' names are compared.
+- What it did: it listed only Circles, with 1 of 2 fresh, and left out Angles, with 2 of 2. The menu had two entries that both read "Geometry", and a third once another family had "geometry".
+
+**5. Inviting a student again can make them a teacher without the question.**
+- Input: Cy has been invited as a student, and hasn't accepted. Under Invite someone, an admin enters Cy's address with the role teacher, and presses Invite. Cy then accepts.
+- Right answer: the admin is asked first. NOTES.md says "The page asks before making a student or a newcomer a teacher or an admin, and says that it can't be undone", and Make teacher in Cy's menu does ask.
+- What it did: it said only "The invitation is on its way." Cy became a teacher, and making her a student again was refused.
+
+### For the owner to decide
+
+I saw each of these. They follow NOTES.md, but could hurt someone.
+1. **A latecomer can read the paper's solutions during the contest, and then be entered.** While it ran, Bo gave up its only problem in practice and opened the solution. "Enter bo late?" didn't mention that, and nor did the results, where he came first. The ranking only counts him once he's ticked, which can't be undone. Should the question say what he has seen of the paper?
+2. **Correcting an invited student's address loses what they've sat.** Cy was invited at a mistyped address, and was recorded as having sat a printed contest. The only way to correct an address is to withdraw the invitation, which asks nothing, and invite her again. The next ranking didn't name her as having sat the family, and she couldn't be added to that contest. Should withdrawing warn, or an invitation's address be editable?
+3. **Some answers that read the same are marked wrong.** "Pascal’s", with the curly apostrophe that phones type, was wrong for "Pascal's". So were the full-width "４５" for 45, and "½" for 1/2. A teacher can list these, but would hardly think to, and a student who is refused may give up for good. Should they match?
+4. **The editor accepts an answer in TeX, which the plain answer then doesn't match.** With the answer `$\frac{1}{2}$`, 1/2 was wrong. The hint just above the Answer field says to put math between dollars, and gives that very formula. Should the editor warn of dollars or a backslash in an answer?
