@@ -6,6 +6,13 @@ expect spans("Pay $5 for $n$") == [:plain("Pay $5 for "), :inline("n"), :plain("
 expect spans(`\$x\$`) == [:plain("$x$")]
 expect spans("$$x") == [:plain("$$x")]
 expect spans(`It costs $\$5$.`) == [:plain("It costs "), :inline(`\$5`), :plain(".")]
+expect spans(`Pay \$5/$n$ each.`) == [:plain("Pay $5/"), :inline("n"), :plain(" each.")]
+expect spans("$$\nx = 1\n$$") == [:plain(""), :display("\nx = 1\n"), :plain("")]
+
+expect spans("Find the $n$th term, where $2n$ is even ($n > 1$).") == [
+  :plain("Find the "), :inline("n"), :plain("th term, where "), :inline("2n"),
+  :plain(" is even ("), :inline("n > 1"), :plain(")."),
+]
 
 table Piece | source: Str {
   letter    | "x"
