@@ -29,3 +29,38 @@ test "a formula ends at its closing dollars, whatever is in it" (first: Piece, r
   expect spans("If ${source}$, then $${source}$$.")
     == [:plain("If "), :inline(source), :plain(", then "), :display(source), :plain(".")]
 }
+
+type Written = word | price | escaped_price | formula | formula_from_a_digit | own_line
+
+// What may come before a dollar that opens a formula.
+table Lead       | text: Str {
+  space          | ", "
+  no_break_space | "\u{a0}"
+  tab            | "\t"
+  line_break     | ".\n"
+  bracket        | " ("
+}
+
+test "any mix of prices and formulas is read as it was meant" (parts: List<(Lead, Written)>) {
+  var typed = "", meant = List<Span>(), words = ""
+  for (lead, written) in parts {
+    (source, span): (Str, Span) = match written {
+      :word => ("each", :plain("each"))
+      :price => ("$5", :plain("$5"))
+      :escaped_price => (`\$n`, :plain("$n"))
+      :formula => ("$f(n)$", :inline("f(n)"))
+      :formula_from_a_digit => ("$2n$", :inline("2n"))
+      :own_line => ("$$x = 1$$", :display("x = 1"))
+    }
+
+    typed.add("{lead.text}{source}")
+    words.add(lead.text)
+    if span is :plain(more) {
+      words.add(more)
+    } else {
+      meant.extend([:plain(replace(edit words, "")), span])
+    }
+  }
+
+  expect spans(typed) == meant + [:plain(words)]
+}
