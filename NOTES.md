@@ -51,6 +51,7 @@ Contests:
 - A wrong answer costs no points. The third on a problem brings a pause of a minute, and each later one a minute more, up to ten. Teachers see a student's last five.
 - A student keeps the points that a problem had when they solved it. Correcting an answer marks nothing again, and gives back nothing that was given up.
 - Any edit to the text of a problem's answer, or of its other accepted answers, puts a notice on that problem's screen for each student who has tried it and not finished. It stays until their next try, even if the old answer is put back. Their count of tries and their pause stay, and other edits bring no notice. Earlier releases didn't record such edits, so to tell students of one, edit the accepted answers again.
+- A tab or a no-break space before a dollar counts as a space, so that dollar can't close a formula.
 - Rewriting a problem leaves its results and its solution with those who finished it.
 - The editor keeps its unsaved draft on the device, until it's saved or the teacher signs out.
 - Hiding a problem takes it and its solution out of every student's practice. Their points and exposure stay.

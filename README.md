@@ -10,6 +10,10 @@ NOTES.md has the rules.
 
 **Teachers, sign out when you leave a shared computer.** The editor keeps an unsaved problem on the device, with its answer and solution, so that a reload doesn't lose it. Signing out erases that, but closing the browser doesn't.
 
+## Writing a problem
+
+**Dollars.** Math goes between dollars, or between `$$` for a line of its own. A single dollar opens a formula only if the next unescaped dollar in its paragraph can close it. That one can't if it follows a space, a line break or "(", or comes before a digit, and the first is then shown as a dollar. The rule has a limit: a price is still taken for the start of a formula if the next dollar follows anything else, as in `$5/$n$` or `$5 for "$n$"`. Write `\$`, which always gives a dollar sign, and check the preview.
+
 ## Starting it
 
     ADMIN_EMAIL=you@example.com ADMIN_PASSWORD=… stet run --watch

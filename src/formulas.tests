@@ -44,6 +44,7 @@ test "a price before a formula is still a price, in the preview, practice, a con
     edit_problem(school.tess, school.party, it => it.statement = statement)
     teachers = school.tess.open_tab("/problems/{school.party}/edit")
     expect read_in(teachers, ".statement") == wanted
+    expect teachers.screen().contains(`\$ always gives a dollar sign.`)
     students = school.ann.open_tab("/practice/{school.party}")
     expect read_in(students, "main") == wanted
 

@@ -51,7 +51,7 @@ view EditProblem(id: Text) at "/problems/{id}/edit" in Shell {
   </form>
 }
 
-const math_hint = `Put math between dollars, as in $x^2$, $\frac{1}{2}$ or $\sqrt{n}$. Use $$ for a line of its own.`
+const math_hint = `Put math between dollars, as in $x^2$, $\frac{1}{2}$ or $\sqrt{n}$. Use $$ for a line of its own. \$ always gives a dollar sign.`
 
 view ContentFields(edit content: Draft<Content>, on.cancel) {
   <div class="columns editor">

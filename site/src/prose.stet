@@ -73,7 +73,7 @@ fn spans(paragraph: Str) -> List<Span> {
 }
 
 // Takes what follows a dollar sign, and returns the formula that it opens and what follows that. A
-// closing dollar has no space before it and no digit after it, so "$5 and $10" are prices.
+// single dollar only opens one if the next dollar can close it, so "$5 and $10" are prices.
 fn formula_at(text: Str) -> (Span, Str)? {
   if text.strip_prefix("$") is some(inside) {
     (source, following) = try cut_unescaped(inside, "$$")
@@ -81,8 +81,13 @@ fn formula_at(text: Str) -> (Span, Str)? {
   }
 
   (source, following) = try cut_unescaped(text, "$")
-  is_price = source.ends_with(" ") or following.bytes.first()?.is_digit() == true
-  if is_price { none } else { (:inline(source), following) }
+  if can_close(source, following) { (:inline(source), following) } else { none }
+}
+
+// Takes the text on each side of a dollar.
+fn can_close(before: Str, after: Str) -> Bool {
+  last = before.chars.list().last() else return false
+  not last.is_space() and last != '(' and after.bytes.first()?.is_digit() != true
 }
 
 // Returns what's before and after the first `closer` that a backslash doesn't escape.

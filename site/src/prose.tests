@@ -14,6 +14,9 @@ expect spans("Find the $n$th term, where $2n$ is even ($n > 1$).") == [
   :plain(" is even ("), :inline("n > 1"), :plain(")."),
 ]
 
+// This is the limit that README.md gives.
+expect spans("$5/$n$") == [:plain(""), :inline("5/"), :plain("n$")]
+
 table Piece | source: Str {
   letter    | "x"
   digit     | "5"

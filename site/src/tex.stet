@@ -121,7 +121,7 @@ fn Reader.read_words(edit self) -> Node {
   if not @skip('{') { return @read_atom() }
   words = @read_while(c => c != '}')
   _ = @skip('}')
-  :words(words.replace(" ", "\u{a0}"))
+  :words(words.replace(" ", "\u{a0}").replace(`\$`, "$"))
 }
 
 const letters = """

@@ -10,6 +10,7 @@ expect one(`\sqrt[3]x`) == :root(:letter("x"), :row([:number("3")]))
 expect one("a_1^2") == :both_scripts(:letter("a"), :number("1"), :number("2"))
 expect one("a^2_1") == one("a_1^2")
 expect one(`\le`) == :operator("≤") and one(`\pi`) == :letter("π")
+expect one(`\text{\$5}`) == :words("$5")
 expect one(`\mystery`) == :unknown(`\mystery`)
 expect parse(`10,\!000`) == :row([:number("10"), :operator(","), :row([]), :number("000")])
 expect parse("\{".repeat(5_000)) is :unknown(_)
