@@ -1,9 +1,12 @@
 // What a teacher writes reads the same wherever it's shown.
 import test_tabs { BrowserTab, css }
 import unicode
-import server/scenarios
-import ./helpers { edit_problem, sits, small_contest, starts }
+import server/scenarios { TestClient }
+import ./helpers {
+  SmallContest, add_family, add_problem, edit_problem, sits, small_contest, starts,
+}
 import ./main { play }
+import ./papers
 
 with scenarios, test_tabs
 
@@ -56,4 +59,52 @@ test "a price before a formula is still a price, in the preview, practice, a con
     teachers.set_printing(true)
     expect read_in(teachers, ".question") == wanted
   })
+}
+
+// This is what's left of A4 between a browser's usual margins.
+const a4_width = 718
+
+// Nothing is cut off or has to be scrolled to. A page that's too wide would be shrunk in print.
+fn expect_all_in_view(tab: BrowserTab) {
+  expect not tab.overflows_horizontally(css("html, .card, .prose, .prose p, [display=block]"))
+}
+
+test "a long formula is whole on A4, with its solution, and on a phone" {
+  numbers = List.filled_by(30, i => "{100 + 7 * i}")
+  list = numbers.join(", ")
+  equation = "{List.filled_by(12, i => "(x+{i + 1})").join("")} = 5040."
+  statements = ["Find the mean of ${list}$.", "Find the product of the roots of $${equation}$$"]
+  wanted = statements.map(it => plainly(it.replace("$", "")))
+
+  play(() => {
+    SmallContest { tess, ann, party, id, .. } = small_contest()
+    roots = add_problem(tess, add_family(tess, "Polynomials"), "Roots")
+    tess.send(Server.papers.set_chosen(id, roots, true))
+    edit_problem(tess, party, it => it.statement = statements[0])
+    edit_problem(tess, roots, it => {
+      it.statement = statements[1]
+      it.working = "$${equation}$$"
+    })
+
+    paper = printed(tess, id)
+    expect paper.texts(css(".question > .prose")).map(it => plainly(it)) == wanted
+    expect plainly(paper.texts(css(".solution .prose"))[1]) == plainly(equation)
+    expect paper.texts(css("mn"))[..30] == numbers
+    expect_all_in_view(paper)
+
+    starts(tess, id)
+    sits(ann, id)
+    phone = ann.open_tab("/my-contests/{id}")
+    phone.resize(390, 800)
+    expect phone.texts(css(".prose")).map(it => plainly(it)) == wanted
+    expect_all_in_view(phone)
+  })
+}
+
+fn printed(tess: TestClient, contest_id: Str) -> BrowserTab {
+  tab = tess.open_tab("/contests/{contest_id}/paper")
+  tab.click("Include the solutions")
+  tab.resize(a4_width, 1_000)
+  tab.set_printing(true)
+  tab
 }
