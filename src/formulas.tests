@@ -108,3 +108,66 @@ fn printed(tess: TestClient, contest_id: Str) -> BrowserTab {
   tab.set_printing(true)
   tab
 }
+
+// Each number that's written in parts is 17 and then 500.
+table Term       | source: Str {
+  number         | "9"
+  negative       | "-2.5"
+  with_comma     | "17,500m"
+  with_tex_comma | `17{,}500`
+  with_tight_gap | `17,\!500`
+  with_thin_gap  | `17\,500`
+  with_slash     | "17/500"
+  power          | `3x^{2}`
+  factor         | "(x+1)"
+  fraction       | `\frac{a+b+c}{2}`
+  root           | `\sqrt{n+1}`
+  symbol         | "□"
+  sentence       | `\text{and so it goes on for a good deal longer than a phone has room for}`
+}
+
+table Joint   | source: Str {
+  comma       | ", "
+  tight_comma | ","
+  plus        | "+"
+  relation    | `\le `
+  product     | "y"
+  gap         | `\quad `
+}
+
+table Frame | before: Str | after: Str {
+  inline    | "$"         | "$."
+  own_line  | "$$"        | "$$"
+  set       | `$\left\{`  | `\right\}$`
+  group     | `$${`       | "}$$"
+}
+
+type Pattern = List<(Term, Joint)> where 1 <= it.size <= 3
+
+test "any long formula of small pieces is whole, with no number split" (
+  pattern: Pattern,
+  frame: Frame,
+) {
+  set_time_limit(120s)
+  repeated = pattern.map(((term, joint)) => "{term.source}{joint.source}").join("").repeat(25)
+  play(() => {
+    SmallContest { tess, party, id, .. } = small_contest()
+    edit_problem(tess, party, it => {
+      it.statement = "Find {frame.before}{repeated}17\\,500{frame.after}"
+      it.working = copy it.statement
+    })
+
+    tab = printed(tess, id)
+    expect_whole(tab)
+    tab.set_printing(false)
+    tab.resize(390, 800)
+    expect_whole(tab)
+  })
+}
+
+fn expect_whole(tab: BrowserTab) {
+  expect_all_in_view(tab)
+  [heads, tails] = ["17", "500"].map(it => tab.bounding_boxes(css("mn", text: it))) else never
+  expect heads.size == tails.size
+  for i, head in heads { expect (head.y - tails[i].y).abs() < 5.0 }
+}
