@@ -42,6 +42,9 @@ Contests:
 - A contest only gives a student practice points for their own answers that were published as right.
 - A contest is never a try in practice, and exposes nobody. Its marks, scores and places don't depend on practice.
 
+Writing, printing and finding problems:
+- A formula is printed whole, unless one piece of it is wider than the page by itself.
+
 ## Other rules that a user would notice
 - Anyone may make an account, but waits until a teacher lets them in, since a student with two could give up in one and solve in the other.
 - The page asks before making a student or a newcomer a teacher or an admin, and says that it can't be undone. They can be disabled instead, and the refusal to make them a student says so. Someone who hasn't accepted their invitation has read nothing, so their role can still be corrected. Earlier releases kept no history of roles, so in their data it goes by each person's present role.

@@ -14,6 +14,8 @@ NOTES.md has the rules.
 
 **Dollars.** Math goes between dollars, or between `$$` for a line of its own. A single dollar opens a formula only if the next unescaped dollar in its paragraph can close it. That one can't if it follows a space, a line break or "(", or comes before a digit, and the first is then shown as a dollar. The rule has a limit: a price is still taken for the start of a formula if the next dollar follows anything else, as in `$5/$n$` or `$5 for "$n$"`. Write `\$`, which always gives a dollar sign, and check the preview.
 
+**Long formulas** are broken across lines, on paper and on a screen, after a sign or a comma where that's possible. One piece is never broken: a fraction, a root, a binomial, something with its exponent or subscript, a word, or a run of digits. If one is wider than the page by itself, it scrolls on a screen, but in print it can shrink the page or be cut off, with no warning. So look at the print preview if you have one. Put a space after each comma of a list, since "100,107" is kept together as one number for as long as it fits on a line.
+
 ## Starting it
 
     ADMIN_EMAIL=you@example.com ADMIN_PASSWORD=… stet run --watch
@@ -112,7 +114,7 @@ The page uses Stet's look, data tables, sortable list, dialogs, menus, toasts an
 - Relative time, since a contest's countdown needs seconds, and mustn't go by the device's clock.
 - Panes, since the editor and its preview scroll as one page, and stack on a phone.
 
-Stet has no part for math, so site/src/tex.stet reads a little TeX, which is shown as MathML.
+Stet has no part for math, so site/src/tex.stet reads a little TeX, which is shown as MathML, and site/src/line_breaks.stet says where a long formula may break.
 
 ## Putting it online
 Stet's pages are experimental, and `stet doc KNOWN.pages` lists their known bugs.

@@ -3,7 +3,7 @@ import test_tabs { BrowserTab, css }
 import unicode
 import server/scenarios { TestClient }
 import ./helpers {
-  SmallContest, add_family, add_problem, edit_problem, sits, small_contest, starts,
+  SmallContest, add_family, add_problem, edit_problem, sits, small_contest, small_school, starts,
 }
 import ./main { play }
 import ./papers
@@ -98,6 +98,17 @@ test "a long formula is whole on A4, with its solution, and on a phone" {
     phone.resize(390, 800)
     expect phone.texts(css(".prose")).map(it => plainly(it)) == wanted
     expect_all_in_view(phone)
+  })
+}
+
+test "one piece that's too wide for a phone scrolls, and doesn't widen the page" {
+  play(() => {
+    (tess, ann, party) = small_school()
+    edit_problem(tess, party, it => it.statement = "Find $\\sqrt\{{"x+".repeat(40)}1}$.")
+    phone = ann.open_tab("/practice/{party}")
+    phone.resize(390, 800)
+    expect phone.overflows_horizontally(css(".prose"))
+    expect not phone.overflows_horizontally(css("html, .card"))
   })
 }
 

@@ -1,4 +1,5 @@
 // Shows what a teacher has written. A blank line starts a paragraph, and math goes between dollars.
+import ./line_breaks { Layout }
 import ./tex { Node }
 
 type Span = plain(Text) | inline(Text) | display(Text)
@@ -10,8 +11,8 @@ pub view Prose(text: Str) {
         for j, span in spans(paragraph) key j {
           match span {
             :plain(words) => "{words}"
-            :inline(source) => <math><Formula node={tex.parse(source)}/></math>
-            :display(source) => <math display="block"><Formula node={tex.parse(source)}/></math>
+            :inline(source) => <Math source={source} is_display={false}/>
+            :display(source) => <Math source={source} is_display={true}/>
           }
         }
       </p>
@@ -19,11 +20,40 @@ pub view Prose(text: Str) {
   </div>
 }
 
+view Math(source: Str, is_display: Bool) {
+  live layout = line_breaks.lay_out(tex.parse(source))
+
+  match @layout {
+    :piece(node) => <math display={if is_display { "block" }}>
+      <Formula node={node}/>
+    </math>
+    :parts(cut_at, parts) => {
+      <span
+        class="parts"
+        class.own-line={is_display}
+        class.flowing={cut_at is :after_term | :in_brackets}
+      >
+        <Parts parts={parts}/>
+      </span>
+    }
+  }
+}
+
+view Parts(parts: [Layout]) {
+  for i, part in parts key i {
+    match part {
+      :piece(node) => <math><Formula node={node}/></math>
+      :parts(_, smaller) => <span class="parts"><Parts parts={smaller}/></span>
+    }
+  }
+}
+
 view Formula(node: Node) {
   match node {
     :letter(letter) => <mi>{letter}</mi>
     :number(digits) => <mn>{digits}</mn>
     :operator(sign) => <mo stretchy="false">{sign}</mo>
+    :tight_comma => <mo stretchy="false">","</mo>
     :function(name) => <mi class="function">{name}</mi>
     :words(words) => <mtext>{words}</mtext>
     :unknown(source) => <mtext class="danger">{source}</mtext>

@@ -6,6 +6,7 @@ pub type Node =
   | letter(Text)
   | number(Text)
   | operator(Text)
+  | tight_comma  // It has a digit straight after it, so it may be inside a number.
   | function(Text)
   | words(Text)
   | unknown(Text)
@@ -76,7 +77,8 @@ fn Reader.read_atom(edit self) -> Node {
     '{' => @read_row('}')
     '\\' => @read_command()
     '-' => :operator("−")
-    '~' => :words("\u{a0}")
+    '~' => :words(space)
+    ',' if @peek()?.is_digit() == true => :tight_comma
     '0'..='9' => :number("{c}")
     else => if unicode.is_letter(c) { :letter("{c}") } else { :operator("{c}") }
   }
@@ -117,11 +119,13 @@ fn Reader.read_root(edit self) -> Node {
 }
 
 // A browser drops ordinary spaces from the ends of words in a formula.
+pub const space = "\u{a0}"
+
 fn Reader.read_words(edit self) -> Node {
   if not @skip('{') { return @read_atom() }
   words = @read_while(c => c != '}')
   _ = @skip('}')
-  :words(words.replace(" ", "\u{a0}").replace(`\$`, "$"))
+  :words(words.replace(" ", space).replace(`\$`, "$"))
 }
 
 const letters = """
