@@ -3,6 +3,7 @@
 import server/members { Members }
 import ./access
 import ./exposure
+import ./marking
 import ./roles { Role }
 import ./state { State }
 
@@ -64,6 +65,15 @@ pub spec fn versions_follow_answers(before: State, after: State) -> Bool {
       is_same =
         access.answers_in(before.solutions.row(id)) == access.answers_in(after.solutions.row(id))
       now.answer_version == was.answer_version + if is_same { 0 } else { 1 }
+    }
+  }
+}
+
+// Earlier releases saved answers in TeX, and those may stay until they're changed.
+pub spec fn new_answers_are_plain(before: State, after: State) -> Bool {
+  every id: Text {
+    if access.answers_in(after.solutions.row(id)) is some((answer, _)) and marking.is_tex(answer) {
+      access.answers_in(before.solutions.row(id)) is some((earlier, _)) and earlier == answer
     }
   }
 }

@@ -1,9 +1,16 @@
 // Decides whether what a student typed is the answer that the teacher gave.
 import big { Nat }
+import unicode
 import ./rows { Solution }
 import ./spelling
 
 pub fn accepts(solution: Solution, typed: Str) -> Bool { Scheme(solution).accepts(typed) }
+
+// The marker doesn't read TeX, so it would call the plain form of such an answer wrong.
+pub fn is_tex(answer: Str) -> Bool {
+  bare = unicode.trim(answer)
+  answer.has('\\') or (bare.starts_with("$") and bare.ends_with("$"))
+}
 
 // A problem's accepted answers, read just once so that a whole contest can be marked against them.
 pub type Scheme { forms: List<Form> }

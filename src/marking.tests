@@ -105,6 +105,20 @@ test "a list matches itself however it's spaced, and never a single number" (
   }
 }
 
+test is_tex {
+  `$\frac{1}{2}$` => true
+  `\frac{1}{2}`   => true
+  `2\pi`          => true
+  "$45$"          => true
+  "$$45$$"        => true
+  " \t$45$\u{a0}" => true
+  "$"             => true
+  "$5"            => false
+  "5$"            => false
+  "$5 or $10"     => false
+  "1/2"           => false
+}
+
 // Pasted text brings these along: joiners, marks of direction, a soft hyphen and MathML's times.
 const invisible = "\u{200b}\u{200d}\u{2060}\u{feff}\u{200e}\u{202c}\u{ad}\u{2062}"
 

@@ -232,6 +232,7 @@ pub State is saved_state.Stored {
     if not tx.skips_proof {
       proved require if before.is_fair() { after.is_fair() }
       proved require change_rules.versions_follow_answers(before, after)
+      proved require change_rules.new_answers_are_plain(before, after)
       proved require contest_rules.entrants_stay(before, after, tx.now)
       proved require contest_rules.credits_fit_their_papers(before, after)
       proved require if before.honors_credits() { after.honors_credits() }
