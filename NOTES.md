@@ -51,6 +51,7 @@ Writing, printing and finding problems:
 - A teacher may rename any current student, with the same limits as on joining.
 - Two students may have one name. While two current students' names read the same, compared as family names are, teachers see each one's email address beside the name, in every list and record of students.
 - Capitals, invisible characters and spaces don't matter in an answer, apart from a space between two digits. A hyphen, an en dash and a minus sign are the same. Numbers match by exact value, so 1/2, 0.5 and 2/4 are one answer, and so are 5,040 and 5040. With a space beside its comma, "10, 100" is a list, which matches 10,100 but not 10100. A teacher can list other answers to accept, and has to for forms such as 1 1/2, 1/-2 and 50%.
+- A new or changed Answer is refused if it has a backslash, or both starts and ends with a dollar, ignoring spaces around it. Also accept may hold anything. An Answer that an earlier release saved that way is marked as it's written, and can stay while the other fields are edited.
 - A wrong answer costs no points. The third on a problem brings a pause of a minute, and each later one a minute more, up to ten. Teachers see a student's last five.
 - A student keeps the points that a problem had when they solved it. Correcting an answer marks nothing again, and gives back nothing that was given up.
 - Any edit to the text of a problem's answer, or of its other accepted answers, puts a notice on that problem's screen for each student who has tried it and not finished. It stays until their next try, even if the old answer is put back. Their count of tries and their pause stay, and other edits bring no notice. Earlier releases didn't record such edits, so to tell students of one, edit the accepted answers again.

@@ -16,6 +16,8 @@ NOTES.md has the rules.
 
 **Long formulas** are broken across lines, on paper and on a screen, after a sign or a comma where that's possible. One piece is never broken: a fraction, a root, a binomial, something with its exponent or subscript, a word, or a run of digits. If one is wider than the page by itself, it scrolls on a screen, but in print it can shrink the page or be cut off, with no warning. So look at the print preview if you have one. Put a space after each comma of a list, since "100,107" is kept together as one number for as long as it fits on a line.
 
+**Answers** aren't TeX. Write one as a student would type it, such as 1/2, and put any other forms under Also accept.
+
 ## Starting it
 
     ADMIN_EMAIL=you@example.com ADMIN_PASSWORD=… stet run --watch
@@ -40,6 +42,7 @@ Proved for every change that the server can save:
 - Every credit is paid in full, unless it's waiting for a contest that its student is in, and that's still saved as running. That a contest is saved as ended once its time is up is only tested.
 - A student's count of wrong answers to a problem is never lowered or removed.
 - A problem's answers count as changed just when its answer or its other accepted answers are edited.
+- No new or changed Answer is in TeX. Telling TeX by its backslash or its dollars is only tested, and so is that other answers are accepted, and that one from an earlier release can stay.
 - Only a teacher changes a name that's been saved, and nobody is taken off the list of former teachers.
 - A solution is only opened by someone who has finished that problem.
 - Whoever has opened a solution is exposed to the family that its problem is in now, and no exposure is ever removed.

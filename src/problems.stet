@@ -3,6 +3,7 @@ import calls { Edit, Seen }
 import fields
 import server/backend { Staff, Tx }
 import ./access
+import ./marking
 import ./rows { Answer, AnswerLines, Passage, Points, Problem, Solution, Title }
 import ./state { State }
 
@@ -87,8 +88,18 @@ export mutation add(
 }
 
 pub fn insert(edit db: State, id: Str, family_id: Str, content: Content) {
+  check_answer(content.answer)
   db.problems.insert(id, content.problem(family_id, 0))
   db.solutions.insert(id, access.for_teachers(content.solution()))
+}
+
+fn check_answer(answer: Str) {
+  if marking.is_tex(answer) {
+    fail calls.invalid(
+      "Write the answer as a student would type it, such as 1/2, with no backslash and no dollars around it.",
+      field: "answer",
+    )
+  }
 }
 
 export mutation update(teacher: Staff, edit db: State, id: Text, change: Edit<Content>) -> Content {
@@ -103,6 +114,7 @@ export mutation update(teacher: Staff, edit db: State, id: Text, change: Edit<Co
 
   saved = full_problem(db, teacher, id)
   content = change.over(saved.content)
+  if content.answer != saved.content.answer { check_answer(content.answer) }
   var answer_version = access.problem(db, teacher, id).answer_version
   if content.answer != saved.content.answer
       or content.also_accepted != saved.content.also_accepted {
