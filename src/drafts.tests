@@ -87,3 +87,98 @@ test "an edit outlasts a day in the background, until Cancel or signing out" {
     }
   })
 }
+
+type FieldIndex = Int where 0 <= it < 6
+type SignOutFrom = the_editor | another_screen | another_tab
+
+type Step =
+  | fill(FieldIndex)
+  | clear(FieldIndex)
+  | switch_posting
+  | follow_links
+  | reload
+  | close_for_a_day
+  | close_until_the_session_ends(tom_comes: Bool)
+  | save
+  | cancel
+  | sign_out(SignOutFrom)
+
+type Steps = List<Step> where it.size <= 6
+
+// Goes by links from any screen.
+fn open_editor(tab: BrowserTab, is_new: Bool) {
+  tab.click("Families")
+  tab.click(if is_new { "Handshakes" } else { css(".problem-links li:first-child a") })
+  tab.click(if is_new { "Add a problem" } else { "Edit" })
+}
+
+test "whatever a teacher does, the editor is as she left it until she saves, cancels or signs out" (
+  is_new: Bool,
+  steps: Steps,
+) {
+  set_time_limit(120s)
+  play(() => {
+    _ = small_school()
+    _ = new_teacher("tom")
+    var tab = signs_in("tess", "/")
+    open_editor(tab, is_new)
+    address = tab.address()
+    var saved = form_in(tab), left = copy cube, has_been_away = false
+    fill_in(tab, cube)
+
+    for number, step in steps + [:close_for_a_day] {
+      match step {
+        :fill(i) => left.texts[i] = "{number + 11}"
+        :clear(i) => left.texts[i] = ""
+        :switch_posting => left.is_posted = not left.is_posted
+        :follow_links => open_editor(tab, is_new)
+        :reload => tab.reload()
+        :close_for_a_day => {
+          tab.close()
+          wait(25h)
+          tab = open_tab(address)
+        }
+        :close_until_the_session_ends(tom_comes) => {
+          if has_been_away { continue }  // Twice could be longer than a draft is kept.
+          has_been_away = true
+          tab.close()
+          wait(91 * day, jumps: 4)
+          if tom_comes {
+            toms = signs_in("tom", address)
+            expect form_in(toms) == saved and not toms.screen().contains("You typed")
+            toms.click("Sign out")
+            toms.close()
+          }
+
+          tab = signs_in("tess", address)
+        }
+        :save => {
+          tab.click("Save")
+          is_complete = [0, 1, 2, 3, 5].all(i => not left.texts[i].is_empty())
+          expect (tab.address() != address) == is_complete
+          if is_complete {
+            if is_new { left = copy saved } else { saved = copy left }
+            open_editor(tab, is_new)
+          }
+        }
+        :cancel => {
+          tab.click("Cancel")
+          left = copy saved
+          open_editor(tab, is_new)
+        }
+        :sign_out(place) => {
+          if place is :another_screen { tab.click("Problems") }
+          used = if place is :another_tab { open_tab("/problems") } else { tab }
+          used.click("Sign out")
+          tab.close()
+          if place is :another_tab { used.close() }
+          left = copy saved
+          tab = signs_in("tess", address)
+        }
+      }
+
+      if step is :fill(_) | :clear(_) | :switch_posting { fill_in(tab, left) }
+      expect form_in(tab) == left
+    }
+  })
+}
