@@ -44,6 +44,7 @@ Contests:
 
 Writing, printing and finding problems:
 - A formula is printed whole, unless one piece of it is wider than the page by itself.
+- An unsaved problem stays on its teacher's device until they save it, cancel or sign out, or until six months after they last changed it. No other account is shown it.
 
 ## Other rules that a user would notice
 - Anyone may make an account, but waits until a teacher lets them in, since a student with two could give up in one and solve in the other.
@@ -57,7 +58,7 @@ Writing, printing and finding problems:
 - Any edit to the text of a problem's answer, or of its other accepted answers, puts a notice on that problem's screen for each student who has tried it and not finished. It stays until their next try, even if the old answer is put back. Their count of tries and their pause stay, and other edits bring no notice. Earlier releases didn't record such edits, so to tell students of one, edit the accepted answers again.
 - A tab or a no-break space before a dollar counts as a space, so that dollar can't close a formula.
 - Rewriting a problem leaves its results and its solution with those who finished it.
-- The editor keeps its unsaved draft on the device, until it's saved or the teacher signs out.
+- The editor has a draft for each family's new problem and for each problem's edit, and signing out discards them all. A draft that's open in another tab is offered, with Continue here.
 - Hiding a problem takes it and its solution out of every student's practice. Their points and exposure stay.
 - A problem can't be deleted once a student has tried it, or while it's on a contest's paper, which is for good once anyone has sat that. A family can only be deleted when it's empty, and no two have names that differ only in capitals, extra spaces, the kind of dash or invisible characters.
 - Unlocking a solution without opening it isn't exposure. The ranking names those students apart, because they could open it at any time.

@@ -8,7 +8,7 @@ A practice site where students earn solutions, and teachers find contest problem
 
 NOTES.md has the rules.
 
-**Teachers, sign out when you leave a shared computer.** The editor keeps an unsaved problem on the device, with its answer and solution, so that a reload doesn't lose it. Signing out erases that, but closing the browser doesn't.
+**Teachers, sign out when you leave a shared computer.** The editor keeps an unsaved problem on the device, with its answer and solution, until you save it, press Cancel or sign out. Closing the browser doesn't erase it, and nor does a session that runs out. No other account is shown it, but someone at that computer could dig it out of the browser's storage. A draft expires six months (at least 180 days) after it was last changed, and goes sooner if the browser clears the site's data, as a private window does.
 
 ## Writing a problem
 
@@ -102,6 +102,7 @@ Checked at run time, and not proved:
 
 Only tested:
 - Nothing else leaks a solution, a hidden problem, a contest, or a classmate's giving up or email address. The tests compare every route's replies in two worlds that differ by that secret. One of those is whether a classmate's points came from a contest.
+- That an unsaved problem is kept and discarded when it should be, and that a formula is printed whole. The tests measure the printed page at A4's width, in Chromium.
 - Which names read the same, and that teachers get an address beside each of those.
 - Who has unlocked a solution without opening it, the order of families that still tie, and a paper's counts. For those, the whole ranking and every contest's results, the server is compared with a plain model on generated histories of openings, moves, merges, deletions, contests, corrected answers, changes of role and restarts.
 - A clock that's set back can't reopen a contest whose time ran out.

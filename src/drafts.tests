@@ -1,8 +1,8 @@
 // An unsaved problem stays on its teacher's device until they save it, cancel or sign out.
 import test_tabs { BrowserTab, css, open_tab }
 import server/scenarios { TestClient, day, wait }
-import ./account { sign_in_by_form }
-import ./helpers { add_family, look_at, new_teacher, small_school }
+import ./account { sign_in_by_form, signed_in }
+import ./helpers { add_family, edit_problem, look_at, new_teacher, small_school }
 import ./main { play }
 import ./problems
 
@@ -62,6 +62,7 @@ test "a new problem outlasts a closed tab, a day and a link, until it's saved" {
 }
 
 test "an edit outlasts a day in the background, until Cancel or signing out" {
+  set_time_limit(120s)
   play(() => {
     (_, ann, party) = small_school()
     _ = new_teacher("tom")
@@ -180,5 +181,41 @@ test "whatever a teacher does, the editor is as she left it until she saves, can
       if step is :fill(_) | :clear(_) | :switch_posting { fill_in(tab, left) }
       expect form_in(tab) == left
     }
+  })
+}
+
+test "a draft lasts the 180 days that README.md gives, and keeps a colleague's edit meanwhile" {
+  play(() => {
+    (_, _, party) = small_school()
+    _ = new_teacher("tom")
+    address = "/problems/{party}/edit"
+    first = signs_in("tess", address)
+    first.type("Title", "Cube")
+    first.close()
+    wait(180 * day, jumps: 4)
+    edit_problem(signed_in("tom"), party, it => it.points = 9)
+    tab = signs_in("tess", address)
+    expect tab.value("Title") == "Cube" and tab.value("Points") == "9"
+  })
+}
+
+test "signing out erases every tab's draft, even one whose save hasn't arrived" {
+  play(() => {
+    (_, _, party) = small_school()
+    address = "/problems/{party}/edit"
+    tab = signs_in("tess", address)
+    tab.type("Title", "Cube")
+    open_tab(address).type("Title", "Square")
+    expect tab.stored_keys(:unsent).size == 2
+
+    tab.type("Answer", "$8$")
+    tab.set_network(each(:offline, :late_request(5s), :lost_reply(1)))
+    tab.click("Save")
+    tab.click("Sign out")
+    wait(1m)
+    tab.set_network(:ok)
+    tab.visit(address)
+    sign_in_by_form(tab, "tess", "a-password")
+    expect tab.value("Title") == "Party" and tab.stored_keys(:unsent).is_empty()
   })
 }

@@ -1,4 +1,5 @@
 // Writing a problem and editing one, with a preview beside the fields.
+import drafts
 import editing { Draft }
 import router
 import ../../src/families
@@ -23,6 +24,7 @@ view NewProblem(family_id: Text) at "/families/{family_id}/new-problem" in Shell
       router.push("/problems/{id}")
     }
   >
+    <drafts.Autosave name="problem"/>
     <ContentFields content={edit @draft} on.cancel={router.push("/families/{family_id}")}/>
   </form>
 }
@@ -47,6 +49,7 @@ view EditProblem(id: Text) at "/problems/{id}/edit" in Shell {
       router.push("/problems/{id}")
     }
   >
+    <drafts.Autosave name="problem"/>
     <ContentFields content={edit @draft} on.cancel={router.push("/problems/{id}")}/>
   </form>
 }
@@ -77,7 +80,10 @@ view ContentFields(edit content: Draft<Content>, on.cancel) {
       </small>
       <div class="row">
         <button class="primary">"Save"</button>
-        <button type="button" on.click={on.cancel()}>"Cancel"</button>
+        <button type="button" on.click={
+          form.reset()
+          on.cancel()
+        }>"Cancel"</button>
       </div>
     </div>
     <aside class="stack" aria-label="Preview">

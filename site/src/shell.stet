@@ -1,5 +1,7 @@
 // The frame around every screen that needs an account.
 import avatar { Avatar }
+import calls
+import drafts
 import icons { Icon }
 import router
 import widgets/dialog
@@ -36,13 +38,27 @@ pub view Shell(children: view()) in Layout {
           <Avatar name={@me.name}/>
           <span class="wide-only">{@me.name}</span>
         </a>
-        <button class="ghost small" on.click={Server.sign_out("/")}>"Sign out"</button>
+        <button class="ghost small" on.click={sign_out()}>"Sign out"</button>
       </div>
     </header>
     <main class="flow">children()</main>
   </div>
   <dialog.ConfirmDialog/>
   <toasts.ToastList/>
+}
+
+// The setting `erase_unsent_at_sign_out` isn't used, since it also erases the drafts when a session
+// runs out.
+fn sign_out() {
+  for draft in drafts.all { drafts.discard(draft) }
+  Server.sign_out("/")
+}
+
+// `discard` leaves a draft whose save is still on its way. Drafts are all that this area holds.
+task erase_drafts_being_sent {
+  await calls.at_sign_out(() => {
+    for key in Storage.keys(:unsent) { _ = Storage.set(:unsent, key, none) }
+  })
 }
 
 view Section(path: Str, children: view()) {
