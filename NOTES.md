@@ -59,6 +59,7 @@ Writing, printing and finding problems:
 - A tab or a no-break space before a dollar counts as a space, so that dollar can't close a formula.
 - Rewriting a problem leaves its results and its solution with those who finished it.
 - The editor has a draft for each family's new problem and for each problem's edit, and signing out discards them all. A draft that's open in another tab is offered, with Continue here.
+- If a draft's family is merged or deleted, or its problem is deleted, what was typed is still shown at the editor's address, to copy or discard. The Families screen links to it.
 - Hiding a problem takes it and its solution out of every student's practice. Their points and exposure stay.
 - A problem can't be deleted once a student has tried it, or while it's on a contest's paper, which is for good once anyone has sat that. A family can only be deleted when it's empty, and no two have names that differ only in capitals, extra spaces, the kind of dash or invisible characters.
 - Unlocking a solution without opening it isn't exposure. The ranking names those students apart, because they could open it at any time.

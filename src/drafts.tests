@@ -1,10 +1,13 @@
 // An unsaved problem stays on its teacher's device until they save it, cancel or sign out.
+import calls
 import test_tabs { BrowserTab, css, open_tab }
 import server/scenarios { TestClient, day, wait }
 import ./account { sign_in_by_form, signed_in }
-import ./helpers { add_family, edit_problem, look_at, new_teacher, small_school }
+import ./helpers { add_family, add_problem, edit_problem, look_at, new_teacher, small_school }
 import ./main { play }
 import ./problems
+import ./regrouping
+import ./families
 
 with scenarios, test_tabs
 
@@ -217,5 +220,35 @@ test "signing out erases every tab's draft, even one whose save hasn't arrived" 
     tab.visit(address)
     sign_in_by_form(tab, "tess", "a-password")
     expect tab.value("Title") == "Party" and tab.stored_keys(:unsent).is_empty()
+  })
+}
+
+test "a draft can still be read once a colleague has merged its family or deleted its problem" {
+  play(() => {
+    (tom, is_new) = (new_teacher("tom"), each(true, false))
+    (sums, twin) = (add_family(tom, "Sums"), add_family(tom, "Twin"))
+    party = add_problem(tom, twin, "Party")
+    _ = new_teacher()
+    tab = signs_in("tess", "/families/{twin}/new-problem")
+    if not is_new { tab.visit("/problems/{party}/edit") }
+    fill_in(tab, cube)
+    tab.click("Families")
+    expect not tab.is_visible("Read the draft")
+
+    if is_new {
+      tom.send(Server.regrouping.merge(calls.Seen.of(tom.send(Server.families.one(twin))), sums))
+    } else {
+      tom.send(Server.problems.delete(calls.Seen.of(tom.send(Server.problems.one(party)))))
+    }
+
+    tab.reload()
+    tab.click("Read the draft")
+    for line in cube.texts.flat_map(it => it.lines().map(line => Text(line))) {
+      expect tab.screen().contains(line)
+    }
+
+    tab.click("Discard")
+    tab.click("Families")
+    expect not tab.is_visible("Read the draft")
   })
 }

@@ -1,6 +1,7 @@
 // The page. Each screen is a view with an address. To add one, write it in a file of its own and
 // import that file here.
 import calls { CallError }
+import drafts
 import site
 import ../../share/refusals { practice_closed }
 import ./layout { Layout }
@@ -41,5 +42,6 @@ view ErrorPage(error: CallError) at else in Layout {
       <h1>{error.message}</h1>
       <a href="/">"Go to the first page"</a>
     </div>
+    <drafts.UnsavedDrafts/>
   }
 }

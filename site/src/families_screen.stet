@@ -1,4 +1,5 @@
 // The teachers' view of every family, with its problems.
+import drafts
 import icons { Icon }
 import router
 import text_search
@@ -23,6 +24,7 @@ view FamiliesScreen(edit search: Text = "") at "/families" in Shell {
       <Icon name={icons.plus}/>"New family"
     </button>
   </header>
+  <StrandedDrafts listed={@listed}/>
   if @listed.is_empty() {
     <div class="empty">
       <Icon name={icons.shapes}/>
@@ -44,6 +46,21 @@ view FamiliesScreen(edit search: Text = "") at "/families" in Shell {
   }
   if @is_adding {
     <NewFamilyDialog on.add={router.push("/families/{value}")} on.close={@is_adding = false}/>
+  }
+}
+
+// No other link leads to the editor of a family or a problem that has gone.
+view StrandedDrafts(listed: [ListedFamily]) {
+  for draft in drafts.on_other_screens() key draft.id {
+    has_editor = listed.any(family => {
+      draft.path.contains(family.id) or family.problems.any(it => draft.path.contains(it.id))
+    })
+    if not has_editor and safe_href(draft.path) is some(address) {
+      <p class="alert warning">
+        "You have an unsaved draft whose family or problem has gone."
+        <a href={address}>"Read the draft"</a>
+      </p>
+    }
   }
 }
 
