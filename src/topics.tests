@@ -41,3 +41,79 @@ test "a topic that's spelled in three ways is one choice, which has all of its f
     expect tab.texts(css(".row-link")) == ["Angles 1", "Chords 1", "Circles 1"]
   })
 }
+
+// One's name is part of another's.
+table Subject | title: Str {
+  algebra     | "Algebra"
+  pre_algebra | "Pre-algebra"
+  counting    | "Counting, and odds"
+}
+
+type Spelling = usual | padded | capitals | wide_spaces | en_dash | invisible_mark
+
+fn spell(subject: Subject, spelling: Spelling) -> Text {
+  match spelling {
+    :usual => Text(subject.title)
+    :padded => " {subject.title} "
+    :capitals => subject.title.upper_ascii()
+    :wide_spaces => subject.title.replace(" ", "\u{a0} ")
+    :en_dash => subject.title.replace("-", "–")
+    :invisible_mark => subject.title.replace("g", "\u{200b}g")
+  }
+}
+
+// Each subject's spellings keep its first letter.
+fn subject_of(shown: Str) -> Subject {
+  initial = shown.trim().first_bytes(1).upper_ascii()
+  Subject.all.first_where(it => it.title.starts_with(initial)) else panic("that's no subject")
+}
+
+data Drawn { subject: Subject, spelling: Spelling, is_seen: Bool }
+type DrawnFamilies = List<Drawn> where 1 <= it.size <= 6
+
+test "however topics are spelled, each menu has each once, and finds just its families" (
+  drawn: DrawnFamilies,
+) {
+  subjects = Subject.all.filter(subject => drawn.any(it => it.subject == subject))
+  play(() => {
+    (tess, (ann, ann_id)) = (new_teacher(), invited("ann"))
+    for i, family in drawn {
+      family_id = add_family(tess, "F{i}", spell(family.subject, family.spelling))
+      problem_id = add_problem(tess, family_id, "P{i}")
+      if family.is_seen { gives_up_and_opens(ann, problem_id) }
+    }
+
+    tab = tess.open_tab("/contests/{planned_contest(tess, "Spring", [ann_id], [])}")
+    whole = ranked_rows(tab)
+    menu = topic_menu(tab)[1..]
+    expect are_each_once(menu, subjects)
+    for choice in menu {
+      wanted = numbers_in(drawn, subject_of(choice))
+      tab.type("Topic", choice)
+      expect ranked_rows(tab) == whole.filter(row => wanted.any(i => row.contains("|F{i}|")))
+    }
+
+    tab.click("Problems")
+    tab.click("Filter by Topic")
+    choices = tab.texts(table_choices)
+    expect are_each_once(choices, subjects)
+    for choice in choices {
+      box = css("label:has([type=checkbox])", text: choice)
+      tab.click(box)
+      expect tab.texts(css(".row-link")) == numbers_in(drawn, subject_of(choice)).map(i => "P{i}")
+      tab.click(box)
+    }
+
+    tab.visit("/families")
+    tab.click("New family")
+    expect tab.count(css("datalist option")) == subjects.size
+  })
+}
+
+fn are_each_once(menu: [Text], subjects: [Subject]) -> Bool {
+  menu.map(it => subject_of(it)).sorted_by(it => Int(it)) == subjects
+}
+
+fn numbers_in(drawn: [Drawn], subject: Subject) -> List<Int> {
+  List.filled_by(drawn.size, i => Int(i)).filter(i => drawn[i].subject == subject)
+}
