@@ -45,6 +45,7 @@ Contests:
 Writing, printing and finding problems:
 - A formula is printed whole, unless one piece of it is wider than the page by itself.
 - An unsaved problem stays on its teacher's device until they save it, cancel or sign out, or until six months after they last changed it. No other account is shown it.
+- Choosing a topic lists all of its ranked families and no others, with the order and places that they have in the whole ranking.
 
 ## Other rules that a user would notice
 - Anyone may make an account, but waits until a teacher lets them in, since a student with two could give up in one and solve in the other.
@@ -62,6 +63,7 @@ Writing, printing and finding problems:
 - If a draft's family is merged or deleted, or its problem is deleted, what was typed is still shown at the editor's address, to copy or discard. The Families screen links to it.
 - Hiding a problem takes it and its solution out of every student's practice. Their points and exposure stay.
 - A problem can't be deleted once a student has tried it, or while it's on a contest's paper, which is for good once anyone has sat that. A family can only be deleted when it's empty, and no two have names that differ only in capitals, extra spaces, the kind of dash or invisible characters.
+- Topics that would count as the same family name are one topic in every menu, filter and search of topics, and have one color. A menu shows one of the spellings, and each family keeps its own.
 - Unlocking a solution without opening it isn't exposure. The ranking names those students apart, because they could open it at any time.
 - When a problem moves, those who opened its solution count as exposed to its new family, and stay exposed to the old one. Those who opened only another solution in the old family don't follow it. When two families are merged, everyone who was exposed to either is exposed to the result.
 - Once a teacher has picked a problem's new family, a warning names the current students who are exposed to the old one and still wouldn't be exposed to the new one, if there are any. If that list hasn't arrived yet, or changes meanwhile, the teacher is asked to check it and press again.

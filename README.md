@@ -103,6 +103,7 @@ Checked at run time, and not proved:
 Only tested:
 - Nothing else leaks a solution, a hidden problem, a contest, or a classmate's giving up or email address. The tests compare every route's replies in two worlds that differ by that secret. One of those is whether a classmate's points came from a contest.
 - That an unsaved problem is kept and discarded when it should be, and that a formula is printed whole. The tests measure the printed page at A4's width, in Chromium.
+- Which spellings are one topic, and that choosing it lists just its families.
 - Which names read the same, and that teachers get an address beside each of those.
 - Who has unlocked a solution without opening it, the order of families that still tie, and a paper's counts. For those, the whole ranking and every contest's results, the server is compared with a plain model on generated histories of openings, moves, merges, deletions, contests, corrected answers, changes of role and restarts.
 - A clock that's set back can't reopen a contest whose time ran out.

@@ -2,9 +2,9 @@
 import calls { Edit }
 import extra/text_order
 import server/backend { Staff, Tx }
+import ../share/spelling
 import ./access
 import ./rows { Family, Problem, Title, Topic }
-import ./spelling
 import ./state { State }
 
 pub data Details { name: Title, topic: Topic }

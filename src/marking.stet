@@ -1,8 +1,8 @@
 // Decides whether what a student typed is the answer that the teacher gave.
 import big { Nat }
 import unicode
+import ../share/spelling
 import ./rows { Solution }
-import ./spelling
 
 pub fn accepts(solution: Solution, typed: Str) -> Bool { Scheme(solution).accepts(typed) }
 

@@ -2,6 +2,7 @@
 import calls { Edit, Seen }
 import fields
 import server/backend { Staff, Tx }
+import ../share/topics
 import ./access
 import ./marking
 import ./rows { Answer, AnswerLines, Passage, Points, Problem, Solution, Title }
@@ -25,6 +26,7 @@ pub data ListedProblem {
   title: Text,
   family: Text,
   topic: Text,
+  topic_id: Text,
   points: Int,
   is_posted: Bool,
   solved: Int,
@@ -54,6 +56,7 @@ export query list(teacher: Staff, db: State) -> List<ListedProblem> {
       title: problem.title,
       family: family.name,
       topic: family.topic,
+      topic_id: topics.id_of(family.topic),
       points: problem.points,
       is_posted: problem.is_posted,
       solved: outcomes.count(outcome => outcome.verdict is :solved(_, _)),

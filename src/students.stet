@@ -3,11 +3,11 @@ import calls { Edit }
 import fields
 import unicode
 import server/backend { Staff }
+import ../share/spelling
 import ./access
 import ./roster { Enrolled }
 import ./rows { ClassName, UserName }
 import ./scores
-import ./spelling
 import ./state { database, State }
 
 pub data ListedStudent {

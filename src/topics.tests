@@ -1,6 +1,6 @@
 // Topics that would count as the same family name are one topic.
 import test_tabs { BrowserTab, css }
-import server/scenarios
+import server/scenarios { becomes_true, wait }
 import ./helpers { add_family, add_problem, gives_up_and_opens, new_teacher, planned_contest }
 import ./main { play }
 import ./people { invited }
@@ -116,4 +116,44 @@ fn are_each_once(menu: [Text], subjects: [Subject]) -> Bool {
 
 fn numbers_in(drawn: [Drawn], subject: Subject) -> List<Int> {
   List.filled_by(drawn.size, i => Int(i)).filter(i => drawn[i].subject == subject)
+}
+
+test "a topic's spellings share a color, and a search for one finds them all" {
+  play(() => {
+    (tess, (ann, _)) = (new_teacher(), invited("ann"))
+    for i, topic in ["Pre-algebra", "PRE–ALGEBRA ", "Pre-al\u{200b}gebra", "Geometry"] {
+      _ = add_problem(tess, add_family(tess, "F{i}", topic), "P{i}")
+    }
+
+    for tab in [tess.open_tab("/families"), ann.open_tab("/practice")] {
+      tab.type("Search", each("pre-algebra", "Pre–algebra "))
+      expect tab.texts(css(".family h2")) == ["F0", "F1", "F2"]
+      hue = tab.attribute(css(".family:first-child header .badge"), "class") else never
+      expect tab.count(css("[class='{hue}']")) == 3
+    }
+
+    table = tess.open_tab("/problems")
+    table.type("Search", "pre-algebra")
+    expect becomes_true(2s, () => table.texts(css(".row-link")) == ["P0", "P1", "P2"])
+    expect table.texts(css("td .badge"))[..2] == ["Pre-algebra", "PRE–ALGEBRA"]
+  })
+}
+
+test "a chosen topic stays chosen when a colleague adds another spelling of it" {
+  play(() => {
+    (tess, (_, ann_id)) = (new_teacher(), invited("ann"))
+    (first, second) = each(("geometry", "GEOMETRY"), ("\u{2061}", "\u{ad}"))
+    _ = add_problem(tess, add_family(tess, "Angles", first), "Acute")
+    _ = add_problem(tess, add_family(tess, "Sums", "Algebra"), "Gauss")
+    plan = tess.open_tab("/contests/{planned_contest(tess, "Spring", [ann_id], [])}")
+    plan.type("Topic", first)
+    table = tess.open_tab("/problems")
+    table.click("Filter by Topic")
+    table.click(css("label:has([type=checkbox])", text: "{first} 1"))
+
+    _ = add_problem(tess, add_family(tess, "Chords", second), "Longest")
+    wait(10s)
+    expect ranked_rows(plan) == ["1|Angles|1 of 1 fresh", "1|Chords|1 of 1 fresh"]
+    expect table.texts(css(".row-link")) == ["Acute", "Longest"]
+  })
 }

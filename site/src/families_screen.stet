@@ -3,6 +3,7 @@ import drafts
 import icons { Icon }
 import router
 import text_search
+import ../../share/topics
 import ../../src/families { ListedFamily, Member }
 import ../../src/samples
 import ./family_forms { NewFamilyDialog }
@@ -66,6 +67,7 @@ view StrandedDrafts(listed: [ListedFamily]) {
 
 fn matches(family: ListedFamily, search: Str) -> Bool {
   text_search.contains("{family.details.name} {family.details.topic}", search)
+    or topics.is_found(family.details.topic, search)
     or family.problems.any(problem => text_search.contains(problem.title, search))
 }
 

@@ -3,6 +3,7 @@ import editing { Draft }
 import text_search
 import widgets/combobox { SearchableSelect }
 import widgets/dialog { Dialog }
+import ../../share/topics
 import ../../src/families { Details, ListedFamily }
 import ./layout { Field }
 
@@ -52,7 +53,7 @@ pub view RenameDialog(family: ListedFamily, on.close) {
 
 view FamilyFields(edit details: Draft<Details>) {
   live listed = Server.families.list()
-  live topics = Set.of((@listed else []).map(family => family.details.topic).sorted())
+  live choices = topics.choices((@listed else []).map(family => family.details.topic))
 
   <div>
     <label>
@@ -69,7 +70,7 @@ view FamilyFields(edit details: Draft<Details>) {
     required
   />
   <datalist id="topics">
-    for topic in @topics { <option value={topic}></option> }
+    for choice in @choices { <option value={choice.label}></option> }
   </datalist>
 }
 

@@ -1,5 +1,6 @@
 // Small pieces that several screens draw.
 import icons { Icon }
+import ../../share/topics
 import ../../src/roster { Enrolled }
 import ./prose { Prose }
 
@@ -19,7 +20,7 @@ pub fn students_text(students: [Enrolled], namesakes: Namesakes) -> Text {
 
 // A topic has the same color wherever it's shown.
 pub view TopicBadge(topic: Str) {
-  <span class="badge hue-{topic.bytes.sum(byte => Int(byte)) % 6 + 1}">{topic}</span>
+  <span class="badge hue-{topics.id_of(topic).bytes.sum(byte => Int(byte)) % 6 + 1}">{topic}</span>
 }
 
 pub view BackLink(children: view(), ...a) {

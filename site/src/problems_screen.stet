@@ -1,8 +1,9 @@
 // The teachers' table of every problem, with how students have done on it.
 import icons { Icon }
 import router
-import extra/data_table { DataTable, column }
+import extra/data_table { DataTable, FilterOption, column }
 import widgets/dialog { Dialog }
+import ../../share/topics
 import ../../src/problems
 import ./family_forms { FamilyPicker, NewFamilyDialog }
 import ./parts { TopicBadge }
@@ -10,10 +11,11 @@ import ./shell { Shell }
 
 view ProblemsScreen() at "/problems" in Shell {
   live listed = await Server.problems.list()
+  live options = topics.choices(@listed.map(it => it.topic)).map(it => FilterOption { value: it.id, label: it.label })
   live columns = [
     column("title", "Problem"),
     column("family", "Family"),
-    column("topic", "Topic", filter: true),
+    column("topic_id", "Topic", options: @options, also_shows: ["topic"]),
     column("points", "Points"),
     column("solved", "Solved"),
     column("gave_up", "Gave up"),
@@ -39,7 +41,7 @@ view ProblemsScreen() at "/problems" in Shell {
           <a class="row-link" href="/problems/{problem.id}">{problem.title}</a>
           if not problem.is_posted { " " <span class="badge">"Hidden"</span> }
         }
-        "topic" => <TopicBadge topic={problem.topic}/>
+        "topic_id" => <TopicBadge topic={problem.topic}/>
         else => "{@table.cell_text(problem, field)}"
       }
     }

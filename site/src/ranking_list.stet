@@ -1,5 +1,6 @@
 // A contest's families, from the freshest down, each with the entrants who have seen it.
 import icons { Icon }
+import ../../share/topics
 import ../../src/families { Member }
 import ../../src/papers
 import ../../src/planning { Plan, RankedFamily }
@@ -8,10 +9,12 @@ import ./parts { Namesakes, TopicBadge, points_text, students_text }
 import ./prose { Prose }
 
 pub view Ranking(plan: Plan, namesakes: Namesakes) {
-  var topic = ""
-  live topics = Set.of(plan.ranking.map(ranked => ranked.family.details.topic).sorted())
-  live shown =
-    plan.ranking.filter(ranked => not @topics.has(@topic) or ranked.family.details.topic == @topic)
+  var topic_id = ""
+  live choices = topics.choices(plan.ranking.map(ranked => ranked.family.details.topic))
+  live is_narrowed = @choices.any(choice => choice.id == @topic_id)
+  live shown = plan.ranking.filter(ranked => {
+    not @is_narrowed or topics.id_of(ranked.family.details.topic) == @topic_id
+  })
 
   <div class="stack">
     <div class="row">
@@ -19,9 +22,9 @@ pub view Ranking(plan: Plan, namesakes: Namesakes) {
         <h2>"Freshest families first"</h2>
         <p>"An entrant is fresh to a family until they open any solution in it."</p>
       </hgroup>
-      <select class="end" aria-label="Topic" value={edit @topic}>
+      <select class="end" aria-label="Topic" value={edit @topic_id}>
         <option value="">"All topics"</option>
-        for choice in @topics { <option value={choice}>{choice}</option> }
+        for choice in @choices { <option value={choice.id}>{choice.label}</option> }
       </select>
     </div>
     if plan.ranking.is_empty() {
