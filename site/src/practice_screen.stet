@@ -51,6 +51,7 @@ fn narrowed(family: PostedFamily, search: Str, only_unfinished: Bool) -> PostedF
     .filter(entry => {
       is_topic_found or text_search.contains("{entry.title} {family.name} {family.topic}", search)
     })
+
   PostedFamily { ..family, entries }
 }
 

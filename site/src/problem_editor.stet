@@ -80,10 +80,15 @@ view ContentFields(edit content: Draft<Content>, on.cancel) {
       </small>
       <div class="row">
         <button class="primary">"Save"</button>
-        <button type="button" on.click={
-          form.reset()
-          on.cancel()
-        }>"Cancel"</button>
+        <button
+          type="button"
+          on.click={
+            form.reset()
+            on.cancel()
+          }
+        >
+          "Cancel"
+        </button>
       </div>
     </div>
     <aside class="stack" aria-label="Preview">

@@ -11,7 +11,8 @@ import ./shell { Shell }
 
 view ProblemsScreen() at "/problems" in Shell {
   live listed = await Server.problems.list()
-  live options = topics.choices(@listed.map(it => it.topic)).map(it => FilterOption { value: it.id, label: it.label })
+  live options = topics.choices(@listed.map(it => it.topic))
+    .map(it => FilterOption { value: it.id, label: it.label })
   live columns = [
     column("title", "Problem"),
     column("family", "Family"),
