@@ -1,5 +1,7 @@
 # Reviews
 
+Still open are bugs 3 and 4 of the first review, and bugs 3 and 5 of the second. The other bugs have been fixed. An answer in TeX is now refused, and on the other questions the owner keeps the rules as they are.
+
 ## 2027-01-08, at 9633bba
 
 I found four bugs, all on the page, and none in points, exposure or who may read a solution.
