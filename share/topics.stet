@@ -1,6 +1,7 @@
 // Each family keeps its topic as it was typed. Those that would count as the same family name are
 // one topic, so compare topics by `id_of`.
 import text_search
+import unicode
 import ./spelling
 
 pub data Choice { key id: Text, label: Text }
@@ -9,10 +10,13 @@ pub data Choice { key id: Text, label: Text }
 // that for no choice.
 pub fn id_of(topic: Str) -> Text { "{spelling.key(topic)} " }
 
-// Each topic once, in order, with one of its spellings.
+// Each topic once, in order, with one of its spellings less any extra spaces.
 pub fn choices(spellings: [Text]) -> List<Choice> {
   var labels = Map<Text, Text>()
-  for topic in Set.of(spellings.sorted()) { _ = labels.get_or_insert(id_of(topic), topic.trim()) }
+  for topic in Set.of(spellings.sorted()) {
+    _ = labels.get_or_insert(id_of(topic), unicode.words(topic).join(" "))
+  }
+
   labels.map((id, label) => Choice { id, label }).sorted_by(it => it.id)
 }
 
@@ -20,3 +24,5 @@ pub fn choices(spellings: [Text]) -> List<Choice> {
 pub fn is_found(topic: Str, search: Str) -> Bool {
   text_search.contains(spelling.key(topic), spelling.key(search))
 }
+
+expect choices(["Odds,\u{a0} ends\u{a0}", "odds, ends"]).map(it => it.label) == ["Odds, ends"]
