@@ -109,6 +109,15 @@ Only tested:
 - A clock that's set back can't reopen a contest whose time ran out.
 - Teachers' records, accounts and crashes. Races are tested too, but in only a dozen orders or so each.
 
+## Known faults
+
+These four faults are known, and haven't been fixed.
+
+1. A tick that arrives just after a contest's start, as on a slow connection, enters latecomers without the question. They can't be unticked.
+2. With a search typed in Find a student, ticking a class ticks only those who match, though the question about latecomers says "everyone".
+3. Inviting an invited student again, as a teacher, skips the question that says it can't be undone.
+4. A right-to-left override (U+202E) in a student's name garbles the names after it in a list, such as the ranking's "Seen by".
+
 ## Reading the code
 
 Start with src/rows.stet and src/state.stet, which have the data and its rules, and src/access.stet, which says who sees what. src/practice.stet is a student's side, and src/planning.stet and src/ranking.stet rank the families. src/stages.stet starts and ends a contest, src/sitting.stet is an entrant's side, src/results.stet marks it, and src/credits.stet counts its right answers in practice. src/contest_story.tests follows three contests through, and src/credits_story.tests follows one into practice. src/privacy.stet proves that secrets are kept, and src/school_model.tests is the plain model. The screens are in site/src/.
