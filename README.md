@@ -12,7 +12,7 @@ NOTES.md has the rules.
 
 ## Writing a problem
 
-**Dollars.** Math goes between dollars, or between `$$` for a line of its own. A single dollar opens a formula only if the next unescaped dollar in its paragraph can close it. That one can't if it follows a space, a line break or "(", or comes before a digit, and the first is then shown as a dollar. The rule has a limit: a price is still taken for the start of a formula if the next dollar follows anything else, as in `$5/$n$` or `$5 for "$n$"`. Write `\$`, which always gives a dollar sign, and check the preview.
+**Dollars.** Math goes between dollars, or between `$$` for a line of its own. A single dollar opens a formula only if the next unescaped dollar in its paragraph can close it. That one can't if it follows a space (which includes a tab and a no-break space), a line break or "(", or comes before a digit, and the first is then shown as a dollar. The rule has a limit: a price is still taken for the start of a formula if the next dollar follows anything else, as in `$5/$n$` or `$5 for "$n$"`. Write `\$`, which always gives a dollar sign, and check the preview.
 
 **Long formulas** are broken across lines, on paper and on a screen, after a sign or a comma where that's possible. One piece is never broken: a fraction, a root, a binomial, something with its exponent or subscript, a word, or a run of digits. If one is wider than the page by itself, it scrolls on a screen, but in print it can shrink the page or be cut off, with no warning. So look at the print preview if you have one. Put a space after each comma of a list, since "100,107" is kept together as one number for as long as it fits on a line.
 
@@ -22,7 +22,7 @@ NOTES.md has the rules.
 
     ADMIN_EMAIL=you@example.com ADMIN_PASSWORD=… stet run --watch
 
-Open http://127.0.0.1:8081 and sign in. The first screen offers sample problems. Students create their own accounts and wait to be let in under People, where you can also invite them, or other teachers. `stet run` prints the mail that it would send. The server starts with no settings too, but then there's nobody to let anyone in. Any admin can demote or disable another.
+Open http://127.0.0.1:8081 and sign in. The first screen offers sample problems. Anyone may make an account, but waits to be let in under People, since a student with two could give up in one and solve in the other. You can also invite students there, or other teachers. `stet run` prints the mail that it would send. The server starts with no settings too, but then there's nobody to let anyone in. Any admin can demote or disable another.
 
 To check it, run `stet prove --thorough` and `stet test --thorough --scripts`. The tests need Node 22.15 or later, and Chromium.
 
