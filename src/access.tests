@@ -3,15 +3,13 @@ import json
 import server/access_test { Customer }
 import server/scenarios { anonymous, wait }
 import server/two_worlds
-import ./account { joined, signed_in }
 import ./contests
 import ./helpers {
-  add_contest, add_family, add_problem, answers, content, gives_up, gives_up_and_opens, look_at,
-  new_student, new_teacher, edit_problem, solves, SmallContest, holds_on_paper, planned_contest,
-  publishes, saves, sits, small_contest, starts,
+  SmallContest, add_contest, add_family, add_problem, answers, content, contents_of, edit_problem,
+  gives_up, gives_up_and_opens, holds_on_paper, invited, joined, look_at, new_student, new_teacher,
+  planned_contest, publishes, saves, signed_in, sits, small_contest, solves, starts,
 }
 import ./main { play }
-import ./people { invited }
 import ./practice
 import ./problems
 import ./regrouping
@@ -23,6 +21,8 @@ import ./stages
 import ./papers
 import ./students
 import ./scores
+import ./account
+import ./people
 
 // This fails if a student can see or change what's another's, or use what's only for teachers. It
 // finds each export by itself.
@@ -261,7 +261,7 @@ test "while a contest runs, an entrant can't tell how an answer is marked" with 
     gives_up_and_opens(ann, party)
     spring = planned_contest(tess, "Spring", [ann_id], [party])
     for contest_id in [id, spring] {
-      tess.send(Server.stages.start(helpers.contents_of(tess, contest_id), 300))
+      tess.send(Server.stages.start(contents_of(tess, contest_id), 300))
       sits(ann, contest_id)
       saves(ann, contest_id, 0, "4711")
     }
@@ -290,7 +290,7 @@ test "nor can they tell from the standings, as an earlier contest is published" 
     saves(ann, id, 0, "4711")
     tess.send(Server.stages.end(id))
     spring = planned_contest(tess, "Spring", [ann_id], [party])
-    tess.send(Server.stages.start(helpers.contents_of(tess, spring), 300))
+    tess.send(Server.stages.start(contents_of(tess, spring), 300))
     _ = worlds.secretly_either(
       owner: tess,
       outsiders: [ann],
@@ -453,7 +453,7 @@ fn set_up_users(name: Str) -> Customer {
 
   // Someone else sits the contest that's running, since it closes their practice.
   heat = planned_contest(tess, "Heat for {name}", [entrant_id], [party])
-  tess.send(Server.stages.start(helpers.contents_of(tess, heat), 300))
+  tess.send(Server.stages.start(contents_of(tess, heat), 300))
   sits(entrant, heat)
   saves(entrant, heat, 0, "an answer by {name}")
 

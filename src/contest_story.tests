@@ -1,17 +1,15 @@
 // A term's contests, told as one story. Each part follows on from the one before.
 import calls { Edit }
 import server/scenarios { TestClient, kill, start, wait }
-import ./account { signed_in }
 import ./catalog
 import ./contests
 import ./helpers {
-  add_family, answers, content, contents_of, deletes, desk_of, edit_problem, holds_on_paper,
-  look_at, moves, new_teacher, opens, planned_contest, publishes, result_lines, saved_answers,
-  saves, sits, solves, starts,
+  add_family, answers, content, contents_of, deletes, desk_of, edit_problem, holds_on_paper, id_of,
+  invited, look_at, moves, new_teacher, opens, planned_contest, publishes, result_lines,
+  saved_answers, saves, signed_in, sits, solves, starts,
 }
 import ./main { play }
 import ./papers
-import ./people { id_of, invited }
 import ./planning
 import ./practice
 import ./problems { Content }
@@ -19,6 +17,7 @@ import ./rows { Answer, AnswerOrBlank, Points }
 import ./scores
 import ./sitting { OwnResult }
 import ./stages
+import ./people
 
 data Term {
   tess: TestClient,

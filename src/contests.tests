@@ -1,10 +1,9 @@
 import tasks
 import server/scenarios { TestClient, kill, start }
-import ./account { joined, signed_in }
-import ./helpers { add_contest, new_teacher }
+import ./helpers { add_contest, id_of, invited, joined, new_teacher, signed_in }
 import ./main { play }
-import ./people { id_of, invited }
 import ./planning
+import ./people
 
 with scenarios
 

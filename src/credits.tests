@@ -2,8 +2,8 @@ import calls { Seen }
 import tasks
 import server/scenarios { TestClient, kill, move_clock, start, wait }
 import ./helpers {
-  SmallContest, deletes, desk_of, planned_contest, edit_problem, gives_up, look_at, publishes,
-  result_lines, saves, sits, small_contest, solves, starts,
+  SmallContest, deletes, desk_of, edit_problem, gives_up, look_at, planned_contest, publishes,
+  result_lines, saves, signed_in, sits, small_contest, solves, stage_of, starts,
 }
 import ./main { play }
 import ./people
@@ -11,7 +11,6 @@ import ./practice
 import ./results
 import ./scores
 import ./stages
-import ./account
 
 with scenarios
 
@@ -59,7 +58,7 @@ test "someone who has solved the problem gets no more, and giving up stays for g
 test "someone who isn't a student at publishing comes back with the points" {
   play(() => {
     SmallContest { tess, ann, ann_id, id, .. } = ended_contest()
-    admin = account.signed_in("admin")
+    admin = signed_in("admin")
     admin.send(Server.people.set_role(ann_id, :waiting))
     publishes(tess, id)
     expect totals(tess) == []
@@ -94,7 +93,7 @@ test "whatever crashes, the points are added just if the contest is published" {
     is_confirmed = simulate(() => not (tess.send(publishing) fails _))
     kill()
     start([])
-    is_published = helpers.stage_of(tess, id) is :published
+    is_published = stage_of(tess, id) is :published
     expect is_published or not is_confirmed
     expect totals(ann) == if is_published { [5] } else { [] }
   })

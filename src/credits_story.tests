@@ -1,20 +1,19 @@
 // One contest's right answers count in practice, told as a story. Each part follows on from the one
 // before.
 import server/scenarios { TestClient, kill, start }
-import ./account { signed_in }
 import ./catalog
 import ./helpers {
-  add_family, answers, content, desk_of, edit_problem, look_at, new_teacher, opens, planned_contest,
-  publishes, result_lines, saves, sits, solves, starts,
+  add_family, answers, content, desk_of, edit_problem, id_of, invited, look_at, new_teacher, opens,
+  planned_contest, publishes, result_lines, saves, signed_in, sits, solves, starts,
 }
 import ./main { play }
-import ./people { id_of, invited }
 import ./planning
 import ./problems { Content }
 import ./records
 import ./rows { Answer, Points }
 import ./scores
 import ./stages
+import ./people
 
 data Class {
   tess: TestClient,

@@ -2,8 +2,10 @@
 import calls
 import test_tabs { BrowserTab, css, open_tab }
 import server/scenarios { TestClient, day, wait }
-import ./account { sign_in_by_form, signed_in }
-import ./helpers { add_family, add_problem, edit_problem, look_at, new_teacher, small_school }
+import ./helpers {
+  add_family, add_problem, edit_problem, look_at, new_teacher, sign_in_by_form, signed_in,
+  small_school,
+}
 import ./main { play }
 import ./problems
 import ./regrouping

@@ -1,7 +1,6 @@
 import test_tabs { css }
 import server/scenarios
-import ./account { joined, signed_in }
-import ./helpers { add_family, add_problem, new_teacher }
+import ./helpers { add_family, add_problem, joined, new_teacher, signed_in }
 import ./main { play }
 
 test "a new site has no families, and only teachers may look" with scenarios, test_tabs {

@@ -1,22 +1,98 @@
-// What the scenes share.
+// What the scenes share, apart from `play`, which is in main.tests.
+//
+// `Server.FILE.NAME(…)` makes the call that the page would. A client's `send` sends it and returns
+// the result, or fails as it would on the page. `post_call` returns the whole reply.
 import calls
 import test_tabs { BrowserTab, css }
 import time
-import server/scenarios { TestClient }
+import server/scenarios {
+  Checkpoint, Reply, TestClient, anonymous, as_user, becomes_true, checkpoint, last_as_reply,
+}
+import ../share/joining { anyone_may_join }
+import ./account
 import ./contests
 import ./families
 import ./papers
-import ./people { invited }
+import ./people
 import ./planning
 import ./practice { Exercise }
 import ./problems { Content }
 import ./regrouping
+import ./reset
 import ./results
+import ./roles { Role }
 import ./rows { AnswerOrBlank, Stage }
 import ./sitting { Desk }
 import ./stages
 
+// ## People
+
+// Returns someone whom the admin has invited, and their account's id.
+pub fn invited(name: Str, role: Role = :student) -> (TestClient, Text) {
+  (admin, since) = (signed_in("admin"), checkpoint())
+  admin.send(Server.people.invite(name, "{name}@example.com", role))
+  anonymous().send(Server.reset.set_password(mailed_code(name, since), "a-password"))
+  (signed_in(name), id_of(admin, name))
+}
+
+pub fn id_of(staff: TestClient, name: Str) -> Text {
+  everyone = staff.send(Server.people.list())
+  copy (everyone.first_where(it => it.email == "{name}@example.com") else panic("not listed")).id
+}
+
 pub fn new_teacher(name: Str = "tess") -> TestClient { invited(name, :teacher).0 }
+pub fn new_student(name: Str) -> TestClient { invited(name).0 }
+
+// Returns someone who has made their own account, and is waiting to be let in.
+pub fn joined(name: Str) -> TestClient {
+  if not anyone_may_join { return invited(name).0 }
+  since = checkpoint()
+  _ = post_join(name, none)
+  as_user(name).with_login(post_join(name, mailed_code(name, since)))
+}
+
+pub fn post_join(name: Str, code: Text?) -> Reply {
+  anonymous().post_call(Server.account.join(name, "{name}@example.com", "a-password", code))
+}
+
+// Returns the code in the newest mail to them, which starts with that or with a link that ends in
+// it.
+pub fn mailed_code(name: Str, since: Checkpoint) -> Text {
+  to_them: Text = "MAIL {name.lower_ascii()}@example.com"
+  expect becomes_true(20s, () => not since.outgoing_calls(to_them).is_empty())
+  line = copy last_as_reply(since.outgoing_calls(to_them)).body.lines()[0]
+  Text(line.cut('#').1 else line)
+}
+
+// The settings in `play` add an admin, who is `signed_in("admin")`.
+pub fn signed_in(name: Str) -> TestClient {
+  signing_in = Server.account.sign_in("{name}@example.com", "a-password")
+  as_user(name).with_login(anonymous().post_call(signing_in))
+}
+
+pub fn join_by_form(tab: BrowserTab, name: Str) {
+  if not anyone_may_join {
+    _ = invited(name)
+    return sign_in_by_form(tab, name, "a-password")
+  }
+
+  tab.click("Create an account")
+  tab.type("Email", "{name}@example.com")
+  tab.type("Name", name)
+  tab.type("Password", "a-password")
+  since = checkpoint()
+  tab.click("Join")
+  tab.type("Code", mailed_code(name, since))
+  tab.click("Join")
+}
+
+pub fn sign_in_by_form(tab: BrowserTab, name: Str, password: Str) {
+  tab.type("Email", "{name}@example.com")
+  tab.type("Password", password)
+  tab.click("Sign in")
+}
+
+// ## Families and problems
 
 pub fn add_family(tess: TestClient, name: Str, topic: Str = "Counting") -> Text {
   tess.send(Server.families.add(families.Details { name, topic }))
@@ -57,6 +133,29 @@ pub fn moves(tess: TestClient, id: Str, target_id: Str) {
   fresh_ids = tess.send(Server.regrouping.newly_fresh(id, target_id)).map(it => it.id)
   tess.send(Server.regrouping.move_problem(id, seen, target_id, calls.Seen.of(fresh_ids)))
 }
+
+// ## Practice
+
+pub fn look_at(who: TestClient, id: Str) -> Exercise { who.send(Server.practice.exercise(id)) }
+
+pub fn answers(who: TestClient, id: Str, typed: Str) -> Bool {
+  who.send(Server.practice.answer(calls.Seen.of(look_at(who, id).question), typed))
+}
+
+pub fn solves(who: TestClient, id: Str) { expect answers(who, id, "45") }
+
+pub fn gives_up(who: TestClient, id: Str) {
+  who.send(Server.practice.give_up(calls.Seen.of(look_at(who, id).question)))
+}
+
+pub fn opens(who: TestClient, id: Str) { who.send(Server.practice.open_solution(id)) }
+
+pub fn gives_up_and_opens(who: TestClient, id: Str) {
+  gives_up(who, id)
+  opens(who, id)
+}
+
+// ## Contests
 
 pub fn add_contest(tess: TestClient, title: Str = "Spring round", date: Str = "") -> Text {
   tess.send(Server.contests.add(contests.Heading { title, date: time.Date.parse(date) }))
@@ -124,17 +223,7 @@ pub fn saves(who: TestClient, id: Str, position: Int, typed: Str) {
   _ = who.send(Server.sitting.save_answer(id, position, change))
 }
 
-// Ann is the only entrant of a planned contest, whose paper is Party.
-pub data SmallContest { tess: TestClient, ann: TestClient, ann_id: Text, party: Text, id: Text }
-
-pub fn small_contest() -> SmallContest {
-  (tess, ann, party) = small_school()
-  ann_id = people.id_of(tess, "ann")
-  id = planned_contest(tess, "Autumn", [ann_id], [party])
-  SmallContest { tess, ann, ann_id, party, id }
-}
-
-pub fn new_student(name: Str) -> TestClient { invited(name).0 }
+// ## Schools to start from
 
 // Returns a teacher, a student, and the id of a problem that's worth 5 points.
 pub fn small_school() -> (TestClient, TestClient, Text) {
@@ -143,24 +232,17 @@ pub fn small_school() -> (TestClient, TestClient, Text) {
   (tess, new_student("ann"), party)
 }
 
-pub fn look_at(who: TestClient, id: Str) -> Exercise { who.send(Server.practice.exercise(id)) }
+// Ann is the only entrant of a planned contest, whose paper is Party.
+pub data SmallContest { tess: TestClient, ann: TestClient, ann_id: Text, party: Text, id: Text }
 
-pub fn answers(who: TestClient, id: Str, typed: Str) -> Bool {
-  who.send(Server.practice.answer(calls.Seen.of(look_at(who, id).question), typed))
+pub fn small_contest() -> SmallContest {
+  (tess, ann, party) = small_school()
+  ann_id = id_of(tess, "ann")
+  id = planned_contest(tess, "Autumn", [ann_id], [party])
+  SmallContest { tess, ann, ann_id, party, id }
 }
 
-pub fn solves(who: TestClient, id: Str) { expect answers(who, id, "45") }
-
-pub fn gives_up(who: TestClient, id: Str) {
-  who.send(Server.practice.give_up(calls.Seen.of(look_at(who, id).question)))
-}
-
-pub fn opens(who: TestClient, id: Str) { who.send(Server.practice.open_solution(id)) }
-
-pub fn gives_up_and_opens(who: TestClient, id: Str) {
-  gives_up(who, id)
-  opens(who, id)
-}
+// ## Reading a screen
 
 // Returns the rows of the table that's on the screen, with a bar between the cells.
 pub fn table_rows(tab: BrowserTab) -> List<Text> {

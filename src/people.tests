@@ -2,25 +2,14 @@ import sim
 import tasks
 import test_tabs { css, open_tab }
 import server/scenarios { TestClient, anonymous, becomes_true, checkpoint, kill, start, wait }
-import ./account { join_by_form, joined, mailed_code, signed_in }
-import ./helpers { add_family, add_problem, look_at, solves }
+import ./helpers {
+  add_family, add_problem, id_of, invited, join_by_form, joined, look_at, mailed_code, signed_in,
+  solves,
+}
 import ./main { play }
 import ./people
 import ./reset
 import ./roles { Role }
-
-// Returns someone whom the admin has invited, and their account's id.
-pub fn invited(name: Str, role: Role = :student) -> (TestClient, Text) {
-  (admin, since) = (signed_in("admin"), checkpoint())
-  admin.send(Server.people.invite(name, "{name}@example.com", role))
-  anonymous().send(Server.reset.set_password(mailed_code(name, since), "a-password"))
-  (signed_in(name), id_of(admin, name))
-}
-
-pub fn id_of(staff: TestClient, name: Str) -> Text {
-  everyone = staff.send(Server.people.list())
-  copy (everyone.first_where(it => it.email == "{name}@example.com") else panic("not listed")).id
-}
 
 const has_taught = "Someone who has been a teacher or an admin could read every solution, so they can't become a student. You can disable them instead."
 

@@ -2,12 +2,11 @@
 import test_tabs { BrowserTab, css }
 import server/scenarios { TestClient, becomes_true, wait }
 import ./helpers {
-  add_contest, add_family, add_problem, gives_up_and_opens, new_student, new_teacher, opens,
-  small_school, solves, edit_problem, holds_on_paper, planned_contest,
+  add_contest, add_family, add_problem, edit_problem, gives_up_and_opens, holds_on_paper, id_of,
+  invited, new_student, new_teacher, opens, planned_contest, small_school, solves,
 }
 import ./main { play }
 import ./papers
-import ./people { invited }
 import ./students
 
 with scenarios, test_tabs
@@ -51,7 +50,7 @@ test "ticking entrants ranks the families, and names who has seen each" {
 test "the ranking names the fresh entrants who have sat a family, and the paper counts them all" {
   play(() => {
     (tess, ann, party) = small_school()
-    ids = [people.id_of(tess, "ann"), invited("bo").1, invited("cy").1]
+    ids = [id_of(tess, "ann"), invited("bo").1, invited("cy").1]
     twins = add_problem(tess, add_family(tess, "Ages"), "Twins")
     _ = add_problem(tess, add_family(tess, "Games"), "Nim")
     gives_up_and_opens(ann, party)

@@ -1,9 +1,8 @@
 // These call the server directly, as anyone could.
 import tasks
 import server/scenarios { anonymous, kill, start, wait }
-import ./account { joined }
 import ./helpers {
-  answers, edit_problem, gives_up, look_at, opens, small_school, solves, new_student,
+  answers, edit_problem, gives_up, joined, look_at, new_student, opens, small_school, solves,
 }
 import ./main { play }
 import ./problems

@@ -2,13 +2,14 @@ import tasks
 import test_tabs { BrowserTab, css }
 import server/scenarios { becomes_true, wait }
 import ./helpers {
-  add_family, add_problem, gives_up, gives_up_and_opens, look_at, moves, new_student, new_teacher,
+  add_family, add_problem, gives_up, gives_up_and_opens, id_of, look_at, moves, new_student,
+  new_teacher,
 }
 import ./main { play }
-import ./people { id_of }
 import ./practice
 import ./rows { UserName }
 import ./students
+import ./people
 
 with scenarios
 

@@ -1,13 +1,13 @@
 import tasks
 import server/scenarios { wait }
 import ./helpers {
-  SmallContest, add_family, add_problem, content, desk_of, edit_problem, holds_on_paper,
+  SmallContest, add_family, add_problem, content, desk_of, edit_problem, holds_on_paper, invited,
   new_teacher, planned_contest, publishes, result_lines, saves, sits, small_contest, starts,
 }
 import ./main { play }
-import ./people { invited }
 import ./problems
 import ./stages
+import ./people
 
 with scenarios
 

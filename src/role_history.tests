@@ -1,10 +1,10 @@
 // Takes one account through generated changes, and checks who may still become a student.
 import server/scenarios { TestClient, anonymous, checkpoint, kill, start, wait }
-import ./account { mailed_code, signed_in }
+import ./helpers { id_of, mailed_code, signed_in }
 import ./main { play }
-import ./people { id_of }
 import ./reset
 import ./roles { Role }
+import ./people
 
 with scenarios
 

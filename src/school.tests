@@ -1,13 +1,11 @@
 // Takes generated steps on both the server and school_model.tests, and compares what they show.
 import calls { Seen }
 import server/scenarios { TestClient, kill, start, wait }
-import ./account { signed_in }
 import ./helpers {
-  add_contest, add_family, add_problem, answers, edit_problem, gives_up, look_at, moves, opens,
-  solves, deletes, desk_of, holds_on_paper, publishes, saves, sits, starts,
+  add_contest, add_family, add_problem, answers, deletes, desk_of, edit_problem, gives_up,
+  holds_on_paper, invited, look_at, moves, opens, publishes, saves, signed_in, sits, starts,
 }
 import ./main { play }
-import ./people { invited }
 import ./roles { Role }
 import ./school_model { Event, Group, Guess, Holding, Pupil, Puzzle, Ranked, School, Scored, Step }
 import ./families
@@ -19,6 +17,7 @@ import ./planning
 import ./results
 import ./scores
 import ./stages
+import ./people
 
 with scenarios
 

@@ -1,8 +1,8 @@
 import test_tabs { css }
 import server/scenarios
-import ./helpers { add_family, add_problem, gives_up, new_student, new_teacher, solves }
+import ./helpers { add_family, add_problem, gives_up, invited, new_student, new_teacher, solves }
 import ./main { play }
-import ./people { invited }
+import ./people
 
 test "the standings share places, and leave out leavers and those with no points"
     with scenarios, test_tabs {

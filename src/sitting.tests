@@ -1,12 +1,11 @@
 import tasks
 import server/scenarios { kill, start, wait }
+import ./contests
 import ./helpers {
-  SmallContest, add_family, add_problem, contents_of, deletes, desk_of, planned_contest,
+  SmallContest, add_family, add_problem, contents_of, deletes, desk_of, invited, planned_contest,
   saved_answers, saves, sits, small_contest, starts,
 }
-import ./contests
 import ./main { play }
-import ./people { invited }
 import ./stages
 
 with scenarios

@@ -2,11 +2,10 @@
 import test_tabs { BrowserTab, css }
 import server/scenarios { becomes_true, wait }
 import ./helpers {
-  SmallContest, add_family, add_problem, edit_problem, gives_up_and_opens, planned_contest,
-  publishes, saved_answers, saves, sits, small_contest, starts,
+  SmallContest, add_family, add_problem, contents_of, edit_problem, gives_up_and_opens, invited,
+  planned_contest, publishes, saved_answers, saves, sits, small_contest, starts,
 }
 import ./main { play }
-import ./people { invited }
 import ./stages
 
 with scenarios, test_tabs
@@ -21,7 +20,7 @@ test "an open solution gives way to the contest, and comes back when the time is
     as_before = outsider.screen()
     expect tab.count(css(".solution")) == 1 and not tab.is_visible("Contests")
 
-    tess.send(Server.stages.start(helpers.contents_of(tess, id), 1))
+    tess.send(Server.stages.start(contents_of(tess, id), 1))
     expect becomes_true(3s, () => tab.is_visible("Autumn") and tab.is_visible("Contests"))
     expect tab.is_visible("Practice is closed while a contest that you're entered in is running.")
     expect tab.count(css(".solution")) == 0 and not tab.screen().contains("Party")

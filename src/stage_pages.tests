@@ -2,13 +2,12 @@
 import calls
 import test_tabs { BrowserTab, css }
 import server/scenarios { becomes_true, wait }
-import ./helpers {
-  SmallContest, add_contest, contents_of, edit_problem, holds_on_paper, planned_contest,
-  small_contest, stage_of, starts, add_family, add_problem, new_teacher, saves, sits, table_rows,
-}
 import ./contests
+import ./helpers {
+  SmallContest, add_contest, add_family, add_problem, contents_of, edit_problem, holds_on_paper,
+  invited, new_teacher, planned_contest, saves, sits, small_contest, stage_of, starts, table_rows,
+}
 import ./main { play }
-import ./people { invited }
 import ./rows
 import ./students
 import ./papers

@@ -1,17 +1,17 @@
 import server/scenarios { kill, move_clock, wait }
-import ./helpers {
-  SmallContest, desk_of, holds_on_paper, sits, add_family, add_problem, contents_of, deletes,
-  edit_problem, planned_contest, small_contest, stage_of, starts, gives_up_and_opens, look_at,
-  opens, solves,
-}
 import ./catalog
+import ./helpers {
+  SmallContest, add_family, add_problem, contents_of, deletes, desk_of, edit_problem,
+  gives_up_and_opens, holds_on_paper, invited, look_at, opens, planned_contest, sits, small_contest,
+  solves, stage_of, starts,
+}
 import ./main { play }
 import ./papers
-import ./people { invited }
 import ./practice
 import ./problems
 import ./scores
 import ./sitting
+import ./people
 
 with scenarios
 

@@ -1,13 +1,14 @@
 import tasks
 import test_tabs { css }
 import server/scenarios { TestClient, becomes_true }
-import ./account { joined, signed_in }
 import ./contests
 import ./helpers {
-  add_contest, add_family, add_problem, new_teacher, opens, small_school, solves, table_rows,
+  add_contest, add_family, add_problem, id_of, invited, joined, new_teacher, opens, signed_in,
+  small_school, solves, table_rows,
 }
 import ./main { play }
-import ./people { id_of, invited }
+import ./account
+import ./people
 
 with scenarios, test_tabs
 

@@ -1,9 +1,10 @@
 // Topics that would count as the same family name are one topic.
 import test_tabs { BrowserTab, css }
 import server/scenarios { becomes_true, wait }
-import ./helpers { add_family, add_problem, gives_up_and_opens, new_teacher, planned_contest }
+import ./helpers {
+  add_family, add_problem, gives_up_and_opens, invited, new_teacher, planned_contest,
+}
 import ./main { play }
-import ./people { invited }
 
 with scenarios, test_tabs
 
