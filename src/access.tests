@@ -6,8 +6,9 @@ import server/two_worlds
 import ./contests
 import ./helpers {
   SmallContest, add_contest, add_family, add_problem, answers, content, contents_of, edit_problem,
-  gives_up, gives_up_and_opens, holds_on_paper, invited, joined, look_at, new_student, new_teacher,
-  planned_contest, publishes, saves, signed_in, sits, small_contest, solves, starts,
+  gives_up, gives_up_and_opens, holds_on_paper, holds_with_answer, invited, joined, look_at,
+  new_student, new_teacher, planned_contest, publishes, saves, signed_in, sits, small_contest,
+  solves, starts,
 }
 import ./main { play }
 import ./practice
@@ -214,7 +215,8 @@ test "a student can't tell that others sit a contest, or that they sat one on pa
     solves(ann, party)  // The next test is of a contest that adds to her points.
     _ = worlds.secretly(owner: tess, outsiders: [ed], () => {
       holds_on_paper(tess, printed)
-      sit_and_publish(tess, ann, id)
+      holds_with_answer(tess, ann, id, "45")
+      publishes(tess, id)
       starts(tess, running)
       tess.post_call(Server.results.of_contest(id))
     })
@@ -238,7 +240,8 @@ test "a student can't tell whether another's points came from a contest or from 
       owner: tess,
       outsiders: [ed],
       () => {
-        sit_and_publish(tess, ann, id)
+        holds_with_answer(tess, ann, id, "45")
+        publishes(tess, id)
         tess.post_call(Server.scores.standings())
       },
       () => {
@@ -285,10 +288,7 @@ test "nor can they tell from the standings, as an earlier contest is published" 
   set_time_limit(10m)
   two_worlds.run(play, worlds => {
     SmallContest { tess, ann, ann_id, party, id } = small_contest()
-    starts(tess, id)
-    sits(ann, id)
-    saves(ann, id, 0, "4711")
-    tess.send(Server.stages.end(id))
+    holds_with_answer(tess, ann, id, "4711")
     spring = planned_contest(tess, "Spring", [ann_id], [party])
     tess.send(Server.stages.start(contents_of(tess, spring), 300))
     _ = worlds.secretly_either(
@@ -316,7 +316,8 @@ test "an absent entrant can't tell what's on the paper, or how anyone did" with 
       outsiders: [di],
       () => {
         edit_problem(tess, nim, it => it.statement = "Who wins?")
-        sit_and_publish(tess, ann, id)
+        holds_with_answer(tess, ann, id, "45")
+        publishes(tess, id)
         tess.post_call(Server.results.of_contest(id))
       },
       () => {
@@ -332,14 +333,6 @@ test "an absent entrant can't tell what's on the paper, or how anyone did" with 
     try_deciding(di, id, [ann_id, di_id], [nim])
     try_samples([di])
   })
-}
-
-fn sit_and_publish(tess: scenarios.TestClient, student: scenarios.TestClient, id: Str) {
-  starts(tess, id)
-  sits(student, id)
-  saves(student, id, 0, "45")
-  tess.send(Server.stages.end(id))
-  publishes(tess, id)
 }
 
 fn publish_with_answer(

@@ -4,16 +4,15 @@ import server/scenarios { TestClient, kill, start, wait }
 import ./catalog
 import ./contests
 import ./helpers {
-  add_family, answers, content, contents_of, deletes, desk_of, edit_problem, holds_on_paper, id_of,
-  invited, look_at, moves, new_teacher, opens, planned_contest, publishes, result_lines,
-  saved_answers, saves, signed_in, sits, solves, starts,
+  add_family, add_problem_with_answer, answers, contents_of, deletes, desk_of, edit_problem,
+  holds_on_paper, id_of, invited, look_at, moves, new_teacher, opens, planned_contest, publishes,
+  result_lines, saved_answers, saves, signed_in, sits, solves, starts,
 }
 import ./main { play }
 import ./papers
 import ./planning
 import ./practice
-import ./problems { Content }
-import ./rows { Answer, AnswerOrBlank, Points }
+import ./rows { AnswerOrBlank }
 import ./scores
 import ./sitting { OwnResult }
 import ./stages
@@ -49,15 +48,6 @@ test "contests are held, marked and published, and the next ranking remembers th
   })
 }
 
-fn written(tess: TestClient, family_id: Str, title: Str, points: Points, answer: Answer) -> Text {
-  tess.send(Server.problems.add(family_id, Content {
-    ..content(title, points, is_posted: title != "Diagonals"),
-    statement: "What about the {title.lower_ascii()}?",
-    answer,
-    also_accepted: "",
-  }))
-}
-
 fn Term.new() -> Term {
   tess = new_teacher()
   [ann, bo, cy, di, ed] = ["ann", "bo", "cy", "di", "ed"].map(name => invited(name).0) else never
@@ -71,10 +61,10 @@ fn Term.new() -> Term {
     di,
     ed,
     trees,
-    party: written(tess, hands, "Party", 5, "45"),
-    diagonals: written(tess, hands, "Diagonals", 4, "90"),
-    pie: written(tess, halves, "Pie", 3, "3/2"),
-    bridges: written(tess, trees, "Bridges", 2, "7"),
+    party: add_problem_with_answer(tess, hands, "Party", 5, "45"),
+    diagonals: add_problem_with_answer(tess, hands, "Diagonals", 4, "90", is_posted: false),
+    pie: add_problem_with_answer(tess, halves, "Pie", 3, "3/2"),
+    bridges: add_problem_with_answer(tess, trees, "Bridges", 2, "7"),
   }
 
   solves(ann, term.party)

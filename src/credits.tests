@@ -2,8 +2,8 @@ import calls { Seen }
 import tasks
 import server/scenarios { TestClient, kill, move_clock, start, wait }
 import ./helpers {
-  SmallContest, deletes, desk_of, edit_problem, gives_up, look_at, planned_contest, publishes,
-  result_lines, saves, signed_in, sits, small_contest, solves, stage_of, starts,
+  SmallContest, deletes, desk_of, edit_problem, gives_up, holds_with_answer, look_at,
+  planned_contest, publishes, result_lines, signed_in, small_contest, solves, stage_of, starts,
 }
 import ./main { play }
 import ./people
@@ -14,17 +14,9 @@ import ./stages
 
 with scenarios
 
-fn answers_party(small: SmallContest, id: Str) {
-  starts(small.tess, id)
-  sits(small.ann, id)
-  saves(small.ann, id, 0, "45")
-  small.tess.send(Server.stages.end(id))
-}
-
-// Ann has answered Party rightly, in a contest that has ended.
-fn ended_contest() -> SmallContest {
+fn ended_with_a_right_answer() -> SmallContest {
   small = small_contest()
-  answers_party(small, small.id)
+  holds_with_answer(small.tess, small.ann, small.id, "45")
   small
 }
 
@@ -34,7 +26,7 @@ fn added(who: TestClient, id: Str) -> Int? { desk_of(who, id).own_result?.practi
 
 test "a right answer is solved once it's published, for what the problem is then worth" {
   play(() => {
-    SmallContest { tess, ann, party, id, .. } = ended_contest()
+    SmallContest { tess, ann, party, id, .. } = ended_with_a_right_answer()
     edit_problem(tess, party, it => it.points = 9)
     expect totals(ann) == [] and look_at(ann, party).progress is :untried
     publishes(tess, id)
@@ -45,7 +37,7 @@ test "a right answer is solved once it's published, for what the problem is then
 
 test "someone who has solved the problem gets no more, and giving up stays for good" {
   play(() => {
-    SmallContest { tess, ann, party, id, .. } = ended_contest()
+    SmallContest { tess, ann, party, id, .. } = ended_with_a_right_answer()
     is_solved = each(true, false)
     if is_solved { solves(ann, party) } else { gives_up(ann, party) }
     edit_problem(tess, party, it => it.points = 9)
@@ -57,7 +49,7 @@ test "someone who has solved the problem gets no more, and giving up stays for g
 
 test "someone who isn't a student at publishing comes back with the points" {
   play(() => {
-    SmallContest { tess, ann, ann_id, id, .. } = ended_contest()
+    SmallContest { tess, ann, ann_id, id, .. } = ended_with_a_right_answer()
     admin = signed_in("admin")
     admin.send(Server.people.set_role(ann_id, :waiting))
     publishes(tess, id)
@@ -69,7 +61,7 @@ test "someone who isn't a student at publishing comes back with the points" {
 
 test "if a student gives up as the contest is published, just one of those counts" {
   play(() => {
-    SmallContest { tess, ann, party, id, .. } = ended_contest()
+    SmallContest { tess, ann, party, id, .. } = ended_with_a_right_answer()
     publishing =
       Server.results.publish(id, Seen.of(tess.send(Server.results.of_contest(id)).problems))
     giving_up = Server.practice.give_up(Seen.of(look_at(ann, party).question))
@@ -87,7 +79,7 @@ test "if a student gives up as the contest is published, just one of those count
 
 test "whatever crashes, the points are added just if the contest is published" {
   play(() => {
-    SmallContest { tess, ann, id, .. } = ended_contest()
+    SmallContest { tess, ann, id, .. } = ended_with_a_right_answer()
     publishing =
       Server.results.publish(id, Seen.of(tess.send(Server.results.of_contest(id)).problems))
     is_confirmed = simulate(() => not (tess.send(publishing) fails _))
@@ -111,7 +103,7 @@ type Ending = by_teacher | in_time | in_an_outage | by_deletion
 
 test "an entrant of a running contest gets the points when it stops, as they were at publishing" {
   play(() => {
-    small = ended_contest()
+    small = ended_with_a_right_answer()
     SmallContest { tess, ann, party, id, .. } = small
     spring = starts_another(small)
     publishes(tess, id)
@@ -140,10 +132,10 @@ test "an entrant of a running contest gets the points when it stops, as they wer
 
 test "the points wait for the last of a student's contests, and are only earned once" {
   play(() => {
-    small = ended_contest()
+    small = ended_with_a_right_answer()
     SmallContest { tess, ann, ann_id, party, id } = small
     winter = planned_contest(tess, "Winter", [ann_id], [party])
-    answers_party(small, winter)
+    holds_with_answer(tess, ann, winter, "45")
     spring = starts_another(small)
     publishes(tess, id)
     edit_problem(tess, party, it => it.points = 9)
@@ -159,7 +151,7 @@ test "the points wait for the last of a student's contests, and are only earned 
 
 test "points that are about to be paid can't be given up, or earned afresh" {
   play(() => {
-    small = ended_contest()
+    small = ended_with_a_right_answer()
     SmallContest { tess, ann, party, id, .. } = small
     question = Seen.of(look_at(ann, party).question)
     _ = starts_another(small)
@@ -181,7 +173,7 @@ test "points that are about to be paid can't be given up, or earned afresh" {
 
 test "if one contest is published as another ends, the points arrive in either order" {
   play(() => {
-    small = ended_contest()
+    small = ended_with_a_right_answer()
     SmallContest { tess, ann, id, .. } = small
     spring = starts_another(small)
     publishing =

@@ -3,14 +3,13 @@
 import server/scenarios { TestClient, kill, start }
 import ./catalog
 import ./helpers {
-  add_family, answers, content, desk_of, edit_problem, id_of, invited, look_at, new_teacher, opens,
-  planned_contest, publishes, result_lines, saves, signed_in, sits, solves, starts,
+  add_family, add_problem_with_answer, answers, desk_of, edit_problem, id_of, invited, look_at,
+  new_teacher, opens, planned_contest, publishes, result_lines, saves, signed_in, sits, solves,
+  starts,
 }
 import ./main { play }
 import ./planning
-import ./problems { Content }
 import ./records
-import ./rows { Answer, Points }
 import ./scores
 import ./stages
 import ./people
@@ -40,19 +39,14 @@ test "right answers count in practice from the moment that they're published" wi
   })
 }
 
-fn written(tess: TestClient, family_id: Str, title: Str, points: Points, answer: Answer) -> Text {
-  details = content(title, points, is_posted: title != "Diagonals")
-  tess.send(Server.problems.add(family_id, Content { ..details, answer, also_accepted: "" }))
-}
-
 fn Class.new() -> Class {
   tess = new_teacher()
   students = ["ann", "bo", "cy", "di"].map(name => invited(name))
   [ann, bo, cy, di] = students.map(it => it.0) else never
   hands = add_family(tess, "Handshakes")
-  party = written(tess, hands, "Party", 5, "45")
-  diagonals = written(tess, hands, "Diagonals", 4, "90")
-  pie = written(tess, add_family(tess, "Halves"), "Pie", 3, "3/2")
+  party = add_problem_with_answer(tess, hands, "Party", 5, "45")
+  diagonals = add_problem_with_answer(tess, hands, "Diagonals", 4, "90", is_posted: false)
+  pie = add_problem_with_answer(tess, add_family(tess, "Halves"), "Pie", 3, "3/2")
   solves(ann, party)
   autumn = planned_contest(tess, "Autumn", students.map(it => it.1), [party, diagonals, pie])
   Class { tess, ann, bo, cy, di, party, diagonals, pie, autumn }

@@ -21,7 +21,7 @@ import ./regrouping
 import ./reset
 import ./results
 import ./roles { Role }
-import ./rows { AnswerOrBlank, Stage }
+import ./rows { Answer, AnswerOrBlank, Points, Stage }
 import ./sitting { Desk }
 import ./stages
 
@@ -119,6 +119,23 @@ pub fn add_problem(
   is_posted: Bool = true,
 ) -> Text {
   tess.send(Server.problems.add(family_id, content(title, points, is_posted)))
+}
+
+// Unlike add_problem's, it has a statement of its own, and accepts only this answer.
+pub fn add_problem_with_answer(
+  tess: TestClient,
+  family_id: Str,
+  title: Str,
+  points: Points,
+  answer: Answer,
+  is_posted: Bool = true,
+) -> Text {
+  tess.send(Server.problems.add(family_id, Content {
+    ..content(title, points, is_posted),
+    statement: "What about the {title.lower_ascii()}?",
+    answer,
+    also_accepted: "",
+  }))
 }
 
 pub fn edit_problem(tess: TestClient, id: Str, make_edit: fn(edit Content)) {
@@ -223,6 +240,14 @@ pub fn saves(who: TestClient, id: Str, position: Int, typed: Str) {
   _ = who.send(Server.sitting.save_answer(id, position, change))
 }
 
+// Starts the contest, has the student sit it and answer its first problem, and ends it.
+pub fn holds_with_answer(tess: TestClient, who: TestClient, id: Str, typed: Str) {
+  starts(tess, id)
+  sits(who, id)
+  saves(who, id, 0, typed)
+  tess.send(Server.stages.end(id))
+}
+
 // ## Schools to start from
 
 // Returns a teacher, a student, and the id of a problem that's worth 5 points.
@@ -247,4 +272,13 @@ pub fn small_contest() -> SmallContest {
 // Returns the rows of the table that's on the screen, with a bar between the cells.
 pub fn table_rows(tab: BrowserTab) -> List<Text> {
   tab.texts(css("tbody td")).chunks(tab.count(css("thead th"))).map(row => row.join("|"))
+}
+
+// Returns the ranking that's on the screen, in the same way. A row has the family's place and name,
+// how many entrants are fresh to it, and then who has met it.
+pub fn ranked_rows(tab: BrowserTab) -> List<Text> {
+  List.filled_by(tab.count(css(".ranked")), i => {
+    row = ".ranked:nth-child({i + 1})"
+    tab.texts(css("{row} .place, {row} h3, {row} .fresh, {row} .who")).join("|")
+  })
 }

@@ -3,17 +3,13 @@ import test_tabs { BrowserTab, css }
 import server/scenarios { TestClient, becomes_true, wait }
 import ./helpers {
   add_contest, add_family, add_problem, edit_problem, gives_up_and_opens, holds_on_paper, id_of,
-  invited, new_student, new_teacher, opens, planned_contest, small_school, solves,
+  invited, new_student, new_teacher, opens, planned_contest, ranked_rows, small_school, solves,
 }
 import ./main { play }
 import ./papers
 import ./students
 
 with scenarios, test_tabs
-
-fn shown_ranking(tab: BrowserTab) -> Text {
-  tab.texts(css(".place, .ranked h3, .fresh, .who")).join("|")
-}
 
 test "ticking entrants ranks the families, and names who has seen each" {
   play(() => {
@@ -32,18 +28,17 @@ test "ticking entrants ranks the families, and names who has seen each" {
     expect tab.is_visible("Tick the entrants, and the families will be ranked here.")
     for name in ["ann", "bo", "cy"] { tab.click(name) }
     expect tab.is_visible("3 of 4 students")
-    expect shown_ranking(tab)
-      == [
-        "1|Dice|3 of 3 fresh|No entrant has opened a solution.",
-        "1|Coins|3 of 3 fresh|No entrant has opened a solution.|Unlocked, but not opened, by cy",
-        "3|Balls|2 of 3 fresh|Seen by ann",
-        "4|Ages|1 of 3 fresh|Seen by ann, bo",
-      ].join("|")
+    expect ranked_rows(tab) == [
+      "1|Dice|3 of 3 fresh|No entrant has opened a solution.",
+      "1|Coins|3 of 3 fresh|No entrant has opened a solution.|Unlocked, but not opened, by cy",
+      "3|Balls|2 of 3 fresh|Seen by ann",
+      "4|Ages|1 of 3 fresh|Seen by ann, bo",
+    ]
     expect tab.attribute(css(".ranked:last-child .bar > div"), "style")?.contains("33%") == true
 
     tab.click("ann")
     tab.type("Topic", "Algebra")
-    expect shown_ranking(tab) == "4|Ages|1 of 2 fresh|Seen by bo"
+    expect ranked_rows(tab) == ["4|Ages|1 of 2 fresh|Seen by bo"]
   })
 }
 
@@ -59,12 +54,11 @@ test "the ranking names the fresh entrants who have sat a family, and the paper 
     }
 
     tab = tess.open_tab("/contests/{planned_contest(tess, "Spring", ids, [party])}")
-    expect shown_ranking(tab)
-      == [
-        "1|Games|3 of 3 fresh|No entrant has opened a solution.",
-        "1|Ages|3 of 3 fresh|No entrant has opened a solution.|Sat in a contest by ann, bo",
-        "3|Handshakes|2 of 3 fresh|Seen by ann|Sat in a contest by bo",
-      ].join("|")
+    expect ranked_rows(tab) == [
+      "1|Games|3 of 3 fresh|No entrant has opened a solution.",
+      "1|Ages|3 of 3 fresh|No entrant has opened a solution.|Sat in a contest by ann, bo",
+      "3|Handshakes|2 of 3 fresh|Seen by ann|Sat in a contest by bo",
+    ]
 
     tab.click("Paper (1)")
     expect tab.texts(css(".ordered > small"))
@@ -101,7 +95,7 @@ test "the ranking follows a student who opens a solution meanwhile" {
     tab = tess.open_tab("/contests/{add_contest(tess)}")
     tab.click("ann")
     opens(ann, party)
-    expect becomes_true(15s, () => shown_ranking(tab) == "1|Handshakes|0 of 1 fresh|Seen by ann")
+    expect becomes_true(15s, () => ranked_rows(tab) == ["1|Handshakes|0 of 1 fresh|Seen by ann"])
   })
 }
 

@@ -42,7 +42,7 @@ test "results go by place and then name, with the absent last, even after a scor
   })
 }
 
-fn ended_contest() -> SmallContest {
+fn timed_out_with_a_wrong_answer() -> SmallContest {
   small = small_contest()
   starts(small.tess, small.id)
   sits(small.ann, small.id)
@@ -54,7 +54,7 @@ fn ended_contest() -> SmallContest {
 
 test "marks follow the problem's answer until they're published, and only then are they shown" {
   play(() => {
-    SmallContest { tess, ann, party, id, .. } = ended_contest()
+    SmallContest { tess, ann, party, id, .. } = timed_out_with_a_wrong_answer()
     shown = Seen.of(tess.send(Server.results.of_contest(id)).problems)
     expect result_lines(tess, id) == ["1. ann 0: 54"]
     edit_problem(tess, party, it => {
@@ -76,7 +76,7 @@ test "marks follow the problem's answer until they're published, and only then a
 
 test "an answer that's corrected as the results are published doesn't change them unseen" {
   play(() => {
-    SmallContest { tess, party, id, .. } = ended_contest()
+    SmallContest { tess, party, id, .. } = timed_out_with_a_wrong_answer()
     shown = Seen.of(tess.send(Server.results.of_contest(id)).problems)
     correction =
       calls.Edit.of(content("Party"), problems.Content { ..content("Party"), answer: "54" })
@@ -97,7 +97,7 @@ test "an answer that's corrected as the results are published doesn't change the
 
 test "a student can't see their results while they're in a contest that's running" {
   play(() => {
-    SmallContest { tess, ann, ann_id, party, id } = ended_contest()
+    SmallContest { tess, ann, ann_id, party, id } = timed_out_with_a_wrong_answer()
     spring = planned_contest(tess, "Spring", [ann_id], [party])
     starts(tess, spring)
     publishes(tess, id)

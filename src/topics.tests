@@ -2,7 +2,7 @@
 import test_tabs { BrowserTab, css }
 import server/scenarios { becomes_true, wait }
 import ./helpers {
-  add_family, add_problem, gives_up_and_opens, invited, new_teacher, planned_contest,
+  add_family, add_problem, gives_up_and_opens, invited, new_teacher, planned_contest, ranked_rows,
 }
 import ./main { play }
 
@@ -11,10 +11,6 @@ with scenarios, test_tabs
 const table_choices = css("label:has([type=checkbox])")
 
 fn topic_menu(tab: BrowserTab) -> List<Text> { tab.texts(css("[aria-label=Topic] option")) }
-
-fn ranked_rows(tab: BrowserTab) -> List<Text> {
-  tab.texts(css(".place, .ranked h3, .fresh")).chunks(3).map(row => row.join("|"))
-}
 
 test "a topic that's spelled in three ways is one choice, which has all of its families" {
   play(() => {
@@ -32,8 +28,11 @@ test "a topic that's spelled in three ways is one choice, which has all of its f
     menu = topic_menu(tab)
     expect menu.map(it => it.lower_ascii()) == ["all topics", "algebra", "geometry"]
     tab.type("Topic", menu[2])
-    expect ranked_rows(tab)
-      == ["1|Angles|2 of 2 fresh", "1|Chords|2 of 2 fresh", "4|Circles|1 of 2 fresh"]
+    expect ranked_rows(tab) == [
+      "1|Angles|2 of 2 fresh|No entrant has opened a solution.",
+      "1|Chords|2 of 2 fresh|No entrant has opened a solution.",
+      "4|Circles|1 of 2 fresh|Seen by ann",
+    ]
 
     tab.click("Problems")
     tab.click("Filter by Topic")
@@ -154,7 +153,10 @@ test "a chosen topic stays chosen when a colleague adds another spelling of it" 
 
     _ = add_problem(tess, add_family(tess, "Chords", second), "Longest")
     wait(10s)
-    expect ranked_rows(plan) == ["1|Angles|1 of 1 fresh", "1|Chords|1 of 1 fresh"]
+    expect ranked_rows(plan) == [
+      "1|Angles|1 of 1 fresh|No entrant has opened a solution.",
+      "1|Chords|1 of 1 fresh|No entrant has opened a solution.",
+    ]
     expect table.texts(css(".row-link")) == ["Acute", "Longest"]
   })
 }
