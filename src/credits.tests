@@ -1,9 +1,9 @@
 import calls { Seen }
-import tasks
 import server/scenarios { TestClient, kill, move_clock, start, wait }
 import ./helpers {
   SmallContest, deletes, desk_of, edit_problem, gives_up, holds_with_answer, look_at,
-  planned_contest, publishes, result_lines, signed_in, small_contest, solves, stage_of, starts,
+  planned_contest, publishes, race, result_lines, signed_in, small_contest, solves, stage_of,
+  starts,
 }
 import ./main { play }
 import ./people
@@ -66,13 +66,9 @@ test "if a student gives up as the contest is published, just one of those count
       Server.results.publish(id, Seen.of(tess.send(Server.results.of_contest(id)).problems))
     giving_up = Server.practice.give_up(Seen.of(look_at(ann, party).question))
     simulate(only: [], () => {
-      replies = tasks.map_index(2, i => {
-        if i == 0 { ann.post_call(giving_up) } else { tess.post_call(publishing) }
-      })
-
-      expect replies[1].status() == 200
-      expect look_at(ann, party).progress
-        == if replies[0].status() == 200 { :gave_up } else { :solved(5) }
+      (is_given_up, is_published) = race(ann.new_call(giving_up), tess.new_call(publishing))
+      expect is_published
+      expect look_at(ann, party).progress == if is_given_up { :gave_up } else { :solved(5) }
     })
   })
 }
@@ -179,11 +175,9 @@ test "if one contest is published as another ends, the points arrive in either o
     publishing =
       Server.results.publish(id, Seen.of(tess.send(Server.results.of_contest(id)).problems))
     simulate(only: [], () => {
-      replies = tasks.map_index(2, i => {
-        if i == 0 { tess.post_call(publishing) } else { tess.post_call(Server.stages.end(spring)) }
-      })
-
-      expect replies.all(it => it.status() == 200) and totals(ann) == [5]
+      (is_published, is_ended) =
+        race(tess.new_call(publishing), tess.new_call(Server.stages.end(spring)))
+      expect is_published and is_ended and totals(ann) == [5]
     })
   })
 }

@@ -3,10 +3,11 @@
 // `Server.FILE.NAME(…)` makes the call that the page would. A client's `send` sends it and returns
 // the result, or fails as it would on the page. `post_call` returns the whole reply.
 import calls
+import tasks
 import test_tabs { BrowserTab, css }
 import time
 import server/scenarios {
-  Checkpoint, Reply, TestClient, anonymous, as_user, becomes_true, checkpoint, last_as_reply,
+  Call, Checkpoint, Reply, TestClient, anonymous, as_user, becomes_true, checkpoint, last_as_reply,
 }
 import ../share/joining { anyone_may_join }
 import ./account
@@ -265,6 +266,15 @@ pub fn small_contest() -> SmallContest {
   ann_id = id_of(tess, "ann")
   id = planned_contest(tess, "Autumn", [ann_id], [party])
   SmallContest { tess, ann, ann_id, party, id }
+}
+
+// ## Races
+
+// Sends two calls at the same moment, and returns whether each was accepted. Use it inside
+// `simulate`, which tries them in different orders.
+pub fn race(first: Call, second: Call) -> (Bool, Bool) {
+  accepted = tasks.map([first, second], call => call.send().status() == 200)
+  (accepted[0], accepted[1])
 }
 
 // ## Reading a screen

@@ -132,15 +132,16 @@ test "an invited teacher who accepts while being made a student doesn't both tea
     (cy_id, code) = (id_of(admin, "cy"), mailed_code("cy", since))
     simulate(only: [], () => {
       delay = 1ms * Sim.below(200)
-      [could_teach, is_demoted] = tasks.map_index(2, i => {
-        if i == 0 {
+      (could_teach, is_demoted) = tasks.all(
+        () => {
           anonymous().send(Server.reset.set_password(code, "a-password"))
           signed_in("cy").post_call(Server.people.list()).status() == 200
-        } else {
+        },
+        () => {
           wait(delay)
           admin.post_call(Server.people.set_role(cy_id, :student)).status() == 200
-        }
-      }) else never
+        },
+      )
 
       expect not (could_teach and is_demoted)
       expect signed_in("cy").send(Server.account.me()).role

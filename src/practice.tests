@@ -2,7 +2,7 @@
 import tasks
 import server/scenarios { anonymous, kill, start, wait }
 import ./helpers {
-  answers, edit_problem, gives_up, joined, look_at, new_student, opens, small_school, solves,
+  answers, edit_problem, gives_up, joined, look_at, new_student, opens, race, small_school, solves,
 }
 import ./main { play }
 import ./problems
@@ -96,17 +96,12 @@ test "if a student solves and gives up at the same moment, just one of them coun
     (_, ann, party) = small_school()
     seen = Seen.of(look_at(ann, party).question)
     simulate(only: [], () => {
-      replies = tasks.map_index(2, i => {
-        if i == 0 {
-          ann.post_call(Server.practice.answer(seen, "45"))
-        } else {
-          ann.post_call(Server.practice.give_up(seen))
-        }
-      })
-
-      expect replies.count(reply => reply.status() == 200) == 1
-      expect look_at(ann, party).progress
-        == if replies[0].status() == 200 { :solved(5) } else { :gave_up }
+      (is_solved, is_given_up) = race(
+        ann.new_call(Server.practice.answer(seen, "45")),
+        ann.new_call(Server.practice.give_up(seen)),
+      )
+      expect is_solved != is_given_up
+      expect look_at(ann, party).progress == if is_solved { :solved(5) } else { :gave_up }
     })
   })
 }
@@ -130,11 +125,7 @@ test "if a problem is solved and deleted at the same moment, just one of those h
     solving = Server.practice.answer(Seen.of(look_at(ann, party).question), "45")
     deleting = Server.problems.delete(Seen.of(tess.send(Server.problems.one(party))))
     simulate(only: [], () => {
-      [is_solved, is_deleted] = tasks.map_index(2, i => {
-        reply = if i == 0 { ann.post_call(solving) } else { tess.post_call(deleting) }
-        reply.status() == 200
-      }) else never
-
+      (is_solved, is_deleted) = race(ann.new_call(solving), tess.new_call(deleting))
       expect is_solved != is_deleted
       expect ann.send(Server.catalog.mine()).score.points == if is_solved { 5 } else { 0 }
       expect tess.send(Server.problems.list()).is_empty() == is_deleted

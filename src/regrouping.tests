@@ -1,9 +1,8 @@
-import tasks
 import test_tabs { BrowserTab, css }
 import server/scenarios { becomes_true, wait }
 import ./helpers {
   add_family, add_problem, gives_up, gives_up_and_opens, id_of, look_at, moves, new_student,
-  new_teacher,
+  new_teacher, race,
 }
 import ./main { play }
 import ./practice
@@ -73,16 +72,9 @@ test "a student who opens a solution while its problem is moved is exposed to wh
     (hands, games) = (add_family(tess, "Handshakes"), add_family(tess, "Games"))
     party = add_problem(tess, hands, "Party")
     gives_up(ann, party)
-    simulate(only: [], () => {
-      _ = tasks.map_index(2, i => {
-        if i == 0 {
-          ann.post_call(Server.practice.open_solution(party))
-        } else {
-          tess.post_call(Server.regrouping.move_problem(party, Seen.of(hands), games, Seen.of([])))
-        }
-      })
-    })
-
+    opening = Server.practice.open_solution(party)
+    moving = Server.regrouping.move_problem(party, Seen.of(hands), games, Seen.of([]))
+    _ = simulate(only: [], () => race(ann.new_call(opening), tess.new_call(moving)))
     expect look_at(ann, party).family == "Games" and look_at(ann, party).has_seen_family
   })
 }

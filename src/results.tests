@@ -1,8 +1,7 @@
-import tasks
 import server/scenarios { wait }
 import ./helpers {
   SmallContest, add_family, add_problem, content, desk_of, edit_problem, holds_on_paper, invited,
-  new_teacher, planned_contest, publishes, result_lines, saves, sits, small_contest, starts,
+  new_teacher, planned_contest, publishes, race, result_lines, saves, sits, small_contest, starts,
 }
 import ./main { play }
 import ./problems
@@ -81,15 +80,10 @@ test "an answer that's corrected as the results are published doesn't change the
     correction =
       calls.Edit.of(content("Party"), problems.Content { ..content("Party"), answer: "54" })
     simulate(only: [], () => {
-      replies = tasks.map_index(2, i => {
-        if i == 0 {
-          tess.post_call(Server.results.publish(id, shown))
-        } else {
-          tess.post_call(Server.problems.update(party, correction))
-        }
-      })
-
-      is_published = replies[0].status() == 200
+      (is_published, _) = race(
+        tess.new_call(Server.results.publish(id, shown)),
+        tess.new_call(Server.problems.update(party, correction)),
+      )
       expect result_lines(tess, id) == [if is_published { "1. ann 0: 54" } else { "1. ann 5: 54✓" }]
     })
   })

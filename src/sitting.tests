@@ -1,9 +1,8 @@
-import tasks
 import server/scenarios { kill, start, wait }
 import ./contests
 import ./helpers {
   SmallContest, add_family, add_problem, contents_of, deletes, desk_of, invited, planned_contest,
-  saved_answers, saves, sits, small_contest, starts,
+  race, saved_answers, saves, sits, small_contest, starts,
 }
 import ./main { play }
 import ./stages
@@ -94,17 +93,11 @@ test "an answer that races the end is saved just if it's accepted" {
     SmallContest { tess, ann, id, .. } = small_contest()
     starts(tess, id)
     sits(ann, id)
+    saving = Server.sitting.save_answer(id, 0, Edit<AnswerOrBlank>.of("", "45"))
     simulate(only: [], () => {
-      replies = tasks.map_index(2, i => {
-        if i == 0 {
-          ann.post_call(Server.sitting.save_answer(id, 0, Edit<AnswerOrBlank>.of("", "45")))
-        } else {
-          tess.post_call(Server.stages.end(id))
-        }
-      })
-
-      expect replies[1].status() == 200
-      expect saved_answers(ann, id) == [if replies[0].status() == 200 { "45" } else { "" }]
+      (is_saved, is_ended) = race(ann.new_call(saving), tess.new_call(Server.stages.end(id)))
+      expect is_ended
+      expect saved_answers(ann, id) == [if is_saved { "45" } else { "" }]
     })
   })
 }
@@ -115,16 +108,8 @@ test "if a paper is opened and its contest deleted at the same moment, just one 
     starts(tess, id)
     deleting = Server.contests.delete(contents_of(tess, id))
     simulate(only: [], () => {
-      [is_sat, is_deleted] = tasks.map_index(2, i => {
-        reply = if i == 0 {
-          ann.post_call(Server.sitting.open_paper(id))
-        } else {
-          tess.post_call(deleting)
-        }
-
-        reply.status() == 200
-      }) else never
-
+      (is_sat, is_deleted) =
+        race(ann.new_call(Server.sitting.open_paper(id)), tess.new_call(deleting))
       expect is_sat != is_deleted
       expect ann.send(Server.sitting.mine()).map(it => it.has_sat)
         == if is_sat { [true] } else { [] }
