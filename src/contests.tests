@@ -55,8 +55,15 @@ test "an invited student can be ticked until their invitation is withdrawn" {
     spring = add_contest(tess)
     tess.send(Server.people.invite("Ann", "ann@example.com", :student))
     expect tess.send(Server.planning.plan(spring)).students.map(it => it.name) == ["Ann"]
-    tess.send(Server.people.withdraw(id_of(tess, "ann")))
+    ann_id = id_of(tess, "ann")
+    ticking = Server.contests.set_entered(spring, [ann_id], true)
+    tess.send(ticking)
+    expect entered(tess, spring) == [ann_id]
+
+    tess.send(Server.people.withdraw(ann_id))
     expect tess.send(Server.planning.plan(spring)).students.is_empty()
+    expect entered(tess, spring).is_empty()
+    expect tess.send(ticking) fails e and e.kind is :not_found
   })
 }
 

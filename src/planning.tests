@@ -130,7 +130,7 @@ test "contests are listed by date, and today's isn't past" {
   })
 }
 
-test "a teacher starts a contest, gives it a date that has passed, and deletes it" {
+test "a teacher plans a contest, gives it a date that has passed, and deletes it" {
   play(() => {
     tab = new_teacher().open_tab("/contests")
     tab.click("Plan a contest")
