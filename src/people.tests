@@ -3,8 +3,8 @@ import tasks
 import test_tabs { css, open_tab }
 import server/scenarios { TestClient, anonymous, becomes_true, checkpoint, kill, start, wait }
 import ./helpers {
-  add_family, add_problem, id_of, invited, join_by_form, joined, look_at, mailed_code, signed_in,
-  solves,
+  add_family, add_problem, id_of, invited, join_by_form, joined, look_at, mailed_code, new_teacher,
+  sign_in_by_form, signed_in, solves, table_rows,
 }
 import ./main { play }
 import ./people
@@ -69,6 +69,26 @@ test "someone who joins waits until a teacher lets them in" with scenarios, test
     expect office.count(css(".waiting")) == 0
     expect becomes_true(15s, () => not newcomer.is_visible("Nearly there"))
     expect signed_in("ann").send(Server.account.me()).role is :student
+  })
+}
+
+test "someone who is turned away is disabled, and waits again once they're enabled"
+    with scenarios, test_tabs {
+  play(() => {
+    (tess, _) = (new_teacher(), joined("mal"))
+    office = tess.open_tab("/people")
+    expect office.texts(css(".waiting")) == ["1 waiting"]
+    office.click("Turn away mal@example.com")
+    expect office.count(css(".waiting")) == 0 and not office.is_visible("Waiting to be let in")
+    expect table_rows(office).has("mal|mal@example.com|waiting Disabled|")
+
+    office.click("Change mal@example.com")
+    office.click("Enable")
+    expect office.texts(css(".waiting")) == ["1 waiting"]
+      and office.is_visible("Waiting to be let in")
+    newcomer = open_tab("/")
+    sign_in_by_form(newcomer, "mal", "a-password")
+    expect newcomer.is_visible("Nearly there")
   })
 }
 

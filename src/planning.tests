@@ -116,6 +116,24 @@ test "a whole class is ticked at once, and a tick that can't be saved goes back"
   })
 }
 
+test "a search narrows the students to tick, and leaves the others' ticks alone" {
+  play(() => {
+    tess = new_teacher()
+    ids = ["ann", "bo", "cy"].map(name => invited(name).1)
+    tess.send(Server.students.set_class(ids[1..], "9B"))
+    tab = tess.open_tab("/contests/{planned_contest(tess, "Spring", ids[..1], [])}")
+    tab.type("Find a student", "9b")
+    expect tab.texts(css(".classes label")) == ["9B", "bo", "cy"]
+    tab.click("bo")
+    tab.type("Find a student", "zed")
+    expect tab.is_visible("No student matches that.") and tab.is_visible("2 of 3 students")
+
+    tab.type("Find a student", "")
+    expect ["ann", "bo", "cy"].map(name => tab.is_checked(name)) == [true, true, false]
+    expect tab.texts(css(".classes label")) == ["9B", "bo", "cy", "Not in a class", "ann"]
+  })
+}
+
 test "contests are listed by date, and today's isn't past" {
   play(() => {
     tess = new_teacher()

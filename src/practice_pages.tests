@@ -3,7 +3,8 @@ import test_tabs { BrowserTab, css }
 import server/scenarios { becomes_true, wait }
 import ./catalog
 import ./helpers {
-  answers, edit_problem, gives_up, look_at, new_student, small_school, solves, table_rows,
+  add_family, add_problem, answers, edit_problem, gives_up, gives_up_and_opens, look_at,
+  new_student, new_teacher, small_school, solves, table_rows,
 }
 import ./main { play }
 
@@ -36,6 +37,25 @@ test "a student misses, solves, and then chooses to open the solution" {
   })
 }
 
+test "a student who is exposed to a family opens another of its solutions with no question" {
+  play(() => {
+    (tess, ann) = (new_teacher(), new_student("ann"))
+    hands = add_family(tess, "Handshakes")
+    (party, league) = (add_problem(tess, hands, "Party"), add_problem(tess, hands, "League"))
+    gives_up_and_opens(ann, party)
+    solves(ann, league)
+
+    tab = ann.open_tab("/practice/{league}")
+    expect tab.is_visible("You already count as having seen this family.")
+    tab.click("Open the solution")
+    expect tab.count(css("dialog")) == 0 and tab.is_visible("The trick of League is to halve.")
+
+    office = tess.open_tab("/families/{hands}")
+    expect office.is_visible("Seen by 1 student")
+    expect office.texts(css(".sightings div > *")) == ["ann", "Opened “Party” on Mar 1, 2027"]
+  })
+}
+
 test "a student is asked before they give up" {
   play(() => {
     (_, ann, party) = small_school()
@@ -62,6 +82,27 @@ test "the third miss starts a countdown" {
     wait(61s)
     try_answer(tab, "45")
     expect tab.is_visible("Solved! You earned 5 points.")
+  })
+}
+
+test "the pause grows to ten minutes and outlasts a reload, and the last five tries are shown" {
+  set_time_limit(120s)
+  play(() => {
+    (_, ann, party) = small_school()
+    tab = ann.open_tab("/practice/{party}")
+    for guess in 1..=12 {
+      wait(1s * look_at(ann, party).seconds_to_wait + 1s)
+      try_answer(tab, "{guess}")
+    }
+
+    expect tab.is_visible("Try again in 10:00") and tab.is_disabled("Check")
+    expect tab.texts(css(".misses > *")) == ["12 tries so far:", "…", "8", "9", "10", "11", "12"]
+
+    wait(61s)
+    tab.reload()
+    expect tab.is_visible("Try again in 8:59")
+    wait(9m)
+    expect tab.count(css("[role=timer]")) == 0 and tab.is_enabled("Check")
   })
 }
 

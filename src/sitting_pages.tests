@@ -1,12 +1,14 @@
 // A student sits a contest through the page.
 import test_tabs { BrowserTab, css }
-import server/scenarios { becomes_true, wait }
+import server/scenarios { TestClient, becomes_true, wait }
 import ./helpers {
-  SmallContest, add_family, add_problem, contents_of, edit_problem, gives_up_and_opens, invited,
-  planned_contest, publishes, saved_answers, saves, sits, small_contest, starts,
+  SmallContest, add_family, add_problem, contents_of, edit_problem, gives_up_and_opens,
+  holds_with_answer, invited, planned_contest, publishes, result_lines, saved_answers, saves, sits,
+  small_contest, stage_of, starts,
 }
 import ./main { play }
 import ./stages
+import ./contests
 
 with scenarios, test_tabs
 
@@ -74,6 +76,19 @@ test "a student opens the paper, and saves, changes and clears their answers" {
   })
 }
 
+test "an entrant's clock is in the danger color for the last minute" {
+  play(() => {
+    SmallContest { tess, ann, id, .. } = small_contest()
+    tess.send(Server.stages.start(contents_of(tess, id), 2))
+    tab = ann.open_tab("/my-contests/{id}")
+    expect tab.texts(css(".time-left")) == ["2:00 left"]
+    wait(50s)
+    expect tab.count(css(".time-left.danger")) == 0
+    wait(20s)
+    expect tab.count(css(".time-left.danger")) == 1
+  })
+}
+
 test "an answer that can't be sent isn't shown as saved" {
   play(() => {
     SmallContest { tess, ann, id, .. } = small_contest()
@@ -124,5 +139,30 @@ test "a student reads their own results, except while another contest runs" {
     expect tab.has_text(css(".alert"), "closed while another of your contests is running")
     tab.click("Contests")
     expect tab.texts(css(".contest h2")) == ["Autumn", "Spring"]
+  })
+}
+
+fn listed_contests(who: TestClient) -> List<Text> {
+  who.open_tab("/my-contests").texts(css(".contest > *"))
+}
+
+test "an entrant's list says what became of a contest, and a new title leaves it published" {
+  play(() => {
+    SmallContest { tess, ann, id, .. } = small_contest()
+    (bo, bo_id) = invited("bo")
+    tess.send(Server.contests.set_entered(id, [bo_id], true))
+    holds_with_answer(tess, ann, id, "45")
+    expect listed_contests(ann) == ["Autumn", "It has ended, and the results aren't out yet."]
+    expect listed_contests(bo) == ["Autumn", "You didn't sit it."]
+
+    publishes(tess, id)
+    office = tess.open_tab("/contests/{id}")
+    office.click("Edit")
+    office.type("Title", "Final")
+    office.click("Save")
+    expect listed_contests(ann) == ["Final", "The results are out."]
+    expect listed_contests(bo) == ["Final", "You didn't sit it."]
+    expect stage_of(tess, id) is :published
+    expect result_lines(tess, id) == ["1. ann 5: 45✓", "bo absent"]
   })
 }

@@ -3,8 +3,8 @@ import test_tabs { css }
 import server/scenarios { TestClient, becomes_true }
 import ./contests
 import ./helpers {
-  add_contest, add_family, add_problem, id_of, invited, joined, new_teacher, opens, signed_in,
-  small_school, solves, table_rows,
+  add_contest, add_family, add_problem, holds_on_paper, id_of, invited, joined, new_teacher, opens,
+  planned_contest, ranked_rows, signed_in, small_school, solves, starts, table_rows,
 }
 import ./main { play }
 import ./account
@@ -134,6 +134,25 @@ test "a namesake's address is in each of the teachers' other lists and records, 
 
     expect table_rows(ann.open_tab("/standings")) == ["1|sam lee|1|5"]
     expect ann.send(Server.students.namesakes()) fails e and e.kind is :forbidden
+  })
+}
+
+test "namesakes have their addresses among those who sat a family, and as latecomers" {
+  play(() => {
+    (tess, _, party) = small_school()
+    [first_id, second_id] = ["sam1", "sam2"].map(name => invited(name).1) else never
+    renames(tess, first_id, "sam1", "Sam")
+    renames(tess, second_id, "sam2", "Sam")
+    holds_on_paper(tess, planned_contest(tess, "Winter", [first_id], [party]))
+    spring = planned_contest(tess, "Spring", [first_id], [party])
+    starts(tess, spring)
+
+    tab = tess.open_tab("/contests/{spring}")
+    expect ranked_rows(tab) == [
+      "1|Handshakes|1 of 1 fresh|No entrant has opened a solution.|Sat in a contest by Sam (sam1@example.com)",
+    ]
+    tab.click("Sam (sam2@example.com)")
+    expect tab.is_visible("Enter Sam (sam2@example.com) late?")
   })
 }
 

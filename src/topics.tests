@@ -3,6 +3,7 @@ import test_tabs { BrowserTab, css }
 import server/scenarios { becomes_true, wait }
 import ./helpers {
   add_family, add_problem, gives_up_and_opens, invited, new_teacher, planned_contest, ranked_rows,
+  small_school,
 }
 import ./main { play }
 
@@ -158,5 +159,26 @@ test "a chosen topic stays chosen when a colleague adds another spelling of it" 
       "1|Chords|1 of 1 fresh|No entrant has opened a solution.",
     ]
     expect table.texts(css(".row-link")) == ["Acute", "Longest"]
+  })
+}
+
+fn found_by(tab: BrowserTab, search: Str) -> List<Text> {
+  tab.type("Search", search)
+  tab.texts(css(".family h2"))
+}
+
+test "a search finds a topic by itself, or straight after its family's name" {
+  play(() => {
+    (tess, ann, _) = small_school()
+    _ = add_problem(tess, add_family(tess, "Games", "Logic"), "Nim")
+    (office, practice) = (tess.open_tab("/families"), ann.open_tab("/practice"))
+    for tab in [office, practice] {
+      expect found_by(tab, "handshakes counting") == ["Handshakes"]
+      expect found_by(tab, "logic") == ["Games"]
+    }
+
+    expect found_by(practice, "party handshakes") == ["Handshakes"]
+    expect found_by(office, "zed") == [] and office.is_visible("No family matches that.")
+    expect found_by(practice, "zed") == [] and practice.is_visible("No problem matches that.")
   })
 }
