@@ -14,11 +14,11 @@ import server/members
 import server/private_rows
 import server/saved_state
 import ./access
-import ./change_rules
 import ./people
 import ./practice
 import ./privacy  // so that its claims are proved
 import ./routes
+import ./rules/practice_rules
 import ./state { database }
 
 // These are the only ways to look inside a private row, such as a solution.
@@ -31,8 +31,8 @@ claim never uses private_rows.read_as except [
 ]
 
 // Any other caller could mark guesses without counting them, and so give an answer away.
-claim never uses access.is_right_answer except [practice.answer, change_rules.points_are_earned]
-claim never uses change_rules.points_are_earned except [state.State.rules]
+claim never uses access.is_right_answer except [practice.answer, practice_rules.points_are_earned]
+claim never uses practice_rules.points_are_earned except [state.State.rules]
 
 // Any other caller could forget that someone has been a teacher.
 claim never uses members.set_role except [people.give_role]

@@ -8,6 +8,7 @@ import ./families { ListedFamily }
 import ./ranking
 import ./roles { Role }
 import ./roster { Enrolled }
+import ./rules/exposure_rules
 import ./sat { ContestsByFamily }
 import ./state { State }
 
@@ -45,7 +46,7 @@ export query plan(teacher: Staff, db: State, id: Text) -> Plan {
   }
 
   // No entrant who has opened a problem's solution passes for fresh beside that problem.
-  claim if succeeds and db.is_fair() {
+  claim if succeeds and exposure_rules.is_fair(db) {
     every it in result.ranking { names_each_opener(it, db, result.entrant_ids) }
   }
 

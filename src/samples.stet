@@ -1,9 +1,9 @@
 // A few families to look around with, which a teacher can add to an empty site.
 import calls
 import server/backend { Staff, Tx }
-import ./change_rules
 import ./problems { Content }
 import ./rows { Family }
+import ./rules/teaching_rules
 import ./state { State }
 
 export mutation load(_: Staff, edit db: State, edit tx: Tx) {
@@ -12,13 +12,13 @@ export mutation load(_: Staff, edit db: State, edit tx: Tx) {
   }
 
   for sample in samples {
-    invariant only_adds(old db, db) and change_rules.new_answers_are_plain(old db, db)
+    invariant only_adds(old db, db) and teaching_rules.new_answers_are_plain(old db, db)
 
     family_id = tx.new_id()
     db.families.insert(family_id, sample.family)
     for content in sample.contents {
       invariant only_adds(old db, db) and db.families.row(family_id) is not none
-      invariant change_rules.new_answers_are_plain(old db, db)
+      invariant teaching_rules.new_answers_are_plain(old db, db)
 
       problems.insert(edit db, tx.new_id(), family_id, content)
     }

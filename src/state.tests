@@ -100,7 +100,7 @@ test "a teacher can only make someone a student, and an admin gives the other ro
   role = each(Role.waiting, :teacher, :admin)
   expect may_appoint("admin", role, is_enrolled: false)
   expect not may_appoint(each("tess", "ann", "walt"), role, is_enrolled: false)
-  expect not change_rules.may_give_role(Role.student.rank(), Role.student.rank())
+  expect not people_rules.may_give_role(Role.student.rank(), Role.student.rank())
 }
 
 test "the list of students follows each change of role" {

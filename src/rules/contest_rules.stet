@@ -1,11 +1,58 @@
-// What the rules in state.stet about holding a contest mean. Like those in change_rules.stet, they
-// compare the State before a change with the State after it.
-import ./access
-import ./roles { Role }
-import ./rows { Credit }
-import ./state { State }
+// The rules for holding a contest. What its right answers earn in practice is in credit_rules.stet.
+import server/saved_state { Tx }
+import ../access
+import ../roles { Role }
+import ../state { State }
 
-pub fn stages_go_forward(before: State, after: State, now: Moment, is_teacher: Bool) -> Bool {
+pub fn check_change(before: State, after: State, edit tx: Tx) {
+  is_teacher = tx.role >= Role.teacher.rank()
+
+  kept_stages = tx.keeps_rule(
+    "a contest never goes back, and only a teacher or the clock moves it on",
+    stages_go_forward(before, after, tx.now, is_teacher),
+  )
+  proved require kept_stages
+
+  kept_papers = tx.keeps_rule(
+    "a paper is fixed once, as its contest stops being planned",
+    papers_stay_fixed(before, after),
+  )
+  proved require kept_papers
+
+  kept_practice_closed = tx.keeps_rule(
+    "nobody practices during their contest",
+    entrants_do_not_practice(before, after, tx.now),
+  )
+  proved require kept_practice_closed
+
+  kept_sittings =
+    tx.keeps_rule("a sitting is for good, and so is its contest", sittings_stay(before, after))
+  proved require kept_sittings
+
+  kept_own_sitting = tx.keeps_rule(
+    "only an entrant sits a contest, by choice while it runs or as it's recorded on paper",
+    sittings_are_chosen(before, after, tx.now, tx.user_id, tx.role),
+  )
+  proved require kept_own_sitting
+
+  kept_answers = tx.keeps_rule(
+    "a contest answer is only changed by its sitter, and before the end",
+    answers_are_in_time(before, after, tx.now, tx.user_id),
+  )
+  proved require kept_answers
+
+  kept_placings = tx.keeps_rule(
+    "marks and places are saved as their contest is published, and never change",
+    placings_stay_fixed(before, after),
+  )
+  proved require kept_placings
+
+  if not tx.skips_proof {
+    proved require entrants_stay(before, after, tx.now)
+  }
+}
+
+fn stages_go_forward(before: State, after: State, now: Moment, is_teacher: Bool) -> Bool {
   after.stages.all_changes(before.stages, (id, _, new_stage) => {
     stage = new_stage else return is_teacher and not after.contests.has(id)
     match (before.stage(id).as_of(now), stage) {
@@ -17,7 +64,7 @@ pub fn stages_go_forward(before: State, after: State, now: Moment, is_teacher: B
   })
 }
 
-pub fn papers_stay_fixed(before: State, after: State) -> Bool {
+fn papers_stay_fixed(before: State, after: State) -> Bool {
   after.fixed_papers.all_changes(before.fixed_papers, (id, _, new_paper) => match new_paper {
     some(_) => before.stage(id) is :planned and after.stage(id) is not :planned
     none => not after.contests.has(id)
@@ -25,7 +72,7 @@ pub fn papers_stay_fixed(before: State, after: State) -> Bool {
 }
 
 // An outcome goes by the State after, since the change that ends a contest pays any credits.
-pub fn entrants_do_not_practice(before: State, after: State, now: Moment) -> Bool {
+fn entrants_do_not_practice(before: State, after: State, now: Moment) -> Bool {
   after.misses.all_changes(
     before.misses,
     (key, _, _) => not access.is_competing(before, key.1, now),
@@ -40,20 +87,14 @@ pub fn entrants_do_not_practice(before: State, after: State, now: Moment) -> Boo
     )
 }
 
-pub fn sittings_stay(before: State, after: State) -> Bool {
+fn sittings_stay(before: State, after: State) -> Bool {
   after.sittings.all_old_rows(before.sittings, _ => false)
     and after.contests.all_changes(before.contests, (id, _, contest) => {
       contest is not none or after.sittings.count_under(id) == 0
     })
 }
 
-pub fn sittings_are_chosen(
-  before: State,
-  after: State,
-  now: Moment,
-  user_id: Str,
-  rank: Int,
-) -> Bool {
+fn sittings_are_chosen(before: State, after: State, now: Moment, user_id: Str, rank: Int) -> Bool {
   after.sittings.all_changes(before.sittings, (key, _, _) => {
     (contest_id, student_id) = key
     if before.stage(contest_id) is :planned { return after.stage(contest_id) is :held_on_paper }
@@ -64,7 +105,7 @@ pub fn sittings_are_chosen(
   })
 }
 
-pub fn answers_are_in_time(before: State, after: State, now: Moment, user_id: Str) -> Bool {
+fn answers_are_in_time(before: State, after: State, now: Moment, user_id: Str) -> Bool {
   after.contest_answers.all_changes(before.contest_answers, (key, _, _) => {
     (contest_id, student_id, _) = key
     student_id == user_id
@@ -73,39 +114,13 @@ pub fn answers_are_in_time(before: State, after: State, now: Moment, user_id: St
   })
 }
 
-pub fn placings_stay_fixed(before: State, after: State) -> Bool {
+fn placings_stay_fixed(before: State, after: State) -> Bool {
   after.placings.all_changes(before.placings, (key, _, _) => {
     before.stage(key.0) is not :published and after.stage(key.0) is :published
   })
 }
 
-pub fn credits_are_earned(before: State, after: State) -> Bool {
-  after.credits.all_changes(before.credits, (key, old_credit, new_credit) => {
-    (none, some(credit)) = (old_credit, new_credit) else return false
-    (problem_id, student_id) = key
-    Credit { contest_id, position, answer, points } = credit
-    before.stage(contest_id) is not :published
-      and after.stage(contest_id) is :published
-      and after.placings.get((contest_id, student_id))?.marks.get(position) == true
-      and before.contest_answers.get((contest_id, student_id, position)) == answer
-      and not before.outcomes.has(key)
-      and before.problems.get(problem_id) is some(problem)
-      and problem.is_posted
-      and problem.points == points
-  })
-}
-
-// The rule above can't read a paper, so this adds that the answer was to that problem.
-pub spec fn credits_fit_their_papers(before: State, after: State) -> Bool {
-  every key: (Text, Text) {
-    if before.credits.row(key) is none and after.credits.row(key) is some(credit) {
-      access.paper_in(before.fixed_papers.row(credit.contest_id)) is some(paper)
-        and paper.get(credit.position)?.problem_id == key.0
-    }
-  }
-}
-
-pub spec fn entrants_stay(before: State, after: State, now: Moment) -> Bool {
+spec fn entrants_stay(before: State, after: State, now: Moment) -> Bool {
   every id: Text {
     if before.stage(id) is not :planned
         and access.saved_contest(before, id) is some(was)
