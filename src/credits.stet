@@ -30,7 +30,7 @@ pub fn grant(edit db: State, contest_id: Str, paper: [FixedProblem], placings: [
 pub fn pay(edit db: State, now: Moment) {
   claim only_pays(old db, db, now)
   claim every key: (Text, Text) {
-    if db.unpaid_credits.row(key) is not none { access.is_competing(db, key.1, now) }
+    if db.unpaid_credits.row(key) is not none { has_to_wait(db, key, now) }
   }
 
   // The store is much quicker to remove a change's own new rows from the end.
@@ -38,10 +38,11 @@ pub fn pay(edit db: State, now: Moment) {
   for done, key in keys {
     invariant only_pays(old db, db, now)
     invariant every i in 0..done {
-      db.unpaid_credits.row(keys[i]) is none or access.is_competing(db, keys[i].1, now)
+      db.unpaid_credits.row(keys[i]) is none or has_to_wait(db, keys[i], now)
     }
 
-    if access.is_competing(db, key.1, now) { continue }
+    (_, student_id) = key
+    if access.is_competing(db, student_id, now) { continue }
     credit = db.credits.get(key) else panic("no credit is ever removed")
     db.outcomes.insert(key, Outcome { verdict: credit.verdict(), at: now })
     db.unpaid_credits.remove(key)
@@ -57,9 +58,15 @@ pub fn points_added(db: State, contest_id: Str, student_id: Str, paper: [FixedPr
 
 // ## What the credits promise
 
+spec fn has_to_wait(db: State, key: (Text, Text), now: Moment) -> Bool {
+  (_, student_id) = key
+  access.is_competing(db, student_id, now)
+}
+
 // A right answer to this problem has nothing more to earn.
 spec fn is_counted(db: State, key: (Text, Text)) -> Bool {
-  db.problems.row(key.0)?.is_posted != true
+  (problem_id, _) = key
+  db.problems.row(problem_id)?.is_posted != true
     or db.outcomes.row(key) is not none
     or db.credits.row(key) is not none
 }
@@ -70,8 +77,8 @@ spec fn counts_each(
   position: Int,
   placings: [(Text, Placing)],
 ) -> Bool {
-  every it in placings {
-    it.1.marks.get(position) != true or is_counted(db, (problem_id, it.0))
+  every (student_id, placing) in placings {
+    placing.marks.get(position) != true or is_counted(db, (problem_id, student_id))
   }
 }
 
@@ -84,16 +91,19 @@ spec fn only_grants(
   placings: [(Text, Placing)],
 ) -> Bool {
   every key: (Text, Text) {
+    (problem_id, student_id) = key
     (after.credits.row(key) == before.credits.row(key)
         and after.unpaid_credits.row(key) == before.unpaid_credits.row(key))
       or (not is_counted(before, key)
         and after.unpaid_credits.row(key) is not none
         and after.credits.row(key) is some(credit)
         and credit.contest_id == contest_id
-        and credit.points == before.problems.row(key.0)?.points
-        and credit.answer == before.contest_answers.row((contest_id, key.1, credit.position))
-        and paper.get(credit.position)?.problem_id == key.0
-        and any it in placings { it.0 == key.1 and it.1.marks.get(credit.position) == true })
+        and credit.points == before.problems.row(problem_id)?.points
+        and credit.answer == before.contest_answers.row((contest_id, student_id, credit.position))
+        and paper.get(credit.position)?.problem_id == problem_id
+        and any (sitter_id, placing) in placings {
+          sitter_id == student_id and placing.marks.get(credit.position) == true
+        })
   }
 }
 
@@ -103,7 +113,7 @@ spec fn only_pays(before: State, after: State, now: Moment) -> Bool {
     (after.outcomes.row(key) == before.outcomes.row(key)
         and after.unpaid_credits.row(key) == before.unpaid_credits.row(key))
       or (before.outcomes.row(key) is none
-        and not access.is_competing(before, key.1, now)
+        and not has_to_wait(before, key, now)
         and after.unpaid_credits.row(key) is none
         and before.credits.row(key) is some(credit)
         and after.outcomes.row(key)?.verdict == credit.verdict())

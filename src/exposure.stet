@@ -11,8 +11,9 @@ pub fn record(edit db: State, family_id: Str, student_id: Str, problem_id: Str) 
 
 pub spec fn openers_have_seen(db: State, problem_id: Str, family_id: Str) -> Bool {
   every key: (Text, Text) {
-    if key.0 == problem_id and db.openings.row(key) is not none {
-      db.exposures.row((family_id, key.1)) is not none
+    (opened_id, student_id) = key
+    if opened_id == problem_id and db.openings.row(key) is not none {
+      db.exposures.row((family_id, student_id)) is not none
     }
   }
 }
@@ -25,21 +26,23 @@ pub spec fn only_adds_openers(
   family_id: Str,
 ) -> Bool {
   every key: (Text, Text) {
+    (exposed_to, student_id) = key
     after.exposures.row(key) == before.exposures.row(key)
       or (before.exposures.row(key) is none
-        and key.0 == family_id
+        and exposed_to == family_id
         and after.exposures.row(key)?.problem_id == problem_id
-        and after.openings.row((problem_id, key.1)) is not none)
+        and after.openings.row((problem_id, student_id)) is not none)
   }
 }
 
 // Each exposure is as it was, or is a new one to the second family, for someone who saw the first.
 spec fn only_passes_on(before: State, after: State, from_id: Str, to_id: Str) -> Bool {
   every key: (Text, Text) {
+    (family_id, student_id) = key
     after.exposures.row(key) == before.exposures.row(key)
       or (before.exposures.row(key) is none
-        and key.0 == to_id
-        and before.exposures.row((from_id, key.1)) is not none)
+        and family_id == to_id
+        and before.exposures.row((from_id, student_id)) is not none)
   }
 }
 
@@ -49,11 +52,13 @@ pub fn follow_problem(edit db: State, problem_id: Str, family_id: Str) {
   claim only_adds_openers(old db, db, problem_id, family_id)
 
   openings = db.openings.all().under(problem_id).keys()
-  for done, opening in openings {
+  for done, (_, student_id) in openings {
     invariant only_adds_openers(old db, db, problem_id, family_id)
-    invariant every i in 0..done { db.exposures.row((family_id, openings[i].1)) is not none }
+    invariant every (_, done_id) in openings[..done] {
+      db.exposures.row((family_id, done_id)) is not none
+    }
 
-    record(edit db, family_id, opening.1, problem_id)
+    record(edit db, family_id, student_id, problem_id)
   }
 }
 
@@ -70,9 +75,10 @@ pub fn follow_family(edit db: State, from_id: Str, to_id: Str) {
   keys = db.exposures.all().under(from_id).keys()
   for done, key in keys {
     invariant only_passes_on(old db, db, from_id, to_id)
-    invariant every i in 0..done { db.exposures.row((to_id, keys[i].1)) is not none }
+    invariant every (_, done_id) in keys[..done] { db.exposures.row((to_id, done_id)) is not none }
 
+    (_, student_id) = key
     earlier = db.exposures.get(key) else panic("no exposure is ever removed")
-    record(edit db, to_id, key.1, earlier.problem_id)
+    record(edit db, to_id, student_id, earlier.problem_id)
   }
 }

@@ -115,7 +115,8 @@ pub fn no_solution_or_mark_changes_a_reply_during_a_contest(
   asked: Query,
   problem_id: Text,
   solution: Private<Solution>,
-  key: (Text, Text),
+  contest_id: Text,
+  student_id: Text,
   placing: Placing,
   credit: Credit,
 ) -> ProofOnly<Bool> fails nothing {
@@ -124,9 +125,9 @@ pub fn no_solution_or_mark_changes_a_reply_during_a_contest(
   if not access.is_competing(db, user.id, now) { return proof_only(true) }
   before = reply_to(user, db, now, asked)
   db.solutions.put(problem_id, solution)
-  db.placings.put(key, placing)
-  db.credits.put((problem_id, key.1), credit)
-  db.unpaid_credits.put((problem_id, key.1), ())
+  db.placings.put((contest_id, student_id), placing)
+  db.credits.put((problem_id, student_id), credit)
+  db.unpaid_credits.put((problem_id, student_id), ())
   after = reply_to(user, db, now, asked)
   proof_only(identical(before, after))
 }
@@ -136,7 +137,9 @@ pub fn classmates_contest_work_changes_no_reply(
   edit db: State,
   now: Now,
   asked: Query,
-  key: (Text, Text, Int),
+  contest_id: Text,
+  student_id: Text,
+  position: Int,
   answer: Answer,
   placing: Placing,
   problem_id: Text,
@@ -144,32 +147,32 @@ pub fn classmates_contest_work_changes_no_reply(
 ) -> ProofOnly<Bool> fails nothing {
   claim result
 
-  if key.1 == user.id { return proof_only(true) }
+  if student_id == user.id { return proof_only(true) }
   before = reply_to(user, db, now, asked)
-  db.contest_answers.put(key, answer)
-  db.placings.put((key.0, key.1), placing)
-  db.credits.put((problem_id, key.1), credit)
-  db.unpaid_credits.put((problem_id, key.1), ())
+  db.contest_answers.put((contest_id, student_id, position), answer)
+  db.placings.put((contest_id, student_id), placing)
+  db.credits.put((problem_id, student_id), credit)
+  db.unpaid_credits.put((problem_id, student_id), ())
   after = reply_to(user, db, now, asked)
   proof_only(identical(before, after))
 }
 
-// In the next three, a key ends with a student's id. A classmate's giving up is in a table that the
-// scores walk, so access.tests covers that.
+// A classmate's giving up is in a table that the scores walk, so access.tests covers that.
 
 pub fn classmates_guesses_change_no_reply(
   user: User,
   edit db: State,
   now: Now,
   asked: Query,
-  key: (Text, Text),
+  problem_id: Text,
+  student_id: Text,
   other: Misses,
 ) -> ProofOnly<Bool> fails nothing {
   claim result
 
-  if key.1 == user.id { return proof_only(true) }
+  if student_id == user.id { return proof_only(true) }
   before = reply_to(user, db, now, asked)
-  db.misses.put(key, other)
+  db.misses.put((problem_id, student_id), other)
   prove every id: Text {
     practice.progress(db, id, user.id) == practice.progress(old db, id, user.id)
   }
@@ -185,14 +188,15 @@ pub fn classmates_opening_changes_no_reply(
   edit db: State,
   now: Now,
   asked: Query,
-  key: (Text, Text),
+  problem_id: Text,
+  student_id: Text,
   other: Moment,
 ) -> ProofOnly<Bool> fails nothing {
   claim result
 
-  if key.1 == user.id { return proof_only(true) }
+  if student_id == user.id { return proof_only(true) }
   before = reply_to(user, db, now, asked)
-  db.openings.put(key, other)
+  db.openings.put((problem_id, student_id), other)
   after = reply_to(user, db, now, asked)
   proof_only(identical(before, after))
 }
@@ -202,14 +206,15 @@ pub fn classmates_exposure_changes_no_reply(
   edit db: State,
   now: Now,
   asked: Query,
-  key: (Text, Text),
+  family_id: Text,
+  student_id: Text,
   other: Exposure,
 ) -> ProofOnly<Bool> fails nothing {
   claim result
 
-  if key.1 == user.id { return proof_only(true) }
+  if student_id == user.id { return proof_only(true) }
   before = reply_to(user, db, now, asked)
-  db.exposures.put(key, other)
+  db.exposures.put((family_id, student_id), other)
   after = reply_to(user, db, now, asked)
   proof_only(identical(before, after))
 }

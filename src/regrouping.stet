@@ -109,11 +109,12 @@ export mutation merge(teacher: Staff, edit db: State, seen: Seen<ListedFamily>, 
 
   // Nobody is exposed to any other family, or without having seen the merged one.
   claim every key: (Text, Text) {
+    (family_id, student_id) = key
     db.exposures.row(key) == (old db).exposures.row(key)
-      or (key.0 == target_id
-        and ((old db).exposures.row((merged_id, key.1)) is not none
+      or (family_id == target_id
+        and ((old db).exposures.row((merged_id, student_id)) is not none
           or (db.exposures.row(key) is some(added)
-            and has_opened(old db, key.1, added.problem_id, merged_id))))
+            and has_opened(old db, student_id, added.problem_id, merged_id))))
   }
 
   id = seen.value.id
@@ -171,11 +172,12 @@ spec fn only_moves(before: State, after: State, family_id: Str, target_id: Str) 
 // Each exposure is as it was, or is a new one to the target, by one of the family's problems.
 spec fn only_exposes_openers(before: State, after: State, family_id: Str, target_id: Str) -> Bool {
   every key: (Text, Text) {
+    (exposed_to, student_id) = key
     after.exposures.row(key) == before.exposures.row(key)
-      or (key.0 == target_id
+      or (exposed_to == target_id
         and before.exposures.row(key) is none
         and after.exposures.row(key) is some(added)
-        and has_opened(before, key.1, added.problem_id, family_id))
+        and has_opened(before, student_id, added.problem_id, family_id))
   }
 }
 

@@ -17,8 +17,9 @@ pub fn contests_by_family(db: State, teacher: Staff) -> ContestsByFamily {
   contest_ids = db.fixed_papers.all().keys()
   for done, contest_id in contest_ids {
     invariant every key: (Text, Text) {
-      lists(found, key.0, key.1)
-        == (contest_ids[..done].has(key.1) and is_on_paper(db, key.0, key.1))
+      (family_id, id) = key
+      lists(found, family_id, id)
+        == (contest_ids[..done].has(id) and is_on_paper(db, family_id, id))
     }
 
     add_paper(edit found, db, contest_id, access.fixed_paper(db, teacher, contest_id) else [])
@@ -29,15 +30,18 @@ pub fn contests_by_family(db: State, teacher: Staff) -> ContestsByFamily {
 
 fn add_paper(edit found: ContestsByFamily, db: State, contest_id: Str, paper: [FixedProblem]) {
   claim every key: (Text, Text) {
-    lists(found, key.0, key.1)
-      == (lists(old found, key.0, key.1) or (key.1 == contest_id and has_family(paper, db, key.0)))
+    (family_id, id) = key
+    lists(found, family_id, id)
+      == (lists(old found, family_id, id)
+        or (id == contest_id and has_family(paper, db, family_id)))
   }
 
   for done, fixed in paper {
     invariant every key: (Text, Text) {
-      lists(found, key.0, key.1)
-        == (lists(old found, key.0, key.1)
-          or (key.1 == contest_id and has_family(paper[..done], db, key.0)))
+      (family_id, id) = key
+      lists(found, family_id, id)
+        == (lists(old found, family_id, id)
+          or (id == contest_id and has_family(paper[..done], db, family_id)))
     }
 
     problem = db.problems.get(fixed.problem_id) else panic("a problem on a paper isn't deleted")
@@ -60,7 +64,8 @@ pub spec fn has_met(db: State, family_id: Str, student_id: Str) -> Bool {
 
 pub spec fn is_up_to_date(contests: ContestsByFamily, db: State) -> Bool {
   every key: (Text, Text) {
-    lists(contests, key.0, key.1) == is_on_paper(db, key.0, key.1)
+    (family_id, contest_id) = key
+    lists(contests, family_id, contest_id) == is_on_paper(db, family_id, contest_id)
   }
 }
 

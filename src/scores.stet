@@ -23,7 +23,7 @@ spec fn points_of(db: State, student_id: Str) -> Int {
 
 // This goes through everyone's outcomes, where the code uses an index.
 spec fn outcomes_of(db: State, student_id: Str) -> [((Text, Text), Outcome)] {
-  db.outcomes.entries().filter(row => row.0.1 == student_id)
+  db.outcomes.entries().filter((((_, owner_id), _)) => owner_id == student_id)
 }
 
 pub fn score_of(db: State, student_id: Str) -> Score {

@@ -38,9 +38,12 @@ export mutation record_on_paper(teacher: Staff, edit db: State, seen: Seen<Conte
   // Just its entrants have then sat it.
   claim if succeeds and access.saved_contest(old db, held_id) is some(planned) {
     every key: (Text, Text) {
+      (contest_id, sitter_id) = key
       (db.sittings.row(key) is not none)
         == ((old db).sittings.row(key) is not none
-          or (key.0 == held_id and planned.entrant_ids.has(key.1) and roster.is_student(db, key.1)))
+          or (contest_id == held_id
+            and planned.entrant_ids.has(sitter_id)
+            and roster.is_student(db, sitter_id)))
     }
   }
 
@@ -53,8 +56,9 @@ export mutation record_on_paper(teacher: Staff, edit db: State, seen: Seen<Conte
   contests.save(edit db, id, Contest { ..contest, entrant_ids: Set.of(entrant_ids) })
   for done, student_id in entrant_ids {
     invariant every key: (Text, Text) {
+      (contest_id, sitter_id) = key
       db.sittings.row(key)
-        == if key.0 == id and entrant_ids[..done].has(key.1) {
+        == if contest_id == id and entrant_ids[..done].has(sitter_id) {
           some(())
         } else {
           (old db).sittings.row(key)

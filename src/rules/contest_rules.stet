@@ -75,15 +75,15 @@ fn papers_stay_fixed(before: State, after: State) -> Bool {
 fn entrants_do_not_practice(before: State, after: State, now: Moment) -> Bool {
   after.misses.all_changes(
     before.misses,
-    (key, _, _) => not access.is_competing(before, key.1, now),
+    ((_, student_id), _, _) => not access.is_competing(before, student_id, now),
   )
     and after.outcomes.all_changes(
       before.outcomes,
-      (key, _, _) => not access.is_competing(after, key.1, now),
+      ((_, student_id), _, _) => not access.is_competing(after, student_id, now),
     )
     and after.openings.all_changes(
       before.openings,
-      (key, _, _) => not access.is_competing(before, key.1, now),
+      ((_, student_id), _, _) => not access.is_competing(before, student_id, now),
     )
 }
 
@@ -95,8 +95,7 @@ fn sittings_stay(before: State, after: State) -> Bool {
 }
 
 fn sittings_are_chosen(before: State, after: State, now: Moment, user_id: Str, rank: Int) -> Bool {
-  after.sittings.all_changes(before.sittings, (key, _, _) => {
-    (contest_id, student_id) = key
+  after.sittings.all_changes(before.sittings, ((contest_id, student_id), _, _) => {
     if before.stage(contest_id) is :planned { return after.stage(contest_id) is :held_on_paper }
     student_id == user_id
       and rank == Role.student.rank()
@@ -106,8 +105,7 @@ fn sittings_are_chosen(before: State, after: State, now: Moment, user_id: Str, r
 }
 
 fn answers_are_in_time(before: State, after: State, now: Moment, user_id: Str) -> Bool {
-  after.contest_answers.all_changes(before.contest_answers, (key, _, _) => {
-    (contest_id, student_id, _) = key
+  after.contest_answers.all_changes(before.contest_answers, ((contest_id, student_id, _), _, _) => {
     student_id == user_id
       and before.sittings.has((contest_id, student_id))
       and before.stage(contest_id).as_of(now) is :running(_)
@@ -115,8 +113,8 @@ fn answers_are_in_time(before: State, after: State, now: Moment, user_id: Str) -
 }
 
 fn placings_stay_fixed(before: State, after: State) -> Bool {
-  after.placings.all_changes(before.placings, (key, _, _) => {
-    before.stage(key.0) is not :published and after.stage(key.0) is :published
+  after.placings.all_changes(before.placings, ((contest_id, _), _, _) => {
+    before.stage(contest_id) is not :published and after.stage(contest_id) is :published
   })
 }
 

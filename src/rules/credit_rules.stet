@@ -36,9 +36,10 @@ fn credits_are_earned(before: State, after: State) -> Bool {
 // The rule above can't read a paper, so this adds that the answer was to that problem.
 spec fn credits_fit_their_papers(before: State, after: State) -> Bool {
   every key: (Text, Text) {
+    (problem_id, _) = key
     if before.credits.row(key) is none and after.credits.row(key) is some(credit) {
       access.paper_in(before.fixed_papers.row(credit.contest_id)) is some(paper)
-        and paper.get(credit.position)?.problem_id == key.0
+        and paper.get(credit.position)?.problem_id == problem_id
     }
   }
 }
@@ -47,9 +48,10 @@ spec fn credits_fit_their_papers(before: State, after: State) -> Bool {
 // else is waiting for a contest that its student is in, and whose end hasn't been saved.
 spec fn honors_credits(db: State) -> Bool {
   every key: (Text, Text) {
+    (_, student_id) = key
     if db.unpaid_credits.row(key) is not none {
       db.credits.row(key) is not none and db.outcomes.row(key) is none and any id: Text {
-        db.stage(id) is :running(_) and access.is_entrant(db, key.1, id)
+        db.stage(id) is :running(_) and access.is_entrant(db, student_id, id)
       }
     } else if db.credits.row(key) is some(credit) {
       db.outcomes.row(key)?.verdict == :solved(credit.answer, credit.points)

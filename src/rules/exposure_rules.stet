@@ -16,7 +16,7 @@ pub fn check_change(before: State, after: State, edit tx: Tx) {
 
   kept_own_exposure = tx.keeps_rule(
     "only a teacher's change exposes someone else",
-    is_teacher or after.exposures.all_changes(before.exposures, (key, _, _) => key.1 == tx.user_id),
+    is_teacher or exposes_only(before, after, tx.user_id),
   )
   proved require kept_own_exposure
 
@@ -45,12 +45,16 @@ pub fn check_rows(before: State, after: State, edit checks: Checks) {
   proved require kept_reasons
 }
 
+fn exposes_only(before: State, after: State, user_id: Str) -> Bool {
+  after.exposures.all_changes(before.exposures, ((_, student_id), _, _) => student_id == user_id)
+}
+
 // Exposure can't be undone, so it mustn't reach a family that the student has seen nothing of.
 fn exposures_fit_their_families(before: State, after: State) -> Bool {
-  after.exposures.all_changes(before.exposures, (key, _, new_exposure) => {
+  after.exposures.all_changes(before.exposures, ((family_id, student_id), _, new_exposure) => {
     added = new_exposure else return true
-    after.problems.get(added.problem_id)?.family_id == key.0
-      or is_inherited(before, after, key.0, key.1)
+    after.problems.get(added.problem_id)?.family_id == family_id
+      or is_inherited(before, after, family_id, student_id)
   })
 }
 
@@ -82,7 +86,8 @@ fn openers_are_exposed(before: State, after: State) -> Bool {
 fn have_followed(db: State, problem_id: Str, family_id: Str) -> Bool {
   claim result == exposure.openers_have_seen(db, problem_id, family_id)
 
-  db.openings.all().under(problem_id).keys().all(key => db.exposures.has((family_id, key.1)))
+  openings = db.openings.all().under(problem_id).keys()
+  openings.all(((_, student_id)) => db.exposures.has((family_id, student_id)))
 }
 
 fn is_exposed(db: State, opening: (Text, Text)) -> Bool {
@@ -91,9 +96,9 @@ fn is_exposed(db: State, opening: (Text, Text)) -> Bool {
 }
 
 fn exposures_have_openings(before: State, after: State) -> Bool {
-  after.exposures.all_changes(before.exposures, (key, _, new_exposure) => {
+  after.exposures.all_changes(before.exposures, ((_, student_id), _, new_exposure) => {
     added = new_exposure else return true
-    after.openings.has((added.problem_id, key.1))
+    after.openings.has((added.problem_id, student_id))
   })
 }
 
@@ -101,10 +106,11 @@ fn exposures_have_openings(before: State, after: State) -> Bool {
 // a solution unearned, or could pass for fresh to the family that it's in today.
 pub spec fn is_fair(db: State) -> Bool {
   every key: (Text, Text) {
+    (problem_id, student_id) = key
     if db.openings.row(key) is not none {
       db.outcomes.row(key) is not none
-        and db.problems.row(key.0) is some(problem)
-        and db.exposures.row((problem.family_id, key.1)) is not none
+        and db.problems.row(problem_id) is some(problem)
+        and db.exposures.row((problem.family_id, student_id)) is not none
     }
   }
 }

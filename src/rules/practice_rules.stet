@@ -38,18 +38,28 @@ pub fn check_rows(before: State, after: State, edit checks: Checks) {
 
 fn is_own_work(before: State, after: State, user_id: Str, rank: Int) -> Bool {
   is_student = rank == Role.student.rank()
-  after.misses.all_changes(before.misses, (key, _, _) => is_student and key.1 == user_id)
+  after.misses.all_changes(before.misses, (key, _, _) => is_student and is_by(key, user_id))
     and after.outcomes.all_changes(before.outcomes, (key, _, _) => {
-      (is_student and key.1 == user_id) or is_credited(after, key)
+      (is_student and is_by(key, user_id)) or is_credited(after, key)
     })
-    and after.openings.all_changes(before.openings, (key, _, _) => is_student and key.1 == user_id)
+    and after.openings.all_changes(
+      before.openings,
+      (key, _, _) => is_student and is_by(key, user_id),
+    )
+}
+
+fn is_by(work: (Text, Text), user_id: Str) -> Bool {
+  (_, student_id) = work
+  student_id == user_id
 }
 
 pub fn points_are_earned(before: State, after: State) -> Bool {
   after.outcomes.all_changes(before.outcomes, (key, _, outcome) => {
+    (problem_id, _) = key
     some(:solved(answer, points)) = outcome?.verdict else return true
     if is_credited(after, key) { return true }
-    before.problems.get(key.0)?.points == points and access.is_right_answer(before, key.0, answer)
+    before.problems.get(problem_id)?.points == points
+      and access.is_right_answer(before, problem_id, answer)
   })
 }
 
