@@ -120,7 +120,7 @@ These four faults are known, and haven't been fixed.
 
 ## Reading the code
 
-Start with src/rows.stet and src/state.stet, which have the data and its rules, and src/access.stet, which says who sees what. src/practice.stet is a student's side, and src/planning.stet and src/ranking.stet rank the families. src/stages.stet starts and ends a contest, src/sitting.stet is an entrant's side, src/results.stet marks it, and src/credits.stet counts its right answers in practice. src/contest_story.tests follows three contests through, and src/credits_story.tests follows one into practice. src/privacy.stet proves that secrets are kept, and src/school_model.tests is the plain model. The screens are in site/src/.
+Start with src/rows.stet and src/state.stet, which have the data and its rules, and src/access.stet, which says who sees what. src/practice.stet is a student's side, and src/planning.stet and src/ranking.stet rank the families. src/stages.stet starts and ends a contest, src/sitting.stet is an entrant's side, src/contest_marks.stet marks it, src/publishing.stet publishes it, and src/credits.stet counts its right answers in practice. src/contest_story.tests follows three contests through, and src/credits_story.tests follows one into practice. src/privacy.stet proves that secrets are kept, and src/school_model.tests is the plain model. The screens are in site/src/.
 
 The page uses Stet's look, data tables, sortable list, dialogs, menus, toasts and combobox. It leaves out four parts that might have fitted:
 - MultiSelect, since a teacher ticking entrants needs to see a whole class at once.
