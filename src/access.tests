@@ -399,7 +399,7 @@ test "nor can a student tell the address of a namesake who is in the standings" 
 fn add_second_bo(admin: scenarios.TestClient, name: Str, problem_id: Str) -> scenarios.Reply {
   (student, id) = invited(name)
   solves(student, problem_id)
-  admin.post_call(Server.students.rename(id, calls.Edit<account.UserName>.of(name, "Bo")))
+  admin.post_call(Server.students.rename(id, calls.Edit<rows.UserName>.of(name, "Bo")))
 }
 
 // This route works at most once, so two_worlds can't find a call for it by itself.

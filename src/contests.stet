@@ -65,7 +65,7 @@ pub data Contents {
   paper: List<Text>,
 }
 
-pub fn as_seen(db: State, teacher: Staff, seen: Seen<Contents>) -> Contest {
+pub fn unchanged_contest(db: State, teacher: Staff, seen: Seen<Contents>) -> Contest {
   id = seen.value.id
   contest = access.contest(db, teacher, id)
   seen.check_unchanged(Contents {
@@ -81,7 +81,7 @@ pub fn as_seen(db: State, teacher: Staff, seen: Seen<Contents>) -> Contest {
 
 export mutation delete(teacher: Staff, edit db: State, now: Now, seen: Seen<Contents>) {
   id = seen.value.id
-  _ = as_seen(db, teacher, seen)
+  _ = unchanged_contest(db, teacher, seen)
   if db.sittings.count_under(id) > 0 {
     fail calls.invalid("Students have sat this contest, so it has to stay.")
   }

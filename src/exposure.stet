@@ -1,4 +1,9 @@
-// Which students have seen which families.
+// Which students are exposed to which families.
+//
+// The screens say that such a student has "seen" the family, and so do four fields of the replies:
+// `is_seen`, `has_seen_family`, `families_seen` and a record's `seen`. Renaming one would make the
+// server refuse the pages that are open during an upgrade. Anywhere else, `seen` is a `calls.Seen`,
+// which is what someone had on their screen when they decided something.
 import ./rows { Exposure }
 import ./state { State }
 
@@ -9,7 +14,7 @@ pub fn record(edit db: State, family_id: Str, student_id: Str, problem_id: Str) 
   db.exposures.insert((family_id, student_id), Exposure { problem_id })
 }
 
-pub spec fn openers_have_seen(db: State, problem_id: Str, family_id: Str) -> Bool {
+pub spec fn openers_are_exposed_to(db: State, problem_id: Str, family_id: Str) -> Bool {
   every key: (Text, Text) {
     (opened_id, student_id) = key
     if opened_id == problem_id and db.openings.row(key) is not none {
@@ -35,7 +40,7 @@ pub spec fn only_adds_openers(
   }
 }
 
-// Each exposure is as it was, or is a new one to the second family, for someone who saw the first.
+// Each exposure is as it was, or is a new one to the second family, passed on from the first.
 spec fn only_passes_on(before: State, after: State, from_id: Str, to_id: Str) -> Bool {
   every key: (Text, Text) {
     (family_id, student_id) = key
@@ -48,7 +53,7 @@ spec fn only_passes_on(before: State, after: State, from_id: Str, to_id: Str) ->
 
 // Exposes everyone who has opened this problem's solution to the family.
 pub fn follow_problem(edit db: State, problem_id: Str, family_id: Str) {
-  claim openers_have_seen(db, problem_id, family_id)
+  claim openers_are_exposed_to(db, problem_id, family_id)
   claim only_adds_openers(old db, db, problem_id, family_id)
 
   openings = db.openings.all().under(problem_id).keys()
@@ -62,7 +67,7 @@ pub fn follow_problem(edit db: State, problem_id: Str, family_id: Str) {
   }
 }
 
-// Exposes everyone who has seen one family to another.
+// Exposes everyone who is exposed to one family to another too.
 pub fn follow_family(edit db: State, from_id: Str, to_id: Str) {
   claim every student_id: Text {
     if (old db).exposures.row((from_id, student_id)) is not none {

@@ -8,13 +8,13 @@ import ./rows { Family, Problem, Title, Topic }
 import ./state { State }
 
 pub data Details { name: Title, topic: Topic }
-pub data Member { key id: Text, title: Text, points: Int, is_posted: Bool }
-pub data ListedFamily { key id: Text, details: Details, problems: List<Member> }
+pub data FamilyProblem { key id: Text, title: Text, points: Int, is_posted: Bool }
+pub data ListedFamily { key id: Text, details: Details, problems: List<FamilyProblem> }
 
 fn Details.new(family: Family) -> Details { Details { name: family.name, topic: family.topic } }
 
 pub spec fn has_its_problems(listed: ListedFamily, db: State) -> Bool {
-  every member in listed.problems { db.problems.row(member.id)?.family_id == listed.id }
+  every problem in listed.problems { db.problems.row(problem.id)?.family_id == listed.id }
     and every id: Text {
       if db.problems.row(id)?.family_id == listed.id {
         any it in listed.problems { it.id == id }
@@ -27,7 +27,7 @@ pub fn describe(db: State, id: Str, family: Family) -> ListedFamily {
 
   problems = db.problems.all_with_key(it => it.family, id).map(row => {
     Problem { title, points, is_posted, .. } = row.value()
-    Member { id: row.key(), title, points, is_posted }
+    FamilyProblem { id: row.key(), title, points, is_posted }
   })
 
   prove every problem_id: Text {

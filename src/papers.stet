@@ -5,7 +5,7 @@ import ./access
 import ./contests { Summary }
 import ./problems { FullProblem }
 import ./rows { Contest }
-import ./sat
+import ./past_papers
 import ./state { State }
 
 pub data Chosen { problem: FullProblem, exposed_count: Int, sat_count: Int }
@@ -15,7 +15,7 @@ export query one(teacher: Staff, db: State, id: Text) -> Paper {
   contest = access.contest(db, teacher, id)
   entrants = contests.entrants(db, contest)
   fixed_paper = access.fixed_paper(db, teacher, id) else []
-  by_family = sat.contests_by_family(db, teacher)
+  by_family = past_papers.contests_by_family(db, teacher)
   chosen = contest.paper.map(problem_id => {
     var problem = problems.full_problem(db, teacher, problem_id)
     if fixed_paper.first_where(it => it.problem_id == problem_id) is some(fixed) {
@@ -24,7 +24,8 @@ export query one(teacher: Staff, db: State, id: Text) -> Paper {
     }
 
     exposed_count = entrants.count(entrant => db.exposures.has((problem.family_id, entrant.id)))
-    sat_count = entrants.count(entrant => sat.has_sat(db, by_family, problem.family_id, entrant.id))
+    sat_count =
+      entrants.count(entrant => past_papers.has_sat(db, by_family, problem.family_id, entrant.id))
     Chosen { problem, exposed_count, sat_count }
   })
 

@@ -9,7 +9,7 @@ import ./ranking
 import ./roles { Role }
 import ./roster { Enrolled }
 import ./rules/exposure_rules
-import ./sat { ContestsByFamily }
+import ./past_papers { ContestsByFamily }
 import ./state { State }
 
 // Families that are equally fresh share a place.
@@ -56,7 +56,7 @@ export query plan(teacher: Staff, db: State, id: Text) -> Plan {
     summary: contests.summary(db, id, contest),
     students: roster.by_name(db),
     entrant_ids: entrants.map(entrant => entrant.id),
-    ranking: ranked_families(db, teacher, entrants, sat.contests_by_family(db, teacher)),
+    ranking: ranked_families(db, teacher, entrants, past_papers.contests_by_family(db, teacher)),
     paper: contest.paper,
   }
 }
@@ -69,7 +69,7 @@ fn ranked_families(
   by_family: ContestsByFamily,
 ) -> List<RankedFamily> {
   proved require every it in entrants { roster.is_named(it, db) }
-  proved require entrants.all_distinct(it => it.id) and sat.is_up_to_date(by_family, db)
+  proved require entrants.all_distinct(it => it.id) and past_papers.is_up_to_date(by_family, db)
 
   claim has_each_family_once(result, db)
   claim every it in result {
@@ -184,6 +184,6 @@ spec fn names_each_sitter(ranked: RankedFamily, db: State, entrant_ids: [Text]) 
     ranked.sat.any(it => it.id == id)
       == (entrant_ids.has(id)
         and db.exposures.row((ranked.family.id, id)) is none
-        and sat.has_met(db, ranked.family.id, id))
+        and past_papers.has_met(db, ranked.family.id, id))
   }
 }

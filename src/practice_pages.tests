@@ -52,7 +52,7 @@ test "a student who is exposed to a family opens another of its solutions with n
 
     office = tess.open_tab("/families/{hands}")
     expect office.is_visible("Seen by 1 student")
-    expect office.texts(css(".sightings div > *")) == ["ann", "Opened “Party” on Mar 1, 2027"]
+    expect office.texts(css(".exposures div > *")) == ["ann", "Opened “Party” on Mar 1, 2027"]
   })
 }
 

@@ -1,6 +1,6 @@
 // Ranks families by how many of a contest's entrants have never opened a solution in them.
 import ./roster { Enrolled }
-import ./sat { ContestsByFamily }
+import ./past_papers { ContestsByFamily }
 import ./state { State }
 
 // Of the fresh entrants, `sat` have sat one of its problems in a contest, and `unlocked` have
@@ -29,7 +29,7 @@ pub fn rank(
 
   claim every it in result {
     it.sat == entrants.filter(entrant => {
-      sat.has_sat(db, contests, it.family_id, entrant.id)
+      past_papers.has_sat(db, contests, it.family_id, entrant.id)
         and not db.exposures.has((it.family_id, entrant.id))
     })
   }
@@ -53,7 +53,7 @@ fn tally(db: State, family_id: Str, entrants: [Enrolled], contests: ContestsByFa
     fresh: entrants.size - exposed.size,
     exposed,
     sat: entrants.filter(entrant => {
-      sat.has_sat(db, contests, family_id, entrant.id)
+      past_papers.has_sat(db, contests, family_id, entrant.id)
         and not db.exposures.has((family_id, entrant.id))
     }),
     unlocked: unlocked(db, family_id, entrants),

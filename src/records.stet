@@ -23,7 +23,7 @@ pub data Work {
 }
 
 // One student's exposure to one family, with the opening that caused it.
-pub data Sighting {
+pub data ListedExposure {
   student_id: Text,
   student: Text,
   family_id: Text,
@@ -37,7 +37,7 @@ pub data StudentRecord {
   class_name: Text,
   score: Score,
   work: List<Work>,
-  seen: List<Sighting>,
+  seen: List<ListedExposure>,
 }
 
 pub Work is fields.Fields
@@ -46,8 +46,8 @@ export query of_problem(_: Staff, db: State, id: Text) -> List<Work> {
   roster.by_name(db).filter_map(student => work(db, id, student.id))
 }
 
-export query of_family(_: Staff, db: State, id: Text) -> List<Sighting> {
-  roster.by_name(db).filter_map(student => sighting(db, id, student.id))
+export query of_family(_: Staff, db: State, id: Text) -> List<ListedExposure> {
+  roster.by_name(db).filter_map(student => listed_exposure(db, id, student.id))
 }
 
 export query of_student(teacher: Staff, db: State, id: Text) -> StudentRecord {
@@ -56,7 +56,7 @@ export query of_student(teacher: Staff, db: State, id: Text) -> StudentRecord {
     class_name: access.enrollment(db, teacher, id).class_name,
     score: scores.score_of(db, id),
     work: db.problems.all().keys().filter_map(problem_id => work(db, problem_id, id)),
-    seen: db.families.all().keys().filter_map(family_id => sighting(db, family_id, id)),
+    seen: db.families.all().keys().filter_map(family_id => listed_exposure(db, family_id, id)),
   }
 }
 
@@ -84,9 +84,9 @@ fn work(db: State, problem_id: Str, student_id: Str) -> Work? {
   }
 }
 
-fn sighting(db: State, family_id: Str, student_id: Str) -> Sighting? {
+fn listed_exposure(db: State, family_id: Str, student_id: Str) -> ListedExposure? {
   problem_id = try db.exposures.get((family_id, student_id))?.problem_id
-  Sighting {
+  ListedExposure {
     student_id,
     student: account.name_of(db, student_id),
     family_id,

@@ -34,7 +34,7 @@ test "a teacher sees how each problem has gone" {
       == ["ann|Solved|0||Mar 1, 2027", "bo|Solved|0||No", "cy|Still trying|2|90 · 100|No"]
     tab.click("Handshakes")
     expect tab.is_visible("Seen by 1 student")
-    expect tab.texts(css(".sightings div > *")) == ["ann", "Opened “Party” on Mar 1, 2027"]
+    expect tab.texts(css(".exposures div > *")) == ["ann", "Opened “Party” on Mar 1, 2027"]
   })
 }
 
@@ -51,6 +51,6 @@ test "a teacher sees each student's record, and puts them in classes" {
     tab.click("ann")
     expect tab.is_visible("9B · 3 points")
     expect table_rows(tab) == ["Party|Solved|0||Mar 1, 2027", "League|Gave up|0||Mar 1, 2027"]
-    expect tab.texts(css(".sightings a")) == ["Handshakes"]
+    expect tab.texts(css(".exposures a")) == ["Handshakes"]
   })
 }

@@ -51,12 +51,12 @@ export mutation move_problem(
         == fresh_after(old db, id, seen_family_id.value, target_id).map(it => it.id))
   claim db.problems.differs_only_at((old db).problems, id)
   claim if succeeds {
-    is_moved(old db, db, id, target_id) and exposure.openers_have_seen(db, id, target_id)
+    is_moved(old db, db, id, target_id) and exposure.openers_are_exposed_to(db, id, target_id)
   }
 
   claim exposure.only_adds_openers(old db, db, id, target_id)
 
-  // The teacher was warned of just those who counted as having seen the problem, and now don't.
+  // The teacher was warned of just those who were exposed to the problem's family, and now aren't.
   claim if succeeds {
     every student_id: Text {
       seen_fresh_ids.value.has(student_id)
@@ -107,7 +107,7 @@ export mutation merge(teacher: Staff, edit db: State, seen: Seen<ListedFamily>, 
     }
   }
 
-  // Nobody is exposed to any other family, or without having seen the merged one.
+  // Nobody becomes exposed to any other family, or without being exposed to the merged one.
   claim every key: (Text, Text) {
     (family_id, student_id) = key
     db.exposures.row(key) == (old db).exposures.row(key)
@@ -165,7 +165,7 @@ spec fn only_moves(before: State, after: State, family_id: Str, target_id: Str) 
     after.problems.row(id) == before.problems.row(id)
       or (before.problems.row(id)?.family_id == family_id
         and is_moved(before, after, id, target_id)
-        and exposure.openers_have_seen(after, id, target_id))
+        and exposure.openers_are_exposed_to(after, id, target_id))
   }
 }
 

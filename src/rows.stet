@@ -117,7 +117,7 @@ pub OutcomeIndexes is store.Indexes<(Text, Text), Outcome> {
   fn add_keys(edit self, key: (Text, Text), _outcome: Outcome) { @student.add(key.1) }
 }
 
-// Says that a student has seen a family, by opening this problem's solution.
+// Says that a student is exposed to a family, by opening this problem's solution.
 pub data Exposure { problem_id: Text }
 
 // How someone who sat a contest did. `marks` says which answers were right, in the paper's order.

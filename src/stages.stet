@@ -98,7 +98,7 @@ fn fix_paper(edit db: State, teacher: Staff, seen: Seen<Contents>) {
     fail calls.invalid("This contest is no longer being planned.")
   }
 
-  contest = contests.as_seen(db, teacher, seen)
+  contest = contests.unchanged_contest(db, teacher, seen)
   if seen.value.entrant_ids.is_empty() { fail calls.invalid("Tick at least one entrant first.") }
   if contest.paper.is_empty() { fail calls.invalid("Put a problem on the paper first.") }
 

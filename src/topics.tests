@@ -69,7 +69,7 @@ fn subject_of(shown: Str) -> Subject {
   Subject.all.first_where(it => it.title.starts_with(initial)) else panic("that's no subject")
 }
 
-data Drawn { subject: Subject, spelling: Spelling, is_seen: Bool }
+data Drawn { subject: Subject, spelling: Spelling, is_opened: Bool }
 type DrawnFamilies = List<Drawn> where 1 <= it.size <= 6
 
 test "however topics are spelled, each menu has each once, and finds just its families" (
@@ -81,7 +81,7 @@ test "however topics are spelled, each menu has each once, and finds just its fa
     for i, family in drawn {
       family_id = add_family(tess, "F{i}", spell(family.subject, family.spelling))
       problem_id = add_problem(tess, family_id, "P{i}")
-      if family.is_seen { gives_up_and_opens(ann, problem_id) }
+      if family.is_opened { gives_up_and_opens(ann, problem_id) }
     }
 
     tab = tess.open_tab("/contests/{planned_contest(tess, "Spring", [ann_id], [])}")

@@ -49,7 +49,7 @@ view ExerciseScreen(id: Text) at "/practice/{id}" in Shell {
 }
 
 view UnlockedSolution(exercise: Exercise) {
-  // There's nothing to warn of once they've seen the family.
+  // There's nothing to warn of once they're exposed to the family.
   fn is_sure() -> Bool {
     if exercise.has_seen_family { return true }
     await dialog.confirm(

@@ -4,7 +4,7 @@ import icons { Icon }
 import router
 import text_search
 import ../../share/topics
-import ../../src/families { ListedFamily, Member }
+import ../../src/families { ListedFamily, FamilyProblem }
 import ../../src/samples
 import ./family_forms { NewFamilyDialog }
 import ./parts { TopicBadge, points_text }
@@ -77,11 +77,11 @@ view FamilyCard(family: ListedFamily) {
       <h2><a href="/families/{family.id}">{family.details.name}</a></h2>
       <TopicBadge topic={family.details.topic}/>
     </header>
-    <Members problems={family.problems}/>
+    <ProblemLinks problems={family.problems}/>
   </article>
 }
 
-pub view Members(problems: [Member]) {
+pub view ProblemLinks(problems: [FamilyProblem]) {
   if problems.is_empty() { <p class="muted">"It has no problems yet."</p> }
   <ul class="problem-links">
     for problem in problems {

@@ -4,9 +4,9 @@ import icons { Icon }
 import locale
 import router
 import ../../src/families
-import ../../src/records { Sighting }
+import ../../src/records { ListedExposure }
 import ../../src/students
-import ./families_screen { Members }
+import ./families_screen { ProblemLinks }
 import ./family_forms { RenameDialog }
 import ./parts { BackLink, Namesakes, TopicBadge, student_text }
 import ./regrouping_forms { MergeDialog }
@@ -14,7 +14,7 @@ import ./shell { Shell }
 
 view FamilyScreen(id: Text) at "/families/{id}" in Shell {
   live family = await Server.families.one(id)
-  live sightings = await Server.records.of_family(id)
+  live exposures = await Server.records.of_family(id)
   live namesakes = await Server.students.namesakes()
   var is_renaming = false
   var is_merging = false
@@ -47,8 +47,8 @@ view FamilyScreen(id: Text) at "/families/{id}" in Shell {
     </div>
   </header>
   <div class="columns top-aligned">
-    <div class="card stack"><h2>"Problems"</h2><Members problems={@family.problems}/></div>
-    <SeenBy sightings={@sightings} namesakes={@namesakes}/>
+    <div class="card stack"><h2>"Problems"</h2><ProblemLinks problems={@family.problems}/></div>
+    <ExposedStudents exposures={@exposures} namesakes={@namesakes}/>
   </div>
   if @is_merging {
     <MergeDialog family={@family} on.close={@is_merging = false}/>
@@ -58,21 +58,21 @@ view FamilyScreen(id: Text) at "/families/{id}" in Shell {
   }
 }
 
-view SeenBy(sightings: [Sighting], namesakes: Namesakes) {
+view ExposedStudents(exposures: [ListedExposure], namesakes: Namesakes) {
   <div class="card stack">
-    <h2>"Seen by {sightings.size.with_noun("student", "students")}"</h2>
-    if sightings.is_empty() {
+    <h2>"Seen by {exposures.size.with_noun("student", "students")}"</h2>
+    if exposures.is_empty() {
       <p class="muted">"No student has opened a solution in this family."</p>
     }
-    <ul class="list sightings">
-      for seen in sightings key seen.student_id {
+    <ul class="list exposures">
+      for exposure in exposures key exposure.student_id {
         <li>
-          <Avatar name={seen.student}/>
+          <Avatar name={exposure.student}/>
           <div>
-            <a href="/students/{seen.student_id}">
-              {student_text(seen.student_id, seen.student, namesakes)}
+            <a href="/students/{exposure.student_id}">
+              {student_text(exposure.student_id, exposure.student, namesakes)}
             </a>
-            <small>"Opened “{seen.problem}” on {locale.moment_date(seen.opened_at)}"</small>
+            <small>"Opened “{exposure.problem}” on {locale.moment_date(exposure.opened_at)}"</small>
           </div>
         </li>
       }

@@ -1,7 +1,7 @@
-// A contest's families, from the freshest down, each with the entrants who have seen it.
+// A contest's families, from the freshest down, each with the entrants who are exposed to it.
 import icons { Icon }
 import ../../share/topics
-import ../../src/families { Member }
+import ../../src/families { FamilyProblem }
 import ../../src/papers
 import ../../src/planning { Plan, RankedFamily }
 import ../../src/problems
@@ -102,7 +102,7 @@ view FamilyRow(ranked: RankedFamily, plan: Plan, namesakes: Namesakes) {
 }
 
 // A statement can be long, so it's only fetched to be read.
-view Statement(problem: Member) {
+view Statement(problem: FamilyProblem) {
   live full = Server.problems.one(problem.id)
 
   <div class="stack reading">
@@ -111,7 +111,7 @@ view Statement(problem: Member) {
   </div>
 }
 
-view Choice(problem: Member, plan: Plan) {
+view Choice(problem: FamilyProblem, plan: Plan) {
   live is_chosen = plan.paper.has(problem.id)
 
   <button

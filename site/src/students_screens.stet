@@ -3,8 +3,8 @@ import editing { Draft }
 import locale
 import extra/data_table { DataTable, column }
 import widgets/dialog { Dialog }
-import ../../src/account { UserName }
 import ../../src/records
+import ../../src/rows { UserName }
 import ../../src/students { ListedStudent }
 import ./layout { Field }
 import ./parts { BackLink, points_text, student_text }
@@ -109,12 +109,14 @@ view StudentScreen(id: Text) at "/students/{id}" in Shell {
     <div class="card stack">
       <h2>"Families seen"</h2>
       if @record.seen.is_empty() { <p class="muted">"They haven't opened any solution."</p> }
-      <ul class="list sightings">
-        for seen in @record.seen key seen.family_id {
+      <ul class="list exposures">
+        for exposure in @record.seen key exposure.family_id {
           <li>
             <div>
-              <a href="/families/{seen.family_id}">{seen.family}</a>
-              <small>"Opened “{seen.problem}” on {locale.moment_date(seen.opened_at)}"</small>
+              <a href="/families/{exposure.family_id}">{exposure.family}</a>
+              <small>
+                "Opened “{exposure.problem}” on {locale.moment_date(exposure.opened_at)}"
+              </small>
             </div>
           </li>
         }

@@ -35,9 +35,9 @@ proof fn filter_names_sitters(
   entrants: [Enrolled],
   by_family: ContestsByFamily,
 ) {
-  require entrants.all_distinct(it => it.id) and sat.is_up_to_date(by_family, db)
+  require entrants.all_distinct(it => it.id) and past_papers.is_up_to_date(by_family, db)
   require ranked.sat == entrants.filter(entrant => {
-    sat.has_sat(db, by_family, ranked.family.id, entrant.id)
+    past_papers.has_sat(db, by_family, ranked.family.id, entrant.id)
       and not db.exposures.has((ranked.family.id, entrant.id))
   })
 

@@ -49,7 +49,7 @@ fn exposes_only(before: State, after: State, user_id: Str) -> Bool {
   after.exposures.all_changes(before.exposures, ((_, student_id), _, _) => student_id == user_id)
 }
 
-// Exposure can't be undone, so it mustn't reach a family that the student has seen nothing of.
+// Exposure can't be undone, so it mustn't reach a family that the student has opened nothing of.
 fn exposures_fit_their_families(before: State, after: State) -> Bool {
   after.exposures.all_changes(before.exposures, ((family_id, student_id), _, new_exposure) => {
     added = new_exposure else return true
@@ -58,7 +58,7 @@ fn exposures_fit_their_families(before: State, after: State) -> Bool {
   })
 }
 
-// Whether the student had seen some family that this change merges into the target. This reads
+// Whether the student was exposed to a family that this change merges into the target. This reads
 // every family's id, but only runs for a student whose problem had left before the merge.
 fn is_inherited(before: State, after: State, target_id: Str, student_id: Str) -> Bool {
   before.families.all().keys().any(id => {
@@ -84,7 +84,7 @@ fn openers_are_exposed(before: State, after: State) -> Bool {
 }
 
 fn have_followed(db: State, problem_id: Str, family_id: Str) -> Bool {
-  claim result == exposure.openers_have_seen(db, problem_id, family_id)
+  claim result == exposure.openers_are_exposed_to(db, problem_id, family_id)
 
   openings = db.openings.all().under(problem_id).keys()
   openings.all(((_, student_id)) => db.exposures.has((family_id, student_id)))
