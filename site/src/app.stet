@@ -1,7 +1,6 @@
 // The page. Each screen is a view with an address. To add one, write it in a file of its own and
 // import that file here.
 import calls { CallError }
-import drafts
 import site
 import ../../share/refusals { practice_closed }
 import ./layout { Layout }
@@ -17,6 +16,7 @@ import ./home_screen
 import ./paper_screen
 import ./people_screen
 import ./practice_screen
+import ./problem_drafts { DraftWithoutEditor }
 import ./problem_editor
 import ./problem_screen
 import ./problems_screen
@@ -42,6 +42,6 @@ view ErrorPage(error: CallError) at else in Layout {
       <h1>{error.message}</h1>
       <a href="/">"Go to the first page"</a>
     </div>
-    <drafts.UnsavedDrafts/>
+    <DraftWithoutEditor/>
   }
 }

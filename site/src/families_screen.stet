@@ -1,5 +1,4 @@
 // The teachers' view of every family, with its problems.
-import drafts
 import icons { Icon }
 import router
 import text_search
@@ -8,6 +7,7 @@ import ../../src/families { ListedFamily, FamilyProblem }
 import ../../src/samples
 import ./family_forms { NewFamilyDialog }
 import ./parts { TopicBadge, points_text }
+import ./problem_drafts { StrandedDrafts }
 import ./shell { Shell }
 
 view FamiliesScreen(edit search: Text = "") at "/families" in Shell {
@@ -47,21 +47,6 @@ view FamiliesScreen(edit search: Text = "") at "/families" in Shell {
   }
   if @is_adding {
     <NewFamilyDialog on.add={router.push("/families/{value}")} on.close={@is_adding = false}/>
-  }
-}
-
-// No other link leads to the editor of a family or a problem that has gone.
-view StrandedDrafts(listed: [ListedFamily]) {
-  for draft in drafts.on_other_screens() key draft.id {
-    has_editor = listed.any(family => {
-      draft.path.contains(family.id) or family.problems.any(it => draft.path.contains(it.id))
-    })
-    if not has_editor and safe_href(draft.path) is some(address) {
-      <p class="alert warning">
-        "You have an unsaved draft whose family or problem has gone."
-        <a href={address}>"Read the draft"</a>
-      </p>
-    }
   }
 }
 

@@ -1,4 +1,5 @@
-// Writing a problem and editing one, with a preview beside the fields.
+// Writing a problem and editing one, with a preview beside the fields. problem_drafts.stet says
+// what becomes of one that isn't saved.
 import drafts
 import editing { Draft }
 import router
@@ -6,6 +7,7 @@ import ../../src/families
 import ../../src/problems { Content }
 import ./layout { Field }
 import ./parts { WorkedSolution }
+import ./problem_drafts { CancelDraft }
 import ./prose { Prose }
 import ./shell { Shell }
 
@@ -80,15 +82,7 @@ view ContentFields(edit content: Draft<Content>, on.cancel) {
       </small>
       <div class="row">
         <button class="primary">"Save"</button>
-        <button
-          type="button"
-          on.click={
-            form.reset()
-            on.cancel()
-          }
-        >
-          "Cancel"
-        </button>
+        <CancelDraft on.cancel={on.cancel()}/>
       </div>
     </div>
     <aside class="stack" aria-label="Preview">

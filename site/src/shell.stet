@@ -1,7 +1,5 @@
 // The frame around every screen that needs an account.
 import avatar { Avatar }
-import calls
-import drafts
 import icons { Icon }
 import router
 import widgets/dialog
@@ -10,6 +8,7 @@ import ../../src/account
 import ../../src/people
 import ../../src/sitting
 import ./layout { Brand, Layout }
+import ./problem_drafts
 
 pub view Shell(children: view()) in Layout {
   live me = await Server.account.me()
@@ -47,18 +46,9 @@ pub view Shell(children: view()) in Layout {
   <toasts.ToastList/>
 }
 
-// The setting `erase_unsent_at_sign_out` isn't used, since it also erases the drafts when a session
-// runs out.
 fn sign_out() {
-  for draft in drafts.all { drafts.discard(draft) }
+  problem_drafts.discard_all()
   Server.sign_out("/")
-}
-
-// `discard` leaves a draft whose save is still on its way. Drafts are all that this area holds.
-task erase_drafts_being_sent {
-  await calls.at_sign_out(() => {
-    for key in Storage.keys(:unsent) { _ = Storage.set(:unsent, key, none) }
-  })
 }
 
 view Section(path: Str, children: view()) {
