@@ -20,9 +20,19 @@ pub fn choices(spellings: [Text]) -> List<Choice> {
   labels.map((id, label) => Choice { id, label }).sorted_by(it => it.id)
 }
 
-// Whether a search finds the topic, in any of its spellings.
-pub fn is_found(topic: Str, search: Str) -> Bool {
-  text_search.contains(spelling.key(topic), spelling.key(search))
+// What someone has typed in a search box, to try on one family or on each of its problems.
+pub type Search { typed: Str, topic: Str, finds_topic: Bool }
+
+pub fn Search.new(typed: Str, topic: Str) -> Search {
+  finds_topic = typed.is_empty() or text_search.contains(spelling.key(topic), spelling.key(typed))
+  Search { typed, topic, finds_topic }
+}
+
+// The topic is tried in two ways. By itself it's found in any of its spellings, such as with
+// another kind of dash. It's also tried as it's written, after the names, so that a search can run
+// from a name into it, as "handshakes counting" does.
+pub fn Search.finds(self, names: Str) -> Bool {
+  @finds_topic or text_search.contains("{names} {@topic}", @typed)
 }
 
 expect choices(["Odds,\u{a0} ends\u{a0}", "odds, ends"]).map(it => it.label) == ["Odds, ends"]

@@ -51,8 +51,7 @@ view FamiliesScreen(edit search: Text = "") at "/families" in Shell {
 }
 
 fn matches(family: ListedFamily, search: Str) -> Bool {
-  text_search.contains("{family.details.name} {family.details.topic}", search)
-    or topics.is_found(family.details.topic, search)
+  topics.Search(search, family.details.topic).finds(family.details.name)
     or family.problems.any(problem => text_search.contains(problem.title, search))
 }
 

@@ -1,6 +1,5 @@
 // A student's first screen, with their points and the problems that they can try.
 import icons { Icon }
-import text_search
 import ../../share/topics
 import ../../src/catalog { Catalog, Entry, PostedFamily }
 import ./parts { TopicBadge, points_text }
@@ -45,12 +44,10 @@ view PracticeScreen(edit search: Text = "", edit unfinished: Bool = false) at "/
 fn is_unfinished(entry: Entry) -> Bool { entry.progress is :untried | :trying }
 
 fn narrowed(family: PostedFamily, search: Str, only_unfinished: Bool) -> PostedFamily {
-  is_topic_found = topics.is_found(family.topic, search)
+  wanted = topics.Search(search, family.topic)
   entries = family.entries
     .filter(entry => is_unfinished(entry) or not only_unfinished)
-    .filter(entry => {
-      is_topic_found or text_search.contains("{entry.title} {family.name} {family.topic}", search)
-    })
+    .filter(entry => wanted.finds("{entry.title} {family.name}"))
 
   PostedFamily { ..family, entries }
 }
