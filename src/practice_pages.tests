@@ -1,6 +1,6 @@
 // A student works on a problem through the page.
 import test_tabs { BrowserTab, css }
-import server/scenarios { becomes_true, wait }
+import server/scenarios { TestClient, becomes_true, wait }
 import ./catalog
 import ./helpers {
   add_family, add_problem, answers, edit_problem, gives_up, gives_up_and_opens, look_at,
@@ -85,16 +85,21 @@ test "the third miss starts a countdown" {
   })
 }
 
+// Tries 1, 2 and so on, and waits out the pause after each.
+fn keeps_missing(who: TestClient, id: Str, count: Int) {
+  for guess in 1..=count {
+    expect not answers(who, id, "{guess}")
+    wait(1s * look_at(who, id).seconds_to_wait)
+  }
+}
+
 test "the pause grows to ten minutes and outlasts a reload, and the last five tries are shown" {
   set_time_limit(120s)
   play(() => {
     (_, ann, party) = small_school()
+    keeps_missing(ann, party, 11)
     tab = ann.open_tab("/practice/{party}")
-    for guess in 1..=12 {
-      wait(1s * look_at(ann, party).seconds_to_wait + 1s)
-      try_answer(tab, "{guess}")
-    }
-
+    try_answer(tab, "12")
     expect tab.is_visible("Try again in 10:00") and tab.is_disabled("Check")
     expect tab.texts(css(".misses > *")) == ["12 tries so far:", "…", "8", "9", "10", "11", "12"]
 
@@ -103,6 +108,23 @@ test "the pause grows to ten minutes and outlasts a reload, and the last five tr
     expect tab.is_visible("Try again in 8:59")
     wait(9m)
     expect tab.count(css("[role=timer]")) == 0 and tab.is_enabled("Check")
+  })
+}
+
+test "a pause that's as long as the last one is counted down afresh" {
+  set_time_limit(120s)
+  play(() => {
+    (_, ann, party) = small_school()
+    keeps_missing(ann, party, 11)
+    tab = ann.open_tab("/practice/{party}")
+    try_answer(tab, "12")
+
+    // The page gets no number from the server between the two pauses.
+    tab.set_network(:offline)
+    wait(10m + 1s)
+    try_answer(tab, "13")
+    tab.set_network(:ok)
+    expect tab.is_visible("Try again in 10:00") and tab.is_disabled("Check")
   })
 }
 

@@ -3,22 +3,11 @@ import calls
 import widgets/dialog
 import ../../src/practice { Exercise, Question }
 import ./parts { points_text }
+import ./time_left { clock_text, countdown }
 
 pub view AnswerForm(exercise: Exercise) {
   live decision = calls.deciding_on(exercise.question)
-  var seconds_left = exercise.seconds_to_wait
-
-  // The server sends how long is left, and not a time, since this device's clock may be wrong.
-  task count_down {
-    restart on exercise
-
-    ends_at = Clock.now() + 1s * exercise.seconds_to_wait
-    @seconds_left = exercise.seconds_to_wait
-    while @seconds_left > 0 {
-      await sleep(1s)
-      @seconds_left = max(0, (ends_at - Clock.now()).ms().ceil_div(1000))
-    }
-  }
+  live pause = countdown(exercise.seconds_to_wait, round: exercise.miss_count)
 
   <form
     class="row answer-form"
@@ -36,11 +25,9 @@ pub view AnswerForm(exercise: Exercise) {
         autocomplete="off"
       />
     </div>
-    <button class="primary" disabled={@seconds_left > 0}>"Check"</button>
-    if @seconds_left > 0 {
-      <span class="muted" role="timer">
-        "Try again in {@seconds_left / 60}:{(@seconds_left % 60).zero_pad(2)}"
-      </span>
+    <button class="primary" disabled={@pause.left > 0}>"Check"</button>
+    if @pause.left > 0 {
+      <span class="muted" role="timer">"Try again in {clock_text(@pause.left)}"</span>
     }
   </form>
   <div role="status">

@@ -7,23 +7,22 @@ import ../../src/sitting { Asked, Entered, OwnResult }
 import ./parts { MarkedAnswer, points_text }
 import ./prose { Prose }
 import ./shell { Shell }
-import ./time_left { TimeLeft }
+import ./time_left { TimeLeft, is_running }
 
 view DeskScreen(id: Text) at "/my-contests/{id}" in Shell {
   live desk = await Server.sitting.desk(id)
   live contest = @desk.contest
-  live is_running = @contest.seconds_left > 0
 
   <title>{@contest.title}</title>
   <div class="stack reading-column exercise">
     <h1>{@contest.title}</h1>
-    if @is_running {
+    if is_running(@contest) {
       <p class="clock"><Icon name={icons.timer}/><TimeLeft seconds={@contest.seconds_left}/></p>
     }
     if @desk.paper is some(paper) {
       if @desk.own_result is some(result) {
         <Totals result={result} paper={paper}/>
-      } else if not @is_running {
+      } else if not is_running(@contest) {
         <p class="alert" role="status">
           "This contest has ended. Your marks will be here once a teacher has published them."
         </p>
@@ -32,7 +31,7 @@ view DeskScreen(id: Text) at "/my-contests/{id}" in Shell {
         <article class="card stack question">
           <h2>"Problem {i + 1} " <small class="muted">"({points_text(asked.points)})"</small></h2>
           <Prose text={asked.statement}/>
-          if @is_running {
+          if is_running(@contest) {
             <AnswerSlip id={id} position={i} saved={asked.answer}/>
           } else if @desk.own_result is some(result) {
             <p class="given"><MarkedAnswer answer={asked.answer} is_right={result.marks[i]}/></p>
@@ -48,7 +47,7 @@ view DeskScreen(id: Text) at "/my-contests/{id}" in Shell {
 }
 
 view NoPaper(contest: Entered) {
-  if contest.seconds_left > 0 {
+  if is_running(contest) {
     <div class="envelope unlocked">
       <Icon name={icons.file_text}/>
       <div>

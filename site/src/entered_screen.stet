@@ -2,7 +2,7 @@
 import icons { Icon }
 import ../../src/sitting { Entered }
 import ./shell { Shell }
-import ./time_left { TimeLeft }
+import ./time_left { TimeLeft, is_running }
 
 view EnteredScreen() at "/my-contests" in Shell {
   live mine = await Server.sitting.mine()
@@ -11,7 +11,7 @@ view EnteredScreen() at "/my-contests" in Shell {
   <div class="stack reading-column">
     <h1>"Contests"</h1>
     if @mine.is_empty() { <p class="empty">"You haven't been in a contest yet."</p> }
-    for contest in @mine.reversed().sorted_by(it => it.seconds_left == 0) {
+    for contest in @mine.reversed().sorted_by(it => not is_running(it)) {
       <EnteredCard contest={contest}/>
     }
   </div>
@@ -25,7 +25,7 @@ pub view PracticeClosed(reason: Str) {
   <div class="stack reading-column">
     <h1>"Practice is closed"</h1>
     <p class="alert" role="status"><Icon name={icons.lock}/>{reason}</p>
-    for contest in @mine else [] if contest.seconds_left > 0 { <EnteredCard contest={contest}/> }
+    for contest in @mine else [] if is_running(contest) { <EnteredCard contest={contest}/> }
   </div>
 }
 
@@ -33,7 +33,7 @@ view EnteredCard(contest: Entered) {
   <a class="card stack contest" href="/my-contests/{contest.id}">
     <h2>{contest.title}</h2>
     <p>
-      if contest.seconds_left > 0 {
+      if is_running(contest) {
         <span class="badge success">"Running"</span> " " <TimeLeft seconds={contest.seconds_left}/>
       } else if not contest.has_sat {
         "You didn't sit it."
