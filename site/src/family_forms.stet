@@ -2,53 +2,47 @@
 import editing { Draft }
 import text_search
 import widgets/combobox { SearchableSelect }
-import widgets/dialog { Dialog }
 import ../../share/topics
 import ../../src/families { Details, ListedFamily }
+import ./form_dialog { FormDialog }
 import ./layout { Field }
 
 pub view NewFamilyDialog(on.add: Text, on.close) {
   var draft = Draft<Details>.blank()
 
-  <Dialog aria-label="New family" on.close={on.close()}>
-    <form
-      edits={edit @draft}
-      key={1}
-      on.submit={
-        id = await Server.families.add(form)
-        await on.add(id)
-      }
-    >
-      <h2>"New family"</h2>
-      <FamilyFields details={edit @draft}/>
-      <footer>
-        <button type="button" on.click={on.close()}>"Cancel"</button>
-        <button class="primary">"Add family"</button>
-      </footer>
-    </form>
-  </Dialog>
+  <FormDialog
+    label="New family"
+    accept="Add family"
+    edits={edit @draft}
+    key={1}
+    on.submit={
+      id = await Server.families.add(form)
+      await on.add(id)
+    }
+    on.close={on.close()}
+  >
+    <h2>"New family"</h2>
+    <FamilyFields details={edit @draft}/>
+  </FormDialog>
 }
 
 pub view RenameDialog(family: ListedFamily, on.close) {
   var draft = Draft.of(family.details)
 
-  <Dialog aria-label="Rename this family" on.close={on.close()}>
-    <form
-      edits={edit @draft}
-      key={family.id}
-      on.submit={
-        await Server.families.update(family.id, form)
-        await on.close()
-      }
-    >
-      <h2>"Rename this family"</h2>
-      <FamilyFields details={edit @draft}/>
-      <footer>
-        <button type="button" on.click={on.close()}>"Cancel"</button>
-        <button class="primary">"Save"</button>
-      </footer>
-    </form>
-  </Dialog>
+  <FormDialog
+    label="Rename this family"
+    accept="Save"
+    edits={edit @draft}
+    key={family.id}
+    on.submit={
+      await Server.families.update(family.id, form)
+      await on.close()
+    }
+    on.close={on.close()}
+  >
+    <h2>"Rename this family"</h2>
+    <FamilyFields details={edit @draft}/>
+  </FormDialog>
 }
 
 view FamilyFields(edit details: Draft<Details>) {

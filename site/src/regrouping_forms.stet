@@ -1,11 +1,11 @@
 // The dialogs that move a problem and merge a family.
 import calls
 import router
-import widgets/dialog { Dialog }
 import ../../src/families { ListedFamily }
 import ../../src/problems { FullProblem }
 import ../../src/regrouping
 import ./family_forms { FamilyPicker }
+import ./form_dialog { FormDialog }
 import ./parts { Namesakes, students_text }
 
 pub view MoveDialog(problem: FullProblem, namesakes: Namesakes, on.close) {
@@ -23,38 +23,37 @@ pub view MoveDialog(problem: FullProblem, namesakes: Namesakes, on.close) {
     await on.close()
   }
 
-  <Dialog aria-label="Move this problem" on.close={on.close()}>
-    // allow(unchecked-edit): Its one field starts blank, and the move checks what was seen.
-    <form on.submit={await move(form)}>
-      <h2>"Move “{problem.content.title}”"</h2>
-      <p>
-        "Anyone who has opened its solution will count as having seen both families, for good. Moving it back won't undo that."
-      </p>
-      <FamilyPicker
-        name="target_id"
-        label="Move to"
-        except_id={problem.family_id}
-        on.pick={@picked_id = value}
-      />
-      if @newly_fresh is some(students) and not students.is_empty() {
-        <div class="alert warning" role="alert">
-          <div class="stack">
-            <p>
-              <strong>{students_text(students, namesakes)}</strong>
-              " will count as new to this problem, despite having seen “{problem.family}”."
-            </p>
-            <p>
-              "If it's a near twin, it should stay where it is, or the families should be merged."
-            </p>
-          </div>
+  // allow(unchecked-edit): Its one field starts blank, and the move checks what was seen.
+  <FormDialog
+    label="Move this problem"
+    accept="Move it"
+    on.submit={await move(form)}
+    on.close={on.close()}
+  >
+    <h2>"Move “{problem.content.title}”"</h2>
+    <p>
+      "Anyone who has opened its solution will count as having seen both families, for good. Moving it back won't undo that."
+    </p>
+    <FamilyPicker
+      name="target_id"
+      label="Move to"
+      except_id={problem.family_id}
+      on.pick={@picked_id = value}
+    />
+    if @newly_fresh is some(students) and not students.is_empty() {
+      <div class="alert warning" role="alert">
+        <div class="stack">
+          <p>
+            <strong>{students_text(students, namesakes)}</strong>
+            " will count as new to this problem, despite having seen “{problem.family}”."
+          </p>
+          <p>
+            "If it's a near twin, it should stay where it is, or the families should be merged."
+          </p>
         </div>
-      }
-      <footer>
-        <button type="button" on.click={on.close()}>"Cancel"</button>
-        <button class="primary">"Move it"</button>
-      </footer>
-    </form>
-  </Dialog>
+      </div>
+    }
+  </FormDialog>
 }
 
 pub view MergeDialog(family: ListedFamily, on.close) {
@@ -65,18 +64,17 @@ pub view MergeDialog(family: ListedFamily, on.close) {
     router.replace("/families/{target_id}")
   }
 
-  <Dialog aria-label="Merge this family" on.close={on.close()}>
-    // allow(unchecked-edit): Its one field starts blank, and the merge checks what was seen.
-    <form on.submit={await merge(form)}>
-      <h2>"Merge “{family.details.name}”"</h2>
-      <p>
-        "Its problems will join the family that you choose, and anyone who has seen either will count as having seen both. This can't be undone."
-      </p>
-      <FamilyPicker name="target_id" label="Merge into" except_id={family.id}/>
-      <footer>
-        <button type="button" on.click={on.close()}>"Cancel"</button>
-        <button class="primary">"Merge them"</button>
-      </footer>
-    </form>
-  </Dialog>
+  // allow(unchecked-edit): Its one field starts blank, and the merge checks what was seen.
+  <FormDialog
+    label="Merge this family"
+    accept="Merge them"
+    on.submit={await merge(form)}
+    on.close={on.close()}
+  >
+    <h2>"Merge “{family.details.name}”"</h2>
+    <p>
+      "Its problems will join the family that you choose, and anyone who has seen either will count as having seen both. This can't be undone."
+    </p>
+    <FamilyPicker name="target_id" label="Merge into" except_id={family.id}/>
+  </FormDialog>
 }

@@ -1,9 +1,10 @@
 // Says what stage a contest is at, and has the buttons that move it on.
 import calls
-import widgets/dialog { Dialog }
+import widgets/dialog
 import ../../src/contests { Contents, Summary }
 import ../../src/rows { Minutes, Stage }
 import ../../src/stages
+import ./form_dialog { FormDialog }
 import ./layout { Field }
 import ./time_left { TimeLeft }
 
@@ -84,25 +85,24 @@ pub view StartButtons(contest: Contents) {
   </button>
   <button on.click={@is_starting = true}>"Start"</button>
   if @is_starting {
-    <Dialog aria-label="Start this contest" on.close={@is_starting = false}>
-      <form on.submit={await start(form)}>
-        <h2>"Start “{contest.heading.title}”?"</h2>
-        <p>
-          "This fixes its paper of {@problems}, and closes practice to its {@entrants} until it ends. Nobody can be unticked afterwards."
-        </p>
-        <Field
-          label="Minutes"
-          name="minutes"
-          inputmode="numeric"
-          required
-          autofocus
-          autocomplete="off"
-        />
-        <footer>
-          <button type="button" on.click={@is_starting = false}>"Cancel"</button>
-          <button class="primary">"Start it now"</button>
-        </footer>
-      </form>
-    </Dialog>
+    <FormDialog
+      label="Start this contest"
+      accept="Start it now"
+      on.submit={await start(form)}
+      on.close={@is_starting = false}
+    >
+      <h2>"Start “{contest.heading.title}”?"</h2>
+      <p>
+        "This fixes its paper of {@problems}, and closes practice to its {@entrants} until it ends. Nobody can be unticked afterwards."
+      </p>
+      <Field
+        label="Minutes"
+        name="minutes"
+        inputmode="numeric"
+        required
+        autofocus
+        autocomplete="off"
+      />
+    </FormDialog>
   }
 }

@@ -2,10 +2,10 @@
 import editing { Draft }
 import locale
 import extra/data_table { DataTable, column }
-import widgets/dialog { Dialog }
 import ../../src/records
 import ../../src/rows { UserName }
 import ../../src/students { ListedStudent }
+import ./form_dialog { FormDialog }
 import ./layout { Field }
 import ./parts { BackLink, points_text, student_text }
 import ./shell { Shell }
@@ -61,27 +61,24 @@ view StudentsScreen() at "/students" in Shell {
 }
 
 view ClassDialog(student_ids: List<Text>, on.save, on.close) {
-  <Dialog aria-label="Choose a class" on.close={on.close()}>
-    <form
-      on.submit={
-        await Server.students.set_class(student_ids, form)
-        await on.save()
-        await on.close()
-      }
-    >
-      <h2>"Set the class of {student_ids.size.with_noun("student", "students")}"</h2>
-      <Field
-        label="Class name"
-        name="class_name"
-        placeholder="Such as 9B, or blank for none"
-        autofocus
-      />
-      <footer>
-        <button type="button" on.click={on.close()}>"Cancel"</button>
-        <button class="primary">"Save"</button>
-      </footer>
-    </form>
-  </Dialog>
+  <FormDialog
+    label="Choose a class"
+    accept="Save"
+    on.submit={
+      await Server.students.set_class(student_ids, form)
+      await on.save()
+      await on.close()
+    }
+    on.close={on.close()}
+  >
+    <h2>"Set the class of {student_ids.size.with_noun("student", "students")}"</h2>
+    <Field
+      label="Class name"
+      name="class_name"
+      placeholder="Such as 9B, or blank for none"
+      autofocus
+    />
+  </FormDialog>
 }
 
 view StudentScreen(id: Text) at "/students/{id}" in Shell {
@@ -131,22 +128,19 @@ view StudentScreen(id: Text) at "/students/{id}" in Shell {
 view RenameDialog(id: Str, name: UserName, on.close) {
   var draft = Draft.of(name)
 
-  <Dialog aria-label="Rename this student" on.close={on.close()}>
-    <form
-      edits={edit @draft}
-      key={id}
-      on.submit={
-        await Server.students.rename(id, form)
-        await on.close()
-      }
-    >
-      <h2>"Rename this student"</h2>
-      <p>"Their points, exposure, class and ticks stay. Other students see this name."</p>
-      <Field label="Name" value={edit @draft} required autofocus autocomplete="off"/>
-      <footer>
-        <button type="button" on.click={on.close()}>"Cancel"</button>
-        <button class="primary">"Save"</button>
-      </footer>
-    </form>
-  </Dialog>
+  <FormDialog
+    label="Rename this student"
+    accept="Save"
+    edits={edit @draft}
+    key={id}
+    on.submit={
+      await Server.students.rename(id, form)
+      await on.close()
+    }
+    on.close={on.close()}
+  >
+    <h2>"Rename this student"</h2>
+    <p>"Their points, exposure, class and ticks stay. Other students see this name."</p>
+    <Field label="Name" value={edit @draft} required autofocus autocomplete="off"/>
+  </FormDialog>
 }
