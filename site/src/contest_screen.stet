@@ -1,13 +1,12 @@
 // Planning one contest: the entrants on one side, and the ranking that they lead to on the other.
-import calls
 import icons { Icon }
 import router
-import widgets/dialog
 import ../../src/contests { Contents }
 import ../../src/planning
 import ../../src/students
 import ./contest_forms { EditContestDialog }
 import ./contests_screen { date_text, is_past }
+import ./delete_button { DeleteButton }
 import ./entrant_picker { EntrantPicker }
 import ./parts { BackLink }
 import ./ranking_list { Ranking }
@@ -35,7 +34,14 @@ view ContestScreen(id: Text) at "/contests/{id}" in Shell {
     <hgroup><h1>{@heading.title}</h1><p>{date_text(@heading)}</p></hgroup>
     <div class="row">
       <button class="ghost" on.click={@is_editing = true}>"Edit"</button>
-      <DeleteButton contest={@contents}/>
+      <DeleteButton
+        record={@contents}
+        title={@heading.title}
+        on.delete={
+          await Server.contests.delete(value)
+          router.replace("/contests")
+        }
+      />
       <a class="button primary" href="/contests/{id}/paper">
         <Icon name={icons.file_text}/>"Paper ({@plan.paper.size})"
       </a>
@@ -62,21 +68,4 @@ view ContestScreen(id: Text) at "/contests/{id}" in Shell {
   if @is_editing {
     <EditContestDialog contest={@plan.summary} on.close={@is_editing = false}/>
   }
-}
-
-view DeleteButton(contest: Contents) {
-  live decision = calls.deciding_on(contest)
-
-  <button
-    class="ghost"
-    on.click={
-      question = "Delete “{contest.heading.title}”?"
-      if await dialog.confirm(question, accept: "Delete it", is_destructive: true) {
-        await Server.contests.delete(@decision.seen)
-        router.replace("/contests")
-      }
-    }
-  >
-    "Delete"
-  </button>
 }

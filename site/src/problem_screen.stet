@@ -1,11 +1,10 @@
 // One problem, as a teacher sees it.
-import calls
 import icons { Icon }
 import router
-import widgets/dialog
 import ../../src/problems { FullProblem }
 import ../../src/records { Work }
 import ../../src/students
+import ./delete_button { DeleteButton }
 import ./parts { BackLink, WorkedSolution, points_text, student_text }
 import ./prose { Prose }
 import ./regrouping_forms { MoveDialog }
@@ -33,7 +32,14 @@ view ProblemScreen(id: Text) at "/problems/{id}" in Shell {
     </hgroup>
     <div class="row">
       <button class="ghost" on.click={@is_moving = true}>"Move"</button>
-      <DeleteButton problem={@problem}/>
+      <DeleteButton
+        record={@problem}
+        title={@content.title}
+        on.delete={
+          await Server.problems.delete(value)
+          router.replace("/families/{@problem.family_id}")
+        }
+      />
       <a class="button primary" href="/problems/{id}/edit"><Icon name={icons.pencil}/>"Edit"</a>
     </div>
   </header>
@@ -46,24 +52,4 @@ view ProblemScreen(id: Text) at "/problems/{id}" in Shell {
   if @is_moving {
     <MoveDialog problem={@problem} namesakes={@namesakes} on.close={@is_moving = false}/>
   }
-}
-
-view DeleteButton(problem: FullProblem) {
-  live decision = calls.deciding_on(problem)
-
-  <button
-    class="ghost"
-    on.click={
-      if await dialog.confirm(
-        "Delete “{problem.content.title}”?",
-        accept: "Delete it",
-        is_destructive: true,
-      ) {
-        await Server.problems.delete(@decision.seen)
-        router.replace("/families/{problem.family_id}")
-      }
-    }
-  >
-    "Delete"
-  </button>
 }
