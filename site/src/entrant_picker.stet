@@ -5,12 +5,11 @@ import widgets/dialog
 import ../../src/contests { Summary }
 import ../../src/planning { Plan }
 import ../../src/roster { Enrolled }
-import ./parts { Namesakes, student_text }
+import ./student_names { Namesakes, with_addresses }
 
 pub view EntrantPicker(plan: Plan, namesakes: Namesakes) {
   var search = ""
-  live found = plan.students
-    .map(it => Enrolled { ..it, name: student_text(it.id, it.name, namesakes) })
+  live found = with_addresses(plan.students, namesakes)
     .filter(it => text_search.contains("{it.name} {it.class_name}", @search))
   live class_names = classes_of(@found)
 

@@ -8,9 +8,10 @@ import ../../src/records { ListedExposure }
 import ../../src/students
 import ./families_screen { ProblemLinks }
 import ./family_forms { RenameDialog }
-import ./parts { BackLink, Namesakes, TopicBadge, student_text }
+import ./parts { BackLink, TopicBadge }
 import ./regrouping_forms { MergeDialog }
 import ./shell { Shell }
+import ./student_names { Namesakes, student_text }
 
 view FamilyScreen(id: Text) at "/families/{id}" in Shell {
   live family = await Server.families.one(id)

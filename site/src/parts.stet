@@ -1,22 +1,9 @@
 // Small pieces that several screens draw.
 import icons { Icon }
 import ../../share/topics
-import ../../src/roster { Enrolled }
 import ./prose { Prose }
 
 pub fn points_text(points: Int) -> Text { points.with_noun("point", "points") }
-
-// The email addresses of the students who share a name, by id.
-pub type Namesakes = Map<Text, Text>
-
-// Teachers see a student's name this way, so that they can tell namesakes apart.
-pub fn student_text(id: Str, name: Str, namesakes: Namesakes) -> Text {
-  if namesakes.get(id) is some(email) { "{name} ({email})" } else { Text(name) }
-}
-
-pub fn students_text(students: [Enrolled], namesakes: Namesakes) -> Text {
-  students.map(it => student_text(it.id, it.name, namesakes)).join(", ")
-}
 
 // A topic has the same color wherever it's shown.
 pub view TopicBadge(topic: Str) {

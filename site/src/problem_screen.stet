@@ -2,21 +2,21 @@
 import icons { Icon }
 import router
 import ../../src/problems { FullProblem }
-import ../../src/records { Work }
+import ../../src/records
 import ../../src/students
 import ./delete_button { DeleteButton }
-import ./parts { BackLink, WorkedSolution, points_text, student_text }
+import ./parts { BackLink, WorkedSolution, points_text }
 import ./prose { Prose }
 import ./regrouping_forms { MoveDialog }
 import ./shell { Shell }
+import ./student_names { with_addresses }
 import ./work_table { WorkTable }
 
 view ProblemScreen(id: Text) at "/problems/{id}" in Shell {
   live problem = await Server.problems.one(id)
   live work = await Server.records.of_problem(id)
   live namesakes = await Server.students.namesakes()
-  live shown_work =
-    @work.map(it => Work { ..it, student: student_text(it.student_id, it.student, @namesakes) })
+  live shown_work = with_addresses(@work, @namesakes)
   live content = @problem.content
   var is_moving = false
 

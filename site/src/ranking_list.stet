@@ -5,8 +5,9 @@ import ../../src/families { FamilyProblem }
 import ../../src/papers
 import ../../src/planning { Plan, RankedFamily }
 import ../../src/problems
-import ./parts { Namesakes, TopicBadge, points_text, students_text }
+import ./parts { TopicBadge, points_text }
 import ./prose { Prose }
+import ./student_names { Namesakes, students_text }
 
 pub view Ranking(plan: Plan, namesakes: Namesakes) {
   var topic_id = ""

@@ -6,7 +6,7 @@ import ../../src/problems { FullProblem }
 import ../../src/regrouping
 import ./family_forms { FamilyPicker }
 import ./form_dialog { FormDialog }
-import ./parts { Namesakes, students_text }
+import ./student_names { Namesakes, students_text }
 
 pub view MoveDialog(problem: FullProblem, namesakes: Namesakes, on.close) {
   live decision = calls.deciding_on(problem.family_id)

@@ -4,16 +4,16 @@ import extra/data_table { column }
 import widgets/dialog
 import ../../src/results { Line, MarkedProblem }
 import ../../src/students
-import ./parts { BackLink, MarkedAnswer, points_text, student_text }
+import ./parts { BackLink, MarkedAnswer, points_text }
 import ./shell { Shell }
 import ./stage_bar { StageBar }
+import ./student_names { with_addresses }
 
 view ResultsScreen(id: Text) at "/contests/{id}/results" in Shell {
   live shown = await Server.results.of_contest(id)
   live namesakes = await Server.students.namesakes()
   live contest = @shown.summary
-  live lines =
-    @shown.lines.map(it => Line { ..it, name: student_text(it.student_id, it.name, @namesakes) })
+  live lines = with_addresses(@shown.lines, @namesakes)
   live sat_count = @lines.count(line => line.place is not none)
 
   <title>"Results of {@contest.heading.title}"</title>

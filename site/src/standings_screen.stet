@@ -3,8 +3,8 @@ import extra/data_table { column }
 import ../../src/account
 import ../../src/scores { Standing }
 import ../../src/students
-import ./parts { student_text }
 import ./shell { Shell }
+import ./student_names { with_addresses }
 
 view StandingsScreen() at "/standings" in Shell {
   live standings = await Server.scores.standings()
@@ -28,12 +28,7 @@ view TeachersStandings(standings: [Standing]) {
   live namesakes = Server.students.namesakes()
 
   if @namesakes is some(namesakes) {
-    <StandingsTable
-      standings={standings.map(it => Standing {
-        ..it,
-        name: student_text(it.id, it.name, namesakes),
-      })}
-    />
+    <StandingsTable standings={with_addresses(standings, namesakes)}/>
   }
 }
 

@@ -4,18 +4,18 @@ import locale
 import extra/data_table { DataTable, column }
 import ../../src/records
 import ../../src/rows { UserName }
-import ../../src/students { ListedStudent }
+import ../../src/students
 import ./form_dialog { FormDialog }
 import ./layout { Field }
-import ./parts { BackLink, points_text, student_text }
+import ./parts { BackLink, points_text }
 import ./shell { Shell }
+import ./student_names { student_text, with_addresses }
 import ./work_table { WorkTable }
 
 view StudentsScreen() at "/students" in Shell {
   live listed = await Server.students.list()
   live namesakes = await Server.students.namesakes()
-  live shown =
-    @listed.map(it => ListedStudent { ..it, name: student_text(it.id, it.name, @namesakes) })
+  live shown = with_addresses(@listed, @namesakes)
   live columns = [
     column("name", "Student"),
     column("class_name", "Class", filter: true),
