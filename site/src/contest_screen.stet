@@ -4,8 +4,8 @@ import router
 import ../../src/contests { Contents }
 import ../../src/planning
 import ../../src/students
+import ./contest_dates { date_text, is_past }
 import ./contest_forms { EditContestDialog }
-import ./contests_screen { date_text, is_past }
 import ./delete_button { DeleteButton }
 import ./entrant_picker { EntrantPicker }
 import ./parts { BackLink }

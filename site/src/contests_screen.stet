@@ -1,7 +1,7 @@
 // The teachers' list of contests.
 import icons { Icon }
-import locale
-import ../../src/contests { Heading, Summary }
+import ../../src/contests { Summary }
+import ./contest_dates { date_text, is_past }
 import ./contest_forms { NewContestDialog }
 import ./shell { Shell }
 import ./stage_bar { StageBadge }
@@ -46,15 +46,6 @@ fn is_over(contest: Summary, now: Moment) -> Bool {
     :running(_) | :ended => false
     :published | :held_on_paper => true
   }
-}
-
-// This goes by the date where the teacher is.
-pub fn is_past(heading: Heading, now: Moment) -> Bool {
-  heading.date is some(day) and locale.local_date(now) is some(today) and day < today
-}
-
-pub fn date_text(heading: Heading) -> Text {
-  if heading.date is some(day) { locale.date(day, style: :long) } else { "No date yet" }
 }
 
 view ContestCards(listed: [Summary]) {

@@ -3,10 +3,10 @@ import icons { Icon }
 import router
 import text_search
 import ../../share/topics
-import ../../src/families { ListedFamily, FamilyProblem }
+import ../../src/families { ListedFamily }
 import ../../src/samples
 import ./family_forms { NewFamilyDialog }
-import ./parts { TopicBadge, points_text }
+import ./parts { ProblemLinks, TopicBadge }
 import ./problem_drafts { StrandedDrafts }
 import ./shell { Shell }
 
@@ -63,17 +63,4 @@ view FamilyCard(family: ListedFamily) {
     </header>
     <ProblemLinks problems={family.problems}/>
   </article>
-}
-
-pub view ProblemLinks(problems: [FamilyProblem]) {
-  if problems.is_empty() { <p class="muted">"It has no problems yet."</p> }
-  <ul class="problem-links">
-    for problem in problems {
-      <li>
-        <a href="/problems/{problem.id}">{problem.title}</a>
-        if not problem.is_posted { <span class="badge">"Hidden"</span> }
-        <small class="muted">{points_text(problem.points)}</small>
-      </li>
-    }
-  </ul>
 }

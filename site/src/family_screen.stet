@@ -6,9 +6,8 @@ import router
 import ../../src/families
 import ../../src/records { ListedExposure }
 import ../../src/students
-import ./families_screen { ProblemLinks }
 import ./family_forms { RenameDialog }
-import ./parts { BackLink, TopicBadge }
+import ./parts { BackLink, ProblemLinks, TopicBadge }
 import ./regrouping_forms { MergeDialog }
 import ./shell { Shell }
 import ./student_names { Namesakes, student_text }

@@ -2,7 +2,7 @@
 import icons { Icon }
 import extra/sortable { Sortable }
 import ../../src/papers { Chosen, Paper }
-import ./contests_screen { date_text }
+import ./contest_dates { date_text }
 import ./parts { BackLink, WorkedSolution, points_text }
 import ./prose { Prose }
 import ./shell { Shell }

@@ -1,6 +1,7 @@
 // Small pieces that several screens draw.
 import icons { Icon }
 import ../../share/topics
+import ../../src/families { FamilyProblem }
 import ./prose { Prose }
 
 pub fn points_text(points: Int) -> Text { points.with_noun("point", "points") }
@@ -8,6 +9,19 @@ pub fn points_text(points: Int) -> Text { points.with_noun("point", "points") }
 // A topic has the same color wherever it's shown.
 pub view TopicBadge(topic: Str) {
   <span class="badge hue-{topics.id_of(topic).bytes.sum(byte => Int(byte)) % 6 + 1}">{topic}</span>
+}
+
+pub view ProblemLinks(problems: [FamilyProblem]) {
+  if problems.is_empty() { <p class="muted">"It has no problems yet."</p> }
+  <ul class="problem-links">
+    for problem in problems {
+      <li>
+        <a href="/problems/{problem.id}">{problem.title}</a>
+        if not problem.is_posted { <span class="badge">"Hidden"</span> }
+        <small class="muted">{points_text(problem.points)}</small>
+      </li>
+    }
+  </ul>
 }
 
 pub view BackLink(children: view(), ...a) {
