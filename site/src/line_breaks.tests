@@ -1,8 +1,8 @@
 // Shows a bar where a line may break, and angle brackets round a part that only breaks if it must.
-fn breaks(source: Str) -> Text { drawn(lay_out(tex.parse(source))) }
+fn breaks(source: Str) -> Text { drawn(cut_up(tex.parse(source))) }
 
-fn drawn(layout: Layout) -> Text {
-  match layout {
+fn drawn(part: Part) -> Text {
+  match part {
     :piece(node) => spelled(node)
     :parts(_, parts) => "<{parts.map(it => drawn(it)).join("|")}>"
   }
@@ -11,7 +11,8 @@ fn drawn(layout: Layout) -> Text {
 fn spelled(node: Node) -> Text {
   match node {
     :letter(text) | :number(text) | :operator(text) | :words(text) => text.replace(tex.space, " ")
-    :tight_comma => ","
+    :tight_comma | :braced_comma => ","
+    :nothing => ""
     :row(nodes) => nodes.map(it => spelled(it)).join("")
     else => "?"
   }
@@ -29,9 +30,28 @@ test breaks {
   "12345678901234567890"        => "12345678901234567890"
 }
 
+// The gaps between a formula's nodes, in order.
+fn gaps(source: Str) -> List<Gap> {
+  :row(nodes) = tex.parse(source) else panic("that's nested too deeply")
+  with_gaps(nodes)[1..].map(it => it.gap_before)
+}
+
+test gaps {
+  "1/2"        => [:in_number, :in_number]
+  `5{,}040`    => [:in_number, :in_number]
+  `5,\!040`    => [:by_a_sign, :in_number, :in_number]
+  `10\,000`    => [:in_number, :in_number]
+  `10\quad 20` => [:by_a_sign, :after_term]
+  "x = -5"     => [:by_a_sign, :after_term, :in_number]
+  "100,107"    => [:by_a_sign, :maybe_in_number]
+  "(x)(y)"     => [:by_a_sign, :by_a_sign, :after_term, :by_a_sign, :by_a_sign]
+  "(x+y"       => [:by_a_sign, :by_a_sign, :in_brackets]
+  "2x"         => [:between_factors]
+}
+
 test "breaking a formula drops nothing and keeps its order" (choices: List<u8>) {
   signs = ["1", "250", "x", "+", "-", ",", ", ", "(", ")", "/", `{`, `}`, `\,`, `\text{so it is}`]
   formula = tex.parse(choices.map(it => Text(signs[Int(it) % signs.size])).join(""))
-  expect drawn(lay_out(formula)).replace("<", "").replace(">", "").replace("|", "")
+  expect drawn(cut_up(formula)).replace("<", "").replace(">", "").replace("|", "")
     == spelled(formula)
 }

@@ -1,5 +1,5 @@
 // Shows what a teacher has written. A blank line starts a paragraph, and math goes between dollars.
-import ./line_breaks { Layout }
+import ./line_breaks { Part }
 import ./tex { Node }
 
 type Span = plain(Text) | inline(Text) | display(Text)
@@ -21,9 +21,9 @@ pub view Prose(text: Str) {
 }
 
 view Math(source: Str, is_display: Bool) {
-  live layout = line_breaks.lay_out(tex.parse(source))
+  live whole = line_breaks.cut_up(tex.parse(source))
 
-  match @layout {
+  match @whole {
     :piece(node) => <math display={if is_display { "block" }}>
       <Formula node={node}/>
     </math>
@@ -39,7 +39,7 @@ view Math(source: Str, is_display: Bool) {
   }
 }
 
-view Parts(parts: [Layout]) {
+view Parts(parts: [Part]) {
   for i, part in parts key i {
     match part {
       :piece(node) => <math><Formula node={node}/></math>
@@ -54,6 +54,8 @@ view Formula(node: Node) {
     :number(digits) => <mn>{digits}</mn>
     :operator(sign) => <mo stretchy="false">{sign}</mo>
     :tight_comma => <mo stretchy="false">","</mo>
+    :braced_comma => <mrow><mo stretchy="false">","</mo></mrow>
+    :nothing => <mrow></mrow>
     :function(name) => <mi class="function">{name}</mi>
     :words(words) => <mtext>{words}</mtext>
     :unknown(source) => <mtext class="danger">{source}</mtext>

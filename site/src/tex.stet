@@ -2,11 +2,15 @@
 // typed, so that a teacher can see it in the preview.
 import unicode
 
+// prose.stet draws these, and line_breaks.stet goes by them to choose where a formula may break. So
+// reading something as another case can move a line break, even if it looks the same.
 pub type Node =
   | letter(Text)
   | number(Text)
   | operator(Text)
-  | tight_comma  // It has a digit straight after it, so it may be inside a number.
+  | tight_comma   // It has a digit straight after it, so it may be inside a number.
+  | braced_comma  // Written {,}, as TeX has it inside a number.
+  | nothing       // Written \!, {} or \left., or an argument that's missing.
   | function(Text)
   | words(Text)
   | unknown(Text)
@@ -70,17 +74,25 @@ fn Reader.read_with_scripts(edit self) -> Node {
 fn Reader.read_atom(edit self) -> Node {
   max_depth 40
 
-  if @skip(none) { return :row([]) }
-  c = @peek() else return :row([])
+  if @skip(none) { return :nothing }
+  c = @peek() else return :nothing
   @at += 1
   match c {
-    '{' => @read_row('}')
+    '{' => @read_group()
     '\\' => @read_command()
     '-' => :operator("−")
     '~' => :words(space)
     ',' if @peek()?.is_digit() == true => :tight_comma
     '0'..='9' => :number("{c}")
     else => if unicode.is_letter(c) { :letter("{c}") } else { :operator("{c}") }
+  }
+}
+
+fn Reader.read_group(edit self) -> Node {
+  match @read_row('}') {
+    :row([]) => :nothing
+    :row([:operator(",")]) => :braced_comma
+    group => group
   }
 }
 
@@ -93,8 +105,8 @@ fn Reader.read_command(edit self) -> Node {
     "sqrt" => @read_root()
     "text" | "mathrm" => @read_words()
     "pmod" => :row([:words("\u{a0}(mod\u{a0}"), @read_atom(), :words(")")])
-    "left" | "right" => if @skip('.') { :row([]) } else { @read_atom() }
-    "quad" => :words("\u{2003}")
+    "left" | "right" => if @skip('.') { :nothing } else { @read_atom() }
+    "quad" => :words(quad)
     "sin" | "cos" | "tan" | "log" | "ln" | "gcd" | "lcm" | "min" | "max" | "lim" => :function(name)
     else => symbol(name)
   }
@@ -107,7 +119,7 @@ fn Reader.read_escaped(edit self) -> Node {
     '{' | '}' | '$' | '%' | '&' | '#' | '_' => :operator("{c}")
     '|' => :operator("‖")
     ' ' | ',' | ':' | '>' | ';' => :words("\u{2009}")
-    '!' => :row([])  // It only narrows a gap.
+    '!' => :nothing  // It only narrows a gap.
     else => :unknown("\\{c}")
   }
 }
@@ -120,6 +132,9 @@ fn Reader.read_root(edit self) -> Node {
 
 // A browser drops ordinary spaces from the ends of words in a formula.
 pub const space = "\u{a0}"
+
+// The wide space that \quad gives. A line may break after it, as after a comma.
+pub const quad = "\u{2003}"
 
 fn Reader.read_words(edit self) -> Node {
   if not @skip('{') { return @read_atom() }

@@ -12,7 +12,9 @@ expect one("a^2_1") == one("a_1^2")
 expect one(`\le`) == :operator("≤") and one(`\pi`) == :letter("π")
 expect one(`\text{\$5}`) == :words("$5")
 expect one(`\mystery`) == :unknown(`\mystery`)
-expect parse(`10,\!000`) == :row([:number("10"), :operator(","), :row([]), :number("000")])
+expect parse(`10,\!000`) == :row([:number("10"), :operator(","), :nothing, :number("000")])
+expect parse(`10{,}000`) == :row([:number("10"), :braced_comma, :number("000")])
+expect one(`{}`) is :nothing and one(`\left.`) is :nothing and one(`\quad`) == :words(quad)
 expect parse("\{".repeat(5_000)) is :unknown(_)
 
 test "a half-typed formula is still read" (length: u8) {
