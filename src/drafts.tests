@@ -1,7 +1,7 @@
 // An unsaved problem stays on its teacher's device until they save it, cancel or sign out.
 import calls
 import test_tabs { BrowserTab, css, open_tab }
-import server/scenarios { TestClient, day, wait }
+import server/scenarios { day, wait }
 import ./helpers {
   add_family, add_problem, edit_problem, look_at, new_teacher, sign_in_by_form, signed_in,
   small_school,

@@ -3,9 +3,9 @@ import calls
 import server/backend { Staff }
 import ./access
 import ./contests { Summary }
+import ./past_papers
 import ./problems { FullProblem }
 import ./rows { Contest }
-import ./past_papers
 import ./state { State }
 
 pub data Chosen { problem: FullProblem, exposed_count: Int, sat_count: Int }

@@ -1,7 +1,7 @@
 import sim
 import tasks
 import test_tabs { css, open_tab }
-import server/scenarios { TestClient, anonymous, becomes_true, checkpoint, kill, start, wait }
+import server/scenarios { anonymous, becomes_true, checkpoint, kill, start, wait }
 import ./helpers {
   add_family, add_problem, id_of, invited, join_by_form, joined, look_at, mailed_code, new_teacher,
   sign_in_by_form, signed_in, solves, table_rows,

@@ -5,11 +5,11 @@ import server/backend { Staff }
 import ./access
 import ./contests { Summary }
 import ./families { ListedFamily }
+import ./past_papers { ContestsByFamily }
 import ./ranking
 import ./roles { Role }
 import ./roster { Enrolled }
 import ./rules/exposure_rules
-import ./past_papers { ContestsByFamily }
 import ./state { State }
 
 // Families that are equally fresh share a place.

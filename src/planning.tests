@@ -1,5 +1,5 @@
 // A teacher plans a contest through the page.
-import test_tabs { BrowserTab, css }
+import test_tabs { css }
 import server/scenarios { TestClient, becomes_true, wait }
 import ./helpers {
   add_contest, add_family, add_problem, edit_problem, gives_up_and_opens, holds_on_paper, id_of,

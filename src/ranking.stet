@@ -1,6 +1,6 @@
 // Ranks families by how many of a contest's entrants have never opened a solution in them.
-import ./roster { Enrolled }
 import ./past_papers { ContestsByFamily }
+import ./roster { Enrolled }
 import ./state { State }
 
 // Of the fresh entrants, `sat` have sat one of its problems in a contest, and `unlocked` have

@@ -84,8 +84,7 @@ pub State is saved_state.Stored {
   // - A `guard_rule` refuses a change that breaks it.
   // - A `keeps_rule` does too, and is also proved for every mutation, including any that's added.
   // - A line under `if not tx.skips_proof` is only proved, so it can read any row, even a private
-  //   one. The tests that break a rule on purpose skip it, and package.stet lets no other code do
-  //   so.
+  //   one. Only the tests that break a rule on purpose skip it, as package.stet ensures.
   fn rules(before: State, after: State, edit tx: saved_state.Tx) {
     // A new table won't compile until it's listed here, as a reminder to give it rules.
     State {

@@ -1,7 +1,7 @@
 // The dialogs that add a contest and edit one.
 import editing { Draft }
 import router
-import ../../src/contests { Heading, Summary }
+import ../../src/contests { Summary }
 import ./form_dialog { FormDialog }
 import ./layout { Field }
 

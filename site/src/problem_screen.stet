@@ -1,7 +1,7 @@
 // One problem, as a teacher sees it.
 import icons { Icon }
 import router
-import ../../src/problems { FullProblem }
+import ../../src/problems
 import ../../src/records
 import ../../src/students
 import ./delete_button { DeleteButton }
