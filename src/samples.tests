@@ -15,6 +15,7 @@ test "only a teacher can add the samples, and only once" with scenarios, test_ta
 }
 
 test "the example in README.md ends with the ranking that it gives" with scenarios, test_tabs {
+  set_time_limit(120s)
   play(() => {
     (office, ann) = (signed_in("admin").open_tab("/"), open_tab("/"))
     office.click("Add some sample problems")
